@@ -1,0 +1,90 @@
+// Cells, and how text is cut into them.
+
+import unicode
+import ./style { Style }
+
+// A cell can't hold anything else, so painted text can't carry a command to the terminal.
+type Printable = Char where not it.is_unsafe_to_print()
+
+pub type Width = u8 where it <= 2
+
+// One column of one row. A wide character is a cell of width 2 followed by a cell of width 0.
+pub type Cell {
+  first: Printable,
+  rest: List<Printable>,  // Accents and the other parts of an emoji. It's nearly always empty.
+  pub readonly width: Width,
+  pub readonly style: Style,
+}
+
+pub Cell is Equal
+
+pub fn blank(style: Style) -> Cell { Cell { first: ' ', rest: [], width: 1, style } }
+
+pub fn second_half(style: Style) -> Cell { Cell { first: ' ', rest: [], width: 0, style } }
+
+// Returns the character with its accents, or nothing for the second half of a wide one.
+pub fn Cell.text(self) -> Text {
+  var text = ""
+  write_text(edit text, self)
+  text
+}
+
+pub fn write_text(edit out: Text, cell: Cell) {
+  if cell.width == 0 { return }
+  out.push_char(cell.first)
+  for c in cell.rest { out.push_char(c) }
+}
+
+// Calls `visit` with a cell of width 1 or 2 for each character that a person would see in the text.
+pub fn each_cell(text: Str, style: Style, visit: fn(Cell)) {
+  shown = visible_text(text)
+  for grapheme in unicode.graphemes(shown) {
+    if unicode.display_width(grapheme) <= 2 {
+      if cell_of(grapheme, style) is some(cell) { visit(cell) }
+    } else {
+      for letter in letters(grapheme) {
+        if cell_of(letter, style) is some(cell) { visit(cell) }
+      }
+    }
+  }
+}
+
+// Replaces each control character with U+FFFD, and leaves out the marks that change direction.
+fn visible_text(text: Str) -> Text {
+  var shown = ""
+  for c in text.chars {
+    if not c.is_unsafe_to_print() {
+      shown.push_char(c)
+    } else if unicode.category(c) is not :format {
+      shown.push_char('\u{fffd}')
+    }
+  }
+
+  shown
+}
+
+// Cuts a grapheme that's too wide for one cell, such as a Devanagari conjunct, before each
+// character that takes space.
+fn letters(grapheme: Str) -> List<Str> {
+  var letters = List<Str>(), start = 0
+  for (at, c) in unicode.char_indices(grapheme) {
+    if takes_space(c) and at > start {
+      letters.push(grapheme[start..at])
+      start = at
+    }
+  }
+
+  letters.push(grapheme[start..])
+  letters
+}
+
+// Leaves out any marks at the start, since a terminal would add them to some other cell.
+fn cell_of(grapheme: Str, style: Style) -> Cell? {
+  (_, text) = unicode.split_prefix_where(grapheme, c => not takes_space(c))
+  var unread = text, rest = List<Printable>()
+  first = try unread.next_char()
+  for c in unread.chars { rest.push(c) }
+  Cell { first, rest, width: u8(unicode.display_width(text)), style }
+}
+
+fn takes_space(c: Char) -> Bool { unicode.char_width(c) > 0 }
