@@ -2,7 +2,21 @@
 
 pub module
 
+import ./src/cell
+import ./src/grid
 import ./src/style
 
+pub type Width = cell.Width
+
+pub type Cell = cell.Cell
 pub type Color = style.Color
+pub type Grid = grid.Grid
+pub type Position = grid.Position
 pub type Style = style.Style
+
+// Returns the number of columns that `Grid.write` takes for the text, if none of it is clipped.
+pub fn text_width(text: Str) -> Size {
+  var width = 0
+  cell.each_cell(text, Style {}, each => { width += each.width })
+  width
+}

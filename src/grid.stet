@@ -1,0 +1,92 @@
+// The grid that a program paints each frame into.
+
+import ./cell { Cell, blank, each_cell }
+import ./row { Row }
+import ./style { Style }
+
+// A column and a row, counted from 0 at the top left.
+pub data Position { x: Size, y: Size }
+
+// One frame. Whatever is painted outside it is clipped.
+pub type Grid {
+  pub readonly width: Size,
+  rows: List<Row>,
+  pub readonly cursor: Position?,  // This is none while the cursor is hidden.
+}
+  claim every row in @rows { row.cells.size == @width }
+  claim if @cursor is some(cursor) { cursor.x < @width and cursor.y < @rows.size }
+
+pub Grid is Equal
+
+// Returns a blank grid, with the cursor hidden.
+pub fn Grid.new(width: Size, height: Size) -> Grid {
+  Grid { width, rows: List.filled(height, Row.new(width)), cursor: none }
+}
+
+pub fn Grid.height(self) -> Size { @rows.size }
+
+// Returns the cells of row y, with one for each column.
+pub fn Grid.cells(self, y: Size) -> [Cell] {
+  require y < @height()
+  claim result.size == @width
+
+  @rows[y].cells
+}
+
+// Returns the text of row y, without its styles.
+pub fn Grid.row_text(self, y: Size) -> Text {
+  require y < @height()
+
+  @cells(y).map(cell => cell.text()).join("")
+}
+
+// Paints text on one row, without wrapping. A wide character that's cut by an edge of the grid is
+// shown as a space, and a control character, even a tab or a newline, is shown as U+FFFD.
+pub fn Grid.write(edit self, x: Int, y: Int, text: Str, style: Style = Style {}) {
+  if not (0 <= y < @height()) { return }
+
+  var start = x
+  each_cell(text, style, cell => {
+    if start >= @width { return }
+    end = start + cell.width
+    if start >= 0 and end <= @width {
+      @rows[y].put(start, cell)
+    } else {
+      for column in max(start, 0)..min(end, @width) { @rows[y].put(column, blank(style)) }
+    }
+
+    start = end
+  })
+}
+
+// Paints a rectangle with spaces.
+pub fn Grid.fill(edit self, x: Int, y: Int, width: Int, height: Int, style: Style = Style {}) {
+  (left, right) = clip(x, width, @width)
+  (top, bottom) = clip(y, height, @height())
+  for row in top..bottom {
+    for column in left..right { @rows[row].put(column, blank(style)) }
+  }
+}
+
+// Makes the grid as it was when it was new.
+pub fn Grid.clear(edit self) {
+  @fill(0, 0, @width, @height())
+  @hide_cursor()
+}
+
+// A cursor that's outside the grid is hidden.
+pub fn Grid.show_cursor(edit self, x: Int, y: Int) {
+  @cursor = if 0 <= x < @width and 0 <= y < @height() { Position { x, y } } else { none }
+}
+
+pub fn Grid.hide_cursor(edit self) { @cursor = none }
+
+// Returns the start and the end of the part of a span that lies in 0..limit.
+fn clip(start: Int, size: Int, limit: Size) -> (Size, Size) {
+  claim every at: Int {
+    (result.0 <= at < result.1) == (start <= at < start + size and 0 <= at < limit)
+  }
+
+  end = i128(start) + i128(size)
+  (start.clamp(0, limit), Int(min(max(end, 0), i128(limit))))
+}

@@ -1,0 +1,57 @@
+const red = Style { background: :indexed(1) }
+
+// Writes on a row of six columns that already has some text.
+fn overwritten(before: Str, x: Int, text: Str) -> Text {
+  var grid = Grid.new(6, 1)
+  grid.write(0, 0, before)
+  grid.write(x, 0, text)
+  grid.row_text(0)
+}
+
+test overwritten {
+  "abcdef", 1, "漢"               => "a漢def"
+  "一二三", 2, "x"                => "一x 三"
+  "一二三", 3, "x"                => "一 x三"
+  "一二三", 1, "漢"               => " 漢 三"
+  "abcdef", 5, "漢"               => "abcde "
+  "abcdef", -1, "漢字"            => " 字def"
+  "一二三", -1, "漢"              => "  二三"
+  "abcdef", 4, "xyz"              => "abcdxy"
+  "abcdef", Int.max_value(), "漢" => "abcdef"
+  "abcdef", Int.min_value(), "漢" => "abcdef"
+}
+
+test "the half that's left keeps its style" {
+  var grid = Grid.new(2, 1)
+  grid.write(0, 0, "漢", red)
+  grid.write(1, 0, "x")
+  expect grid.cells(0)[0] == blank(red)
+}
+
+test "a rectangle is filled where it overlaps the grid" (x: Int, y: Int, width: Int, height: Int) {
+  var grid = Grid.new(4, 3)
+  grid.fill(x, y, width, height, red)
+  for row in 0..3 {
+    for column, cell in grid.cells(row) {
+      is_inside = 0 <= i128(column) - x < width and 0 <= i128(row) - y < height
+      expect (cell.style == red) == is_inside
+    }
+  }
+}
+
+test "a cleared grid is like a new one" (x: i8, y: i8, text: Str, style: Style) {
+  var grid = Grid.new(each(0, 5), each(0, 3))
+  grid.write(x, y, text, style)
+  grid.show_cursor(x, y)
+  grid.clear()
+  expect grid == Grid.new(grid.width, grid.height())
+}
+
+test "a cursor outside the grid is hidden" {
+  var grid = Grid.new(4, 3)
+  grid.show_cursor(3, 2)
+  expect grid.cursor == Position { x: 3, y: 2 }
+  (x, y) = each((4, 2), (3, 3), (-1, 0), (0, -1))
+  grid.show_cursor(x, y)
+  expect grid.cursor is none
+}

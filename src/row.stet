@@ -1,0 +1,47 @@
+// A row of cells, which never holds half of a wide character.
+
+import ./cell { Cell, blank, second_half }
+import ./style { Style }
+
+pub type Row { pub readonly cells: List<Cell> }
+  claim has_whole_characters(@cells)
+
+pub Row is Equal
+
+// Each wide cell is followed by a second half in its style, and no second half is anywhere else.
+pub spec fn has_whole_characters(cells: [Cell]) -> Bool {
+  every x in 0..cells.size {
+    (if cells[x].width == 2 { x + 1 < cells.size and cells[x + 1].width == 0 })
+      and (if cells[x].width == 0 {
+        x > 0 and cells[x - 1].width == 2 and cells[x - 1].style == cells[x].style
+      })
+  }
+}
+
+pub fn Row.new(width: Size) -> Row {
+  claim result.cells.size == width
+
+  Row { cells: List.filled(width, blank(Style {})) }
+}
+
+// If the cell covers half of a wide character, the other half becomes a space in the old style.
+pub fn Row.put(edit self, x: Size, take cell: Cell) {
+  require cell.width > 0, x + cell.width <= @cells.size
+  claim @cells.size == old @cells.size and @cells[x] == old cell
+
+  // Nothing else changes, apart from those halves.
+  claim every other in 0..@cells.size {
+    spec was = (old @cells)[other]
+    if other < x or other >= x + (old cell).width {
+      spec is_cut =
+        (other == x - 1 and was.width == 2) or (other == x + (old cell).width and was.width == 0)
+      @cells[other] == if is_cut { blank(was.style) } else { was }
+    }
+  }
+
+  end = x + cell.width
+  if @cells[x].width == 0 { @cells[x - 1] = blank(@cells[x - 1].style) }
+  if @cells[end - 1].width == 2 { @cells[end] = blank(@cells[end].style) }
+  if cell.width == 2 { @cells[x + 1] = second_half(cell.style) }
+  @cells[x] = cell
+}
