@@ -5,6 +5,7 @@ pub module
 import ./src/cell
 import ./src/grid
 import ./src/style
+import ./src/update
 
 pub type Width = cell.Width
 
@@ -20,3 +21,6 @@ pub fn text_width(text: Str) -> Size {
   cell.each_cell(text, Style {}, each => { width += each.width })
   width
 }
+
+// Returns the output that shows the frame, whatever the terminal was showing.
+pub fn redraw(frame: Grid) -> Text { update.redraw(frame) }

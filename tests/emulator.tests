@@ -1,0 +1,195 @@
+// A terminal for the tests, written from xterm's documentation. It shares no code with the
+// package's output. It's strict: it panics at anything that real terminals treat in different ways.
+
+import screendiff { Color, Grid, Position, Style }
+import unicode
+
+pub data Spot { text: Text = " ", width: Int = 1, style: Style = Style {} }
+
+// What's left of a wide character whose other half was overwritten. Some terminals blank it and
+// some don't, so it equals nothing that can be painted.
+const debris = Spot { text: "debris" }
+
+pub data Emulator {
+  width: Int,
+  rows: List<List<Spot>>,
+  x: Int = 0,
+  y: Int = 0,
+  is_wrap_pending: Bool = false,
+  is_cursor_shown: Bool = true,
+  pen: Style = Style {},
+}
+
+// A terminal in the state that some other program left it in.
+pub fn Emulator.used(width: Int, height: Int) -> Emulator {
+  Emulator {
+    width,
+    rows: List.filled(height, List.filled(width, debris)),
+    x: width / 2,
+    y: height / 2,
+    pen: Style { background: :indexed(5), bold: true },
+  }
+}
+
+// A terminal that shows the frame, set up without any escape sequences. A hidden cursor is in the
+// last cell, with a wrap pending, which is the most awkward place for it.
+pub fn Emulator.showing(frame: Grid) -> Emulator {
+  var terminal = Emulator {
+    width: frame.width,
+    rows: List.filled(frame.height(), List.filled(frame.width, Spot {})),
+  }
+
+  for y in 0..frame.height() {
+    for x, cell in frame.cells(y) {
+      if cell.width == 0 { continue }
+      terminal.move_to(x, y)
+      terminal.pen = cell.style
+      terminal.print(cell.text())
+    }
+  }
+
+  terminal.pen = Style {}
+  terminal.is_cursor_shown = frame.cursor is not none
+  if frame.cursor is some(cursor) { terminal.move_to(cursor.x, cursor.y) }
+  terminal
+}
+
+pub fn Emulator.expect_frame(self, frame: Grid) {
+  wanted = Emulator.showing(frame)
+  for y, row in @rows { expect (y, row) == (y, wanted.rows[y]) }
+  expect @pen == Style {}
+  expect @is_cursor_shown == (frame.cursor is not none)
+  if frame.cursor is some(cursor) {
+    expect Position { x: @x, y: @y } == cursor and not @is_wrap_pending
+  }
+}
+
+pub fn Emulator.feed(edit self, output: Str) {
+  var unread = output
+  while not unread.is_empty() {
+    (text, rest) = unicode.split_prefix_where(unread, c => unicode.category(c) is not :control)
+    @print(text)
+    unread = rest
+    match unread.next_char() {
+      none => {}
+      some('\u{1b}') => {
+        sequence = unread.strip_prefix("[") else panic("an escape that isn't CSI")
+        (parameters, tail) = unicode.split_prefix_where(sequence, c => c is '0'..='?')
+        unread = tail
+        @command(unread.next_char() else panic("an unfinished sequence"), parameters)
+      }
+      some(c) => panic("an unknown control character, {Int(c)}")
+    }
+  }
+}
+
+fn Emulator.command(edit self, name: Char, parameters: Str) {
+  if parameters == "?25" and name is 'h' | 'l' {
+    @is_cursor_shown = name == 'h'
+    return
+  }
+
+  numbers = parameters.split(';').map(part => part.to_int() else 0)
+  count = max(numbers.first() else 0, 1)
+  match name {
+    'm' => @set_style(numbers)
+    'H' => @move_to(max(numbers.get(1) else 0, 1) - 1, count - 1)
+    'r' if parameters == "" => @move_to(0, 0)
+    'J' if parameters == "" => {
+      @erase(@y, @x, @width)
+      for y in @y + 1..@rows.size { @erase(y, 0, @width) }
+    }
+    else => panic("an unknown command, {parameters}{name}")
+  }
+}
+
+fn Emulator.move_to(edit self, x: Int, y: Int) {
+  expect 0 <= x < @width and 0 <= y < @rows.size
+  (@x, @y, @is_wrap_pending) = (x, y, false)
+}
+
+fn Emulator.erase(edit self, y: Int, start: Int, end: Int) {
+  expect not @is_wrap_pending and @pen == Style {}
+  @break_halves(y, start, end)
+  for x in start..end { @rows[y][x] = Spot {} }
+}
+
+fn Emulator.break_halves(edit self, y: Int, start: Int, end: Int) {
+  if @rows[y][start].width == 0 { @rows[y][start - 1] = debris }
+  if @rows[y][end - 1].width == 2 { @rows[y][end] = debris }
+}
+
+// An emoji that's made of several characters is drawn as one. Other characters are drawn one by
+// one.
+fn Emulator.print(edit self, text: Str) {
+  var last: Int? = none
+  for grapheme in unicode.graphemes(text) {
+    width = unicode.display_width(grapheme)
+    if width != grapheme.char_list().sum(c => unicode.char_width(c)) {
+      last = @put(grapheme, width)
+      continue
+    }
+
+    for c in grapheme.chars {
+      if unicode.char_width(c) > 0 {
+        last = @put("{c}", unicode.char_width(c))
+      } else {
+        @rows[@y][last else panic("a mark with no letter")].text.push_char(c)
+      }
+    }
+  }
+}
+
+// Returns the column that the character was put in.
+fn Emulator.put(edit self, text: Str, width: Int) -> Int {
+  x = @x
+  expect not @is_wrap_pending and x + width <= @width
+  @break_halves(@y, x, x + width)
+  @rows[@y][x] = Spot { text, width, style: @pen }
+  if width == 2 { @rows[@y][x + 1] = Spot { text: "", width: 0, style: @pen } }
+  @is_wrap_pending = x + width == @width
+  @x = min(x + width, @width - 1)
+  x
+}
+
+fn Emulator.set_style(edit self, codes: [Int]) {
+  expect codes.size <= 16
+  var at = 0
+  while at < codes.size {
+    code = codes[at]
+    at += 1
+    match code {
+      0 => @pen = Style {}
+      1 => @pen.bold = true
+      2 => @pen.dim = true
+      22 => @pen = Style { ..@pen, bold: false, dim: false }
+      3 | 23 => @pen.italic = code == 3
+      4 | 24 => @pen.underline = code == 4
+      7 | 27 => @pen.inverse = code == 7
+      9 | 29 => @pen.strikethrough = code == 9
+      30..=37 => @pen.foreground = :indexed(u8(code - 30))
+      40..=47 => @pen.background = :indexed(u8(code - 40))
+      90..=97 => @pen.foreground = :indexed(u8(code - 82))
+      100..=107 => @pen.background = :indexed(u8(code - 92))
+      38 => @pen.foreground = read_color(codes, edit at)
+      48 => @pen.background = read_color(codes, edit at)
+      39 => @pen.foreground = :default
+      49 => @pen.background = :default
+      else => panic("an unknown style, {code}")
+    }
+  }
+}
+
+fn read_color(codes: [Int], edit at: Int) -> Color {
+  match codes[at..] {
+    [5, n, ..] => {
+      at += 2
+      :indexed(u8(n))
+    }
+    [2, red, green, blue, ..] => {
+      at += 4
+      :rgb(u8(red), u8(green), u8(blue))
+    }
+    else => panic("an unknown color")
+  }
+}

@@ -1,0 +1,69 @@
+import screendiff { Grid, Style, redraw }
+import ./emulator { Emulator }
+
+fn expect_exact_redraw(frame: Grid) {
+  var terminal = Emulator.used(frame.width, frame.height())
+  terminal.feed(redraw(frame))
+  terminal.expect_frame(frame)
+}
+
+test "a redraw clears the screen and writes what isn't blank" {
+  var frame = Grid.new(20, 3)
+  frame.write(10, 2, "a漢", Style { bold: true })
+  expect redraw(frame).replace("\u{1b}", "^") == "^[m^[r^[H^[J^[3;11H^[1ma漢^[m^[?25l"
+  expect_exact_redraw(frame)
+}
+
+test "a grid with no cells needs no output" {
+  expect redraw(Grid.new(0, 3)) == "" and redraw(Grid.new(3, 0)) == ""
+}
+
+test "any text is shown, and none of it is obeyed" (text: Str, x: i8, style: Style) {
+  var frame = Grid.new(12, 2)
+  frame.write(x % 12, 0, text, style)
+  frame.write(0, 1, "\u{1b}[2J\u{9b}H\n\u{7}")
+  frame.show_cursor(x, 1)
+  expect_exact_redraw(frame)
+}
+
+test "any style can follow any other" (first: Style, second: Style) {
+  var frame = Grid.new(2, 1)
+  frame.write(0, 0, "a", first)
+  frame.write(1, 0, "b", second)
+  expect_exact_redraw(frame)
+}
+
+fn with_attributes(style: Style, bits: Int) -> Style {
+  Style {
+    ..style,
+    bold: (bits & 1) != 0,
+    dim: (bits & 2) != 0,
+    italic: (bits & 4) != 0,
+    underline: (bits & 8) != 0,
+    inverse: (bits & 16) != 0,
+    strikethrough: (bits & 32) != 0,
+  }
+}
+
+test "each set of attributes can follow each other" {
+  colors = Style { foreground: :rgb(1, 2, 3), background: :rgb(4, 5, 6) }
+  first_colors = each(Style {}, colors)
+  var frame = Grid.new(128, 64)
+  for y in 0..64 {
+    for pair in 0..64 {
+      frame.write(2 * pair, y, "a", with_attributes(first_colors, y))
+      frame.write(2 * pair + 1, y, "b", with_attributes(colors, pair))
+    }
+  }
+
+  expect_exact_redraw(frame)
+}
+
+test "each indexed color is shown" {
+  var frame = Grid.new(256, 1)
+  for x in 0..256 {
+    frame.write(x, 0, "a", Style { foreground: :indexed(u8(x)), background: :indexed(u8(255 - x)) })
+  }
+
+  expect_exact_redraw(frame)
+}
