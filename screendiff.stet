@@ -24,3 +24,41 @@ pub fn text_width(text: Str) -> Size {
 
 // Returns the output that shows the frame, whatever the terminal was showing.
 pub fn redraw(frame: Grid) -> Text { update.redraw(frame) }
+
+// Returns the output that turns one frame into another. The terminal has to be as it was left by
+// the output that showed `before`. If the frames differ in size, this is a full redraw.
+pub fn diff(before: Grid, after: Grid) -> Text {
+  claim if before == after { result == "" }
+  claim result.size <= redraw(after).size
+
+  update.diff(before, after)
+}
+
+// Remembers the last frame that a terminal was sent.
+pub type Screen { last: Grid? }
+
+pub fn Screen.new() -> Screen {
+  claim result.last is none
+
+  Screen { last: none }
+}
+
+// Returns the output that shows the frame. Send all of it, in order with that of the other calls.
+pub fn Screen.update(edit self, frame: Grid) -> Text {
+  claim @last == frame
+  claim if old @last == frame { result == "" }
+  claim if old @last is none { result == redraw(frame) }
+  claim result.size <= redraw(frame).size
+
+  output = if @last is some(last) { diff(last, frame) } else { redraw(frame) }
+  @last = frame
+  output
+}
+
+// Makes the next update a full redraw. Call this when the terminal has been resized, something else
+// has written to it, or some output was lost.
+pub fn Screen.invalidate(edit self) {
+  claim @last is none
+
+  @last = none
+}

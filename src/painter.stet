@@ -21,6 +21,11 @@ pub fn Painter.clearing() -> Painter {
   }
 }
 
+// Starts from what an earlier update left. If that hid the cursor, it could be anywhere.
+pub fn Painter.resuming(cursor: Position?) -> Painter {
+  Painter { out: "", pen: plain, cursor, is_cursor_shown: cursor is not none }
+}
+
 // Turns row y from what's shown into what's wanted.
 //
 // It goes from left to right. Overwriting the first half of a wide character spoils the second

@@ -1,0 +1,82 @@
+import random
+import screendiff { Grid, Screen, Style, diff, redraw }
+import ./emulator { Emulator }
+import ./frames { change, checked_diff, frame_of, random_frame }
+
+test "only the cell that changed is written" {
+  before = frame_of(20, ["first line", "second line"])
+  expect checked_diff(before, frame_of(20, ["first line", "second lime"])) == "^[2;10Hm"
+}
+
+test "a frame that's painted again in another way sends nothing" {
+  var frame = frame_of(6, ["一二三"])
+  frame.write(1, 0, "ab")
+  expect checked_diff(frame_of(6, [" ab 三"]), frame) == ""
+}
+
+test "typing at the cursor sends just the character" {
+  var before = frame_of(20, ["> a"]), after = frame_of(20, ["> ab"])
+  before.show_cursor(3, 0)
+  after.show_cursor(4, 0)
+  expect checked_diff(before, after) == "b"
+}
+
+test "the screen is cleared when that's shorter" {
+  before = frame_of(20, List.filled(20, "some text"[..]))
+  var after = Grid.new(20, 20)
+  after.write(0, 19, "x")
+  expect checked_diff(before, after) == redraw(after).replace("\u{1b}", "^")
+}
+
+test "a frame of another size is redrawn" {
+  after = Grid.new(each(3, 4), each(1, 5))
+  expect diff(Grid.new(3, 2), after) == redraw(after)
+}
+
+test "a screen redraws at first, and after it's invalidated" {
+  var screen = Screen.new()
+  frame = frame_of(5, ["hello"])
+  expect screen.update(frame) == redraw(frame)
+  expect screen.update(frame) == ""
+  screen.invalidate()
+  expect screen.update(frame) == redraw(frame)
+}
+
+// Returns every text of the width that's made of these parts.
+fn lines_of(width: Int) -> List<Text> {
+  if width == 0 { return [""] }
+  narrower = lines_of(width - 1)
+  var lines = narrower.map(line => "{line} ") + narrower.map(line => "{line}a")
+  if width >= 2 { lines.append(lines_of(width - 2).map(line => "{line}漢")) }
+  lines
+}
+
+test "every short row of narrow and wide characters turns into every other" {
+  lines = lines_of(5)
+  for old_line in lines {
+    for new_line in lines {
+      _ = checked_diff(frame_of(5, [old_line]), frame_of(5, [new_line]))
+    }
+  }
+}
+
+test "a terminal follows a run of frames" (seed: u32) {
+  var rng = random.new(seed), screen = Screen.new()
+  width = 1 + rng.below(40)
+  height = 1 + rng.below(12)
+  var frame = random_frame(edit rng, width, height), terminal = Emulator.used(width, height)
+  for _ in 0..20 {
+    output = screen.update(frame)
+    terminal.feed(output)
+    terminal.expect_frame(frame)
+    expect output.size <= redraw(frame).size
+    change(edit rng, edit frame)
+  }
+}
+
+test "any text turns into any other" (old_text: Str, new_text: Str, x: u8, style: Style) {
+  var frame = frame_of(12, [old_text, "an unchanged"])
+  before = copy frame
+  frame.write(x % 12, 0, new_text, style)
+  _ = checked_diff(before, frame)
+}
