@@ -2,28 +2,29 @@
 
 import ./cell { Cell, write_text }
 import ./grid { Position }
+import ./motion { Cursor, route }
 import ./style { Style, plain, write_change }
 
-pub type Painter {
-  out: Text,
-  pen: Style,
-  cursor: Position?,  // This is none if it isn't known.
-  is_cursor_shown: Bool?,
-}
+pub type Painter { out: Text, pen: Style, cursor: Cursor, is_cursor_shown: Bool? }
 
 // Starts from a terminal in any state, by resetting its pen and its margins and clearing it.
 pub fn Painter.clearing() -> Painter {
   Painter {
     out: "\u{1b}[m\u{1b}[r\u{1b}[H\u{1b}[J",
     pen: plain,
-    cursor: Position { x: 0, y: 0 },
+    cursor: :at(Position { x: 0, y: 0 }),
     is_cursor_shown: none,
   }
 }
 
 // Starts from what an earlier update left. If that hid the cursor, it could be anywhere.
 pub fn Painter.resuming(cursor: Position?) -> Painter {
-  Painter { out: "", pen: plain, cursor, is_cursor_shown: cursor is not none }
+  Painter {
+    out: "",
+    pen: plain,
+    cursor: if cursor is some(position) { :at(position) } else { :unknown },
+    is_cursor_shown: cursor is not none,
+  }
 }
 
 // Turns row y from what's shown into what's wanted.
@@ -38,7 +39,8 @@ pub fn Painter.paint_row(edit self, y: Size, shown: [Cell], wanted: [Cell]) {
       @move_to(Position { x, y })
       @set_pen(cell.style)
       write_text(edit @out, cell)
-      @cursor = Position { x: x + cell.width, y }
+      end = x + cell.width
+      @cursor = if end < wanted.size { :at(Position { x: end, y }) } else { :past_edge(y) }
     }
   }
 }
@@ -55,8 +57,8 @@ pub fn Painter.finish(take self, cursor: Position?) -> Text {
 }
 
 fn Painter.move_to(edit self, target: Position) {
-  if @cursor != target { @out.add("\u{1b}[{target.y + 1};{target.x + 1}H") }
-  @cursor = target
+  route(@cursor, target).write(edit @out)
+  @cursor = :at(target)
 }
 
 fn Painter.set_pen(edit self, style: Style) {

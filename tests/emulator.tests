@@ -50,7 +50,9 @@ pub fn Emulator.showing(frame: Grid) -> Emulator {
 
   terminal.pen = Style {}
   terminal.is_cursor_shown = frame.cursor is not none
-  if frame.cursor is some(cursor) { terminal.move_to(cursor.x, cursor.y) }
+  cursor = frame.cursor else Position { x: frame.width - 1, y: frame.height() - 1 }
+  terminal.move_to(cursor.x, cursor.y)
+  terminal.is_wrap_pending = frame.cursor is none
   terminal
 }
 
@@ -78,6 +80,9 @@ pub fn Emulator.feed(edit self, output: Str) {
         unread = tail
         @command(unread.next_char() else panic("an unfinished sequence"), parameters)
       }
+      some('\r') => @move_to(0, @y)
+      some('\n') => @line_feed()
+      some('\u{8}') => @move_by(-1, 0)
       some(c) => panic("an unknown control character, {Int(c)}")
     }
   }
@@ -94,6 +99,11 @@ fn Emulator.command(edit self, name: Char, parameters: Str) {
   match name {
     'm' => @set_style(numbers)
     'H' => @move_to(max(numbers.get(1) else 0, 1) - 1, count - 1)
+    'G' => @move_to(count - 1, @y)
+    'A' => @move_by(0, -count)
+    'B' => @move_by(0, count)
+    'C' => @move_by(count, 0)
+    'D' => @move_by(-count, 0)
     'r' if parameters == "" => @move_to(0, 0)
     'J' if parameters == "" => {
       @erase(@y, @x, @width)
@@ -106,6 +116,17 @@ fn Emulator.command(edit self, name: Char, parameters: Str) {
 fn Emulator.move_to(edit self, x: Int, y: Int) {
   expect 0 <= x < @width and 0 <= y < @rows.size
   (@x, @y, @is_wrap_pending) = (x, y, false)
+}
+
+fn Emulator.move_by(edit self, right: Int, down: Int) {
+  expect not @is_wrap_pending
+  @move_to(@x + right, @y + down)
+}
+
+// In any other column, the result would depend on whether the driver adds a carriage return.
+fn Emulator.line_feed(edit self) {
+  expect @x == 0
+  @move_by(0, 1)
 }
 
 fn Emulator.erase(edit self, y: Int, start: Int, end: Int) {
