@@ -35,6 +35,11 @@ pub fn write_text(edit out: Text, cell: Cell) {
   for c in cell.rest { out.push_char(c) }
 }
 
+// Returns the number of bytes that `write_text` adds.
+pub fn text_size(cell: Cell) -> Int {
+  if cell.width == 0 { 0 } else { cell.first.utf8_size() + cell.rest.sum(c => c.utf8_size()) }
+}
+
 // Calls `visit` with a cell of width 1 or 2 for each character that a person would see in the text.
 pub fn each_cell(text: Str, style: Style, visit: fn(Cell)) {
   shown = visible_text(text)

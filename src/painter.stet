@@ -1,9 +1,9 @@
 // Builds one update, and keeps track of what it does to the terminal's cursor and pen.
 
-import ./cell { Cell, write_text }
-import ./grid { Position }
+import ./cell { Cell, text_size, write_text }
+import ./grid { Grid, Position }
 import ./motion { Cursor, route }
-import ./style { Style, plain, write_change }
+import ./style { Style, change_size, plain, write_change }
 
 pub type Painter { out: Text, pen: Style, cursor: Cursor, is_cursor_shown: Bool? }
 
@@ -36,24 +36,68 @@ pub fn Painter.paint_row(edit self, y: Size, shown: [Cell], wanted: [Cell]) {
 
   for x, cell in wanted {
     if cell.width > 0 and cell != shown[x] {
-      @move_to(Position { x, y })
-      @set_pen(cell.style)
-      write_text(edit @out, cell)
-      end = x + cell.width
-      @cursor = if end < wanted.size { :at(Position { x: end, y }) } else { :past_edge(y) }
+      @reach(Position { x, y }, cell.style, wanted)
+      @put(Position { x, y }, wanted)
     }
   }
 }
 
 // Leaves the pen plain and the cursor as the frame asks, and returns the whole update.
-pub fn Painter.finish(take self, cursor: Position?) -> Text {
-  if cursor is some(position) { @move_to(position) }
+pub fn Painter.finish(take self, frame: Grid) -> Text {
+  cursor = frame.cursor
+  if cursor is some(position) { @reach(position, plain, frame.cells(position.y)) }
   @set_pen(plain)
   if @is_cursor_shown != (cursor is not none) {
     @out.add(if cursor is none { "\u{1b}[?25l" } else { "\u{1b}[?25h" })
   }
 
   @out
+}
+
+// Gets the cursor to the target with the pen in a style. It either moves there, or writes the cells
+// in between again, starting from the cursor's column or from the left edge.
+fn Painter.reach(edit self, target: Position, style: Style, row: [Cell]) {
+  if @cursor != :at(target) {
+    var start = target.x, best = route(@cursor, target).size() + change_size(@pen, style)
+    for x in [if @cursor is :at(position) { position.x } else { 0 }, 0] {
+      // Each column takes at least a byte, which rules out a long gap without a look at it.
+      if not (0 < target.x - x < best) or row[x].width == 0 or row[target.x].width == 0 { continue }
+      size =
+        route(@cursor, Position { x, y: target.y }).size() + @rewrite_size(row[x..target.x], style)
+      if size < best { (start, best) = (x, size) }
+    }
+
+    @move_to(Position { x: start, y: target.y })
+    for x in start..target.x {
+      if row[x].width > 0 { @put(Position { x, y: target.y }, row) }
+    }
+  }
+
+  @set_pen(style)
+}
+
+// Returns the number of bytes that it takes to write the cells, and then change to the last style.
+fn Painter.rewrite_size(self, cells: [Cell], last_style: Style) -> Int {
+  var size = 0, pen = @pen
+  for cell in cells {
+    size += change_size(pen, cell.style) + text_size(cell)
+    pen = cell.style
+  }
+
+  size + change_size(pen, last_style)
+}
+
+// Writes the row's cell at a position that the cursor has reached.
+fn Painter.put(edit self, position: Position, row: [Cell]) {
+  cell = row[position.x]
+  @set_pen(cell.style)
+  write_text(edit @out, cell)
+  end = position.x + cell.width
+  @cursor = if end < row.size {
+    :at(Position { x: end, y: position.y })
+  } else {
+    :past_edge(position.y)
+  }
 }
 
 fn Painter.move_to(edit self, target: Position) {

@@ -10,7 +10,7 @@ pub fn redraw(frame: Grid) -> Text {
   var painter = Painter.clearing()
   empty = Row.new(frame.width)
   for y in 0..frame.height() { painter.paint_row(y, empty.cells, frame.cells(y)) }
-  painter.finish(frame.cursor)
+  painter.finish(frame)
 }
 
 pub fn diff(before: Grid, after: Grid) -> Text {
@@ -23,7 +23,7 @@ pub fn diff(before: Grid, after: Grid) -> Text {
 fn patch(before: Grid, after: Grid) -> Text {
   var painter = Painter.resuming(before.cursor)
   for y in 0..after.height() { painter.paint_row(y, before.cells(y), after.cells(y)) }
-  painter.finish(after.cursor)
+  painter.finish(after)
 }
 
 fn shorter(take preferred: Text, take other: Text) -> Text {
