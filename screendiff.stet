@@ -4,6 +4,7 @@ pub module
 
 import ./src/cell
 import ./src/grid
+import ./src/painter
 import ./src/style
 import ./src/update
 
@@ -12,6 +13,7 @@ pub type Width = cell.Width
 pub type Cell = cell.Cell
 pub type Color = style.Color
 pub type Grid = grid.Grid
+pub type Options = painter.Options
 pub type Position = grid.Position
 pub type Style = style.Style
 
@@ -23,34 +25,34 @@ pub fn text_width(text: Str) -> Size {
 }
 
 // Returns the output that shows the frame, whatever the terminal was showing.
-pub fn redraw(frame: Grid) -> Text { update.redraw(frame) }
+pub fn redraw(frame: Grid, options: Options = Options {}) -> Text { update.redraw(frame, options) }
 
 // Returns the output that turns one frame into another. The terminal has to be as it was left by
 // the output that showed `before`. If the frames differ in size, this is a full redraw.
-pub fn diff(before: Grid, after: Grid) -> Text {
+pub fn diff(before: Grid, after: Grid, options: Options = Options {}) -> Text {
   claim if before == after { result == "" }
-  claim result.size <= redraw(after).size
+  claim result.size <= redraw(after, options).size
 
-  update.diff(before, after)
+  update.diff(before, after, options)
 }
 
 // Remembers the last frame that a terminal was sent.
-pub type Screen { last: Grid? }
+pub type Screen { options: Options, last: Grid? }
 
-pub fn Screen.new() -> Screen {
+pub fn Screen.new(options: Options = Options {}) -> Screen {
   claim result.last is none
 
-  Screen { last: none }
+  Screen { options, last: none }
 }
 
 // Returns the output that shows the frame. Send all of it, in order with that of the other calls.
 pub fn Screen.update(edit self, frame: Grid) -> Text {
   claim @last == frame
   claim if old @last == frame { result == "" }
-  claim if old @last is none { result == redraw(frame) }
-  claim result.size <= redraw(frame).size
+  claim if old @last is none { result == redraw(frame, @options) }
+  claim result.size <= redraw(frame, @options).size
 
-  output = if @last is some(last) { diff(last, frame) } else { redraw(frame) }
+  output = if @last is some(last) { diff(last, frame, @options) } else { redraw(frame, @options) }
   @last = frame
   output
 }

@@ -22,6 +22,10 @@ pub fn blank(style: Style) -> Cell { Cell { first: ' ', rest: [], width: 1, styl
 
 pub fn second_half(style: Style) -> Cell { Cell { first: ' ', rest: [], width: 0, style } }
 
+pub fn is_blank(cell: Cell) -> Bool {
+  cell.first == ' ' and cell.width == 1 and cell.rest.is_empty()
+}
+
 // Returns the character with its accents, or nothing for the second half of a wide one.
 pub fn Cell.text(self) -> Text {
   var text = ""

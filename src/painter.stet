@@ -1,15 +1,23 @@
 // Builds one update, and keeps track of what it does to the terminal's cursor and pen.
 
-import ./cell { Cell, text_size, write_text }
+import ./cell { Cell, is_blank, text_size, write_text }
+import ./erasing { choose_erasure }
 import ./grid { Grid, Position }
-import ./motion { Cursor, route }
+import ./motion { Cursor, route, write_command }
 import ./style { Style, change_size, plain, write_change }
 
-pub type Painter { out: Text, pen: Style, cursor: Cursor, is_cursor_shown: Bool? }
+pub data Options {
+  // Whether the terminal gives erased cells the current background color (`bce` in terminfo). Most
+  // do, and then colored areas take far fewer bytes. GNU Screen doesn't by default.
+  erases_in_color: Bool = false,
+}
+
+pub type Painter { options: Options, out: Text, pen: Style, cursor: Cursor, is_cursor_shown: Bool? }
 
 // Starts from a terminal in any state, by resetting its pen and its margins and clearing it.
-pub fn Painter.clearing() -> Painter {
+pub fn Painter.clearing(options: Options) -> Painter {
   Painter {
+    options,
     out: "\u{1b}[m\u{1b}[r\u{1b}[H\u{1b}[J",
     pen: plain,
     cursor: :at(Position { x: 0, y: 0 }),
@@ -18,8 +26,9 @@ pub fn Painter.clearing() -> Painter {
 }
 
 // Starts from what an earlier update left. If that hid the cursor, it could be anywhere.
-pub fn Painter.resuming(cursor: Position?) -> Painter {
+pub fn Painter.resuming(cursor: Position?, options: Options) -> Painter {
   Painter {
+    options,
     out: "",
     pen: plain,
     cursor: if cursor is some(position) { :at(position) } else { :unknown },
@@ -34,12 +43,44 @@ pub fn Painter.resuming(cursor: Position?) -> Painter {
 pub fn Painter.paint_row(edit self, y: Size, shown: [Cell], wanted: [Cell]) {
   require shown.size == wanted.size
 
+  var erased_until = 0, spaces_until = 0
   for x, cell in wanted {
-    if cell.width > 0 and cell != shown[x] {
-      @reach(Position { x, y }, cell.style, wanted)
-      @put(Position { x, y }, wanted)
+    if x < erased_until or cell.width == 0 or cell == shown[x] { continue }
+    position = Position { x, y }
+    if x >= spaces_until and @can_erase_to(cell) {
+      (erasure, end) = choose_erasure(shown, wanted, x)
+      match erasure {
+        :with_spaces => spaces_until = end
+        :to_edge => return @erase_to_edge(position, wanted)
+        :cells(count) => {
+          @reach(position, cell.style, wanted)
+          write_command(edit @out, count, 'X')
+          erased_until = end
+          continue
+        }
+      }
     }
+
+    @reach(position, cell.style, wanted)
+    @put(position, wanted)
   }
+}
+
+// The cells just before the position may be blank too, and it may be cheaper to start with them.
+fn Painter.erase_to_edge(edit self, position: Position, row: [Cell]) {
+  blank = row[position.x]
+  var earliest = position
+  while earliest.x > 0 and row[earliest.x - 1] == blank { earliest.x -= 1 }
+  is_closer = route(@cursor, earliest).size() < route(@cursor, position).size()
+  @reach(if is_closer { earliest } else { position }, blank.style, row)
+  @out.add("\u{1b}[K")
+}
+
+// Makes row y and all those below it blank.
+pub fn Painter.erase_from_row(edit self, y: Size) {
+  @move_to(Position { x: 0, y })
+  @set_pen(plain)
+  @out.add("\u{1b}[J")
 }
 
 // Leaves the pen plain and the cursor as the frame asks, and returns the whole update.
@@ -52,6 +93,17 @@ pub fn Painter.finish(take self, frame: Grid) -> Text {
   }
 
   @out
+}
+
+// An erased cell has no attributes, and at most a background color.
+fn Painter.can_erase_to(self, cell: Cell) -> Bool {
+  erased = if @options.erases_in_color {
+    Style { background: cell.style.background }
+  } else {
+    plain
+  }
+
+  is_blank(cell) and cell.style == erased
 }
 
 // Gets the cursor to the target with the pen in a style. It either moves there, or writes the cells

@@ -1,5 +1,5 @@
 import random
-import screendiff { Grid, Screen, Style, diff, redraw }
+import screendiff { Grid, Options, Screen, Style, diff, redraw }
 import ./emulator { Emulator }
 import ./frames { change, checked_diff, frame_of, random_frame }
 
@@ -60,16 +60,17 @@ test "every short row of narrow and wide characters turns into every other" {
   }
 }
 
-test "a terminal follows a run of frames" (seed: u32) {
-  var rng = random.new(seed), screen = Screen.new()
+test "a terminal follows a run of frames" (seed: u32, options: Options) {
+  var rng = random.new(seed), screen = Screen.new(options)
   width = 1 + rng.below(40)
   height = 1 + rng.below(12)
   var frame = random_frame(edit rng, width, height), terminal = Emulator.used(width, height)
+  terminal.erases_in_color = options.erases_in_color
   for _ in 0..20 {
     output = screen.update(frame)
     terminal.feed(output)
     terminal.expect_frame(frame)
-    expect output.size <= redraw(frame).size
+    expect output.size <= redraw(frame, options).size
     change(edit rng, edit frame)
   }
 }

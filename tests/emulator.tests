@@ -18,6 +18,7 @@ pub data Emulator {
   is_wrap_pending: Bool = false,
   is_cursor_shown: Bool = true,
   pen: Style = Style {},
+  erases_in_color: Bool = false,
 }
 
 // A terminal in the state that some other program left it in.
@@ -105,6 +106,8 @@ fn Emulator.command(edit self, name: Char, parameters: Str) {
     'C' => @move_by(count, 0)
     'D' => @move_by(-count, 0)
     'r' if parameters == "" => @move_to(0, 0)
+    'K' if parameters == "" => @erase(@y, @x, @width)
+    'X' => @erase(@y, @x, @x + count)
     'J' if parameters == "" => {
       @erase(@y, @x, @width)
       for y in @y + 1..@rows.size { @erase(y, 0, @width) }
@@ -130,9 +133,10 @@ fn Emulator.line_feed(edit self) {
 }
 
 fn Emulator.erase(edit self, y: Int, start: Int, end: Int) {
-  expect not @is_wrap_pending and @pen == Style {}
-  @break_halves(y, start, end)
-  for x in start..end { @rows[y][x] = Spot {} }
+  erased = if @erases_in_color { Style { background: @pen.background } } else { Style {} }
+  expect not @is_wrap_pending and @pen == erased
+  expect @rows[y][start].width != 0 and @rows[y][end - 1].width != 2
+  for x in start..end { @rows[y][x] = Spot { style: erased } }
 }
 
 fn Emulator.break_halves(edit self, y: Int, start: Int, end: Int) {

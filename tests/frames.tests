@@ -1,7 +1,7 @@
 // Helpers that make frames and check updates.
 
 import random
-import screendiff { Grid, Style, diff, redraw }
+import screendiff { Grid, Options, Style, diff, redraw }
 import ./emulator { Emulator }
 
 const styles = [
@@ -34,12 +34,13 @@ pub fn frame_of(width: Int, lines: [Str]) -> Grid {
 }
 
 // Checks an update against the rules, and returns it with ^ for each escape.
-pub fn checked_diff(before: Grid, after: Grid) -> Text {
-  output = diff(before, after)
+pub fn checked_diff(before: Grid, after: Grid, options: Options = Options {}) -> Text {
+  output = diff(before, after, options)
   var terminal = Emulator.showing(before)
+  terminal.erases_in_color = options.erases_in_color
   terminal.feed(output)
   terminal.expect_frame(after)
-  expect output.size <= redraw(after).size
+  expect output.size <= redraw(after, options).size
   expect output.is_empty() == (before == after)
   output.replace("\u{1b}", "^")
 }
