@@ -1,7 +1,7 @@
 // Cells, and how text is cut into them.
 
 import unicode
-import ./style { Style }
+import ./style { Color, Style }
 
 // A cell can't hold anything else, so painted text can't carry a command to the terminal.
 type Printable = Char where not it.is_unsafe_to_print()
@@ -97,3 +97,18 @@ fn cell_of(grapheme: Str, style: Style) -> Cell? {
 }
 
 fn takes_space(c: Char) -> Bool { unicode.char_width(c) > 0 }
+
+// Returns a number that's the same for equal cells. It only covers the first character and the
+// colors, which is enough to tell most others apart.
+pub fn fingerprint(cell: Cell) -> u64 {
+  colors = (color_number(cell.style.foreground) << 38) ^ (color_number(cell.style.background) << 12)
+  colors ^ u64(Int(cell.first))
+}
+
+fn color_number(color: Color) -> u64 {
+  match color {
+    :default => 0
+    :indexed(n) => (1 << 24) | u64(n)
+    :rgb(red, green, blue) => (2 << 24) | (u64(red) << 16) | (u64(green) << 8) | u64(blue)
+  }
+}
