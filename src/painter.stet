@@ -3,7 +3,8 @@
 import ./cell { Cell, is_blank, text_size, write_text }
 import ./erasing { choose_erasure }
 import ./grid { Grid, Position }
-import ./motion { Cursor, route, write_command }
+import ./motion { Cursor, command_size, route, write_command }
+import ./scrolling { Shift }
 import ./style { Style, change_size, plain, write_change }
 
 pub data Options {
@@ -34,6 +35,28 @@ pub fn Painter.resuming(cursor: Position?, options: Options) -> Painter {
     cursor: if cursor is some(position) { :at(position) } else { :unknown },
     is_cursor_shown: cursor is not none,
   }
+}
+
+// Deletes or inserts rows on a screen of this height. Unlike scrolling between margins, this leaves
+// no mode set. It's done in column 0, since only some terminals move the cursor there.
+pub fn Painter.shift(edit self, shift: Shift, height: Size) {
+  @set_pen(plain)
+  if shift.kind is :delete and shift.y == 0 and @prefers_line_feeds(shift.count, height) {
+    @move_to(Position { x: 0, y: height - 1 })
+    @out.add("\n".repeat(shift.count))
+  } else {
+    @move_to(Position { x: 0, y: shift.y })
+    write_command(edit @out, shift.count, if shift.kind is :delete { 'M' } else { 'L' })
+  }
+}
+
+// Line feeds on the last row delete rows at the top too, and leave the cursor near the new rows.
+fn Painter.prefers_line_feeds(self, count: Size, height: Size) -> Bool {
+  (top, bottom) = (Position { x: 0, y: 0 }, Position { x: 0, y: height - 1 })
+  first_new = Position { x: 0, y: height - count }
+  by_feeding = route(@cursor, bottom).size() + count + route(:at(bottom), first_new).size()
+  by_deleting = route(@cursor, top).size() + command_size(count) + route(:at(top), first_new).size()
+  by_feeding < by_deleting
 }
 
 // Turns row y from what's shown into what's wanted.

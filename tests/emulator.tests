@@ -108,6 +108,9 @@ fn Emulator.command(edit self, name: Char, parameters: Str) {
     'r' if parameters == "" => @move_to(0, 0)
     'K' if parameters == "" => @erase(@y, @x, @width)
     'X' => @erase(@y, @x, @x + count)
+    'M' | 'L' if @y + count > @rows.size => panic("more rows are shifted than there are")
+    'M' => @shift_rows(@y, @rows.size - count, count)
+    'L' => @shift_rows(@rows.size - count, @y, count)
     'J' if parameters == "" => {
       @erase(@y, @x, @width)
       for y in @y + 1..@rows.size { @erase(y, 0, @width) }
@@ -129,7 +132,14 @@ fn Emulator.move_by(edit self, right: Int, down: Int) {
 // In any other column, the result would depend on whether the driver adds a carriage return.
 fn Emulator.line_feed(edit self) {
   expect @x == 0
-  @move_by(0, 1)
+  if @y == @rows.size - 1 { @shift_rows(0, @y, 1) } else { @move_by(0, 1) }
+}
+
+// Takes rows out at one place, and then puts as many blank ones in at another.
+fn Emulator.shift_rows(edit self, remove_at: Int, insert_at: Int, count: Int) {
+  expect @x == 0 and not @is_wrap_pending and @pen == Style {}
+  @rows.remove_range(remove_at, remove_at + count)
+  for _ in 0..count { @rows.insert(insert_at, List.filled(@width, Spot {})) }
 }
 
 fn Emulator.erase(edit self, y: Int, start: Int, end: Int) {

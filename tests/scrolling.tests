@@ -1,0 +1,60 @@
+import screendiff { Grid }
+import ./frames { checked_diff }
+
+// Each letter stands for a row that's filled with it, and a space for a blank row.
+fn rows_of(letters: Str) -> Grid {
+  var frame = Grid.new(30, letters.size)
+  for y, letter in letters.char_list() { frame.write(0, y, "{letter}".repeat(25)) }
+  frame
+}
+
+// Shows a row that's written in full as <x>.
+fn scrolled(before: Str, after: Str) -> Text {
+  var output = checked_diff(rows_of(before), rows_of(after))
+  for letter in after.replace(" ", "").chars {
+    output = output.replace("{letter}".repeat(25), "<{letter}>")
+  }
+
+  output
+}
+
+test scrolled {
+  "abcdef", "bcdefx"     => "^[6H\n<x>"
+  "abcdef", "xyabcd"     => "^[H^[2L<x>\r\n<y>"
+  "habcds", "hbcdxs"     => "^[2H^[M\n\n\n^[L<x>"
+  "habcds", "hxabcs"     => "^[5H^[M^[2H^[L<x>"
+  "abcdef", "abdef "     => "^[3H^[M"
+  "abcde ", "ab cde"     => "^[3H^[L"
+  "aabbccdd", "abbccdde" => "^[8H\n<e>"
+}
+
+test "two regions scroll in opposite directions" {
+  output = scrolled("habcd-efgis", "hbcdx-yefgs")
+  expect output.count("<") == 2 and output.size < 50
+}
+
+test "every arrangement of a few rows is reached" {
+  for number in 0..6.pow(4) {
+    var letters = ""
+    for place in 0..4 { letters.push("abcdx "[number / 6.pow(place) % 6]) }
+    _ = checked_diff(rows_of("abcd"), rows_of(letters))
+  }
+}
+
+// A pane of text between a sidebar and a scroll bar, which shows the lines from `top` on.
+fn editor(top: Int) -> Grid {
+  var frame = Grid.new(80, 24)
+  for y in 0..24 {
+    line = top + y
+    frame.write(0, y, if y < 3 { "file{y}.txt" } else { "" })
+    frame.write(10, y, "│{(line * 7919 % 10007).to_radix(7, 5).repeat(8 + line % 5)}")
+    frame.write(79, y, if y == top / 2 { "█" } else { "░" })
+  }
+
+  frame
+}
+
+test "a pane scrolls beside a sidebar and a scroll bar" {
+  after = editor(each(9, 11))
+  expect checked_diff(editor(10), after).size < screendiff.redraw(after).size / 8
+}
