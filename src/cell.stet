@@ -44,6 +44,24 @@ pub fn text_size(cell: Cell) -> Int {
   if cell.width == 0 { 0 } else { cell.first.utf8_size() + cell.rest.sum(c => c.utf8_size()) }
 }
 
+// Terminals agree on the width of a letter with accents. They don't agree on an emoji that's made
+// of several characters, or a syllable with a vowel sign, which some join and some draw in parts.
+pub fn has_disputed_width(cell: Cell) -> Bool {
+  is_disputed_part(cell.first) or cell.rest.any(c => takes_space(c) or is_disputed_part(c))
+}
+
+fn is_disputed_part(c: Char) -> Bool {
+  match c {
+    '\0'..='\u{7f}' => false
+    '\u{200d}' | '\u{fe0e}' | '\u{fe0f}' => true  // The joiner, and the text and emoji selectors.
+    '\u{1f1e6}'..='\u{1f1ff}' | '\u{1f3fb}'..='\u{1f3ff}' => true  // Flag letters and skin tones.
+    else => unicode.category(c) is :spacing_mark
+  }
+}
+
+// Returns the most columns that a terminal might take for a cell whose width is disputed.
+pub fn widest(cell: Cell) -> Int { 2 * (1 + cell.rest.count(c => takes_space(c))) }
+
 // Calls `visit` with a cell of width 1 or 2 for each character that a person would see in the text.
 pub fn each_cell(text: Str, style: Style, visit: fn(Cell)) {
   shown = visible_text(text)

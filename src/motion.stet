@@ -2,9 +2,9 @@
 
 import ./grid { Position }
 
-// What's known about the cursor. After a write to the last column it's `past_edge`, holding the
-// row. Terminals disagree about which column that is, so no move counts from there.
-pub type Cursor = unknown | past_edge(Size) | at(Position)
+// What's known about the cursor. It's `in_row` where terminals disagree about its column, as they
+// do after a write to the last one.
+pub type Cursor = unknown | in_row(Size) | at(Position)
 
 type Step =
   | stay
@@ -25,7 +25,7 @@ pub fn route(from: Cursor, to: Position) -> Route {
   absolute = Route { first: :place(to), second: :stay, third: :stay }
   (row, sideways) = match from {
     :unknown => return absolute
-    :past_edge(y) => (y, Step.to_column(to.x))
+    :in_row(y) => (y, Step.to_column(to.x))
     :at(position) => (position.y, along_row(position.x, to.x))
   }
 
@@ -124,7 +124,7 @@ spec data Place { x: Int?, y: Int? }
 spec fn ends_at(route: Route, from: Cursor, to: Position) -> Bool {
   start = match from {
     :unknown => Place { x: none, y: none }
-    :past_edge(y) => Place { x: none, y }
+    :in_row(y) => Place { x: none, y }
     :at(position) => Place { x: position.x, y: position.y }
   }
 

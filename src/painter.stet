@@ -1,6 +1,6 @@
 // Builds one update, and keeps track of what it does to the terminal's cursor and pen.
 
-import ./cell { Cell, is_blank, text_size, write_text }
+import ./cell { Cell, has_disputed_width, is_blank, text_size, widest, write_text }
 import ./erasing { choose_erasure }
 import ./grid { Grid, Position }
 import ./motion { Cursor, command_size, route, write_command }
@@ -66,11 +66,12 @@ fn Painter.prefers_line_feeds(self, count: Size, height: Size) -> Bool {
 pub fn Painter.paint_row(edit self, y: Size, shown: [Cell], wanted: [Cell]) {
   require shown.size == wanted.size
 
-  var erased_until = 0, spaces_until = 0
+  var erased_until = 0, spaces_until = 0, spoiled_until = 0
   for x, cell in wanted {
-    if x < erased_until or cell.width == 0 or cell == shown[x] { continue }
+    if x < erased_until or cell.width == 0 { continue }
+    if x >= spoiled_until and cell == shown[x] { continue }
     position = Position { x, y }
-    if x >= spaces_until and @can_erase_to(cell) {
+    if x >= max(spaces_until, spoiled_until) and @can_erase_to(cell) {
       (erasure, end) = choose_erasure(shown, wanted, x)
       match erasure {
         :with_spaces => spaces_until = end
@@ -85,7 +86,12 @@ pub fn Painter.paint_row(edit self, y: Size, shown: [Cell], wanted: [Cell]) {
     }
 
     @reach(position, cell.style, wanted)
-    @put(position, wanted)
+    if has_disputed_width(cell) {
+      @put_disputed(position, wanted)
+      spoiled_until = max(spoiled_until, x + widest(cell))
+    } else {
+      @put(position, wanted)
+    }
   }
 }
 
@@ -137,6 +143,7 @@ fn Painter.reach(edit self, target: Position, style: Style, row: [Cell]) {
     for x in [if @cursor is :at(position) { position.x } else { 0 }, 0] {
       // Each column takes at least a byte, which rules out a long gap without a look at it.
       if not (0 < target.x - x < best) or row[x].width == 0 or row[target.x].width == 0 { continue }
+      if row[x..target.x].any(cell => has_disputed_width(cell)) { continue }
       size =
         route(@cursor, Position { x, y: target.y }).size() + @rewrite_size(row[x..target.x], style)
       if size < best { (start, best) = (x, size) }
@@ -167,12 +174,29 @@ fn Painter.put(edit self, position: Position, row: [Cell]) {
   cell = row[position.x]
   @set_pen(cell.style)
   write_text(edit @out, cell)
-  end = position.x + cell.width
-  @cursor = if end < row.size {
-    :at(Position { x: end, y: position.y })
-  } else {
-    :past_edge(position.y)
-  }
+  @cursor = cursor_after(position, row)
+}
+
+// Writes a cell that the terminal may draw at another width. In case that's narrower, its columns
+// are blanked first. In case it's wider, it isn't allowed to wrap, and the caller has to paint the
+// cells after it again.
+fn Painter.put_disputed(edit self, position: Position, row: [Cell]) {
+  cell = row[position.x]
+  @set_pen(cell.style)
+  @out.add(" ".repeat(cell.width))
+  @cursor = cursor_after(position, row)
+  @move_to(position)
+
+  may_wrap = position.x + widest(cell) > row.size
+  if may_wrap { @out.add("\u{1b}[?7l") }
+  write_text(edit @out, cell)
+  if may_wrap { @out.add("\u{1b}[?7h") }
+  @cursor = :in_row(position.y)
+}
+
+fn cursor_after(position: Position, row: [Cell]) -> Cursor {
+  end = position.x + row[position.x].width
+  if end < row.size { :at(Position { x: end, y: position.y }) } else { :in_row(position.y) }
 }
 
 fn Painter.move_to(edit self, target: Position) {

@@ -60,12 +60,13 @@ test "every short row of narrow and wide characters turns into every other" {
   }
 }
 
-test "a terminal follows a run of frames" (seed: u32, options: Options) {
+test "a terminal follows a run of frames" (seed: u32, options: Options, joins_emoji: Bool) {
   var rng = random.new(seed), screen = Screen.new(options)
   width = 1 + rng.below(40)
   height = 1 + rng.below(12)
   var frame = random_frame(edit rng, width, height), terminal = Emulator.used(width, height)
   terminal.erases_in_color = options.erases_in_color
+  terminal.joins_emoji = joins_emoji
   for _ in 0..20 {
     output = screen.update(frame)
     terminal.feed(output)

@@ -18,7 +18,9 @@ pub data Emulator {
   is_wrap_pending: Bool = false,
   is_cursor_shown: Bool = true,
   pen: Style = Style {},
+  wraps: Bool = true,
   erases_in_color: Bool = false,
+  joins_emoji: Bool = true,
 }
 
 // A terminal in the state that some other program left it in.
@@ -59,8 +61,22 @@ pub fn Emulator.showing(frame: Grid) -> Emulator {
 
 pub fn Emulator.expect_frame(self, frame: Grid) {
   wanted = Emulator.showing(frame)
-  for y, row in @rows { expect (y, row) == (y, wanted.rows[y]) }
-  expect @pen == Style {}
+  for y, row in @rows {
+    for x, spot in row {
+      if spot == wanted.rows[y][x] { continue }
+
+      // A terminal that can't join an emoji shows what fits of its parts, in the emoji's own
+      // columns.
+      owner = wanted.rows[y][if wanted.rows[y][x].width == 0 { x - 1 } else { x }]
+      if not @joins_emoji and is_joined(owner.text) {
+        expect spot == debris or (spot.style == owner.style and " {owner.text}".contains(spot.text))
+      } else {
+        expect (x, y, spot) == (x, y, wanted.rows[y][x])
+      }
+    }
+  }
+
+  expect @pen == Style {} and @wraps
   expect @is_cursor_shown == (frame.cursor is not none)
   if frame.cursor is some(cursor) {
     expect Position { x: @x, y: @y } == cursor and not @is_wrap_pending
@@ -92,6 +108,11 @@ pub fn Emulator.feed(edit self, output: Str) {
 fn Emulator.command(edit self, name: Char, parameters: Str) {
   if parameters == "?25" and name is 'h' | 'l' {
     @is_cursor_shown = name == 'h'
+    return
+  }
+
+  if parameters == "?7" and name is 'h' | 'l' {
+    @wraps = name == 'h'
     return
   }
 
@@ -154,14 +175,11 @@ fn Emulator.break_halves(edit self, y: Int, start: Int, end: Int) {
   if @rows[y][end - 1].width == 2 { @rows[y][end] = debris }
 }
 
-// An emoji that's made of several characters is drawn as one. Other characters are drawn one by
-// one.
 fn Emulator.print(edit self, text: Str) {
   var last: Int? = none
   for grapheme in unicode.graphemes(text) {
-    width = unicode.display_width(grapheme)
-    if width != grapheme.char_list().sum(c => unicode.char_width(c)) {
-      last = @put(grapheme, width)
+    if @joins_emoji and is_joined(grapheme) {
+      last = @put(grapheme, unicode.display_width(grapheme))
       continue
     }
 
@@ -175,10 +193,14 @@ fn Emulator.print(edit self, text: Str) {
   }
 }
 
+fn is_joined(grapheme: Str) -> Bool {
+  unicode.display_width(grapheme) != grapheme.char_list().sum(c => unicode.char_width(c))
+}
+
 // Returns the column that the character was put in.
 fn Emulator.put(edit self, text: Str, width: Int) -> Int {
-  x = @x
-  expect not @is_wrap_pending and x + width <= @width
+  if @wraps { expect not @is_wrap_pending and @x + width <= @width }
+  x = min(@x, @width - width)
   @break_halves(@y, x, x + width)
   @rows[@y][x] = Spot { text, width, style: @pen }
   if width == 2 { @rows[@y][x + 1] = Spot { text: "", width: 0, style: @pen } }

@@ -25,6 +25,12 @@ const words: List<Text> = [
   "─",
   "🙂",
   "कि",
+  "❤\u{fe0f}",
+  "👍🏽",
+  "🏽",
+  "🇳🇴",
+  "👨\u{200d}👩\u{200d}👧",
+  "❤\u{fe0f}\u{200d}🔥",
 ]
 
 pub fn frame_of(width: Int, lines: [Str]) -> Grid {

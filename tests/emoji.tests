@@ -1,0 +1,36 @@
+// Characters whose width terminals disagree about.
+
+import screendiff { diff }
+import ./emulator { Emulator }
+import ./frames { checked_diff, frame_of }
+
+const heart = "❤\u{fe0f}"
+const family = "👨\u{200d}👩\u{200d}👧"
+
+fn painted_at(x: Int, text: Str) -> Text {
+  before = frame_of(12, ["abcdefghijkl", "a row stays"])
+  var after = copy before
+  after.write(x, 0, text)
+
+  var terminal = Emulator.showing(before)
+  terminal.joins_emoji = false
+  terminal.feed(diff(before, after))
+  terminal.expect_frame(after)
+  checked_diff(before, after)
+}
+
+test painted_at {
+  0, "🙂!"      => "^[H🙂!"
+  0, "{heart}!" => "^[H  \r{heart}^[3G!"
+  0, family     => "^[H  \r{family}^[3Gcdef"
+  10, family    => "^[1;11H  ^[11G^[?7l{family}^[?7h"
+}
+
+test "parts that were painted in separate cells aren't joined" {
+  (first, second) = each(("👍", "🏽"), ("👨\u{200d}", "👩"), ("🇳", "🇴"))
+  before = frame_of(12, ["", "a row stays"])
+  var after = copy before
+  after.write(0, 0, first)
+  after.write(screendiff.text_width(first), 0, "{second}!")
+  expect not checked_diff(before, after).contains("{first}{second}")
+}
