@@ -1,7 +1,8 @@
 import random
 import screendiff { Grid, Options, Screen, Style, diff, redraw }
 import ./emulator { Emulator }
-import ./frames { change, checked_diff, frame_of, random_frame }
+import ./frames { checked_diff, frame_of }
+import ./random_frames { change, random_frame }
 
 test "only the cell that changed is written" {
   before = frame_of(20, ["first line", "second line"])

@@ -1,37 +1,7 @@
 // Helpers that make frames and check updates.
 
-import random
-import screendiff { Grid, Options, Style, diff, redraw }
+import screendiff { Grid, Options, diff, redraw }
 import ./emulator { Emulator }
-
-const styles = [
-  Style {},
-  Style { bold: true },
-  Style { background: :indexed(4) },
-  Style { background: :indexed(4), foreground: :rgb(250, 200, 0) },
-  Style { inverse: true, underline: true },
-]
-
-const words: List<Text> = [
-  "a",
-  "b",
-  " ",
-  "     ",
-  "word",
-  "a longer phrase",
-  "漢",
-  "日本語",
-  "e\u{301}",
-  "─",
-  "🙂",
-  "कि",
-  "❤\u{fe0f}",
-  "👍🏽",
-  "🏽",
-  "🇳🇴",
-  "👨\u{200d}👩\u{200d}👧",
-  "❤\u{fe0f}\u{200d}🔥",
-]
 
 pub fn frame_of(width: Int, lines: [Str]) -> Grid {
   var frame = Grid.new(width, lines.size)
@@ -49,46 +19,4 @@ pub fn checked_diff(before: Grid, after: Grid, options: Options = Options {}) ->
   expect output.size <= redraw(after, options).size
   expect output.is_empty() == (before == after)
   output.replace("\u{1b}", "^")
-}
-
-pub fn random_frame(edit rng: random.Rng, width: Int, height: Int) -> Grid {
-  var frame = Grid.new(width, height)
-  for y in 0..height { scribble(edit rng, edit frame, rng.below(width) - 1, y) }
-  change(edit rng, edit frame)
-  frame
-}
-
-// Makes a few of the changes that a program might make between two frames.
-pub fn change(edit rng: random.Rng, edit frame: Grid) {
-  for _ in 0..rng.below(5) {
-    x = rng.below(frame.width + 1) - 1
-    y = rng.below(frame.height())
-    match rng.below(8) {
-      0 => frame.show_cursor(x, y)
-      1 => frame.hide_cursor()
-      2 => frame.fill(x, y, rng.below(frame.width + 2), rng.below(4), random_style(edit rng))
-      3 => frame.fill(0, y, frame.width, rng.below(frame.height() + 1))
-      4 | 5 => scroll(edit frame, y, y + 1 + rng.below(frame.height() - y), rng.below(7) - 3)
-      else => scribble(edit rng, edit frame, x, y)
-    }
-  }
-}
-
-// Moves the rows in top..bottom up by a distance, or down if it's negative.
-pub fn scroll(edit frame: Grid, top: Int, bottom: Int, distance: Int) {
-  before = copy frame
-  frame.fill(0, top, frame.width, bottom - top)
-  for y in max(top, top - distance)..min(bottom, bottom - distance) {
-    for x, cell in before.cells(y + distance) { frame.write(x, y, cell.text(), cell.style) }
-  }
-}
-
-fn scribble(edit rng: random.Rng, edit frame: Grid, x: Int, y: Int) {
-  var text = ""
-  for _ in 0..=rng.below(6) { text.add(words[rng.below(words.size)]) }
-  frame.write(x, y, text, random_style(edit rng))
-}
-
-fn random_style(edit rng: random.Rng) -> Style {
-  if rng.below(2) == 0 { Style {} } else { styles[rng.below(styles.size)] }
 }

@@ -1,0 +1,28 @@
+# Runs inside tmux for test/tmux.stet. It shows each case's files, and saves what tmux makes of them.
+set -e
+trap 'tmux wait-for -S replayed' EXIT
+
+# The reply to a request for the cursor's position shows that tmux has read all that came before.
+show() {
+  cat "$1"
+  printf '\033[6n'
+  IFS= read -r -t 60 -d R reply
+}
+
+for updates in *.updates; do
+  case=${updates%.updates}
+
+  # Half of the cases have a driver that adds a carriage return to each line feed.
+  if (( case % 2 )); then stty raw -echo opost onlcr; else stty raw -echo; fi
+  show "$case.updates"
+  tmux display-message -p '#{?cursor_flag,#{cursor_x} #{cursor_y},hidden}' > "$case.cursor"
+  show "$case.mask"
+  tmux capture-pane -p > "$case.text"
+  show "$case.border"
+  tmux capture-pane -p -e > "$case.styled"
+
+  show "$case.reference"
+  show "$case.mask"
+  show "$case.border"
+  tmux capture-pane -p -e > "$case.wanted"
+done
