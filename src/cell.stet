@@ -105,9 +105,11 @@ fn letters(grapheme: Str) -> List<Str> {
   letters
 }
 
-// Leaves out any marks at the start, since a terminal would add them to some other cell.
+// Leaves out any marks at the start, which a terminal would add to some other cell, and any joiner
+// at the end, to which tmux would add the next character that it's sent.
 fn cell_of(grapheme: Str, style: Style) -> Cell? {
-  (_, text) = unicode.split_prefix_where(grapheme, c => not takes_space(c))
+  (_, from_letter) = unicode.split_prefix_where(grapheme, c => not takes_space(c))
+  (text, _) = unicode.split_suffix_where(from_letter, c => c == '\u{200d}')
   var unread = text, rest = List<Printable>()
   first = try unread.next_char()
   for c in unread.chars { rest.push(c) }

@@ -17,6 +17,11 @@ test cut {
   "a\u{202e}b\r\n"                    => "a:1 b:1 �:1 �:1"
 }
 
+test "a cell never ends with a joiner" {
+  expect cut("👨\u{200d}") == "👨:2"
+  expect cut("👨\u{200d}👩\u{200d}👧🏽🏽") == "👨:2 👩:2 👧:2 🏽:2 🏽:2"
+}
+
 test "any text is cut into printable cells that take space" (text: Str) {
   each_cell(text, Style {}, cell => {
     expect cell.width > 0 and unicode.display_width(cell.text()) == cell.width

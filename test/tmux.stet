@@ -7,7 +7,7 @@ import screendiff { Cell, Color, Grid, Options, Screen }
 import system { Env, any_path }
 import ../tests/random_frames { change, random_frame }
 
-const case_count = 200
+const case_count = 500
 const width = 40
 const height = 12
 const replay: [u8] = embed "../tests/replay.bash"
@@ -103,12 +103,13 @@ fn main() -> u8 {
     for case in 0..case_count { frames.push(save_case(folder, case)) }
     io.save("{folder}/replay.bash", replay, durable: false)
 
-    // The server ends with its only session, which outlasts the replay so that the wait is
-    // answered.
-    tmux = "LC_ALL=C.UTF-8 tmux -u -f /dev/null -S ./socket"
-    session = "new-session -d -x {width} -y {height} 'bash replay.bash; sleep 5'"
-    command = "{tmux} {session} \\; wait-for replayed && {tmux} kill-server"
-    _ = exec.output(exec.any_shell("sh", command), exec.Start { folder }, timeout: 2m)
+    start = exec.Start { folder, settings: [exec.EnvVar { name: "LC_ALL", value: "C.UTF-8" }] }
+    _ = exec.output(
+      "tmux -S ./socket -u -f /dev/null new -d -x {width} -y {height} bash replay.bash",
+      start,
+    )
+    _ = exec.output("tmux -S ./socket wait-for replayed", start, timeout: 4m)
+    _ = exec.output("tmux -S ./socket kill-server", start)
 
     var failures = 0
     for case, frame in frames {

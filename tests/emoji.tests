@@ -27,10 +27,18 @@ test painted_at {
 }
 
 test "parts that were painted in separate cells aren't joined" {
-  (first, second) = each(("👍", "🏽"), ("👨\u{200d}", "👩"), ("🇳", "🇴"))
+  (first, second) = each(("👍", "🏽"), ("🇳", "🇴"))
   before = frame_of(12, ["", "a row stays"])
   var after = copy before
   after.write(0, 0, first)
   after.write(screendiff.text_width(first), 0, "{second}!")
   expect not checked_diff(before, after).contains("{first}{second}")
+}
+
+test "a joiner at the end of a cell isn't sent" {
+  before = frame_of(12, ["", "a row stays"])
+  var after = copy before
+  after.write(0, 0, "👨\u{200d}")
+  after.write(2, 0, "👩")
+  expect checked_diff(before, after) == "^[H👨👩"
 }

@@ -1,6 +1,8 @@
 # Runs inside tmux for test/tmux.stet. It shows each case's files, and saves what tmux makes of them.
 set -e
-trap 'tmux wait-for -S replayed' EXIT
+
+# The server ends with this script, so the script stays until the wait has been answered.
+trap 'tmux wait-for -S replayed; sleep 5' EXIT
 
 # The reply to a request for the cursor's position shows that tmux has read all that came before.
 show() {
