@@ -1,0 +1,60 @@
+// Times updates of large grids, and checks that a scroll is found whatever their shape.
+
+import clock { Clock }
+import random
+import screendiff { Grid, Screen, Style, redraw }
+
+// Each row is filled with words and colors that depend only on its line number.
+fn page(width: Size, lines: [Int]) -> Grid {
+  var frame = Grid.new(width, lines.size)
+  for y, line in lines {
+    var rng = random.new(u64(line))
+    for x in 0..width by 8 {
+      word = if rng.below(8) == 0 { "漢字{rng.below(1000)}" } else { "w{rng.below(1_000_000)}" }
+      frame.write(x, y, word, Style { foreground: :indexed(u8(rng.below(8))) })
+    }
+  }
+
+  frame
+}
+
+// Returns the size of the update.
+fn timed_update(name: Str, before: Grid, after: Grid) -> Int {
+  var screen = Screen.new()
+  _ = screen.update(before)
+  start = Clock.monotonic()
+  size = screen.update(after).size
+  Console.print("  {name}: {size} bytes in {Clock.monotonic() - start}")
+  size
+}
+
+fn finds_scroll(width: Size, height: Size) -> Bool {
+  var lines = List.filled_by(height, y => y), rng = random.new(1)
+  start = Clock.monotonic()
+  before = page(width, lines)
+  painting = Clock.monotonic() - start
+  full_size = redraw(before).size
+  Console.print("{width} x {height}: painted in {painting}, and a redraw is {full_size} bytes")
+
+  var typed = copy before
+  typed.write(width / 2, height / 2, "!")
+  rng.shuffle(edit lines)
+  _ = timed_update("unchanged", before, before)
+  _ = timed_update("one cell", before, typed)
+  _ = timed_update("shuffled", before, page(width, lines))
+  _ = timed_update("all new", before, page(width, List.filled_by(height, y => height + y)))
+  scroll_size = timed_update("scrolled", before, page(width, List.filled_by(height, y => y + 1)))
+  scroll_size < 2 * full_size / height + 20
+}
+
+fn main() -> u8 {
+  // A terminal reports each of its dimensions in 16 bits.
+  for (width, height) in [(80, 24), (240, 70), (1000, 500), (65_535, 8), (16, 65_535)] {
+    if not finds_scroll(width, height) {
+      Console.print("The scroll took more bytes than two rows would.")
+      return 1
+    }
+  }
+
+  0
+}
