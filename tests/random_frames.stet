@@ -56,7 +56,7 @@ pub fn change(edit rng: random.Rng, edit frame: Grid) {
 }
 
 // Moves the rows in top..bottom up by a distance, or down if it's negative.
-fn scroll(edit frame: Grid, top: Int, bottom: Int, distance: Int) {
+pub fn scroll(edit frame: Grid, top: Int, bottom: Int, distance: Int) {
   before = copy frame
   frame.fill(0, top, frame.width, bottom - top)
   for y in max(top, top - distance)..min(bottom, bottom - distance) {

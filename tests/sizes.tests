@@ -1,0 +1,77 @@
+// An update that always redrew the screen would be exact too, so these check that output is short.
+
+import random
+import screendiff { Color, Grid, Options, Style, redraw }
+import ../src/cell { has_disputed_width }
+import ./frames { checked_diff }
+import ./random_frames { random_frame, scroll }
+
+fn color_codes(color: Color, black: Int) -> Text {
+  match color {
+    :default => ""
+    :indexed(n) => if n < 8 { ";{black + n}" } else { ";{black + 8};5;{n}" }
+    :rgb(red, green, blue) => ";{black + 8};2;{red};{green};{blue}"
+  }
+}
+
+// The way that a program would redraw without this package, for the styles of `random_frame`.
+fn plain_redraw(frame: Grid) -> Text {
+  var out = "^[m^[r^[H^[J", pen = Style {}
+  for y in 0..frame.height() {
+    if y > 0 { out.add("\r\n") }
+    for cell in frame.cells(y) {
+      if cell.style != pen {
+        pen = cell.style
+        out.add("^[0{color_codes(pen.foreground, 30)}{color_codes(pen.background, 40)}")
+        for (is_on, code) in [(pen.bold, 1), (pen.underline, 4), (pen.inverse, 7)] {
+          if is_on { out.add(";{code}") }
+        }
+
+        out.add("m")
+      }
+
+      out.add(cell.text())
+    }
+  }
+
+  if pen != Style {} { out.add("^[m") }
+  out + if frame.cursor is some(at) { "^[{at.y + 1};{at.x + 1}H^[?25h" } else { "^[?25l" }
+}
+
+// Guarding a character of disputed width takes extra bytes, which a plain redraw doesn't spend.
+fn without_disputed(take frame: Grid) -> Grid {
+  for y in 0..frame.height() {
+    for x, cell in copy frame.cells(y) {
+      if has_disputed_width(cell) { frame.write(x, y, "#".repeat(cell.width), cell.style) }
+    }
+  }
+
+  frame
+}
+
+test "a redraw is no longer than writing every cell" (seed: u32, options: Options) {
+  var rng = random.new(seed)
+  width = 1 + rng.below(40)
+  height = 1 + rng.below(12)
+  frame = without_disputed(random_frame(edit rng, width, height))
+  expect redraw(frame, options).size <= plain_redraw(frame).size
+}
+
+test "any region that scrolls costs a few bytes, however much text it holds" {
+  var before = Grid.new(40, 9), rng = random.new(1)
+  for y in 0..9 {
+    for x in 0..40 by 4 { before.write(x, y, "{rng.below(10_000).zero_pad(4)}") }
+  }
+
+  for top in 0..9 {
+    for bottom in top + 2..=9 {
+      for distance in top - bottom + 1..bottom - top {
+        var after = copy before
+        scroll(edit after, top, bottom, distance)
+
+        // That's two moves and two shifts, of four bytes each.
+        expect checked_diff(before, after).size <= 16
+      }
+    }
+  }
+}
