@@ -55,7 +55,8 @@ fn is_disputed_part(c: Char) -> Bool {
     '\0'..='\u{7f}' => false
     '\u{200d}' | '\u{fe0e}' | '\u{fe0f}' => true  // The joiner, and the text and emoji selectors.
     '\u{1f1e6}'..='\u{1f1ff}' | '\u{1f3fb}'..='\u{1f3ff}' => true  // Flag letters and skin tones.
-    else => unicode.category(c) is :spacing_mark
+    '\u{ad}' => true  // The soft hyphen, which some terminals hide.
+    else => unicode.category(c) is :spacing_mark | :unassigned
   }
 }
 

@@ -35,6 +35,11 @@ test "parts that were painted in separate cells aren't joined" {
   expect not checked_diff(before, after).contains("{first}{second}")
 }
 
+test "the cursor isn't trusted after a soft hyphen or an unassigned character" {
+  odd = each("\u{ad}", "\u{378}")
+  expect painted_at(0, "{odd}!") == "^[H \r{odd}^[2G!"
+}
+
 test "a joiner at the end of a cell isn't sent" {
   before = frame_of(12, ["", "a row stays"])
   var after = copy before
