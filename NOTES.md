@@ -11,3 +11,14 @@
 3. An update is never longer than a full redraw.
 4. I never see half of a wide character, in a grid or on the terminal.
 5. Text that I paint can't take control of the terminal, whoever wrote it.
+
+## Other rules
+- A frame includes its cursor, so moving, showing or hiding that is a change. A cursor outside the grid is hidden.
+- Every update leaves the terminal's style plain.
+- A frame of another size than the last is redrawn in full. A grid with no cells needs no output.
+- Painting over half of a wide character turns the other half into a space in the old style. A wide character that's cut by the grid's edge is shown as a space.
+- Characters that take no space are left out if they have nothing to attach to in the same `write`. So are marks that change the direction of text, and a joiner at the end of a cell.
+- A character of ambiguous East Asian width takes one column. A cluster that's wider than two columns is cut into several cells.
+- The disputed widths are those of joined emoji, flags, skin tones, syllables with a vowel sign, soft hyphens and unassigned characters. Each costs some extra bytes, and one near the right edge leaves the terminal's automatic wrapping turned on.
+- Scrolling the whole screen may add lines to the terminal's scrollback, unless the program is on the alternate screen.
+- Only whole rows are scrolled. Text that moves sideways is written again.

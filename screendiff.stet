@@ -8,14 +8,13 @@ import ./src/painter
 import ./src/style
 import ./src/update
 
-pub type Width = cell.Width
-
 pub type Cell = cell.Cell
 pub type Color = style.Color
 pub type Grid = grid.Grid
 pub type Options = painter.Options
 pub type Position = grid.Position
 pub type Style = style.Style
+pub type Width = cell.Width
 
 // Returns the number of columns that `Grid.write` takes for the text, if none of it is clipped.
 pub fn text_width(text: Str) -> Size {
