@@ -95,9 +95,11 @@ fn Paths.cheapest(self) -> List<Node> {
   var node = Node { y: bottom, lane: lane else panic("there is a lane") }
   var nodes: List<Node> = [node]
   while node.y > 0 or @offsets[node.lane] != 0 {
-    decreases node.y * @offsets.size + node.lane
+    decreases (node.y, node.lane)
 
-    node = @arrivals[node.y][node.lane]?.from else panic("a path only has nodes that were reached")
+    from = @arrivals[node.y][node.lane]?.from else panic("a path only has nodes that were reached")
+    if (from.y, from.lane) >= (node.y, node.lane) { panic("a path never goes back") }
+    node = from
     nodes.push(node)
   }
 
