@@ -10,6 +10,9 @@ pub data Spot { text: Text = " ", width: Int = 1, style: Style = Style {} }
 // some don't, so it equals nothing that can be painted.
 const debris = Spot { text: "debris" }
 
+// What a terminal does with a character that it doesn't know, or has its own width for.
+pub type Drawing = dropped | narrow | wide
+
 pub data Emulator {
   width: Int,
   rows: List<List<Spot>>,
@@ -21,6 +24,7 @@ pub data Emulator {
   wraps: Bool = true,
   erases_in_color: Bool = false,
   joins_emoji: Bool = true,
+  drawings: Map<Char, Drawing> = Map(),  // Any other character has the width that a grid gives it.
 }
 
 // A terminal in the state that some other program left it in.
@@ -64,6 +68,16 @@ pub fn Emulator.expect_frame(self, frame: Grid) {
   for y, row in @rows {
     for x, spot in row {
       if spot == wanted.rows[y][x] { continue }
+
+      // A cell that's drawn in the terminal's own way may look wrong, but holds nothing from
+      // another.
+      cells = frame.cells(y)
+      cell = cells[if cells[x].width == 0 { x - 1 } else { x }]
+      if @has_own_drawing(cell.text()) {
+        is_own = spot.text.char_list().all(c => " {cell.text()}".contains("{c}"))
+        expect spot == debris or (spot.style == cell.style and is_own)
+        continue
+      }
 
       // A terminal that can't join an emoji shows what fits of its parts, in the emoji's own
       // columns.
@@ -178,13 +192,19 @@ fn Emulator.break_halves(edit self, y: Int, start: Int, end: Int) {
 fn Emulator.print(edit self, text: Str) {
   var last: Int? = none
   for grapheme in unicode.graphemes(text) {
-    if @joins_emoji and is_joined(grapheme) {
+    if @joins_emoji and is_joined(grapheme) and not @has_own_drawing(grapheme) {
       last = @put(grapheme, unicode.display_width(grapheme))
       continue
     }
 
     for c in grapheme.chars {
-      if unicode.char_width(c) > 0 {
+      if @drawings.get(c) is some(drawing) {
+        match drawing {
+          :dropped => {}
+          :narrow => last = @put("{c}", 1)
+          :wide => last = @put("{c}", 2)
+        }
+      } else if unicode.char_width(c) > 0 {
         last = @put("{c}", unicode.char_width(c))
       } else {
         @rows[@y][last else panic("a mark with no letter")].text.push_char(c)
@@ -192,6 +212,8 @@ fn Emulator.print(edit self, text: Str) {
     }
   }
 }
+
+fn Emulator.has_own_drawing(self, text: Str) -> Bool { text.char_list().any(c => @drawings.has(c)) }
 
 fn is_joined(grapheme: Str) -> Bool {
   unicode.display_width(grapheme) != grapheme.char_list().sum(c => unicode.char_width(c))
