@@ -1,16 +1,20 @@
 // Characters whose width depends on how old the terminal is.
 
-import screendiff { Grid, Position, Screen }
+import screendiff { Grid, Position, Screen, Style }
+import unicode
+import ../src/cell { each_cell, has_disputed_width }
 import ./emulator { Drawing, Emulator, Spot }
 import ./frames { checked_diff, frame_of }
+import ./unsettled_chars { every_unsettled_char, unsettled_ranges }
 
+// The widths that tmux 3.3a has.
 const tmux_drawings =
   Map<Char, Drawing>.of_pairs([('☰', :narrow), ('🩷', :dropped), ('🫨', :dropped), ('㉈', :wide)])
 
-// Shows the frames in turn on a terminal that has tmux 3.3a's widths, and checks each.
-fn shown_on_tmux(frames: [Grid]) -> Emulator {
+// Shows the frames in turn, and checks each.
+fn shown_with(drawings: Map<Char, Drawing>, frames: [Grid]) -> Emulator {
   var screen = Screen.new(), terminal = Emulator.used(frames[0].width, frames[0].height())
-  terminal.drawings = tmux_drawings
+  terminal.drawings = drawings
   for frame in frames {
     terminal.feed(screen.update(frame))
     terminal.expect_frame(frame)
@@ -28,18 +32,18 @@ fn text_of(spots: [Spot]) -> Text { spots.map(spot => spot.text).join("") }
 
 test "a number that follows a menu icon or a recent emoji is updated in place" {
   before = frame_of(20, ["{each("☰", "🩷", "🫨")} Inbox has 3 new", ""])
-  terminal = shown_on_tmux([before, painted(before, 13, 0, "4")])
+  terminal = shown_with(tmux_drawings, [before, painted(before, 13, 0, "4")])
   expect text_of(terminal.rows[0][2..=17]) == " Inbox has 4 new"
 }
 
 test "a number that follows a character that's drawn too wide is updated in place" {
   before = frame_of(20, ["㉈ Inbox has 3 new", ""])
-  terminal = shown_on_tmux([before, painted(before, 12, 0, "4")])
+  terminal = shown_with(tmux_drawings, [before, painted(before, 12, 0, "4")])
   expect text_of(terminal.rows[0][2..=16]) == "Inbox has 4 new"
 }
 
 test "a character that's drawn too wide in the bottom right corner doesn't scroll the screen" {
-  terminal = shown_on_tmux([frame_of(10, ["top", "bottom   ㉈"])])
+  terminal = shown_with(tmux_drawings, [frame_of(10, ["top", "bottom   ㉈"])])
   expect text_of(terminal.rows[0]).trim_end() == "top"
   expect text_of(terminal.rows[1]).starts_with("bottom")
 }
@@ -48,17 +52,50 @@ test "the cursor is in its place after an emoji that the terminal drops" {
   var before = frame_of(20, ["> ", ""]), after = frame_of(20, ["> 🩷", ""])
   before.show_cursor(2, 0)
   after.show_cursor(4, 0)
-  terminal = shown_on_tmux([before, after])
+  terminal = shown_with(tmux_drawings, [before, after])
   expect Position { x: terminal.x, y: terminal.y } == Position { x: 4, y: 0 }
 }
 
 test "nothing is left under an icon that's drawn too narrow" {
   before = frame_of(20, ["abcdef", "a row that stays"])
-  terminal = shown_on_tmux([before, painted(before, 2, 0, "☰")])
+  terminal = shown_with(tmux_drawings, [before, painted(before, 2, 0, "☰")])
   expect text_of(terminal.rows[0][..6]) == "ab☰ ef"
 }
 
 test "characters that terminals agree on cost no extra bytes" {
   before = frame_of(20, ["", "a row that stays"])
   expect checked_diff(before, painted(before, 0, 0, "🙂漢é─!")) == "^[H🙂漢é─!"
+}
+
+test "every other cell is right, whatever width an unsettled character gets" {
+  drawing = each(Drawing.all)
+  before = frame_of(12, ["abcdefghijkl", "mnopqrstuvwx"])
+  for (first, last) in unsettled_ranges() {
+    for c in [first, last] {
+      for text in ["{c}", "x{c}", "漢{c}{c}"] {
+        var after = painted(before, 1, 0, text)
+        after.show_cursor(8, 0)
+        _ = shown_with(Map.of_pairs([(c, drawing)]), [before, after, before])
+      }
+    }
+  }
+}
+
+// These are guarded because terminals join them in different ways, or hide them.
+fn is_joined_or_hidden(c: Char) -> Bool {
+  c is '\u{ad}' | '\u{200d}' | '\u{fe0e}' | '\u{fe0f}' | '🇦'..='🇿' | '🏻'..='🏿'
+    or unicode.category(c) is :spacing_mark
+}
+
+test "of all the characters, just those that terminals may disagree on are guarded" {
+  set_time_limit(120s)
+  expect unicode.version == "17.0.0"  // A later one has more to list in unsettled_chars.stet.
+  unsettled = every_unsettled_char()
+  for code in 0..0x11_0000 {
+    c = Char.of(u32(code)) else continue
+    is_disputed = unsettled.has(c) or unicode.category(c) is :unassigned or is_joined_or_hidden(c)
+    each_cell(if unicode.char_width(c) > 0 { "{c}" } else { "a{c}\u{301}" }, Style {}, cell => {
+      if cell.text().contains("{c}") { expect (c, has_disputed_width(cell)) == (c, is_disputed) }
+    })
+  }
 }
