@@ -2,6 +2,7 @@
 
 import unicode
 import ./style { Color, Style }
+import ./unicode_14
 
 // A cell can't hold anything else, so painted text can't carry a command to the terminal.
 type Printable = Char where not it.is_unsafe_to_print()
@@ -56,12 +57,27 @@ fn is_disputed_part(c: Char) -> Bool {
     '\u{200d}' | '\u{fe0e}' | '\u{fe0f}' => true  // The joiner, and the text and emoji selectors.
     '\u{1f1e6}'..='\u{1f1ff}' | '\u{1f3fb}'..='\u{1f3ff}' => true  // Flag letters and skin tones.
     '\u{ad}' => true  // The soft hyphen, which some terminals hide.
-    else => unicode.category(c) is :spacing_mark | :unassigned
+    else => unicode.category(c) is :spacing_mark or is_unsettled(c)
   }
 }
 
+// Returns true if a terminal may give the character no columns, one or two. That's so unless
+// Unicode 14.0 had it, at the width that it has now.
+fn is_unsettled(c: Char) -> Bool {
+  if c is '\u{3248}'..='\u{324f}' { return true }  // These are narrow, but glibc makes them wide.
+  edges = match unicode.char_width(c) {
+    0 => unicode_14.zero_width
+    1 => unicode_14.narrow
+    else => unicode_14.wide
+  }
+
+  edges.partition_point(edge => edge <= Int(c)) % 2 == 0
+}
+
 // Returns the most columns that a terminal might take for a cell whose width is disputed.
-pub fn widest(cell: Cell) -> Int { 2 * (1 + cell.rest.count(c => takes_space(c))) }
+pub fn widest(cell: Cell) -> Int {
+  2 * (1 + cell.rest.count(c => takes_space(c) or is_unsettled(c)))
+}
 
 // Calls `visit` with a cell of width 1 or 2 for each character that a person would see in the text.
 pub fn each_cell(text: Str, style: Style, visit: fn(Cell)) {
