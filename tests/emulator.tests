@@ -11,7 +11,7 @@ pub data Spot { text: Text = " ", width: Int = 1, style: Style = Style {} }
 const debris = Spot { text: "debris" }
 
 // What a terminal does with a character that it doesn't know, or has its own width for.
-pub type Drawing = dropped | narrow | wide
+pub type Drawing = dropped | as_mark | narrow | wide
 
 pub data Emulator {
   width: Int,
@@ -192,24 +192,43 @@ fn Emulator.break_halves(edit self, y: Int, start: Int, end: Int) {
 fn Emulator.print(edit self, text: Str) {
   var last: Int? = none
   for grapheme in unicode.graphemes(text) {
-    if @joins_emoji and is_joined(grapheme) and not @has_own_drawing(grapheme) {
+    if @has_own_drawing(grapheme) {
+      for c in grapheme.chars { @print_in_own_way(c) }
+      continue
+    }
+
+    if @joins_emoji and is_joined(grapheme) {
       last = @put(grapheme, unicode.display_width(grapheme))
       continue
     }
 
     for c in grapheme.chars {
-      if @drawings.get(c) is some(drawing) {
-        match drawing {
-          :dropped => {}
-          :narrow => last = @put("{c}", 1)
-          :wide => last = @put("{c}", 2)
-        }
-      } else if unicode.char_width(c) > 0 {
+      if unicode.char_width(c) > 0 {
         last = @put("{c}", unicode.char_width(c))
       } else {
         @rows[@y][last else panic("a mark with no letter")].text.push_char(c)
       }
     }
+  }
+}
+
+fn Emulator.print_in_own_way(edit self, c: Char) {
+  width = match @drawings.get(c) {
+    none => unicode.char_width(c)
+    some(:dropped) => return
+    some(:as_mark) => 0
+    some(:narrow) => 1
+    some(:wide) => 2
+  }
+
+  if width == 0 { @attach(c) } else if @wraps or width <= @width { _ = @put("{c}", width) }
+}
+
+// Adds a mark to whatever is left of the cursor, as tmux does.
+fn Emulator.attach(edit self, c: Char) {
+  x = if @is_wrap_pending and @wraps { @x } else { @x - 1 }
+  if x >= 0 {
+    @rows[@y][if @rows[@y][x].width == 0 { x - 1 } else { x }].text.push_char(c)
   }
 }
 

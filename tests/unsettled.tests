@@ -1,6 +1,6 @@
 // Characters whose width depends on how old the terminal is.
 
-import screendiff { Grid, Position, Screen, Style }
+import screendiff { Grid, Position, Screen, Style, text_width }
 import unicode
 import ../src/cell { each_cell, has_disputed_width }
 import ./emulator { Drawing, Emulator, Spot }
@@ -8,8 +8,14 @@ import ./frames { checked_diff, frame_of }
 import ./unsettled_chars { every_unsettled_char, unsettled_ranges }
 
 // The widths that tmux 3.3a has.
-const tmux_drawings =
-  Map<Char, Drawing>.of_pairs([('☰', :narrow), ('🩷', :dropped), ('🫨', :dropped), ('㉈', :wide)])
+const tmux_drawings = Map<Char, Drawing>.of_pairs([
+  ('☰', :narrow),
+  ('🩷', :dropped),
+  ('🫨', :dropped),
+  ('㉈', :wide),
+  ('\u{ece}', :dropped),
+  ('\u{1171e}', :as_mark),
+])
 
 // Shows the frames in turn, and checks each.
 fn shown_with(drawings: Map<Char, Drawing>, frames: [Grid]) -> Emulator {
@@ -98,4 +104,17 @@ test "of all the characters, just those that terminals may disagree on are guard
       if cell.text().contains("{c}") { expect (c, has_disputed_width(cell)) == (c, is_disputed) }
     })
   }
+}
+
+test "an unsettled character adds nothing to the cell on its left" {
+  left = each("b", "漢", "❤\u{fe0f}")
+  text = each("\u{1171e}", "🩷\u{fe0f}", "🩷\u{200d}🔥")
+  before = frame_of(12, ["a{left}", "a row stays"])
+  after = painted(before, 1 + text_width(left), 0, text)
+  _ = shown_with(tmux_drawings, [before, after])
+}
+
+test "an unsettled character in the last column leaves the one before it as it was" {
+  before = frame_of(4, ["abcd", "efgh"])
+  _ = shown_with(tmux_drawings, [before, painted(before, 3, 0, each("㉈", "a\u{301}\u{ece}"))])
 }
