@@ -5,7 +5,7 @@ import io
 import random
 import screendiff { Cell, Color, Grid, Options, Screen }
 import system { Env, any_path }
-import ../tests/random_frames { change, random_frame }
+import ../tests/random_frames { change, random_frame, unsettled_chars }
 
 const case_count = 500
 const width = 40
@@ -14,7 +14,9 @@ const replay: [u8] = embed "../tests/replay.bash"
 
 // tmux has its own widths for these, so they're covered with # before the comparison.
 fn is_masked(cell: Cell) -> Bool {
-  cell.width == 2 and (cell.text().char_count() > 1 or cell.text() == "🏽")
+  text = cell.text()
+  (cell.width == 2 and (text.char_count() > 1 or text == "🏽"))
+    or text.char_list().any(c => unsettled_chars.contains("{c}"))
 }
 
 fn move_to(x: Int, y: Int) -> Text { "\u{1b}[{y + 1};{x + 1}H" }
@@ -64,8 +66,9 @@ fn save_case(folder: Path, case: Int) -> Grid {
     border.add("{move_to(width - 2, y)}||")
     for x, cell in frame.cells(y) {
       if is_masked(cell) {
-        masked.write(x, y, "##")
-        mask.add("{move_to(x, y)}##")
+        cover = "#".repeat(cell.width)
+        masked.write(x, y, cover)
+        mask.add("{move_to(x, y)}{cover}")
       }
     }
   }

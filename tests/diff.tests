@@ -1,8 +1,8 @@
 import random
 import screendiff { Grid, Options, Screen, Style, diff, redraw }
-import ./emulator { Emulator }
+import ./emulator { Drawing, Emulator }
 import ./frames { checked_diff, frame_of }
-import ./random_frames { change, random_frame }
+import ./random_frames { change, random_frame, unsettled_chars }
 
 test "only the cell that changed is written" {
   before = frame_of(20, ["first line", "second line"])
@@ -61,13 +61,24 @@ test "every short row of narrow and wide characters turns into every other" {
   }
 }
 
-test "a terminal follows a run of frames" (seed: u32, options: Options, joins_emoji: Bool) {
+test "a terminal follows a run of frames" (
+  seed: u32,
+  options: Options,
+  joins_emoji: Bool,
+  has_own_widths: Bool,
+) {
   var rng = random.new(seed), screen = Screen.new(options)
   width = 1 + rng.below(40)
   height = 1 + rng.below(12)
   var frame = random_frame(edit rng, width, height), terminal = Emulator.used(width, height)
   terminal.erases_in_color = options.erases_in_color
   terminal.joins_emoji = joins_emoji
+  if has_own_widths {
+    for c in unsettled_chars.chars {
+      terminal.drawings[c] = Drawing.all[rng.below(Drawing.all.size)]
+    }
+  }
+
   for _ in 0..20 {
     output = screen.update(frame)
     terminal.feed(output)

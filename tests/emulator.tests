@@ -10,6 +10,9 @@ pub data Spot { text: Text = " ", width: Int = 1, style: Style = Style {} }
 // some don't, so it equals nothing that can be painted.
 const debris = Spot { text: "debris" }
 
+// The text of a spot that was changed by the writing of a cell to its right.
+const marred = "marred"
+
 // What a terminal does with a character that it doesn't know, or has its own width for.
 pub type Drawing = dropped | as_mark | narrow | wide
 
@@ -69,13 +72,14 @@ pub fn Emulator.expect_frame(self, frame: Grid) {
     for x, spot in row {
       if spot == wanted.rows[y][x] { continue }
 
-      // A cell that's drawn in the terminal's own way may look wrong, but holds nothing from
-      // another.
       cells = frame.cells(y)
       cell = cells[if cells[x].width == 0 { x - 1 } else { x }]
+      if spot.text == marred and may_outgrow(cell.text()) { continue }
+
+      // A cell that's drawn in the terminal's own way may look wrong, but shows nothing stale.
       if @has_own_drawing(cell.text()) {
         is_own = spot.text.char_list().all(c => " {cell.text()}".contains("{c}"))
-        expect spot == debris or (spot.style == cell.style and is_own)
+        expect spot == debris or spot.text == marred or (spot.style == cell.style and is_own)
         continue
       }
 
@@ -193,7 +197,12 @@ fn Emulator.print(edit self, text: Str) {
   var last: Int? = none
   for grapheme in unicode.graphemes(text) {
     if @has_own_drawing(grapheme) {
+      on_left = copy @rows[@y][..@x]
       for c in grapheme.chars { @print_in_own_way(c) }
+      for x, spot in on_left {
+        if @rows[@y][x] != spot { @rows[@y][x].text = marred }
+      }
+
       continue
     }
 
@@ -233,6 +242,12 @@ fn Emulator.attach(edit self, c: Char) {
 }
 
 fn Emulator.has_own_drawing(self, text: Str) -> Bool { text.char_list().any(c => @drawings.has(c)) }
+
+// Such a cell and an unsettled one after it can each spoil the other, and NOTES.md says which wins.
+fn may_outgrow(text: Str) -> Bool {
+  parts = text.char_list().filter(c => unicode.char_width(c) > 0)
+  parts.size > 1 or parts.any(c => unicode.category(c) is :spacing_mark)
+}
 
 fn is_joined(grapheme: Str) -> Bool {
   unicode.display_width(grapheme) != grapheme.char_list().sum(c => unicode.char_width(c))

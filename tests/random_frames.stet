@@ -30,7 +30,19 @@ const words: List<Text> = [
   "🇳🇴",
   "👨\u{200d}👩\u{200d}👧",
   "❤\u{fe0f}\u{200d}🔥",
+  "☰",
+  "㉈",
+  "🩷",
+  "🩷\u{fe0f}",
+  "🩷\u{200d}🔥",
+  "🫷🏽",
+  "e\u{301}\u{ece}",
+  "\u{1171e}",
+  "\u{1faff}",
 ]
+
+// Those in the words whose width depends on the terminal.
+pub const unsettled_chars = "☰㉈🩷🫷\u{ece}\u{1171e}\u{1faff}"
 
 pub fn random_frame(edit rng: random.Rng, width: Int, height: Int) -> Grid {
   var frame = Grid.new(width, height)
