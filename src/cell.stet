@@ -61,6 +61,11 @@ fn is_disputed_part(c: Char) -> Bool {
   }
 }
 
+// Such a cell's width is disputed too.
+pub fn has_unsettled_part(cell: Cell) -> Bool {
+  is_unsettled(cell.first) or cell.rest.any(c => is_unsettled(c))
+}
+
 // Returns true if a terminal may give the character no columns, one or two. That's so unless
 // Unicode 14.0 had it, at the width that it has now.
 fn is_unsettled(c: Char) -> Bool {

@@ -1,6 +1,6 @@
 // Weighs erasing a run of blank cells against writing spaces over it.
 
-import ./cell { Cell }
+import ./cell { Cell, has_unsettled_part }
 import ./motion { command_size }
 
 pub type Erasure = with_spaces | to_edge | cells(Size)
@@ -15,6 +15,10 @@ pub fn choose_erasure(shown: [Cell], wanted: [Cell], x: Size) -> (Erasure, Size)
   claim every column in x..result.1 { wanted[column] == wanted[x] }
   claim if result.0 is :to_edge { result.1 == wanted.size }
   claim if result.0 is :cells(count) { result.1 == x + count }
+
+  // A wide character may lie across the left edge of an unsettled cell, so no erasure starts or
+  // ends there.
+  if has_unsettled_part(shown[x]) { return (:with_spaces, x + 1) }
 
   var run_end = x + 1, changes_end = x + 1, spaces_size = 1
   while run_end < wanted.size and wanted[run_end] == wanted[x] {
@@ -32,7 +36,7 @@ pub fn choose_erasure(shown: [Cell], wanted: [Cell], x: Size) -> (Erasure, Size)
 
   // Terminals differ on what erasing half of a wide character does, so a space is written there.
   end = if shown[changes_end - 1].width == 2 { changes_end - 1 } else { changes_end }
-  if end == x { return (:with_spaces, run_end) }
+  if end == x or has_unsettled_part(shown[end]) { return (:with_spaces, run_end) }
 
   // Erasing doesn't move the cursor, so it's further from the next change.
   var next = end, erase_size = command_size(end - x)

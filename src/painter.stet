@@ -1,6 +1,8 @@
 // Builds one update, and keeps track of what it does to the terminal's cursor and pen.
 
-import ./cell { Cell, has_disputed_width, is_blank, text_size, widest, write_text }
+import ./cell {
+  Cell, has_disputed_width, has_unsettled_part, is_blank, text_size, widest, write_text,
+}
 import ./erasing { choose_erasure }
 import ./grid { Grid, Position }
 import ./motion { Cursor, command_size, route, write_command }
@@ -89,6 +91,9 @@ pub fn Painter.paint_row(edit self, y: Size, shown: [Cell], wanted: [Cell]) {
     if has_disputed_width(cell) {
       @put_disputed(position, wanted)
       spoiled_until = max(spoiled_until, x + widest(cell))
+      if has_unsettled_part(cell) {
+        spoiled_until = max(spoiled_until, @mend_left_of(position, wanted))
+      }
     } else {
       @put(position, wanted)
     }
@@ -192,6 +197,24 @@ fn Painter.put_disputed(edit self, position: Position, row: [Cell]) {
   write_text(edit @out, cell)
   if may_wrap { @out.add("\u{1b}[?7h") }
   @cursor = :in_row(position.y)
+}
+
+// Writes the cell before an unsettled one again. A terminal adds whatever it gives no columns to
+// that cell, and may pull a wide character back over it from the last column. Returns the column
+// that this may spoil the row up to.
+fn Painter.mend_left_of(edit self, position: Position, row: [Cell]) -> Int {
+  x = row[..position.x].find_last_where(cell => cell.width > 0) else return 0
+  if has_unsettled_part(row[x]) { return 0 }  // That one is allowed to look wrong too.
+
+  left = Position { x, y: position.y }
+  @move_to(left)
+  if has_disputed_width(row[x]) {
+    @put_disputed(left, row)
+    x + widest(row[x])
+  } else {
+    @put(left, row)
+    0
+  }
 }
 
 fn cursor_after(position: Position, row: [Cell]) -> Cursor {

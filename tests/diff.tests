@@ -73,7 +73,9 @@ test "a terminal follows a run of frames" (
   var frame = random_frame(edit rng, width, height), terminal = Emulator.used(width, height)
   terminal.erases_in_color = options.erases_in_color
   terminal.joins_emoji = joins_emoji
-  if has_own_widths {
+
+  // An emoji that isn't joined may spill into an unsettled character, which is then not exact.
+  if has_own_widths or not joins_emoji {
     for c in unsettled_chars.chars {
       terminal.drawings[c] = Drawing.all[rng.below(Drawing.all.size)]
     }

@@ -10,7 +10,7 @@ pub data Spot { text: Text = " ", width: Int = 1, style: Style = Style {} }
 // some don't, so it equals nothing that can be painted.
 const debris = Spot { text: "debris" }
 
-// The text of a spot that was changed by the writing of a cell to its right.
+// The text of a spot that was changed by the writing of another cell.
 const marred = "marred"
 
 // What a terminal does with a character that it doesn't know, or has its own width for.
@@ -72,11 +72,9 @@ pub fn Emulator.expect_frame(self, frame: Grid) {
     for x, spot in row {
       if spot == wanted.rows[y][x] { continue }
 
+      // A cell that's drawn in the terminal's own way may look wrong, but hides what it replaced.
       cells = frame.cells(y)
       cell = cells[if cells[x].width == 0 { x - 1 } else { x }]
-      if spot.text == marred and may_outgrow(cell.text()) { continue }
-
-      // A cell that's drawn in the terminal's own way may look wrong, but shows nothing stale.
       if @has_own_drawing(cell.text()) {
         is_own = spot.text.char_list().all(c => " {cell.text()}".contains("{c}"))
         expect spot == debris or spot.text == marred or (spot.style == cell.style and is_own)
@@ -196,17 +194,12 @@ fn Emulator.break_halves(edit self, y: Int, start: Int, end: Int) {
 fn Emulator.print(edit self, text: Str) {
   var last: Int? = none
   for grapheme in unicode.graphemes(text) {
-    if @has_own_drawing(grapheme) {
-      on_left = copy @rows[@y][..@x]
-      for c in grapheme.chars { @print_in_own_way(c) }
-      for x, spot in on_left {
-        if @rows[@y][x] != spot { @rows[@y][x].text = marred }
-      }
-
+    if @has_own_drawing(grapheme) or (is_joined(grapheme) and not @joins_emoji) {
+      @print_in_parts(grapheme)
       continue
     }
 
-    if @joins_emoji and is_joined(grapheme) {
+    if is_joined(grapheme) {
       last = @put(grapheme, unicode.display_width(grapheme))
       continue
     }
@@ -221,7 +214,17 @@ fn Emulator.print(edit self, text: Str) {
   }
 }
 
-fn Emulator.print_in_own_way(edit self, c: Char) {
+// Draws each character by itself, and marks what that changes outside the grapheme's own columns.
+fn Emulator.print_in_parts(edit self, grapheme: Str) {
+  (start, end) = (@x, @x + unicode.display_width(grapheme))
+  before = copy @rows[@y]
+  for c in grapheme.chars { @print_part(c) }
+  for x, edit spot in @rows[@y] {
+    if not (start <= x < end) and spot != before[x] and spot != debris { spot.text = marred }
+  }
+}
+
+fn Emulator.print_part(edit self, c: Char) {
   width = match @drawings.get(c) {
     none => unicode.char_width(c)
     some(:dropped) => return
@@ -242,12 +245,6 @@ fn Emulator.attach(edit self, c: Char) {
 }
 
 fn Emulator.has_own_drawing(self, text: Str) -> Bool { text.char_list().any(c => @drawings.has(c)) }
-
-// Such a cell and an unsettled one after it can each spoil the other, and NOTES.md says which wins.
-fn may_outgrow(text: Str) -> Bool {
-  parts = text.char_list().filter(c => unicode.char_width(c) > 0)
-  parts.size > 1 or parts.any(c => unicode.category(c) is :spacing_mark)
-}
 
 fn is_joined(grapheme: Str) -> Bool {
   unicode.display_width(grapheme) != grapheme.char_list().sum(c => unicode.char_width(c))

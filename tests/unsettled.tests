@@ -1,6 +1,6 @@
 // Characters whose width depends on how old the terminal is.
 
-import screendiff { Grid, Position, Screen, Style, text_width }
+import screendiff { Grid, Position, Screen, Style, diff, redraw, text_width }
 import unicode
 import ../src/cell { each_cell, has_disputed_width }
 import ./emulator { Drawing, Emulator, Spot }
@@ -107,7 +107,7 @@ test "of all the characters, just those that terminals may disagree on are guard
 }
 
 test "an unsettled character adds nothing to the cell on its left" {
-  left = each("b", "漢", "❤\u{fe0f}")
+  left = each("b", "漢", "❤\u{fe0f}", "🇳🇴", "कि", "👍🏽")
   text = each("\u{1171e}", "🩷\u{fe0f}", "🩷\u{200d}🔥")
   before = frame_of(12, ["a{left}", "a row stays"])
   after = painted(before, 1 + text_width(left), 0, text)
@@ -117,4 +117,16 @@ test "an unsettled character adds nothing to the cell on its left" {
 test "an unsettled character in the last column leaves the one before it as it was" {
   before = frame_of(4, ["abcd", "efgh"])
   _ = shown_with(tmux_drawings, [before, painted(before, 3, 0, each("㉈", "a\u{301}\u{ece}"))])
+}
+
+test "an emoji that spills halfway into an unsettled character is never half erased" {
+  before = frame_of(30, ["some long text ☝🏽🩷 and more!", "a row that stays as it was"])
+  var after = copy before
+  (x, width) = each((0, 17), (17, 11), (17, 13))
+  after.fill(x, 0, width, 1)
+
+  var terminal = Emulator.used(30, 2)
+  (terminal.drawings, terminal.joins_emoji) = (tmux_drawings, false)
+  terminal.feed(redraw(before) + diff(before, after))
+  terminal.expect_frame(after)
 }
