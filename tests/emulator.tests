@@ -193,7 +193,12 @@ fn Emulator.break_halves(edit self, y: Int, start: Int, end: Int) {
 
 fn Emulator.print(edit self, text: Str) {
   var last: Int? = none
-  for grapheme in unicode.graphemes(text) {
+  for sent in unicode.graphemes(text) {
+    // tmux keeps a joiner until it's given another character, wherever that was meant to go.
+    expect sent.char_list().last_where(c => @drawings.get(c) is not some(:dropped)) != '\u{200d}'
+
+    // A non-joiner at the end of a joined cell shows nothing.
+    grapheme = if sent.contains("\u{200d}") { sent.trim_suffix("\u{200c}") } else { sent }
     if @has_own_drawing(grapheme) or (is_joined(grapheme) and not @joins_emoji) {
       @print_in_parts(grapheme)
       continue

@@ -35,6 +35,7 @@ const words: List<Text> = [
   "🩷",
   "🩷\u{fe0f}",
   "🩷\u{200d}🔥",
+  "👨\u{200d}🩷",
   "🫷🏽",
   "e\u{301}\u{ece}",
   "\u{1171e}",

@@ -130,3 +130,8 @@ test "an emoji that spills halfway into an unsettled character is never half era
   terminal.feed(redraw(before) + diff(before, after))
   terminal.expect_frame(after)
 }
+
+test "a joiner before a character that's dropped doesn't swallow a later one" {
+  text = each("👨\u{200d}🩷", "👨\u{200d}🩷\u{200d}🫨", "a\u{200d}\u{ece}")
+  _ = shown_with(tmux_drawings, [frame_of(12, ["{text}!", "x漢y"])])
+}
