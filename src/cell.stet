@@ -66,6 +66,11 @@ pub fn has_unsettled_part(cell: Cell) -> Bool {
   is_unsettled(cell.first) or cell.rest.any(c => is_unsettled(c))
 }
 
+// Returns true if the cell would end with a joiner on a terminal that drops what it doesn't know.
+pub fn may_end_in_joiner(cell: Cell) -> Bool {
+  cell.rest.last_where(c => not is_unsettled(c)) == '\u{200d}'
+}
+
 // Returns true if a terminal may give the character no columns, one or two. That's so unless
 // Unicode 14.0 had it, at the width that it has now.
 fn is_unsettled(c: Char) -> Bool {

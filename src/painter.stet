@@ -1,7 +1,8 @@
 // Builds one update, and keeps track of what it does to the terminal's cursor and pen.
 
 import ./cell {
-  Cell, has_disputed_width, has_unsettled_part, is_blank, text_size, widest, write_text,
+  Cell, has_disputed_width, has_unsettled_part, is_blank, may_end_in_joiner, text_size, widest,
+  write_text,
 }
 import ./erasing { choose_erasure }
 import ./grid { Grid, Position }
@@ -195,6 +196,9 @@ fn Painter.put_disputed(edit self, position: Position, row: [Cell]) {
   may_wrap = position.x + widest(cell) > row.size
   if may_wrap { @out.add("\u{1b}[?7l") }
   write_text(edit @out, cell)
+
+  // tmux would join the next character that it's sent, so it's given an invisible one.
+  if may_end_in_joiner(cell) { @out.push_char('\u{200c}') }
   if may_wrap { @out.add("\u{1b}[?7h") }
   @cursor = :in_row(position.y)
 }

@@ -85,6 +85,8 @@ pub fn Emulator.expect_frame(self, frame: Grid) {
       // columns.
       owner = wanted.rows[y][if wanted.rows[y][x].width == 0 { x - 1 } else { x }]
       if not @joins_emoji and is_joined(owner.text) {
+        // A part that juts out into an unsettled cell can be marred there.
+        if spot.text == marred and spot.width == 2 and cells[x].width == 0 { continue }
         expect spot == debris or (spot.style == owner.style and " {owner.text}".contains(spot.text))
       } else {
         expect (x, y, spot) == (x, y, wanted.rows[y][x])

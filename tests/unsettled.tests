@@ -135,3 +135,12 @@ test "a joiner before a character that's dropped doesn't swallow a later one" {
   text = each("👨\u{200d}🩷", "👨\u{200d}🩷\u{200d}🫨", "a\u{200d}\u{ece}")
   _ = shown_with(tmux_drawings, [frame_of(12, ["{text}!", "x漢y"])])
 }
+
+test "a part that juts out of an emoji and gets a mark spoils no other cell" {
+  frame = frame_of(12, ["a❤\u{fe0f}\u{200d}🔥㉈🩷b"])
+  var terminal = Emulator.used(12, 1)
+  (terminal.drawings, terminal.joins_emoji) =
+    (Map.of_pairs([('㉈', :as_mark), ('🩷', :as_mark)]), false)
+  terminal.feed(redraw(frame))
+  terminal.expect_frame(frame)
+}
