@@ -2,7 +2,7 @@
 
 import unicode
 import ./style { Color, Style }
-import ./unicode_14
+import ./unsettled { is_unsettled }
 
 // A cell can't hold anything else, so painted text can't carry a command to the terminal.
 type Printable = Char where not it.is_unsafe_to_print()
@@ -69,19 +69,6 @@ pub fn has_unsettled_part(cell: Cell) -> Bool {
 // Returns true if the cell would end with a joiner on a terminal that drops what it doesn't know.
 pub fn may_end_in_joiner(cell: Cell) -> Bool {
   cell.rest.last_where(c => not is_unsettled(c)) == '\u{200d}'
-}
-
-// Returns true if a terminal may give the character no columns, one or two. That's so unless
-// Unicode 14.0 had it, at the width that it has now.
-fn is_unsettled(c: Char) -> Bool {
-  if c is '\u{3248}'..='\u{324f}' { return true }  // These are narrow, but glibc makes them wide.
-  edges = match unicode.char_width(c) {
-    0 => unicode_14.zero_width
-    1 => unicode_14.narrow
-    else => unicode_14.wide
-  }
-
-  edges.partition_point(edge => edge <= Int(c)) % 2 == 0
 }
 
 // Returns the most columns that a terminal might take for a cell whose width is disputed.
