@@ -66,6 +66,12 @@ pub fn has_unsettled_part(cell: Cell) -> Bool {
   is_unsettled(cell.first) or cell.rest.any(c => is_unsettled(c))
 }
 
+// Returns true if the cell has one column, and a terminal may give its first character two. No
+// character before U+1100 is wide.
+pub fn may_be_drawn_wide(cell: Cell) -> Bool {
+  cell.width == 1 and cell.first >= '\u{1100}' and is_unsettled(cell.first)
+}
+
 // Returns true if the cell would end with a joiner on a terminal that drops what it doesn't know.
 pub fn may_end_in_joiner(cell: Cell) -> Bool {
   cell.rest.last_where(c => not is_unsettled(c)) == '\u{200d}'

@@ -1,8 +1,8 @@
 // Builds one update, and keeps track of what it does to the terminal's cursor and pen.
 
 import ./cell {
-  Cell, has_disputed_width, has_unsettled_part, is_blank, may_end_in_joiner, text_size, widest,
-  write_text,
+  Cell, has_disputed_width, has_unsettled_part, is_blank, may_be_drawn_wide, may_end_in_joiner,
+  text_size, widest, write_text,
 }
 import ./erasing { choose_erasure }
 import ./grid { Grid, Position }
@@ -193,13 +193,16 @@ fn Painter.put_disputed(edit self, position: Position, row: [Cell]) {
   @cursor = cursor_after(position, row)
   @move_to(position)
 
-  may_wrap = position.x + widest(cell) > row.size
-  if may_wrap { @out.add("\u{1b}[?7l") }
+  // In column 0, tmux 3.3a only clears a wide character that's cut in half while wrapping is off.
+  needs_cutting = position.x == 0 and row.size > 1 and may_be_drawn_wide(cell)
+  stops_wrapping = needs_cutting or position.x + widest(cell) > row.size
+  if stops_wrapping { @out.add("\u{1b}[?7l") }
   write_text(edit @out, cell)
 
   // tmux would join the next character that it's sent, so it's given an invisible one.
   if may_end_in_joiner(cell) { @out.push_char('\u{200c}') }
-  if may_wrap { @out.add("\u{1b}[?7h") }
+  if needs_cutting { @out.add("\u{1b}[2G ") }
+  if stops_wrapping { @out.add("\u{1b}[?7h") }
   @cursor = :in_row(position.y)
 }
 
