@@ -263,7 +263,8 @@ fn Emulator.put(edit self, text: Str, width: Int) -> Int {
   x = min(@x, @width - width)
 
   // While it wraps, tmux 3.3a keeps a wide character in column 0 whose second half is overwritten.
-  if @wraps and x == 1 and @rows[@y][1].width == 0 { expect @rows[@y][0].text == marred }
+  // With only two columns, one may have been pulled back to there, which tmux doesn't do.
+  if @wraps and x == 1 and @width > 2 { expect @rows[@y][1].width != 0 }
   @break_halves(@y, x, x + width)
   @rows[@y][x] = Spot { text, width, style: @pen }
   if width == 2 { @rows[@y][x + 1] = Spot { text: "", width: 0, style: @pen } }
