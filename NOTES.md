@@ -1,16 +1,13 @@
 # Notes
 
-## Open questions
-- **Which terminal?** The spec doesn't say. The output is for one that is compatible with xterm, reads UTF-8, and is exactly as large as the grid.
-- **What is "a full redraw"?** It's taken to be the package's own `redraw`, which clears the screen and writes what isn't blank.
-- **How wide is an emoji that's made of several characters?** Terminals disagree, so no output is exact on them all. A grid gives it the two columns that Unicode does. A terminal that draws it otherwise may show it badly in those columns, but every other cell is still right.
-
 ## Rules that must always hold
-1. After I send an update, the terminal shows exactly the frame that I painted.
+1. After I send an update, the terminal shows exactly the frame that I painted, except as rules 6 and 7 allow. The terminal is compatible with xterm, reads UTF-8, and is exactly as large as the grid.
 2. If my frame hasn't changed, nothing is sent.
-3. An update is never longer than a full redraw.
+3. An update is never longer than a full redraw. That's the package's own `redraw`, which clears the screen and writes what isn't blank.
 4. I never see half of a wide character, in a grid or on the terminal.
 5. Text that I paint can't take control of the terminal, whoever wrote it.
+6. An emoji that's made of several characters has the two columns that Unicode gives it. A terminal that draws it otherwise may show it badly in those columns, but every other cell is still right, except as rule 7 allows.
+7. An unsettled character may look wrong, or be missing, in its own columns. It never moves or spoils another cell, misplaces the cursor or scrolls the screen, whether the terminal gives it no columns, one or two, and wherever it stands in its cell. The unsettled characters are those that Unicode 14.0 didn't have, those whose width has changed since, and U+3248 to U+324F.
 
 ## Other rules
 - A frame includes its cursor, so moving, showing or hiding that is a change. A cursor outside the grid is hidden.
@@ -19,6 +16,7 @@
 - Painting over half of a wide character turns the other half into a space in the old style. A wide character that's cut by the grid's edge is shown as a space.
 - Characters that take no space are left out if they have nothing to attach to in the same `write`. So are marks that change the direction of text, and a joiner at the end of a cell.
 - A character of ambiguous East Asian width takes one column. A cluster that's wider than two columns is cut into several cells.
-- The disputed widths are those of joined emoji, flags, skin tones, syllables with a vowel sign, soft hyphens and unassigned characters. Each costs some extra bytes, and one near the right edge leaves the terminal's automatic wrapping turned on.
+- The disputed widths are those of joined emoji, flags, skin tones, syllables with a vowel sign, soft hyphens and unsettled characters, which include the unassigned ones. Each costs some extra bytes, and one near the right edge leaves the terminal's automatic wrapping turned on. So can an unsettled one in column 0.
+- An emoji that the terminal draws too wide may cover an unsettled character right after it. Of two unsettled characters side by side, either may spoil the other.
 - Scrolling the whole screen may add lines to the terminal's scrollback, unless the program is on the alternate screen.
 - Only whole rows are scrolled. Text that moves sideways is written again.

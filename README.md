@@ -39,6 +39,14 @@ A `Style` has a `foreground` and a `background`, each `:default`, `:indexed(n)` 
 
 The output is for a terminal that's compatible with xterm and reads UTF-8. If yours erases in the current background color, as most do, pass `Options { erases_in_color: true }` to `Screen.new`, `diff` or `redraw`. Areas that are filled with just a background color then take far fewer bytes.
 
+Terminals disagree on how wide some characters are, so the package guards these:
+- every character that Unicode 14.0 didn't have, such as 🩷, and every one that's still unassigned;
+- every character whose width has changed since Unicode 14.0, such as ☰;
+- U+3248 to U+324F, such as ㉈;
+- emoji that are made of several characters, flags, skin tones, syllables with a vowel sign, and soft hyphens.
+
+A guarded character takes some extra bytes, and may look wrong or be missing in its own columns. The other cells and the cursor stay right. A terminal that's older than Unicode 14.0 may still disagree on other characters, and one of those can shift the rest of its row.
+
 An update of a screen that's full of colored text takes under 1 ms at 80 × 24, and 2 to 8 ms at 240 × 70 (test/large.stet).
 
 ## What's proved
@@ -50,6 +58,7 @@ An update of a screen that's full of colored text takes under 1 ms at 80 × 24, 
 These cover calls that return. That no call panics is only tested.
 
 ## What's tested, or checked at run time
-- **That the output turns the old screen into exactly the new one, with no half of a wide character left on it, is tested and not proved.** The tests use a strict emulator, with generated runs of frames, every pair of five-column rows of blank, narrow and wide cells, and every scroll of a nine-row screen. test/tmux.stet replays 500 runs on a real tmux, and compares the text, the styles and the cursor, apart from characters whose width is disputed (see NOTES.md).
-- That output is short is tested: scrolled regions are found, even beside a sidebar, and a redraw is no longer than writing every cell, unless it has characters of disputed width. An update isn't always the shortest possible.
+- **That the output turns the old screen into exactly the new one, with no half of a wide character left on it, is tested and not proved.** The tests use a strict emulator, with generated runs of frames, every pair of five-column rows of blank, narrow and wide cells, and every scroll of a nine-row screen. test/tmux.stet replays 500 runs on a real tmux, and compares the text, the styles and the cursor, apart from the guarded characters themselves.
+- That a guarded character leaves the other cells and the cursor right is tested. The emulator drops the first three kinds, adds them to the cell before, or gives them one column or two. Every character in Unicode is tested for whether it's guarded.
+- That output is short is tested: scrolled regions are found, even beside a sidebar, and a redraw is no longer than writing every cell, unless it has guarded characters. An update isn't always the shortest possible.
 - A cell's type can't hold a control character, which is checked as the cell is made. That painted text is never obeyed as a command is tested.
