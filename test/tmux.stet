@@ -3,8 +3,9 @@
 import exec
 import io
 import random
-import screendiff { Cell, Color, Grid, Options, Screen }
+import screendiff { Cell, Grid, Options, Screen }
 import system { Env, any_path }
+import ../tests/plain_style { style_codes }
 import ../tests/random_frames { change, random_frame, unsettled_chars }
 
 const case_count = 500
@@ -21,29 +22,13 @@ fn is_masked(cell: Cell) -> Bool {
 
 fn move_to(x: Int, y: Int) -> Text { "\u{1b}[{y + 1};{x + 1}H" }
 
-fn color_codes(color: Color, black: Int) -> Text {
-  match color {
-    :default => ""
-    :indexed(n) => if n < 8 { ";{black + n}" } else { ";{black + 8};5;{n}" }
-    :rgb(red, green, blue) => ";{black + 8};2;{red};{green};{blue}"
-  }
-}
-
 // Shows a frame in the plainest way, with a move and a full style for every cell.
 fn reference(frame: Grid) -> Text {
   var out = "\u{1b}[m\u{1b}[2J"
   for y in 0..height {
     for x, cell in frame.cells(y) {
       if cell.width == 0 or is_masked(cell) { continue }
-      style = cell.style
-      out.add("{move_to(x, y)}\u{1b}[0")
-      for (is_on, code) in [(style.bold, 1), (style.underline, 4), (style.inverse, 7)] {
-        if is_on { out.add(";{code}") }
-      }
-
-      out.add(
-        "{color_codes(style.foreground, 30)}{color_codes(style.background, 40)}m{cell.text()}"
-      )
+      out.add("{move_to(x, y)}\u{1b}[{style_codes(cell.style)}m{cell.text()}")
     }
   }
 

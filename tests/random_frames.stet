@@ -1,8 +1,9 @@
 // Makes frames, and changes to them, for the tests.
 
 import random
-import screendiff { Grid, Style }
+import screendiff { Color, Grid, Style }
 
+// Most cells have one of a few styles, so that neighbors often match.
 const styles = [
   Style {},
   Style { bold: true },
@@ -84,5 +85,31 @@ fn scribble(edit rng: random.Rng, edit frame: Grid, x: Int, y: Int) {
 }
 
 fn random_style(edit rng: random.Rng) -> Style {
-  if rng.below(2) == 0 { Style {} } else { styles[rng.below(styles.size)] }
+  match rng.below(8) {
+    0..=3 => Style {}
+    4..=6 => styles[rng.below(styles.size)]
+    else => any_style(edit rng)
+  }
+}
+
+fn any_style(edit rng: random.Rng) -> Style {
+  Style {
+    foreground: any_color(edit rng),
+    background: any_color(edit rng),
+    bold: rng.below(2) == 0,
+    dim: rng.below(2) == 0,
+    italic: rng.below(2) == 0,
+    underline: rng.below(2) == 0,
+    inverse: rng.below(2) == 0,
+    strikethrough: rng.below(2) == 0,
+  }
+}
+
+fn any_color(edit rng: random.Rng) -> Color {
+  match rng.below(6) {
+    0 => :indexed(u8(rng.below(16)))
+    1 => :indexed(u8(rng.below(256)))
+    2 => :rgb(u8(rng.below(256)), u8(rng.below(256)), u8(rng.below(256)))
+    else => :default
+  }
 }

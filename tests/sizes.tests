@@ -1,20 +1,13 @@
 // An update that always redrew the screen would be exact too, so these check that output is short.
 
 import random
-import screendiff { Color, Grid, Options, Style, redraw }
+import screendiff { Grid, Options, Style, redraw }
 import ../src/cell { has_disputed_width }
 import ./frames { checked_diff }
+import ./plain_style { style_codes }
 import ./random_frames { random_frame, scroll }
 
-fn color_codes(color: Color, black: Int) -> Text {
-  match color {
-    :default => ""
-    :indexed(n) => if n < 8 { ";{black + n}" } else { ";{black + 8};5;{n}" }
-    :rgb(red, green, blue) => ";{black + 8};2;{red};{green};{blue}"
-  }
-}
-
-// The way that a program would redraw without this package, for the styles of `random_frame`.
+// The way that a program would redraw without this package.
 fn plain_redraw(frame: Grid) -> Text {
   var out = "^[m^[r^[H^[J", pen = Style {}
   for y in 0..frame.height() {
@@ -22,12 +15,7 @@ fn plain_redraw(frame: Grid) -> Text {
     for cell in frame.cells(y) {
       if cell.style != pen {
         pen = cell.style
-        out.add("^[0{color_codes(pen.foreground, 30)}{color_codes(pen.background, 40)}")
-        for (is_on, code) in [(pen.bold, 1), (pen.underline, 4), (pen.inverse, 7)] {
-          if is_on { out.add(";{code}") }
-        }
-
-        out.add("m")
+        out.add("^[{style_codes(pen)}m")
       }
 
       out.add(cell.text())
