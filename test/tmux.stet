@@ -11,13 +11,18 @@ import ../tests/random_frames { change, random_frame, unsettled_chars }
 const case_count = 500
 const width = 40
 const height = 12
+const joiner = '\u{200d}'
 const replay: [u8] = embed "../tests/replay.bash"
 
-// tmux has its own widths for these, so they're covered with # before the comparison.
+// tmux has its own widths for these. The screen is looked at once as the updates left it, and
+// again with these covered by #, so that its styles can be compared with the reference's.
 fn is_masked(cell: Cell) -> Bool {
   text = cell.text()
-  (cell.width == 2 and (text.char_count() > 1 or text == "🏽"))
-    or text.char_list().any(c => unsettled_chars.contains("{c}"))
+  (cell.width == 2 and (text.char_count() > 1 or text == "🏽")) or is_unsettled(cell)
+}
+
+fn is_unsettled(cell: Cell) -> Bool {
+  cell.text().char_list().any(c => unsettled_chars.contains("{c}"))
 }
 
 fn move_to(x: Int, y: Int) -> Text { "\u{1b}[{y + 1};{x + 1}H" }
@@ -35,8 +40,11 @@ fn reference(frame: Grid) -> Text {
   out + "\u{1b}[m"
 }
 
-// Saves a case's files, and returns the frame that tmux should show once it's masked.
-fn save_case(folder: Path, case: Int) -> Grid {
+// The last frame of a run, and the same with its masked cells covered.
+data Wanted { frame: Grid, masked: Grid }
+
+// Saves a case's files, and adds the characters that it sends to the set.
+fn save_case(folder: Path, case: Int, edit characters: Set<Char>) -> Wanted {
   var rng = random.new(u64(case)), screen = Screen.new(Options { erases_in_color: case % 4 < 2 })
   var frame = random_frame(edit rng, width, height)
   var updates = screen.update(frame)
@@ -44,6 +52,8 @@ fn save_case(folder: Path, case: Int) -> Grid {
     change(edit rng, edit frame)
     updates.add(screen.update(frame))
   }
+
+  characters.extend(updates.char_list())
 
   // tmux leaves the spaces at the end of a row out of a capture, so a border shows their styles.
   var masked = copy frame, mask = "", border = ""
@@ -62,7 +72,72 @@ fn save_case(folder: Path, case: Int) -> Grid {
   io.save("{folder}/{case}.mask", mask, durable: false)
   io.save("{folder}/{case}.border", border, durable: false)
   io.save("{folder}/{case}.reference", reference(frame), durable: false)
-  masked
+  Wanted { frame, masked }
+}
+
+fn read_widths(folder: Path) -> Map<Char, Int> {
+  Map.of(io.read_text("{folder}/widths").lines(), line => {
+    (character, columns) = line.cut_last(' ')
+    (character.char_list()[0], (columns else "").to_int() else panic("a width is a number"))
+  })
+}
+
+// Lays a captured row out by tmux's widths, as tmux does when it redraws its window. Returns the
+// text that starts in each column.
+fn columns_of(line: Str, widths: Map<Char, Int>) -> List<Text> {
+  var columns = List<Text>(), start = 0, is_joining = false
+  for c in line.chars {
+    taken = if is_joining or c == joiner { 0 } else { widths[c] }
+    if taken > 0 { start = columns.size }
+    columns.grow_by(taken, "")
+    columns[start].push_char(c)
+    is_joining = c == joiner
+  }
+
+  columns.grow_to(width, " ")
+  columns
+}
+
+// A masked cell's columns may hold any of its own characters, but nothing of what it replaced.
+fn is_row_right(columns: [Text], row: [Cell]) -> Bool {
+  if columns.size != row.size { return false }
+  cells = row.filter(cell => cell.width > 0)
+  var x = 0
+  for at, cell in cells {
+    shown = columns[x..x + cell.width]
+    x += cell.width
+    if not is_masked(cell) {
+      if shown[0] != cell.text() or shown.join("") != cell.text() { return false }
+      continue
+    }
+
+    // NOTES.md lets a masked neighbor spill into an unsettled character.
+    owners = if is_unsettled(cell) {
+      cells[max(at - 1, 0)..min(at + 2, cells.size)]
+    } else {
+      [cell]
+    }
+
+    allowed = " \u{200c}" + owners.filter(is_masked).map(owner => owner.text()).join("")
+    if shown.join("").char_list().any(c => not allowed.contains("{c}")) { return false }
+  }
+
+  true
+}
+
+fn is_shown_uncovered(folder: Path, case: Int, frame: Grid, widths: Map<Char, Int>) -> Bool {
+  capture = io.read_text("{folder}/{case}.uncovered")
+  lines = capture.lines()
+  for y in 0..height {
+    if not is_row_right(columns_of(lines[y], widths), frame.cells(y)) {
+      Console.print(
+        "Case {case}: tmux has row {y} as\n{lines[y]}\nin place of\n{frame.row_text(y)}"
+      )
+      return false
+    }
+  }
+
+  true
 }
 
 fn is_shown(folder: Path, case: Int, frame: Grid) -> Bool {
@@ -87,8 +162,10 @@ fn main() -> u8 {
   }
 
   io.with_temp_folder(folder => {
-    var frames = List<Grid>()
-    for case in 0..case_count { frames.push(save_case(folder, case)) }
+    var cases = List<Wanted>(), characters = Set<Char>()
+    for case in 0..case_count { cases.push(save_case(folder, case, edit characters)) }
+    measured = characters.filter(c => c >= ' ' and c != joiner).map(c => "{c}\n")
+    io.save("{folder}/characters", measured.join(""), durable: false)
     io.save("{folder}/replay.bash", replay, durable: false)
 
     start = exec.Start { folder, settings: [exec.EnvVar { name: "LC_ALL", value: "C.UTF-8" }] }
@@ -100,8 +177,11 @@ fn main() -> u8 {
     _ = exec.output("tmux -S ./socket kill-server", start)
 
     var failures = 0
-    for case, frame in frames {
-      if not is_shown(folder, case, frame) { failures += 1 }
+    widths = read_widths(folder)
+    for case, Wanted { frame, masked } in cases {
+      if not is_shown_uncovered(folder, case, frame, widths) or not is_shown(folder, case, masked) {
+        failures += 1
+      }
     }
 
     Console.print("{failures} of {case_count} cases failed")

@@ -11,6 +11,13 @@ show() {
   IFS= read -r -t 60 -d R reply
 }
 
+# Finds the columns that tmux gives each character, from how far it moves the cursor.
+stty raw -echo
+while IFS= read -r -u 3 character; do
+  show <(printf '\033[Ha%s' "$character")
+  echo "$character $(( ${reply#*;} - 2 ))" >> widths
+done 3< characters
+
 for updates in *.updates; do
   case=${updates%.updates}
 
@@ -18,6 +25,7 @@ for updates in *.updates; do
   if (( case % 2 )); then stty raw -echo opost onlcr; else stty raw -echo; fi
   show "$case.updates"
   tmux display-message -p '#{?cursor_flag,#{cursor_x} #{cursor_y},hidden}' > "$case.cursor"
+  tmux capture-pane -p > "$case.uncovered"
   show "$case.mask"
   tmux capture-pane -p > "$case.text"
   show "$case.border"
