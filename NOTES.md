@@ -18,5 +18,6 @@
 - A character of ambiguous East Asian width takes one column. A cluster that's wider than two columns is cut into several cells.
 - The disputed widths are those of joined emoji, flags, skin tones, syllables with a vowel sign, soft hyphens and unsettled characters, which include the unassigned ones. Each costs some extra bytes, and one near the right edge leaves the terminal's automatic wrapping turned on. So can an unsettled one in column 0.
 - An emoji that the terminal draws too wide may cover an unsettled character right after it. Of two unsettled characters side by side, either may spoil the other.
+- A one-column character of disputed width that has marks, such as ☺ with U+FE0E, may lose them in the last column. They stay on the cell to its left only if that one's width is disputed too.
 - Scrolling the whole screen may add lines to the terminal's scrollback, unless the program is on the alternate screen.
 - Only whole rows are scrolled. Text that moves sideways is written again.

@@ -72,6 +72,9 @@ pub fn may_be_drawn_wide(cell: Cell) -> Bool {
   cell.width == 1 and cell.first >= '\u{1100}' and is_unsettled(cell.first)
 }
 
+// Returns true if the cell has one column, and more than one character.
+pub fn is_narrow_with_marks(cell: Cell) -> Bool { cell.width == 1 and not cell.rest.is_empty() }
+
 // Returns true if the cell would end with a joiner on a terminal that drops what it doesn't know.
 pub fn may_end_in_joiner(cell: Cell) -> Bool {
   cell.rest.last_where(c => not is_unsettled(c)) == '\u{200d}'

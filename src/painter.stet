@@ -1,8 +1,8 @@
 // Builds one update, and keeps track of what it does to the terminal's cursor and pen.
 
 import ./cell {
-  Cell, has_disputed_width, has_unsettled_part, is_blank, may_be_drawn_wide, may_end_in_joiner,
-  text_size, widest, write_text,
+  Cell, has_disputed_width, has_unsettled_part, is_blank, is_narrow_with_marks, may_be_drawn_wide,
+  may_end_in_joiner, text_size, widest, write_text,
 }
 import ./erasing { choose_erasure }
 import ./grid { Grid, Position }
@@ -94,6 +94,8 @@ pub fn Painter.paint_row(edit self, y: Size, shown: [Cell], wanted: [Cell]) {
       spoiled_until = max(spoiled_until, x + widest(cell))
       if has_unsettled_part(cell) {
         spoiled_until = max(spoiled_until, @mend_left_of(position, wanted))
+      } else if x == wanted.size - 1 and is_narrow_with_marks(cell) {
+        @remove_stray_marks(position, wanted)
       }
     } else {
       @put(position, wanted)
@@ -222,6 +224,17 @@ fn Painter.mend_left_of(edit self, position: Position, row: [Cell]) -> Int {
     @put(left, row)
     0
   }
+}
+
+// Writes the cell before the last column again, since tmux adds that column's marks to it while
+// wrapping is off. A disputed one is left as it is, as writing it could cover the last column.
+fn Painter.remove_stray_marks(edit self, position: Position, row: [Cell]) {
+  x = row[..position.x].find_last_where(cell => cell.width > 0) else return
+  if has_disputed_width(row[x]) { return }
+
+  left = Position { x, y: position.y }
+  @move_to(left)
+  @put(left, row)
 }
 
 fn cursor_after(position: Position, row: [Cell]) -> Cursor {

@@ -18,7 +18,9 @@ const replay: [u8] = embed "../tests/replay.bash"
 // again with these covered by #, so that its styles can be compared with the reference's.
 fn is_masked(cell: Cell) -> Bool {
   text = cell.text()
-  (cell.width == 2 and (text.char_count() > 1 or text == "🏽")) or is_unsettled(cell)
+  (cell.width == 2 and (text.char_count() > 1 or text == "🏽"))
+    or text == "☺\u{fe0e}"
+    or is_unsettled(cell)
 }
 
 fn is_unsettled(cell: Cell) -> Bool {
@@ -111,13 +113,15 @@ fn is_row_right(columns: [Text], row: [Cell]) -> Bool {
       continue
     }
 
-    // NOTES.md lets a masked neighbor spill into an unsettled character.
-    owners = if is_unsettled(cell) {
-      cells[max(at - 1, 0)..min(at + 2, cells.size)]
+    // NOTES.md lets a masked neighbor spill into an unsettled character, or out of the last column.
+    first = if is_unsettled(cell) { max(at - 1, 0) } else { at }
+    end = if is_unsettled(cell) or (x == row.size - 1 and not is_unsettled(row[x])) {
+      min(at + 2, cells.size)
     } else {
-      [cell]
+      at + 1
     }
 
+    owners = cells[first..end]
     allowed = " \u{200c}" + owners.filter(is_masked).map(owner => owner.text()).join("")
     if shown.join("").char_list().any(c => not allowed.contains("{c}")) { return false }
   }

@@ -47,3 +47,16 @@ test "a joiner at the end of a cell isn't sent" {
   after.write(2, 0, "👩")
   expect checked_diff(before, after) == "^[H👨👩"
 }
+
+// While wrapping is off, tmux adds a mark in the last column to the cell before.
+test "a mark in the last column doesn't stay on the cell before it" {
+  before = frame_of(6, [each("abcde", "abc漢"), "stays"])
+  var after = copy before
+  after.write(5, 0, each("☺\u{fe0e}", "✓\u{fe0f}", "\u{93f}\u{902}"))
+
+  var terminal = Emulator.showing(before)
+  for mark in "\u{fe0e}\u{fe0f}\u{902}".chars { terminal.drawings[mark] = :as_mark }
+  terminal.feed(diff(before, after))
+  terminal.expect_frame(after)
+  _ = checked_diff(before, after)
+}

@@ -31,6 +31,7 @@ const words: List<Text> = [
   "🇳🇴",
   "👨\u{200d}👩\u{200d}👧",
   "❤\u{fe0f}\u{200d}🔥",
+  "☺\u{fe0e}",
   "☰",
   "㉈",
   "🩷",
