@@ -34,7 +34,13 @@ pub fn Cell.text(self) -> Text {
   text
 }
 
+pub spec fn Cell.marks(self) -> [Char] { @rest }
+
+pub spec fn Cell.bytes(self) -> [u8] { "{@first}" + @rest.flat_map(c => "{c}".bytes) }
+
 pub fn write_text(edit out: Text, cell: Cell) {
+  claim if cell.width > 0 { out == old out + cell.bytes() }
+
   if cell.width == 0 { return }
   out.push_char(cell.first)
   for c in cell.rest { out.push_char(c) }

@@ -248,6 +248,6 @@ fn Painter.move_to(edit self, target: Position) {
 }
 
 fn Painter.set_pen(edit self, style: Style) {
-  write_change(edit @out, @pen, style)
+  _ = write_change(edit @out, @pen, style)
   @pen = style
 }

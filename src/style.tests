@@ -1,6 +1,6 @@
 fn change(from: Style, to: Style) -> Text {
   var out = ""
-  write_change(edit out, from, to)
+  _ = write_change(edit out, from, to)
   out.replace("\u{1b}", "^")
 }
 

@@ -1,0 +1,234 @@
+// The terminal that the proofs are about, written from xterm's documentation. None of it is built.
+//
+// It holds what's known of any compatible terminal, with none for what they may differ on. It
+// refuses a command that could wrap, leave the screen or do different things on different ones.
+
+import unicode
+import ./cell { Cell, blank, has_disputed_width, has_unsettled_part }
+import ./style { Style, plain }
+import ./style_codes { styled }
+import ./unsettled { is_unsettled }
+
+pub spec data Terminal {
+  width: Int,
+  rows: List<List<Cell?>>,  // Each column has the whole character that's known to start in it.
+  x: Int?,  // This is none after a write to the last column too, when a wrap may be pending.
+  y: Int?,
+  pen: Style?,
+  is_cursor_shown: Bool?,
+  wraps: Bool,
+  may_have_margins: Bool,
+  erases_in_color: Bool,
+}
+  where every row in rows { row.size == width },
+    if x is some(column) { 0 <= column < width },
+    if y is some(row) { 0 <= row < rows.size }
+
+pub spec type Command =
+  | print(Cell)
+  | print_with_non_joiner(Cell)
+  | control(u8)
+  | sequence(List<Int>, u8)
+  | set_mode(Int, Bool)
+
+pub spec fn spelling(command: Command) -> [u8] {
+  match command {
+    :print(cell) => cell.bytes()
+    :print_with_non_joiner(cell) => cell.bytes() + "\u{200c}"
+    :control(byte) => [byte]
+    :sequence(numbers, name) => "\u{1b}[" + joined(numbers) + [name]
+    :set_mode(mode, is_on) => "\u{1b}[?" + signed_decimal(mode) + if is_on { "h" } else { "l" }
+  }
+}
+
+pub spec fn joined(numbers: [Int]) -> [u8] {
+  last = numbers.last() else return []
+  if numbers.size == 1 { return signed_decimal(last) }
+  joined(numbers[..numbers.size - 1]) + ";" + signed_decimal(last)
+}
+
+// Returns the terminal after the command, or none if it refuses.
+pub spec fn Terminal.obey(self, command: Command) -> Terminal? {
+  match command {
+    :sequence(codes, 'm') => Terminal { ..self, pen: try styled(@pen, codes) }
+    :sequence([], 'r') => Terminal { ..self, x: none, y: none, may_have_margins: false }
+    _ if @may_have_margins => none
+    :print(cell) => @print(cell)
+    :print_with_non_joiner(cell) if has_disputed_width(cell) => @print(cell)
+    :control('\r') => @move(0, try @y)
+    :control('\u{8}') => @move_by(-1, 0)
+    :control('\n') => @line_feed()
+    :sequence([], 'K') => @erase_cells(@width - try @x)
+    :sequence([], 'J') => @erase_below()
+    :sequence([row, column], 'H') => @move(column - 1, row - 1)
+    :sequence([], name) => @counted(1, name)
+    :sequence([count], name) if count >= 1 => @counted(count, name)
+    :set_mode(7, is_on) => Terminal { ..self, wraps: is_on }
+    :set_mode(25, is_on) => Terminal { ..self, is_cursor_shown: is_on }
+    else => none
+  }
+}
+
+// These sequences take one number, which is 1 if it's left out.
+pub spec fn Terminal.counted(self, count: Int, name: u8) -> Terminal? {
+  require count >= 1
+
+  match name {
+    'A' => @move_by(0, -count)
+    'B' => @move_by(0, count)
+    'C' => @move_by(count, 0)
+    'D' => @move_by(-count, 0)
+    'G' => @move(count - 1, try @y)
+    'H' => @move(0, count - 1)
+    'L' => @insert_rows(try @y, count)
+    'M' => @delete_rows(try @y, count)
+    'X' => @erase_cells(count)
+    else => none
+  }
+}
+
+spec fn Terminal.move(self, x: Int, y: Int) -> Terminal? {
+  if 0 <= x < @width and 0 <= y < @rows.size { Terminal { ..self, x, y } } else { none }
+}
+
+spec fn Terminal.move_by(self, right: Int, down: Int) -> Terminal? {
+  @move((try @x) + right, (try @y) + down)
+}
+
+// In any other column, the result would depend on whether the driver adds a carriage return.
+spec fn Terminal.line_feed(self) -> Terminal? {
+  if @x != 0 { none } else if @y == @rows.size - 1 { @delete_rows(0, 1) } else { @move_by(0, 1) }
+}
+
+// Only some terminals move the cursor to column 0, or give the new rows the pen's background.
+spec fn Terminal.can_shift(self, y: Int, count: Int) -> Bool {
+  @x == 0 and @pen == plain and 0 <= y < y + count <= @rows.size
+}
+
+spec fn Terminal.delete_rows(self, y: Int, count: Int) -> Terminal? {
+  if not @can_shift(y, count) { return none }
+  Terminal { ..self, rows: @rows[..y] + @rows[y + count..] + blank_rows(@width, count) }
+}
+
+spec fn Terminal.insert_rows(self, y: Int, count: Int) -> Terminal? {
+  if not @can_shift(y, count) { return none }
+  Terminal { ..self, rows: @rows[..y] + blank_rows(@width, count) + @rows[y..@rows.size - count] }
+}
+
+spec fn Terminal.erase_below(self) -> Terminal? {
+  y = try @y
+  if @x != 0 or @pen != plain { return none }
+  Terminal { ..self, rows: @rows[..y] + blank_rows(@width, @rows.size - y) }
+}
+
+pub spec fn blank_row(width: Int) -> List<Cell?> {
+  opaque
+
+  claim result.size == max(width, 0), every spot in result { spot == blank(plain) }
+
+  range_list(0, width).map(_ => some(blank(plain)))
+}
+
+spec fn blank_rows(width: Int, count: Int) -> List<List<Cell?>> {
+  opaque
+
+  claim result.size == max(count, 0), every row in result { row == blank_row(width) }
+
+  range_list(0, count).map(_ => blank_row(width))
+}
+
+// Terminals differ on what erasing half of a wide character does, and on which parts of the pen an
+// erased cell gets.
+spec fn Terminal.erase_cells(self, count: Int) -> Terminal? {
+  (x, y, pen) = (try @x, try @y, try @pen)
+  row = @rows[y]
+  if pen != if @erases_in_color { Style { background: pen.background } } else { plain } {
+    return none
+  }
+
+  if x + count > @width or cuts(row, x) or cuts(row, x + count) { return none }
+  Terminal { ..self, rows: @rows.with_item_at(y, erased(row, x, x + count, pen)) }
+}
+
+// Returns true if a wide character lies across the left edge of column x.
+pub spec fn cuts(row: [Cell?], x: Int) -> Bool {
+  0 < x <= row.size and row[x - 1] is some(cell) and cell.width == 2
+}
+
+pub spec fn erased(row: [Cell?], start: Int, end: Int, pen: Style) -> List<Cell?> {
+  claim result.size == row.size
+
+  range_list(0, row.size).map(x => if start <= x < end { some(blank(pen)) } else { row[x] })
+}
+
+// A cell's bytes don't include its style, so the pen has to have that already.
+pub spec fn Terminal.print(self, cell: Cell) -> Terminal? {
+  (x, y) = (try @x, try @y)
+  if @pen != cell.style or cell.width == 0 or x + cell.width > @width { return none }
+  if @wraps and x + most_columns(cell) > @width { return none }
+  if not @wraps and not has_disputed_width(cell) and not cell.marks().is_empty() { return none }
+
+  is_known = not has_disputed_width(cell) and x + cell.width < @width
+  Terminal {
+    ..self,
+    rows: @rows.with_item_at(y, printed(@rows[y], x, cell)),
+    x: if is_known { x + cell.width } else { none },
+  }
+}
+
+// A terminal may give two columns to each part of a disputed cell that can take any.
+pub spec fn most_columns(cell: Cell) -> Int {
+  if not has_disputed_width(cell) { return cell.width }
+  2 * (1 + cell.marks().count(c => unicode.char_width(c) > 0 or is_unsettled(c)))
+}
+
+pub spec fn printed(row: [Cell?], x: Int, cell: Cell) -> List<Cell?> {
+  claim result.size == row.size
+
+  range_list(0, row.size).map(column => {
+    if column == x {
+      spot_of(cell)
+    } else if x < column < x + most_columns(cell) {
+      none
+    } else if column < x and row[column] is some(left) and spoils(cell, x, row.size, left, column) {
+      none
+    } else {
+      row[column]
+    }
+  })
+}
+
+// Returns true if printing a cell at x may spoil one that starts further left. Overwriting half of
+// a wide character does. So may an unsettled character, which can be added to the one before it, as
+// can marks in the last column. Those aren't counted against a cell that may look wrong anyway.
+pub spec fn spoils(cell: Cell, x: Int, width: Int, left: Cell, left_x: Int) -> Bool {
+  has_stray_marks = has_disputed_width(cell) and x == width - 1 and not cell.marks().is_empty()
+  mars = has_unsettled_part(cell) or (has_stray_marks and not has_disputed_width(left))
+  left_x + left.width > x or (left_x + left.width == x and mars)
+}
+
+// What's known of the column that a cell was painted in. An unsettled character may be missing, and
+// any other of disputed width counts as shown, however well the terminal draws it in its columns.
+pub spec fn spot_of(cell: Cell) -> Cell? {
+  if cell.width == 0 or has_unsettled_part(cell) { none } else { cell }
+}
+
+pub spec data Script { commands: List<Command> }
+
+pub spec fn spelled(commands: [Command]) -> [u8] {
+  last = commands.last() else return []
+  spelled(commands[..commands.size - 1]) + spelling(last)
+}
+
+pub spec fn Terminal.run(self, commands: [Command]) -> Terminal? {
+  last = commands.last() else return self
+  before = try @run(commands[..commands.size - 1])
+  before.obey(last)
+}
+
+// Returns true if the bytes spell commands that the terminal accepts, and that leave it as `end`.
+pub spec fn Terminal.is_turned_into(self, bytes: [u8], end: Terminal) -> Bool {
+  any script: Script {
+    spelled(script.commands) == bytes and @run(script.commands) == end
+  }
+}
