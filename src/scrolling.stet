@@ -8,7 +8,7 @@
 import ./cell { Cell, blank, text_size }
 import ./erasing { skip_size }
 import ./grid { Grid }
-import ./offsets { likely_offsets }
+import ./offsets { Offset, likely_offsets }
 import ./row { Row }
 import ./style { change_size, plain }
 
@@ -17,10 +17,15 @@ pub type ShiftKind = delete | insert
 // Deleting rows pulls blank ones in at the bottom, and inserting them pushes rows off the bottom.
 pub data Shift { kind: ShiftKind, y: Size, count: Size }
 
-// These are typical sizes in bytes, and each includes a cursor move.
+pub spec fn Shift.fits(self, height: Int) -> Bool { @count >= 1 and @y + @count <= height }
+
+// These are typical sizes in bytes, and each includes a cursor move. Their sums saturate, since an
+// estimate that's too large for an Int is no better than the largest.
 const shift_cost = 7
 const row_start_cost = 3
 const erase_cost = 3
+
+type Cost = Int where it >= 0
 
 // A place on a path. The rows above y are done, and the offset is `offsets[lane]`.
 data Node { y: Size, lane: Size }
@@ -28,78 +33,164 @@ data Node { y: Size, lane: Size }
 // The cheapest way to a node that's been found so far.
 data Arrival { cost: Int, from: Node }
 
-type Paths { offsets: List<Int>, arrivals: List<List<Arrival?>> }
+type Paths { height: Size, offsets: List<Offset>, arrivals: List<List<Arrival?>> }
+  claim is_increasing(@offsets)
+  claim @arrivals.size == @height + 1, every row in @arrivals { row.size == @offsets.size }
+
+  // Each node that was reached is the start, or is a step on from another that was.
+  claim every y in 0..@arrivals.size {
+    every lane in 0..@offsets.size {
+      if @arrivals[y][lane] is some(arrival) {
+        y + @offsets[lane] >= 0
+          and ((y == 0 and @offsets[lane] == 0)
+            or (is_reached(@arrivals, arrival.from)
+              and is_step(@offsets, @height, arrival.from, Node { y, lane })))
+      }
+    }
+  }
+
+spec fn is_increasing(offsets: [Offset]) -> Bool {
+  every later in 0..offsets.size {
+    every earlier in 0..later { offsets[earlier] < offsets[later] }
+  }
+}
+
+spec fn is_reached(arrivals: [List<Arrival?>], node: Node) -> Bool {
+  node.y < arrivals.size
+    and node.lane < arrivals[node.y].size
+    and arrivals[node.y][node.lane] is not none
+}
+
+// A step paints a row, deletes some rows, or inserts some and paints them.
+spec fn is_step(offsets: [Offset], height: Int, from: Node, to: Node) -> Bool {
+  if from.y >= height or from.lane >= offsets.size or to.lane >= offsets.size { return false }
+  if to.lane == from.lane { return to.y == from.y + 1 }
+  if to.lane > from.lane { return to.y == from.y }
+  to.y == from.y + offsets[from.lane] - offsets[to.lane] and to.y < height
+}
 
 // Returns the shifts in the order that they're to be sent.
 pub fn plan(before: Grid, after: Grid) -> List<Shift> {
   require before.width == after.width, before.height() == after.height()
+  claim never panics
+  claim every shift in result { shift.fits(after.height()) }
 
   var offsets = likely_offsets(before, after)
   if offsets.is_empty() { return [] }
   offsets.push(0)
   offsets.sort()
+  offsets.dedup()
   cheapest_paths(before, after, offsets).shifts()
 }
 
-fn cheapest_paths(before: Grid, after: Grid, take offsets: List<Int>) -> Paths {
+fn cheapest_paths(before: Grid, after: Grid, take offsets: List<Offset>) -> Paths {
+  require before.width == after.width, before.height() == after.height()
+  proved require is_increasing(offsets), offsets.has(0)
+  claim never panics
+  claim result.height == after.height()
+  claim any arrival in result.arrivals[result.height] { arrival is not none }
+
   height = after.height()
   empty = Row.new(after.width)
   lanes = offsets.size
   start = Node { y: 0, lane: offsets.find(0) else panic("0 is one of the offsets") }
-  var paths = Paths {
-    offsets,
-    arrivals: List.filled(height + 1, List<Arrival?>.filled(lanes, none)),
-  }
-
-  paths.offer(start, start, 0)
+  var paths = Paths.new(height, offsets, start)
 
   // The cost of writing the first y rows on a blank screen.
-  var fresh_costs: List<Int> = [0]
+  var fresh_costs: List<Cost> = [0]
   for y in 0..height {
-    fresh_costs.push(fresh_costs[y] + row_cost(empty.cells, after.cells(y)))
+    fresh_costs.push(fresh_costs[y].saturating_add(row_cost(empty.cells, after.cells(y))))
   }
 
   for y in 0..height {
+    invariant paths.height == height, paths.offsets == old offsets
+    invariant is_reached(paths.arrivals, Node { y, lane: start.lane })
+
     // A deletion leads to a later lane of the same row, so the lanes are taken in order.
     for lane in 0..lanes {
-      here = Node { y, lane }
-      cost = paths.arrivals[y][lane]?.cost else continue
+      invariant paths.height == height, paths.offsets == old offsets
+      invariant is_reached(paths.arrivals, Node {
+        y: if lane > start.lane { y + 1 } else { y },
+        lane: start.lane,
+      })
+
+      if paths.arrivals[y][lane] is none { continue }
       source = y + paths.offsets[lane]
       shown = if source < height { before.cells(source) } else { empty.cells[..] }
-      paths.offer(here, Node { y: y + 1, lane }, cost + row_cost(shown, after.cells(y)))
-      for other in lane + 1..lanes {
-        paths.offer(here, Node { y, lane: other }, cost + shift_cost)
-      }
-
-      for other in 0..lane {
-        end = y + paths.offsets[lane] - paths.offsets[other]
-        if end >= height { continue }
-        fresh_cost = fresh_costs[end] - fresh_costs[y]
-        paths.offer(here, Node { y: end, lane: other }, cost + shift_cost + fresh_cost)
-      }
+      paths.step_from(Node { y, lane }, row_cost(shown, after.cells(y)), fresh_costs)
     }
   }
 
   paths
 }
 
+fn Paths.new(height: Size, take offsets: List<Offset>, start: Node) -> Paths {
+  require start.y == 0, start.lane < offsets.size
+  proved require is_increasing(offsets), offsets[start.lane] == 0
+  claim result.height == height, result.offsets == offsets, is_reached(result.arrivals, start)
+
+  var arrivals = List.filled(height + 1, List<Arrival?>.filled(offsets.size, none))
+  arrivals[0][start.lane] = Arrival { cost: 0, from: start }
+  Paths { height, offsets, arrivals }
+}
+
+// Offers each step from a node that's been reached.
+fn Paths.step_from(edit self, here: Node, paint_cost: Cost, fresh_costs: [Cost]) {
+  proved require is_reached(@arrivals, here), here.y < @height, fresh_costs.size > @height
+  claim never panics
+  claim @height == old @height, @offsets == old @offsets
+  claim is_reached(@arrivals, Node { y: here.y + 1, lane: here.lane })
+  claim has_all_reached(@arrivals, old @arrivals)
+
+  Node { y, lane } = here
+  cost = @arrivals[y][lane]?.cost else panic("the node was reached")
+  shifted_cost = cost.saturating_add(shift_cost)
+  for other in 0..@offsets.size {
+    invariant @height == old @height, @offsets == old @offsets
+    invariant has_all_reached(@arrivals, old @arrivals)
+
+    if other > lane { @offer(here, Node { y, lane: other }, shifted_cost) }
+    end = y + @offsets[lane] - @offsets[other]
+    if other < lane and end < @height {
+      fresh_cost = fresh_costs[end] - fresh_costs[y]
+      @offer(here, Node { y: end, lane: other }, shifted_cost.saturating_add(fresh_cost))
+    }
+  }
+
+  @offer(here, Node { y: y + 1, lane }, cost.saturating_add(paint_cost))
+}
+
+spec fn has_all_reached(arrivals: [List<Arrival?>], earlier: [List<Arrival?>]) -> Bool {
+  every node: Node {
+    if is_reached(earlier, node) { is_reached(arrivals, node) }
+  }
+}
+
 fn Paths.offer(edit self, from: Node, to: Node, cost: Int) {
+  proved require is_reached(@arrivals, from), is_step(@offsets, @height, from, to)
+  claim never panics
+  claim @height == old @height, @offsets == old @offsets
+  claim is_reached(@arrivals, to), has_all_reached(@arrivals, old @arrivals)
+
   if @arrivals[to.y][to.lane] is some(best) and best.cost <= cost { return }
   @arrivals[to.y][to.lane] = Arrival { cost, from }
 }
 
 // Returns the nodes of the cheapest path to the bottom, from the top.
 fn Paths.cheapest(self) -> List<Node> {
-  bottom = @arrivals.size - 1
-  lane = @arrivals[bottom].find_min_by(arrival => arrival?.cost else Int.max_value())
-  var node = Node { y: bottom, lane: lane else panic("there is a lane") }
+  proved require any arrival in @arrivals[@height] { arrival is not none }
+  claim never panics
+  claim every at in 1..result.size { is_step(@offsets, @height, result[at - 1], result[at]) }
+
+  lane = @arrivals[@height].find_min_by(arrival => (arrival is none, arrival?.cost else 0))
+  var node = Node { y: @height, lane: lane else panic("there is a lane") }
   var nodes: List<Node> = [node]
   while node.y > 0 or @offsets[node.lane] != 0 {
     decreases (node.y, node.lane)
+    invariant is_reached(@arrivals, node), nodes.last() == node
+    invariant every at in 1..nodes.size { is_step(@offsets, @height, nodes[at], nodes[at - 1]) }
 
-    from = @arrivals[node.y][node.lane]?.from else panic("a path only has nodes that were reached")
-    if (from.y, from.lane) >= (node.y, node.lane) { panic("a path never goes back") }
-    node = from
+    node = @arrivals[node.y][node.lane]?.from else panic("a path only has nodes that were reached")
     nodes.push(node)
   }
 
@@ -108,16 +199,23 @@ fn Paths.cheapest(self) -> List<Node> {
 
 // The deletions go first, since an insertion would push rows that are needed off the bottom.
 fn Paths.shifts(self) -> List<Shift> {
-  height = @arrivals.size - 1
+  proved require any arrival in @arrivals[@height] { arrival is not none }
+  claim never panics
+  claim every shift in result { shift.fits(@height) }
+
   nodes = @cheapest()
   var deletions = List<Shift>(), insertions = List<Shift>(), inserted = 0
   for at in 1..nodes.size {
+    invariant 0 <= inserted <= nodes[at - 1].y
+    invariant every shift in deletions { shift.fits(@height) }
+    invariant every shift in insertions { shift.fits(@height) }
+
     y = nodes[at - 1].y
     change = @offsets[nodes[at].lane] - @offsets[nodes[at - 1].lane]
     if change > 0 {
       // The rows that are inserted above this one won't be there yet.
       top = y - inserted
-      deletions.push(Shift { kind: :delete, y: top, count: min(change, height - top) })
+      deletions.push(Shift { kind: :delete, y: top, count: min(change, @height - top) })
     } else if change < 0 {
       insertions.push(Shift { kind: :insert, y, count: -change })
       inserted -= change
@@ -128,7 +226,10 @@ fn Paths.shifts(self) -> List<Shift> {
 }
 
 // Estimates the bytes that it takes to turn one row into another.
-fn row_cost(shown: [Cell], wanted: [Cell]) -> Int {
+fn row_cost(shown: [Cell], wanted: [Cell]) -> Cost {
+  require shown.size == wanted.size
+  claim never panics
+
   nothing = blank(plain)
   used = if wanted.find_last_where(cell => cell != nothing) is some(last) { last + 1 } else { 0 }
   var cost = if shown[used..] == wanted[used..] { 0 } else { erase_cost }
@@ -137,10 +238,10 @@ fn row_cost(shown: [Cell], wanted: [Cell]) -> Int {
     if cell == shown[x] {
       gap += 1
     } else {
-      cost += skip_size(gap) + change_size(pen, cell.style) + text_size(cell)
+      cost = cost.saturating_add(skip_size(gap) + change_size(pen, cell.style) + text_size(cell))
       (gap, pen) = (0, cell.style)
     }
   }
 
-  if cost == 0 { 0 } else { row_start_cost + cost }
+  if cost == 0 { 0 } else { cost.saturating_add(row_start_cost) }
 }
