@@ -2,6 +2,7 @@
 
 import unicode
 import ./style { Color, Style }
+import ./terminal { most_columns }
 import ./unsettled { is_unsettled }
 
 // A cell can't hold anything else, so painted text can't carry a command to the terminal.
@@ -24,6 +25,8 @@ pub fn blank(style: Style) -> Cell { Cell { first: ' ', rest: [], width: 1, styl
 pub fn second_half(style: Style) -> Cell { Cell { first: ' ', rest: [], width: 0, style } }
 
 pub fn is_blank(cell: Cell) -> Bool {
+  claim result == (cell == blank(cell.style))
+
   cell.first == ' ' and cell.width == 1 and cell.rest.is_empty()
 }
 
@@ -67,8 +70,9 @@ fn is_disputed_part(c: Char) -> Bool {
   }
 }
 
-// Such a cell's width is disputed too.
 pub fn has_unsettled_part(cell: Cell) -> Bool {
+  claim if result { has_disputed_width(cell) }
+
   is_unsettled(cell.first) or cell.rest.any(c => is_unsettled(c))
 }
 
@@ -88,6 +92,8 @@ pub fn may_end_in_joiner(cell: Cell) -> Bool {
 
 // Returns the most columns that a terminal might take for a cell whose width is disputed.
 pub fn widest(cell: Cell) -> Int {
+  claim if has_disputed_width(cell) { result == most_columns(cell) }
+
   2 * (1 + cell.rest.count(c => takes_space(c) or is_unsettled(c)))
 }
 

@@ -2,6 +2,7 @@
 
 import ./cell { Cell, has_unsettled_part }
 import ./motion { command_size }
+import ./row { has_whole_characters }
 
 pub type Erasure = with_spaces | to_edge | cells(Size)
 
@@ -9,12 +10,13 @@ pub type Erasure = with_spaces | to_edge | cells(Size)
 // the column that it's good up to.
 pub fn choose_erasure(shown: [Cell], wanted: [Cell], x: Size) -> (Erasure, Size) {
   require x < wanted.size, shown.size == wanted.size
+  proved require has_whole_characters(shown)
   claim x < result.1 <= wanted.size
 
   // Only cells that are like the one at x are erased.
   claim every column in x..result.1 { wanted[column] == wanted[x] }
   claim if result.0 is :to_edge { result.1 == wanted.size }
-  claim if result.0 is :cells(count) { result.1 == x + count }
+  claim if result.0 is :cells(count) { result.1 == x + count and shown[result.1 - 1].width != 2 }
 
   // A wide character may lie across the left edge of an unsettled cell, so no erasure starts or
   // ends there.

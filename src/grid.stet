@@ -1,7 +1,7 @@
 // The grid that a program paints each frame into.
 
 import ./cell { Cell, blank, each_cell }
-import ./row { Row }
+import ./row { Row, has_whole_characters }
 import ./style { Style }
 
 // A column and a row, counted from 0 at the top left.
@@ -28,7 +28,7 @@ pub fn Grid.height(self) -> Size { @rows.size }
 // Returns the cells of row y, with one for each column.
 pub fn Grid.cells(self, y: Size) -> [Cell] {
   require y < @height()
-  claim result.size == @width
+  claim result.size == @width, has_whole_characters(result)
 
   @rows[y].cells
 }

@@ -1,6 +1,8 @@
 // Finds a short way to move the terminal's cursor.
 
 import ./grid { Position }
+import ./output { Output }
+import ./terminal { Terminal }
 
 // What's known about the cursor. It's `in_row` where terminals disagree about its column, as they
 // do after a write to the last one.
@@ -19,7 +21,7 @@ type Step =
 pub type Route { first: Step, second: Step, third: Step }
 
 pub fn route(from: Cursor, to: Position) -> Route {
-  claim ends_at(result, from, to)
+  claim ends_at(result, from, to), is_safe(result, from, to)
   claim result.size() <= Step.place(to).size()
 
   absolute = Route { first: :place(to), second: :stay, third: :stay }
@@ -56,11 +58,28 @@ fn along_column(from: Size, to: Size) -> Step {
   if from == to { :stay } else if to > from { :down(to - from) } else { :up(from - to) }
 }
 
-// Returns the number of bytes that `write` adds.
+// Returns the number of bytes that `move` adds for this route.
 pub fn Route.size(self) -> Int { @first.size() + @second.size() + @third.size() }
 
-pub fn Route.write(self, edit out: Text) {
-  for step in [@first, @second, @third] { step.write(edit out) }
+// Moves the terminal's cursor, and changes nothing else.
+pub fn move(edit out: Output, from: Cursor, to: Position) {
+  proved require from.is_true_of(out.terminal), not out.terminal.may_have_margins
+  proved require to.x < out.terminal.width, to.y < out.terminal.rows.size
+  claim out.start == old out.start,
+    out.terminal == Terminal { ..old out.terminal, x: to.x, y: to.y }
+
+  Route { first, second, third } = route(from, to)
+  first.write(edit out)
+  second.write(edit out)
+  third.write(edit out)
+}
+
+pub spec fn Cursor.is_true_of(self, terminal: Terminal) -> Bool {
+  match self {
+    :unknown => true
+    :in_row(y) => terminal.y == y
+    :at(position) => terminal.x == position.x and terminal.y == position.y
+  }
 }
 
 // Beyond this many, a sequence is shorter.
@@ -79,31 +98,38 @@ fn Step.size(self) -> Int {
   }
 }
 
-fn Step.write(self, edit out: Text) {
+fn Step.write(self, edit out: Output) {
+  spec was = old out.terminal
+  spec start = Place { x: was.x, y: was.y }
+  proved require not was.may_have_margins, can_take(start, self, was.width, was.rows.size)
+  claim out.start == old out.start
+  claim out.terminal == Terminal { ..was, x: after(start, self).x, y: after(start, self).y }
+
   match self {
     :stay => {}
-    :place(Position { x: 0, y }) => write_command(edit out, y + 1, 'H')
-    :place(Position { x, y }) => out.add("\u{1b}[{y + 1};{x + 1}H")
-    :to_column(0) => out.push('\r')
-    :to_column(x) => write_command(edit out, x + 1, 'G')
-    :left(n) if n <= max_backspaces => for _ in 0..n { out.push('\u{8}') }
-    :left(n) => write_command(edit out, n, 'D')
-    :right(n) => write_command(edit out, n, 'C')
-    :up(n) => write_command(edit out, n, 'A')
-    :down(n) => write_command(edit out, n, 'B')
-    :line_feeds(n) => for _ in 0..n { out.push('\n') }
+    :place(Position { x: 0, y }) => out.counted(y + 1, 'H')
+    :place(Position { x, y }) => out.place_cursor(x, y)
+    :to_column(0) => out.control('\r')
+    :to_column(x) => out.counted(x + 1, 'G')
+    :left(n) if n <= max_backspaces => for done in 0..n {
+      invariant out.start == old out.start,
+        out.terminal == Terminal { ..was, x: plus(was.x, -done) }
+
+      out.control('\u{8}')
+    }
+    :left(n) => out.counted(n, 'D')
+    :right(n) => out.counted(n, 'C')
+    :up(n) => out.counted(n, 'A')
+    :down(n) => out.counted(n, 'B')
+    :line_feeds(n) => for done in 0..n {
+      invariant out.start == old out.start, out.terminal == Terminal { ..was, y: plus(was.y, done) }
+
+      out.control('\n')
+    }
   }
 }
 
-// Writes a sequence that takes one number, which can be left out if it's 1.
-pub fn write_command(edit out: Text, number: Int, name: Ascii) {
-  require number >= 1  // A terminal reads 0 as 1.
-
-  out.add("\u{1b}[")
-  if number != 1 { out.add_int(number) }
-  out.push(name)
-}
-
+// Returns the number of bytes that `Output.counted` adds.
 pub fn command_size(number: Int) -> Int {
   if number == 1 { 3 } else { 3 + digit_count(number) }
 }
@@ -121,15 +147,36 @@ fn digit_count(number: Int) -> Int {
 // Where any terminal's cursor is. A coordinate is none where terminals may differ.
 spec data Place { x: Int?, y: Int? }
 
-spec fn ends_at(route: Route, from: Cursor, to: Position) -> Bool {
-  start = match from {
+spec fn place_of(cursor: Cursor) -> Place {
+  match cursor {
     :unknown => Place { x: none, y: none }
     :in_row(y) => Place { x: none, y }
     :at(position) => Place { x: position.x, y: position.y }
   }
+}
 
-  end = after(after(after(start, route.first), route.second), route.third)
+spec fn ends_at(route: Route, from: Cursor, to: Position) -> Bool {
+  end = after(after(after(place_of(from), route.first), route.second), route.third)
   end.x == some(to.x) and end.y == some(to.y)
+}
+
+// Returns true if the route can be taken on the smallest screen that has both of its ends.
+spec fn is_safe(route: Route, from: Cursor, to: Position) -> Bool {
+  start = place_of(from)
+  (width, height) = (max(start.x else 0, to.x) + 1, max(start.y else 0, to.y) + 1)
+  can_take(start, route.first, width, height)
+    and can_take(after(start, route.first), route.second, width, height)
+    and can_take(after(after(start, route.first), route.second), route.third, width, height)
+}
+
+spec fn can_take(place: Place, step: Step, width: Int, height: Int) -> Bool {
+  end = after(place, step)
+  is_inside = end.x is some(x) and end.y is some(y) and 0 <= x < width and 0 <= y < height
+  match step {
+    :stay => true
+    :place(_) | :to_column(_) => is_inside
+    :left(n) | :right(n) | :up(n) | :down(n) | :line_feeds(n) => n >= 1 and is_inside
+  }
 }
 
 spec fn after(place: Place, step: Step) -> Place {

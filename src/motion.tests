@@ -1,7 +1,10 @@
+import ./grid { Grid }
+import ./showing { used_terminal }
+
 fn written(from: Cursor, x: Size, y: Size) -> Text {
-  var out = ""
-  route(from, Position { x, y }).write(edit out)
-  out.replace("\u{1b}", "^")
+  var out = Output.new(proof_only(used_terminal(Grid.new(0, 0), false)))
+  move(edit out, from, Position { x, y })
+  out.into_text().replace("\u{1b}", "^")
 }
 
 const middle = Cursor.at(Position { x: 50, y: 20 })

@@ -2,13 +2,17 @@
 
 import ./cell {
   Cell, has_disputed_width, has_unsettled_part, is_blank, is_narrow_with_marks, may_be_drawn_wide,
-  may_end_in_joiner, text_size, widest, write_text,
+  may_end_in_joiner, text_size, widest, blank,
 }
 import ./erasing { choose_erasure }
 import ./grid { Grid, Position }
-import ./motion { Cursor, command_size, route, write_command }
+import ./motion { Cursor, command_size, move, route }
+import ./output { Output }
+import ./row { has_whole_characters }
 import ./scrolling { Shift }
-import ./style { Style, change_size, plain, write_change }
+import ./showing { draws, showing, shows, spots_of, spots_of_frame, used_terminal }
+import ./style { Style, change_size, plain }
+import ./terminal { Terminal, blank_row, cuts, erased, most_columns, printed, spot_of }
 
 pub data Options {
   // Whether the terminal gives erased cells the current background color (`bce` in terminfo). Most
@@ -16,40 +20,83 @@ pub data Options {
   erases_in_color: Bool = false,
 }
 
-pub type Painter { options: Options, out: Text, pen: Style, cursor: Cursor, is_cursor_shown: Bool? }
+pub type Painter {
+  options: Options,
+  out: Output,
+  pen: Style,
+  cursor: Cursor,
+  is_cursor_shown: Bool?,
+}
+  // What the painter believes about the terminal is true.
+  claim @cursor.is_true_of(@out.terminal), @out.terminal.pen == @pen
+  claim @out.terminal.is_cursor_shown == @is_cursor_shown
+  claim @out.terminal.erases_in_color == @options.erases_in_color
+  claim @out.terminal.wraps, not @out.terminal.may_have_margins
+  claim every method {
+    @start() == (old self).start() and @width() == (old self).width()
+  }
+
+pub spec fn Painter.start(self) -> Terminal { @out.start }
+pub spec fn Painter.width(self) -> Int { @out.terminal.width }
+pub spec fn Painter.rows(self) -> List<List<Cell?>> { @out.terminal.rows }
 
 // Starts from a terminal in any state, by resetting its pen and its margins and clearing it.
-pub fn Painter.clearing(options: Options) -> Painter {
-  Painter {
-    options,
-    out: "\u{1b}[m\u{1b}[r\u{1b}[H\u{1b}[J",
-    pen: plain,
-    cursor: :at(Position { x: 0, y: 0 }),
-    is_cursor_shown: none,
-  }
+pub fn Painter.clearing(frame: Grid, options: Options) -> Painter {
+  proved require frame.width > 0, frame.height() > 0
+  claim result.start() == used_terminal(frame, options.erases_in_color)
+  claim result.width() == frame.width, result.rows().size == frame.height()
+  claim every row in result.rows() { row == blank_row(frame.width) }
+
+  var out = Output.new(proof_only(used_terminal(frame, options.erases_in_color)))
+  out.command('m')
+  out.command('r')
+  out.command('H')
+  out.command('J')
+  Painter { options, out, pen: plain, cursor: :at(Position { x: 0, y: 0 }), is_cursor_shown: none }
 }
 
 // Starts from what an earlier update left. If that hid the cursor, it could be anywhere.
-pub fn Painter.resuming(cursor: Position?, options: Options) -> Painter {
+pub fn Painter.resuming(frame: Grid, options: Options) -> Painter {
+  claim result.start() == showing(frame, options.erases_in_color)
+  claim result.width() == frame.width, result.rows() == spots_of_frame(frame)
+
   Painter {
     options,
-    out: "",
+    out: Output.new(proof_only(showing(frame, options.erases_in_color))),
     pen: plain,
-    cursor: if cursor is some(position) { :at(position) } else { :unknown },
-    is_cursor_shown: cursor is not none,
+    cursor: if frame.cursor is some(position) { :at(position) } else { :unknown },
+    is_cursor_shown: frame.cursor is not none,
   }
 }
 
 // Deletes or inserts rows on a screen of this height. Unlike scrolling between margins, this leaves
 // no mode set. It's done in column 0, since only some terminals move the cursor there.
 pub fn Painter.shift(edit self, shift: Shift, height: Size) {
+  spec was = (old self).rows()
+  proved require @width() > 0, height == was.size, shift.fits(height)
+  claim @rows().size == height
+  claim every y in 0..height {
+    @rows()[y]
+      == if shift.source(y, height) is some(source) { was[source] } else { blank_row(@width()) }
+  }
+
   @set_pen(plain)
   if shift.kind is :delete and shift.y == 0 and @prefers_line_feeds(shift.count, height) {
     @move_to(Position { x: 0, y: height - 1 })
-    @out.add("\n".repeat(shift.count))
+    spec moved = @out
+    for done in 0..shift.count {
+      invariant @out.start == moved.start, @out.terminal.rows.size == height
+      invariant @out.terminal == Terminal { ..moved.terminal, rows: @out.terminal.rows }
+      invariant every y in 0..height {
+        @out.terminal.rows[y]
+          == if y + done < height { was[y + done] } else { blank_row(moved.terminal.width) }
+      }
+
+      @out.control('\n')
+    }
   } else {
     @move_to(Position { x: 0, y: shift.y })
-    write_command(edit @out, shift.count, if shift.kind is :delete { 'M' } else { 'L' })
+    @out.counted(shift.count, if shift.kind is :delete { 'M' } else { 'L' })
   }
 }
 
@@ -67,11 +114,25 @@ fn Painter.prefers_line_feeds(self, count: Size, height: Size) -> Bool {
 // It goes from left to right. Overwriting the first half of a wide character spoils the second
 // half, but that cell then differs too, and is painted next.
 pub fn Painter.paint_row(edit self, y: Size, shown: [Cell], wanted: [Cell]) {
+  spec was = (old self).rows()
   require shown.size == wanted.size
+  proved require has_whole_characters(shown), @can_paint(y, wanted), was[y] == spots_of(shown)
+  claim @rows() == was.with_item_at(y, spots_of(wanted))
 
   var erased_until = 0, spaces_until = 0, spoiled_until = 0
+  spec var done = 0
   for x, cell in wanted {
+    invariant @start() == (old self).start(),
+      @width() == wanted.size,
+      differs_only_in(@rows(), was, y)
+    invariant x <= done <= wanted.size, erased_until <= done, starts_character(wanted, done)
+    invariant if done > max(x, erased_until) { done == x + 1 and wanted[x].width == 0 }
+    invariant shows_until(@rows()[y], wanted, done)
+    invariant shows_from(@rows()[y], shown, max(done, spoiled_until))
+
     if x < erased_until or cell.width == 0 { continue }
+    prove done == x
+    spec done = x + cell.width
     if x >= spoiled_until and cell == shown[x] { continue }
     position = Position { x, y }
     if x >= max(spaces_until, spoiled_until) and @can_erase_to(cell) {
@@ -80,90 +141,213 @@ pub fn Painter.paint_row(edit self, y: Size, shown: [Cell], wanted: [Cell]) {
         :with_spaces => spaces_until = end
         :to_edge => return @erase_to_edge(position, wanted)
         :cells(count) => {
-          @reach(position, cell.style, wanted)
-          write_command(edit @out, count, 'X')
+          @erase_cells(position, count, wanted)
           erased_until = end
+          spec done = end
           continue
         }
       }
     }
 
-    @reach(position, cell.style, wanted)
-    if has_disputed_width(cell) {
-      @put_disputed(position, wanted)
-      spoiled_until = max(spoiled_until, x + widest(cell))
-      if has_unsettled_part(cell) {
-        spoiled_until = max(spoiled_until, @mend_left_of(position, wanted))
-      } else if x == wanted.size - 1 and is_narrow_with_marks(cell) {
-        @remove_stray_marks(position, wanted)
-      }
-    } else {
-      @put(position, wanted)
-    }
+    spoiled_until = max(spoiled_until, @paint_cell(position, wanted))
   }
+}
+
+pub spec fn Painter.can_paint(self, y: Int, row: [Cell]) -> Bool {
+  0 <= y < @rows().size and row.size == @width() and has_whole_characters(row)
+}
+
+// Returns true if a character starts at the position, and all that's left of it has been painted.
+spec fn Painter.is_ready_at(self, position: Position, row: [Cell]) -> Bool {
+  @can_paint(position.y, row)
+    and position.x < row.size
+    and row[position.x].width > 0
+    and shows_until(@rows()[position.y], row, position.x)
+}
+
+spec fn starts_character(row: [Cell], x: Int) -> Bool {
+  x == row.size or (0 <= x < row.size and row[x].width > 0)
+}
+
+spec fn shows_until(spots: [Cell?], row: [Cell], end: Int) -> Bool {
+  spots.size == row.size and every x in 0..min(end, row.size) { spots[x] == spot_of(row[x]) }
+}
+
+spec fn shows_from(spots: [Cell?], row: [Cell], start: Int) -> Bool {
+  spots.size == row.size and every x in max(start, 0)..row.size { spots[x] == spot_of(row[x]) }
+}
+
+spec fn is_same_from(spots: [Cell?], was: [Cell?], start: Int) -> Bool {
+  spots.size == was.size and every x in max(start, 0)..was.size { spots[x] == was[x] }
+}
+
+spec fn differs_only_in(rows: [List<Cell?>], was: [List<Cell?>], y: Int) -> Bool {
+  rows.size == was.size and every other in 0..was.size { other == y or rows[other] == was[other] }
+}
+
+// Writes one cell, and mends what that may spoil on its left. Returns the column that it may spoil
+// the row up to.
+fn Painter.paint_cell(edit self, position: Position, row: [Cell]) -> Int {
+  spec was = (old self).rows()
+  spec end = position.x + row[position.x].width
+  proved require @is_ready_at(position, row)
+  claim differs_only_in(@rows(), was, position.y), shows_until(@rows()[position.y], row, end)
+  claim is_same_from(@rows()[position.y], was[position.y], max(end, result))
+
+  cell = row[position.x]
+  @reach(position, cell.style, row)
+  if not has_disputed_width(cell) {
+    @put(position, row)
+    return 0
+  }
+
+  @put_disputed(position, row)
+  spoiled_until = position.x + widest(cell)
+  if has_unsettled_part(cell) { return max(spoiled_until, @mend_left_of(position, row)) }
+  if position.x == row.size - 1 and is_narrow_with_marks(cell) {
+    @remove_stray_marks(position, row)
+  }
+
+  spoiled_until
+}
+
+fn Painter.erase_cells(edit self, position: Position, count: Size, row: [Cell]) {
+  spec was = (old self).rows()
+  spec end = position.x + count
+  proved require @is_ready_at(position, row), count >= 1, @can_erase(row, position.x, end)
+  proved require not cuts(was[position.y], end)
+  claim differs_only_in(@rows(), was, position.y), shows_until(@rows()[position.y], row, end)
+  claim is_same_from(@rows()[position.y], was[position.y], end)
+
+  @reach(position, row[position.x].style, row)
+  @out.counted(count, 'X')
+}
+
+spec fn Painter.can_erase(self, row: [Cell], start: Int, end: Int) -> Bool {
+  0 <= start < end <= row.size
+    and @can_erase_to(row[start])
+    and every x in start..end { row[x] == row[start] }
 }
 
 // The cells just before the position may be blank too, and it may be cheaper to start with them.
 fn Painter.erase_to_edge(edit self, position: Position, row: [Cell]) {
-  blank = row[position.x]
+  spec was = (old self).rows()
+  proved require @is_ready_at(position, row), @can_erase(row, position.x, row.size)
+  proved require not cuts(was[position.y], row.size)
+  claim @rows() == was.with_item_at(position.y, spots_of(row))
+
+  space = row[position.x]
   var earliest = position
-  while earliest.x > 0 and row[earliest.x - 1] == blank { earliest.x -= 1 }
+  while earliest.x > 0 and row[earliest.x - 1] == space {
+    invariant earliest.y == position.y, earliest.x <= position.x
+    invariant every x in earliest.x..row.size { row[x] == space }
+
+    earliest.x -= 1
+  }
+
   is_closer = route(@cursor, earliest).size() < route(@cursor, position).size()
-  @reach(if is_closer { earliest } else { position }, blank.style, row)
-  @out.add("\u{1b}[K")
+  @reach(if is_closer { earliest } else { position }, space.style, row)
+  @out.command('K')
+  prove @rows()[position.y] == spots_of(row)
 }
 
 // Makes row y and all those below it blank.
 pub fn Painter.erase_from_row(edit self, y: Size) {
+  spec was = (old self).rows()
+  proved require @width() > 0, y < was.size
+  claim @rows().size == was.size
+  claim every at in 0..was.size {
+    @rows()[at] == if at < y { was[at] } else { blank_row(@width()) }
+  }
+
   @move_to(Position { x: 0, y })
   @set_pen(plain)
-  @out.add("\u{1b}[J")
+  @out.command('J')
 }
 
 // Leaves the pen plain and the cursor as the frame asks, and returns the whole update.
 pub fn Painter.finish(take self, frame: Grid) -> Text {
+  proved require @width() == frame.width, @rows() == spots_of_frame(frame)
+  claim draws(@start(), result, frame)
+
   cursor = frame.cursor
   if cursor is some(position) { @reach(position, plain, frame.cells(position.y)) }
   @set_pen(plain)
-  if @is_cursor_shown != (cursor is not none) {
-    @out.add(if cursor is none { "\u{1b}[?25l" } else { "\u{1b}[?25h" })
-  }
-
-  @out
+  is_cursor_shown = @is_cursor_shown
+  var out = take @out
+  if is_cursor_shown != (cursor is not none) { out.set_cursor_shown(cursor is not none) }
+  prove shows(out.terminal, frame)
+  out.into_text()
 }
 
 // An erased cell has no attributes, and at most a background color.
 fn Painter.can_erase_to(self, cell: Cell) -> Bool {
-  erased = if @options.erases_in_color {
+  erased_style = if @options.erases_in_color {
     Style { background: cell.style.background }
   } else {
     plain
   }
 
-  is_blank(cell) and cell.style == erased
+  is_blank(cell) and cell.style == erased_style
 }
 
 // Gets the cursor to the target with the pen in a style. It either moves there, or writes the cells
 // in between again, starting from the cursor's column or from the left edge.
 fn Painter.reach(edit self, target: Position, style: Style, row: [Cell]) {
-  if @cursor != :at(target) {
-    var start = target.x, best = route(@cursor, target).size() + change_size(@pen, style)
-    for x in [if @cursor is :at(position) { position.x } else { 0 }, 0] {
-      // Each column takes at least a byte, which rules out a long gap without a look at it.
-      if not (0 < target.x - x < best) or row[x].width == 0 or row[target.x].width == 0 { continue }
-      if row[x..target.x].any(cell => has_disputed_width(cell)) { continue }
-      size =
-        route(@cursor, Position { x, y: target.y }).size() + @rewrite_size(row[x..target.x], style)
-      if size < best { (start, best) = (x, size) }
-    }
+  proved require @can_paint(target.y, row), target.x < row.size
+  proved require shows_until(@rows()[target.y], row, target.x)
+  claim @cursor == :at(target), @pen == style, @rows() == (old self).rows()
 
+  if @cursor != :at(target) {
+    start = @cheapest_start(target, style, row)
     @move_to(Position { x: start, y: target.y })
     for x in start..target.x {
-      if row[x].width > 0 { @put(Position { x, y: target.y }, row) }
+      invariant @start() == (old self).start(), @width() == row.size, @rows() == (old self).rows()
+      invariant @cursor is :at(next)
+        and next.y == target.y
+        and next.x == if x > start and row[x].width == 0 { x + 1 } else { x }
+
+      if row[x].width > 0 {
+        proof printing_again(@rows()[target.y], row, x)
+        @put(Position { x, y: target.y }, row)
+      }
     }
   }
 
   @set_pen(style)
+}
+
+proof fn printing_again(spots: [Cell?], row: [Cell], x: Int) {
+  require has_whole_characters(row), 0 <= x < row.size, row[x].width > 0
+  require not has_disputed_width(row[x]), shows_until(spots, row, x + row[x].width)
+  claim printed(spots, x, row[x]) == spots
+}
+
+// Returns the column to move to, and then write from.
+fn Painter.cheapest_start(self, target: Position, style: Style, row: [Cell]) -> Size {
+  require target.x < row.size
+  claim result == target.x or can_rewrite(row, result, target.x)
+
+  var start = target.x, best = route(@cursor, target).size() + change_size(@pen, style)
+  for x in [if @cursor is :at(position) { position.x } else { 0 }, 0] {
+    invariant start == target.x or can_rewrite(row, start, target.x)
+
+    // Each column takes at least a byte, which rules out a long gap without a look at it.
+    if not (0 < target.x - x < best) or row[x].width == 0 or row[target.x].width == 0 { continue }
+    if row[x..target.x].any(cell => has_disputed_width(cell)) { continue }
+    size =
+      route(@cursor, Position { x, y: target.y }).size() + @rewrite_size(row[x..target.x], style)
+    if size < best { (start, best) = (x, size) }
+  }
+
+  start
+}
+
+spec fn can_rewrite(row: [Cell], start: Int, end: Int) -> Bool {
+  0 <= start < end < row.size
+    and row[start].width > 0
+    and row[end].width > 0
+    and every x in start..end { not has_disputed_width(row[x]) }
 }
 
 // Returns the number of bytes that it takes to write the cells, and then change to the last style.
@@ -179,40 +363,79 @@ fn Painter.rewrite_size(self, cells: [Cell], last_style: Style) -> Int {
 
 // Writes the row's cell at a position that the cursor has reached.
 fn Painter.put(edit self, position: Position, row: [Cell]) {
+  spec was = (old self).rows()
+  proved require @can_put(position, row), not has_disputed_width(row[position.x])
+  claim @rows()
+    == was.with_item_at(position.y, printed(was[position.y], position.x, row[position.x]))
+  claim @cursor == cursor_after(position, row)
+
   cell = row[position.x]
   @set_pen(cell.style)
-  write_text(edit @out, cell)
+  @out.print(cell)
   @cursor = cursor_after(position, row)
+}
+
+spec fn Painter.can_put(self, position: Position, row: [Cell]) -> Bool {
+  @can_paint(position.y, row)
+    and position.x < row.size
+    and row[position.x].width > 0
+    and @cursor == :at(position)
 }
 
 // Writes a cell that the terminal may draw at another width. In case that's narrower, its columns
 // are blanked first. In case it's wider, it isn't allowed to wrap, and the caller has to paint the
 // cells after it again.
 fn Painter.put_disputed(edit self, position: Position, row: [Cell]) {
+  spec was = (old self).rows()
+  spec spots = printed(was[position.y], position.x, row[position.x])
+  proved require @can_put(position, row), has_disputed_width(row[position.x])
+  claim differs_only_in(@rows(), was, position.y)
+  claim every x in 0..row.size {
+    (x == 1 and needs_cutting(position, row)) or @rows()[position.y][x] == spots[x]
+  }
+
   cell = row[position.x]
+  space = blank(cell.style)
   @set_pen(cell.style)
-  @out.add(" ".repeat(cell.width))
+  @out.print(space)
+  if cell.width == 2 { @out.print(space) }
   @cursor = cursor_after(position, row)
   @move_to(position)
+  prove differs_only_in(@rows(), was, position.y)
+  prove printed(@rows()[position.y], position.x, cell) == spots
 
-  // In column 0, tmux 3.3a only clears a wide character that's cut in half while wrapping is off.
-  needs_cutting = position.x == 0 and row.size > 1 and may_be_drawn_wide(cell)
-  stops_wrapping = needs_cutting or position.x + widest(cell) > row.size
-  if stops_wrapping { @out.add("\u{1b}[?7l") }
-  write_text(edit @out, cell)
+  cuts_it = needs_cutting(position, row)
+  stops_wrapping = cuts_it or position.x + widest(cell) > row.size
+  if stops_wrapping { @out.set_wrapping(false) }
 
   // tmux would join the next character that it's sent, so it's given an invisible one.
-  if may_end_in_joiner(cell) { @out.push_char('\u{200c}') }
-  if needs_cutting { @out.add("\u{1b}[2G ") }
-  if stops_wrapping { @out.add("\u{1b}[?7h") }
+  @out.print(cell, adds_non_joiner: may_end_in_joiner(cell))
+  if cuts_it {
+    @out.counted(2, 'G')
+    @out.print(space)
+  }
+
+  if stops_wrapping { @out.set_wrapping(true) }
   @cursor = :in_row(position.y)
+}
+
+// In column 0, tmux 3.3a only clears a wide character that's cut in half while wrapping is off.
+fn needs_cutting(position: Position, row: [Cell]) -> Bool {
+  position.x == 0 and row.size > 1 and may_be_drawn_wide(row[0])
 }
 
 // Writes the cell before an unsettled one again. A terminal adds whatever it gives no columns to
 // that cell, and may pull a wide character back over it from the last column. Returns the column
 // that this may spoil the row up to.
 fn Painter.mend_left_of(edit self, position: Position, row: [Cell]) -> Int {
-  x = row[..position.x].find_last_where(cell => cell.width > 0) else return 0
+  spec was = (old self).rows()
+  spec end = position.x + row[position.x].width
+  proved require @needs_mending_at(position, row), has_unsettled_part(row[position.x])
+  proved require if left_of(position.x, row) is some(x) { was[position.y][x] is none }
+  claim differs_only_in(@rows(), was, position.y), shows_until(@rows()[position.y], row, end)
+  claim is_same_from(@rows()[position.y], was[position.y], max(end, result))
+
+  x = left_of(position.x, row) else return 0
   if has_unsettled_part(row[x]) { return 0 }  // That one is allowed to look wrong too.
 
   left = Position { x, y: position.y }
@@ -229,7 +452,15 @@ fn Painter.mend_left_of(edit self, position: Position, row: [Cell]) -> Int {
 // Writes the cell before the last column again, since tmux adds that column's marks to it while
 // wrapping is off. A disputed one is left as it is, as writing it could cover the last column.
 fn Painter.remove_stray_marks(edit self, position: Position, row: [Cell]) {
-  x = row[..position.x].find_last_where(cell => cell.width > 0) else return
+  spec was = (old self).rows()
+  proved require @needs_mending_at(position, row), position.x == row.size - 1
+  proved require if left_of(position.x, row) is some(x) and has_disputed_width(row[x]) {
+    was[position.y][x] == spot_of(row[x])
+  }
+
+  claim differs_only_in(@rows(), was, position.y), shows_until(@rows()[position.y], row, row.size)
+
+  x = left_of(position.x, row) else return
   if has_disputed_width(row[x]) { return }
 
   left = Position { x, y: position.y }
@@ -237,17 +468,41 @@ fn Painter.remove_stray_marks(edit self, position: Position, row: [Cell]) {
   @put(left, row)
 }
 
+// Returns true if the row is right up to and including the cell, apart from the one on its left.
+spec fn Painter.needs_mending_at(self, position: Position, row: [Cell]) -> Bool {
+  @can_paint(position.y, row)
+    and position.x < row.size
+    and row[position.x].width > 0
+    and every x in 0..position.x + row[position.x].width {
+      left_of(position.x, row) == x or @rows()[position.y][x] == spot_of(row[x])
+    }
+}
+
+// Returns the column of the character that ends just before column x.
+fn left_of(x: Size, row: [Cell]) -> Size? {
+  require x <= row.size
+
+  if x == 0 { none } else if x > 1 and row[x - 1].width == 0 { x - 2 } else { x - 1 }
+}
+
 fn cursor_after(position: Position, row: [Cell]) -> Cursor {
+  require position.x < row.size
+
   end = position.x + row[position.x].width
   if end < row.size { :at(Position { x: end, y: position.y }) } else { :in_row(position.y) }
 }
 
 fn Painter.move_to(edit self, target: Position) {
-  route(@cursor, target).write(edit @out)
+  proved require target.x < @width(), target.y < @rows().size
+  claim @cursor == :at(target), @pen == old @pen, @rows() == (old self).rows()
+
+  move(edit @out, @cursor, target)
   @cursor = :at(target)
 }
 
 fn Painter.set_pen(edit self, style: Style) {
-  _ = write_change(edit @out, @pen, style)
+  claim @pen == style, @cursor == old @cursor, @rows() == (old self).rows()
+
+  @out.change_style(@pen, style)
   @pen = style
 }

@@ -19,7 +19,7 @@ pub spec fn has_whole_characters(cells: [Cell]) -> Bool {
 }
 
 pub fn Row.new(width: Size) -> Row {
-  claim result.cells.size == width
+  claim result.cells.size == width, every cell in result.cells { cell == blank(Style {}) }
 
   Row { cells: List.filled(width, blank(Style {})) }
 }

@@ -19,6 +19,12 @@ pub data Shift { kind: ShiftKind, y: Size, count: Size }
 
 pub spec fn Shift.fits(self, height: Int) -> Bool { @count >= 1 and @y + @count <= height }
 
+// Returns the row that the shift brings to row y, or none if that's a new, blank one.
+pub spec fn Shift.source(self, y: Int, height: Int) -> Int? {
+  source = if y < @y { y } else if @kind is :delete { y + @count } else { y - @count }
+  if y < @y or @y <= source < height { source } else { none }
+}
+
 // These are typical sizes in bytes, and each includes a cursor move. Their sums saturate, since an
 // estimate that's too large for an Int is no better than the largest.
 const shift_cost = 7

@@ -1,22 +1,39 @@
 // Turns whole frames into output.
 
+import ./cell { Cell }
 import ./grid { Grid }
 import ./painter { Options, Painter }
 import ./row { Row }
 import ./scrolling { Shift, plan }
+import ./showing { draws, showing, spots_of, spots_of_frame, used_terminal }
+import ./terminal { blank_row }
 
 pub fn redraw(frame: Grid, options: Options) -> Text {
+  claim if frame.width > 0 and frame.height() > 0 {
+    draws(used_terminal(frame, options.erases_in_color), result, frame)
+  }
+
   if frame.width == 0 or frame.height() == 0 { return "" }
 
-  var painter = Painter.clearing(options)
+  var painter = Painter.clearing(frame, options)
   empty = Row.new(frame.width)
-  for y in 0..frame.height() { painter.paint_row(y, empty.cells, frame.cells(y)) }
+  prove spots_of(empty.cells) == blank_row(frame.width)
+  for y in 0..frame.height() {
+    invariant painter.start() == used_terminal(frame, options.erases_in_color)
+    invariant painter.width() == frame.width, painter.rows().size == frame.height()
+    invariant every at in 0..frame.height() {
+      painter.rows()[at] == if at < y { spots_of(frame.cells(at)) } else { blank_row(frame.width) }
+    }
+
+    painter.paint_row(y, empty.cells, frame.cells(y))
+  }
+
   painter.finish(frame)
 }
 
 pub fn diff(before: Grid, after: Grid, options: Options) -> Text {
   if before == after { return "" }
-  if before.width != after.width or before.height() != after.height() {
+  if before.width != after.width or before.height() != after.height() or after.width == 0 {
     return redraw(after, options)
   }
 
@@ -28,48 +45,93 @@ pub fn diff(before: Grid, after: Grid, options: Options) -> Text {
 
 // Carries out the shifts, and then paints whatever differs.
 fn patch(before: Grid, after: Grid, shifts: [Shift], options: Options) -> Text {
+  spec start = showing(before, options.erases_in_color)
+  require before.width == after.width, before.height() == after.height()
+  proved require after.width > 0, every shift in shifts { shift.fits(after.height()) }
+  claim draws(start, result, after)
+
   height = after.height()
   empty = Row.new(after.width)
-  var painter = Painter.resuming(before.cursor, options)
-  for shift in shifts { painter.shift(shift, height) }
-  shown = sources(height, shifts)
-    .map(source => if source is some(y) { before.cells(y) } else { empty.cells[..] })
+  prove spots_of(empty.cells) == blank_row(after.width)
+  var painter = Painter.resuming(before, options)
 
+  // The row that each one comes from after the shifts, or none if it's a new, blank one.
+  var sources = List<Size?>.filled_by(height, y => y)
+  for shift in shifts {
+    invariant painter.start() == start, painter.width() == after.width
+    invariant painter.rows().size == height, sources.size == height
+    invariant every y in 0..height { is_from(painter.rows()[y], before, sources[y]) }
+
+    painter.shift(shift, height)
+    carry_out(shift, edit sources)
+  }
+
+  spec shifted = painter.rows()
   var used_height = height
-  while used_height > 0 and after.cells(used_height - 1) == empty.cells { used_height -= 1 }
-  for y in 0..used_height { painter.paint_row(y, shown[y], after.cells(y)) }
+  while used_height > 0 and after.cells(used_height - 1) == empty.cells {
+    invariant used_height <= height,
+      every y in used_height..height { after.cells(y) == empty.cells }
+
+    used_height -= 1
+  }
+
+  for y in 0..used_height {
+    invariant painter.start() == start,
+      painter.width() == after.width,
+      painter.rows().size == height
+    invariant every at in 0..height {
+      painter.rows()[at] == if at < y { spots_of(after.cells(at)) } else { shifted[at] }
+    }
+
+    painter.paint_row(y, shown(before, sources[y], empty), after.cells(y))
+  }
 
   // Where the rest of the frame is blank, one sequence can erase several rows.
-  var leftovers = List<Size>()
+  var first: Size? = none, last = 0
   for y in used_height..height {
-    if shown[y] != empty.cells { leftovers.push(y) }
+    invariant if first is some(top) { used_height <= top <= last < y }
+    invariant every at in used_height..y {
+      (first is some(top) and top <= at <= last) or shifted[at] == blank_row(after.width)
+    }
+
+    if shown(before, sources[y], empty) != empty.cells { (first, last) = (first else y, y) }
   }
 
-  match leftovers {
-    [] => {}
-    [y] => painter.paint_row(y, shown[y], empty.cells)
-    [y, ..] => painter.erase_from_row(y)
+  match first {
+    none => {}
+    some(y) if y == last => painter.paint_row(y, shown(before, sources[y], empty), empty.cells)
+    some(y) => painter.erase_from_row(y)
   }
 
+  prove every y in 0..height { painter.rows()[y] == spots_of(after.cells(y)) }
   painter.finish(after)
 }
 
-// Returns the row that each one comes from after the shifts, or none if it's a new, blank one.
-fn sources(height: Size, shifts: [Shift]) -> List<Size?> {
-  var rows = List<Size?>.filled_by(height, y => y)
-  for Shift { kind, y, count } in shifts {
-    kept = height - y - count
-    (from, to, first_blank) = if kind is :delete {
-      (y + count, y, y + kept)
-    } else {
-      (y, y + count, y)
-    }
+fn shown(before: Grid, source: Size?, empty: Row) -> [Cell] {
+  if source is some(y) { before.cells(y) } else { empty.cells }
+}
 
-    rows.copy_items(from, to, kept)
-    rows[first_blank..first_blank + count].fill(none)
+spec fn is_from(spots: [Cell?], before: Grid, source: Size?) -> Bool {
+  y = source else return spots == blank_row(before.width)
+  y < before.height() and spots == spots_of(before.cells(y))
+}
+
+fn carry_out(shift: Shift, edit rows: [Size?]) {
+  proved require shift.fits(rows.size)
+  claim every y in 0..rows.size {
+    rows[y] == if shift.source(y, rows.size) is some(source) { (old rows)[source] } else { none }
   }
 
-  rows
+  Shift { kind, y, count } = shift
+  kept = rows.size - y - count
+  (from, to, first_blank) = if kind is :delete {
+    (y + count, y, y + kept)
+  } else {
+    (y, y + count, y)
+  }
+
+  rows.copy_items(from, to, kept)
+  rows[first_blank..first_blank + count].fill(none)
 }
 
 fn shorter(take preferred: Text, take other: Text) -> Text {

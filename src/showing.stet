@@ -1,0 +1,69 @@
+// What it means for the terminal in the proofs to show a frame. None of this is built.
+
+import ./cell { Cell }
+import ./grid { Grid }
+import ./style { plain }
+import ./terminal { Terminal, spot_of }
+
+// Returns true if the output leaves the terminal showing the frame.
+pub spec fn draws(start: Terminal, output: [u8], frame: Grid) -> Bool {
+  any end: Terminal { start.is_turned_into(output, end) and shows(end, frame) }
+}
+
+// Every character is whole and in its place, and the terminal is ready for the next update.
+pub spec fn shows(terminal: Terminal, frame: Grid) -> Bool {
+  if terminal.width != frame.width or terminal.rows != spots_of_frame(frame) { return false }
+  if terminal.pen != plain or not terminal.wraps or terminal.may_have_margins { return false }
+  cursor = frame.cursor else return terminal.is_cursor_shown == false
+  terminal.is_cursor_shown == true and terminal.x == cursor.x and terminal.y == cursor.y
+}
+
+// A terminal of which nothing is known, except that it shows the frame.
+pub spec fn showing(frame: Grid, erases_in_color: Bool) -> Terminal {
+  claim shows(result, frame)
+
+  Terminal {
+    width: frame.width,
+    rows: spots_of_frame(frame),
+    x: frame.cursor?.x,
+    y: frame.cursor?.y,
+    pen: plain,
+    is_cursor_shown: frame.cursor is not none,
+    wraps: true,
+    may_have_margins: false,
+    erases_in_color,
+  }
+}
+
+// A terminal of which nothing is known, except that it's as large as the frame and wraps.
+pub spec fn used_terminal(frame: Grid, erases_in_color: Bool) -> Terminal {
+  unknown_row: List<Cell?> = range_list(0, frame.width).map(_ => none)
+  Terminal {
+    width: frame.width,
+    rows: range_list(0, frame.height()).map(_ => unknown_row),
+    x: none,
+    y: none,
+    pen: none,
+    is_cursor_shown: none,
+    wraps: true,
+    may_have_margins: true,
+    erases_in_color,
+  }
+}
+
+pub spec fn spots_of_frame(frame: Grid) -> List<List<Cell?>> {
+  opaque
+
+  claim result.size == frame.height()
+  claim every y in 0..result.size { result[y] == spots_of(frame.cells(y)) }
+
+  range_list(0, frame.height()).map(y => spots_of(frame.cells(y)))
+}
+
+pub spec fn spots_of(cells: [Cell]) -> List<Cell?> {
+  opaque
+
+  claim result.size == cells.size, every x in 0..cells.size { result[x] == spot_of(cells[x]) }
+
+  cells.map(cell => spot_of(cell))
+}
