@@ -5,6 +5,9 @@ pub module
 import ./src/cell
 import ./src/grid
 import ./src/painter
+import ./src/showing {
+  has_cells, nothing_changes_nothing, redraws, showing, spots_of_frame, turns, used_terminal,
+}
 import ./src/style
 import ./src/update
 
@@ -24,22 +27,36 @@ pub fn text_width(text: Str) -> Size {
 }
 
 // Returns the output that shows the frame, whatever the terminal was showing.
-pub fn redraw(frame: Grid, options: Options = Options {}) -> Text { update.redraw(frame, options) }
+pub fn redraw(frame: Grid, options: Options = Options {}) -> Text {
+  claim if has_cells(frame) { redraws(result, frame, options.erases_in_color) }
+
+  update.redraw(frame, options)
+}
 
 // Returns the output that turns one frame into another. The terminal has to be as it was left by
 // the output that showed `before`. If the frames differ in size, this is a full redraw.
 pub fn diff(before: Grid, after: Grid, options: Options = Options {}) -> Text {
+  claim if has_cells(after) { turns(before, result, after, options.erases_in_color) }
   claim if before == after { result == "" }
   claim result.size <= redraw(after, options).size
+
+  // A change that a person could see is never left out.
+  claim if has_cells(after) and result == "" {
+    spots_of_frame(before) == spots_of_frame(after) and before.cursor == after.cursor
+  } by {
+    nothing_changes_nothing(showing(before, options.erases_in_color), after)
+    nothing_changes_nothing(used_terminal(after, options.erases_in_color), after)
+  }
 
   update.diff(before, after, options)
 }
 
 // Remembers the last frame that a terminal was sent.
 pub type Screen { options: Options, last: Grid? }
+  claim every method { @options == old @options }
 
 pub fn Screen.new(options: Options = Options {}) -> Screen {
-  claim result.last is none
+  claim result.last is none, result.options == options
 
   Screen { options, last: none }
 }
@@ -49,6 +66,7 @@ pub fn Screen.update(edit self, frame: Grid) -> Text {
   claim @last == frame
   claim if old @last == frame { result == "" }
   claim if old @last is none { result == redraw(frame, @options) }
+  claim if old @last is some(last) { result == diff(last, frame, @options) }
   claim result.size <= redraw(frame, @options).size
 
   output = if @last is some(last) { diff(last, frame, @options) } else { redraw(frame, @options) }

@@ -3,7 +3,19 @@
 import ./cell { Cell }
 import ./grid { Grid }
 import ./style { plain }
-import ./terminal { Terminal, spot_of }
+import ./terminal { Script, Terminal, spelled, spot_of }
+
+// Returns true if the output shows the frame on any terminal of its size.
+pub spec fn redraws(output: [u8], frame: Grid, erases_in_color: Bool) -> Bool {
+  draws(used_terminal(frame, erases_in_color), output, frame)
+}
+
+// Returns true if the output shows `after` on a terminal that was showing `before`.
+pub spec fn turns(before: Grid, output: [u8], after: Grid, erases_in_color: Bool) -> Bool {
+  draws(showing(before, erases_in_color), output, after) or redraws(output, after, erases_in_color)
+}
+
+pub spec fn has_cells(frame: Grid) -> Bool { frame.width > 0 and frame.height() > 0 }
 
 // Returns true if the output leaves the terminal showing the frame.
 pub spec fn draws(start: Terminal, output: [u8], frame: Grid) -> Bool {
@@ -66,4 +78,16 @@ pub spec fn spots_of(cells: [Cell]) -> List<Cell?> {
   claim result.size == cells.size, every x in 0..cells.size { result[x] == spot_of(cells[x]) }
 
   cells.map(cell => spot_of(cell))
+}
+
+// Sending nothing is right just when the terminal shows the frame already.
+pub proof fn nothing_changes_nothing(start: Terminal, frame: Grid) {
+  claim draws(start, [], frame) == shows(start, frame)
+
+  nothing = Script { commands: [] }
+  prove spelled(nothing.commands) == [] and start.run(nothing.commands) == start
+  prove start.is_turned_into([], start)
+  prove every script: Script {
+    if spelled(script.commands) == [] { script.commands.is_empty() }
+  }
 }

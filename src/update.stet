@@ -5,13 +5,14 @@ import ./grid { Grid }
 import ./painter { Options, Painter }
 import ./row { Row }
 import ./scrolling { Shift, plan }
-import ./showing { draws, showing, spots_of, spots_of_frame, used_terminal }
+import ./showing {
+  draws, has_cells, nothing_changes_nothing, redraws, turns, showing, spots_of, spots_of_frame,
+  used_terminal,
+}
 import ./terminal { blank_row }
 
 pub fn redraw(frame: Grid, options: Options) -> Text {
-  claim if frame.width > 0 and frame.height() > 0 {
-    draws(used_terminal(frame, options.erases_in_color), result, frame)
-  }
+  claim if has_cells(frame) { redraws(result, frame, options.erases_in_color) }
 
   if frame.width == 0 or frame.height() == 0 { return "" }
 
@@ -32,6 +33,9 @@ pub fn redraw(frame: Grid, options: Options) -> Text {
 }
 
 pub fn diff(before: Grid, after: Grid, options: Options) -> Text {
+  claim if has_cells(after) { turns(before, result, after, options.erases_in_color) }
+
+  proof nothing_changes_nothing(showing(before, options.erases_in_color), after)
   if before == after { return "" }
   if before.width != after.width or before.height() != after.height() or after.width == 0 {
     return redraw(after, options)
