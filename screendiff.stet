@@ -29,6 +29,8 @@ pub fn text_width(text: Str) -> Size {
 // Returns the output that shows the frame, whatever the terminal was showing.
 pub fn redraw(frame: Grid, options: Options = Options {}) -> Text {
   claim if has_cells(frame) { redraws(result, frame, options.erases_in_color) }
+  claim never panics
+  claim terminates
 
   update.redraw(frame, options)
 }
@@ -39,6 +41,8 @@ pub fn diff(before: Grid, after: Grid, options: Options = Options {}) -> Text {
   claim if has_cells(after) { turns(before, result, after, options.erases_in_color) }
   claim if before == after { result == "" }
   claim result.size <= redraw(after, options).size
+  claim never panics
+  claim terminates
 
   // A change that a person could see is never left out.
   claim if has_cells(after) and result == "" {
@@ -68,6 +72,8 @@ pub fn Screen.update(edit self, frame: Grid) -> Text {
   claim if old @last is none { result == redraw(frame, @options) }
   claim if old @last is some(last) { result == diff(last, frame, @options) }
   claim result.size <= redraw(frame, @options).size
+  claim never panics
+  claim terminates
 
   output = if @last is some(last) { diff(last, frame, @options) } else { redraw(frame, @options) }
   @last = frame

@@ -59,7 +59,11 @@ fn along_column(from: Size, to: Size) -> Step {
 }
 
 // Returns the number of bytes that `move` adds for this route.
-pub fn Route.size(self) -> Int { @first.size() + @second.size() + @third.size() }
+pub fn Route.size(self) -> Int {
+  claim 0 <= result <= 3 * (Size.largest() + 64)
+
+  @first.size() + @second.size() + @third.size()
+}
 
 // Moves the terminal's cursor, and changes nothing else.
 pub fn move(edit out: Output, from: Cursor, to: Position) {
@@ -86,6 +90,8 @@ pub spec fn Cursor.is_true_of(self, terminal: Terminal) -> Bool {
 const max_backspaces = 3
 
 fn Step.size(self) -> Int {
+  claim 0 <= result <= Size.largest() + 64
+
   match self {
     :stay => 0
     :place(Position { x: 0, y }) => command_size(y + 1)
@@ -131,12 +137,18 @@ fn Step.write(self, edit out: Output) {
 
 // Returns the number of bytes that `Output.counted` adds.
 pub fn command_size(number: Int) -> Int {
+  claim 3 <= result <= 22
+
   if number == 1 { 3 } else { 3 + digit_count(number) }
 }
 
 fn digit_count(number: Int) -> Int {
+  claim 1 <= result <= 19
+
   var count = 1, rest = number
   while rest >= 10 {
+    invariant 1 <= count <= 19, rest < 10.power(20 - count)
+
     count += 1
     rest /= 10
   }

@@ -102,6 +102,8 @@ pub fn Painter.shift(edit self, shift: Shift, height: Size) {
 
 // Line feeds on the last row delete rows at the top too, and leave the cursor near the new rows.
 fn Painter.prefers_line_feeds(self, count: Size, height: Size) -> Bool {
+  require 0 < count <= height
+
   (top, bottom) = (Position { x: 0, y: 0 }, Position { x: 0, y: height - 1 })
   first_new = Position { x: 0, y: height - count }
   by_feeding = route(@cursor, bottom).size() + count + route(:at(bottom), first_new).size()
@@ -335,8 +337,8 @@ fn Painter.cheapest_start(self, target: Position, style: Style, row: [Cell]) -> 
     // Each column takes at least a byte, which rules out a long gap without a look at it.
     if not (0 < target.x - x < best) or row[x].width == 0 or row[target.x].width == 0 { continue }
     if row[x..target.x].any(cell => has_disputed_width(cell)) { continue }
-    size =
-      route(@cursor, Position { x, y: target.y }).size() + @rewrite_size(row[x..target.x], style)
+    move_size = route(@cursor, Position { x, y: target.y }).size()
+    size = move_size.saturating_add(@rewrite_size(row[x..target.x], style))
     if size < best { (start, best) = (x, size) }
   }
 
@@ -354,11 +356,11 @@ spec fn can_rewrite(row: [Cell], start: Int, end: Int) -> Bool {
 fn Painter.rewrite_size(self, cells: [Cell], last_style: Style) -> Int {
   var size = 0, pen = @pen
   for cell in cells {
-    size += change_size(pen, cell.style) + text_size(cell)
+    size = size.saturating_add(change_size(pen, cell.style) + text_size(cell))
     pen = cell.style
   }
 
-  size + change_size(pen, last_style)
+  size.saturating_add(change_size(pen, last_style))
 }
 
 // Writes the row's cell at a position that the cursor has reached.

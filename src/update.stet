@@ -112,6 +112,8 @@ fn patch(before: Grid, after: Grid, shifts: [Shift], options: Options) -> Text {
 }
 
 fn shown(before: Grid, source: Size?, empty: Row) -> [Cell] {
+  proved require if source is some(y) { y < before.height() }
+
   if source is some(y) { before.cells(y) } else { empty.cells }
 }
 
