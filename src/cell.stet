@@ -142,13 +142,17 @@ fn letters(grapheme: Str) -> List<Str> {
 
 // Leaves out any marks at the start, which a terminal would add to some other cell, and any joiner
 // at the end, to which tmux would add the next character that it's sent.
-fn cell_of(grapheme: Str, style: Style) -> Cell? {
+pub fn cell_of(grapheme: Str, style: Style) -> Cell? {
+  claim if result is some(cell) { cell.width > 0 and cell.style == style }
+
   (_, from_letter) = unicode.split_prefix_where(grapheme, c => not takes_space(c))
   (text, _) = unicode.split_suffix_where(from_letter, c => c == '\u{200d}')
   var unread = text, rest = List<Printable>()
   first = try unread.next_char()
   for c in unread.chars { rest.push(c) }
-  Cell { first, rest, width: u8(unicode.display_width(text)), style }
+  width = unicode.display_width(text)
+  if not (1 <= width <= 2) { panic("a character that takes space has one column or two") }
+  Cell { first, rest, width: u8(width), style }
 }
 
 fn takes_space(c: Char) -> Bool { unicode.char_width(c) > 0 }

@@ -1,7 +1,7 @@
 // The grid that a program paints each frame into.
 
-import ./cell { Cell, blank, each_cell }
-import ./row { Row, has_whole_characters }
+import ./cell { Cell, blank, cell_of, each_cell }
+import ./row { Row, has_whole_characters, is_filled }
 import ./style { Style }
 
 // A column and a row, counted from 0 at the top left.
@@ -15,11 +15,18 @@ pub type Grid {
 }
   claim every row in @rows { row.cells.size == @width }
   claim if @cursor is some(cursor) { cursor.x < @width and cursor.y < @rows.size }
+  claim every method { @width == old @width and @rows.size == old @rows.size }
 
 pub Grid is Equal
 
 // Returns a blank grid, with the cursor hidden.
 pub fn Grid.new(width: Size, height: Size) -> Grid {
+  claim never panics
+  claim result.width == width, result.height() == height, result.cursor is none
+  claim every y in 0..height {
+    every cell in result.cells(y) { cell == blank(Style {}) }
+  }
+
   Grid { width, rows: List.filled(height, Row.new(width)), cursor: none }
 }
 
@@ -28,6 +35,7 @@ pub fn Grid.height(self) -> Size { @rows.size }
 // Returns the cells of row y, with one for each column.
 pub fn Grid.cells(self, y: Size) -> [Cell] {
   require y < @height()
+  claim never panics
   claim result.size == @width, has_whole_characters(result)
 
   @rows[y].cells
@@ -36,6 +44,7 @@ pub fn Grid.cells(self, y: Size) -> [Cell] {
 // Returns the text of row y, without its styles.
 pub fn Grid.row_text(self, y: Size) -> Text {
   require y < @height()
+  claim never panics
 
   @cells(y).map(cell => cell.text()).join("")
 }
@@ -43,16 +52,24 @@ pub fn Grid.row_text(self, y: Size) -> Text {
 // Paints text on one row, without wrapping. A wide character that's cut by an edge of the grid is
 // shown as a space, and a control character, even a tab or a newline, is shown as U+FFFD.
 pub fn Grid.write(edit self, x: Int, y: Int, text: Str, style: Style = Style {}) {
+  claim never panics except [cell_of]
+  claim @cursor == old @cursor
+  claim every other in 0..@rows.size { other == y or @rows[other] == (old @rows)[other] }
+
   if not (0 <= y < @height()) { return }
 
   var start = x
   each_cell(text, style, cell => {
+    invariant @rows.size == old @rows.size
+    invariant every other in 0..@rows.size { other == y or @rows[other] == (old @rows)[other] }
+    invariant @rows[y].cells.size == @width
+
     if start >= @width { return }
     end = start + cell.width
     if start >= 0 and end <= @width {
       @rows[y].put(start, cell)
     } else {
-      for column in max(start, 0)..min(end, @width) { @rows[y].put(column, blank(style)) }
+      @rows[y].fill(max(start, 0), end.clamp(0, @width), style)
     }
 
     start = end
@@ -61,21 +78,51 @@ pub fn Grid.write(edit self, x: Int, y: Int, text: Str, style: Style = Style {})
 
 // Paints a rectangle with spaces.
 pub fn Grid.fill(edit self, x: Int, y: Int, width: Int, height: Int, style: Style = Style {}) {
+  claim never panics
+  claim @cursor == old @cursor
+  claim every row in 0..@rows.size {
+    if y <= row < y + height {
+      is_filled(@rows[row].cells, (old @rows)[row].cells, x, x + width, style)
+    } else {
+      @rows[row] == (old @rows)[row]
+    }
+  }
+
   (left, right) = clip(x, width, @width)
   (top, bottom) = clip(y, height, @height())
   for row in top..bottom {
-    for column in left..right { @rows[row].put(column, blank(style)) }
+    invariant @rows.size == old @rows.size
+    invariant every at in 0..@rows.size {
+      if top <= at < row {
+        is_filled(@rows[at].cells, (old @rows)[at].cells, x, x + width, style)
+      } else {
+        @rows[at] == (old @rows)[at]
+      }
+    }
+
+    @rows[row].fill(left, right, style)
   }
 }
 
 // Makes the grid as it was when it was new.
 pub fn Grid.clear(edit self) {
+  claim never panics
+  claim @cursor is none
+  claim every y in 0..@height() {
+    every cell in @cells(y) { cell == blank(Style {}) }
+  }
+
   @fill(0, 0, @width, @height())
   @hide_cursor()
 }
 
 // A cursor that's outside the grid is hidden.
 pub fn Grid.show_cursor(edit self, x: Int, y: Int) {
+  claim never panics
+  claim @rows == old @rows
+  claim (@cursor is not none) == (0 <= x < @width and 0 <= y < @height())
+  claim if @cursor is some(cursor) { cursor.x == x and cursor.y == y }
+
   @cursor = if 0 <= x < @width and 0 <= y < @height() { Position { x, y } } else { none }
 }
 

@@ -45,3 +45,25 @@ pub fn Row.put(edit self, x: Size, take cell: Cell) {
   if cell.width == 2 { @cells[x + 1] = second_half(cell.style) }
   @cells[x] = cell
 }
+
+pub fn Row.fill(edit self, start: Size, end: Size, style: Style) {
+  require end <= @cells.size
+  claim is_filled(@cells, old @cells, start, end, style)
+
+  for x in start..end {
+    invariant is_filled(@cells, old @cells, start, x, style)
+
+    @put(x, blank(style))
+  }
+}
+
+// The span is all spaces, and nothing else has changed but the rest of a wide character that it
+// cut.
+pub spec fn is_filled(cells: [Cell], was: [Cell], start: Int, end: Int, style: Style) -> Bool {
+  cells.size == was.size and every x in 0..was.size {
+    is_cut =
+      start < end and ((x == start - 1 and was[x].width == 2) or (x == end and was[x].width == 0))
+    cells[x]
+      == if start <= x < end { blank(style) } else if is_cut { blank(was[x].style) } else { was[x] }
+  }
+}
