@@ -1,8 +1,8 @@
 // Builds one update, and keeps track of what it does to the terminal's cursor and pen.
 
 import ./cell {
-  Cell, has_disputed_width, has_unsettled_part, is_blank, is_narrow_with_marks, may_be_drawn_wide,
-  may_end_in_joiner, text_size, widest, blank,
+  Cell, blank, has_disputed_width, has_unsettled_part, is_blank, is_narrow_with_marks,
+  may_be_drawn_wide, may_end_in_joiner, text_size, widest,
 }
 import ./erasing { choose_erasure }
 import ./grid { Grid, Position }
@@ -12,7 +12,7 @@ import ./row { has_whole_characters }
 import ./scrolling { Shift }
 import ./showing { draws, showing, shows, spots_of, spots_of_frame, used_terminal }
 import ./style { Style, change_size, plain }
-import ./terminal { Terminal, blank_row, cuts, erased, most_columns, printed, spot_of }
+import ./terminal { Terminal, blank_row, cuts, printed, spot_of }
 
 pub data Options {
   // Whether the terminal gives erased cells the current background color (`bce` in terminfo). Most
@@ -122,7 +122,7 @@ pub fn Painter.paint_row(edit self, y: Size, shown: [Cell], wanted: [Cell]) {
   claim @rows() == was.with_item_at(y, spots_of(wanted))
 
   var erased_until = 0, spaces_until = 0, spoiled_until = 0
-  spec var done = 0
+  spec var done = 0  // The columns before this one are right.
   for x, cell in wanted {
     invariant @start() == (old self).start(),
       @width() == wanted.size,

@@ -85,7 +85,7 @@ pub fn plan(before: Grid, after: Grid) -> List<Shift> {
   if offsets.is_empty() { return [] }
   offsets.push(0)
   offsets.sort()
-  offsets.dedup()
+  offsets.dedup()  // There are no repeats, but this saves proving it.
   cheapest_paths(before, after, offsets).shifts()
 }
 

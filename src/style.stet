@@ -30,7 +30,7 @@ pub fn change_size(from: Style, to: Style) -> Int {
   "\u{1b}[".size + shortest_codes(from, to).byte_count
 }
 
-// Returns the codes, for the proofs.
+// Adds a sequence that changes the pen, if one is needed. Returns its codes, for the proofs.
 pub fn write_change(edit out: Text, from: Style, to: Style) -> ProofOnly<List<Int>> {
   claim if from != to { out == old out + spelling(:sequence(result, 'm')) }
   claim if from != to { styled(from, result) == to }

@@ -37,7 +37,7 @@ pub fn diff(before: Grid, after: Grid, options: Options) -> Text {
 
   proof nothing_changes_nothing(showing(before, options.erases_in_color), after)
   if before == after { return "" }
-  if before.width != after.width or before.height() != after.height() or after.width == 0 {
+  if before.width != after.width or before.height() != after.height() {
     return redraw(after, options)
   }
 
