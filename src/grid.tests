@@ -55,3 +55,37 @@ test "a cursor outside the grid is hidden" {
   grid.show_cursor(x, y)
   expect grid.cursor is none
 }
+
+type Letter = narrow | accented | wide
+
+table text_of(letter: Letter) -> Str {
+  :narrow   => "a"
+  :accented => "e\u{301}"
+  :wide     => "漢"
+}
+
+data Writing { x: i8, letters: List<Letter>, style: Style }
+
+// In the model, the second half of a wide character has no text.
+test "a row holds what a plain list of columns would" (writings: List<Writing>) {
+  var grid = Grid.new(6, 1), model = List<(Text, Style)>.filled(6, (" ", Style {}))
+  for Writing { x, letters, style } in writings {
+    var column = Int(x % 8)
+    grid.write(column, 0, letters.map(letter => text_of(letter)).join(""), style)
+    for letter in letters {
+      width = if letter is :wide { 2 } else { 1 }
+      is_whole = column >= 0 and column + width <= 6
+      for at in max(column, 0)..min(column + width, 6) {
+        if model[at].0 == "" { model[at - 1].0 = " " }
+        if model[at].0 == "漢" { model[at + 1].0 = " " }
+        model[at] = (" ", style)
+      }
+
+      if is_whole { model[column].0 = text_of(letter) }
+      if is_whole and letter is :wide { model[column + 1].0 = "" }
+      column += width
+    }
+
+    expect grid.cells(0).map(cell => (cell.text(), cell.style)) == model
+  }
+}
