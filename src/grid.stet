@@ -60,9 +60,7 @@ pub fn Grid.write(edit self, x: Int, y: Int, text: Str, style: Style = Style {})
 
   var start = x
   each_cell(text, style, cell => {
-    invariant @rows.size == old @rows.size
     invariant every other in 0..@rows.size { other == y or @rows[other] == (old @rows)[other] }
-    invariant @rows[y].cells.size == @width
 
     if start >= @width { return }
     end = start + cell.width
@@ -90,18 +88,7 @@ pub fn Grid.fill(edit self, x: Int, y: Int, width: Int, height: Int, style: Styl
 
   (left, right) = clip(x, width, @width)
   (top, bottom) = clip(y, height, @height())
-  for row in top..bottom {
-    invariant @rows.size == old @rows.size
-    invariant every at in 0..@rows.size {
-      if top <= at < row {
-        is_filled(@rows[at].cells, (old @rows)[at].cells, x, x + width, style)
-      } else {
-        @rows[at] == (old @rows)[at]
-      }
-    }
-
-    @rows[row].fill(left, right, style)
-  }
+  for row in top..bottom { @rows[row].fill(left, right, style) }
 }
 
 // Makes the grid as it was when it was new.

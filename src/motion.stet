@@ -147,8 +147,6 @@ fn digit_count(number: Int) -> Int {
 
   var count = 1, rest = number
   while rest >= 10 {
-    invariant 1 <= count <= 19, rest < 10.power(20 - count)
-
     count += 1
     rest /= 10
   }

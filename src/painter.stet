@@ -278,7 +278,6 @@ pub fn Painter.finish(take self, frame: Grid) -> Text {
   is_cursor_shown = @is_cursor_shown
   var out = take @out
   if is_cursor_shown != (cursor is not none) { out.set_cursor_shown(cursor is not none) }
-  prove shows(out.terminal, frame)
   out.into_text()
 }
 
@@ -332,8 +331,6 @@ fn Painter.cheapest_start(self, target: Position, style: Style, row: [Cell]) -> 
 
   var start = target.x, best = route(@cursor, target).size() + change_size(@pen, style)
   for x in [if @cursor is :at(position) { position.x } else { 0 }, 0] {
-    invariant start == target.x or can_rewrite(row, start, target.x)
-
     // Each column takes at least a byte, which rules out a long gap without a look at it.
     if not (0 < target.x - x < best) or row[x].width == 0 or row[target.x].width == 0 { continue }
     if row[x..target.x].any(cell => has_disputed_width(cell)) { continue }

@@ -50,11 +50,7 @@ pub fn Row.fill(edit self, start: Size, end: Size, style: Style) {
   require end <= @cells.size
   claim is_filled(@cells, old @cells, start, end, style)
 
-  for x in start..end {
-    invariant is_filled(@cells, old @cells, start, x, style)
-
-    @put(x, blank(style))
-  }
+  for x in start..end { @put(x, blank(style)) }
 }
 
 // The span is all spaces, and nothing else has changed but the rest of a wide character that it

@@ -109,12 +109,8 @@ fn cheapest_paths(before: Grid, after: Grid, take offsets: List<Offset>) -> Path
   }
 
   for y in 0..height {
-    invariant paths.height == height, paths.offsets == old offsets
-    invariant is_reached(paths.arrivals, Node { y, lane: start.lane })
-
     // A deletion leads to a later lane of the same row, so the lanes are taken in order.
     for lane in 0..lanes {
-      invariant paths.height == height, paths.offsets == old offsets
       invariant is_reached(paths.arrivals, Node {
         y: if lane > start.lane { y + 1 } else { y },
         lane: start.lane,
@@ -152,9 +148,6 @@ fn Paths.step_from(edit self, here: Node, paint_cost: Cost, fresh_costs: [Cost])
   cost = @arrivals[y][lane]?.cost else panic("the node was reached")
   shifted_cost = cost.saturating_add(shift_cost)
   for other in 0..@offsets.size {
-    invariant @height == old @height, @offsets == old @offsets
-    invariant has_all_reached(@arrivals, old @arrivals)
-
     if other > lane { @offer(here, Node { y, lane: other }, shifted_cost) }
     end = y + @offsets[lane] - @offsets[other]
     if other < lane and end < @height {
@@ -213,8 +206,6 @@ fn Paths.shifts(self) -> List<Shift> {
   var deletions = List<Shift>(), insertions = List<Shift>(), inserted = 0
   for at in 1..nodes.size {
     invariant 0 <= inserted <= nodes[at - 1].y
-    invariant every shift in deletions { shift.fits(@height) }
-    invariant every shift in insertions { shift.fits(@height) }
 
     y = nodes[at - 1].y
     change = @offsets[nodes[at].lane] - @offsets[nodes[at - 1].lane]

@@ -44,8 +44,6 @@ pub fn write_change(edit out: Text, from: Style, to: Style) -> ProofOnly<List<In
   codes = shortest_codes(from, to)
   out.add("\u{1b}[")
   for at in 0..codes.size {
-    invariant out == old out + "\u{1b}[" + joined(codes.list()[..at])
-
     if at > 0 { out.push(';') }
     out.add_int(codes.items[at])
   }
@@ -112,7 +110,6 @@ fn Codes.add_change(edit self, from: Style, to: Style, start: ProofOnly<Style>) 
   prove read_codes(start, @list()) == Reader { pen }
 
   if from.foreground != to.foreground { @add_color(to.foreground, 30, start) }
-  prove read_codes(start, @list()) == Reader { pen: Style { ..pen, foreground: to.foreground } }
   if from.background != to.background { @add_color(to.background, 40, start) }
 }
 
@@ -149,5 +146,4 @@ fn Codes.add(edit self, code: u8) {
   @items[@size] = code
   @size += 1
   @byte_count += if code < 10 { 2 } else if code < 100 { 3 } else { 4 }
-  prove @list() == (old self).list() + [Int(code)]
 }

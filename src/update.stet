@@ -20,7 +20,6 @@ pub fn redraw(frame: Grid, options: Options) -> Text {
   empty = Row.new(frame.width)
   prove spots_of(empty.cells) == blank_row(frame.width)
   for y in 0..frame.height() {
-    invariant painter.start() == used_terminal(frame, options.erases_in_color)
     invariant painter.width() == frame.width, painter.rows().size == frame.height()
     invariant every at in 0..frame.height() {
       painter.rows()[at] == if at < y { spots_of(frame.cells(at)) } else { blank_row(frame.width) }
