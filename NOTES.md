@@ -1,5 +1,8 @@
 # Notes
 
+## Open question
+Should rule 6 cover every character of disputed width, as README.md does, and not just emoji? I've assumed so. On tmux, ☺ with U+FE0E loses its mark in the last column, which rules 1, 6 and 7 don't strictly allow. Avoiding that means writing it with wrapping on, which could scroll a terminal that draws it wide.
+
 ## Rules that must always hold
 1. After I send an update, the terminal shows exactly the frame that I painted, except as rules 6 and 7 allow. The terminal is compatible with xterm, reads UTF-8, and is exactly as large as the grid.
 2. If my frame hasn't changed, nothing is sent.

@@ -50,15 +50,25 @@ A guarded character takes some extra bytes, and may look wrong or be missing in 
 An update of a screen that's full of colored text takes under 1 ms at 80 × 24, and 2 to 8 ms at 240 × 70 (test/large.stet).
 
 ## What's proved
+- **The output turns the old screen into exactly the new one,** with every character whole and in its style, the cursor as the frame asks, and the style left plain. It never wraps or moves off the screen. `redraw` does that whatever the terminal was showing, if automatic wrapping is on. The exceptions are the guarded characters' own columns, and a grid with no cells.
+- `screen.update` returns `diff` of the last frame and this one, or `redraw` at first and after `invalidate`.
 - An unchanged frame emits nothing.
 - An update is never longer than `redraw` of the same frame. It works out both, and returns the redraw if that's shorter.
-- A grid never holds half of a wide character. Putting a cell in a row changes no other, except to blank the rest of a wide character that it cuts.
-- Each cursor route that's chosen ends at its target, without counting from a column that terminals disagree on. Spelling it in bytes, and knowing where the cursor starts, are only tested.
+- `diff`, `redraw` and `screen.update` always return, and never panic. Nor does making, filling or clearing a grid, placing its cursor, or reading a row that it has. That leaves out running out of memory.
+- A grid never holds half of a wide character. `fill` changes just its rectangle, and blanks the rest of a wide character that it cuts. `write` changes no other row.
 
-These cover calls that return. That no call panics is only tested.
+### Where the first proof stops
+It's about the terminal that src/terminal.stet and src/style_codes.stet describe, and src/showing.stet says what it means for that to show a frame. It shows that the output's bytes spell commands which that terminal accepts, and that leave it showing the frame. That terminal refuses what real ones are known to differ on, such as erasing half of a wide character. It lets a guarded character spoil as many columns as its parts could take, and one of the first three kinds spoil the cell on its left too, so the other cells are proved right in spite of that.
+
+These are only tested:
+- that real terminals behave like that one, and cut the bytes into the same commands and characters;
+- how wide each character is, and which ones are guarded, since the proof takes both from the package;
+- what a guarded character's own columns show, and that nothing is left under it;
+- the ways round two faults of tmux: a joiner that's left waiting, and a wide character that's cut in column 0.
 
 ## What's tested, or checked at run time
-- **That the output turns the old screen into exactly the new one, with no half of a wide character left on it, is tested and not proved.** The tests use a strict emulator, with generated runs of frames, every pair of five-column rows of blank, narrow and wide cells, and every scroll of a nine-row screen. test/tmux.stet replays 500 runs on a real tmux, and compares the text, the styles and the cursor, apart from the guarded characters themselves.
-- That a guarded character leaves the other cells and the cursor right is tested. The emulator drops the first three kinds, adds them to the cell before, or gives them one column or two. Every character in Unicode is tested for whether it's guarded.
+- The output is run on a strict emulator, which shares no code with the proof's terminal. The tests have generated runs of frames, every pair of five-column rows of blank, narrow and wide cells, and every scroll of a nine-row screen. The emulator drops the first three kinds of guarded character, adds them to the cell before, or gives them one column or two. Every character in Unicode is tested for whether it's guarded.
+- test/tmux.stet replays 500 runs on a real tmux, with every attribute and kind of color. It compares the cursor and each column's text as the updates left them. Then it covers the guarded characters, and compares the styles.
 - That output is short is tested: scrolled regions are found, even beside a sidebar, and a redraw is no longer than writing every cell, unless it has guarded characters. An update isn't always the shortest possible.
-- A cell's type can't hold a control character, which is checked as the cell is made. That painted text is never obeyed as a command is tested.
+- How `write` and `text_width` cut text into cells, and where `write` puts them, is tested. Each cell is checked as it's made, for taking one column or two and holding no control character, and a failure would panic. For `write` that's proved to be the only place that could. That it never happens, and that `text_width` doesn't panic, are only tested.
+- That painted text is never obeyed as a command rests on that check, and is tested.
