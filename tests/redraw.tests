@@ -1,5 +1,6 @@
-import screendiff { Grid, Style, redraw }
+import screendiff { Grid, Screen, Style, redraw }
 import ./emulator { Emulator }
+import ./frames { frame_of }
 
 fn expect_exact_redraw(frame: Grid) {
   var terminal = Emulator.used(frame.width, frame.height())
@@ -66,4 +67,17 @@ test "each indexed color is shown" {
   }
 
   expect_exact_redraw(frame)
+}
+
+// Wrapping is turned off around an emoji at the right edge. While it's off, tmux adds an accent in
+// the last column to the letter before.
+test "a redraw after output was lost puts an accent on its own letter" {
+  var screen = Screen.new(), terminal = Emulator.used(6, 1)
+  terminal.drawings['\u{301}'] = :as_mark
+  (delivered, _) = screen.update(frame_of(6, ["abcd👍🏽"])).cut_text("👍🏽")
+  terminal.feed(delivered)
+
+  screen.invalidate()
+  terminal.feed(screen.update(frame_of(6, ["a cafe\u{301}"])))
+  expect terminal.rows[0].map(spot => spot.text).join("") == "a cafe\u{301}"
 }
