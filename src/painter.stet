@@ -31,7 +31,7 @@ pub type Painter {
   claim @cursor.is_true_of(@out.terminal), @out.terminal.pen == @pen
   claim @out.terminal.is_cursor_shown == @is_cursor_shown
   claim @out.terminal.erases_in_color == @options.erases_in_color
-  claim @out.terminal.wraps, not @out.terminal.may_have_margins
+  claim @out.terminal.wraps == true, not @out.terminal.may_have_margins
   claim every method {
     @start() == (old self).start() and @width() == (old self).width()
   }

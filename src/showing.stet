@@ -25,7 +25,7 @@ pub spec fn draws(start: Terminal, output: [u8], frame: Grid) -> Bool {
 // Every character is whole and in its place, and the terminal is ready for the next update.
 pub spec fn shows(terminal: Terminal, frame: Grid) -> Bool {
   if terminal.width != frame.width or terminal.rows != spots_of_frame(frame) { return false }
-  if terminal.pen != plain or not terminal.wraps or terminal.may_have_margins { return false }
+  if terminal.pen != plain or terminal.wraps != true or terminal.may_have_margins { return false }
   cursor = frame.cursor else return terminal.is_cursor_shown == false
   terminal.is_cursor_shown == true and terminal.x == cursor.x and terminal.y == cursor.y
 }
@@ -47,7 +47,7 @@ pub spec fn showing(frame: Grid, erases_in_color: Bool) -> Terminal {
   }
 }
 
-// A terminal of which nothing is known, except that it's as large as the frame and wraps.
+// A terminal of which nothing is known, except that it's as large as the frame.
 pub spec fn used_terminal(frame: Grid, erases_in_color: Bool) -> Terminal {
   unknown_row: List<Cell?> = range_list(0, frame.width).map(_ => none)
   Terminal {
@@ -57,7 +57,7 @@ pub spec fn used_terminal(frame: Grid, erases_in_color: Bool) -> Terminal {
     y: none,
     pen: none,
     is_cursor_shown: none,
-    wraps: true,
+    wraps: none,
     may_have_margins: true,
     erases_in_color,
   }

@@ -16,7 +16,7 @@ pub spec data Terminal {
   y: Int?,
   pen: Style?,
   is_cursor_shown: Bool?,
-  wraps: Bool,
+  wraps: Bool?,
   may_have_margins: Bool,
   erases_in_color: Bool,
 }
@@ -163,10 +163,10 @@ pub spec fn erased(row: [Cell?], start: Int, end: Int, pen: Style) -> List<Cell?
 
 // A cell's bytes don't include its style, so the pen has to have that already.
 pub spec fn Terminal.print(self, cell: Cell) -> Terminal? {
-  (x, y) = (try @x, try @y)
+  (x, y, wraps) = (try @x, try @y, try @wraps)
   if @pen != cell.style or cell.width == 0 or x + cell.width > @width { return none }
-  if @wraps and x + most_columns(cell) > @width { return none }
-  if not @wraps and not has_disputed_width(cell) and not cell.marks().is_empty() { return none }
+  if wraps and x + most_columns(cell) > @width { return none }
+  if not wraps and not has_disputed_width(cell) and not cell.marks().is_empty() { return none }
 
   is_known = not has_disputed_width(cell) and x + cell.width < @width
   Terminal {

@@ -38,6 +38,7 @@ pub fn Emulator.used(width: Int, height: Int) -> Emulator {
     x: width / 2,
     y: height / 2,
     pen: Style { background: :indexed(5), bold: true },
+    wraps: false,
   }
 }
 
