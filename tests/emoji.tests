@@ -1,6 +1,6 @@
 // Characters whose width terminals disagree about.
 
-import screendiff { diff }
+import screendiff { diff, redraw }
 import ./emulator { Emulator }
 import ./frames { checked_diff, frame_of }
 
@@ -59,4 +59,15 @@ test "a mark in the last column doesn't stay on the cell before it" {
   terminal.feed(diff(before, after))
   terminal.expect_frame(after)
   _ = checked_diff(before, after)
+}
+
+test "a soft hyphen or a vowel sign that gets no columns isn't left on the cell before it" {
+  before = frame_of(12, [each("co\u{ad}op", "क्षिति", "दुःखाः"), "a row stays"])
+  var after = copy before
+  after.write(each(2, 4), 0, "-")
+
+  var terminal = Emulator.used(12, 2)
+  for c in "\u{ad}\u{93f}\u{903}".chars { terminal.drawings[c] = :as_mark }
+  terminal.feed(redraw(before) + diff(before, after))
+  terminal.expect_frame(after)
 }
