@@ -65,8 +65,7 @@ fn is_disputed_part(c: Char) -> Bool {
     '\0'..='\u{7f}' => false
     '\u{200d}' | '\u{fe0e}' | '\u{fe0f}' => true  // The joiner, and the text and emoji selectors.
     '\u{1f1e6}'..='\u{1f1ff}' | '\u{1f3fb}'..='\u{1f3ff}' => true  // Flag letters and skin tones.
-    '\u{ad}' => true  // The soft hyphen, which some terminals hide.
-    else => unicode.category(c) is :spacing_mark or is_unsettled(c)
+    else => may_take_no_columns(c) or is_unsettled(c)
   }
 }
 
@@ -74,6 +73,18 @@ pub fn has_unsettled_part(cell: Cell) -> Bool {
   claim if result { has_disputed_width(cell) }
 
   is_unsettled(cell.first) or cell.rest.any(c => is_unsettled(c))
+}
+
+// Returns true if a terminal may add some of the cell to the one on its left, or draw it there.
+pub fn may_join_left(cell: Cell) -> Bool {
+  claim if result { has_disputed_width(cell) }
+
+  may_take_no_columns(cell.first) or has_unsettled_part(cell)
+}
+
+// Some terminals hide a soft hyphen, and some treat a vowel sign as an accent.
+fn may_take_no_columns(c: Char) -> Bool {
+  c == '\u{ad}' or (c > '\u{7f}' and unicode.category(c) is :spacing_mark)
 }
 
 // Returns true if the cell has one column, and a terminal may give its first character two. No

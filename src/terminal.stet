@@ -4,7 +4,7 @@
 // refuses a command that could wrap, leave the screen or do different things on different ones.
 
 import unicode
-import ./cell { Cell, blank, has_disputed_width, has_unsettled_part }
+import ./cell { Cell, blank, has_disputed_width, may_join_left }
 import ./style { Style, plain }
 import ./style_codes { styled }
 import ./unsettled { is_unsettled }
@@ -199,18 +199,18 @@ pub spec fn printed(row: [Cell?], x: Int, cell: Cell) -> List<Cell?> {
 }
 
 // Returns true if printing a cell at x may spoil one that starts further left. Overwriting half of
-// a wide character does. So may an unsettled character, which can be added to the one before it, as
-// can marks in the last column. Those aren't counted against a cell that may look wrong anyway.
+// a wide character does. So may a character that gets no columns, and is added to the one before,
+// as can marks in the last column. Those aren't counted against a cell that may look wrong anyway.
 pub spec fn spoils(cell: Cell, x: Int, width: Int, left: Cell, left_x: Int) -> Bool {
   has_stray_marks = has_disputed_width(cell) and x == width - 1 and not cell.marks().is_empty()
-  mars = has_unsettled_part(cell) or (has_stray_marks and not has_disputed_width(left))
+  mars = may_join_left(cell) or (has_stray_marks and not has_disputed_width(left))
   left_x + left.width > x or (left_x + left.width == x and mars)
 }
 
-// What's known of the column that a cell was painted in. An unsettled character may be missing, and
-// any other of disputed width counts as shown, however well the terminal draws it in its columns.
+// What's known of the column that a cell was painted in. One that may join its left neighbor may be
+// missing. Any other of disputed width counts as shown, however well it's drawn in its columns.
 pub spec fn spot_of(cell: Cell) -> Cell? {
-  if cell.width == 0 or has_unsettled_part(cell) { none } else { cell }
+  if cell.width == 0 or may_join_left(cell) { none } else { cell }
 }
 
 pub spec data Script { commands: List<Command> }

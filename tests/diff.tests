@@ -2,7 +2,7 @@ import random
 import screendiff { Grid, Options, Screen, Style, diff, redraw }
 import ./emulator { Drawing, Emulator }
 import ./frames { checked_diff, frame_of }
-import ./random_frames { change, random_frame, unsettled_chars }
+import ./random_frames { change, random_frame, slight_chars, unsettled_chars }
 
 test "only the cell that changed is written" {
   before = frame_of(20, ["first line", "second line"])
@@ -74,11 +74,14 @@ test "a terminal follows a run of frames" (
   terminal.erases_in_color = options.erases_in_color
   terminal.joins_emoji = joins_emoji
 
-  // An emoji that isn't joined may spill into an unsettled character, which is then not exact.
+  // An emoji that isn't joined may spill into one of these characters, which is then not exact.
   if has_own_widths or not joins_emoji {
     for c in unsettled_chars.chars {
       terminal.drawings[c] = Drawing.all[rng.below(Drawing.all.size)]
     }
+
+    drawing = [Drawing.dropped, :as_mark, :narrow][rng.below(3)]
+    for c in slight_chars.chars { terminal.drawings[c] = drawing }
   }
 
   for _ in 0..20 {

@@ -25,6 +25,9 @@ const words: List<Text> = [
   "─",
   "🙂",
   "कि",
+  "बच्चों",
+  "काः",
+  "\u{ad}",
   "❤\u{fe0f}",
   "👍🏽",
   "🏽",
@@ -46,6 +49,9 @@ const words: List<Text> = [
 
 // Those in the words whose width depends on the terminal.
 pub const unsettled_chars = "☰㉈🩷🫷\u{ece}\u{1171e}\u{1faff}"
+
+// Those in the words that take one column, or on some terminals none.
+pub const slight_chars = "\u{ad}\u{903}\u{93e}\u{93f}\u{94b}"
 
 pub fn random_frame(edit rng: random.Rng, width: Int, height: Int) -> Grid {
   var frame = Grid.new(width, height)
