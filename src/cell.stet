@@ -69,17 +69,11 @@ fn is_disputed_part(c: Char) -> Bool {
   }
 }
 
-pub fn has_unsettled_part(cell: Cell) -> Bool {
-  claim if result { has_disputed_width(cell) }
-
-  is_unsettled(cell.first) or cell.rest.any(c => is_unsettled(c))
-}
-
 // Returns true if a terminal may add some of the cell to the one on its left, or draw it there.
 pub fn may_join_left(cell: Cell) -> Bool {
   claim if result { has_disputed_width(cell) }
 
-  may_take_no_columns(cell.first) or has_unsettled_part(cell)
+  may_take_no_columns(cell.first) or is_unsettled(cell.first) or cell.rest.any(c => is_unsettled(c))
 }
 
 // Some terminals hide a soft hyphen, and some treat a vowel sign as an accent.
@@ -115,8 +109,8 @@ pub fn each_cell(text: Str, style: Style, visit: fn(Cell)) {
     if unicode.display_width(grapheme) <= 2 {
       if cell_of(grapheme, style) is some(cell) { visit(cell) }
     } else {
-      for letter in letters(grapheme) {
-        if cell_of(letter, style) is some(cell) { visit(cell) }
+      for syllable in syllables(letters(grapheme)) {
+        if cell_of(syllable, style) is some(cell) { visit(cell) }
       }
     }
   }
@@ -149,6 +143,23 @@ fn letters(grapheme: Str) -> List<Str> {
 
   letters.push(grapheme[start..])
   letters
+}
+
+// Keeps a vowel sign with its letter where they fit in a cell, since it may be missing on its own.
+fn syllables(letters: [Str]) -> List<Text> {
+  var syllables = List<Text>()
+  for letter in letters {
+    is_sign = letter.char_list().first() is some(c) and unicode.category(c) is :spacing_mark
+    if is_sign
+        and edit syllables.last() is some(last)
+        and unicode.display_width(last + letter) <= 2 {
+      last.add(letter)
+    } else {
+      syllables.push(letter)
+    }
+  }
+
+  syllables
 }
 
 // Leaves out any marks at the start, which a terminal would add to some other cell, and any joiner

@@ -12,7 +12,8 @@ test cut {
   "\u{301}x\u{200b}y"                 => "x:1 y:1"
   "\u{600}1"                          => "1:1"
   "👨\u{200d}👩\u{200d}👧🇳🇴❤\u{fe0f}" => "👨\u{200d}👩\u{200d}👧:2 🇳🇴:2 ❤\u{fe0f}:2"
-  "क्षि"                               => "क्:1 ष:1 ि:1"
+  "क्षि"                               => "क्:1 षि:2"
+  "काः"                               => "का:2 ः:1"
   "\u{1b}[J\t\u{9b}\u{7f}"            => "�:1 [:1 J:1 �:1 �:1 �:1"
   "a\u{202e}b\r\n"                    => "a:1 b:1 �:1 �:1"
 }

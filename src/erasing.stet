@@ -1,6 +1,6 @@
 // Weighs erasing a run of blank cells against writing spaces over it.
 
-import ./cell { Cell, has_unsettled_part }
+import ./cell { Cell, may_join_left }
 import ./motion { command_size }
 import ./row { has_whole_characters }
 
@@ -18,9 +18,9 @@ pub fn choose_erasure(shown: [Cell], wanted: [Cell], x: Size) -> (Erasure, Size)
   claim if result.0 is :to_edge { result.1 == wanted.size }
   claim if result.0 is :cells(count) { result.1 == x + count and shown[result.1 - 1].width != 2 }
 
-  // A wide character may lie across the left edge of an unsettled cell, so no erasure starts or
-  // ends there.
-  if has_unsettled_part(shown[x]) { return (:with_spaces, x + 1) }
+  // The cell before such a one was written after it, and may have put a wide character across the
+  // edge between them. So no erasure starts or ends there.
+  if may_join_left(shown[x]) { return (:with_spaces, x + 1) }
 
   var run_end = x + 1, changes_end = x + 1, spaces_size = 1
   while run_end < wanted.size and wanted[run_end] == wanted[x] {
@@ -38,7 +38,7 @@ pub fn choose_erasure(shown: [Cell], wanted: [Cell], x: Size) -> (Erasure, Size)
 
   // Terminals differ on what erasing half of a wide character does, so a space is written there.
   end = if shown[changes_end - 1].width == 2 { changes_end - 1 } else { changes_end }
-  if end == x or has_unsettled_part(shown[end]) { return (:with_spaces, run_end) }
+  if end == x or may_join_left(shown[end]) { return (:with_spaces, run_end) }
 
   // Erasing doesn't move the cursor, so it's further from the next change.
   var next = end, erase_size = command_size(end - x)

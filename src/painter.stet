@@ -1,8 +1,8 @@
 // Builds one update, and keeps track of what it does to the terminal's cursor and pen.
 
 import ./cell {
-  Cell, blank, has_disputed_width, has_unsettled_part, is_blank, is_narrow_with_marks,
-  may_be_drawn_wide, may_end_in_joiner, text_size, widest,
+  Cell, blank, has_disputed_width, is_blank, is_narrow_with_marks, may_be_drawn_wide,
+  may_end_in_joiner, may_join_left, text_size, widest,
 }
 import ./erasing { choose_erasure }
 import ./grid { Grid, Position }
@@ -206,7 +206,7 @@ fn Painter.paint_cell(edit self, position: Position, row: [Cell]) -> Int {
 
   @put_disputed(position, row)
   spoiled_until = position.x + widest(cell)
-  if has_unsettled_part(cell) { return max(spoiled_until, @mend_left_of(position, row)) }
+  if may_join_left(cell) { return max(spoiled_until, @mend_left_of(position, row)) }
   if position.x == row.size - 1 and is_narrow_with_marks(cell) {
     @remove_stray_marks(position, row)
   }
@@ -424,19 +424,19 @@ fn needs_cutting(position: Position, row: [Cell]) -> Bool {
   position.x == 0 and row.size > 1 and may_be_drawn_wide(row[0])
 }
 
-// Writes the cell before an unsettled one again. A terminal adds whatever it gives no columns to
-// that cell, and may pull a wide character back over it from the last column. Returns the column
-// that this may spoil the row up to.
+// Writes the cell on the left again. A terminal adds whatever it gives no columns to that cell, and
+// may pull a wide character back over it from the last column. Returns the column that this may
+// spoil the row up to.
 fn Painter.mend_left_of(edit self, position: Position, row: [Cell]) -> Int {
   spec was = (old self).rows()
   spec end = position.x + row[position.x].width
-  proved require @needs_mending_at(position, row), has_unsettled_part(row[position.x])
+  proved require @needs_mending_at(position, row), may_join_left(row[position.x])
   proved require if left_of(position.x, row) is some(x) { was[position.y][x] is none }
   claim differs_only_in(@rows(), was, position.y), shows_until(@rows()[position.y], row, end)
   claim is_same_from(@rows()[position.y], was[position.y], max(end, result))
 
   x = left_of(position.x, row) else return 0
-  if has_unsettled_part(row[x]) { return 0 }  // That one is allowed to look wrong too.
+  if may_join_left(row[x]) { return 0 }  // That one is allowed to look wrong too.
 
   left = Position { x, y: position.y }
   @move_to(left)

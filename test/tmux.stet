@@ -6,7 +6,7 @@ import random
 import screendiff { Cell, Grid, Options, Screen }
 import system { Env, any_path }
 import ../tests/plain_style { style_codes }
-import ../tests/random_frames { change, random_frame, unsettled_chars }
+import ../tests/random_frames { change, random_frame, slight_chars, unsettled_chars }
 
 const case_count = 500
 const width = 40
@@ -20,11 +20,13 @@ fn is_masked(cell: Cell) -> Bool {
   text = cell.text()
   (cell.width == 2 and (text.char_count() > 1 or text == "🏽"))
     or text == "☺\u{fe0e}"
-    or is_unsettled(cell)
+    or may_be_missing(cell)
 }
 
-fn is_unsettled(cell: Cell) -> Bool {
-  cell.text().char_list().any(c => unsettled_chars.contains("{c}"))
+fn may_be_missing(cell: Cell) -> Bool {
+  chars = cell.text().char_list()
+  (chars.first() is some(first) and slight_chars.contains("{first}"))
+    or chars.any(c => unsettled_chars.contains("{c}"))
 }
 
 fn move_to(x: Int, y: Int) -> Text { "\u{1b}[{y + 1};{x + 1}H" }
@@ -113,9 +115,9 @@ fn is_row_right(columns: [Text], row: [Cell]) -> Bool {
       continue
     }
 
-    // NOTES.md lets a masked neighbor spill into an unsettled character, or out of the last column.
-    first = if is_unsettled(cell) { max(at - 1, 0) } else { at }
-    end = if is_unsettled(cell) or (x == row.size - 1 and not is_unsettled(row[x])) {
+    // NOTES.md lets a masked neighbor spill into such a cell, or out of the last column.
+    first = if may_be_missing(cell) { max(at - 1, 0) } else { at }
+    end = if may_be_missing(cell) or (x == row.size - 1 and not may_be_missing(row[x])) {
       min(at + 2, cells.size)
     } else {
       at + 1
