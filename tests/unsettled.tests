@@ -144,3 +144,16 @@ test "a part that juts out of an emoji and gets a mark spoils no other cell" {
   terminal.feed(redraw(frame))
   terminal.expect_frame(frame)
 }
+
+test "what a neighbor put in an unsettled character's columns goes when the neighbor does" {
+  (text, x) = each(("👍🏽🩷", 0), ("☰\u{1171e}", 2))
+  before = frame_of(30, ["{text} and some long text", "a row that stays as it was"])
+  after = painted(before, x, 0, "ab")
+
+  var updated = Emulator.used(30, 2)
+  (updated.drawings, updated.joins_emoji) = (tmux_drawings, false)
+  var redrawn = copy updated
+  updated.feed(redraw(before) + diff(before, after))
+  redrawn.feed(redraw(after))
+  expect text_of(updated.rows[0]) == text_of(redrawn.rows[0])
+}
