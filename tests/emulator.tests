@@ -4,7 +4,7 @@
 import screendiff { Color, Grid, Position, Style }
 import unicode
 
-pub data Spot { text: Text = " ", width: Int = 1, style: Style = Style {} }
+pub data Spot { text: Text = " ", width: Int = 1, style: Style = Style {}, marred_by: Text = "" }
 
 // What's left of a wide character whose other half was overwritten. Some terminals blank it and
 // some don't, so it equals nothing that can be painted.
@@ -73,9 +73,15 @@ pub fn Emulator.expect_frame(self, frame: Grid) {
     for x, spot in row {
       if spot == wanted.rows[y][x] { continue }
 
-      // A cell that's drawn in the terminal's own way may look wrong, but hides what it replaced.
       cells = frame.cells(y)
-      cell = cells[if cells[x].width == 0 { x - 1 } else { x }]
+      start = if cells[x].width == 0 { x - 1 } else { x }
+      cell = cells[start]
+
+      // Where a cell may be marred at all, it's only by one that's still near it.
+      nearby = cells[max(start - 2, 0)..min(start + cell.width + 2, @width)]
+      if spot.text == marred { expect nearby.any(other => other.text() == spot.marred_by) }
+
+      // A cell that's drawn in the terminal's own way may look wrong, but hides what it replaced.
       if @has_own_drawing(cell.text()) {
         is_own = spot.text.char_list().all(c => " {cell.text()}".contains("{c}"))
         expect spot == debris or spot.text == marred or (spot.style == cell.style and is_own)
@@ -84,7 +90,7 @@ pub fn Emulator.expect_frame(self, frame: Grid) {
 
       // A terminal that can't join an emoji shows what fits of its parts, in the emoji's own
       // columns.
-      owner = wanted.rows[y][if wanted.rows[y][x].width == 0 { x - 1 } else { x }]
+      owner = wanted.rows[y][start]
       if not @joins_emoji and is_joined(owner.text) {
         // A part that juts out into an unsettled cell can be marred there.
         if spot.text == marred and spot.width == 2 and cells[x].width == 0 { continue }
@@ -228,7 +234,9 @@ fn Emulator.print_in_parts(edit self, grapheme: Str) {
   before = copy @rows[@y]
   for c in grapheme.chars { @print_part(c) }
   for x, edit spot in @rows[@y] {
-    if not (start <= x < end) and spot != before[x] and spot != debris { spot.text = marred }
+    if not (start <= x < end) and spot != before[x] and spot != debris {
+      (spot.text, spot.marred_by) = (marred, grapheme)
+    }
   }
 }
 
