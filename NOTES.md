@@ -21,7 +21,7 @@ Should rule 6 cover every character of disputed width, as README.md does, and no
 - A character of ambiguous East Asian width takes one column. A cluster that's wider than two columns is cut into several cells, with each vowel sign in its letter's cell if it fits.
 - The disputed widths are those of joined emoji, flags, skin tones, syllables with a vowel sign, soft hyphens and unsettled characters, which include the unassigned ones. Each costs some extra bytes.
 - A soft hyphen, or a vowel sign that's a cell of its own, is treated as an unsettled character. It's missing on a terminal that gives it no columns.
-- An emoji that the terminal draws too wide may cover an unsettled character right after it. Of two unsettled characters side by side, either may spoil the other.
+- An emoji that the terminal draws too wide may cover an unsettled character right after it. Of two unsettled characters side by side, either may spoil the other, and the second may add a mark to an emoji that covers the first. All that lasts only while they're side by side.
 - A one-column character of disputed width that has marks, such as ☺ with U+FE0E, may lose them in the last column. They stay on the cell to its left only if that one's width is disputed too.
 - Scrolling the whole screen may add lines to the terminal's scrollback, unless the program is on the alternate screen.
 - Only whole rows are scrolled. Text that moves sideways is written again.

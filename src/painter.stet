@@ -136,7 +136,10 @@ pub fn Painter.paint_row(edit self, y: Size, shown: [Cell], wanted: [Cell]) {
     if x < erased_until or cell.width == 0 { continue }
     prove done == x
     spec done = x + cell.width
-    if x >= spoiled_until and cell == shown[x] { continue }
+    if x >= spoiled_until and cell == shown[x] and not may_hold_leftovers(x, shown, wanted) {
+      continue
+    }
+
     position = Position { x, y }
     if x >= max(spaces_until, spoiled_until) and @can_erase_to(cell) {
       (erasure, end) = choose_erasure(shown, wanted, x)
@@ -154,6 +157,21 @@ pub fn Painter.paint_row(edit self, y: Size, shown: [Cell], wanted: [Cell]) {
 
     spoiled_until = max(spoiled_until, @paint_cell(position, wanted))
   }
+}
+
+// Returns true if a neighbor that's being replaced may have left something in the cell's columns.
+fn may_hold_leftovers(x: Size, shown: [Cell], wanted: [Cell]) -> Bool {
+  require x < shown.size, shown.size == wanted.size
+
+  if not may_join_left(shown[x]) { return false }
+  right = x + shown[x].width
+  if right < shown.size and may_join_left(shown[right]) and shown[right] != wanted[right] {
+    return true
+  }
+
+  left_of(x, shown) is some(left)
+    and has_disputed_width(shown[left])
+    and shown[left] != wanted[left]
 }
 
 pub spec fn Painter.can_paint(self, y: Int, row: [Cell]) -> Bool {

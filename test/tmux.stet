@@ -123,7 +123,9 @@ fn is_row_right(columns: [Text], row: [Cell]) -> Bool {
       at + 1
     }
 
-    owners = cells[first..end]
+    // An emoji that juts halfway into such a cell gets the marks of another one after that.
+    juts = not may_be_missing(cell) and x < row.size and columns[x] == "" and may_be_missing(row[x])
+    owners = cells[first..if juts { min(at + 3, cells.size) } else { end }]
     allowed = " \u{200c}" + owners.filter(is_masked).map(owner => owner.text()).join("")
     if shown.join("").char_list().any(c => not allowed.contains("{c}")) { return false }
   }
