@@ -1,6 +1,6 @@
 // Characters whose width terminals disagree about.
 
-import screendiff { diff, redraw }
+import screendiff { diff, redraw, text_width }
 import ./emulator { Emulator }
 import ./frames { checked_diff, frame_of }
 
@@ -31,7 +31,7 @@ test "parts that were painted in separate cells aren't joined" {
   before = frame_of(12, ["", "a row stays"])
   var after = copy before
   after.write(0, 0, first)
-  after.write(screendiff.text_width(first), 0, "{second}!")
+  after.write(text_width(first), 0, "{second}!")
   expect not checked_diff(before, after).contains("{first}{second}")
 }
 
@@ -68,6 +68,19 @@ test "a soft hyphen or a vowel sign that gets no columns isn't left on the cell 
 
   var terminal = Emulator.used(12, 2)
   for c in "\u{ad}\u{93f}\u{903}".chars { terminal.drawings[c] = :as_mark }
+  terminal.feed(redraw(before) + diff(before, after))
+  terminal.expect_frame(after)
+}
+
+// Vim's terminal gives a column to each tag in Scotland's flag, and tmux gives one to U+0600.
+test "a number is updated in place after a character whose invisible parts are drawn" {
+  text = each("🏴\u{e0067}\u{e0062}\u{e0073}\u{e0063}\u{e0074}\u{e007f}", "\u{d4e}\u{600}")
+  before = frame_of(30, ["{text} Inbox has 3 new", "a row stays"])
+  var after = copy before
+  after.write(text_width(text) + 11, 0, "4")
+
+  var terminal = Emulator.used(30, 2)
+  for c in text.char_list()[1..] { terminal.drawings[c] = :narrow }
   terminal.feed(redraw(before) + diff(before, after))
   terminal.expect_frame(after)
 }
