@@ -176,10 +176,15 @@ pub spec fn Terminal.print(self, cell: Cell) -> Terminal? {
   }
 }
 
-// A terminal may give two columns to each part of a disputed cell that can take any.
+// A terminal may give two columns to each part of a disputed cell, apart from accents and joiners.
 pub spec fn most_columns(cell: Cell) -> Int {
   if not has_disputed_width(cell) { return cell.width }
-  2 * (1 + cell.marks().count(c => unicode.char_width(c) > 0 or is_unsettled(c)))
+  2 * (1 + cell.marks().count(c => may_take_columns(c)))
+}
+
+spec fn may_take_columns(c: Char) -> Bool {
+  is_format = unicode.category(c) is :format and c is not '\u{200c}' | '\u{200d}'
+  unicode.char_width(c) > 0 or is_unsettled(c) or is_format
 }
 
 pub spec fn printed(row: [Cell?], x: Int, cell: Cell) -> List<Cell?> {

@@ -32,6 +32,7 @@ const words: List<Text> = [
   "👍🏽",
   "🏽",
   "🇳🇴",
+  "🏴\u{e0067}\u{e0062}\u{e0073}\u{e0063}\u{e0074}\u{e007f}",
   "👨\u{200d}👩\u{200d}👧",
   "❤\u{fe0f}\u{200d}🔥",
   "☺\u{fe0e}",
@@ -50,8 +51,9 @@ const words: List<Text> = [
 // Those in the words whose width depends on the terminal.
 pub const unsettled_chars = "☰㉈🩷🫷\u{ece}\u{1171e}\u{1faff}"
 
-// Those in the words that take one column, or on some terminals none.
-pub const slight_chars = "\u{ad}\u{903}\u{93e}\u{93f}\u{94b}"
+// Those in the words that take one column on some terminals, and none on others.
+pub const slight_chars =
+  "\u{ad}\u{903}\u{93e}\u{93f}\u{94b}\u{e0062}\u{e0063}\u{e0067}\u{e0073}\u{e0074}\u{e007f}"
 
 pub fn random_frame(edit rng: random.Rng, width: Int, height: Int) -> Grid {
   var frame = Grid.new(width, height)

@@ -87,10 +87,11 @@ test "every other cell is right, whatever width an unsettled character gets" {
   }
 }
 
-// These are guarded because terminals join them in different ways, or hide them.
+// These are guarded because terminals join them in different ways, or only some hide them. That's
+// so of every format character but the non-joiner, which is common in Persian.
 fn is_joined_or_hidden(c: Char) -> Bool {
-  c is '\u{ad}' | '\u{200d}' | '\u{fe0e}' | '\u{fe0f}' | '🇦'..='🇿' | '🏻'..='🏿'
-    or unicode.category(c) is :spacing_mark
+  c is '\u{fe0e}' | '\u{fe0f}' | '🇦'..='🇿' | '🏻'..='🏿'
+    or (unicode.category(c) is :spacing_mark | :format and c != '\u{200c}')
 }
 
 test "of all the characters, just those that terminals may disagree on are guarded" {
@@ -100,7 +101,10 @@ test "of all the characters, just those that terminals may disagree on are guard
   for code in 0..0x11_0000 {
     c = Char.of(u32(code)) else continue
     is_disputed = unsettled.has(c) or unicode.category(c) is :unassigned or is_joined_or_hidden(c)
-    each_cell(if unicode.char_width(c) > 0 { "{c}" } else { "a{c}\u{301}" }, Style {}, cell => {
+
+    // U+0D4E holds on to whatever follows it, even a sign that belongs with the next character.
+    text = if unicode.char_width(c) > 0 { "{c}" } else { "\u{d4e}{c}\u{301}" }
+    each_cell(text, Style {}, cell => {
       if cell.text().contains("{c}") { expect (c, has_disputed_width(cell)) == (c, is_disputed) }
     })
   }
