@@ -65,7 +65,7 @@ fn is_disputed_part(c: Char) -> Bool {
     '\0'..='\u{7f}' => false
     '\u{200d}' | '\u{fe0e}' | '\u{fe0f}' => true  // The joiner, and the text and emoji selectors.
     '\u{1f1e6}'..='\u{1f1ff}' | '\u{1f3fb}'..='\u{1f3ff}' => true  // Flag letters and skin tones.
-    else => may_take_no_columns(c) or is_unsettled(c)
+    else => may_take_no_columns(c) or may_be_visible(c) or is_unsettled(c)
   }
 }
 
@@ -79,6 +79,11 @@ pub fn may_join_left(cell: Cell) -> Bool {
 // Some terminals hide a soft hyphen, and some treat a vowel sign as an accent.
 fn may_take_no_columns(c: Char) -> Bool {
   c == '\u{ad}' or (c > '\u{7f}' and unicode.category(c) is :spacing_mark)
+}
+
+// Some terminals draw a format character, such as a tag in the flag of Scotland.
+fn may_be_visible(c: Char) -> Bool {
+  unicode.category(c) is :format and c is not '\u{200c}' | '\u{200d}'
 }
 
 // Returns true if the cell has one column, and a terminal may give its first character two. No
@@ -99,7 +104,7 @@ pub fn may_end_in_joiner(cell: Cell) -> Bool {
 pub fn widest(cell: Cell) -> Int {
   claim if has_disputed_width(cell) { result == most_columns(cell) }
 
-  2 * (1 + cell.rest.count(c => takes_space(c) or is_unsettled(c)))
+  2 * (1 + cell.rest.count(c => takes_space(c) or is_unsettled(c) or may_be_visible(c)))
 }
 
 // Calls `visit` with a cell of width 1 or 2 for each character that a person would see in the text.
