@@ -75,7 +75,8 @@ test "a soft hyphen or a vowel sign that gets no columns isn't left on the cell 
 // Vim's terminal gives a column to each tag in Scotland's flag, and tmux gives one to U+0600.
 test "a number is updated in place after a character whose invisible parts are drawn" {
   text = each("🏴\u{e0067}\u{e0062}\u{e0073}\u{e0063}\u{e0074}\u{e007f}", "\u{d4e}\u{600}")
-  before = frame_of(30, ["{text} Inbox has 3 new", "a row stays"])
+  var before = frame_of(30, [text, "a row stays"])
+  before.write(text_width(text), 0, " Inbox has 3 new")
   var after = copy before
   after.write(text_width(text) + 11, 0, "4")
 
