@@ -85,3 +85,14 @@ test "a number is updated in place after a character whose invisible parts are d
   terminal.feed(redraw(before) + diff(before, after))
   terminal.expect_frame(after)
 }
+
+test "a mark from the last column leaves a guarded neighbor when its own cell goes" {
+  before = frame_of(20, ["a long first row {each("👍🏽", "कि")}☺\u{fe0e}", "a row stays"])
+  var after = copy before
+  after.write(19, 0, each("x", " "))
+
+  var terminal = Emulator.used(20, 2)
+  terminal.drawings['\u{fe0e}'] = :as_mark
+  terminal.feed(redraw(before) + diff(before, after))
+  terminal.expect_frame(after)
+}
