@@ -163,13 +163,18 @@ pub fn Painter.paint_row(edit self, y: Size, shown: [Cell], wanted: [Cell]) {
 fn may_hold_leftovers(x: Size, shown: [Cell], wanted: [Cell]) -> Bool {
   require x < shown.size, shown.size == wanted.size
 
-  if not may_join_left(shown[x]) { return false }
-  right = x + shown[x].width
-  if right < shown.size and may_join_left(shown[right]) and shown[right] != wanted[right] {
-    return true
+  cell = shown[x]
+  if not has_disputed_width(cell) { return false }
+
+  // These are the two cases in which `paint_cell` leaves the cell on its left as it is.
+  right = x + cell.width
+  if right < shown.size and shown[right] != wanted[right] {
+    if may_join_left(cell) and may_join_left(shown[right]) { return true }
+    if right == shown.size - 1 and is_narrow_with_marks(shown[right]) { return true }
   }
 
-  left_of(x, shown) is some(left)
+  may_join_left(cell)
+    and left_of(x, shown) is some(left)
     and has_disputed_width(shown[left])
     and shown[left] != wanted[left]
 }
