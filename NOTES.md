@@ -1,7 +1,12 @@
 # Notes
 
-## Open question
-Should rule 6 cover every character of disputed width, as README.md does, and not just emoji? I've assumed so. On tmux, ☺ with U+FE0E loses its mark in the last column, which rules 1, 6 and 7 don't strictly allow. Avoiding that means writing it with wrapping on, which could scroll a terminal that draws it wide.
+## Open questions
+1. Should rule 6 cover every character of disputed width, as README.md does, and not just emoji? I've assumed so. On tmux, ☺ with U+FE0E loses its mark in the last column, or gives it to a guarded neighbor, which rules 1, 6 and 7 don't strictly allow. Avoiding that means writing it with wrapping on, which could scroll a terminal that draws it wide.
+2. May guarded characters that stand side by side spoil each other, though rules 6 and 7 say that other cells stay right? I've assumed so. On tmux, 👍🏽🩷 shows the skin tone in the heart's columns. Either may spill into the other, so no order of writes suits every terminal. The alternative is to send � for such a character.
+3. Is it right that a vowel sign in a cell of its own, like the second in काः, is missing on a terminal that gives it no columns? I've assumed so, since that keeps rule 1 for the cell on its left. Leaving it on that cell would read better in scripts such as Burmese, but it would then have to be taken off again when it changes.
+4. Does Vim's built-in terminal count as compatible with xterm? I've assumed not. In Vim 9.0 it draws joiners, so 👨‍👩‍👧 near the bottom right corner scrolls the screen. Supporting it means sending only the first part of such an emoji, on every terminal or by an option.
+5. Should a redraw reset insert mode and the character set too? I've assumed not. If another program leaves insert mode on, updates push text sideways even after `invalidate`. It would take 8 more bytes in each redraw.
+6. Should the Arabic signs that go before a number, such as ۝ (U+06DD), be shown? They're left out, because the Unicode package gives them no columns, though tmux gives them one. They could be guarded cells of one column.
 
 ## Rules that must always hold
 1. After I send an update, the terminal shows exactly the frame that I painted, except as rules 6 and 7 allow. The terminal is compatible with xterm, reads UTF-8, and is exactly as large as the grid.
@@ -19,9 +24,9 @@ Should rule 6 cover every character of disputed width, as README.md does, and no
 - Painting over half of a wide character turns the other half into a space in the old style. A wide character that's cut by the grid's edge is shown as a space.
 - Characters that take no space are left out if they have nothing to attach to in the same `write`. So are marks that change the direction of text, and a joiner at the end of a cell.
 - A character of ambiguous East Asian width takes one column. A cluster that's wider than two columns is cut into several cells, with each vowel sign in its letter's cell if it fits.
-- The disputed widths are those of joined emoji, flags, skin tones, syllables with a vowel sign, soft hyphens and unsettled characters, which include the unassigned ones. Each costs some extra bytes.
+- The disputed widths are those of joined emoji, flags, skin tones, syllables with a vowel sign, soft hyphens, cells with a format character other than the non-joiner, and unsettled characters, which include the unassigned ones. Each costs some extra bytes.
 - A soft hyphen, or a vowel sign that's a cell of its own, is treated as an unsettled character. It's missing on a terminal that gives it no columns.
 - An emoji that the terminal draws too wide may cover an unsettled character right after it. Of two unsettled characters side by side, either may spoil the other, and the second may add a mark to an emoji that covers the first. All that lasts only while they're side by side.
-- A one-column character of disputed width that has marks, such as ☺ with U+FE0E, may lose them in the last column. They stay on the cell to its left only if that one's width is disputed too.
+- A one-column character of disputed width that has marks, such as ☺ with U+FE0E, may lose them in the last column. They stay on the cell to its left only if that one's width is disputed too, and only until either cell changes.
 - Scrolling the whole screen may add lines to the terminal's scrollback, unless the program is on the alternate screen.
 - Only whole rows are scrolled. Text that moves sideways is written again.

@@ -37,7 +37,7 @@ demo/main.stet is a whole program, which asks the terminal for its size and show
 
 A `Style` has a `foreground` and a `background`, each `:default`, `:indexed(n)` or `:rgb(r, g, b)`, and can be `bold`, `dim`, `italic`, `underline`, `inverse` and `strikethrough`.
 
-The output is for a terminal that's compatible with xterm and reads UTF-8. If yours erases in the current background color, as most do, pass `Options { erases_in_color: true }` to `Screen.new`, `diff` or `redraw`. Areas that are filled with just a background color then take far fewer bytes.
+The output is for a terminal that's compatible with xterm and reads UTF-8. A redraw resets its style, scrolling margins and automatic wrapping, but no other mode, such as insert mode or the line-drawing character set. If yours erases in the current background color, as most do, pass `Options { erases_in_color: true }` to `Screen.new`, `diff` or `redraw`. Areas that are filled with just a background color then take far fewer bytes.
 
 Terminals disagree on how wide some characters are, so the package guards these:
 - every character that Unicode 14.0 didn't have, such as 🩷, and every one that's still unassigned;
@@ -45,7 +45,7 @@ Terminals disagree on how wide some characters are, so the package guards these:
 - U+3248 to U+324F, such as ㉈;
 - emoji that are made of several characters, flags, skin tones, syllables with a vowel sign, and soft hyphens.
 
-A guarded character takes some extra bytes, and may look wrong or be missing in its own columns. The other cells and the cursor stay right. A terminal that's older than Unicode 14.0 may still disagree on other characters, and one of those can shift the rest of its row.
+A guarded character takes some extra bytes, and may look wrong or be missing in its own columns. It may spoil a guarded character beside it too, as NOTES.md describes. The other cells and the cursor stay right. A terminal that's older than Unicode 14.0 may still disagree on other characters, and one of those can shift the rest of its row. The one in Vim 9.0 disagrees on some too, and it draws joiners, so there an emoji such as 👨‍👩‍👧 can spoil other cells or scroll the screen.
 
 An update of a screen that's full of colored text takes under 1 ms at 80 × 24, and 2 to 8 ms at 240 × 70 (test/large.stet).
 
@@ -58,17 +58,17 @@ An update of a screen that's full of colored text takes under 1 ms at 80 × 24, 
 - A grid never holds half of a wide character. `fill` changes just its rectangle, and blanks the rest of a wide character that it cuts. `write` changes no other row.
 
 ### Where the first proof stops
-It's about the terminal that src/terminal.stet and src/style_codes.stet describe, and src/showing.stet says what it means for that to show a frame. It shows that the output's bytes spell commands which that terminal accepts, and that leave it showing the frame. That terminal refuses what real ones are known to differ on, such as erasing half of a wide character. It lets a guarded character spoil as many columns as its parts could take, and one of the first three kinds spoil the cell on its left too, so the other cells are proved right in spite of that.
+It's about the terminal that src/terminal.stet and src/style_codes.stet describe, and src/showing.stet says what it means for that to show a frame. It shows that the output's bytes spell commands which that terminal accepts, and that leave it showing the frame. That terminal refuses what real ones are known to differ on, such as erasing half of a wide character. It lets a guarded character spoil as many columns as its parts could take. One that may get no columns can spoil the cell on its left too: that's the first three kinds, a soft hyphen, or a vowel sign in a cell of its own. The other cells are proved right in spite of that.
 
 These are only tested:
 - that real terminals behave like that one, and cut the bytes into the same commands and characters;
 - how wide each character is, and which ones are guarded, since the proof takes both from the package;
-- what a guarded character's own columns show, and that nothing is left under it;
+- what a guarded character's own columns show, that one which may get no columns is sent at all, and that nothing of earlier text is left there;
 - the ways round two faults of tmux: a joiner that's left waiting, and a wide character that's cut in column 0.
 
 ## What's tested, or checked at run time
-- The output is run on a strict emulator, which shares no code with the proof's terminal. The tests have generated runs of frames, every pair of five-column rows of blank, narrow and wide cells, and every scroll of a nine-row screen. The emulator drops the first three kinds of guarded character, adds them to the cell before, or gives them one column or two. Every character in Unicode is tested for whether it's guarded.
+- The output is run on a strict emulator, which shares no code with the proof's terminal. The tests have generated runs of frames, every pair of five-column rows of blank, narrow and wide cells, and every scroll of a nine-row screen. The emulator drops the first three kinds of guarded character, adds them to the cell before, or gives them one column or two. It gives soft hyphens, vowel signs and the tags in flags one column or none. Every character in Unicode is tested for whether it's guarded.
 - test/tmux.stet replays 500 runs on a real tmux, with every attribute and kind of color. It compares the cursor and each column's text as the updates left them. Then it covers the guarded characters, and compares the styles.
-- That output is short is tested: scrolled regions are found, even beside a sidebar, and a redraw is no longer than writing every cell, unless it has guarded characters. An update isn't always the shortest possible.
+- That output is short is tested: scrolled regions are found, even beside a sidebar, and a redraw is no longer than writing every cell, unless it has guarded characters. An update isn't always the shortest possible, and a long scroll can be missed if many rows are alike.
 - How `write` and `text_width` cut text into cells, and where `write` puts them, is tested. Each cell is checked as it's made, for taking one column or two and holding no control character, and a failure would panic. For `write` that's proved to be the only place that could. That it never happens, and that `text_width` doesn't panic, are only tested.
 - That painted text is never obeyed as a command rests on that check, and is tested.
