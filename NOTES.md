@@ -1,21 +1,14 @@
 # Notes
 
-## Open questions
-1. Should rule 6 cover every character of disputed width, as README.md does, and not just emoji? I've assumed so. On tmux, ☺ with U+FE0E loses its mark in the last column, or gives it to a guarded neighbor, which rules 1, 6 and 7 don't strictly allow. Avoiding that means writing it with wrapping on, which could scroll a terminal that draws it wide.
-2. May guarded characters that stand side by side spoil each other, though rules 6 and 7 say that other cells stay right? I've assumed so. On tmux, 👍🏽🩷 shows the skin tone in the heart's columns. Either may spill into the other, so no order of writes suits every terminal. The alternative is to send � for such a character.
-3. Is it right that a vowel sign in a cell of its own, like the second in काः, is missing on a terminal that gives it no columns? I've assumed so, since that keeps rule 1 for the cell on its left. Leaving it on that cell would read better in scripts such as Burmese, but it would then have to be taken off again when it changes.
-4. Does Vim's built-in terminal count as compatible with xterm? I've assumed not. In Vim 9.0 it draws joiners, so 👨‍👩‍👧 near the bottom right corner scrolls the screen. Supporting it means sending only the first part of such an emoji, on every terminal or by an option.
-5. Should a redraw reset insert mode and the character set too? I've assumed not. If another program leaves insert mode on, updates push text sideways even after `invalidate`. It would take 8 more bytes in each redraw.
-6. Should the Arabic signs that go before a number, such as ۝ (U+06DD), be shown? They're left out, because the Unicode package gives them no columns, though tmux gives them one. They could be guarded cells of one column.
-
 ## Rules that must always hold
-1. After I send an update, the terminal shows exactly the frame that I painted, except as rules 6 and 7 allow. The terminal is compatible with xterm, reads UTF-8, and is exactly as large as the grid.
+1. After I send an update, the terminal shows exactly the frame that I painted, except as rules 6 to 8 allow. The terminal is compatible with xterm, reads UTF-8, and is exactly as large as the grid. Vim's built-in terminal isn't supported.
 2. If my frame hasn't changed, nothing is sent.
 3. An update is never longer than a full redraw. That's the package's own `redraw`, which clears the screen and writes what isn't blank.
 4. I never see half of a wide character, in a grid or on the terminal.
 5. Text that I paint can't take control of the terminal, whoever wrote it.
-6. An emoji that's made of several characters has the two columns that Unicode gives it. A terminal that draws it otherwise may show it badly in those columns, but every other cell is still right, except as rule 7 allows.
+6. A character of disputed width, such as an emoji that's made of several characters, has the columns that the grid gives it. A terminal that draws it otherwise may show it badly in those columns, and it may lose its marks in the last column. Every other cell is still right, except as rule 8 allows.
 7. An unsettled character may look wrong, or be missing, in its own columns. It never moves or spoils another cell, misplaces the cursor or scrolls the screen, whether the terminal gives it no columns, one or two, and wherever it stands in its cell. The unsettled characters are those that Unicode 14.0 didn't have, those whose width has changed since, and U+3248 to U+324F.
+8. Characters of disputed width, including unsettled ones, may spoil each other while they stand side by side.
 
 ## Other rules
 - A frame includes its cursor, so moving, showing or hiding that is a change. A cursor outside the grid is hidden.

@@ -45,7 +45,7 @@ Terminals disagree on how wide some characters are, so the package guards these:
 - U+3248 to U+324F, such as ㉈;
 - emoji that are made of several characters, flags, skin tones, syllables with a vowel sign, and soft hyphens.
 
-A guarded character takes some extra bytes, and may look wrong or be missing in its own columns. It may spoil a guarded character beside it too, as NOTES.md describes. The other cells and the cursor stay right. A terminal that's older than Unicode 14.0 may still disagree on other characters, and one of those can shift the rest of its row. The one in Vim 9.0 disagrees on some too, and it draws joiners, so there an emoji such as 👨‍👩‍👧 can spoil other cells or scroll the screen.
+A guarded character takes some extra bytes, and may look wrong or be missing in its own columns. It may spoil a guarded character beside it too, as NOTES.md describes. The other cells and the cursor stay right. A terminal that's older than Unicode 14.0 may still disagree on other characters, and one of those can shift the rest of its row. Vim's built-in terminal isn't supported: it draws joiners, so there an emoji such as 👨‍👩‍👧 can spoil other cells or scroll the screen.
 
 An update of a screen that's full of colored text takes under 1 ms at 80 × 24, and 2 to 8 ms at 240 × 70 (test/large.stet).
 
