@@ -25,6 +25,9 @@ pub data Emulator {
   is_cursor_shown: Bool = true,
   pen: Style = Style {},
   wraps: Bool = true,
+  inserts: Bool = false,
+  draws_lines: [Bool; 2] = [false, false],  // Whether G0 and G1 are the line-drawing set.
+  is_shifted_out: Bool = false,             // Whether G1 is in use.
   erases_in_color: Bool = false,
   joins_emoji: Bool = true,
   drawings: Map<Char, Drawing> = Map(),  // Any other character has the width that a grid gives it.
@@ -117,11 +120,18 @@ pub fn Emulator.feed(edit self, output: Str) {
     match unread.next_char() {
       none => {}
       some('\u{1b}') => {
-        sequence = unread.strip_prefix("[") else panic("an escape that isn't CSI")
-        (parameters, tail) = unicode.split_prefix_where(sequence, c => c is '0'..='?')
+        kind = unread.next_char() else panic("an unfinished escape")
+        (parameters, tail) = unicode.split_prefix_where(unread, c => kind == '[' and c is '0'..='?')
         unread = tail
-        @command(unread.next_char() else panic("an unfinished sequence"), parameters)
+        name = unread.next_char() else panic("an unfinished sequence")
+        match (kind, name) {
+          ('[', _) => @command(name, parameters)
+          ('(' | ')', '0' | 'B') => @draws_lines[Int(kind == ')')] = name == '0'
+          else => panic("an unknown escape, {kind}{name}")
+        }
       }
+      some('\u{e}') => @is_shifted_out = true
+      some('\u{f}') => @is_shifted_out = false
       some('\r') => @move_to(0, @y)
       some('\n') => @line_feed()
       some('\u{8}') => @move_by(-1, 0)
@@ -151,6 +161,7 @@ fn Emulator.command(edit self, name: Char, parameters: Str) {
     'B' => @move_by(0, count)
     'C' => @move_by(count, 0)
     'D' => @move_by(-count, 0)
+    'h' | 'l' if parameters == "4" => @inserts = name == 'h'
     'r' if parameters == "" => @move_to(0, 0)
     'K' if parameters == "" => @erase(@y, @x, @width)
     'X' => @erase(@y, @x, @x + count)
@@ -274,8 +285,14 @@ fn Emulator.put(edit self, text: Str, width: Int) -> Int {
   // While it wraps, tmux 3.3a keeps a wide character in column 0 whose second half is overwritten.
   // With only two columns, one may have been pulled back to there, which tmux doesn't do.
   if @wraps and x == 1 and @width > 2 { expect @rows[@y][1].width != 0 }
+  if @inserts {
+    for _ in 0..width { @rows[@y].insert(x, Spot {}) }
+    @rows[@y].truncate(@width)
+  }
+
+  is_line = @draws_lines[Int(@is_shifted_out)] and text[0] is '_'..='~'
   @break_halves(@y, x, x + width)
-  @rows[@y][x] = Spot { text, width, style: @pen }
+  @rows[@y][x] = Spot { text: if is_line { "┼" } else { text }, width, style: @pen }
   if width == 2 { @rows[@y][x + 1] = Spot { text: "", width: 0, style: @pen } }
   @is_wrap_pending = x + width == @width
   @x = min(x + width, @width - 1)

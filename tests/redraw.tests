@@ -81,3 +81,15 @@ test "a redraw after output was lost puts an accent on its own letter" {
   terminal.feed(screen.update(frame_of(6, ["a cafe\u{301}"])))
   expect terminal.rows[0].map(spot => spot.text).join("") == "a cafe\u{301}"
 }
+
+test "a redraw mends a terminal that was left inserting, or in another character set" {
+  var screen = Screen.new(), terminal = Emulator.used(20, 2)
+  frame = frame_of(20, ["Inbox has 3 new", ""])
+  terminal.feed(screen.update(frame))
+  terminal.feed(each("\u{1b}[4h", "\u{1b}(0", "\u{1b})0\u{e}"))
+
+  screen.invalidate()
+  terminal.feed(screen.update(frame))
+  terminal.feed(screen.update(frame_of(20, ["Inbox has 4 new", ""])))
+  expect terminal.rows[0].map(spot => spot.text).join("") == "Inbox has 4 new     "
+}
