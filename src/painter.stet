@@ -12,7 +12,7 @@ import ./row { has_whole_characters }
 import ./scrolling { Shift }
 import ./showing { draws, showing, shows, spots_of, spots_of_frame, used_terminal }
 import ./style { Style, change_size, plain }
-import ./terminal { Terminal, blank_row, cuts, printed, spot_of }
+import ./terminal { Terminal, all_garblings, blank_row, cuts, printed, spot_of }
 
 pub data Options {
   // Whether the terminal gives erased cells the current background color (`bce` in terminfo). Most
@@ -32,6 +32,7 @@ pub type Painter {
   claim @out.terminal.is_cursor_shown == @is_cursor_shown
   claim @out.terminal.erases_in_color == @options.erases_in_color
   claim @out.terminal.wraps == true, not @out.terminal.may_have_margins
+  claim @out.terminal.garblings == all_garblings(false)
   claim every method {
     @start() == (old self).start() and @width() == (old self).width()
   }

@@ -3,7 +3,7 @@
 import ./cell { Cell }
 import ./grid { Grid }
 import ./style { plain }
-import ./terminal { Script, Terminal, spelled, spot_of }
+import ./terminal { Script, Terminal, all_garblings, spelled, spot_of }
 
 // Returns true if the output shows the frame on any terminal of its size.
 pub spec fn redraws(output: [u8], frame: Grid, erases_in_color: Bool) -> Bool {
@@ -26,6 +26,7 @@ pub spec fn draws(start: Terminal, output: [u8], frame: Grid) -> Bool {
 pub spec fn shows(terminal: Terminal, frame: Grid) -> Bool {
   if terminal.width != frame.width or terminal.rows != spots_of_frame(frame) { return false }
   if terminal.pen != plain or terminal.wraps != true or terminal.may_have_margins { return false }
+  if terminal.garblings != all_garblings(false) { return false }
   cursor = frame.cursor else return terminal.is_cursor_shown == false
   terminal.is_cursor_shown == true and terminal.x == cursor.x and terminal.y == cursor.y
 }
@@ -43,6 +44,7 @@ pub spec fn showing(frame: Grid, erases_in_color: Bool) -> Terminal {
     is_cursor_shown: frame.cursor is not none,
     wraps: true,
     may_have_margins: false,
+    garblings: all_garblings(false),
     erases_in_color,
   }
 }
@@ -59,6 +61,7 @@ pub spec fn used_terminal(frame: Grid, erases_in_color: Bool) -> Terminal {
     is_cursor_shown: none,
     wraps: none,
     may_have_margins: true,
+    garblings: all_garblings(true),
     erases_in_color,
   }
 }

@@ -18,11 +18,19 @@ pub spec data Terminal {
   is_cursor_shown: Bool?,
   wraps: Bool?,
   may_have_margins: Bool,
+  garblings: Garblings,
   erases_in_color: Bool,
 }
   where every row in rows { row.size == width },
     if x is some(column) { 0 <= column < width },
     if y is some(row) { 0 <= row < rows.size }
+
+// The modes that may be on, any of which makes text come out wrong.
+pub spec data Garblings { insert_mode: Bool, other_set_in_g0: Bool, shifted_out: Bool }
+
+pub spec fn all_garblings(may_be_on: Bool) -> Garblings {
+  Garblings { insert_mode: may_be_on, other_set_in_g0: may_be_on, shifted_out: may_be_on }
+}
 
 pub spec type Command =
   | print(Cell)
@@ -30,6 +38,7 @@ pub spec type Command =
   | control(u8)
   | sequence(List<Int>, u8)
   | set_mode(Int, Bool)
+  | ascii_in_g0
 
 pub spec fn spelling(command: Command) -> [u8] {
   match command {
@@ -38,6 +47,7 @@ pub spec fn spelling(command: Command) -> [u8] {
     :control(byte) => [byte]
     :sequence(numbers, name) => "\u{1b}[" + joined(numbers) + [name]
     :set_mode(mode, is_on) => "\u{1b}[?" + signed_decimal(mode) + if is_on { "h" } else { "l" }
+    :ascii_in_g0 => "\u{1b}(B"
   }
 }
 
@@ -52,6 +62,18 @@ pub spec fn Terminal.obey(self, command: Command) -> Terminal? {
   match command {
     :sequence(codes, 'm') => Terminal { ..self, pen: try styled(@pen, codes) }
     :sequence([], 'r') => Terminal { ..self, x: none, y: none, may_have_margins: false }
+    :sequence([4], 'l') => Terminal {
+      ..self,
+      garblings: Garblings { ..@garblings, insert_mode: false },
+    }
+    :ascii_in_g0 => Terminal {
+      ..self,
+      garblings: Garblings { ..@garblings, other_set_in_g0: false },
+    }
+    :control('\u{f}') => Terminal {
+      ..self,
+      garblings: Garblings { ..@garblings, shifted_out: false },
+    }
     _ if @may_have_margins => none
     :print(cell) => @print(cell)
     :print_with_non_joiner(cell) if has_disputed_width(cell) => @print(cell)
@@ -164,6 +186,7 @@ pub spec fn erased(row: [Cell?], start: Int, end: Int, pen: Style) -> List<Cell?
 // A cell's bytes don't include its style, so the pen has to have that already.
 pub spec fn Terminal.print(self, cell: Cell) -> Terminal? {
   (x, y, wraps) = (try @x, try @y, try @wraps)
+  if @garblings != all_garblings(false) { return none }
   if @pen != cell.style or cell.width == 0 or x + cell.width > @width { return none }
   if wraps and x + most_columns(cell) > @width { return none }
   if not wraps and not has_disputed_width(cell) and not cell.marks().is_empty() { return none }

@@ -33,7 +33,7 @@ fn move_to(x: Int, y: Int) -> Text { "\u{1b}[{y + 1};{x + 1}H" }
 
 // Shows a frame in the plainest way, with a move and a full style for every cell.
 fn reference(frame: Grid) -> Text {
-  var out = "\u{1b}[m\u{1b}[2J"
+  var out = "\u{1b}[4l\u{1b}(B\u{f}\u{1b}[m\u{1b}[2J"
   for y in 0..height {
     for x, cell in frame.cells(y) {
       if cell.width == 0 or is_masked(cell) { continue }

@@ -42,6 +42,9 @@ pub fn Emulator.used(width: Int, height: Int) -> Emulator {
     y: height / 2,
     pen: Style { background: :indexed(5), bold: true },
     wraps: false,
+    inserts: true,
+    draws_lines: [true, true],
+    is_shifted_out: true,
   }
 }
 
@@ -105,6 +108,7 @@ pub fn Emulator.expect_frame(self, frame: Grid) {
   }
 
   expect @pen == Style {} and @wraps
+  expect not @inserts and not @draws_lines[0] and not @is_shifted_out
   expect @is_cursor_shown == (frame.cursor is not none)
   if frame.cursor is some(cursor) {
     expect Position { x: @x, y: @y } == cursor and not @is_wrap_pending

@@ -23,6 +23,9 @@ for updates in *.updates; do
 
   # Half of the cases have a driver that adds a carriage return to each line feed.
   if (( case % 2 )); then stty raw -echo opost onlcr; else stty raw -echo; fi
+
+  # Each case starts in insert mode, and shifted out, with both character sets drawing lines.
+  printf '\033[4h\033(0\033)0\016'
   show "$case.updates"
   tmux display-message -p '#{?cursor_flag,#{cursor_x} #{cursor_y},hidden}' > "$case.cursor"
   tmux capture-pane -p > "$case.uncovered"
