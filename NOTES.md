@@ -9,10 +9,11 @@
 6. A character of disputed width, such as an emoji that's made of several characters, has the columns that the grid gives it. A terminal that draws it otherwise may show it badly in those columns, and it may lose its marks in the last column. Every other cell is still right, except as rule 8 allows.
 7. An unsettled character may look wrong, or be missing, in its own columns. It never moves or spoils another cell, misplaces the cursor or scrolls the screen, whether the terminal gives it no columns, one or two, and wherever it stands in its cell. The unsettled characters are those that Unicode 14.0 didn't have, those whose width has changed since, and U+3248 to U+324F.
 8. Characters of disputed width, including unsettled ones, may spoil each other while they stand side by side.
+9. After `invalidate`, the next update and those after it show my frames, even if insert mode or another character set was left on.
 
 ## Other rules
 - A frame includes its cursor, so moving, showing or hiding that is a change. A cursor outside the grid is hidden.
-- Every update leaves the terminal's style plain. A redraw also resets the scrolling margins and turns automatic wrapping on, and later updates rely on that.
+- Every update leaves the terminal's style plain. A redraw also resets the scrolling margins, turns automatic wrapping on and insert mode off, and brings back the ordinary character set. Later updates rely on that.
 - A frame of another size than the last is redrawn in full. A grid with no cells needs no output.
 - Painting over half of a wide character turns the other half into a space in the old style. A wide character that's cut by the grid's edge is shown as a space.
 - Characters that take no space are left out if they have nothing to attach to in the same `write`. So are marks that change the direction of text, and a joiner at the end of a cell.

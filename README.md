@@ -37,7 +37,7 @@ demo/main.stet is a whole program, which asks the terminal for its size and show
 
 A `Style` has a `foreground` and a `background`, each `:default`, `:indexed(n)` or `:rgb(r, g, b)`, and can be `bold`, `dim`, `italic`, `underline`, `inverse` and `strikethrough`.
 
-The output is for a terminal that's compatible with xterm and reads UTF-8. A redraw resets its style, scrolling margins and automatic wrapping, but no other mode, such as insert mode or the line-drawing character set. If yours erases in the current background color, as most do, pass `Options { erases_in_color: true }` to `Screen.new`, `diff` or `redraw`. Areas that are filled with just a background color then take far fewer bytes.
+The output is for a terminal that's compatible with xterm and reads UTF-8. A redraw resets its style, scrolling margins, automatic wrapping, insert mode and character set, but no other mode, such as reverse video for the whole screen. If yours erases in the current background color, as most do, pass `Options { erases_in_color: true }` to `Screen.new`, `diff` or `redraw`. Areas that are filled with just a background color then take far fewer bytes.
 
 Terminals disagree on how wide some characters are, so the package guards these:
 - every character that Unicode 14.0 didn't have, such as 🩷, and every one that's still unassigned;
@@ -50,7 +50,7 @@ A guarded character takes some extra bytes, and may look wrong or be missing in 
 An update of a screen that's full of colored text takes under 1 ms at 80 × 24, and 2 to 8 ms at 240 × 70 (test/large.stet).
 
 ## What's proved
-- **The output turns the old screen into exactly the new one,** with every character whole and in its style, the cursor as the frame asks, and the style left plain. It never wraps or moves off the screen. `redraw` does that whatever the terminal was showing. The exceptions are the guarded characters' own columns, and a grid with no cells.
+- **The output turns the old screen into exactly the new one,** with every character whole and in its style, the cursor as the frame asks, and the style left plain. It never wraps or moves off the screen. `redraw` does that whatever the terminal was showing, even if it was left in insert mode or another character set. The exceptions are the guarded characters' own columns, and a grid with no cells.
 - `screen.update` returns `diff` of the last frame and this one, or `redraw` at first and after `invalidate`.
 - An unchanged frame emits nothing.
 - An update is never longer than `redraw` of the same frame. It works out both, and returns the redraw if that's shorter.

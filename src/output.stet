@@ -3,7 +3,7 @@
 
 import ./cell { Cell, write_text }
 import ./style { Style, plain, write_change }
-import ./terminal { Command, Script, Terminal, spelled, spelling }
+import ./terminal { Command, Script, Terminal, all_garblings, spelled, spelling }
 
 pub type Output {
   text: Text,
@@ -85,6 +85,17 @@ pub fn Output.set_wrapping(edit self, is_on: Bool) {
 
   @text.add(if is_on { "\u{1b}[?7h" } else { "\u{1b}[?7l" })
   record(edit @sent, edit @terminal, @start, proof_only(:set_mode(7, is_on)))
+}
+
+// Turns insert mode off, makes ASCII the first character set, and shifts in to that set.
+pub fn Output.reset_printing(edit self) {
+  claim @terminal == Terminal { ..old @terminal, garblings: all_garblings(false) }
+
+  @text.add("\u{1b}[4l")
+  record(edit @sent, edit @terminal, @start, proof_only(:sequence([4], 'l')))
+  @text.add("\u{1b}(B")
+  record(edit @sent, edit @terminal, @start, proof_only(:ascii_in_g0))
+  @control('\u{f}')
 }
 
 pub fn Output.set_cursor_shown(edit self, is_shown: Bool) {

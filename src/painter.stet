@@ -41,7 +41,7 @@ pub spec fn Painter.start(self) -> Terminal { @out.start }
 pub spec fn Painter.width(self) -> Int { @out.terminal.width }
 pub spec fn Painter.rows(self) -> List<List<Cell?>> { @out.terminal.rows }
 
-// Starts from a terminal in any state, by resetting its pen, margins and wrapping, and clearing it.
+// Starts from a terminal in any state, by resetting its pen, margins and modes, and clearing it.
 pub fn Painter.clearing(frame: Grid, options: Options) -> Painter {
   proved require frame.width > 0, frame.height() > 0
   claim result.start() == used_terminal(frame, options.erases_in_color)
@@ -52,6 +52,7 @@ pub fn Painter.clearing(frame: Grid, options: Options) -> Painter {
   out.command('m')
   out.command('r')
   out.set_wrapping(true)
+  out.reset_printing()
   out.command('H')
   out.command('J')
   Painter { options, out, pen: plain, cursor: :at(Position { x: 0, y: 0 }), is_cursor_shown: none }

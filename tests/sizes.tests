@@ -9,7 +9,7 @@ import ./random_frames { random_frame, scroll }
 
 // The way that a program would redraw without this package.
 fn plain_redraw(frame: Grid) -> Text {
-  var out = "^[m^[r^[?7h^[H^[J", pen = Style {}
+  var out = "^[m^[r^[?7h^[4l^(B\u{f}^[H^[J", pen = Style {}
   for y in 0..frame.height() {
     if y > 0 { out.add("\r\n") }
     for cell in frame.cells(y) {
