@@ -29,6 +29,13 @@ fn may_be_missing(cell: Cell) -> Bool {
     or chars.any(c => unsettled_chars.contains("{c}"))
 }
 
+// tmux gives one of the slight characters a column, so it's exact unless a neighbor may spoil it.
+fn is_exact(cells: [Cell], at: Int) -> Bool {
+  if not is_masked(cells[at]) { return true }
+  near = cells[max(at - 1, 0)..min(at + 2, cells.size)]
+  slight_chars.contains(cells[at].text()) and near.count(is_masked) == 1
+}
+
 fn move_to(x: Int, y: Int) -> Text { "\u{1b}[{y + 1};{x + 1}H" }
 
 // Shows a frame in the plainest way, with a move and a full style for every cell.
@@ -110,7 +117,7 @@ fn is_row_right(columns: [Text], row: [Cell]) -> Bool {
   for at, cell in cells {
     shown = columns[x..x + cell.width]
     x += cell.width
-    if not is_masked(cell) {
+    if is_exact(cells, at) {
       if shown[0] != cell.text() or shown.join("") != cell.text() { return false }
       continue
     }

@@ -13,6 +13,10 @@ const debris = Spot { text: "debris" }
 // The text of a spot that was changed by the writing of another cell.
 const marred = "marred"
 
+// Unicode gives these no columns, but they have one here, as on tmux.
+pub const number_signs =
+  "\u{600}\u{601}\u{602}\u{603}\u{604}\u{605}\u{6dd}\u{70f}\u{890}\u{891}\u{8e2}\u{110bd}\u{110cd}"
+
 // What a terminal does with a character that it doesn't know, or has its own width for.
 pub type Drawing = dropped | as_mark | narrow | wide
 
@@ -234,8 +238,8 @@ fn Emulator.print(edit self, text: Str) {
     }
 
     for c in grapheme.chars {
-      if unicode.char_width(c) > 0 {
-        last = @put("{c}", unicode.char_width(c))
+      if usual_width(c) > 0 {
+        last = @put("{c}", usual_width(c))
       } else {
         @rows[@y][last else panic("a mark with no letter")].text.push_char(c)
       }
@@ -245,7 +249,7 @@ fn Emulator.print(edit self, text: Str) {
 
 // Draws each character by itself, and marks what that changes outside the grapheme's own columns.
 fn Emulator.print_in_parts(edit self, grapheme: Str) {
-  (start, end) = (@x, @x + unicode.display_width(grapheme))
+  (start, end) = (@x, @x + max(unicode.display_width(grapheme), 1))
   before = copy @rows[@y]
   for c in grapheme.chars { @print_part(c) }
   for x, edit spot in @rows[@y] {
@@ -257,7 +261,7 @@ fn Emulator.print_in_parts(edit self, grapheme: Str) {
 
 fn Emulator.print_part(edit self, c: Char) {
   width = match @drawings.get(c) {
-    none => unicode.char_width(c)
+    none => usual_width(c)
     some(:dropped) => return
     some(:as_mark) => 0
     some(:narrow) => 1
@@ -276,6 +280,10 @@ fn Emulator.attach(edit self, c: Char) {
 }
 
 fn Emulator.has_own_drawing(self, text: Str) -> Bool { text.char_list().any(c => @drawings.has(c)) }
+
+fn usual_width(c: Char) -> Int {
+  if number_signs.contains("{c}") { 1 } else { unicode.char_width(c) }
+}
 
 fn is_joined(grapheme: Str) -> Bool {
   unicode.display_width(grapheme) != grapheme.char_list().sum(c => unicode.char_width(c))
