@@ -18,8 +18,9 @@
 - Painting over half of a wide character turns the other half into a space in the old style. A wide character that's cut by the grid's edge is shown as a space.
 - Characters that take no space are left out if they have nothing to attach to in the same `write`. So are marks that change the direction of text, and a joiner at the end of a cell.
 - A character of ambiguous East Asian width takes one column. A cluster that's wider than two columns is cut into several cells, with each vowel sign in its letter's cell if it fits.
-- The disputed widths are those of joined emoji, flags, skin tones, syllables with a vowel sign, soft hyphens, cells with a format character other than the non-joiner, and unsettled characters, which include the unassigned ones. Each costs some extra bytes.
-- A soft hyphen, or a vowel sign that's a cell of its own, is treated as an unsettled character. It's missing on a terminal that gives it no columns.
+- The disputed widths are those of joined emoji, flags, skin tones, syllables with a vowel sign, soft hyphens, number signs, cells with a format character other than the non-joiner, and unsettled characters, which include the unassigned ones. Each costs some extra bytes.
+- The Arabic, Syriac and Kaithi signs that go before a number are each a cell of one column, wherever they stand. These number signs are U+0600 to U+0605, U+06DD, U+070F, U+0890, U+0891, U+08E2, U+110BD and U+110CD. As with a soft hyphen, an accent that follows one is left out.
+- A soft hyphen, a number sign, or a vowel sign that's a cell of its own, is treated as an unsettled character. It's missing on a terminal that gives it no columns.
 - An emoji that the terminal draws too wide may cover an unsettled character right after it. Of two unsettled characters side by side, either may spoil the other, and the second may add a mark to an emoji that covers the first. All that lasts only while they're side by side.
 - A one-column character of disputed width that has marks, such as ☺ with U+FE0E, may lose them in the last column. They stay on the cell to its left only if that one's width is disputed too, and only until either cell changes.
 - Scrolling the whole screen may add lines to the terminal's scrollback, unless the program is on the alternate screen.

@@ -76,9 +76,16 @@ pub fn may_join_left(cell: Cell) -> Bool {
   may_take_no_columns(cell.first) or is_unsettled(cell.first) or cell.rest.any(c => is_unsettled(c))
 }
 
-// Some terminals hide a soft hyphen, and some treat a vowel sign as an accent.
+// Some terminals hide a soft hyphen or a number sign, and some treat a vowel sign as an accent.
 fn may_take_no_columns(c: Char) -> Bool {
-  c == '\u{ad}' or (c > '\u{7f}' and unicode.category(c) is :spacing_mark)
+  c == '\u{ad}' or is_number_sign(c) or (c > '\u{7f}' and unicode.category(c) is :spacing_mark)
+}
+
+// These go before a number in Arabic, Syriac or Kaithi. Unicode gives them no columns, but they're
+// visible, and tmux gives them one.
+fn is_number_sign(c: Char) -> Bool {
+  c is '\u{600}'..='\u{605}' | '\u{6dd}' | '\u{70f}' | '\u{890}' | '\u{891}' | '\u{8e2}'
+    | '\u{110bd}' | '\u{110cd}'
 }
 
 // Some terminals draw a format character, such as a tag in the flag of Scotland.
@@ -121,11 +128,14 @@ pub fn each_cell(text: Str, style: Style, visit: fn(Cell)) {
   }
 }
 
-// Replaces each control character with U+FFFD, and leaves out the marks that change direction.
+// Replaces each control character with U+FFFD, and leaves out the marks that change direction. A
+// number sign is put between zero-width spaces, which make it a grapheme and get no cells.
 fn visible_text(text: Str) -> Text {
   var shown = ""
   for c in text.chars {
-    if not c.is_unsafe_to_print() {
+    if is_number_sign(c) {
+      shown.add("\u{200b}{c}\u{200b}")
+    } else if not c.is_unsafe_to_print() {
       shown.push_char(c)
     } else if unicode.category(c) is not :format {
       shown.push_char('\u{fffd}')
@@ -172,12 +182,13 @@ fn syllables(letters: [Str]) -> List<Text> {
 pub fn cell_of(grapheme: Str, style: Style) -> Cell? {
   claim if result is some(cell) { cell.width > 0 and cell.style == style }
 
-  (_, from_letter) = unicode.split_prefix_where(grapheme, c => not takes_space(c))
+  (_, from_letter) =
+    unicode.split_prefix_where(grapheme, c => not takes_space(c) and not is_number_sign(c))
   (text, _) = unicode.split_suffix_where(from_letter, c => c == '\u{200d}')
   var unread = text, rest = List<Printable>()
   first = try unread.next_char()
   for c in unread.chars { rest.push(c) }
-  width = unicode.display_width(text)
+  width = if is_number_sign(first) { 1 } else { unicode.display_width(text) }
   if not (1 <= width <= 2) { panic("a character that takes space has one column or two") }
   Cell { first, rest, width: u8(width), style }
 }

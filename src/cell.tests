@@ -10,7 +10,7 @@ test cut {
   "a漢b"                              => "a:1 漢:2 b:1"
   "e\u{301}x"                         => "e\u{301}:1 x:1"
   "\u{301}x\u{200b}y"                 => "x:1 y:1"
-  "\u{600}1"                          => "1:1"
+  "\u{600}1"                          => "\u{600}:1 1:1"
   "👨\u{200d}👩\u{200d}👧🇳🇴❤\u{fe0f}" => "👨\u{200d}👩\u{200d}👧:2 🇳🇴:2 ❤\u{fe0f}:2"
   "क्षि"                               => "क्:1 षि:2"
   "काः"                               => "का:2 ः:1"
@@ -25,7 +25,8 @@ test "a cell never ends with a joiner" {
 
 test "any text is cut into printable cells that take space" (text: Str) {
   each_cell(text, Style {}, cell => {
-    expect cell.width > 0 and unicode.display_width(cell.text()) == cell.width
+    signs = cell.text().char_list().count(is_number_sign)
+    expect cell.width > 0 and unicode.display_width(cell.text()) + signs == cell.width
     expect not cell.text().has_controls()
   })
 }
