@@ -10,8 +10,8 @@ pub data Spot { text: Text = " ", width: Int = 1, style: Style = Style {}, marre
 // some don't, so it equals nothing that can be painted.
 const debris = Spot { text: "debris" }
 
-// The text of a spot that was changed by the writing of another cell.
-const marred = "marred"
+// Returns true if the spot was changed by the writing of another cell.
+fn Spot.is_marred(self) -> Bool { @marred_by != "" }
 
 // Unicode gives these no columns, but they have one here, as on tmux.
 pub const number_signs =
@@ -89,12 +89,12 @@ pub fn Emulator.expect_frame(self, frame: Grid) {
 
       // Where a cell may be marred at all, it's only by one that's still near it.
       nearby = cells[max(start - 2, 0)..min(start + cell.width + 2, @width)]
-      if spot.text == marred { expect nearby.any(other => other.text() == spot.marred_by) }
+      if spot.is_marred() { expect nearby.any(other => other.text() == spot.marred_by) }
 
       // A cell that's drawn in the terminal's own way may look wrong, but hides what it replaced.
       if @has_own_drawing(cell.text()) {
         is_own = spot.text.char_list().all(c => " {cell.text()}".contains("{c}"))
-        expect spot == debris or spot.text == marred or (spot.style == cell.style and is_own)
+        expect spot == debris or spot.is_marred() or (spot.style == cell.style and is_own)
         continue
       }
 
@@ -103,7 +103,8 @@ pub fn Emulator.expect_frame(self, frame: Grid) {
       owner = wanted.rows[y][start]
       if not @joins_emoji and is_joined(owner.text) {
         // A part that juts out into an unsettled cell can be marred there.
-        if spot.text == marred and spot.width == 2 and cells[x].width == 0 { continue }
+        if spot.is_marred() and spot.width == 2 and cells[x].width == 0 { continue }
+        expect not spot.is_marred()
         expect spot == debris or (spot.style == owner.style and " {owner.text}".contains(spot.text))
       } else {
         expect (x, y, spot) == (x, y, wanted.rows[y][x])
@@ -253,9 +254,7 @@ fn Emulator.print_in_parts(edit self, grapheme: Str) {
   before = copy @rows[@y]
   for c in grapheme.chars { @print_part(c) }
   for x, edit spot in @rows[@y] {
-    if not (start <= x < end) and spot != before[x] and spot != debris {
-      (spot.text, spot.marred_by) = (marred, grapheme)
-    }
+    if not (start <= x < end) and spot != before[x] and spot != debris { spot.marred_by = grapheme }
   }
 }
 
