@@ -73,13 +73,25 @@ fn is_disputed_part(c: Char) -> Bool {
 pub fn may_join_left(cell: Cell) -> Bool {
   claim if result { has_disputed_width(cell) }
 
-  may_take_no_columns(cell.first) or is_unsettled(cell.first) or cell.rest.any(c => is_unsettled(c))
+  may_take_no_columns(cell.first) or has_unsettled(cell)
+}
+
+pub fn has_unsettled(cell: Cell) -> Bool {
+  is_unsettled(cell.first) or cell.rest.any(c => is_unsettled(c))
+}
+
+// Returns true if the cell starts with a vowel sign, and not with a letter.
+pub fn is_vowel_sign(cell: Cell) -> Bool {
+  claim if result { cell.width > 0 and may_join_left(cell) }
+
+  cell.width > 0 and is_spacing_mark(cell.first)
 }
 
 // Some terminals hide a soft hyphen or a number sign, and some treat a vowel sign as an accent.
-fn may_take_no_columns(c: Char) -> Bool {
-  c == '\u{ad}' or is_number_sign(c) or (c > '\u{7f}' and unicode.category(c) is :spacing_mark)
-}
+fn may_take_no_columns(c: Char) -> Bool { c == '\u{ad}' or is_number_sign(c) or is_spacing_mark(c) }
+
+// None comes before Devanagari.
+fn is_spacing_mark(c: Char) -> Bool { c >= '\u{900}' and unicode.category(c) is :spacing_mark }
 
 // These go before a number in Arabic, Syriac or Kaithi. Unicode gives them no columns, but they're
 // visible, and tmux gives them one.

@@ -198,11 +198,13 @@ spec fn starts_character(row: [Cell], x: Int) -> Bool {
 }
 
 spec fn shows_until(spots: [Cell?], row: [Cell], end: Int) -> Bool {
-  spots.size == row.size and every x in 0..min(end, row.size) { spots[x] == spot_of(row[x]) }
+  spots.size == row.size
+    and every x in 0..min(end, row.size) { spots[x] == spot_of(row[x], x, row.size) }
 }
 
 spec fn shows_from(spots: [Cell?], row: [Cell], start: Int) -> Bool {
-  spots.size == row.size and every x in max(start, 0)..row.size { spots[x] == spot_of(row[x]) }
+  spots.size == row.size
+    and every x in max(start, 0)..row.size { spots[x] == spot_of(row[x], x, row.size) }
 }
 
 spec fn is_same_from(spots: [Cell?], was: [Cell?], start: Int) -> Bool {
@@ -480,7 +482,7 @@ fn Painter.remove_stray_marks(edit self, position: Position, row: [Cell]) {
   spec was = (old self).rows()
   proved require @needs_mending_at(position, row), position.x == row.size - 1
   proved require if left_of(position.x, row) is some(x) and has_disputed_width(row[x]) {
-    was[position.y][x] == spot_of(row[x])
+    was[position.y][x] == spot_of(row[x], x, row.size)
   }
 
   claim differs_only_in(@rows(), was, position.y), shows_until(@rows()[position.y], row, row.size)
@@ -499,7 +501,7 @@ spec fn Painter.needs_mending_at(self, position: Position, row: [Cell]) -> Bool 
     and position.x < row.size
     and row[position.x].width > 0
     and every x in 0..position.x + row[position.x].width {
-      left_of(position.x, row) == x or @rows()[position.y][x] == spot_of(row[x])
+      left_of(position.x, row) == x or @rows()[position.y][x] == spot_of(row[x], x, row.size)
     }
 }
 

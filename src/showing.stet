@@ -78,9 +78,10 @@ pub spec fn spots_of_frame(frame: Grid) -> List<List<Cell?>> {
 pub spec fn spots_of(cells: [Cell]) -> List<Cell?> {
   opaque
 
-  claim result.size == cells.size, every x in 0..cells.size { result[x] == spot_of(cells[x]) }
+  claim result.size == cells.size,
+    every x in 0..cells.size { result[x] == spot_of(cells[x], x, cells.size) }
 
-  cells.map(cell => spot_of(cell))
+  range_list(0, cells.size).map(x => spot_of(cells[x], x, cells.size))
 }
 
 // Sending nothing is right just when the terminal shows the frame already.

@@ -2,9 +2,12 @@
 //
 // It holds what's known of any compatible terminal, with none for what they may differ on. It
 // refuses a command that could wrap, leave the screen or do different things on different ones.
+//
+// A vowel sign that it holds is shown once, either in its own column or on the cell to its left. So
+// covering that cell may take the sign away, and covering just the sign's column may not.
 
 import unicode
-import ./cell { Cell, blank, has_disputed_width, may_join_left }
+import ./cell { Cell, blank, has_disputed_width, has_unsettled, is_vowel_sign, may_join_left }
 import ./style { Style, plain }
 import ./style_codes { styled }
 import ./unsettled { is_unsettled }
@@ -169,6 +172,7 @@ spec fn Terminal.erase_cells(self, count: Int) -> Terminal? {
   }
 
   if x + count > @width or cuts(row, x) or cuts(row, x + count) { return none }
+  if may_strand_sign(row, x) { return none }
   Terminal { ..self, rows: @rows.with_item_at(y, erased(row, x, x + count, pen)) }
 }
 
@@ -177,10 +181,27 @@ pub spec fn cuts(row: [Cell?], x: Int) -> Bool {
   0 < x <= row.size and row[x - 1] is some(cell) and cell.width == 2
 }
 
+pub spec fn holds_sign(row: [Cell?], x: Int) -> Bool {
+  0 <= x < row.size and row[x] is some(cell) and is_vowel_sign(cell)
+}
+
+// Returns true if covering the row from column x on may leave a vowel sign on an earlier cell.
+pub spec fn may_strand_sign(row: [Cell?], x: Int) -> Bool {
+  holds_sign(row, if cuts(row, x) { x - 1 } else { x }) or holds_sign(row, x)
+}
+
 pub spec fn erased(row: [Cell?], start: Int, end: Int, pen: Style) -> List<Cell?> {
   claim result.size == row.size
 
-  range_list(0, row.size).map(x => if start <= x < end { some(blank(pen)) } else { row[x] })
+  range_list(0, row.size).map(x => {
+    if start <= x < end {
+      some(blank(pen))
+    } else if x == end and holds_sign(row, x) {
+      none
+    } else {
+      row[x]
+    }
+  })
 }
 
 // A cell's bytes don't include its style, so the pen has to have that already.
@@ -188,6 +209,7 @@ pub spec fn Terminal.print(self, cell: Cell) -> Terminal? {
   (x, y, wraps) = (try @x, try @y, try @wraps)
   if @garblings != all_garblings(false) { return none }
   if @pen != cell.style or cell.width == 0 or x + cell.width > @width { return none }
+  if may_strand_sign(@rows[y], x) { return none }
   if wraps and x + most_columns(cell) > @width { return none }
   if not wraps and not has_disputed_width(cell) and not cell.marks().is_empty() { return none }
 
@@ -215,8 +237,10 @@ pub spec fn printed(row: [Cell?], x: Int, cell: Cell) -> List<Cell?> {
 
   range_list(0, row.size).map(column => {
     if column == x {
-      spot_of(cell)
+      spot_of(cell, x, row.size)
     } else if x < column < x + most_columns(cell) {
+      none
+    } else if column == x + most_columns(cell) and holds_sign(row, column) {
       none
     } else if column < x and row[column] is some(left) and spoils(cell, x, row.size, left, column) {
       none
@@ -228,17 +252,26 @@ pub spec fn printed(row: [Cell?], x: Int, cell: Cell) -> List<Cell?> {
 
 // Returns true if printing a cell at x may spoil one that starts further left. Overwriting half of
 // a wide character does. So may a character that gets no columns, and is added to the one before,
-// as can marks in the last column. Those aren't counted against a cell that may look wrong anyway.
+// as can marks in the last column. Those aren't counted against a cell that may look wrong anyway,
+// and nor is a vowel sign that's meant to stay.
 pub spec fn spoils(cell: Cell, x: Int, width: Int, left: Cell, left_x: Int) -> Bool {
   has_stray_marks = has_disputed_width(cell) and x == width - 1 and not cell.marks().is_empty()
-  mars = may_join_left(cell) or (has_stray_marks and not has_disputed_width(left))
+  joins = may_join_left(cell) and not is_kept_sign(cell, x, width) and not is_vowel_sign(left)
+  mars = joins or (has_stray_marks and not has_disputed_width(left))
   left_x + left.width > x or (left_x + left.width == x and mars)
 }
 
 // What's known of the column that a cell was painted in. One that may join its left neighbor may be
-// missing. Any other of disputed width counts as shown, however well it's drawn in its columns.
-pub spec fn spot_of(cell: Cell) -> Cell? {
-  if cell.width == 0 or may_join_left(cell) { none } else { cell }
+// missing, unless it's a vowel sign that's kept. Any other of disputed width counts as shown,
+// however well it's drawn in its columns.
+pub spec fn spot_of(cell: Cell, x: Int, width: Int) -> Cell? {
+  may_be_missing = may_join_left(cell) and not is_kept_sign(cell, x, width)
+  if cell.width == 0 or may_be_missing { none } else { cell }
+}
+
+// Returns true if the cell is a vowel sign that has to be shown, even if it gets no columns.
+pub spec fn is_kept_sign(cell: Cell, x: Int, width: Int) -> Bool {
+  is_vowel_sign(cell) and not has_unsettled(cell) and 0 < x < width - 1
 }
 
 pub spec data Script { commands: List<Command> }

@@ -1,10 +1,17 @@
 // A terminal for the tests, written from xterm's documentation. It shares no code with the
 // package's output. It's strict: it panics at anything that real terminals treat in different ways.
 
-import screendiff { Color, Grid, Position, Style }
+import screendiff { Cell, Color, Grid, Position, Style }
 import unicode
+import ./unsettled_chars { unsettled_ranges }
 
-pub data Spot { text: Text = " ", width: Int = 1, style: Style = Style {}, marred_by: Text = "" }
+pub data Spot {
+  text: Text = " ",
+  width: Int = 1,
+  style: Style = Style {},
+  marred_by: Text = "",
+  signs: Text = "",  // What vowel signs in cells of their own have added to it.
+}
 
 // What's left of a wide character whose other half was overwritten. Some terminals blank it and
 // some don't, so it equals nothing that can be painted.
@@ -80,7 +87,9 @@ pub fn Emulator.showing(frame: Grid) -> Emulator {
 pub fn Emulator.expect_frame(self, frame: Grid) {
   wanted = Emulator.showing(frame)
   for y, row in @rows {
-    for x, spot in row {
+    @expect_vowel_signs(row, frame.cells(y))
+    for x, with_signs in row {
+      spot = Spot { ..with_signs, signs: "" }
       if spot == wanted.rows[y][x] { continue }
 
       cells = frame.cells(y)
@@ -118,6 +127,52 @@ pub fn Emulator.expect_frame(self, frame: Grid) {
   if frame.cursor is some(cursor) {
     expect Position { x: @x, y: @y } == cursor and not @is_wrap_pending
   }
+}
+
+fn Emulator.expect_vowel_signs(self, row: [Spot], cells: [Cell]) {
+  // However the row is drawn, it shows no sign more often than it was painted.
+  shown = row.map(spot => spot.text + spot.signs).join("")
+  painted = cells.map(cell => cell.text()).join("")
+  for c in shown.chars {
+    if is_vowel_sign(c) { expect shown.count("{c}") <= painted.count("{c}") }
+  }
+
+  for x, spot in row {
+    // A spot only has the sign from the cell after it. An emoji may jut a column into that.
+    if spot.signs != "" {
+      expect cells[x + 1..min(x + 3, @width)].any(cell => cell.text().contains(spot.signs))
+    }
+
+    sign = cells[x].text()
+    if not is_lone_sign(sign) or x == 0 or x == @width - 1 { continue }
+    beside = [
+      cells[if cells[x - 1].width == 0 { x - 2 } else { x - 1 }].text(),
+      cells.get(x + cells[x].width)?.text() else "",
+    ]
+    if beside.any(text => text.char_list().any(c => is_unsettled(c) or is_emoji_part(c))) {
+      continue
+    }
+
+    on_left = row[if row[x - 1].width == 0 { x - 2 } else { x - 1 }].signs
+    here = row[x..x + cells[x].width].map(own => own.text).join("")
+    kept = sign.char_list().filter(c => @drawings.get(c) is not some(:dropped)).map(c => "{c}")
+    expect (on_left + here).starts_with(kept.join(""))
+  }
+}
+
+const unsettled = unsettled_ranges()
+
+fn is_unsettled(c: Char) -> Bool {
+  unicode.category(c) is :unassigned or unsettled.any(((first, last)) => first <= c <= last)
+}
+
+fn is_emoji_part(c: Char) -> Bool { c is '\u{fe0e}' | '\u{fe0f}' | '\u{1f000}'..='\u{1faff}' }
+
+fn is_vowel_sign(c: Char) -> Bool { unicode.category(c) is :spacing_mark }
+
+fn is_lone_sign(text: Str) -> Bool {
+  chars = text.char_list()
+  chars.first() is some(first) and is_vowel_sign(first) and not chars.any(is_unsettled)
 }
 
 pub fn Emulator.feed(edit self, output: Str) {
@@ -248,13 +303,20 @@ fn Emulator.print(edit self, text: Str) {
   }
 }
 
-// Draws each character by itself, and marks what that changes outside the grapheme's own columns.
+// Draws each character by itself, and records what that changes outside the grapheme's own columns.
 fn Emulator.print_in_parts(edit self, grapheme: Str) {
   (start, end) = (@x, @x + max(unicode.display_width(grapheme), 1))
   before = copy @rows[@y]
   for c in grapheme.chars { @print_part(c) }
   for x, edit spot in @rows[@y] {
-    if not (start <= x < end) and spot != before[x] and spot != debris { spot.marred_by = grapheme }
+    if start <= x < end or spot == before[x] or spot == debris { continue }
+    if x < start
+        and is_lone_sign(grapheme)
+        and spot.text.strip_prefix(before[x].text) is some(added) {
+      spot = Spot { ..spot, text: before[x].text, signs: spot.signs + added }
+    } else {
+      spot.marred_by = grapheme
+    }
   }
 }
 

@@ -27,6 +27,7 @@ const words: List<Text> = [
   "कि",
   "बच्चों",
   "काः",
+  "ကား",
   "\u{ad}",
   "\u{6dd}12",
   "❤\u{fe0f}",
@@ -53,8 +54,7 @@ const words: List<Text> = [
 pub const unsettled_chars = "☰㉈🩷🫷\u{ece}\u{1171e}\u{1faff}"
 
 // Those in the words that take one column on some terminals, and none on others.
-pub const slight_chars =
-  "\u{ad}\u{6dd}\u{903}\u{93e}\u{93f}\u{94b}\u{e0062}\u{e0063}\u{e0067}\u{e0073}\u{e0074}\u{e007f}"
+pub const slight_chars = "\u{ad}\u{6dd}\u{903}\u{93e}\u{93f}\u{94b}\u{102c}\u{1038}\u{e0062}\u{e0063}\u{e0067}\u{e0073}\u{e0074}\u{e007f}"
 
 pub fn random_frame(edit rng: random.Rng, width: Int, height: Int) -> Grid {
   var frame = Grid.new(width, height)
