@@ -1,15 +1,17 @@
 # Notes
 
 ## Rules that must always hold
-1. After I send an update, the terminal shows exactly the frame that I painted, except as rules 6 to 8 allow. The terminal is compatible with xterm, reads UTF-8, and is exactly as large as the grid. Vim's built-in terminal isn't supported.
+1. After I send an update, the terminal shows exactly the frame that I painted, except as rules 6 to 9 allow. The terminal is compatible with xterm, reads UTF-8, and is exactly as large as the grid. Vim's built-in terminal isn't supported.
 2. If my frame hasn't changed, nothing is sent.
 3. An update is never longer than a full redraw. That's the package's own `redraw`, which clears the screen and writes what isn't blank.
 4. I never see half of a wide character, in a grid or on the terminal.
 5. Text that I paint can't take control of the terminal, whoever wrote it.
-6. A character of disputed width, such as an emoji that's made of several characters, has the columns that the grid gives it. A terminal that draws it otherwise may show it badly in those columns, and it may lose its marks in the last column. Every other cell is still right, except as rule 8 allows.
+6. A character of disputed width, such as an emoji that's made of several characters, has the columns that the grid gives it. A terminal that draws it otherwise may show it badly in those columns, and it may lose its marks in the last column. Every other cell is still right, except as rules 8 and 9 allow.
 7. An unsettled character may look wrong, or be missing, in its own columns. It never moves or spoils another cell, misplaces the cursor or scrolls the screen, whether the terminal gives it no columns, one or two, and wherever it stands in its cell. The unsettled characters are those that Unicode 14.0 didn't have, those whose width has changed since, and U+3248 to U+324F.
-8. Characters of disputed width, including unsettled ones, may spoil each other while they stand side by side.
-9. After `invalidate`, the next update and those after it show my frames, even if insert mode or another character set was left on.
+8. Characters of disputed width, including unsettled ones, may spoil each other while they stand side by side, except as rule 9 says.
+9. A vowel sign in a cell of its own is shown once. A terminal that gives it no columns may show it on the cell to its left, where it stays even after that cell has changed. It may be missing only in the first or last column, or beside an emoji or an unsettled character. It's never shown twice, and nothing of it remains once I've changed or removed it.
+10. A vowel sign or a number sign never moves another cell or misplaces the cursor.
+11. After `invalidate`, the next update and those after it show my frames, even if insert mode or another character set was left on.
 
 ## Other rules
 - A frame includes its cursor, so moving, showing or hiding that is a change. A cursor outside the grid is hidden.
@@ -20,7 +22,8 @@
 - A character of ambiguous East Asian width takes one column. A cluster that's wider than two columns is cut into several cells, with each vowel sign in its letter's cell if it fits.
 - The disputed widths are those of joined emoji, flags, skin tones, syllables with a vowel sign, soft hyphens, number signs, cells with a format character other than the non-joiner, and unsettled characters, which include the unassigned ones. Each costs some extra bytes.
 - The Arabic, Syriac and Kaithi signs that go before a number are each a cell of one column, wherever they stand. These number signs are U+0600 to U+0605, U+06DD, U+070F, U+0890, U+0891, U+08E2, U+110BD and U+110CD. As with a soft hyphen, an accent that follows one is left out.
-- A soft hyphen, a number sign, or a vowel sign that's a cell of its own, is treated as an unsettled character. It's missing on a terminal that gives it no columns.
+- A soft hyphen or a number sign is guarded as an unsettled character is, and so is a vowel sign in the last column. It's missing on a terminal that gives it no columns.
+- A vowel sign that's shown on the cell to its left has that cell's style. The second of two such signs is shown on the blank column of the first.
 - An emoji that the terminal draws too wide may cover an unsettled character right after it. Of two unsettled characters side by side, either may spoil the other, and the second may add a mark to an emoji that covers the first. All that lasts only while they're side by side.
 - A one-column character of disputed width that has marks, such as ☺ with U+FE0E, may lose them in the last column. They stay on the cell to its left only if that one's width is disputed too, and only until either cell changes.
 - Scrolling the whole screen may add lines to the terminal's scrollback, unless the program is on the alternate screen.

@@ -43,15 +43,18 @@ Terminals disagree on how wide some characters are, so the package guards these:
 - every character that Unicode 14.0 didn't have, such as 🩷, and every one that's still unassigned;
 - every character whose width has changed since Unicode 14.0, such as ☰;
 - U+3248 to U+324F, such as ㉈;
-- emoji that are made of several characters, flags, skin tones, syllables with a vowel sign, and soft hyphens;
+- emoji that are made of several characters, flags, skin tones, vowel signs and syllables that have one, and soft hyphens;
 - the signs that go before a number in Arabic and its neighbors, such as ۝, each of which is a cell of one column.
 
 A guarded character takes some extra bytes, and may look wrong or be missing in its own columns. It may spoil a guarded character beside it too, as NOTES.md describes. The other cells and the cursor stay right. A terminal that's older than Unicode 14.0 may still disagree on other characters, and one of those can shift the rest of its row. Vim's built-in terminal isn't supported: it draws joiners, so there an emoji such as 👨‍👩‍👧 can spoil other cells or scroll the screen.
+
+A vowel sign in a cell of its own, such as each of the two in ကား, is shown once even on a terminal that gives it no columns, which adds it to the cell on its left. It may be missing only in the first or last column, or beside an emoji or an unsettled character, which is one of the first three kinds above. A soft hyphen or a number sign is missing on a terminal that gives it no columns.
 
 An update of a screen that's full of colored text takes under 1 ms at 80 × 24, and 2 to 8 ms at 240 × 70 (test/large.stet).
 
 ## What's proved
 - **The output turns the old screen into exactly the new one,** with every character whole and in its style, the cursor as the frame asks, and the style left plain. It never wraps or moves off the screen. `redraw` does that whatever the terminal was showing, even if it was left in insert mode or another character set. The exceptions are the guarded characters' own columns, and a grid with no cells.
+- A vowel sign in a cell of its own is written after the cell on its left and only once, and that cell is written again before the sign is replaced. That leaves out a sign in the first or last column, and one that's unsettled.
 - `screen.update` returns `diff` of the last frame and this one, or `redraw` at first and after `invalidate`.
 - An unchanged frame emits nothing.
 - An update is never longer than `redraw` of the same frame. It works out both, and returns the redraw if that's shorter.
@@ -59,16 +62,16 @@ An update of a screen that's full of colored text takes under 1 ms at 80 × 24, 
 - A grid never holds half of a wide character. `fill` changes just its rectangle, and blanks the rest of a wide character that it cuts. `write` changes no other row.
 
 ### Where the first proof stops
-It's about the terminal that src/terminal.stet and src/style_codes.stet describe, and src/showing.stet says what it means for that to show a frame. It shows that the output's bytes spell commands which that terminal accepts, and that leave it showing the frame. That terminal refuses what real ones are known to differ on, such as erasing half of a wide character. It lets a guarded character spoil as many columns as its parts could take. One that may get no columns can spoil the cell on its left too: that's the first three kinds, a soft hyphen, a number sign, or a vowel sign in a cell of its own. The other cells are proved right in spite of that.
+It's about the terminal that src/terminal.stet and src/style_codes.stet describe, and src/showing.stet says what it means for that to show a frame. It shows that the output's bytes spell commands which that terminal accepts, and that leave it showing the frame. That terminal refuses what real ones are known to differ on, such as erasing half of a wide character. It lets a guarded character spoil as many columns as its parts could take. One that may get no columns can spoil the cell on its left too: that's the first three kinds, a soft hyphen, a number sign, or a vowel sign in the last column. The other cells are proved right in spite of that. Any other vowel sign in a cell of its own counts as shown, in its column or on the cell to its left, until either is covered.
 
 These are only tested:
 - that real terminals behave like that one, and cut the bytes into the same commands and characters;
 - how wide each character is, and which ones are guarded, since the proof takes both from the package;
-- what a guarded character's own columns show, that one which may get no columns is sent at all, and that nothing of earlier text is left there;
+- what a guarded character's own columns show, that one which may be missing is sent at all, and that nothing of earlier text is left there, such as a vowel sign on a soft hyphen;
 - the ways round two faults of tmux: a joiner that's left waiting, and a wide character that's cut in column 0.
 
 ## What's tested, or checked at run time
-- The output is run on a strict emulator, which shares no code with the proof's terminal. The tests have generated runs of frames, every pair of five-column rows of blank, narrow and wide cells, and every scroll of a nine-row screen. The emulator drops the first three kinds of guarded character, adds them to the cell before, or gives them one column or two. It gives soft hyphens, number signs, vowel signs and the tags in flags one column or none. Every character in Unicode is tested for whether it's guarded, and whether it may be left out.
+- The output is run on a strict emulator, which shares no code with the proof's terminal. The tests have generated runs of frames, every pair of five-column rows of blank, narrow and wide cells, and every scroll of a nine-row screen. The emulator drops the first three kinds of guarded character, adds them to the cell before, or gives them one column or two. It gives soft hyphens, number signs, vowel signs and the tags in flags one column or none, and checks after each update that no vowel sign is missing, doubled or left over. Every character in Unicode is tested for whether it's guarded, and whether it may be left out.
 - test/tmux.stet replays 500 runs on a real tmux, with every attribute and kind of color. It compares the cursor and each column's text as the updates left them. Then it covers the guarded characters, and compares the styles.
 - That output is short is tested: scrolled regions are found, even beside a sidebar, and a redraw is no longer than writing every cell, unless it has guarded characters. An update isn't always the shortest possible, and a long scroll can be missed if many rows are alike.
 - How `write` and `text_width` cut text into cells, and where `write` puts them, is tested. Each cell is checked as it's made, for taking one column or two and holding no control character, and a failure would panic. For `write` that's proved to be the only place that could. That it never happens, and that `text_width` doesn't panic, are only tested.

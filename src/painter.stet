@@ -1,8 +1,8 @@
 // Builds one update, and keeps track of what it does to the terminal's cursor and pen.
 
 import ./cell {
-  Cell, blank, has_disputed_width, is_blank, is_narrow_with_marks, may_be_drawn_wide,
-  may_end_in_joiner, may_join_left, text_size, widest,
+  Cell, blank, has_disputed_width, has_unsettled, is_blank, is_narrow_with_marks, is_vowel_sign,
+  may_be_drawn_wide, may_end_in_joiner, may_join_left, text_size, widest,
 }
 import ./erasing { choose_erasure }
 import ./grid { Grid, Position }
@@ -12,7 +12,9 @@ import ./row { has_whole_characters }
 import ./scrolling { Shift }
 import ./showing { draws, showing, shows, spots_of, spots_of_frame, used_terminal }
 import ./style { Style, change_size, plain }
-import ./terminal { Terminal, all_garblings, blank_row, cuts, printed, spot_of }
+import ./terminal {
+  Terminal, all_garblings, blank_row, cuts, holds_sign, may_strand_sign, printed, spot_of,
+}
 
 pub data Options {
   // Whether the terminal gives erased cells the current background color (`bce` in terminfo). Most
@@ -118,6 +120,8 @@ fn Painter.prefers_line_feeds(self, count: Size, height: Size) -> Bool {
 //
 // It goes from left to right. Overwriting the first half of a wide character spoils the second
 // half, but that cell then differs too, and is painted next.
+//
+// A vowel sign may be on the cell to its left, so neither is ever written without the other.
 pub fn Painter.paint_row(edit self, y: Size, shown: [Cell], wanted: [Cell]) {
   spec was = (old self).rows()
   require shown.size == wanted.size
@@ -134,12 +138,16 @@ pub fn Painter.paint_row(edit self, y: Size, shown: [Cell], wanted: [Cell]) {
     invariant if done > max(x, erased_until) { done == x + 1 and wanted[x].width == 0 }
     invariant shows_until(@rows()[y], wanted, done)
     invariant shows_from(@rows()[y], shown, max(done, spoiled_until))
+    invariant if done < spoiled_until { not holds_sign(@rows()[y], done) }
+    invariant if done > 0 and done >= spoiled_until { signs_stay(done, shown, wanted) }
 
     if x < erased_until or cell.width == 0 { continue }
     prove done == x
     spec done = x + cell.width
-    if x >= spoiled_until and cell == shown[x] and not may_hold_leftovers(x, shown, wanted) {
-      continue
+    if x >= spoiled_until and is_up_to_date(x, shown, wanted) {
+      // A run of signs is looked at once, from the cell that starts it.
+      if x > 0 and is_vowel_sign(cell) { continue }
+      if are_signs_up_to_date(x + cell.width, shown, wanted) { continue }
     }
 
     position = Position { x, y }
@@ -151,14 +159,53 @@ pub fn Painter.paint_row(edit self, y: Size, shown: [Cell], wanted: [Cell]) {
         :cells(count) => {
           @erase_cells(position, count, wanted)
           erased_until = end
+          spoiled_until = past_sign(end, shown)
           spec done = end
           continue
         }
       }
     }
 
-    spoiled_until = max(spoiled_until, @paint_cell(position, wanted))
+    covered_until = max(x + cell.width, @paint_cell(position, wanted))
+    spoiled_until = max(spoiled_until, past_sign(covered_until, shown))
   }
+}
+
+// Returns the column that the row is spoiled up to, once it's been covered up to x.
+fn past_sign(x: Int, shown: [Cell]) -> Int {
+  if shown.get(x) is some(cell) and is_vowel_sign(cell) { x + 1 } else { x }
+}
+
+fn is_up_to_date(x: Size, shown: [Cell], wanted: [Cell]) -> Bool {
+  require x < shown.size, shown.size == wanted.size
+
+  shown[x] == wanted[x] and not may_hold_leftovers(x, shown, wanted)
+}
+
+// Returns true if none of the vowel signs that stand in a row from `start` has to be written.
+fn are_signs_up_to_date(start: Size, shown: [Cell], wanted: [Cell]) -> Bool {
+  require shown.size == wanted.size
+  claim if result { signs_stay(start, shown, wanted) }
+
+  var x = start
+  while x < shown.size and is_vowel_sign(shown[x]) {
+    invariant signs_stay(x, shown, wanted) == signs_stay(start, shown, wanted)
+
+    if not is_up_to_date(x, shown, wanted) { return false }
+    x += shown[x].width
+  }
+
+  true
+}
+
+spec fn signs_stay(x: Int, shown: [Cell], wanted: [Cell]) -> Bool {
+  decreases max(shown.size - x, 0)
+
+  if not (0 <= x < shown.size and shown.size == wanted.size and is_vowel_sign(shown[x])) {
+    return true
+  }
+
+  is_up_to_date(x, shown, wanted) and signs_stay(x + shown[x].width, shown, wanted)
 }
 
 // Returns true if a neighbor that's being replaced may have left something in the cell's columns.
@@ -191,6 +238,7 @@ spec fn Painter.is_ready_at(self, position: Position, row: [Cell]) -> Bool {
     and position.x < row.size
     and row[position.x].width > 0
     and shows_until(@rows()[position.y], row, position.x)
+    and not holds_sign(@rows()[position.y], position.x)
 }
 
 spec fn starts_character(row: [Cell], x: Int) -> Bool {
@@ -207,8 +255,11 @@ spec fn shows_from(spots: [Cell?], row: [Cell], start: Int) -> Bool {
     and every x in max(start, 0)..row.size { spots[x] == spot_of(row[x], x, row.size) }
 }
 
+// A vowel sign at the start may have gone with the cell on its left.
 spec fn is_same_from(spots: [Cell?], was: [Cell?], start: Int) -> Bool {
-  spots.size == was.size and every x in max(start, 0)..was.size { spots[x] == was[x] }
+  spots.size == was.size and every x in max(start, 0)..was.size {
+    spots[x] == was[x] or (x == start and holds_sign(was, x))
+  }
 }
 
 spec fn differs_only_in(rows: [List<Cell?>], was: [List<Cell?>], y: Int) -> Bool {
@@ -223,6 +274,7 @@ fn Painter.paint_cell(edit self, position: Position, row: [Cell]) -> Int {
   proved require @is_ready_at(position, row)
   claim differs_only_in(@rows(), was, position.y), shows_until(@rows()[position.y], row, end)
   claim is_same_from(@rows()[position.y], was[position.y], max(end, result))
+  claim not holds_sign(@rows()[position.y], end)
 
   cell = row[position.x]
   @reach(position, cell.style, row)
@@ -233,6 +285,13 @@ fn Painter.paint_cell(edit self, position: Position, row: [Cell]) -> Int {
 
   @put_disputed(position, row)
   spoiled_until = position.x + widest(cell)
+
+  // A vowel sign is left where the terminal puts it, unless its accents could stray from the last
+  // column, or it has an unsettled part.
+  if is_vowel_sign(cell) and not has_unsettled(cell) and position.x < row.size - 1 {
+    return spoiled_until
+  }
+
   if may_join_left(cell) { return max(spoiled_until, @mend_left_of(position, row)) }
   if position.x == row.size - 1 and is_narrow_with_marks(cell) {
     @remove_stray_marks(position, row)
@@ -248,6 +307,7 @@ fn Painter.erase_cells(edit self, position: Position, count: Size, row: [Cell]) 
   proved require not cuts(was[position.y], end)
   claim differs_only_in(@rows(), was, position.y), shows_until(@rows()[position.y], row, end)
   claim is_same_from(@rows()[position.y], was[position.y], end)
+  claim not holds_sign(@rows()[position.y], end)
 
   @reach(position, row[position.x].style, row)
   @out.counted(count, 'X')
@@ -325,6 +385,7 @@ fn Painter.can_erase_to(self, cell: Cell) -> Bool {
 fn Painter.reach(edit self, target: Position, style: Style, row: [Cell]) {
   proved require @can_paint(target.y, row), target.x < row.size
   proved require shows_until(@rows()[target.y], row, target.x)
+  proved require if holds_sign(@rows()[target.y], target.x) { is_vowel_sign(row[target.x]) }
   claim @cursor == :at(target), @pen == style, @rows() == (old self).rows()
 
   if @cursor != :at(target) {
@@ -349,6 +410,7 @@ fn Painter.reach(edit self, target: Position, style: Style, row: [Cell]) {
 proof fn printing_again(spots: [Cell?], row: [Cell], x: Int) {
   require has_whole_characters(row), 0 <= x < row.size, row[x].width > 0
   require not has_disputed_width(row[x]), shows_until(spots, row, x + row[x].width)
+  require not holds_sign(spots, x + row[x].width)
   claim printed(spots, x, row[x]) == spots
 }
 
@@ -356,6 +418,9 @@ proof fn printing_again(spots: [Cell?], row: [Cell], x: Int) {
 fn Painter.cheapest_start(self, target: Position, style: Style, row: [Cell]) -> Size {
   require target.x < row.size
   claim result == target.x or can_rewrite(row, result, target.x)
+
+  // Writing the cell before a vowel sign again could take the sign off it.
+  if is_vowel_sign(row[target.x]) { return target.x }
 
   var start = target.x, best = route(@cursor, target).size() + change_size(@pen, style)
   for x in [if @cursor is :at(position) { position.x } else { 0 }, 0] {
@@ -374,6 +439,7 @@ spec fn can_rewrite(row: [Cell], start: Int, end: Int) -> Bool {
   0 <= start < end < row.size
     and row[start].width > 0
     and row[end].width > 0
+    and not is_vowel_sign(row[end])
     and every x in start..end { not has_disputed_width(row[x]) }
 }
 
@@ -407,6 +473,7 @@ spec fn Painter.can_put(self, position: Position, row: [Cell]) -> Bool {
     and position.x < row.size
     and row[position.x].width > 0
     and @cursor == :at(position)
+    and not may_strand_sign(@rows()[position.y], position.x)
 }
 
 // Writes a cell that the terminal may draw at another width. In case that's narrower, its columns
@@ -421,15 +488,11 @@ fn Painter.put_disputed(edit self, position: Position, row: [Cell]) {
     (x == 1 and needs_cutting(position, row)) or @rows()[position.y][x] == spots[x]
   }
 
+  claim not holds_sign(@rows()[position.y], position.x + row[position.x].width)
+
   cell = row[position.x]
-  space = blank(cell.style)
-  @set_pen(cell.style)
-  @out.print(space)
-  if cell.width == 2 { @out.print(space) }
-  @cursor = cursor_after(position, row)
-  @move_to(position)
-  prove differs_only_in(@rows(), was, position.y)
-  prove printed(@rows()[position.y], position.x, cell) == spots
+  @blank_columns(position, row)
+  proof printing_over_blanks(@rows()[position.y], was[position.y], position.x, cell)
 
   cuts_it = needs_cutting(position, row)
   stops_wrapping = cuts_it or position.x + widest(cell) > row.size
@@ -439,11 +502,46 @@ fn Painter.put_disputed(edit self, position: Position, row: [Cell]) {
   @out.print(cell, adds_non_joiner: may_end_in_joiner(cell))
   if cuts_it {
     @out.counted(2, 'G')
-    @out.print(space)
+    @out.print(blank(cell.style))
   }
 
   if stops_wrapping { @out.set_wrapping(true) }
   @cursor = :in_row(position.y)
+}
+
+// Writes spaces in the cell's columns and style, and goes back to where it starts.
+fn Painter.blank_columns(edit self, position: Position, row: [Cell]) {
+  spec was = (old self).rows()
+  spec end = position.x + row[position.x].width
+  proved require @can_put(position, row)
+  claim differs_only_in(@rows(), was, position.y),
+    @can_put(position, row),
+    @pen == row[position.x].style
+  claim is_blanked(@rows()[position.y], was[position.y], position.x, end)
+
+  cell = row[position.x]
+  space = blank(cell.style)
+  @set_pen(cell.style)
+  @out.print(space)
+  if cell.width == 2 { @out.print(space) }
+  @cursor = cursor_after(position, row)
+  @move_to(position)
+}
+
+// Outside the span, only a wide character that it cuts and a vowel sign right after it are gone.
+spec fn is_blanked(spots: [Cell?], was: [Cell?], start: Int, end: Int) -> Bool {
+  spots.size == was.size and every x in 0..was.size {
+    is_gone = (x < start and was[x] is some(left) and x + left.width > start)
+      or (x == end and holds_sign(was, x))
+    start <= x < end or spots[x] == if is_gone { none } else { was[x] }
+  }
+}
+
+proof fn printing_over_blanks(spots: [Cell?], was: [Cell?], x: Int, cell: Cell) {
+  require has_disputed_width(cell), cell.width > 0, 0 <= x < was.size
+  require is_blanked(spots, was, x, x + cell.width)
+  claim printed(spots, x, cell) == printed(was, x, cell)
+  claim not holds_sign(printed(was, x, cell), x + cell.width)
 }
 
 // In column 0, tmux 3.3a only clears a wide character that's cut in half while wrapping is off.
@@ -458,9 +556,14 @@ fn Painter.mend_left_of(edit self, position: Position, row: [Cell]) -> Int {
   spec was = (old self).rows()
   spec end = position.x + row[position.x].width
   proved require @needs_mending_at(position, row), may_join_left(row[position.x])
-  proved require if left_of(position.x, row) is some(x) { was[position.y][x] is none }
+  proved require was[position.y][position.x] is none, not holds_sign(was[position.y], end)
+  proved require if left_of(position.x, row) is some(x) {
+    was[position.y][x] == if may_join_left(row[x]) { spot_of(row[x], x, row.size) } else { none }
+  }
+
   claim differs_only_in(@rows(), was, position.y), shows_until(@rows()[position.y], row, end)
   claim is_same_from(@rows()[position.y], was[position.y], max(end, result))
+  claim not holds_sign(@rows()[position.y], end)
 
   x = left_of(position.x, row) else return 0
   if may_join_left(row[x]) { return 0 }  // That one is allowed to look wrong too.
@@ -481,8 +584,9 @@ fn Painter.mend_left_of(edit self, position: Position, row: [Cell]) -> Int {
 fn Painter.remove_stray_marks(edit self, position: Position, row: [Cell]) {
   spec was = (old self).rows()
   proved require @needs_mending_at(position, row), position.x == row.size - 1
-  proved require if left_of(position.x, row) is some(x) and has_disputed_width(row[x]) {
-    was[position.y][x] == spot_of(row[x], x, row.size)
+  proved require if left_of(position.x, row) is some(x) {
+    was[position.y][x]
+      == if has_disputed_width(row[x]) { spot_of(row[x], x, row.size) } else { none }
   }
 
   claim differs_only_in(@rows(), was, position.y), shows_until(@rows()[position.y], row, row.size)

@@ -107,9 +107,15 @@ pub fn Emulator.expect_frame(self, frame: Grid) {
         continue
       }
 
+      // Marks from the last column may stay on the emoji before it.
+      owner = wanted.rows[y][start]
+      is_before_last = start + cell.width == @width - 1
+      if is_joined(owner.text) and is_before_last and spot.marred_by == cells[@width - 1].text() {
+        continue
+      }
+
       // A terminal that can't join an emoji shows what fits of its parts, in the emoji's own
       // columns.
-      owner = wanted.rows[y][start]
       if not @joins_emoji and is_joined(owner.text) {
         // A part that juts out into an unsettled cell can be marred there.
         if spot.is_marred() and spot.width == 2 and cells[x].width == 0 { continue }
