@@ -1,5 +1,5 @@
 import screendiff { Grid }
-import ./frames { checked_diff }
+import ./frames { checked_diff, frame_of }
 
 // Each letter stands for a row that's filled with it, and a space for a blank row.
 fn rows_of(letters: Str) -> Grid {
@@ -57,4 +57,33 @@ fn editor(top: Int) -> Grid {
 test "a pane scrolls beside a sidebar and a scroll bar" {
   after = editor(each(9, 11))
   expect checked_diff(editor(10), after).size < screendiff.redraw(after).size / 8
+}
+
+// Returns lines of a log that has only two kinds, in an order that never settles into a cycle.
+fn log_lines(first: Int, count: Int) -> List<Str> {
+  List.filled_by(count, y => {
+    if (first + y).to_radix(2, 1).count("1") % 2 == 0 {
+      "GET /health 200 ok from the load balancer"[..]
+    } else {
+      "POST /api/orders 201 created by the web shop"[..]
+    }
+  })
+}
+
+test "a log of repeating lines is scrolled" {
+  (from, to) = each((0, 3), (3, 0))
+  before = frame_of(80, log_lines(from, 48))
+  expect checked_diff(before, frame_of(80, log_lines(to, 48))).size <= 170
+}
+
+fn log_page(first: Int) -> Grid {
+  var frame = Grid.new(80, 48)
+  frame.write(0, 0, "Requests")
+  for y, line in log_lines(first, 46) { frame.write(0, 1 + y, line) }
+  frame.write(0, 47, "line {first}")
+  frame
+}
+
+test "a log of repeating lines is scrolled between a title and a status line that changes" {
+  expect checked_diff(log_page(0), log_page(3)).size <= 190
 }
