@@ -5,12 +5,10 @@
 // the offset, and inserting blank ones lowers it. Costs are estimates, and a bad plan can only make
 // an update longer, since the rows are compared again after it's carried out.
 
-import ./cell { Cell, blank, text_size }
-import ./erasing { skip_size }
+import ./costs { Cost, row_cost, shift_cost }
 import ./grid { Grid }
 import ./offsets { Offset, likely_offsets }
 import ./row { Row }
-import ./style { change_size, plain }
 
 pub type ShiftKind = delete | insert
 
@@ -24,14 +22,6 @@ pub spec fn Shift.source(self, y: Int, height: Int) -> Int? {
   source = if y < @y { y } else if @kind is :delete { y + @count } else { y - @count }
   if y < @y or @y <= source < height { source } else { none }
 }
-
-// These are typical sizes in bytes, and each includes a cursor move. Their sums saturate, since an
-// estimate that's too large for an Int is no better than the largest.
-const shift_cost = 7
-const row_start_cost = 3
-const erase_cost = 3
-
-type Cost = Int where it >= 0
 
 // A place on a path. The rows above y are done, and the offset is `offsets[lane]`.
 data Node { y: Size, lane: Size }
@@ -220,25 +210,4 @@ fn Paths.shifts(self) -> List<Shift> {
   }
 
   deletions + insertions
-}
-
-// Estimates the bytes that it takes to turn one row into another.
-fn row_cost(shown: [Cell], wanted: [Cell]) -> Cost {
-  require shown.size == wanted.size
-  claim never panics
-
-  nothing = blank(plain)
-  used = if wanted.find_last_where(cell => cell != nothing) is some(last) { last + 1 } else { 0 }
-  var cost = if shown[used..] == wanted[used..] { 0 } else { erase_cost }
-  var gap = 0, pen = plain
-  for x, cell in wanted[..used] {
-    if cell == shown[x] {
-      gap += 1
-    } else {
-      cost = cost.saturating_add(skip_size(gap) + change_size(pen, cell.style) + text_size(cell))
-      (gap, pen) = (0, cell.style)
-    }
-  }
-
-  if cost == 0 { 0 } else { cost.saturating_add(row_start_cost) }
 }
