@@ -47,11 +47,37 @@ fn finds_scroll(width: Size, height: Size) -> Bool {
   scroll_size < 2 * full_size / height + 20
 }
 
+// Scrolls pages that have only a few kinds of line, and leaves the new rows blank.
+fn finds_scrolls_of_alike_rows(width: Size, height: Size) -> Bool {
+  var rng = random.new(1)
+  orders = [
+    ("at random", List.filled_by(2 * height, _ => rng.below(2))),
+    ("by parity", List.filled_by(2 * height, y => y.to_radix(2, 1).count("1") % 2)),
+    ("in a cycle", List.filled_by(2 * height, y => y % 5)),
+    ("nearly all one", List.filled_by(2 * height, y => Int(y == height / 2))),
+  ]
+
+  orders.all(((order, lines)) => {
+    before = page(width, lines[..height])
+    _ = timed_update("alike {order}, next page", before, page(width, lines[height..]))
+    [1, height / 3].all(distance => {
+      var after = page(width, lines[distance..height + distance])
+      after.fill(0, height - distance, width, distance)
+      timed_update("alike {order}, up {distance}", before, after) <= 20
+    })
+  })
+}
+
 fn main() -> u8 {
   // A terminal reports each of its dimensions in 16 bits.
   for (width, height) in [(80, 24), (240, 70), (1000, 500), (65_535, 8), (16, 65_535)] {
     if not finds_scroll(width, height) {
       Console.print("The scroll took more bytes than two rows would.")
+      return 1
+    }
+
+    if not finds_scrolls_of_alike_rows(width, height) {
+      Console.print("The scroll took more bytes than two shifts would.")
       return 1
     }
   }

@@ -87,3 +87,11 @@ fn log_page(first: Int) -> Grid {
 test "a log of repeating lines is scrolled between a title and a status line that changes" {
   expect checked_diff(log_page(0), log_page(3)).size <= 190
 }
+
+test "two panes of repeating lines scroll by different distances" {
+  before = frame_of(80, log_lines(0, 30) + ["----"] + log_lines(105, 30))
+  after = frame_of(80, log_lines(3, 30) + ["----"] + log_lines(100, 30))
+
+  // Eight rows are new.
+  expect checked_diff(before, after).size <= 8 * 46 + 40
+}
