@@ -27,4 +27,5 @@
 - An emoji that the terminal draws too wide may cover an unsettled character right after it. Of two unsettled characters side by side, either may spoil the other, and the second may add a mark to an emoji that covers the first. All that lasts only while they're side by side.
 - A one-column character of disputed width that has marks, such as ☺ with U+FE0E, may lose them in the last column. They stay on the cell to its left only if that one's width is disputed too, and only until either cell changes.
 - Scrolling the whole screen may add lines to the terminal's scrollback, unless the program is on the alternate screen.
+- A band of whole rows that has only moved up or down is scrolled where that's shorter, however far it moved and however alike its rows are, even if other rows change in the same frame. The band is chosen by estimates, so a scroll that would save only a few bytes can be passed up.
 - Only whole rows are scrolled. Text that moves sideways is written again.

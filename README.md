@@ -50,7 +50,7 @@ A guarded character takes some extra bytes, and may look wrong or be missing in 
 
 A vowel sign in a cell of its own, such as each of the two in ကား, is shown once even on a terminal that gives it no columns, which adds it to the cell on its left. It may be missing only in the first or last column, or beside an emoji or an unsettled character, which is one of the first three kinds above. A soft hyphen or a number sign is missing on a terminal that gives it no columns.
 
-An update of a screen that's full of colored text takes under 1 ms at 80 × 24, and 2 to 8 ms at 240 × 70 (test/large.stet).
+An update of a screen that's full of colored text takes under 1 ms at 80 × 24, and 2 to 8 ms at 240 × 70 (test/large.stet). If many rows are alike, the search for a scroll can take time that grows with the square of the height. That only shows at thousands of rows, and the worst that was found took 6 seconds at 65,535.
 
 ## What's proved
 - **The output turns the old screen into exactly the new one,** with every character whole and in its style, the cursor as the frame asks, and the style left plain. It never wraps or moves off the screen. `redraw` does that whatever the terminal was showing, even if it was left in insert mode or another character set. The exceptions are the guarded characters' own columns, and a grid with no cells.
@@ -73,6 +73,6 @@ These are only tested:
 ## What's tested, or checked at run time
 - The output is run on a strict emulator, which shares no code with the proof's terminal. The tests have generated runs of frames, every pair of five-column rows of blank, narrow and wide cells, and every scroll of a nine-row screen. The emulator drops the first three kinds of guarded character, adds them to the cell before, or gives them one column or two. It gives soft hyphens, number signs, vowel signs and the tags in flags one column or none, and checks after each update that no vowel sign is missing, doubled or left over. Every character in Unicode is tested for whether it's guarded, and whether it may be left out.
 - test/tmux.stet replays 500 runs on a real tmux, with every attribute and kind of color. It compares the cursor and each column's text as the updates left them. Then it covers the guarded characters, and compares the styles.
-- That output is short is tested: scrolled regions are found, even beside a sidebar, and a redraw is no longer than writing every cell, unless it has guarded characters. An update isn't always the shortest possible, and a long scroll can be missed if many rows are alike.
+- That output is short is tested: scrolled regions are found, even beside a sidebar or among rows that are all alike, and a redraw is no longer than writing every cell, unless it has guarded characters. An update isn't always the shortest possible, since scrolls are chosen by estimates. One for a band of rows that moved is tested to be within 16 bytes and an eighth of scrolling that band by hand.
 - How `write` and `text_width` cut text into cells, and where `write` puts them, is tested. Each cell is checked as it's made, for taking one column or two and holding no control character, and a failure would panic. For `write` that's proved to be the only place that could. That it never happens, and that `text_width` doesn't panic, are only tested.
 - That painted text is never obeyed as a command rests on that check, and is tested.

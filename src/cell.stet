@@ -56,7 +56,8 @@ pub fn text_size(cell: Cell) -> Int {
 
 // Terminals agree on the width of a letter with accents. They don't agree on an emoji that's made
 // of several characters, or a syllable with a vowel sign, which some join and some draw in parts.
-pub fn has_disputed_width(cell: Cell) -> Bool {
+pub inline fn has_disputed_width(cell: Cell) -> Bool {
+  if cell.first <= '\u{7f}' and cell.rest.is_empty() { return false }
   is_disputed_part(cell.first) or cell.rest.any(c => takes_space(c) or is_disputed_part(c))
 }
 
@@ -207,11 +208,23 @@ pub fn cell_of(grapheme: Str, style: Style) -> Cell? {
 
 fn takes_space(c: Char) -> Bool { unicode.char_width(c) > 0 }
 
-// Returns a number that's the same for equal cells. It only covers the first character and the
-// colors, which is enough to tell most others apart.
+// Returns a number that's the same for equal cells, and nearly always differs for others.
 pub fn fingerprint(cell: Cell) -> u64 {
-  colors = (color_number(cell.style.foreground) << 38) ^ (color_number(cell.style.background) << 12)
-  colors ^ u64(Int(cell.first))
+  Style { foreground, background, bold, dim, italic, underline, inverse, strikethrough } =
+    cell.style
+  var style = (color_number(foreground) << 32) | (color_number(background) << 6)
+  for bit, is_on in [bold, dim, italic, underline, inverse, strikethrough] {
+    style |= u64(is_on) << bit
+  }
+
+  var hash = mix(0, style) ^ u64(Int(cell.first))
+  for c in cell.rest { hash = mix(hash, u64(Int(c))) }
+  hash
+}
+
+// Adds a number to a hash.
+pub fn mix(hash: u64, number: u64) -> u64 {
+  (hash.rotate_left(23) ^ number) *% 0x9e37_79b9_7f4a_7c15
 }
 
 fn color_number(color: Color) -> u64 {

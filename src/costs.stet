@@ -1,7 +1,8 @@
 // Estimates of how many bytes the parts of an update take, for planning scrolls.
 
-import ./cell { Cell, blank, text_size }
-import ./erasing { skip_size }
+import ./cell { Cell, blank, has_disputed_width, is_vowel_sign, may_join_left, text_size }
+import ./erasing { is_erasable, skip_size }
+import ./row { left_of }
 import ./style { change_size, plain }
 
 // These are typical sizes in bytes, and each includes a cursor move. Their sums saturate, since an
@@ -10,25 +11,57 @@ pub const shift_cost = 7
 const row_start_cost = 3
 const erase_cost = 3
 
+// A move along the row, as is needed after a cell of disputed width.
+const move_cost = 4
+
+// A longer run of blanks is erased and moved over, which takes as many bytes as these would.
+const most_spaces = 10
+
 pub type Cost = Int where it >= 0
 
 // Estimates the bytes that it takes to turn one row into another.
-pub fn row_cost(shown: [Cell], wanted: [Cell]) -> Cost {
+pub fn row_cost(shown: [Cell], wanted: [Cell], erases_in_color: Bool) -> Cost {
   require shown.size == wanted.size
   claim never panics
 
-  nothing = blank(plain)
+  nothing = if wanted.last() is some(last) and is_erasable(last, erases_in_color) {
+    last
+  } else {
+    blank(plain)
+  }
+
   used = if wanted.find_last_where(cell => cell != nothing) is some(last) { last + 1 } else { 0 }
-  var cost = if shown[used..] == wanted[used..] { 0 } else { erase_cost }
-  var gap = 0, pen = plain
+  var cost = 0, gap = 0, pen = plain, blanks = 0
   for x, cell in wanted[..used] {
     if cell == shown[x] {
       gap += 1
-    } else {
+      continue
+    }
+
+    is_in_run = gap == 0 and cell.style == pen and is_erasable(cell, erases_in_color)
+    blanks = if is_in_run { blanks + 1 } else { 0 }
+    if blanks < most_spaces {
       cost = cost.saturating_add(skip_size(gap) + change_size(pen, cell.style) + text_size(cell))
+      if has_disputed_width(cell) { cost = cost.saturating_add(guard_cost(x, wanted)) }
       (gap, pen) = (0, cell.style)
     }
   }
 
+  if shown[used..] != wanted[used..] {
+    cost = cost.saturating_add(change_size(pen, nothing.style) + erase_cost)
+  }
+
   if cost == 0 { 0 } else { cost.saturating_add(row_start_cost) }
+}
+
+// A cell of disputed width is blanked first, and may need the one on its left to be written again.
+fn guard_cost(x: Size, row: [Cell]) -> Int {
+  require x < row.size
+
+  cell = row[x]
+  mends = may_join_left(cell)
+    and not is_vowel_sign(cell)
+    and left_of(x, row) is some(left)
+    and not may_join_left(row[left])
+  2 * Int(cell.width) + move_cost + if mends { move_cost + 1 } else { 0 }
 }

@@ -1,10 +1,17 @@
 // Weighs erasing a run of blank cells against writing spaces over it.
 
-import ./cell { Cell, may_join_left }
+import ./cell { Cell, is_blank, may_join_left }
 import ./motion { command_size }
 import ./row { has_whole_characters }
+import ./style { Style, plain }
 
 pub type Erasure = with_spaces | to_edge | cells(Size)
+
+// An erased cell has no attributes, and at most a background color.
+pub fn is_erasable(cell: Cell, erases_in_color: Bool) -> Bool {
+  erased_style = if erases_in_color { Style { background: cell.style.background } } else { plain }
+  is_blank(cell) and cell.style == erased_style
+}
 
 // Chooses how to blank the run of cells that starts at x, which has changed. Returns the choice and
 // the column that it's good up to.

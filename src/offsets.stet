@@ -1,31 +1,41 @@
 // Guesses how far the parts of a frame have scrolled. A bad guess can only make an update longer.
 //
 // Rows are matched in pieces, so a pane is still found when it scrolls beside a sidebar, a scroll
-// bar or line numbers that stay where they are.
+// bar or line numbers that stay where they are. That misleads where many rows are alike, so the
+// bands of whole rows that moved are searched for too.
 
-import ./cell { Cell, blank, fingerprint }
+import ./bands { Band, Offset, best_bands }
+import ./cell { Cell, blank, fingerprint, mix }
 import ./grid { Grid }
 import ./style { plain }
-
-// A number of rows, up or down.
-pub type Offset = Int where -Size.largest() <= it <= Size.largest()
 
 const piece_width = 16
 
 // Each offset costs a comparison of the two frames.
-const max_offsets = 8
+const max_voted_offsets = 8
 
-// Returns the likeliest offsets first, and never 0. An offset of n means that some of row y in
-// `after` was in row y + n of `before`.
-pub fn likely_offsets(before: Grid, after: Grid) -> List<Offset> {
+// An offset of n means that some of row y in `after` was in row y + n of `before`, and is never 0.
+pub data Guesses { offsets: List<Offset>, only_band: Band? }
+
+pub fn guess(before: Grid, after: Grid, erases_in_color: Bool) -> Guesses {
   require before.width == after.width, before.height() == after.height()
   claim never panics
+  claim if result.only_band is some(band) { band.offset != 0 }
 
   var votes = Map<Offset, Int>()
+
+  // The hashes of whole rows are built up from those of their pieces.
+  var old_rows = List<u64>.filled(before.height(), 0)
+  var new_rows = List<u64>.filled(after.height(), 0)
   for left in 0..after.width by piece_width {
     right = min(left + piece_width, after.width)
     old_pieces = List.filled_by(before.height(), y => hash(before.cells(y)[left..right]))
     new_pieces = List.filled_by(after.height(), y => hash(after.cells(y)[left..right]))
+    for y in 0..after.height() {
+      (old_rows[y], new_rows[y]) =
+        (mix(old_rows[y], old_pieces[y]), mix(new_rows[y], new_pieces[y]))
+    }
+
     if old_pieces == new_pieces { continue }
     empty = hash(List.filled(right - left, blank(plain)))
     vote(edit votes, old_pieces, new_pieces, empty, 1)
@@ -34,8 +44,10 @@ pub fn likely_offsets(before: Grid, after: Grid) -> List<Offset> {
 
   var offsets = votes.keys()
   offsets.sort_by(offset => (-i128(votes.get(offset) else 0), offset.abs()))
-  offsets.truncate(max_offsets)
-  offsets
+  offsets.truncate(max_voted_offsets)
+  bands = best_bands(before, after, old_rows, new_rows, erases_in_color)
+  for band in bands { offsets.push_unique(band.offset) }
+  Guesses { offsets, only_band: if bands.size == 1 { bands[0] } else { none } }
 }
 
 // Each piece that changed votes for the nearest earlier row that held it.
@@ -54,9 +66,6 @@ fn vote(edit votes: Map<Offset, Int>, old_pieces: [u64], new_pieces: [u64], empt
 
 fn hash(cells: [Cell]) -> u64 {
   var hash: u64 = 0
-  for cell in cells {
-    hash = (hash.rotate_left(23) ^ fingerprint(cell)) *% 0x9e37_79b9_7f4a_7c15
-  }
-
+  for cell in cells { hash = mix(hash, fingerprint(cell)) }
   hash
 }

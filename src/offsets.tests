@@ -8,7 +8,7 @@ fn rows_of(text: Str) -> Grid {
 }
 
 fn offsets_between(before: Str, after: Str) -> List<Int> {
-  likely_offsets(rows_of(before), rows_of(after))
+  guess(rows_of(before), rows_of(after), false).offsets
 }
 
 test offsets_between {
@@ -28,7 +28,7 @@ test "a pane is found beside a sidebar that stays" {
     after.write(0, y, "file {y} | line {y + 2} of the text, {y + 2}")
   }
 
-  expect likely_offsets(before, after) == [2]
+  expect guess(before, after, false).offsets == [2]
 }
 
 test "rows that differ only in color are told apart" {
@@ -38,5 +38,5 @@ test "rows that differ only in color are told apart" {
     after.fill(0, y, 3, 1, Style { background: :rgb(0, u8(y + 1), 0) })
   }
 
-  expect likely_offsets(before, after) == [1]
+  expect guess(before, after, false).offsets == [1]
 }

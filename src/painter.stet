@@ -1,14 +1,14 @@
 // Builds one update, and keeps track of what it does to the terminal's cursor and pen.
 
 import ./cell {
-  Cell, blank, has_disputed_width, has_unsettled, is_blank, is_narrow_with_marks, is_vowel_sign,
+  Cell, blank, has_disputed_width, has_unsettled, is_narrow_with_marks, is_vowel_sign,
   may_be_drawn_wide, may_end_in_joiner, may_join_left, text_size, widest,
 }
-import ./erasing { choose_erasure }
+import ./erasing { choose_erasure, is_erasable }
 import ./grid { Grid, Position }
 import ./motion { Cursor, command_size, move, route }
 import ./output { Output }
-import ./row { has_whole_characters }
+import ./row { has_whole_characters, left_of }
 import ./scrolling { Shift }
 import ./showing { draws, showing, shows, spots_of, spots_of_frame, used_terminal }
 import ./style { Style, change_size, plain }
@@ -176,7 +176,7 @@ fn past_sign(x: Int, shown: [Cell]) -> Int {
   if shown.get(x) is some(cell) and is_vowel_sign(cell) { x + 1 } else { x }
 }
 
-fn is_up_to_date(x: Size, shown: [Cell], wanted: [Cell]) -> Bool {
+inline fn is_up_to_date(x: Size, shown: [Cell], wanted: [Cell]) -> Bool {
   require x < shown.size, shown.size == wanted.size
 
   shown[x] == wanted[x] and not may_hold_leftovers(x, shown, wanted)
@@ -369,16 +369,7 @@ pub fn Painter.finish(take self, frame: Grid) -> Text {
   out.into_text()
 }
 
-// An erased cell has no attributes, and at most a background color.
-fn Painter.can_erase_to(self, cell: Cell) -> Bool {
-  erased_style = if @options.erases_in_color {
-    Style { background: cell.style.background }
-  } else {
-    plain
-  }
-
-  is_blank(cell) and cell.style == erased_style
-}
+fn Painter.can_erase_to(self, cell: Cell) -> Bool { is_erasable(cell, @options.erases_in_color) }
 
 // Gets the cursor to the target with the pen in a style. It either moves there, or writes the cells
 // in between again, starting from the cursor's column or from the left edge.
@@ -607,13 +598,6 @@ spec fn Painter.needs_mending_at(self, position: Position, row: [Cell]) -> Bool 
     and every x in 0..position.x + row[position.x].width {
       left_of(position.x, row) == x or @rows()[position.y][x] == spot_of(row[x], x, row.size)
     }
-}
-
-// Returns the column of the character that ends just before column x.
-fn left_of(x: Size, row: [Cell]) -> Size? {
-  require x <= row.size
-
-  if x == 0 { none } else if x > 1 and row[x - 1].width == 0 { x - 2 } else { x - 1 }
 }
 
 fn cursor_after(position: Position, row: [Cell]) -> Cursor {

@@ -63,3 +63,10 @@ pub spec fn is_filled(cells: [Cell], was: [Cell], start: Int, end: Int, style: S
       == if start <= x < end { blank(style) } else if is_cut { blank(was[x].style) } else { was[x] }
   }
 }
+
+// Returns the column of the character that ends just before column x.
+pub fn left_of(x: Size, row: [Cell]) -> Size? {
+  require x <= row.size
+
+  if x == 0 { none } else if x > 1 and row[x - 1].width == 0 { x - 2 } else { x - 1 }
+}

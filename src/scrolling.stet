@@ -5,9 +5,10 @@
 // the offset, and inserting blank ones lowers it. Costs are estimates, and a bad plan can only make
 // an update longer, since the rows are compared again after it's carried out.
 
+import ./bands { Band, Offset }
 import ./costs { Cost, row_cost, shift_cost }
 import ./grid { Grid }
-import ./offsets { Offset, likely_offsets }
+import ./offsets { guess }
 import ./row { Row }
 
 pub type ShiftKind = delete | insert
@@ -65,21 +66,48 @@ spec fn is_step(offsets: [Offset], height: Int, from: Node, to: Node) -> Bool {
   to.y == from.y + offsets[from.lane] - offsets[to.lane] and to.y < height
 }
 
-// Returns the shifts in the order that they're to be sent.
-pub fn plan(before: Grid, after: Grid) -> List<Shift> {
+// Returns the plans that are worth trying, each with its shifts in the order that they're to be
+// sent.
+pub fn plans(before: Grid, after: Grid, erases_in_color: Bool) -> List<List<Shift>> {
   require before.width == after.width, before.height() == after.height()
   claim never panics
-  claim every shift in result { shift.fits(after.height()) }
+  claim every plan in result {
+    every shift in plan { shift.fits(after.height()) }
+  }
 
-  var offsets = likely_offsets(before, after)
+  guesses = guess(before, after, erases_in_color)
+  var offsets = copy guesses.offsets
   if offsets.is_empty() { return [] }
   offsets.push(0)
   offsets.sort()
   offsets.dedup()  // There are no repeats, but this saves proving it.
-  cheapest_paths(before, after, offsets).shifts()
+  var plans: List<List<Shift>> = [cheapest_paths(before, after, offsets, erases_in_color).shifts()]
+
+  // The estimates may be out, so if one band moved, just scrolling that is tried too.
+  if guesses.only_band is some(band) { plans.push_unique(shifts_for(band, after.height())) }
+  plans.filter(plan => not plan.is_empty())
 }
 
-fn cheapest_paths(before: Grid, after: Grid, take offsets: List<Offset>) -> Paths {
+// The rows at the bottom of the screen needn't be deleted or inserted, as the other shift does
+// that.
+fn shifts_for(band: Band, height: Size) -> List<Shift> {
+  proved require band.offset != 0
+  claim every shift in result { shift.fits(height) }
+
+  count = band.offset.abs()
+  (upper, lower) = (band.top, band.bottom - count)
+  (leaving, entering) = if band.offset > 0 { (upper, lower) } else { (lower, upper) }
+  [Shift { kind: :delete, y: leaving, count }, Shift { kind: :insert, y: entering, count }].filter(
+    shift => shift.y + count < height
+  )
+}
+
+fn cheapest_paths(
+  before: Grid,
+  after: Grid,
+  take offsets: List<Offset>,
+  erases_in_color: Bool,
+) -> Paths {
   require before.width == after.width, before.height() == after.height()
   proved require is_increasing(offsets), offsets.has(0)
   claim never panics
@@ -95,7 +123,9 @@ fn cheapest_paths(before: Grid, after: Grid, take offsets: List<Offset>) -> Path
   // The cost of writing the first y rows on a blank screen.
   var fresh_costs: List<Cost> = [0]
   for y in 0..height {
-    fresh_costs.push(fresh_costs[y].saturating_add(row_cost(empty.cells, after.cells(y))))
+    fresh_costs.push(
+      fresh_costs[y].saturating_add(row_cost(empty.cells, after.cells(y), erases_in_color))
+    )
   }
 
   for y in 0..height {
@@ -109,7 +139,11 @@ fn cheapest_paths(before: Grid, after: Grid, take offsets: List<Offset>) -> Path
       if paths.arrivals[y][lane] is none { continue }
       source = y + paths.offsets[lane]
       shown = if source < height { before.cells(source) } else { empty.cells[..] }
-      paths.step_from(Node { y, lane }, row_cost(shown, after.cells(y)), fresh_costs)
+      paths.step_from(
+        Node { y, lane },
+        row_cost(shown, after.cells(y), erases_in_color),
+        fresh_costs,
+      )
     }
   }
 

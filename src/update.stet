@@ -4,7 +4,7 @@ import ./cell { Cell }
 import ./grid { Grid }
 import ./painter { Options, Painter }
 import ./row { Row }
-import ./scrolling { Shift, plan }
+import ./scrolling { Shift, plans }
 import ./showing {
   draws, has_cells, nothing_changes_nothing, redraws, turns, showing, spots_of, spots_of_frame,
   used_terminal,
@@ -41,8 +41,12 @@ pub fn diff(before: Grid, after: Grid, options: Options) -> Text {
   }
 
   var best = patch(before, after, [], options)
-  shifts = plan(before, after)
-  if not shifts.is_empty() { best = shorter(best, patch(before, after, shifts, options)) }
+  for shifts in plans(before, after, options.erases_in_color) {
+    invariant draws(showing(before, options.erases_in_color), best, after)
+
+    best = shorter(best, patch(before, after, shifts, options))
+  }
+
   shorter(best, redraw(after, options))
 }
 

@@ -2,7 +2,9 @@ import random
 import ./style { Style }
 import ../tests/random_frames { scroll }
 
-data Line { text: Text, style: Style = Style {} }
+data Line { text: Text, style: Style = Style {}, fill: Style = Style {} }
+
+const blue = Style { background: :indexed(4) }
 
 // Some differ only in an attribute, an accent or their last few columns.
 const lines = [
@@ -12,12 +14,14 @@ const lines = [
   Line { text: "GE\u{301}T /he\u{301}a\u{301}lth 200 o\u{301}k" },
   Line { text: "GET /health 200 ok, but slow" },
   Line { text: "" },
+  Line { text: "ok", style: blue, fill: blue },
+  Line { text: "GET                        ok", style: blue, fill: blue },
   Line { text: "-" },
   Line { text: "👍🏽 ☰☰☰ 漢字" },
 ]
 
 fn paint_line(edit frame: Grid, y: Int, line: Line) {
-  frame.fill(0, y, frame.width, 1)
+  frame.fill(0, y, frame.width, 1, line.fill)
   frame.write(0, y, line.text, line.style)
 }
 
@@ -39,7 +43,7 @@ fn alike_lines(edit rng: random.Rng, count: Int) -> List<Line> {
 }
 
 // Returns the plainest shifts that move the rows in top..bottom up by a distance, or down.
-fn shifts_for(top: Size, bottom: Size, distance: Int, height: Size) -> List<Shift> {
+fn by_hand(top: Size, bottom: Size, distance: Int, height: Size) -> List<Shift> {
   count = distance.abs()
   (leaving, entering) = if distance > 0 { (top, bottom - count) } else { (bottom - count, top) }
   [Shift { kind: :delete, y: leaving, count }, Shift { kind: :insert, y: entering, count }].filter(
@@ -50,6 +54,7 @@ fn shifts_for(top: Size, bottom: Size, distance: Int, height: Size) -> List<Shif
 test "a band that moved is scrolled, however far it went and however alike its rows are" (
   seed: u32,
   has_status: Bool,
+  options: Options,
 ) {
   var rng = random.new(seed)
   height = 4 + rng.below(80)
@@ -77,9 +82,9 @@ test "a band that moved is scrolled, however far it went and however alike its r
     paint_line(edit after, height - 1, Line { text: "line {distance}" })
   }
 
-  by_scrolling = patch(before, after, shifts_for(top, bottom, distance, height), Options {})
+  by_scrolling = patch(before, after, by_hand(top, bottom, distance, height), options)
 
   // A plan is chosen by estimates, which may be out by two shifts and a little for each row
   // written.
-  expect diff(before, after, Options {}).size <= by_scrolling.size + 16 + by_scrolling.size / 8
+  expect diff(before, after, options).size <= by_scrolling.size + 16 + by_scrolling.size / 8
 }

@@ -1,4 +1,4 @@
-import screendiff { Grid }
+import screendiff { Grid, Options, Style }
 import ./frames { checked_diff, frame_of }
 
 // Each letter stands for a row that's filled with it, and a space for a blank row.
@@ -94,4 +94,19 @@ test "two panes of repeating lines scroll by different distances" {
 
   // Eight rows are new.
   expect checked_diff(before, after).size <= 8 * 46 + 40
+}
+
+fn short_lines_on_blue(first: Int) -> Grid {
+  blue = Style { background: :indexed(4) }
+  var frame = Grid.new(80, 48)
+  frame.fill(0, 0, 80, 48, blue)
+  for y, line in log_lines(first, 48) { frame.write(0, y, line[..16], blue) }
+  frame
+}
+
+test "a scroll is worth it when the new rows are filled by erasing in color" {
+  options = Options { erases_in_color: true }
+
+  // Seven rows are new.
+  expect checked_diff(short_lines_on_blue(0), short_lines_on_blue(7), options).size <= 7 * 21 + 30
 }
