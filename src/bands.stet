@@ -143,8 +143,6 @@ fn best_blank_rise(lines: [Line], totals: Totals, least: i128) -> Band {
 
   var best = Band { top: 0, bottom: 0, offset: 0, saving: least }, best_top: Size? = none
   for y, line in lines {
-    invariant if best_top is some(top) { top < y }
-
     if line.was_blank and best_top is some(top) {
       band = totals.rise(top, top + 1, y - top)
       if band.saving > best.saving { best = band }

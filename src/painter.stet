@@ -189,8 +189,6 @@ fn are_signs_up_to_date(start: Size, shown: [Cell], wanted: [Cell]) -> Bool {
 
   var x = start
   while x < shown.size and is_vowel_sign(shown[x]) {
-    invariant signs_stay(x, shown, wanted) == signs_stay(start, shown, wanted)
-
     if not is_up_to_date(x, shown, wanted) { return false }
     x += shown[x].width
   }

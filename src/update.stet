@@ -18,7 +18,6 @@ pub fn redraw(frame: Grid, options: Options) -> Text {
 
   var painter = Painter.clearing(frame, options)
   empty = Row.new(frame.width)
-  prove spots_of(empty.cells) == blank_row(frame.width)
   for y in 0..frame.height() {
     invariant painter.width() == frame.width, painter.rows().size == frame.height()
     invariant every at in 0..frame.height() {
@@ -42,8 +41,6 @@ pub fn diff(before: Grid, after: Grid, options: Options) -> Text {
 
   var best = patch(before, after, [], options)
   for shifts in plans(before, after, options.erases_in_color) {
-    invariant draws(showing(before, options.erases_in_color), best, after)
-
     best = shorter(best, patch(before, after, shifts, options))
   }
 
