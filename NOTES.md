@@ -7,7 +7,7 @@
 4. I never see half of a wide character, in a grid or on the terminal.
 5. Text that I paint can't take control of the terminal, whoever wrote it.
 6. A character of disputed width, such as an emoji that's made of several characters, has the columns that the grid gives it. A terminal that draws it otherwise may show it badly in those columns, and it may lose its marks in the last column. Every other cell is still right, except as rules 8 and 9 allow.
-7. An unsettled character may look wrong, or be missing, in its own columns. It never moves or spoils another cell, misplaces the cursor or scrolls the screen, whether the terminal gives it no columns, one or two, and wherever it stands in its cell. The unsettled characters are those that Unicode 14.0 didn't have, those whose width has changed since, and U+3248 to U+324F.
+7. An unsettled character may look wrong, or be missing, in its own columns. It never moves or spoils another cell, misplaces the cursor or scrolls the screen, whether the terminal gives it no columns, one or two, and wherever it stands in its cell, except as rule 8 allows. The unsettled characters are those that Unicode 14.0 didn't have, those whose width has changed since, and U+3248 to U+324F.
 8. Characters of disputed width, including unsettled ones, may spoil each other while they stand side by side, except as rule 9 says.
 9. A vowel sign in a cell of its own is shown once. A terminal that gives it no columns may show it on the cell to its left, where it stays even after that cell has changed. It may be missing only in the first or last column, or beside an emoji or an unsettled character. It's never shown twice, and nothing of it remains once I've changed or removed it.
 10. A vowel sign or a number sign never moves another cell or misplaces the cursor.
@@ -20,7 +20,7 @@
 - Painting over half of a wide character turns the other half into a space in the old style. A wide character that's cut by the grid's edge is shown as a space.
 - Characters that take no space are left out if they have nothing to attach to in the same `write`. So are marks that change the direction of text, and a joiner at the end of a cell.
 - A character of ambiguous East Asian width takes one column. A cluster that's wider than two columns is cut into several cells, with each vowel sign in its letter's cell if it fits.
-- The disputed widths are those of joined emoji, flags, skin tones, syllables with a vowel sign, soft hyphens, number signs, cells with a format character other than the non-joiner, and unsettled characters, which include the unassigned ones. Each costs some extra bytes.
+- The disputed widths are those of joined emoji, flags, skin tones, vowel signs and syllables that have one, soft hyphens, number signs, cells with a format character other than the non-joiner, and unsettled characters, which include the unassigned ones. Each costs some extra bytes.
 - The Arabic, Syriac and Kaithi signs that go before a number are each a cell of one column, wherever they stand. These number signs are U+0600 to U+0605, U+06DD, U+070F, U+0890, U+0891, U+08E2, U+110BD and U+110CD. As with a soft hyphen, an accent that follows one is left out.
 - A soft hyphen or a number sign is guarded as an unsettled character is, and so is a vowel sign in the last column. It's missing on a terminal that gives it no columns.
 - A vowel sign that's shown on the cell to its left has that cell's style. The second of two such signs is shown on the blank column of the first.

@@ -50,11 +50,11 @@ A guarded character takes some extra bytes, and may look wrong or be missing in 
 
 A vowel sign in a cell of its own, such as each of the two in ကား, is shown once even on a terminal that gives it no columns, which adds it to the cell on its left. It may be missing only in the first or last column, or beside an emoji or an unsettled character, which is one of the first three kinds above. A soft hyphen or a number sign is missing on a terminal that gives it no columns.
 
-An update of a screen that's full of colored text takes under 1 ms at 80 × 24, and 2 to 8 ms at 240 × 70 (test/large.stet). If many rows are alike, the search for a scroll can take time that grows with the square of the height. That only shows at thousands of rows, and the worst that was found took 6 seconds at 65,535.
+An update of a screen that's full of colored text takes under 1 ms at 80 × 24, and 2 to 8 ms at 240 × 70 (test/large.stet). If many rows are alike, the search for a scroll can take time that grows with the square of the height. That only shows at thousands of rows, and the worst that was found took 8 seconds at 65,535.
 
 ## What's proved
 - **The output turns the old screen into exactly the new one,** with every character whole and in its style, the cursor as the frame asks, and the style left plain. It never wraps or moves off the screen. `redraw` does that whatever the terminal was showing, even if it was left in insert mode or another character set. The exceptions are the guarded characters' own columns, and a grid with no cells.
-- A vowel sign in a cell of its own is written after the cell on its left and only once, and that cell is written again before the sign is replaced. That leaves out a sign in the first or last column, and one that's unsettled.
+- A vowel sign in a cell of its own is written after the cell on its left and only once, and that cell is written again before the sign is replaced. That leaves out a sign in the first or last column, one that's unsettled, and what's left on a guarded cell.
 - `screen.update` returns `diff` of the last frame and this one, or `redraw` at first and after `invalidate`.
 - An unchanged frame emits nothing.
 - An update is never longer than `redraw` of the same frame. It works out both, and returns the redraw if that's shorter.
