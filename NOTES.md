@@ -4,18 +4,21 @@
 1. After I send an update, the terminal shows exactly the frame that I painted, except as rules 6 to 9 allow. The terminal is compatible with xterm, reads UTF-8, and is exactly as large as the grid. Vim's built-in terminal isn't supported.
 2. If my frame hasn't changed, nothing is sent.
 3. An update is never longer than a full redraw. That's the package's own `redraw`, which clears the screen and writes what isn't blank.
-4. I never see half of a wide character, in a grid or on the terminal.
+4. I never see half of a wide character, in a grid or on the terminal. That includes the screen's edge, a pane's side and both ends of a run that was moved.
 5. Text that I paint can't take control of the terminal, whoever wrote it.
 6. A character of disputed width, such as an emoji that's made of several characters, has the columns that the grid gives it. A terminal that draws it otherwise may show it badly in those columns, and it may lose its marks in the last column. Every other cell is still right, except as rules 8 and 9 allow.
 7. An unsettled character may look wrong, or be missing, in its own columns. It never moves or spoils another cell, misplaces the cursor or scrolls the screen, whether the terminal gives it no columns, one or two, and wherever it stands in its cell, except as rule 8 allows. The unsettled characters are those that Unicode 14.0 didn't have, those whose width has changed since, and U+3248 to U+324F.
 8. Characters of disputed width, including unsettled ones, may spoil each other while they stand side by side, except as rule 9 says.
 9. A vowel sign in a cell of its own is shown once. A terminal that gives it no columns may show it on the cell to its left, where it stays even after that cell has changed. It may be missing only in the first or last column, or beside an emoji or an unsettled character. It's never shown twice, and nothing of it remains once I've changed or removed it.
 10. A vowel sign or a number sign never moves another cell or misplaces the cursor.
-11. After `invalidate`, the next update and those after it show my frames, even if insert mode or another character set was left on.
+11. After `invalidate`, the next update and those after it show my frames, even if insert mode or another character set was left on. With `has_left_right_margins`, that's so even if those margins were left on.
+12. Moving text never costs me bytes. No update is longer than it would be if only whole rows were scrolled, apart from the reset of the left and right margins in a redraw.
+13. No update leaves a margin set, or the mode for left and right margins on.
+14. Without `has_left_right_margins`, nothing about those margins is ever sent, and every update is right on a terminal that has none, such as tmux 3.3a.
 
 ## Other rules
 - A frame includes its cursor, so moving, showing or hiding that is a change. A cursor outside the grid is hidden.
-- Every update leaves the terminal's style plain. A redraw also resets the scrolling margins, turns automatic wrapping on and insert mode off, and brings back the ordinary character set. Later updates rely on that.
+- Every update leaves the terminal's style plain. A redraw also resets the scrolling margins, turns automatic wrapping on and insert mode off, and brings back the ordinary character set. With `has_left_right_margins` it turns those off too, which takes 6 bytes. Later updates rely on that.
 - A frame of another size than the last is redrawn in full. A grid with no cells needs no output.
 - Painting over half of a wide character turns the other half into a space in the old style. A wide character that's cut by the grid's edge is shown as a space.
 - Characters that take no space are left out if they have nothing to attach to in the same `write`. So are marks that change the direction of text, and a joiner at the end of a cell.
@@ -28,4 +31,8 @@
 - A one-column character of disputed width that has marks, such as ☺ with U+FE0E, may lose them in the last column. They stay on the cell to its left only if that one's width is disputed too, and only until either cell changes.
 - Scrolling the whole screen may add lines to the terminal's scrollback, unless the program is on the alternate screen.
 - A band of whole rows that has only moved up or down is scrolled where that's shorter, however far it moved and however alike its rows are, even if other rows change in the same frame. The band is chosen by estimates, so a scroll that would save only a few bytes can be passed up.
-- Only whole rows are scrolled. Text that moves sideways is written again.
+- A run of cells that has moved left or right in its row, styles and all, is moved where that's shorter, however far it went. Several runs in a row may move, and other cells may change.
+- With `has_left_right_margins`, a rectangle that has moved up or down is scrolled by itself where that's shorter, however far it moved and wherever it is. Several may scroll in one frame, each in its own way.
+- Runs and rectangles are chosen by estimates too, and may move in the same frame as each other and as whole rows.
+- A row is written again, and not moved sideways, if it has a guarded character in or to the right of what would move. A guarded character in a pane scrolls with it, unless it's in the pane's first column. There, or just right of the pane, it's blanked and written again.
+- A wide character that a move would cut in half is blanked first.
