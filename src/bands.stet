@@ -4,12 +4,10 @@
 // be written afresh. Only bands that rose are looked for, since one that sank rose if the frames
 // are turned upside down.
 
-import ./costs { Cost, row_cost, shift_cost }
+import ./costs { Cost, row_cost, running_totals, shift_cost }
 import ./grid { Grid }
+import ./paths { Offset }
 import ./row { Row }
-
-// A number of rows, up or down.
-pub type Offset = Int where -Size.largest() <= it <= Size.largest()
 
 // Each band costs another search, and a comparison of the two frames.
 const max_bands = 4
@@ -206,13 +204,4 @@ fn Totals.most_saving(self, low: Size, high: Size, source: Size, offset: Size) -
   by_reach = i128(@afresh[high]) + @most_blanking[source + 1]
   by_rows_left = i128(@in_place[@in_place.size - 1]) - @cheapest[offset]
   min(by_reach, by_rows_left) - @in_place[low]
-}
-
-// Returns the sum of the first n costs, for each n.
-fn running_totals(costs: [Cost]) -> List<Cost> {
-  claim result.size == costs.size + 1
-
-  var totals: List<Cost> = [0]
-  for at, cost in costs { totals.push(totals[at].saturating_add(cost)) }
-  totals
 }

@@ -65,3 +65,12 @@ fn guard_cost(x: Size, row: [Cell]) -> Int {
     and not may_join_left(row[left])
   2 * Int(cell.width) + move_cost + if mends { move_cost + 1 } else { 0 }
 }
+
+// Returns the sum of the first n costs, for each n.
+pub fn running_totals(costs: [Cost]) -> List<Cost> {
+  claim result.size == costs.size + 1
+
+  var totals: List<Cost> = [0]
+  for at, cost in costs { totals.push(totals[at].saturating_add(cost)) }
+  totals
+}

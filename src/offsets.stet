@@ -4,9 +4,10 @@
 // bar or line numbers that stay where they are. That misleads where many rows are alike, so the
 // bands of whole rows that moved are searched for too.
 
-import ./bands { Band, Offset, best_bands }
+import ./bands { Band, best_bands }
 import ./cell { Cell, blank, fingerprint, mix }
 import ./grid { Grid }
+import ./paths { Offset }
 import ./style { plain }
 
 const piece_width = 16

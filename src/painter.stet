@@ -9,7 +9,7 @@ import ./grid { Grid, Position }
 import ./motion { Cursor, command_size, move, route }
 import ./output { Output }
 import ./row { has_whole_characters, left_of }
-import ./scrolling { Shift }
+import ./paths { Shift }
 import ./showing { draws, showing, shows, spots_of, spots_of_frame, used_terminal }
 import ./style { Style, change_size, plain }
 import ./terminal {
@@ -86,7 +86,7 @@ pub fn Painter.shift(edit self, shift: Shift, height: Size) {
   }
 
   @set_pen(plain)
-  if shift.kind is :delete and shift.y == 0 and @prefers_line_feeds(shift.count, height) {
+  if shift.kind is :delete and shift.at == 0 and @prefers_line_feeds(shift.count, height) {
     @move_to(Position { x: 0, y: height - 1 })
     spec moved = @out
     for done in 0..shift.count {
@@ -100,7 +100,7 @@ pub fn Painter.shift(edit self, shift: Shift, height: Size) {
       @out.control('\n')
     }
   } else {
-    @move_to(Position { x: 0, y: shift.y })
+    @move_to(Position { x: 0, y: shift.at })
     @out.counted(shift.count, if shift.kind is :delete { 'M' } else { 'L' })
   }
 }

@@ -4,7 +4,8 @@ import ./cell { Cell }
 import ./grid { Grid }
 import ./painter { Options, Painter }
 import ./row { Row }
-import ./scrolling { Shift, plans }
+import ./paths { Shift }
+import ./scrolling { plans }
 import ./showing {
   draws, has_cells, nothing_changes_nothing, redraws, turns, showing, spots_of, spots_of_frame,
   used_terminal,
@@ -128,7 +129,7 @@ fn carry_out(shift: Shift, edit rows: [Size?]) {
     rows[y] == if shift.source(y, rows.size) is some(source) { (old rows)[source] } else { none }
   }
 
-  Shift { kind, y, count } = shift
+  Shift { kind, at: y, count } = shift
   kept = rows.size - y - count
   (from, to, first_blank) = if kind is :delete {
     (y + count, y, y + kept)

@@ -46,9 +46,10 @@ fn alike_lines(edit rng: random.Rng, count: Int) -> List<Line> {
 fn by_hand(top: Size, bottom: Size, distance: Int, height: Size) -> List<Shift> {
   count = distance.abs()
   (leaving, entering) = if distance > 0 { (top, bottom - count) } else { (bottom - count, top) }
-  [Shift { kind: :delete, y: leaving, count }, Shift { kind: :insert, y: entering, count }].filter(
-    shift => shift.y + count < height
-  )
+  [
+    Shift { kind: :delete, at: leaving, count },
+    Shift { kind: :insert, at: entering, count },
+  ].filter(shift => shift.at + count < height)
 }
 
 test "a band that moved is scrolled, however far it went and however alike its rows are" (

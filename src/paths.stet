@@ -1,0 +1,207 @@
+// Plans what to delete and insert, so that items which moved needn't be written again. The items
+// are the rows of a screen, or the cells of a row.
+//
+// It lines the old and the new items up, as a text diff does, by finding the cheapest path along
+// the new ones. At each place the path has an offset, which says which old item ends up there.
+// Deleting items raises the offset, and inserting blank ones lowers it.
+
+import ./costs { Cost, running_totals }
+
+// A number of rows or columns, in either direction.
+pub type Offset = Int where -Size.largest() <= it <= Size.largest()
+
+pub type ShiftKind = delete | insert
+
+// Deleting items pulls blank ones in at the end, and inserting them pushes items off the end.
+pub data Shift { kind: ShiftKind, at: Size, count: Size }
+
+pub spec fn Shift.fits(self, size: Int) -> Bool { @count >= 1 and @at + @count <= size }
+
+// Returns the item that the shift brings to a place, or none if that's a new, blank one.
+pub spec fn Shift.source(self, at: Int, size: Int) -> Int? {
+  source = if at < @at { at } else if @kind is :delete { at + @count } else { at - @count }
+  if at < @at or @at <= source < size { source } else { none }
+}
+
+// A place on a path. The items before `at` are done, and the offset is `offsets[lane]`.
+data Node { at: Size, lane: Size }
+
+// The cheapest way to a node that's been found so far.
+data Arrival { cost: Int, from: Node }
+
+type Paths { size: Size, offsets: List<Offset>, arrivals: List<List<Arrival?>> }
+  claim is_increasing(@offsets)
+  claim @arrivals.size == @size + 1, every lanes in @arrivals { lanes.size == @offsets.size }
+
+  // Each node that was reached is the start, or is a step on from another that was.
+  claim every at in 0..@arrivals.size {
+    every lane in 0..@offsets.size {
+      if @arrivals[at][lane] is some(arrival) {
+        at + @offsets[lane] >= 0
+          and ((at == 0 and @offsets[lane] == 0)
+            or (is_reached(@arrivals, arrival.from)
+              and is_step(@offsets, @size, arrival.from, Node { at, lane })))
+      }
+    }
+  }
+
+pub spec fn is_increasing(offsets: [Offset]) -> Bool {
+  every later in 0..offsets.size {
+    every earlier in 0..later { offsets[earlier] < offsets[later] }
+  }
+}
+
+spec fn is_reached(arrivals: [List<Arrival?>], node: Node) -> Bool {
+  node.at < arrivals.size
+    and node.lane < arrivals[node.at].size
+    and arrivals[node.at][node.lane] is not none
+}
+
+// A step paints an item, deletes some items, or inserts some and paints them.
+spec fn is_step(offsets: [Offset], size: Int, from: Node, to: Node) -> Bool {
+  if from.at >= size or from.lane >= offsets.size or to.lane >= offsets.size { return false }
+  if to.lane == from.lane { return to.at == from.at + 1 }
+  if to.lane > from.lane { return to.at == from.at }
+  to.at == from.at + offsets[from.lane] - offsets[to.lane] and to.at < size
+}
+
+// Returns the offsets that a path may have, which are the guesses and 0.
+pub fn lanes_for(take guesses: List<Offset>) -> List<Offset> {
+  claim never panics
+  claim is_increasing(result), result.has(0)
+
+  guesses.push(0)
+  guesses.sort()
+  guesses.dedup()  // There are no repeats, but this saves proving it.
+  guesses
+}
+
+// Returns the shifts of the cheapest path, in the order that they're to be sent. An item costs
+// `costs[lane][at]` to paint over the one that `offsets[lane]` brings, or `afresh[at]` on a blank.
+pub fn line_up(
+  offsets: [Offset],
+  costs: [List<Cost>],
+  afresh: [Cost],
+  shift_cost: Cost,
+) -> List<Shift> {
+  require costs.size == offsets.size
+  proved require is_increasing(offsets), offsets.has(0)
+  proved require every lane in costs { lane.size == afresh.size }
+  claim never panics
+  claim every shift in result { shift.fits(afresh.size) }
+
+  size = afresh.size
+  start = Node { at: 0, lane: offsets.find(0) else panic("0 is one of the offsets") }
+  var paths = Paths.new(size, offsets, start)
+  fresh_costs = running_totals(afresh)
+  for at in 0..size {
+    // A deletion leads to a later lane at the same place, so the lanes are taken in order.
+    for lane in 0..offsets.size {
+      invariant is_reached(paths.arrivals, Node {
+        at: if lane > start.lane { at + 1 } else { at },
+        lane: start.lane,
+      })
+
+      if paths.arrivals[at][lane] is none { continue }
+      paths.step_from(Node { at, lane }, costs[lane][at], fresh_costs, shift_cost)
+    }
+  }
+
+  paths.shifts()
+}
+
+fn Paths.new(size: Size, take offsets: List<Offset>, start: Node) -> Paths {
+  require start.at == 0, start.lane < offsets.size
+  proved require is_increasing(offsets), offsets[start.lane] == 0
+  claim result.size == size, result.offsets == offsets, is_reached(result.arrivals, start)
+
+  var arrivals = List.filled(size + 1, List<Arrival?>.filled(offsets.size, none))
+  arrivals[0][start.lane] = Arrival { cost: 0, from: start }
+  Paths { size, offsets, arrivals }
+}
+
+// Offers each step from a node that's been reached.
+fn Paths.step_from(edit self, here: Node, paint_cost: Cost, fresh_costs: [Cost], shift_cost: Cost) {
+  proved require is_reached(@arrivals, here), here.at < @size, fresh_costs.size > @size
+  claim never panics
+  claim @size == old @size, @offsets == old @offsets
+  claim is_reached(@arrivals, Node { at: here.at + 1, lane: here.lane })
+  claim has_all_reached(@arrivals, old @arrivals)
+
+  Node { at, lane } = here
+  cost = @arrivals[at][lane]?.cost else panic("the node was reached")
+  shifted_cost = cost.saturating_add(shift_cost)
+  for other in 0..@offsets.size {
+    if other > lane { @offer(here, Node { at, lane: other }, shifted_cost) }
+    end = at + @offsets[lane] - @offsets[other]
+    if other < lane and end < @size {
+      fresh_cost = fresh_costs[end] - fresh_costs[at]
+      @offer(here, Node { at: end, lane: other }, shifted_cost.saturating_add(fresh_cost))
+    }
+  }
+
+  @offer(here, Node { at: at + 1, lane }, cost.saturating_add(paint_cost))
+}
+
+spec fn has_all_reached(arrivals: [List<Arrival?>], earlier: [List<Arrival?>]) -> Bool {
+  every node: Node {
+    if is_reached(earlier, node) { is_reached(arrivals, node) }
+  }
+}
+
+fn Paths.offer(edit self, from: Node, to: Node, cost: Int) {
+  proved require is_reached(@arrivals, from), is_step(@offsets, @size, from, to)
+  claim never panics
+  claim @size == old @size, @offsets == old @offsets
+  claim is_reached(@arrivals, to), has_all_reached(@arrivals, old @arrivals)
+
+  if @arrivals[to.at][to.lane] is some(best) and best.cost <= cost { return }
+  @arrivals[to.at][to.lane] = Arrival { cost, from }
+}
+
+// Returns the nodes of the cheapest path to the end, from the start.
+fn Paths.cheapest(self) -> List<Node> {
+  proved require any arrival in @arrivals[@size] { arrival is not none }
+  claim never panics
+  claim every step in 1..result.size { is_step(@offsets, @size, result[step - 1], result[step]) }
+
+  lane = @arrivals[@size].find_min_by(arrival => (arrival is none, arrival?.cost else 0))
+  var node = Node { at: @size, lane: lane else panic("there is a lane") }
+  var nodes: List<Node> = [node]
+  while node.at > 0 or @offsets[node.lane] != 0 {
+    decreases (node.at, node.lane)
+    invariant is_reached(@arrivals, node), nodes.last() == node
+    invariant every step in 1..nodes.size { is_step(@offsets, @size, nodes[step], nodes[step - 1]) }
+
+    node = @arrivals[node.at][node.lane]?.from else panic("a path only has nodes that were reached")
+    nodes.push(node)
+  }
+
+  nodes.reversed()
+}
+
+// The deletions go first, since an insertion would push items that are needed off the end.
+fn Paths.shifts(self) -> List<Shift> {
+  proved require any arrival in @arrivals[@size] { arrival is not none }
+  claim never panics
+  claim every shift in result { shift.fits(@size) }
+
+  nodes = @cheapest()
+  var deletions = List<Shift>(), insertions = List<Shift>(), inserted = 0
+  for step in 1..nodes.size {
+    invariant 0 <= inserted <= nodes[step - 1].at
+
+    at = nodes[step - 1].at
+    change = @offsets[nodes[step].lane] - @offsets[nodes[step - 1].lane]
+    if change > 0 {
+      // The items that are inserted before this one won't be there yet.
+      start = at - inserted
+      deletions.push(Shift { kind: :delete, at: start, count: min(change, @size - start) })
+    } else if change < 0 {
+      insertions.push(Shift { kind: :insert, at, count: -change })
+      inserted -= change
+    }
+  }
+
+  deletions + insertions
+}
