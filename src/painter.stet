@@ -8,7 +8,7 @@ import ./erasing { choose_erasure, is_erasable }
 import ./grid { Grid, Position }
 import ./motion { Cursor, command_size, move, route }
 import ./output { Output }
-import ./row { has_whole_characters, left_of }
+import ./row { Row, has_whole_characters, left_of, starts_character }
 import ./paths { Shift }
 import ./showing { draws, showing, shows, spots_of, spots_of_frame, used_terminal }
 import ./style { Style, change_size, plain }
@@ -114,6 +114,27 @@ fn Painter.prefers_line_feeds(self, count: Size, height: Size) -> Bool {
   by_feeding = route(@cursor, bottom).size() + count + route(:at(bottom), first_new).size()
   by_deleting = route(@cursor, top).size() + command_size(count) + route(:at(top), first_new).size()
   by_feeding < by_deleting
+}
+
+// Deletes or inserts cells in row y, and does the same to the record of what that shows.
+pub fn Painter.slide(edit self, y: Size, shift: Shift, edit row: Row) {
+  spec was = (old self).rows()
+  proved require y < was.size, was[y] == spots_of(row.cells), can_slide(row.cells, shift)
+  proved require starts_character(row.cells, shift.at)
+  proved require starts_character(row.cells, shift.cut(row.cells.size))
+  claim @rows() == was.with_item_at(y, spots_of(row.cells))
+
+  @move_to(Position { x: shift.at, y })
+  @set_pen(plain)
+  @out.counted(shift.count, if shift.kind is :delete { 'P' } else { '@' })
+  row.shift(shift)
+}
+
+// Returns true if terminals agree on what the shift does, so long as it cuts no wide character.
+pub fn can_slide(row: [Cell], shift: Shift) -> Bool {
+  room = row.size - shift.at
+  1 <= shift.count <= (if shift.kind is :delete { room } else { room / 2 })
+    and row[shift.at..].all(cell => not has_disputed_width(cell))
 }
 
 // Turns row y from what's shown into what's wanted.
@@ -237,10 +258,6 @@ spec fn Painter.is_ready_at(self, position: Position, row: [Cell]) -> Bool {
     and row[position.x].width > 0
     and shows_until(@rows()[position.y], row, position.x)
     and not holds_sign(@rows()[position.y], position.x)
-}
-
-spec fn starts_character(row: [Cell], x: Int) -> Bool {
-  x == row.size or (0 <= x < row.size and row[x].width > 0)
 }
 
 spec fn shows_until(spots: [Cell?], row: [Cell], end: Int) -> Bool {

@@ -17,6 +17,13 @@ pub data Shift { kind: ShiftKind, at: Size, count: Size }
 
 pub spec fn Shift.fits(self, size: Int) -> Bool { @count >= 1 and @at + @count <= size }
 
+// Returns where the items that are deleted, or pushed off the end, meet those that move.
+pub fn Shift.cut(self, size: Size) -> Size {
+  proved require @fits(size)
+
+  if @kind is :delete { @at + @count } else { size - @count }
+}
+
 // Returns the item that the shift brings to a place, or none if that's a new, blank one.
 pub spec fn Shift.source(self, at: Int, size: Int) -> Int? {
   source = if at < @at { at } else if @kind is :delete { at + @count } else { at - @count }

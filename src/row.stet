@@ -1,6 +1,7 @@
 // A row of cells, which never holds half of a wide character.
 
 import ./cell { Cell, blank, second_half }
+import ./paths { Shift }
 import ./style { Style }
 
 pub type Row { pub readonly cells: List<Cell> }
@@ -22,6 +23,13 @@ pub fn Row.new(width: Size) -> Row {
   claim result.cells.size == width, every cell in result.cells { cell == blank(Style {}) }
 
   Row { cells: List.filled(width, blank(Style {})) }
+}
+
+pub fn Row.of(cells: [Cell]) -> Row {
+  proved require has_whole_characters(cells)
+  claim result.cells == cells
+
+  Row { cells: copy cells }
 }
 
 // If the cell covers half of a wide character, the other half becomes a space in the old style.
@@ -62,6 +70,33 @@ pub spec fn is_filled(cells: [Cell], was: [Cell], start: Int, end: Int, style: S
     cells[x]
       == if start <= x < end { blank(style) } else if is_cut { blank(was[x].style) } else { was[x] }
   }
+}
+
+// Deletes or inserts cells, as a terminal does.
+pub fn Row.shift(edit self, shift: Shift) {
+  proved require shift.fits(@cells.size), starts_character(@cells, shift.at)
+  proved require starts_character(@cells, shift.cut(@cells.size))
+  claim is_shifted(@cells, old @cells, shift)
+
+  Shift { kind, at, count } = shift
+  if kind is :delete {
+    @cells.remove_range(at, at + count)
+    @cells.grow_by(count, blank(Style {}))
+  } else {
+    @cells.truncate(@cells.size - count)
+    @cells.replace_range(at, at, List.filled(count, blank(Style {})))
+  }
+}
+
+pub spec fn is_shifted(cells: [Cell], was: [Cell], shift: Shift) -> Bool {
+  cells.size == was.size and every x in 0..was.size {
+    cells[x]
+      == if shift.source(x, was.size) is some(source) { was[source] } else { blank(Style {}) }
+  }
+}
+
+pub spec fn starts_character(row: [Cell], x: Int) -> Bool {
+  x == row.size or (0 <= x < row.size and row[x].width > 0)
 }
 
 // Returns the column of the character that ends just before column x.

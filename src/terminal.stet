@@ -99,6 +99,7 @@ pub spec fn Terminal.counted(self, count: Int, name: u8) -> Terminal? {
   require count >= 1
 
   match name {
+    '@' => @insert_cells(count)
     'A' => @move_by(0, -count)
     'B' => @move_by(0, count)
     'C' => @move_by(count, 0)
@@ -107,6 +108,7 @@ pub spec fn Terminal.counted(self, count: Int, name: u8) -> Terminal? {
     'H' => @move(0, count - 1)
     'L' => @insert_rows(try @y, count)
     'M' => @delete_rows(try @y, count)
+    'P' => @delete_cells(count)
     'X' => @erase_cells(count)
     else => none
   }
@@ -138,6 +140,43 @@ spec fn Terminal.delete_rows(self, y: Int, count: Int) -> Terminal? {
 spec fn Terminal.insert_rows(self, y: Int, count: Int) -> Terminal? {
   if not @can_shift(y, count) { return none }
   Terminal { ..self, rows: @rows[..y] + blank_rows(@width, count) + @rows[y..@rows.size - count] }
+}
+
+spec fn Terminal.delete_cells(self, count: Int) -> Terminal? {
+  require count >= 1
+
+  (x, y) = (try @x, try @y)
+  row = @rows[y]
+  if @pen != plain or x + count > @width or not can_slide(row, x, x + count) { return none }
+  Terminal { ..self, rows: @rows.with_item_at(y, row[..x] + row[x + count..] + blank_row(count)) }
+}
+
+// tmux 3.3a leaves old text behind if more cells are inserted than are pushed along.
+spec fn Terminal.insert_cells(self, count: Int) -> Terminal? {
+  require count >= 1
+
+  (x, y) = (try @x, try @y)
+  (row, end) = (@rows[y], @width - count)
+  if @pen != plain or count > end - x or not can_slide(row, x, end) { return none }
+  Terminal { ..self, rows: @rows.with_item_at(y, row[..x] + blank_row(count) + row[x..end]) }
+}
+
+// Returns true if the row can be cut at two columns, and what's from the first on can be moved
+// sideways. How a guarded character is shown depends on its column, so there may be none.
+pub spec fn can_slide(row: [Cell?], start: Int, end: Int) -> Bool {
+  can_part(row, start)
+    and can_part(row, end)
+    and every x in max(start, 0)..row.size { holds_undisputed(row, x) or cuts(row, x) }
+}
+
+// Returns true if nothing can lie across the left edge of column x. A guarded character there may
+// have been added to the cell on its left, or been covered by it.
+pub spec fn can_part(row: [Cell?], x: Int) -> Bool {
+  x == 0 or x == row.size or (holds_undisputed(row, x) and not cuts(row, x))
+}
+
+spec fn holds_undisputed(row: [Cell?], x: Int) -> Bool {
+  0 <= x < row.size and row[x] is some(cell) and not has_disputed_width(cell)
 }
 
 spec fn Terminal.erase_below(self) -> Terminal? {

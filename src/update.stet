@@ -2,6 +2,7 @@
 
 import ./cell { Cell }
 import ./grid { Grid }
+import ./moving { slide_and_paint }
 import ./painter { Options, Painter }
 import ./row { Row }
 import ./paths { Shift }
@@ -40,16 +41,22 @@ pub fn diff(before: Grid, after: Grid, options: Options) -> Text {
     return redraw(after, options)
   }
 
-  var best = patch(before, after, [], options)
+  var best = patch(before, after, [], [], options)
   for shifts in plans(before, after, options.erases_in_color) {
-    best = shorter(best, patch(before, after, shifts, options))
+    best = shorter(best, patch(before, after, shifts, [], options))
   }
 
   shorter(best, redraw(after, options))
 }
 
-// Carries out the shifts, and then paints whatever differs.
-fn patch(before: Grid, after: Grid, shifts: [Shift], options: Options) -> Text {
+// Carries out the shifts of whole rows, and then each row's slides, and paints whatever differs.
+fn patch(
+  before: Grid,
+  after: Grid,
+  shifts: [Shift],
+  slides: [List<Shift>],
+  options: Options,
+) -> Text {
   spec start = showing(before, options.erases_in_color)
   require before.width == after.width, before.height() == after.height()
   proved require after.width > 0, every shift in shifts { shift.fits(after.height()) }
@@ -88,7 +95,12 @@ fn patch(before: Grid, after: Grid, shifts: [Shift], options: Options) -> Text {
       painter.rows()[at] == if at < y { spots_of(after.cells(at)) } else { shifted[at] }
     }
 
-    painter.paint_row(y, shown(before, sources[y], empty), after.cells(y))
+    row = shown(before, sources[y], empty)
+    if slides.get(y) is some(own) and not own.is_empty() {
+      slide_and_paint(edit painter, y, row, after.cells(y), own)
+    } else {
+      painter.paint_row(y, row, after.cells(y))
+    }
   }
 
   // Where the rest of the frame is blank, one sequence can erase several rows.

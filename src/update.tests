@@ -1,5 +1,8 @@
 import random
+import ./paths { ShiftKind }
 import ./style { Style }
+import ../tests/emulator { Emulator }
+import ../tests/frames { frame_of }
 import ../tests/random_frames { scroll }
 
 data Line { text: Text, style: Style = Style {}, fill: Style = Style {} }
@@ -83,9 +86,33 @@ test "a band that moved is scrolled, however far it went and however alike its r
     paint_line(edit after, height - 1, Line { text: "line {distance}" })
   }
 
-  by_scrolling = patch(before, after, by_hand(top, bottom, distance, height), options)
+  by_scrolling = patch(before, after, by_hand(top, bottom, distance, height), [], options)
 
   // A plan is chosen by estimates, which may be out by two shifts and a little for each row
   // written.
   expect diff(before, after, options).size <= by_scrolling.size + 16 + by_scrolling.size / 8
+}
+
+// Returns the update of a row of ten columns that's given one slide.
+fn slid(old_line: Str, kind: ShiftKind, at: Size, count: Size, new_line: Str) -> Text {
+  (before, after) = (frame_of(10, [old_line]), frame_of(10, [new_line]))
+  output = patch(before, after, [], [[Shift { kind, at, count }]], Options {})
+  var terminal = Emulator.showing(before)
+  terminal.feed(output)
+  terminal.expect_frame(after)
+  output.replace("\u{1b}", "^")
+}
+
+test slid {
+  "abcdefghij", :delete, 1, 2, "adefghijkl" => "^[1;2H^[2P^[9Gkl"
+  "abcdefghij", :insert, 1, 1, "aXbcdefghi" => "^[1;2H^[@X"
+  "abcdefgh漢", :insert, 0, 1, "Xabcdefgh"  => "^[1;9H  \r^[@X"
+  "漢cdefghij", :delete, 0, 1, " cdefghij"  => "^[H  \r^[P"
+  "abcdefghij", :insert, 0, 6, "      abcd" => "^[H      abcd"
+  "ab👍🏽", :delete, 0, 1, "b"                => "^[Hb^[K"
+}
+
+test "any slide in any row leaves the frame exact" {
+  line = each("abcdefghij", "一二三四五", "a一二b三cd", "👍🏽a\u{102c}漢bc☰", "☰a\u{102c}漢bcde")
+  _ = slid(line, each(ShiftKind.all), each(0..10), each(1..=10), "a一二b三cd")
 }

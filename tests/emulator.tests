@@ -235,6 +235,9 @@ fn Emulator.command(edit self, name: Char, parameters: Str) {
     'r' if parameters == "" => @move_to(0, 0)
     'K' if parameters == "" => @erase(@y, @x, @width)
     'X' => @erase(@y, @x, @x + count)
+    'P' => @shift_cells(@x, @width - count, count)
+    '@' if count > @width - @x - count => panic("tmux leaves old text behind")
+    '@' => @shift_cells(@width - count, @x, count)
     'M' | 'L' if @y + count > @rows.size => panic("more rows are shifted than there are")
     'M' => @shift_rows(@y, @rows.size - count, count)
     'L' => @shift_rows(@rows.size - count, @y, count)
@@ -268,6 +271,17 @@ fn Emulator.shift_rows(edit self, remove_at: Int, insert_at: Int, count: Int) {
   @rows.remove_range(remove_at, remove_at + count)
   for _ in 0..count { @rows.insert(insert_at, List.filled(@width, Spot {})) }
 }
+
+// Takes cells out of the cursor's row at one place, and then puts as many blank ones in at another.
+fn Emulator.shift_cells(edit self, remove_at: Int, insert_at: Int, count: Int) {
+  expect not @is_wrap_pending and @pen == Style {}
+  for x in [@x, remove_at, remove_at + count] { @expect_no_cut(x, @y) }
+  @rows[@y].remove_range(remove_at, remove_at + count)
+  for _ in 0..count { @rows[@y].insert(insert_at, Spot {}) }
+}
+
+// Terminals differ on what becomes of a wide character whose halves are parted.
+fn Emulator.expect_no_cut(self, x: Int, y: Int) { expect x == @width or @rows[y][x].width != 0 }
 
 fn Emulator.erase(edit self, y: Int, start: Int, end: Int) {
   erased = if @erases_in_color { Style { background: @pen.background } } else { Style {} }
