@@ -1,4 +1,4 @@
-// Estimates of how many bytes the parts of an update take, for planning scrolls.
+// Estimates of how many bytes the parts of an update take, for planning moves.
 
 import ./cell { Cell, blank, has_disputed_width, is_vowel_sign, may_join_left, text_size }
 import ./erasing { is_erasable, skip_size }
@@ -24,6 +24,27 @@ pub fn row_cost(shown: [Cell], wanted: [Cell], erases_in_color: Bool) -> Cost {
   require shown.size == wanted.size
   claim never panics
 
+  var total: Cost = 0
+  each_cost(shown, wanted, erases_in_color, (_, cost) => { total = total.saturating_add(cost) })
+  if total == 0 { 0 } else { total.saturating_add(row_start_cost) }
+}
+
+// Returns each column's share of `row_cost`.
+pub fn column_costs(shown: [Cell], wanted: [Cell], erases_in_color: Bool) -> List<Cost> {
+  require shown.size == wanted.size
+  claim never panics
+  claim result.size == wanted.size
+
+  var costs = List<Cost>.filled(wanted.size, 0)
+  each_cost(shown, wanted, erases_in_color, (x, cost) => { costs[x] = cost })
+  costs
+}
+
+// Calls `visit` with each column that has to be written and its cost, which includes getting there.
+// Erasing the end of the row is put down to the last column.
+inline fn each_cost(shown: [Cell], wanted: [Cell], erases_in_color: Bool, visit: fn(Size, Cost)) {
+  require shown.size == wanted.size
+
   nothing = if wanted.last() is some(last) and is_erasable(last, erases_in_color) {
     last
   } else {
@@ -31,7 +52,7 @@ pub fn row_cost(shown: [Cell], wanted: [Cell], erases_in_color: Bool) -> Cost {
   }
 
   used = if wanted.find_last_where(cell => cell != nothing) is some(last) { last + 1 } else { 0 }
-  var cost = 0, gap = 0, pen = plain, blanks = 0
+  var gap = 0, pen = plain, blanks = 0
   for x, cell in wanted[..used] {
     if cell == shown[x] {
       gap += 1
@@ -41,17 +62,15 @@ pub fn row_cost(shown: [Cell], wanted: [Cell], erases_in_color: Bool) -> Cost {
     is_in_run = gap == 0 and cell.style == pen and is_erasable(cell, erases_in_color)
     blanks = if is_in_run { blanks + 1 } else { 0 }
     if blanks < most_spaces {
-      cost = cost.saturating_add(skip_size(gap) + change_size(pen, cell.style) + text_size(cell))
-      if has_disputed_width(cell) { cost = cost.saturating_add(guard_cost(x, wanted)) }
+      guard = if has_disputed_width(cell) { guard_cost(x, wanted) } else { 0 }
+      visit(x, skip_size(gap) + change_size(pen, cell.style) + text_size(cell) + guard)
       (gap, pen) = (0, cell.style)
     }
   }
 
   if shown[used..] != wanted[used..] {
-    cost = cost.saturating_add(change_size(pen, nothing.style) + erase_cost)
+    visit(wanted.size - 1, change_size(pen, nothing.style) + erase_cost)
   }
-
-  if cost == 0 { 0 } else { cost.saturating_add(row_start_cost) }
 }
 
 // A cell of disputed width is blanked first, and may need the one on its left to be written again.

@@ -11,6 +11,7 @@ import ./showing {
   draws, has_cells, nothing_changes_nothing, redraws, turns, showing, spots_of, spots_of_frame,
   used_terminal,
 }
+import ./sliding { plan_slides }
 import ./terminal { blank_row }
 
 pub fn redraw(frame: Grid, options: Options) -> Text {
@@ -44,6 +45,14 @@ pub fn diff(before: Grid, after: Grid, options: Options) -> Text {
   var best = patch(before, after, [], [], options)
   for shifts in plans(before, after, options.erases_in_color) {
     best = shorter(best, patch(before, after, shifts, [], options))
+  }
+
+  slides = List.filled_by(after.height(), y => {
+    plan_slides(before.cells(y), after.cells(y), options.erases_in_color)
+  })
+
+  if slides.any(own => not own.is_empty()) {
+    best = shorter(best, patch(before, after, [], slides, options))
   }
 
   shorter(best, redraw(after, options))

@@ -9,6 +9,15 @@ pub fn frame_of(width: Int, lines: [Str]) -> Grid {
   frame
 }
 
+// Checks an update with erasing in color on and off, and returns its larger size.
+pub fn checked_size(before: Grid, after: Grid) -> Int {
+  sizes = [false, true].map(erases_in_color => {
+    checked_diff(before, after, Options { erases_in_color }).size
+  })
+
+  max(sizes[0], sizes[1])
+}
+
 // Checks an update against the rules, and returns it with ^ for each escape.
 pub fn checked_diff(before: Grid, after: Grid, options: Options = Options {}) -> Text {
   output = diff(before, after, options)

@@ -1,0 +1,34 @@
+// The text that the tests of moves are made of, and the frames that both they and tmux are given.
+
+import screendiff { Grid }
+
+// Returns some characters of line i, which is the multiples of i + 101 with spaces between them.
+pub fn line(i: Int, start: Int, count: Int) -> Text {
+  multiples = List.filled_by((start + count) / 4 + 1, n => "{(n + 1) * (i + 101)}").join(" ")
+  multiples[start..start + count]
+}
+
+fn page(width: Int, height: Int, text: fn(Int) -> Text) -> Grid {
+  var frame = Grid.new(width, height)
+  for y in 0..height { frame.write(0, y, text(y)) }
+  frame
+}
+
+// Row 5 has a line with some text typed into it, and perhaps another pane beside it.
+pub fn typing(typed: Str, has_pane: Bool) -> Grid {
+  var frame = Grid.new(if has_pane { 160 } else { 80 }, 24)
+  frame.write(0, 5, line(0, 0, 10) + typed + line(0, 10, 60))
+  if has_pane { frame.write(79, 5, "│" + line(1, 0, 80)) }
+  frame.show_cursor(10 + typed.size, 5)
+  frame
+}
+
+pub fn labeled_rows(start: Int) -> Grid { page(80, 24, y => "row: " + line(y, start, 75)) }
+
+pub fn two_charts(start: Int) -> Grid {
+  page(160, 10, y => line(y, start, 79) + "│" + line(y + 50, start, 80))
+}
+
+pub fn wide_row(prefix: Str) -> Grid { page(40, 1, _ => prefix + "一二三四五六七八九十".repeat(2)) }
+
+pub fn indented(spaces: Int) -> Grid { page(80, 1, _ => " ".repeat(spaces) + line(0, 0, 80)) }

@@ -1,0 +1,60 @@
+// Text that moves sideways within its row.
+
+import screendiff { Grid, Style }
+import ./frames { checked_diff, checked_size, frame_of }
+import ./lines { indented, labeled_rows, line, two_charts, typing, wide_row }
+
+test "typing or deleting in mid-line moves the rest of the line" {
+  (before, after) = (typing("", false), typing("X", false))
+  expect checked_diff(before, after) == "^[@X" and checked_diff(after, before) == "\u{8}^[P"
+  expect checked_size(before, after) <= 12 and checked_size(after, before) <= 12
+}
+
+test "typing leaves the pane on the right where it is" {
+  expect checked_size(typing("", true), typing("X", true)) <= 30
+}
+
+test "rows scroll sideways beside their labels" {
+  (from, to) = each((0, 4), (4, 0))
+  expect checked_size(labeled_rows(from), labeled_rows(to)) <= 600
+}
+
+test "charts roll on both sides of a border" {
+  expect checked_size(two_charts(0), two_charts(1)) <= 450
+}
+
+test "a wide character that's pushed halfway off the edge is gone" {
+  expect wide_row("a").row_text(0).ends_with("八九 ")
+  expect checked_size(wide_row(""), wide_row("a")) <= 30
+}
+
+test "an insert that's wider than what it pushes along is made in two" {
+  expect checked_size(indented(0), indented(50)) <= 13
+  expect checked_diff(indented(0), indented(50)) == "^[H^[40@^[10@"
+}
+
+test "two runs in a row move in opposite directions, and a cell between them changes" {
+  before = frame_of(100, [line(0, 3, 45) + " off " + line(70, 3, 50)])
+  after = frame_of(100, [line(0, 5, 45) + " on  " + line(70, 0, 50)])
+  expect checked_size(before, after) <= 50
+}
+
+test "a run only counts as moved if its styles moved with it" {
+  var before = Grid.new(40, 1), after = Grid.new(40, 1)
+  before.write(0, 0, line(0, 0, 30))
+  after.write(1, 0, line(0, 0, 30), Style { bold: true })
+  expect not checked_diff(before, after).contains("@")
+}
+
+test "a guarded character only keeps what's on its left from moving" {
+  guarded = each("👍🏽", "☰", "\u{102c}", "\u{ad}")
+  rows = ["", "X"].map(typed => {
+    frame_of(80, [
+      typed + line(0, 0, 30) + guarded,
+      "a" + guarded + typed + line(1, 0, 70),
+      typed + line(2, 0, 70),
+    ])
+  })
+
+  expect checked_diff(rows[0], rows[1]).count("^[@X") == 2
+}
