@@ -116,3 +116,55 @@ test "any slide in any row leaves the frame exact" {
   line = each("abcdefghij", "一二三四五", "a一二b三cd", "👍🏽a\u{102c}漢bc☰", "☰a\u{102c}漢bcde")
   _ = slid(line, each(ShiftKind.all), each(0..10), each(1..=10), "a一二b三cd")
 }
+
+// Returns the plainest slides that move the cells in left..right to the left by a distance, or to
+// the right.
+fn slides_by_hand(left: Size, right: Size, distance: Int, width: Size) -> List<Shift> {
+  by_hand(left, right, distance, width).flat_map(shift => {
+    first = if shift.kind is :insert {
+      min(shift.count, (width - shift.at) / 2)
+    } else {
+      shift.count
+    }
+
+    [first, shift.count - first].filter(count => count > 0).map(count => Shift { ..shift, count })
+  })
+}
+
+// Returns cells of a few kinds, or of many, in one style or several.
+fn random_cells(edit rng: random.Rng, count: Int) -> List<Line> {
+  kinds = ["ab", " █", "▁▂▃▄▅▆▇█", "      •", "0123456789 ", "etaoin shrdlu cmfw"][rng.below(
+    6
+  )].char_list()
+  stretch = [1, 6, 1000][rng.below(3)]
+  var style = Style {}
+  List.filled_by(count, _ => {
+    if rng.below(stretch) == 0 { style.foreground = :indexed(u8(rng.below(3))) }
+    Line { text: "{kinds[rng.below(kinds.size)]}", style }
+  })
+}
+
+test "a run that moved is slid, however far it went and however alike its cells are" (
+  seed: u32,
+  options: Options,
+) {
+  var rng = random.new(seed)
+  width = 8 + rng.below(240)
+  cells = random_cells(edit rng, 2 * width)
+  var before = Grid.new(width, 1)
+  for x in 0..width { before.write(x, 0, cells[x].text, cells[x].style) }
+
+  left = rng.below(width - 2) * rng.below(2)
+  right = width - rng.below(width - left - 1) * rng.below(2)
+  count = 1 + rng.below(if rng.below(2) == 0 { right - left - 1 } else { min(right - left - 1, 5) })
+  distance = if rng.below(2) == 0 { count } else { -count }
+  var after = copy before
+  for x in left..right {
+    cell = cells[if left <= x + distance < right { x + distance } else { width + x }]
+    after.write(x, 0, cell.text, cell.style)
+  }
+
+  if rng.below(2) == 0 { after.write(rng.below(width), 0, "!") }
+  by_sliding = patch(before, after, [], [slides_by_hand(left, right, distance, width)], options)
+  expect diff(before, after, options).size <= by_sliding.size + 16 + by_sliding.size / 8
+}

@@ -5,10 +5,14 @@ import io
 import random
 import screendiff { Cell, Grid, Options, Screen }
 import system { Env, any_path }
+import ../tests/lines { indented, labeled_rows, two_charts, typing, wide_row }
 import ../tests/plain_style { style_codes }
-import ../tests/random_frames { change, random_frame, slight_chars, unsettled_chars }
+import ../tests/random_frames {
+  busy_frame, change, random_frame, rearrange, slight_chars, unsettled_chars,
+}
 
-const case_count = 500
+const random_count = 500
+const moving_count = 200
 const width = 40
 const height = 12
 const joiner = '\u{200d}'
@@ -41,7 +45,7 @@ fn move_to(x: Int, y: Int) -> Text { "\u{1b}[{y + 1};{x + 1}H" }
 // Shows a frame in the plainest way, with a move and a full style for every cell.
 fn reference(frame: Grid) -> Text {
   var out = "\u{1b}[4l\u{1b}(B\u{f}\u{1b}[m\u{1b}[2J"
-  for y in 0..height {
+  for y in 0..frame.height() {
     for x, cell in frame.cells(y) {
       if cell.width == 0 or is_masked(cell) { continue }
       out.add("{move_to(x, y)}\u{1b}[{style_codes(cell.style)}m{cell.text()}")
@@ -54,22 +58,54 @@ fn reference(frame: Grid) -> Text {
 // The last frame of a run, and the same with its masked cells covered.
 data Wanted { frame: Grid, masked: Grid }
 
-// Saves a case's files, and adds the characters that it sends to the set.
-fn save_case(folder: Path, case: Int, edit characters: Set<Char>) -> Wanted {
-  var rng = random.new(u64(case)), screen = Screen.new(Options { erases_in_color: case % 4 < 2 })
-  var frame = random_frame(edit rng, width, height)
-  var updates = screen.update(frame)
-  for _ in 0..=case % 10 {
-    change(edit rng, edit frame)
-    updates.add(screen.update(frame))
+// Returns each case's run of frames.
+fn runs_of_frames() -> List<List<Grid>> {
+  var runs = List<List<Grid>>()
+  for case in 0..random_count + moving_count {
+    moves_text = case >= random_count
+    var rng = random.new(u64(case))
+    var frame = if moves_text {
+      busy_frame(edit rng, width, height)
+    } else {
+      random_frame(edit rng, width, height)
+    }
+
+    var frames: List<Grid> = [frame]
+    for _ in 0..=case % 10 {
+      if moves_text { rearrange(edit rng, edit frame) } else { change(edit rng, edit frame) }
+      frames.push(frame)
+    }
+
+    runs.push(frames)
   }
 
+  for (first, second) in [
+    (typing("", false), typing("X", false)),
+    (typing("", true), typing("X", true)),
+    (labeled_rows(0), labeled_rows(4)),
+    (two_charts(0), two_charts(1)),
+    (wide_row(""), wide_row("a")),
+    (indented(0), indented(50)),
+  ] {
+    // The four get each kind of driver and of erasing.
+    runs.grow_by(4, [first, second])
+    runs.grow_by(4, [second, first])
+  }
+
+  runs
+}
+
+// Saves a case's files, and adds the characters that it sends to the set.
+fn save_case(folder: Path, case: Int, frames: [Grid], edit characters: Set<Char>) -> Wanted {
+  var screen = Screen.new(Options { erases_in_color: case % 4 < 2 }), updates = ""
+  for frame in frames { updates.add(screen.update(frame)) }
+  frame = frames[frames.size - 1]
   characters.extend(updates.char_list())
 
   // tmux leaves the spaces at the end of a row out of a capture, so a border shows their styles.
   var masked = copy frame, mask = "", border = ""
-  for y in 0..height {
-    border.add("{move_to(width - 2, y)}||")
+  for y in 0..frame.height() {
+    border.add("{move_to(frame.width - 2, y)}||")
     for x, cell in frame.cells(y) {
       if is_masked(cell) {
         cover = "#".repeat(cell.width)
@@ -79,6 +115,7 @@ fn save_case(folder: Path, case: Int, edit characters: Set<Char>) -> Wanted {
     }
   }
 
+  io.save("{folder}/{case}.size", "{frame.width} {frame.height()}\n", durable: false)
   io.save("{folder}/{case}.updates", updates, durable: false)
   io.save("{folder}/{case}.mask", mask, durable: false)
   io.save("{folder}/{case}.border", border, durable: false)
@@ -95,7 +132,7 @@ fn read_widths(folder: Path) -> Map<Char, Int> {
 
 // Lays a captured row out by tmux's widths, as tmux does when it redraws its window. Returns the
 // text that starts in each column.
-fn columns_of(line: Str, widths: Map<Char, Int>) -> List<Text> {
+fn columns_of(line: Str, size: Int, widths: Map<Char, Int>) -> List<Text> {
   var columns = List<Text>(), start = 0, is_joining = false
   for c in line.chars {
     taken = if is_joining or c == joiner { 0 } else { widths[c] }
@@ -105,7 +142,7 @@ fn columns_of(line: Str, widths: Map<Char, Int>) -> List<Text> {
     is_joining = c == joiner
   }
 
-  columns.grow_to(width, " ")
+  columns.grow_to(size, " ")
   columns
 }
 
@@ -143,8 +180,8 @@ fn is_row_right(columns: [Text], row: [Cell]) -> Bool {
 fn is_shown_uncovered(folder: Path, case: Int, frame: Grid, widths: Map<Char, Int>) -> Bool {
   capture = io.read_text("{folder}/{case}.uncovered")
   lines = capture.lines()
-  for y in 0..height {
-    if not is_row_right(columns_of(lines[y], widths), frame.cells(y)) {
+  for y in 0..frame.height() {
+    if not is_row_right(columns_of(lines[y], frame.width, widths), frame.cells(y)) {
       Console.print(
         "Case {case}: tmux has row {y} as\n{lines[y]}\nin place of\n{frame.row_text(y)}"
       )
@@ -157,7 +194,7 @@ fn is_shown_uncovered(folder: Path, case: Int, frame: Grid, widths: Map<Char, In
 
 fn is_shown(folder: Path, case: Int, frame: Grid) -> Bool {
   cursor = if frame.cursor is some(at) { "{at.x} {at.y}\n" } else { "hidden\n" }
-  text = List.filled_by(height, y => "{frame.row_text(y).trim_end()}\n").join("")
+  text = List.filled_by(frame.height(), y => "{frame.row_text(y).trim_end()}\n").join("")
   styled = io.read_text("{folder}/{case}.wanted")
   for (kind, wanted) in [("cursor", cursor), ("text", text), ("styled", styled)] {
     shown = io.read_text("{folder}/{case}.{kind}")
@@ -178,7 +215,10 @@ fn main() -> u8 {
 
   io.with_temp_folder(folder => {
     var cases = List<Wanted>(), characters = Set<Char>()
-    for case in 0..case_count { cases.push(save_case(folder, case, edit characters)) }
+    for case, frames in runs_of_frames() {
+      cases.push(save_case(folder, case, frames, edit characters))
+    }
+
     measured = characters.filter(c => c >= ' ' and c != joiner).map(c => "{c}\n")
     io.save("{folder}/characters", measured.join(""), durable: false)
     io.save("{folder}/replay.bash", replay, durable: false)
@@ -199,7 +239,7 @@ fn main() -> u8 {
       }
     }
 
-    Console.print("{failures} of {case_count} cases failed")
+    Console.print("{failures} of {cases.size} cases failed")
     u8(failures > 0)
   })
 }

@@ -2,7 +2,9 @@ import random
 import screendiff { Grid, Options, Screen, Style, diff, redraw }
 import ./emulator { Drawing, Emulator }
 import ./frames { checked_diff, frame_of }
-import ./random_frames { change, random_frame, slight_chars, unsettled_chars }
+import ./random_frames {
+  busy_frame, change, random_frame, rearrange, slight_chars, unsettled_chars,
+}
 
 test "only the cell that changed is written" {
   before = frame_of(20, ["first line", "second line"])
@@ -67,10 +69,30 @@ test "a terminal follows a run of frames" (
   joins_emoji: Bool,
   has_own_widths: Bool,
 ) {
+  follow_frames(seed, options, joins_emoji, has_own_widths, moves_text: false)
+}
+
+test "a terminal follows a run of frames in which text moves" (
+  seed: u32,
+  options: Options,
+  joins_emoji: Bool,
+  has_own_widths: Bool,
+) {
+  follow_frames(seed, options, joins_emoji, has_own_widths, moves_text: true)
+}
+
+fn follow_frames(
+  seed: u32,
+  options: Options,
+  joins_emoji: Bool,
+  has_own_widths: Bool,
+  moves_text: Bool,
+) {
   var rng = random.new(seed), screen = Screen.new(options)
   width = 1 + rng.below(40)
   height = 1 + rng.below(12)
   var frame = random_frame(edit rng, width, height), terminal = Emulator.used(width, height)
+  if moves_text { frame = busy_frame(edit rng, width, height) }
   terminal.erases_in_color = options.erases_in_color
   terminal.joins_emoji = joins_emoji
 
@@ -89,7 +111,7 @@ test "a terminal follows a run of frames" (
     terminal.feed(output)
     terminal.expect_frame(frame)
     expect output.size <= redraw(frame, options).size
-    change(edit rng, edit frame)
+    if moves_text { rearrange(edit rng, edit frame) } else { change(edit rng, edit frame) }
   }
 }
 

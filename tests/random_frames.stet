@@ -88,6 +88,58 @@ pub fn scroll(edit frame: Grid, top: Int, bottom: Int, distance: Int) {
   }
 }
 
+// Returns a frame that's full of text, so that moving it pays. Few of its characters are guarded.
+pub fn busy_frame(edit rng: random.Rng, width: Int, height: Int) -> Grid {
+  var frame = Grid.new(width, height)
+  for y in 0..height { write_busily(edit rng, edit frame, 0, width, y) }
+  for _ in 0..rng.below(height) {
+    frame.write(rng.below(width), rng.below(height), words[rng.below(words.size)])
+  }
+
+  frame
+}
+
+// Moves some runs and rectangles, and may make other changes too.
+pub fn rearrange(edit rng: random.Rng, edit frame: Grid) {
+  for _ in 0..=rng.below(3) {
+    (left, right) = random_span(edit rng, frame.width)
+    (top, bottom) = random_span(edit rng, frame.height())
+    is_sideways = rng.below(2) == 0
+    reach = if rng.below(3) > 0 { 3 } else if is_sideways { right - left } else { bottom - top }
+    distance = (1 + rng.below(reach)) * (2 * rng.below(2) - 1)
+
+    before = copy frame
+    for y in top..bottom { write_busily(edit rng, edit frame, left, right, y) }
+    (dx, dy) = if is_sideways { (distance, 0) } else { (0, distance) }
+    for y in max(top, top - dy)..min(bottom, bottom - dy) {
+      for x in max(left, left - dx)..min(right, right - dx) {
+        cell = before.cells(y + dy)[x + dx]
+        frame.write(x, y, cell.text(), cell.style)
+      }
+    }
+  }
+
+  if rng.below(3) == 0 { change(edit rng, edit frame) }
+}
+
+// It often reaches an edge.
+fn random_span(edit rng: random.Rng, size: Int) -> (Int, Int) {
+  start = if rng.below(3) == 0 { 0 } else { rng.below(size) / 2 }
+  (start, if rng.below(3) == 0 { size } else { size - rng.below(size - start) / 2 })
+}
+
+fn write_busily(edit rng: random.Rng, edit frame: Grid, left: Int, right: Int, y: Int) {
+  for x in left..right by 3 {
+    word = match rng.below(8) {
+      0 => "{["漢", "字", "🙂"][rng.below(3)]}e\u{301}"
+      1 => ["a語", "   ", "─┬─"][rng.below(3)]
+      else => rng.below(1000).zero_pad(3)
+    }
+
+    frame.write(min(x, right - 3), y, word, random_style(edit rng))
+  }
+}
+
 fn scribble(edit rng: random.Rng, edit frame: Grid, x: Int, y: Int) {
   var text = ""
   for _ in 0..=rng.below(6) { text.add(words[rng.below(words.size)]) }

@@ -21,6 +21,10 @@ done 3< characters
 for updates in *.updates; do
   case=${updates%.updates}
 
+  read -r columns rows < "$case.size"
+  if [[ "$columns $rows" != "$size" ]]; then tmux resize-window -x "$columns" -y "$rows"; fi
+  size="$columns $rows"
+
   # Half of the cases have a driver that adds a carriage return to each line feed.
   if (( case % 2 )); then stty raw -echo opost onlcr; else stty raw -echo; fi
 
