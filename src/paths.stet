@@ -17,6 +17,10 @@ pub data Shift { kind: ShiftKind, at: Size, count: Size }
 
 pub spec fn Shift.fits(self, size: Int) -> Bool { @count >= 1 and @at + @count <= size }
 
+pub spec fn all_fit(shifts: [Shift], size: Int) -> Bool {
+  every shift in shifts { shift.fits(size) }
+}
+
 // Returns where the items that are deleted, or pushed off the end, meet those that move.
 pub fn Shift.cut(self, size: Size) -> Size {
   proved require @fits(size)
@@ -83,19 +87,18 @@ pub fn lanes_for(take guesses: List<Offset>) -> List<Offset> {
   guesses
 }
 
-// Returns the shifts of the cheapest path, in the order that they're to be sent. An item costs
+// The shifts are in the order that they're to be sent, and the cost includes the painting after
+// them.
+pub data Plan { shifts: List<Shift>, cost: Int }
+
+// Returns the cheapest plan. An item costs
 // `costs[lane][at]` to paint over the one that `offsets[lane]` brings, or `afresh[at]` on a blank.
-pub fn line_up(
-  offsets: [Offset],
-  costs: [List<Cost>],
-  afresh: [Cost],
-  shift_cost: Cost,
-) -> List<Shift> {
+pub fn line_up(offsets: [Offset], costs: [List<Cost>], afresh: [Cost], shift_cost: Cost) -> Plan {
   require costs.size == offsets.size
   proved require is_increasing(offsets), offsets.has(0)
   proved require every lane in costs { lane.size == afresh.size }
   claim never panics
-  claim every shift in result { shift.fits(afresh.size) }
+  claim all_fit(result.shifts, afresh.size)
 
   size = afresh.size
   start = Node { at: 0, lane: offsets.find(0) else panic("0 is one of the offsets") }
@@ -114,7 +117,7 @@ pub fn line_up(
     }
   }
 
-  paths.shifts()
+  Plan { shifts: paths.shifts(), cost: paths.least_cost() }
 }
 
 fn Paths.new(size: Size, take offsets: List<Offset>, start: Node) -> Paths {
@@ -166,14 +169,30 @@ fn Paths.offer(edit self, from: Node, to: Node, cost: Int) {
   @arrivals[to.at][to.lane] = Arrival { cost, from }
 }
 
+fn Paths.least_cost(self) -> Int {
+  proved require any arrival in @arrivals[@size] { arrival is not none }
+  claim never panics
+
+  @arrivals[@size][@best_lane()]?.cost else panic("the best lane was reached")
+}
+
+// Returns the lane that the cheapest path ends in.
+fn Paths.best_lane(self) -> Size {
+  proved require any arrival in @arrivals[@size] { arrival is not none }
+  claim never panics
+  claim is_reached(@arrivals, Node { at: @size, lane: result })
+
+  lane = @arrivals[@size].find_min_by(arrival => (arrival is none, arrival?.cost else 0))
+  lane else panic("there is a lane")
+}
+
 // Returns the nodes of the cheapest path to the end, from the start.
 fn Paths.cheapest(self) -> List<Node> {
   proved require any arrival in @arrivals[@size] { arrival is not none }
   claim never panics
   claim every step in 1..result.size { is_step(@offsets, @size, result[step - 1], result[step]) }
 
-  lane = @arrivals[@size].find_min_by(arrival => (arrival is none, arrival?.cost else 0))
-  var node = Node { at: @size, lane: lane else panic("there is a lane") }
+  var node = Node { at: @size, lane: @best_lane() }
   var nodes: List<Node> = [node]
   while node.at > 0 or @offsets[node.lane] != 0 {
     decreases (node.at, node.lane)

@@ -1,17 +1,18 @@
 // Turns whole frames into output.
 
 import ./cell { Cell }
+import ./costs { Cost }
 import ./grid { Grid }
 import ./moving { slide_and_paint }
 import ./painter { Options, Painter }
 import ./row { Row }
-import ./paths { Shift }
-import ./scrolling { plans }
+import ./paths { Shift, all_fit }
+import ./scrolling { Scrolls }
 import ./showing {
   draws, has_cells, nothing_changes_nothing, redraws, turns, showing, spots_of, spots_of_frame,
   used_terminal,
 }
-import ./sliding { plan_slides }
+import ./sliding { Slider }
 import ./terminal { blank_row }
 
 pub fn redraw(frame: Grid, options: Options) -> Text {
@@ -42,20 +43,72 @@ pub fn diff(before: Grid, after: Grid, options: Options) -> Text {
     return redraw(after, options)
   }
 
-  var best = patch(before, after, [], [], options)
-  for shifts in plans(before, after, options.erases_in_color) {
-    best = shorter(best, patch(before, after, shifts, [], options))
-  }
-
-  slides = List.filled_by(after.height(), y => {
-    plan_slides(before.cells(y), after.cells(y), options.erases_in_color)
-  })
-
-  if slides.any(own => not own.is_empty()) {
-    best = shorter(best, patch(before, after, [], slides, options))
+  scrolls = Scrolls.find(before, after, options.erases_in_color)
+  var (best, shifts) = by_whole_rows(before, after, scrolls, options)
+  var slider = Slider.new(before, after, options.erases_in_color)
+  if with_slides(before, after, scrolls, shifts, edit slider, options) is some(output) {
+    best = shorter(best, output)
   }
 
   shorter(best, redraw(after, options))
+}
+
+// Returns the shortest update that moves nothing but whole rows, and its shifts.
+fn by_whole_rows(
+  before: Grid,
+  after: Grid,
+  scrolls: Scrolls?,
+  options: Options,
+) -> (Text, List<Shift>) {
+  require before.width == after.width, before.height() == after.height()
+  proved require after.width > 0, if scrolls is some(found) { found.height == after.height() }
+  claim draws(showing(before, options.erases_in_color), result.0, after),
+    all_fit(result.1, after.height())
+
+  var best = patch(before, after, [], [], options), best_shifts = List<Shift>()
+  for shifts in scrolls.map(found => found.plans()) else [] {
+    output = patch(before, after, shifts, [], options)
+    if output.size < best.size { (best, best_shifts) = (output, shifts) }
+  }
+
+  (best, best_shifts)
+}
+
+// Returns an update that slides cells too, or none if none are worth sliding. `shifts` are the best
+// for an update that doesn't.
+fn with_slides(
+  before: Grid,
+  after: Grid,
+  scrolls: Scrolls?,
+  shifts: [Shift],
+  edit slider: Slider,
+  options: Options,
+) -> Text? {
+  require before.width == after.width, before.height() == after.height()
+  proved require after.width > 0, all_fit(shifts, after.height())
+  proved require if scrolls is some(found) { found.height == after.height() }
+  claim if result is some(output) {
+    draws(showing(before, options.erases_in_color), output, after)
+  }
+
+  height = after.height()
+  empty = Row.new(after.width)
+
+  // Those shifts may carry off a row that had to be written anyway, but could have been slid.
+  var sources = sources_after(shifts, height), new_shifts = copy shifts
+  savings = List<Cost>.filled_by(height, y => {
+    is_done = shown(before, sources[y], empty) == after.cells(y)
+    if is_done { 0 } else { slider.plan(y, before.cells(y)).saving }
+  })
+
+  if scrolls is some(found) and savings.any(saving => saving > 0) {
+    new_shifts = found.plan_around(savings)
+    sources = sources_after(new_shifts, height)
+  }
+
+  slides = List.filled_by(height, y => slider.plan(y, shown(before, sources[y], empty)).shifts)
+  if slides.all(own => own.is_empty()) { return none }
+  patch(before, after, new_shifts, slides, options)
 }
 
 // Carries out the shifts of whole rows, and then each row's slides, and paints whatever differs.
@@ -142,6 +195,19 @@ fn shown(before: Grid, source: Size?, empty: Row) -> [Cell] {
 spec fn is_from(spots: [Cell?], before: Grid, source: Size?) -> Bool {
   y = source else return spots == blank_row(before.width)
   y < before.height() and spots == spots_of(before.cells(y))
+}
+
+// Returns the row that each one comes from after the shifts, or none if it's a new, blank one.
+fn sources_after(shifts: [Shift], height: Size) -> List<Size?> {
+  proved require all_fit(shifts, height)
+  claim result.size == height,
+    every source in result {
+      if source is some(y) { y < height }
+    }
+
+  var sources = List<Size?>.filled_by(height, y => y)
+  for shift in shifts { carry_out(shift, edit sources) }
+  sources
 }
 
 fn carry_out(shift: Shift, edit rows: [Size?]) {

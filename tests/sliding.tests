@@ -58,3 +58,40 @@ test "a guarded character only keeps what's on its left from moving" {
 
   expect checked_diff(rows[0], rows[1]).count("^[@X") == 2
 }
+
+// Two logs scroll by different amounts, above and between some charts that roll.
+fn dashboard(step: Int) -> Grid {
+  var frame = Grid.new(80, 30)
+  for y in 0..30 {
+    text = match y {
+      0..=9 => line(37 * (y + step), 0, 80)
+      15..=24 => line(41 * (y + 2 * step), 0, 80)
+      else => line(y, step, 80)
+    }
+
+    frame.write(0, y, text)
+  }
+
+  frame
+}
+
+test "a scroll of whole rows doesn't carry off the rows that slide" {
+  (from, to) = each((0, 1), (1, 0))
+
+  // Three rows are new, and ten slide.
+  expect checked_size(dashboard(from), dashboard(to)) <= 3 * 82 + 10 * 12 + 40
+}
+
+test "a row is scrolled and typed into in one frame" {
+  before = frame_of(80, List.filled_by(10, y => line(37 * y, 0, 70)).map(text => text[..]))
+  var after = Grid.new(80, 10)
+  for y in 0..9 {
+    after.write(
+      0,
+      y,
+      line(37 * (y + 1), 0, 10) + (if y == 4 { "X" } else { "" }) + line(37 * (y + 1), 10, 60),
+    )
+  }
+
+  expect checked_diff(before, after) == "^[10H\n^[5;11H^[@X"
+}
