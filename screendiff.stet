@@ -28,7 +28,7 @@ pub fn text_width(text: Str) -> Size {
 
 // Returns the output that shows the frame, whatever the terminal was showing.
 pub fn redraw(frame: Grid, options: Options = Options {}) -> Text {
-  claim if has_cells(frame) { redraws(result, frame, options.erases_in_color) }
+  claim if has_cells(frame) { redraws(result, frame, options) }
   claim never panics
   claim terminates
 
@@ -38,7 +38,7 @@ pub fn redraw(frame: Grid, options: Options = Options {}) -> Text {
 // Returns the output that turns one frame into another. The terminal has to be as it was left by
 // the output that showed `before`. If the frames differ in size, this is a full redraw.
 pub fn diff(before: Grid, after: Grid, options: Options = Options {}) -> Text {
-  claim if has_cells(after) { turns(before, result, after, options.erases_in_color) }
+  claim if has_cells(after) { turns(before, result, after, options) }
   claim if before == after { result == "" }
   claim result.size <= redraw(after, options).size
   claim never panics
@@ -48,8 +48,8 @@ pub fn diff(before: Grid, after: Grid, options: Options = Options {}) -> Text {
   claim if has_cells(after) and result == "" {
     spots_of_frame(before) == spots_of_frame(after) and before.cursor == after.cursor
   } by {
-    nothing_changes_nothing(showing(before, options.erases_in_color), after)
-    nothing_changes_nothing(used_terminal(after, options.erases_in_color), after)
+    nothing_changes_nothing(showing(before, options), after)
+    nothing_changes_nothing(used_terminal(after, options), after)
   }
 
   update.diff(before, after, options)

@@ -1,8 +1,9 @@
 import ./grid { Grid }
+import ./painter { Options }
 import ./showing { used_terminal }
 
 fn written(from: Cursor, x: Size, y: Size) -> Text {
-  var out = Output.new(proof_only(used_terminal(Grid.new(0, 0), false)))
+  var out = Output.new(proof_only(used_terminal(Grid.new(0, 0), Options {})))
   move(edit out, from, Position { x, y })
   out.into_text().replace("\u{1b}", "^")
 }

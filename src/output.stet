@@ -3,7 +3,7 @@
 
 import ./cell { Cell, write_text }
 import ./style { Style, plain, write_change }
-import ./terminal { Command, Script, Terminal, all_garblings, spelled, spelling }
+import ./terminal { Command, Script, Terminal, all_garblings, no_margins, spelled, spelling }
 
 pub type Output {
   text: Text,
@@ -60,7 +60,7 @@ pub fn Output.command(edit self, name: Ascii) {
 // Writes a sequence that takes one number, which can be left out if it's 1.
 pub fn Output.counted(edit self, count: Int, name: Ascii) {
   require count >= 1  // A terminal reads 0 as 1.
-  proved require not @terminal.may_have_margins, @terminal.counted(count, name) is not none
+  proved require @terminal.margins == no_margins(), @terminal.counted(count, name) is not none
   claim @terminal == (old @terminal).counted(count, name)
 
   spec command = Command.sequence(if count == 1 { [] } else { [count] }, name)
@@ -80,11 +80,20 @@ pub fn Output.place_cursor(edit self, x: Size, y: Size) {
 }
 
 pub fn Output.set_wrapping(edit self, is_on: Bool) {
-  proved require not @terminal.may_have_margins
+  proved require @terminal.margins == no_margins()
   claim @terminal == Terminal { ..old @terminal, wraps: is_on }
 
   @text.add(if is_on { "\u{1b}[?7h" } else { "\u{1b}[?7l" })
   record(edit @sent, edit @terminal, @start, proof_only(:set_mode(7, is_on)))
+}
+
+// Allows left and right margins to be set, or takes them away.
+pub fn Output.set_margin_mode(edit self, is_on: Bool) {
+  proved require @terminal.options.has_left_right_margins
+  claim @terminal == Terminal { ..old @terminal, margins: (old @terminal).margins.with_mode(is_on) }
+
+  @text.add(if is_on { "\u{1b}[?69h" } else { "\u{1b}[?69l" })
+  record(edit @sent, edit @terminal, @start, proof_only(:set_mode(69, is_on)))
 }
 
 // Turns insert mode off, makes ASCII the first character set, and shifts in to that set.
@@ -99,7 +108,7 @@ pub fn Output.reset_printing(edit self) {
 }
 
 pub fn Output.set_cursor_shown(edit self, is_shown: Bool) {
-  proved require not @terminal.may_have_margins
+  proved require @terminal.margins == no_margins()
   claim @terminal == Terminal { ..old @terminal, is_cursor_shown: is_shown }
 
   @text.add(if is_shown { "\u{1b}[?25h" } else { "\u{1b}[?25l" })

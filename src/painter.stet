@@ -13,13 +13,18 @@ import ./paths { Shift }
 import ./showing { draws, showing, shows, spots_of, spots_of_frame, used_terminal }
 import ./style { Style, change_size, plain }
 import ./terminal {
-  Terminal, all_garblings, blank_row, cuts, holds_sign, may_strand_sign, printed, spot_of,
+  Terminal, all_garblings, blank_row, cuts, holds_sign, may_strand_sign, no_margins, printed,
+  spot_of,
 }
 
 pub data Options {
   // Whether the terminal gives erased cells the current background color (`bce` in terminfo). Most
   // do, and then colored areas take far fewer bytes. GNU Screen doesn't by default.
   erases_in_color: Bool = false,
+
+  // Whether the terminal has left and right margins (DECLRMM and DECSLRM), as xterm does. A pane
+  // can then be scrolled by itself. tmux 3.3a has none, and would show the wrong thing.
+  has_left_right_margins: Bool = false,
 }
 
 pub type Painter {
@@ -32,8 +37,8 @@ pub type Painter {
   // What the painter believes about the terminal is true.
   claim @cursor.is_true_of(@out.terminal), @out.terminal.pen == @pen
   claim @out.terminal.is_cursor_shown == @is_cursor_shown
-  claim @out.terminal.erases_in_color == @options.erases_in_color
-  claim @out.terminal.wraps == true, not @out.terminal.may_have_margins
+  claim @out.terminal.options == @options
+  claim @out.terminal.wraps == true, @out.terminal.margins == no_margins()
   claim @out.terminal.garblings == all_garblings(false)
   claim every method {
     @start() == (old self).start() and @width() == (old self).width()
@@ -46,13 +51,14 @@ pub spec fn Painter.rows(self) -> List<List<Cell?>> { @out.terminal.rows }
 // Starts from a terminal in any state, by resetting its pen, margins and modes, and clearing it.
 pub fn Painter.clearing(frame: Grid, options: Options) -> Painter {
   proved require frame.width > 0, frame.height() > 0
-  claim result.start() == used_terminal(frame, options.erases_in_color)
+  claim result.start() == used_terminal(frame, options)
   claim result.width() == frame.width, result.rows().size == frame.height()
   claim every row in result.rows() { row == blank_row(frame.width) }
 
-  var out = Output.new(proof_only(used_terminal(frame, options.erases_in_color)))
+  var out = Output.new(proof_only(used_terminal(frame, options)))
   out.command('m')
   out.command('r')
+  if options.has_left_right_margins { out.set_margin_mode(false) }
   out.set_wrapping(true)
   out.reset_printing()
   out.command('H')
@@ -62,12 +68,12 @@ pub fn Painter.clearing(frame: Grid, options: Options) -> Painter {
 
 // Starts from what an earlier update left. If that hid the cursor, it could be anywhere.
 pub fn Painter.resuming(frame: Grid, options: Options) -> Painter {
-  claim result.start() == showing(frame, options.erases_in_color)
+  claim result.start() == showing(frame, options)
   claim result.width() == frame.width, result.rows() == spots_of_frame(frame)
 
   Painter {
     options,
-    out: Output.new(proof_only(showing(frame, options.erases_in_color))),
+    out: Output.new(proof_only(showing(frame, options))),
     pen: plain,
     cursor: if frame.cursor is some(position) { :at(position) } else { :unknown },
     is_cursor_shown: frame.cursor is not none,

@@ -2,17 +2,18 @@
 
 import ./cell { Cell }
 import ./grid { Grid }
+import ./painter { Options }
 import ./style { plain }
-import ./terminal { Script, Terminal, all_garblings, spelled, spot_of }
+import ./terminal { Margins, Script, Terminal, all_garblings, no_margins, spelled, spot_of }
 
 // Returns true if the output shows the frame on any terminal of its size.
-pub spec fn redraws(output: [u8], frame: Grid, erases_in_color: Bool) -> Bool {
-  draws(used_terminal(frame, erases_in_color), output, frame)
+pub spec fn redraws(output: [u8], frame: Grid, options: Options) -> Bool {
+  draws(used_terminal(frame, options), output, frame)
 }
 
 // Returns true if the output shows `after` on a terminal that was showing `before`.
-pub spec fn turns(before: Grid, output: [u8], after: Grid, erases_in_color: Bool) -> Bool {
-  draws(showing(before, erases_in_color), output, after) or redraws(output, after, erases_in_color)
+pub spec fn turns(before: Grid, output: [u8], after: Grid, options: Options) -> Bool {
+  draws(showing(before, options), output, after) or redraws(output, after, options)
 }
 
 pub spec fn has_cells(frame: Grid) -> Bool { frame.width > 0 and frame.height() > 0 }
@@ -25,14 +26,17 @@ pub spec fn draws(start: Terminal, output: [u8], frame: Grid) -> Bool {
 // Every character is whole and in its place, and the terminal is ready for the next update.
 pub spec fn shows(terminal: Terminal, frame: Grid) -> Bool {
   if terminal.width != frame.width or terminal.rows != spots_of_frame(frame) { return false }
-  if terminal.pen != plain or terminal.wraps != true or terminal.may_have_margins { return false }
+  if terminal.pen != plain or terminal.wraps != true or terminal.margins != no_margins() {
+    return false
+  }
+
   if terminal.garblings != all_garblings(false) { return false }
   cursor = frame.cursor else return terminal.is_cursor_shown == false
   terminal.is_cursor_shown == true and terminal.x == cursor.x and terminal.y == cursor.y
 }
 
 // A terminal of which nothing is known, except that it shows the frame.
-pub spec fn showing(frame: Grid, erases_in_color: Bool) -> Terminal {
+pub spec fn showing(frame: Grid, options: Options) -> Terminal {
   claim shows(result, frame)
 
   Terminal {
@@ -43,14 +47,14 @@ pub spec fn showing(frame: Grid, erases_in_color: Bool) -> Terminal {
     pen: plain,
     is_cursor_shown: frame.cursor is not none,
     wraps: true,
-    may_have_margins: false,
+    margins: no_margins(),
     garblings: all_garblings(false),
-    erases_in_color,
+    options,
   }
 }
 
 // A terminal of which nothing is known, except that it's as large as the frame.
-pub spec fn used_terminal(frame: Grid, erases_in_color: Bool) -> Terminal {
+pub spec fn used_terminal(frame: Grid, options: Options) -> Terminal {
   unknown_row: List<Cell?> = range_list(0, frame.width).map(_ => none)
   Terminal {
     width: frame.width,
@@ -60,9 +64,13 @@ pub spec fn used_terminal(frame: Grid, erases_in_color: Bool) -> Terminal {
     pen: none,
     is_cursor_shown: none,
     wraps: none,
-    may_have_margins: true,
+    margins: if options.has_left_right_margins {
+      Margins { rows: :unknown, columns: :unknown, is_mode_on: none }
+    } else {
+      Margins { ..no_margins(), rows: :unknown }
+    },
     garblings: all_garblings(true),
-    erases_in_color,
+    options,
   }
 }
 

@@ -8,6 +8,7 @@
 
 import unicode
 import ./cell { Cell, blank, has_disputed_width, has_unsettled, is_vowel_sign, may_join_left }
+import ./painter { Options }
 import ./style { Style, plain }
 import ./style_codes { styled }
 import ./unsettled { is_unsettled }
@@ -20,13 +21,24 @@ pub spec data Terminal {
   pen: Style?,
   is_cursor_shown: Bool?,
   wraps: Bool?,
-  may_have_margins: Bool,
+  margins: Margins,
   garblings: Garblings,
-  erases_in_color: Bool,
+  options: Options,  // What it can do.
 }
   where every row in rows { row.size == width },
     if x is some(column) { 0 <= column < width },
     if y is some(row) { 0 <= row < rows.size }
+
+// What scrolls. The columns can only be set while the mode for left and right margins is on.
+pub spec data Margins { rows: Span, columns: Span, is_mode_on: Bool? }
+
+pub spec type Span = unknown | whole | between(Int, Int)
+
+pub spec fn no_margins() -> Margins { Margins { rows: :whole, columns: :whole, is_mode_on: false } }
+
+pub spec fn Margins.with_mode(self, is_on: Bool) -> Margins {
+  Margins { ..self, columns: if is_on { @columns } else { :whole }, is_mode_on: is_on }
+}
 
 // The modes that may be on, any of which makes text come out wrong.
 pub spec data Garblings { insert_mode: Bool, other_set_in_g0: Bool, shifted_out: Bool }
@@ -64,7 +76,16 @@ pub spec fn joined(numbers: [Int]) -> [u8] {
 pub spec fn Terminal.obey(self, command: Command) -> Terminal? {
   match command {
     :sequence(codes, 'm') => Terminal { ..self, pen: try styled(@pen, codes) }
-    :sequence([], 'r') => Terminal { ..self, x: none, y: none, may_have_margins: false }
+    :sequence([], 'r') => Terminal {
+      ..self,
+      x: none,
+      y: none,
+      margins: Margins { ..@margins, rows: :whole },
+    }
+    :set_mode(69, is_on) if @options.has_left_right_margins => Terminal {
+      ..self,
+      margins: @margins.with_mode(is_on),
+    }
     :sequence([4], 'l') => Terminal {
       ..self,
       garblings: Garblings { ..@garblings, insert_mode: false },
@@ -77,7 +98,7 @@ pub spec fn Terminal.obey(self, command: Command) -> Terminal? {
       ..self,
       garblings: Garblings { ..@garblings, shifted_out: false },
     }
-    _ if @may_have_margins => none
+    _ if @margins != no_margins() => none
     :print(cell) => @print(cell)
     :print_with_non_joiner(cell) if has_disputed_width(cell) => @print(cell)
     :control('\r') => @move(0, try @y)
@@ -206,7 +227,7 @@ spec fn blank_rows(width: Int, count: Int) -> List<List<Cell?>> {
 spec fn Terminal.erase_cells(self, count: Int) -> Terminal? {
   (x, y, pen) = (try @x, try @y, try @pen)
   row = @rows[y]
-  if pen != if @erases_in_color { Style { background: pen.background } } else { plain } {
+  if pen != if @options.erases_in_color { Style { background: pen.background } } else { plain } {
     return none
   }
 

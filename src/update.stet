@@ -16,7 +16,7 @@ import ./sliding { Slider }
 import ./terminal { blank_row }
 
 pub fn redraw(frame: Grid, options: Options) -> Text {
-  claim if has_cells(frame) { redraws(result, frame, options.erases_in_color) }
+  claim if has_cells(frame) { redraws(result, frame, options) }
 
   if frame.width == 0 or frame.height() == 0 { return "" }
 
@@ -35,9 +35,9 @@ pub fn redraw(frame: Grid, options: Options) -> Text {
 }
 
 pub fn diff(before: Grid, after: Grid, options: Options) -> Text {
-  claim if has_cells(after) { turns(before, result, after, options.erases_in_color) }
+  claim if has_cells(after) { turns(before, result, after, options) }
 
-  proof nothing_changes_nothing(showing(before, options.erases_in_color), after)
+  proof nothing_changes_nothing(showing(before, options), after)
   if before == after { return "" }
   if before.width != after.width or before.height() != after.height() {
     return redraw(after, options)
@@ -62,8 +62,7 @@ fn by_whole_rows(
 ) -> (Text, List<Shift>) {
   require before.width == after.width, before.height() == after.height()
   proved require after.width > 0, if scrolls is some(found) { found.height == after.height() }
-  claim draws(showing(before, options.erases_in_color), result.0, after),
-    all_fit(result.1, after.height())
+  claim draws(showing(before, options), result.0, after), all_fit(result.1, after.height())
 
   var best = patch(before, after, [], [], options), best_shifts = List<Shift>()
   for shifts in scrolls.map(found => found.plans()) else [] {
@@ -87,9 +86,7 @@ fn with_slides(
   require before.width == after.width, before.height() == after.height()
   proved require after.width > 0, all_fit(shifts, after.height())
   proved require if scrolls is some(found) { found.height == after.height() }
-  claim if result is some(output) {
-    draws(showing(before, options.erases_in_color), output, after)
-  }
+  claim if result is some(output) { draws(showing(before, options), output, after) }
 
   height = after.height()
   empty = Row.new(after.width)
@@ -119,7 +116,7 @@ fn patch(
   slides: [List<Shift>],
   options: Options,
 ) -> Text {
-  spec start = showing(before, options.erases_in_color)
+  spec start = showing(before, options)
   require before.width == after.width, before.height() == after.height()
   proved require after.width > 0, every shift in shifts { shift.fits(after.height()) }
   claim draws(start, result, after)

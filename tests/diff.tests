@@ -93,7 +93,7 @@ fn follow_frames(
   height = 1 + rng.below(12)
   var frame = random_frame(edit rng, width, height), terminal = Emulator.used(width, height)
   if moves_text { frame = busy_frame(edit rng, width, height) }
-  terminal.erases_in_color = options.erases_in_color
+  terminal.options = options
   terminal.joins_emoji = joins_emoji
 
   // An emoji that isn't joined may spill into one of these characters, which is then not exact.

@@ -1,7 +1,7 @@
 // A terminal for the tests, written from xterm's documentation. It shares no code with the
 // package's output. It's strict: it panics at anything that real terminals treat in different ways.
 
-import screendiff { Cell, Color, Grid, Position, Style }
+import screendiff { Cell, Color, Grid, Options, Position, Style }
 import unicode
 import ./unsettled_chars { unsettled_ranges }
 
@@ -39,7 +39,10 @@ pub data Emulator {
   inserts: Bool = false,
   draws_lines: [Bool; 2] = [false, false],  // Whether G0 and G1 are the line-drawing set.
   is_shifted_out: Bool = false,             // Whether G1 is in use.
-  erases_in_color: Bool = false,
+  options: Options = Options {},            // What it can do.
+  top_and_bottom: (Int, Int)? = none,       // Each pair of margins is a start and an end.
+  left_and_right: (Int, Int)? = none,
+  allows_left_and_right: Bool = false,
   joins_emoji: Bool = true,
   drawings: Map<Char, Drawing> = Map(),  // Any other character has the width that a grid gives it.
 }
@@ -129,6 +132,7 @@ pub fn Emulator.expect_frame(self, frame: Grid) {
 
   expect @pen == Style {} and @wraps
   expect not @inserts and not @draws_lines[0] and not @is_shifted_out
+  expect not @has_margins() and not @allows_left_and_right
   expect @is_cursor_shown == (frame.cursor is not none)
   if frame.cursor is some(cursor) {
     expect Position { x: @x, y: @y } == cursor and not @is_wrap_pending
@@ -221,6 +225,15 @@ fn Emulator.command(edit self, name: Char, parameters: Str) {
     return
   }
 
+  if parameters == "?69" and name is 'h' | 'l' {
+    expect @options.has_left_right_margins
+    @allows_left_and_right = name == 'h'
+    if name == 'l' { @left_and_right = none }
+    return
+  }
+
+  // Most commands work in other ways between margins.
+  expect name is 'm' | 'r' | 's' or not @has_margins()
   numbers = parameters.split(';').map(part => part.to_int() else 0)
   count = max(numbers.first() else 0, 1)
   match name {
@@ -232,7 +245,14 @@ fn Emulator.command(edit self, name: Char, parameters: Str) {
     'C' => @move_by(count, 0)
     'D' => @move_by(-count, 0)
     'h' | 'l' if parameters == "4" => @inserts = name == 'h'
-    'r' if parameters == "" => @move_to(0, 0)
+    'r' => {
+      @top_and_bottom = margins_of(numbers, @rows.size)
+      @move_to(0, 0)
+    }
+    's' if @allows_left_and_right => {
+      @left_and_right = margins_of(numbers, @width)
+      @move_to(0, 0)
+    }
     'K' if parameters == "" => @erase(@y, @x, @width)
     'X' => @erase(@y, @x, @x + count)
     'P' => @shift_cells(@x, @width - count, count)
@@ -249,6 +269,19 @@ fn Emulator.command(edit self, name: Char, parameters: Str) {
   }
 }
 
+// xterm ignores margins that have fewer than two rows or columns between them.
+fn margins_of(numbers: [Int], size: Int) -> (Int, Int)? {
+  [first, last] = numbers else {
+    expect numbers == [0]
+    return none
+  }
+
+  expect 1 <= first < last <= size
+  (first - 1, last)
+}
+
+fn Emulator.has_margins(self) -> Bool { @top_and_bottom is not none or @left_and_right is not none }
+
 fn Emulator.move_to(edit self, x: Int, y: Int) {
   expect 0 <= x < @width and 0 <= y < @rows.size
   (@x, @y, @is_wrap_pending) = (x, y, false)
@@ -261,7 +294,7 @@ fn Emulator.move_by(edit self, right: Int, down: Int) {
 
 // In any other column, the result would depend on whether the driver adds a carriage return.
 fn Emulator.line_feed(edit self) {
-  expect @x == 0
+  expect @x == 0 and not @has_margins()
   if @y == @rows.size - 1 { @shift_rows(0, @y, 1) } else { @move_by(0, 1) }
 }
 
@@ -284,7 +317,7 @@ fn Emulator.shift_cells(edit self, remove_at: Int, insert_at: Int, count: Int) {
 fn Emulator.expect_no_cut(self, x: Int, y: Int) { expect x == @width or @rows[y][x].width != 0 }
 
 fn Emulator.erase(edit self, y: Int, start: Int, end: Int) {
-  erased = if @erases_in_color { Style { background: @pen.background } } else { Style {} }
+  erased = if @options.erases_in_color { Style { background: @pen.background } } else { Style {} }
   expect not @is_wrap_pending and @pen == erased
   expect @rows[y][start].width != 0 and @rows[y][end - 1].width != 2
   for x in start..end { @rows[y][x] = Spot { style: erased } }
@@ -372,6 +405,7 @@ fn is_joined(grapheme: Str) -> Bool {
 
 // Returns the column that the character was put in.
 fn Emulator.put(edit self, text: Str, width: Int) -> Int {
+  expect not @has_margins()
   if @wraps { expect not @is_wrap_pending and @x + width <= @width }
   x = min(@x, @width - width)
 

@@ -22,7 +22,7 @@ pub fn checked_size(before: Grid, after: Grid) -> Int {
 pub fn checked_diff(before: Grid, after: Grid, options: Options = Options {}) -> Text {
   output = diff(before, after, options)
   var terminal = Emulator.showing(before)
-  terminal.erases_in_color = options.erases_in_color
+  terminal.options = options
   terminal.feed(output)
   terminal.expect_frame(after)
   expect output.size <= redraw(after, options).size

@@ -1,4 +1,4 @@
-import screendiff { Grid, Screen, Style, redraw }
+import screendiff { Grid, Options, Screen, Style, redraw }
 import ./emulator { Emulator }
 import ./frames { frame_of }
 
@@ -93,4 +93,14 @@ test "a redraw mends a terminal that was left inserting, or in another character
   terminal.feed(screen.update(frame))
   terminal.feed(screen.update(frame_of(20, ["Inbox has 4 new", ""])))
   expect terminal.rows[0].map(spot => spot.text).join("") == "Inbox has 4 new     "
+}
+
+test "a redraw turns left and right margins off, if it's told that there are any" {
+  options = Options { has_left_right_margins: true }
+  frame = frame_of(20, ["Inbox has 3 new", ""])
+  var terminal = Emulator { ..Emulator.used(20, 2), options }
+  terminal.feed("\u{1b}[?69h\u{1b}[5;10s")
+  terminal.feed(redraw(frame, options))
+  terminal.expect_frame(frame)
+  expect redraw(frame, options).replace("\u{1b}[?69l", "") == redraw(frame)
 }

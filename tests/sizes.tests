@@ -8,8 +8,9 @@ import ./plain_style { style_codes }
 import ./random_frames { random_frame, scroll }
 
 // The way that a program would redraw without this package.
-fn plain_redraw(frame: Grid) -> Text {
-  var out = "^[m^[r^[?7h^[4l^(B\u{f}^[H^[J", pen = Style {}
+fn plain_redraw(frame: Grid, options: Options) -> Text {
+  margins = if options.has_left_right_margins { "^[?69l" } else { "" }
+  var out = "^[m^[r{margins}^[?7h^[4l^(B\u{f}^[H^[J", pen = Style {}
   for y in 0..frame.height() {
     if y > 0 { out.add("\r\n") }
     for cell in frame.cells(y) {
@@ -42,7 +43,7 @@ test "a redraw is no longer than writing every cell" (seed: u32, options: Option
   width = 1 + rng.below(40)
   height = 1 + rng.below(12)
   frame = without_disputed(random_frame(edit rng, width, height))
-  expect redraw(frame, options).size <= plain_redraw(frame).size
+  expect redraw(frame, options).size <= plain_redraw(frame, options).size
 }
 
 test "any region that scrolls costs a few bytes, however much text it holds" {
