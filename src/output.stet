@@ -2,6 +2,7 @@
 // of them so far. Each caller has to prove that the terminal accepts its command.
 
 import ./cell { Cell, write_text }
+import ./paths { Offset }
 import ./style { Style, plain, write_change }
 import ./terminal { Command, Script, Terminal, all_garblings, no_margins, spelled, spelling }
 
@@ -76,6 +77,31 @@ pub fn Output.place_cursor(edit self, x: Size, y: Size) {
   claim @terminal == (old @terminal).obey(command)
 
   @text.add("\u{1b}[{y + 1};{x + 1}H")
+  record(edit @sent, edit @terminal, @start, proof_only(command))
+}
+
+// Writes a sequence that takes the first and last of some rows or columns.
+pub fn Output.span(edit self, start: Size, end: Size, name: Ascii) {
+  spec command = Command.sequence([start + 1, end], name)
+  proved require @terminal.obey(command) is not none
+  claim @terminal == (old @terminal).obey(command)
+
+  @text.add("\u{1b}[{start + 1};{end}")
+  @text.push(name)
+  record(edit @sent, edit @terminal, @start, proof_only(command))
+}
+
+// Moves what's between the margins up by the offset, or down if it's negative.
+pub fn Output.scroll(edit self, offset: Offset) {
+  proved require offset != 0, @terminal.scroll(offset) is not none
+  claim @terminal == (old @terminal).scroll(offset)
+
+  count = offset.abs()
+  name: Ascii = if offset > 0 { 'S' } else { 'T' }
+  spec command = Command.sequence(if count == 1 { [] } else { [count] }, name)
+  @text.add("\u{1b}[")
+  if count != 1 { @text.add_int(count) }
+  @text.push(name)
   record(edit @sent, edit @terminal, @start, proof_only(command))
 }
 

@@ -9,12 +9,13 @@ import ./grid { Grid, Position }
 import ./motion { Cursor, command_size, move, route }
 import ./output { Output }
 import ./row { Row, has_whole_characters, left_of, starts_character }
+import ./pane { Pane }
 import ./paths { Shift }
 import ./showing { draws, showing, shows, spots_of, spots_of_frame, used_terminal }
 import ./style { Style, change_size, plain }
 import ./terminal {
-  Terminal, all_garblings, blank_row, cuts, holds_sign, may_strand_sign, no_margins, printed,
-  spot_of,
+  Terminal, all_garblings, blank_row, can_part, cuts, holds_sign, may_strand_sign, no_margins,
+  printed, spliced, spot_of,
 }
 
 pub data Options {
@@ -28,7 +29,7 @@ pub data Options {
 }
 
 pub type Painter {
-  options: Options,
+  pub readonly options: Options,
   out: Output,
   pen: Style,
   cursor: Cursor,
@@ -41,7 +42,7 @@ pub type Painter {
   claim @out.terminal.wraps == true, @out.terminal.margins == no_margins()
   claim @out.terminal.garblings == all_garblings(false)
   claim every method {
-    @start() == (old self).start() and @width() == (old self).width()
+    @start() == (old self).start() and @options == old @options and @width() == (old self).width()
   }
 
 pub spec fn Painter.start(self) -> Terminal { @out.start }
@@ -70,6 +71,7 @@ pub fn Painter.clearing(frame: Grid, options: Options) -> Painter {
 pub fn Painter.resuming(frame: Grid, options: Options) -> Painter {
   claim result.start() == showing(frame, options)
   claim result.width() == frame.width, result.rows() == spots_of_frame(frame)
+  claim result.options == options
 
   Painter {
     options,
@@ -120,6 +122,41 @@ fn Painter.prefers_line_feeds(self, count: Size, height: Size) -> Bool {
   by_feeding = route(@cursor, bottom).size() + count + route(:at(bottom), first_new).size()
   by_deleting = route(@cursor, top).size() + command_size(count) + route(:at(top), first_new).size()
   by_feeding < by_deleting
+}
+
+// Scrolls a pane of a screen of this size. Only the margins that it needs are set, and none is
+// left.
+pub fn Painter.scroll(edit self, pane: Pane, width: Size, height: Size) {
+  spec was = (old self).rows()
+  proved require @options.has_left_right_margins, width == @width(), height == was.size
+  proved require pane.fits(width, height)
+  proved require every y in pane.top..pane.bottom {
+    can_part(was[y], pane.left) and can_part(was[y], pane.right)
+  }
+
+  claim @rows().size == height
+  claim every y in 0..height {
+    spec source = if pane.source(y) is some(from) { was[from] } else { blank_row(width) }
+    @rows()[y]
+      == if pane.top <= y < pane.bottom {
+        spliced(was[y], source, pane.left, pane.right)
+      } else {
+        was[y]
+      }
+  }
+
+  (sets_columns, sets_rows) = (pane.right - pane.left < width, pane.bottom - pane.top < height)
+  @set_pen(plain)
+  if sets_columns {
+    @out.set_margin_mode(true)
+    @out.span(pane.left, pane.right, 's')
+  }
+
+  if sets_rows { @out.span(pane.top, pane.bottom, 'r') }
+  @out.scroll(pane.offset)
+  if sets_rows { @out.command('r') }
+  if sets_columns { @out.set_margin_mode(false) }
+  @cursor = :unknown
 }
 
 // Deletes or inserts cells in row y, and does the same to the record of what that shows.

@@ -1,6 +1,6 @@
 // A row of cells, which never holds half of a wide character.
 
-import ./cell { Cell, blank, second_half }
+import ./cell { Cell, blank, has_disputed_width, second_half }
 import ./paths { Shift }
 import ./style { Style }
 
@@ -88,6 +88,19 @@ pub fn Row.shift(edit self, shift: Shift) {
   }
 }
 
+// Replaces the cells in left..right with those of another row.
+pub fn Row.splice(edit self, source: Row, left: Size, right: Size) {
+  proved require source.cells.size == @cells.size, left <= right
+  proved require starts_character(@cells, left), starts_character(@cells, right)
+  proved require starts_character(source.cells, left), starts_character(source.cells, right)
+  claim @cells.size == old @cells.size
+  claim every x in 0..@cells.size {
+    @cells[x] == if left <= x < right { source.cells[x] } else { (old @cells)[x] }
+  }
+
+  @cells.replace_range(left, right, copy source.cells[left..right])
+}
+
 pub spec fn is_shifted(cells: [Cell], was: [Cell], shift: Shift) -> Bool {
   cells.size == was.size and every x in 0..was.size {
     cells[x]
@@ -97,6 +110,11 @@ pub spec fn is_shifted(cells: [Cell], was: [Cell], shift: Shift) -> Bool {
 
 pub spec fn starts_character(row: [Cell], x: Int) -> Bool {
   x == row.size or (0 <= x < row.size and row[x].width > 0)
+}
+
+// Returns true if nothing can lie across the left edge of column x, however a terminal draws it.
+pub fn is_parted(row: [Cell], x: Size) -> Bool {
+  x == 0 or x >= row.size or (row[x].width > 0 and not has_disputed_width(row[x]))
 }
 
 // Returns the column of the character that ends just before column x.

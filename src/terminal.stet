@@ -34,6 +34,14 @@ pub spec data Margins { rows: Span, columns: Span, is_mode_on: Bool? }
 
 pub spec type Span = unknown | whole | between(Int, Int)
 
+pub spec fn Span.ends(self, size: Int) -> (Int, Int)? {
+  match self {
+    :unknown => none
+    :whole => (0, size)
+    :between(start, end) => if 0 <= start < end <= size { (start, end) } else { none }
+  }
+}
+
 pub spec fn no_margins() -> Margins { Margins { rows: :whole, columns: :whole, is_mode_on: false } }
 
 pub spec fn Margins.with_mode(self, is_on: Bool) -> Margins {
@@ -86,6 +94,23 @@ pub spec fn Terminal.obey(self, command: Command) -> Terminal? {
       ..self,
       margins: @margins.with_mode(is_on),
     }
+    :sequence([top, bottom], 'r') if 1 <= top < bottom <= @rows.size => Terminal {
+      ..self,
+      x: none,
+      y: none,
+      margins: Margins { ..@margins, rows: :between(top - 1, bottom) },
+    }
+    :sequence([left, right], 's')
+      if @margins.is_mode_on == true and 1 <= left < right <= @width => Terminal {
+        ..self,
+        x: none,
+        y: none,
+        margins: Margins { ..@margins, columns: :between(left - 1, right) },
+      }
+    :sequence([], 'S') => @scroll(1)
+    :sequence([], 'T') => @scroll(-1)
+    :sequence([count], 'S') if count >= 1 => @scroll(count)
+    :sequence([count], 'T') if count >= 1 => @scroll(-count)
     :sequence([4], 'l') => Terminal {
       ..self,
       garblings: Garblings { ..@garblings, insert_mode: false },
@@ -161,6 +186,34 @@ spec fn Terminal.delete_rows(self, y: Int, count: Int) -> Terminal? {
 spec fn Terminal.insert_rows(self, y: Int, count: Int) -> Terminal? {
   if not @can_shift(y, count) { return none }
   Terminal { ..self, rows: @rows[..y] + blank_rows(@width, count) + @rows[y..@rows.size - count] }
+}
+
+// Moves what's between the margins up by the offset, or down if it's negative.
+pub spec fn Terminal.scroll(self, offset: Int) -> Terminal? {
+  (top, bottom) = try @margins.rows.ends(@rows.size)
+  (left, right) = try @margins.columns.ends(@width)
+  can_be_parted = every y in top..bottom { can_part(@rows[y], left) and can_part(@rows[y], right) }
+  if @pen != plain or max(offset, -offset) >= bottom - top or not can_be_parted { return none }
+
+  rows = range_list(0, @rows.size).map(y => {
+    source = if top <= y + offset < bottom { @rows[y + offset] } else { blank_row(@width) }
+    if top <= y < bottom { spliced(@rows[y], source, left, right) } else { @rows[y] }
+  })
+
+  Terminal { ..self, rows, x: none, y: none }
+}
+
+// Returns the row with the source's columns in left..right.
+pub spec fn spliced(row: [Cell?], source: [Cell?], left: Int, right: Int) -> List<Cell?> {
+  opaque
+
+  claim result.size == row.size
+  claim every x in 0..row.size {
+    result[x] == if left <= x < min(right, source.size) { source[x] } else { row[x] }
+  }
+
+  range_list(0, row.size)
+    .map(x => if left <= x < min(right, source.size) { source[x] } else { row[x] })
 }
 
 spec fn Terminal.delete_cells(self, count: Int) -> Terminal? {

@@ -3,9 +3,10 @@
 import ./cell { Cell }
 import ./costs { Cost }
 import ./grid { Grid }
-import ./moving { slide_and_paint }
+import ./moving { scroll_panes, slide_and_paint }
 import ./painter { Options, Painter }
 import ./row { Row }
+import ./pane { Pane }
 import ./paths { Shift, all_fit }
 import ./scrolling { Scrolls }
 import ./showing {
@@ -122,8 +123,6 @@ fn patch(
   claim draws(start, result, after)
 
   height = after.height()
-  empty = Row.new(after.width)
-  prove spots_of(empty.cells) == blank_row(after.width)
   var painter = Painter.resuming(before, options)
 
   // The row that each one comes from after the shifts, or none if it's a new, blank one.
@@ -137,6 +136,46 @@ fn patch(
     carry_out(shift, edit sources)
   }
 
+  paint(painter, before, sources, after, slides)
+}
+
+// Scrolls the panes, and then slides and paints each row.
+fn patch_panes(
+  before: Grid,
+  after: Grid,
+  panes: [Pane],
+  edit slider: Slider,
+  options: Options,
+) -> Text {
+  require before.width == after.width, before.height() == after.height()
+  proved require after.width > 0, options.has_left_right_margins
+  proved require every pane in panes { pane.fits(after.width, after.height()) }
+  claim draws(showing(before, options), result, after)
+
+  var painter = Painter.resuming(before, options)
+  scrolled = scroll_panes(edit painter, before, panes)
+  slides = List.filled_by(after.height(), y => slider.plan(y, scrolled.cells(y)).shifts)
+  paint(painter, scrolled, List<Size?>.filled_by(after.height(), y => y), after, slides)
+}
+
+// Finishes an update, from a screen on which each row shows its source in `before`.
+fn paint(
+  take painter: Painter,
+  before: Grid,
+  sources: [Size?],
+  after: Grid,
+  slides: [List<Shift>],
+) -> Text {
+  spec start = (old painter).start()
+  require before.width == after.width, before.height() == after.height()
+  proved require after.width > 0, painter.width() == after.width
+  proved require painter.rows().size == after.height(), sources.size == after.height()
+  proved require every y in 0..after.height() { is_from(painter.rows()[y], before, sources[y]) }
+  claim draws(start, result, after)
+
+  height = after.height()
+  empty = Row.new(after.width)
+  prove spots_of(empty.cells) == blank_row(after.width)
   spec shifted = painter.rows()
   var used_height = height
   while used_height > 0 and after.cells(used_height - 1) == empty.cells {

@@ -1,9 +1,9 @@
 import random
-import ./paths { ShiftKind }
+import ./paths { Offset, ShiftKind }
 import ./style { Style }
 import ../tests/emulator { Emulator }
 import ../tests/frames { frame_of }
-import ../tests/random_frames { scroll }
+import ../tests/random_frames { busy_frame, scroll }
 
 data Line { text: Text, style: Style = Style {}, fill: Style = Style {} }
 
@@ -167,4 +167,38 @@ test "a run that moved is slid, however far it went and however alike its cells 
   if rng.below(2) == 0 { after.write(rng.below(width), 0, "!") }
   by_sliding = patch(before, after, [], [slides_by_hand(left, right, distance, width)], options)
   expect diff(before, after, options).size <= by_sliding.size + 16 + by_sliding.size / 8
+}
+
+fn with_pane(before: Grid, after: Grid, pane: Pane, erases_in_color: Bool = false) -> Text {
+  options = Options { erases_in_color, has_left_right_margins: true }
+  var slider = Slider.new(before, after, erases_in_color)
+  output = patch_panes(before, after, [pane], edit slider, options)
+  var terminal = Emulator { ..Emulator.showing(before), options }
+  terminal.feed(output)
+  terminal.expect_frame(after)
+  output
+}
+
+// Returns the update of a screen of four columns and three rows, in which a pane is scrolled.
+fn scrolled(old_rows: Str, left: Size, bottom: Size, offset: Offset, new_rows: Str) -> Text {
+  (before, after) =
+    (frame_of(4, old_rows.split('/').list()), frame_of(4, new_rows.split('/').list()))
+  with_pane(before, after, Pane { left, right: 4, top: 0, bottom, offset }).replace("\u{1b}", "^")
+}
+
+test scrolled {
+  "abcd/efgh/ijkl", 2, 2, 1, "abgh/ef/ijkl"               => "^[?69h^[3;4s^[1;2r^[S^[r^[?69l"
+  "abcd/efgh/ijkl", 2, 3, -2, "ab/ef/ijcd"                => "^[?69h^[3;4s^[2T^[?69l"
+  "abcd/efgh/ijkl", 0, 2, -1, "/abcd/ijkl"                => "^[1;2r^[T^[r"
+  "a漢d/efgh/ijkl", 2, 3, 1, "a gh/efkl/ij"               => "^[Ha  ^[?69h^[3;4s^[S^[?69l"
+  "abcd/efgh/ijk\u{102c}", 2, 3, 1, "abgh/efk\u{102c}/ij" => "^[?69h^[3;4s^[S^[?69l"
+}
+
+test "scrolling any pane leaves the frame exact" (seed: u32, erases_in_color: Bool) {
+  var rng = random.new(seed)
+  (before, after) = (busy_frame(edit rng, 12, 8), busy_frame(edit rng, 12, 8))
+  (left, top) = (rng.below(11), rng.below(7))
+  (right, bottom) = (left + 2 + rng.below(11 - left), top + 2 + rng.below(7 - top))
+  offset = (1 + rng.below(bottom - top - 1)) * (2 * rng.below(2) - 1)
+  _ = with_pane(before, after, Pane { left, right, top, bottom, offset }, erases_in_color)
 }

@@ -233,7 +233,7 @@ fn Emulator.command(edit self, name: Char, parameters: Str) {
   }
 
   // Most commands work in other ways between margins.
-  expect name is 'm' | 'r' | 's' or not @has_margins()
+  expect name is 'm' | 'r' | 's' | 'S' | 'T' or not @has_margins()
   numbers = parameters.split(';').map(part => part.to_int() else 0)
   count = max(numbers.first() else 0, 1)
   match name {
@@ -255,6 +255,8 @@ fn Emulator.command(edit self, name: Char, parameters: Str) {
     }
     'K' if parameters == "" => @erase(@y, @x, @width)
     'X' => @erase(@y, @x, @x + count)
+    'S' => @scroll(count)
+    'T' => @scroll(-count)
     'P' => @shift_cells(@x, @width - count, count)
     '@' if count > @width - @x - count => panic("tmux leaves old text behind")
     '@' => @shift_cells(@width - count, @x, count)
@@ -303,6 +305,23 @@ fn Emulator.shift_rows(edit self, remove_at: Int, insert_at: Int, count: Int) {
   expect @x == 0 and not @is_wrap_pending and @pen == Style {}
   @rows.remove_range(remove_at, remove_at + count)
   for _ in 0..count { @rows.insert(insert_at, List.filled(@width, Spot {})) }
+}
+
+// Moves what's between the margins up by a distance, or down if it's negative.
+fn Emulator.scroll(edit self, distance: Int) {
+  (top, bottom) = @top_and_bottom else (0, @rows.size)
+  (left, right) = @left_and_right else (0, @width)
+  expect @pen == Style {} and distance.abs() < bottom - top
+  for y in top..bottom {
+    for x in [left, right] { @expect_no_cut(x, y) }
+  }
+
+  before = copy @rows
+  for y in top..bottom {
+    for x in left..right {
+      @rows[y][x] = if top <= y + distance < bottom { before[y + distance][x] } else { Spot {} }
+    }
+  }
 }
 
 // Takes cells out of the cursor's row at one place, and then puts as many blank ones in at another.
