@@ -14,3 +14,7 @@ pub fn Pane.fits(self, width: Size, height: Size) -> Bool {
 pub fn Pane.source(self, y: Size) -> Size? {
   if @top <= y + @offset < @bottom { y + @offset } else { none }
 }
+
+pub fn Pane.overlaps(self, other: Pane) -> Bool {
+  @left < other.right and other.left < @right and @top < other.bottom and other.top < @bottom
+}

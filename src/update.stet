@@ -7,6 +7,7 @@ import ./moving { scroll_panes, slide_and_paint }
 import ./painter { Options, Painter }
 import ./row { Row }
 import ./pane { Pane }
+import ./panes { plan_panes }
 import ./paths { Shift, all_fit }
 import ./scrolling { Scrolls }
 import ./showing {
@@ -49,6 +50,13 @@ pub fn diff(before: Grid, after: Grid, options: Options) -> Text {
   var slider = Slider.new(before, after, options.erases_in_color)
   if with_slides(before, after, scrolls, shifts, edit slider, options) is some(output) {
     best = shorter(best, output)
+  }
+
+  if options.has_left_right_margins {
+    panes = plan_panes(before, after, options.erases_in_color)
+    if not panes.is_empty() {
+      best = shorter(best, patch_panes(before, after, panes, edit slider, options))
+    }
   }
 
   shorter(best, redraw(after, options))

@@ -5,7 +5,7 @@ import io
 import random
 import screendiff { Cell, Grid, Options, Screen }
 import system { Env, any_path }
-import ../tests/lines { indented, labeled_rows, two_charts, typing, wide_row }
+import ../tests/lines { editor, indented, labeled_rows, two_charts, typing, wide_row }
 import ../tests/plain_style { style_codes }
 import ../tests/random_frames {
   busy_frame, change, random_frame, rearrange, slight_chars, unsettled_chars,
@@ -86,6 +86,7 @@ fn runs_of_frames() -> List<List<Grid>> {
     (two_charts(0), two_charts(1)),
     (wide_row(""), wide_row("a")),
     (indented(0), indented(50)),
+    (editor(0, 100), editor(0, 101)),
   ] {
     // The four get each kind of driver and of erasing.
     runs.grow_by(4, [first, second])

@@ -10,9 +10,9 @@ pub fn frame_of(width: Int, lines: [Str]) -> Grid {
 }
 
 // Checks an update with erasing in color on and off, and returns its larger size.
-pub fn checked_size(before: Grid, after: Grid) -> Int {
+pub fn checked_size(before: Grid, after: Grid, has_left_right_margins: Bool = false) -> Int {
   sizes = [false, true].map(erases_in_color => {
-    checked_diff(before, after, Options { erases_in_color }).size
+    checked_diff(before, after, Options { erases_in_color, has_left_right_margins }).size
   })
 
   max(sizes[0], sizes[1])

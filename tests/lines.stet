@@ -1,6 +1,6 @@
 // The text that the tests of moves are made of, and the frames that both they and tmux are given.
 
-import screendiff { Grid }
+import screendiff { Grid, Style }
 
 // Returns some characters of line i, which is the multiples of i + 101 with spaces between them.
 pub fn line(i: Int, start: Int, count: Int) -> Text {
@@ -32,3 +32,15 @@ pub fn two_charts(start: Int) -> Grid {
 pub fn wide_row(prefix: Str) -> Grid { page(40, 1, _ => prefix + "一二三四五六七八九十".repeat(2)) }
 
 pub fn indented(spaces: Int) -> Grid { page(80, 1, _ => " ".repeat(spaces) + line(0, 0, 80)) }
+
+// Two panes that start at these lines, between a title and a status line.
+pub fn editor(left: Int, right: Int, right_style: Style = Style {}) -> Grid {
+  var frame = page(160, 48, y => match y {
+    0 => "Files"
+    47 => "line {right}"
+    else => line(left + y - 1, 0, 79) + "│"
+  })
+
+  for y in 1..47 { frame.write(80, y, line(right + y - 1, 0, 80), right_style) }
+  frame
+}

@@ -1,0 +1,201 @@
+// Plans which rectangles to scroll between margins.
+//
+// Each is grown from a seed, for as long as that makes more cells right than wrong, and is kept if
+// it then seems to save bytes. No two overlap, so they can be scrolled in any order. A bad plan can
+// only make an update longer, since the rows are compared again after it's carried out.
+
+import ./cell { Cell, blank }
+import ./changes { Column, columns_of }
+import ./costs { row_cost }
+import ./grid { Grid }
+import ./pane { Pane }
+import ./row { is_parted }
+import ./seeds { Seed, find_seeds }
+import ./style { plain }
+
+// Each seed that's grown may cost a comparison of the two frames.
+const max_tries = 32
+
+// These are typical sizes in bytes: of a scroll between top and bottom margins, of what left and
+// right ones add to it, and of blanking a character at a side and writing it again.
+const scroll_cost = 13
+const sides_cost = 20
+const parting_cost = 16
+
+// A pane's row is costed with this many columns on either side, whose changes it may join up with.
+const context = 8
+
+// Getting to a row in a pane takes this much more than `row_cost` allows for.
+const row_move_cost = 4
+
+type Search { before: read Grid, after: read Grid, columns: List<Column>, found: List<Pane> = [] }
+
+pub fn plan_panes(before: Grid, after: Grid, erases_in_color: Bool) -> List<Pane> {
+  require before.width == after.width, before.height() == after.height()
+  claim never panics
+  claim every pane in result { pane.fits(after.width, after.height()) }
+
+  var search = Search { before, after, columns: columns_of(before, after) }, tried = List<Pane>()
+  for seed in find_seeds(search.columns, after.height()) {
+    if tried.size == max_tries { break }
+    start = pane_of(seed.x, middle(seed), middle(seed) + 1, seed.run.offset)
+    if tried.any(pane => pane.offset == start.offset and pane.overlaps(start)) { continue }
+    if not search.is_free(start) { continue }
+
+    pane = search.grown(seed, start)
+    tried.push(pane)
+    if pane.fits(after.width, after.height())
+        and search.is_free(pane)
+        and search.saving(pane, erases_in_color) > 0 {
+      search.found.push(pane)
+    }
+  }
+
+  search.found
+}
+
+fn middle(seed: Seed) -> Size { (seed.run.start + seed.run.end) / 2 }
+
+// Returns the pane of one column that brings the rows in start..end from an offset away.
+fn pane_of(x: Size, start: Size, end: Size, offset: Int) -> Pane {
+  Pane { left: x, right: x + 1, top: start + min(offset, 0), bottom: end + max(offset, 0), offset }
+}
+
+fn Search.is_free(self, pane: Pane) -> Bool { not @found.any(other => other.overlaps(pane)) }
+
+// The seed's rows show which columns moved, and those show which rows did.
+fn Search.grown(self, seed: Seed, start: Pane) -> Pane {
+  whole = pane_of(seed.x, seed.run.start, seed.run.end, seed.run.offset)
+  wide = @widened(if @is_free(whole) { whole } else { start })
+  tall = @heightened(@heightened(Pane { ..start, left: wide.left, right: wide.right }, :up), :down)
+  @widened(Pane { ..tall, left: start.left, right: start.right })
+}
+
+type Side = left | right
+type End = up | down
+
+fn Search.widened(self, pane: Pane) -> Pane {
+  wide = @widened_to(@widened_to(pane, :right), :left)
+  if wide.right - wide.left >= 2 { return wide }
+
+  // One column can't be scrolled by itself, so it takes the better of its neighbors along.
+  (left_gain, right_gain) = (@column_gain(wide, wide.left - 1), @column_gain(wide, wide.right))
+  if left_gain is some(gain) and gain > (right_gain else Int.min_value()) {
+    Pane { ..wide, left: wide.left - 1 }
+  } else if right_gain is not none {
+    Pane { ..wide, right: wide.right + 1 }
+  } else {
+    wide
+  }
+}
+
+// It stops once it has lost so much that a second pane would be cheaper than going on.
+fn Search.widened_to(self, pane: Pane, side: Side) -> Pane {
+  var best = pane, wider = pane, total = 0
+  var best_total = -@edge_cost(pane, if side is :left { pane.left } else { pane.right })
+  while total > best_total - scroll_cost - sides_cost {
+    total += @column_gain(pane, if side is :left { wider.left - 1 } else { wider.right }) else break
+    if side is :left { wider.left -= 1 } else { wider.right += 1 }
+    if total < best_total { continue }
+
+    net = total - @edge_cost(pane, if side is :left { wider.left } else { wider.right })
+    if net > best_total { (best, best_total) = (wider, net) }
+  }
+
+  best
+}
+
+// Returns the cells that are gained by scrolling column x with the pane, or none if it can't be.
+fn Search.column_gain(self, pane: Pane, x: Int) -> Int? {
+  column = try @columns.get(x)
+  if not @is_free(Pane { ..pane, left: x, right: x + 1 }) { return none }
+
+  var gain = 0
+  for y in pane.top..pane.bottom {
+    gain += if pane.source(y) is some(source) {
+      column.gain(y, source)
+    } else {
+      column.blanking_gain(y)
+    }
+  }
+
+  gain
+}
+
+// Returns the cost of having a side of the pane just left of column x. The screen's own edges win a
+// tie, since a pane that reaches both needs no left and right margins.
+fn Search.edge_cost(self, pane: Pane, x: Size) -> Int {
+  if x == 0 or x == @columns.size { return -1 }
+
+  var cost = 0
+  for y in pane.top..pane.bottom {
+    if not is_parted(@before.cells(y), x) { cost += parting_cost }
+  }
+
+  cost
+}
+
+// A few rows that didn't move are taken along, unless they stayed as they were. After more of them
+// than the pane leaves blank, a second pane loses nothing to the first.
+fn Search.heightened(self, pane: Pane, end: End) -> Pane {
+  columns = @columns[pane.left..pane.right]
+  var best = pane, taller = pane, total = 0, best_total = 0, misfits = 0
+  while misfits <= pane.offset.abs() + 2 {
+    if (if end is :up { taller.top == 0 } else { taller.bottom == @after.height() }) { break }
+    if end is :up { taller.top -= 1 } else { taller.bottom += 1 }
+    if not @is_free(taller) { break }
+
+    // At the end that's left blank, the added row is blanked in place of one that now gets its
+    // text.
+    added = if end is :up { taller.top } else { taller.bottom - 1 }
+    y = if taller.source(added) is none { added - pane.offset } else { added }
+    var gain = 0, spoiled = 0
+    for column in columns {
+      gain += column.gain(y, y + pane.offset)
+      spoiled += Int(column.spoils(y, y + pane.offset))
+      total += column.blanking_gain(added) - column.blanking_gain(y)
+    }
+
+    if gain < 0 and spoiled > scroll_cost + sides_cost { break }
+    total += max(gain, -spoiled)
+    if gain < 0 {
+      misfits += 1
+    } else if total > best_total {
+      (best, best_total, misfits) = (taller, total, 0)
+    }
+  }
+
+  best
+}
+
+// Estimates the bytes that are saved by scrolling the pane.
+fn Search.saving(self, pane: Pane, erases_in_color: Bool) -> i128 {
+  width = @columns.size
+  (left, right) = (max(pane.left - context, 0), min(pane.right + context, width))
+  var saving = i128(-scroll_cost) - @edge_cost(pane, pane.left) - @edge_cost(pane, pane.right)
+  if pane.right - pane.left < width { saving -= sides_cost }
+  for y in pane.top..pane.bottom {
+    (shown, wanted) = (@before.cells(y), @after.cells(y)[left..right])
+    brought = if pane.source(y) is some(source) {
+      copy @before.cells(source)[pane.left..pane.right]
+    } else {
+      List.filled(pane.right - pane.left, blank(plain))
+    }
+
+    scrolled = shown[left..pane.left] + brought + shown[pane.right..right]
+    saving += part_cost(shown[left..right], wanted, erases_in_color)
+      - part_cost(scrolled, wanted, erases_in_color)
+  }
+
+  saving
+}
+
+fn part_cost(shown: [Cell], wanted: [Cell], erases_in_color: Bool) -> i128 {
+  require shown.size == wanted.size
+
+  if shown == wanted {
+    0
+  } else {
+    i128(row_cost(shown, wanted, erases_in_color)) + row_move_cost
+  }
+}

@@ -1,0 +1,65 @@
+// Finds places where a pane may have scrolled, however far it went and whatever its shape.
+
+import ./cell { mix }
+import ./changes { Column }
+import ./runs { Run, moved_runs, shortest_run }
+
+// Columns are also searched this many at a time, which finds a pane that kept just one of its rows.
+const strip_width = 4
+
+// A run of rows that moved in column x, and how many changed cells moved with it on either side.
+pub data Seed { x: Size, run: Run, size: Size }
+
+// Returns the largest first.
+pub fn find_seeds(columns: [Column], height: Size) -> List<Seed> {
+  require every column in columns { column.after.size == height }
+  claim never panics
+  claim every seed in result { seed.x < columns.size and seed.run.fits(height) }
+
+  // The column that each run has been followed up to, since it's found again in most of them.
+  var seeds = List<Seed>(), reached = Map<Run, Size>()
+  for x in 0..columns.size {
+    for run in runs_from(columns[x..], height, x % strip_width == 0) {
+      if reached.get(run) is some(end) and x < end { continue }
+
+      var left = x, right = x, size = 0
+      while left > 0 and has_run(columns[left - 1], run) { left -= 1 }
+      while right < columns.size and has_run(columns[right], run) { right += 1 }
+      for column in columns[left..right] {
+        for y in run.start..run.end { size += Int(column.before[y] != column.after[y]) }
+      }
+
+      reached[run] = right
+      if size >= strip_width { seeds.push(Seed { x, run, size }) }
+    }
+  }
+
+  seeds.sort_by(seed => (-seed.size, seed.run.offset.abs()))
+  seeds
+}
+
+// Returns the runs that moved in the first column, and in the strip that starts there if asked.
+fn runs_from(columns: [Column], height: Size, has_strip: Bool) -> List<Run> {
+  require not columns.is_empty(), every column in columns { column.after.size == height }
+  claim never panics
+  claim every run in result { run.fits(height) }
+
+  runs = moved_runs(columns[0].before, columns[0].after, shortest_run(height))
+  if not has_strip { return runs }
+
+  var before = List<u64>.filled(height, 0), after = List<u64>.filled(height, 0)
+  for column in columns.first_items(strip_width) {
+    for y in 0..height {
+      before[y] = mix(before[y], column.before[y])
+      after[y] = mix(after[y], column.after[y])
+    }
+  }
+
+  runs + moved_runs(before, after, shortest_run(height) - 1)
+}
+
+fn has_run(column: Column, run: Run) -> Bool {
+  proved require run.fits(column.after.size)
+
+  column.after[run.start..run.end] == column.before[run.start + run.offset..run.end + run.offset]
+}

@@ -1,0 +1,76 @@
+// Rectangles that scroll by themselves, on a terminal that has left and right margins.
+
+import screendiff { Grid, Options, Screen, Style }
+import ./emulator { Emulator }
+import ./frames { checked_size }
+import ./lines { editor, line }
+
+fn size_with_margins(before: Grid, after: Grid) -> Int {
+  checked_size(before, after, has_left_right_margins: true)
+}
+
+test "one pane scrolls beside another" {
+  expect size_with_margins(editor(0, 100), editor(0, 101)) <= 180
+}
+
+// The emulator refuses anything about margins that it doesn't have.
+test "without the option, a pane costs no more than it did" {
+  expect checked_size(editor(0, 100), editor(0, 101)) <= 3756
+}
+
+test "a pane scrolls although a wide character lies across its side" {
+  var before = editor(0, 100), after = editor(0, 101)
+  before.write(79, 20, "漢")
+  after.write(79, 20, "漢")
+  expect size_with_margins(before, after) <= 450
+}
+
+test "a pane scrolls although it has a guarded character" {
+  var before = editor(0, 100), after = editor(0, 101)
+  x = each(90, 80, 158)
+  before.write(x, 21, "👍🏽")
+  after.write(x, 20, "👍🏽")
+  expect size_with_margins(before, after) <= 450
+}
+
+test "two panes scroll in opposite directions" {
+  blue = Style { background: :indexed(4) }
+  expect size_with_margins(editor(0, 100, blue), editor(2, 99, blue)) <= 420
+}
+
+test "a redraw mends margins that something else left on" {
+  options = Options { erases_in_color: each(false, true), has_left_right_margins: true }
+  var screen = Screen.new(options), terminal = Emulator { ..Emulator.used(160, 48), options }
+  terminal.feed(screen.update(editor(0, 100)))
+  terminal.feed("\u{1b}[?69h\u{1b}[10;30s")
+
+  screen.invalidate()
+  for frame in [editor(0, 100), editor(0, 101)] {
+    terminal.feed(screen.update(frame))
+    terminal.expect_frame(frame)
+  }
+}
+
+test "a pane scrolls however far it moved" {
+  distance = each(-45, -30, -7, 2, 23, 44, 45)
+  size = size_with_margins(editor(0, 100), editor(0, 100 + distance))
+  expect size <= 88 * distance.abs() + 50
+}
+
+// A log of whole rows scrolls above a pane, and a chart rolls beside that.
+fn workbench(step: Int) -> Grid {
+  var frame = Grid.new(120, 40)
+  for y in 0..20 { frame.write(0, y, line(37 * (y + step), 0, 120)) }
+  for y in 20..40 {
+    frame.write(0, y, line(y, step, 60) + line(41 * (y - step), 0, 60))
+  }
+
+  frame
+}
+
+test "whole rows, a pane and runs of cells all move in one frame" {
+  (from, to) = each((0, 1), (1, 0))
+
+  // A row and a half are new, and twenty rows slide.
+  expect size_with_margins(workbench(from), workbench(to)) <= 180 + 20 * 16 + 80
+}
