@@ -91,8 +91,15 @@ pub fn is_vowel_sign(cell: Cell) -> Bool {
 // Some terminals hide a soft hyphen or a number sign, and some treat a vowel sign as an accent.
 fn may_take_no_columns(c: Char) -> Bool { c == '\u{ad}' or is_number_sign(c) or is_spacing_mark(c) }
 
+// Symbols, lines, blocks and most of CJK lie here, and none needs its category looked up.
+fn is_symbol_or_ideograph(c: Char) -> Bool {
+  c is '\u{2070}'..='\u{302d}' | '\u{3030}'..='\u{9fff}'
+}
+
 // None comes before Devanagari.
-fn is_spacing_mark(c: Char) -> Bool { c >= '\u{900}' and unicode.category(c) is :spacing_mark }
+fn is_spacing_mark(c: Char) -> Bool {
+  c >= '\u{900}' and not is_symbol_or_ideograph(c) and unicode.category(c) is :spacing_mark
+}
 
 // These go before a number in Arabic, Syriac or Kaithi. Unicode gives them no columns, but they're
 // visible, and tmux gives them one.
@@ -103,7 +110,9 @@ fn is_number_sign(c: Char) -> Bool {
 
 // Some terminals draw a format character, such as a tag in the flag of Scotland.
 fn may_be_visible(c: Char) -> Bool {
-  unicode.category(c) is :format and c is not '\u{200c}' | '\u{200d}'
+  not is_symbol_or_ideograph(c)
+    and unicode.category(c) is :format
+    and c is not '\u{200c}' | '\u{200d}'
 }
 
 // Returns true if the cell has one column, and a terminal may give its first character two. No

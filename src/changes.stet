@@ -1,9 +1,7 @@
 // What changed in each cell of a frame, in a form that's quick to search for panes.
 
-import ./cell { blank }
 import ./grid { Grid }
-import ./runs { key_of }
-import ./style { plain }
+import ./runs { blank_key, key_of }
 
 // Up to this many unchanged cells between two changes are written again, and not moved over.
 const most_rewritten = 4
@@ -67,5 +65,3 @@ pub fn Column.blanking_gain(self, y: Size) -> Int {
 
   if @after[y] == blank_key { Int(@before[y] != blank_key) } else { -Int(@is_kept[y]) }
 }
-
-const blank_key = key_of(blank(plain))

@@ -9,13 +9,13 @@ import ./style { change_size, plain }
 // estimate that's too large for an Int is no better than the largest.
 pub const shift_cost = 7
 const row_start_cost = 3
-const erase_cost = 3
+pub const erase_cost = 3
 
 // A move along the row, as is needed after a cell of disputed width.
 const move_cost = 4
 
 // A longer run of blanks is erased and moved over, which takes as many bytes as these would.
-const most_spaces = 10
+pub const most_spaces = 10
 
 pub type Cost = Int where it >= 0
 
@@ -24,27 +24,6 @@ pub fn row_cost(shown: [Cell], wanted: [Cell], erases_in_color: Bool) -> Cost {
   require shown.size == wanted.size
   claim never panics
 
-  var total: Cost = 0
-  each_cost(shown, wanted, erases_in_color, (_, cost) => { total = total.saturating_add(cost) })
-  if total == 0 { 0 } else { total.saturating_add(row_start_cost) }
-}
-
-// Returns each column's share of `row_cost`.
-pub fn column_costs(shown: [Cell], wanted: [Cell], erases_in_color: Bool) -> List<Cost> {
-  require shown.size == wanted.size
-  claim never panics
-  claim result.size == wanted.size
-
-  var costs = List<Cost>.filled(wanted.size, 0)
-  each_cost(shown, wanted, erases_in_color, (x, cost) => { costs[x] = cost })
-  costs
-}
-
-// Calls `visit` with each column that has to be written and its cost, which includes getting there.
-// Erasing the end of the row is put down to the last column.
-inline fn each_cost(shown: [Cell], wanted: [Cell], erases_in_color: Bool, visit: fn(Size, Cost)) {
-  require shown.size == wanted.size
-
   nothing = if wanted.last() is some(last) and is_erasable(last, erases_in_color) {
     last
   } else {
@@ -52,7 +31,7 @@ inline fn each_cost(shown: [Cell], wanted: [Cell], erases_in_color: Bool, visit:
   }
 
   used = if wanted.find_last_where(cell => cell != nothing) is some(last) { last + 1 } else { 0 }
-  var gap = 0, pen = plain, blanks = 0
+  var cost = 0, gap = 0, pen = plain, blanks = 0
   for x, cell in wanted[..used] {
     if cell == shown[x] {
       gap += 1
@@ -62,15 +41,17 @@ inline fn each_cost(shown: [Cell], wanted: [Cell], erases_in_color: Bool, visit:
     is_in_run = gap == 0 and cell.style == pen and is_erasable(cell, erases_in_color)
     blanks = if is_in_run { blanks + 1 } else { 0 }
     if blanks < most_spaces {
-      guard = if has_disputed_width(cell) { guard_cost(x, wanted) } else { 0 }
-      visit(x, skip_size(gap) + change_size(pen, cell.style) + text_size(cell) + guard)
+      cost = cost.saturating_add(skip_size(gap) + change_size(pen, cell.style) + text_size(cell))
+      if has_disputed_width(cell) { cost = cost.saturating_add(guard_cost(x, wanted)) }
       (gap, pen) = (0, cell.style)
     }
   }
 
   if shown[used..] != wanted[used..] {
-    visit(wanted.size - 1, change_size(pen, nothing.style) + erase_cost)
+    cost = cost.saturating_add(change_size(pen, nothing.style) + erase_cost)
   }
+
+  if cost == 0 { 0 } else { cost.saturating_add(row_start_cost) }
 }
 
 // A cell of disputed width is blanked first, and may need the one on its left to be written again.

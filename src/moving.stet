@@ -44,9 +44,9 @@ pub fn slide_and_paint(
 // Returns what's shown once the panes have been scrolled.
 pub fn scroll_panes(edit painter: Painter, before: Grid, panes: [Pane]) -> Grid {
   proved require painter.options.has_left_right_margins
-  proved require painter.width() == before.width, painter.rows() == spots_of_frame(before)
+  proved require is_showing(painter, before)
   proved require every pane in panes { pane.fits(before.width, before.height()) }
-  claim is_same_update(painter, old painter), painter.rows() == spots_of_frame(result)
+  claim is_same_update(painter, old painter), is_showing(painter, result)
   claim result.width == before.width, result.height() == before.height()
 
   var rows = List.filled_by(before.height(), y => Row.of(before.cells(y)))
@@ -62,7 +62,11 @@ pub fn scroll_panes(edit painter: Painter, before: Grid, panes: [Pane]) -> Grid 
   Grid.of_rows(before.width, rows)
 }
 
-spec fn is_same_update(painter: Painter, was: Painter) -> Bool {
+pub spec fn is_showing(painter: Painter, frame: Grid) -> Bool {
+  painter.width() == frame.width and painter.rows() == spots_of_frame(frame)
+}
+
+pub spec fn is_same_update(painter: Painter, was: Painter) -> Bool {
   painter.start() == was.start()
     and painter.width() == was.width()
     and painter.options == was.options

@@ -4,17 +4,17 @@
 // it then seems to save bytes. No two overlap, so they can be scrolled in any order. A bad plan can
 // only make an update longer, since the rows are compared again after it's carried out.
 
-import ./cell { Cell, blank }
+import ./cell { Cell }
 import ./changes { Column, columns_of }
-import ./costs { row_cost }
+import ./costs { Cost, row_cost }
 import ./grid { Grid }
 import ./pane { Pane }
-import ./row { is_parted }
+import ./row { Row, is_parted }
 import ./seeds { Seed, find_seeds }
-import ./style { plain }
+import ./sliding { Slider }
 
 // Each seed that's grown may cost a comparison of the two frames.
-const max_tries = 32
+const max_tries = 16
 
 // These are typical sizes in bytes: of a scroll between top and bottom margins, of what left and
 // right ones add to it, and of blanking a character at a side and writing it again.
@@ -28,14 +28,31 @@ const context = 8
 // Getting to a row in a pane takes this much more than `row_cost` allows for.
 const row_move_cost = 4
 
-type Search { before: read Grid, after: read Grid, columns: List<Column>, found: List<Pane> = [] }
+type Search {
+  before: read Grid,
+  after: read Grid,
+  erases_in_color: Bool,
+  columns: List<Column>,
+  found: List<Pane> = [],
+}
 
-pub fn plan_panes(before: Grid, after: Grid, erases_in_color: Bool) -> List<Pane> {
+// The saving is over an update that only slides and paints. A pane has sides if it's narrower than
+// the screen.
+pub data Panes { panes: List<Pane> = [], saving: Int = 0, has_sides: Bool = false }
+
+pub fn plan_panes(before: Grid, after: Grid, edit slider: Slider) -> Panes {
   require before.width == after.width, before.height() == after.height()
   claim never panics
-  claim every pane in result { pane.fits(after.width, after.height()) }
+  claim every pane in result.panes { pane.fits(after.width, after.height()) }
 
-  var search = Search { before, after, columns: columns_of(before, after) }, tried = List<Pane>()
+  var search = Search {
+    before,
+    after,
+    erases_in_color: slider.erases_in_color,
+    columns: columns_of(before, after),
+  }
+
+  var tried = List<Pane>(), total = 0
   for seed in find_seeds(search.columns, after.height()) {
     if tried.size == max_tries { break }
     start = pane_of(seed.x, middle(seed), middle(seed) + 1, seed.run.offset)
@@ -44,14 +61,17 @@ pub fn plan_panes(before: Grid, after: Grid, erases_in_color: Bool) -> List<Pane
 
     pane = search.grown(seed, start)
     tried.push(pane)
-    if pane.fits(after.width, after.height())
-        and search.is_free(pane)
-        and search.saving(pane, erases_in_color) > 0 {
-      search.found.push(pane)
-    }
+    if not pane.fits(after.width, after.height()) { continue }
+    saving = search.saving(pane, edit slider) else continue
+    search.found.push(pane)
+    total = total.saturating_add(saving)
   }
 
-  search.found
+  Panes {
+    panes: search.found,
+    saving: total,
+    has_sides: search.found.any(pane => pane.right - pane.left < after.width),
+  }
 }
 
 fn middle(seed: Seed) -> Size { (seed.run.start + seed.run.end) / 2 }
@@ -110,16 +130,17 @@ fn Search.column_gain(self, pane: Pane, x: Int) -> Int? {
   column = try @columns.get(x)
   if not @is_free(Pane { ..pane, left: x, right: x + 1 }) { return none }
 
-  var gain = 0
+  var gain = 0, blanking = 0
   for y in pane.top..pane.bottom {
-    gain += if pane.source(y) is some(source) {
-      column.gain(y, source)
+    if pane.source(y) is some(source) {
+      gain += column.gain(y, source)
     } else {
-      column.blanking_gain(y)
+      blanking += column.blanking_gain(y)
     }
   }
 
-  gain
+  // A column that didn't move may belong to another pane, and isn't taken just to blank it.
+  gain + if gain < 0 { min(blanking, 0) } else { blanking }
 }
 
 // Returns the cost of having a side of the pane just left of column x. The screen's own edges win a
@@ -168,34 +189,43 @@ fn Search.heightened(self, pane: Pane, end: End) -> Pane {
   best
 }
 
-// Estimates the bytes that are saved by scrolling the pane.
-fn Search.saving(self, pane: Pane, erases_in_color: Bool) -> i128 {
-  width = @columns.size
-  (left, right) = (max(pane.left - context, 0), min(pane.right + context, width))
-  var saving = i128(-scroll_cost) - @edge_cost(pane, pane.left) - @edge_cost(pane, pane.right)
-  if pane.right - pane.left < width { saving -= sides_cost }
-  for y in pane.top..pane.bottom {
-    (shown, wanted) = (@before.cells(y), @after.cells(y)[left..right])
-    brought = if pane.source(y) is some(source) {
-      copy @before.cells(source)[pane.left..pane.right]
-    } else {
-      List.filled(pane.right - pane.left, blank(plain))
+// Estimates the bytes that are saved by scrolling the pane, or returns none if there are none.
+fn Search.saving(self, pane: Pane, edit slider: Slider) -> Int? {
+  var saving = -scroll_cost - @edge_cost(pane, pane.left) - @edge_cost(pane, pane.right)
+  if pane.right - pane.left < @columns.size { saving -= sides_cost }
+
+  // The rows that get text have to pay for it, and then for what's lost by blanking the others.
+  empty = Row.new(@columns.size)
+  for is_blanked in [false, true] {
+    for y in pane.top..pane.bottom {
+      if (pane.source(y) is none) != is_blanked { continue }
+      brought = if pane.source(y) is some(source) { @before.cells(source) } else { empty.cells[..] }
+      saving = saving.saturating_add(@row_saving(pane, y, brought))
     }
 
-    scrolled = shown[left..pane.left] + brought + shown[pane.right..right]
-    saving += part_cost(shown[left..right], wanted, erases_in_color)
-      - part_cost(scrolled, wanted, erases_in_color)
+    if saving <= 0 { return none }
   }
 
-  saving
+  // A chart that rolls sideways may look as if parts of it had scrolled.
+  for y in pane.top..pane.bottom {
+    slid = slider.slid(y, @before.cells(y)) else continue
+    saving = saving.saturating_sub(max(@row_saving(pane, y, slid), 0))
+  }
+
+  if saving > 0 { saving } else { none }
 }
 
-fn part_cost(shown: [Cell], wanted: [Cell], erases_in_color: Bool) -> i128 {
+// Estimates the bytes that are saved in row y, if the pane's columns are brought from another row.
+fn Search.row_saving(self, pane: Pane, y: Size, brought: [Cell]) -> Int {
+  (left, right) = (max(pane.left - context, 0), min(pane.right + context, @columns.size))
+  (shown, wanted) = (@before.cells(y), @after.cells(y)[left..right])
+  moved = shown[left..pane.left] + brought[pane.left..pane.right] + shown[pane.right..right]
+  @cost(shown[left..right], wanted) - @cost(moved, wanted)
+}
+
+fn Search.cost(self, shown: [Cell], wanted: [Cell]) -> Cost {
   require shown.size == wanted.size
 
-  if shown == wanted {
-    0
-  } else {
-    i128(row_cost(shown, wanted, erases_in_color)) + row_move_cost
-  }
+  if shown == wanted { return 0 }
+  row_cost(shown, wanted, @erases_in_color).saturating_add(row_move_cost)
 }

@@ -87,13 +87,12 @@ pub fn lanes_for(take guesses: List<Offset>) -> List<Offset> {
   guesses
 }
 
-// The shifts are in the order that they're to be sent, and the cost includes the painting after
-// them.
-pub data Plan { shifts: List<Shift>, cost: Int }
+// The shifts are in the order that they're to be sent, and save this much over painting in place.
+pub data Moves { shifts: List<Shift> = [], saving: Cost = 0 }
 
-// Returns the cheapest plan. An item costs
+// Returns the cheapest moves. An item costs
 // `costs[lane][at]` to paint over the one that `offsets[lane]` brings, or `afresh[at]` on a blank.
-pub fn line_up(offsets: [Offset], costs: [List<Cost>], afresh: [Cost], shift_cost: Cost) -> Plan {
+pub fn line_up(offsets: [Offset], costs: [List<Cost>], afresh: [Cost], shift_cost: Cost) -> Moves {
   require costs.size == offsets.size
   proved require is_increasing(offsets), offsets.has(0)
   proved require every lane in costs { lane.size == afresh.size }
@@ -117,7 +116,8 @@ pub fn line_up(offsets: [Offset], costs: [List<Cost>], afresh: [Cost], shift_cos
     }
   }
 
-  Plan { shifts: paths.shifts(), cost: paths.least_cost() }
+  in_place = running_totals(costs[start.lane])[size]
+  Moves { shifts: paths.shifts(), saving: max(in_place.saturating_sub(paths.least_cost()), 0) }
 }
 
 fn Paths.new(size: Size, take offsets: List<Offset>, start: Node) -> Paths {

@@ -78,13 +78,20 @@ pub fn Row.shift(edit self, shift: Shift) {
   proved require starts_character(@cells, shift.cut(@cells.size))
   claim is_shifted(@cells, old @cells, shift)
 
+  shift_cells(edit @cells, shift)
+}
+
+pub fn shift_cells(edit cells: List<Cell>, shift: Shift) {
+  proved require shift.fits(cells.size)
+  claim is_shifted(cells, old cells, shift)
+
   Shift { kind, at, count } = shift
   if kind is :delete {
-    @cells.remove_range(at, at + count)
-    @cells.grow_by(count, blank(Style {}))
+    cells.remove_range(at, at + count)
+    cells.grow_by(count, blank(Style {}))
   } else {
-    @cells.truncate(@cells.size - count)
-    @cells.replace_range(at, at, List.filled(count, blank(Style {})))
+    cells.truncate(cells.size - count)
+    cells.replace_range(at, at, List.filled(count, blank(Style {})))
   }
 }
 

@@ -4,8 +4,9 @@
 // somewhere else, as a compressor does. The items are hashes, and a wrong match can only make an
 // update longer.
 
-import ./cell { Cell, fingerprint, mix }
+import ./cell { Cell, blank, fingerprint, mix }
 import ./paths { Offset }
+import ./style { plain }
 
 // The new items in start..end are the old ones an offset further on.
 pub data Run { start: Size, end: Size, offset: Offset } where start < end
@@ -20,18 +21,20 @@ const long_enough = 64
 // Unlike a fingerprint, this tells a space from the second half of a wide character.
 pub fn key_of(cell: Cell) -> u64 { mix(fingerprint(cell), cell.width) }
 
+pub const blank_key = key_of(blank(plain))
+
 // Returns the fewest cells in a run that's looked for. Among more cells, more runs match by chance.
 pub fn shortest_run(size: Size) -> Size {
-  claim 2 <= result <= 6
+  claim 3 <= result <= 6
 
   match size {
-    0..=512 => 2
+    0..=512 => 3
     513..=4096 => 4
     else => 6
   }
 }
 
-// Returns runs that have at least `least` items, and a changed one at one end.
+// Returns runs that have at least `least` items, of which one has changed.
 pub fn moved_runs(old_items: [u64], new_items: [u64], least: Size) -> List<Run> {
   require old_items.size == new_items.size, least >= 1
   claim never panics
@@ -53,15 +56,16 @@ fn runs_from_earlier(old_items: [u64], new_items: [u64], least: Size) -> List<Ru
 
   // The old places so far are chained by the hash of what starts there. A link is a place plus 1.
   size = new_items.size
-  var latest = List<Size>.filled(size, 0), earlier = List<Size>.filled(size, 0)
+  chains = 4 * size
+  var latest = List<Size>.filled(chains, 0), earlier = List<Size>.filled(size, 0)
   var runs = List<Run>(), end = 0
   for start in 0..size - least + 1 {
-    invariant latest.size == size, every link in latest { link <= start }
+    invariant latest.size == chains, every link in latest { link <= start }
     invariant earlier.size == size, every place in 0..size { earlier[place] <= place }
 
     if start >= end and new_items[start] != old_items[start] {
       wanted = new_items[start..]
-      var link = latest[chain_of(wanted[..least], size)], length = least - 1, best: Size? = none
+      var link = latest[chain_of(wanted[..least], chains)], length = least - 1, best: Size? = none
       while link > 0 and length < min(wanted.size, long_enough) {
         decreases link
         invariant link <= start, 0 <= length <= wanted.size
@@ -78,11 +82,14 @@ fn runs_from_earlier(old_items: [u64], new_items: [u64], least: Size) -> List<Ru
 
       if best is some(source) {
         end = start + length
-        runs.push(Run { start, end, offset: source - start })
+
+        // Its first items may have been taken for the end of another run, or not have changed.
+        back = new_items[..start].last_items(long_enough).common_suffix(old_items[..source]).size
+        runs.push(Run { start: start - back, end, offset: source - start })
       }
     }
 
-    chain = chain_of(old_items[start..start + least], size)
+    chain = chain_of(old_items[start..start + least], chains)
     earlier[start] = latest[chain]
     latest[chain] = start + 1
   }
@@ -94,7 +101,11 @@ fn chain_of(items: [u64], count: Size) -> Size {
   require count > 0
   claim result < count
 
+  Int((i128(hash_of(items)) * count) >> 64)
+}
+
+pub fn hash_of(items: [u64]) -> u64 {
   var hash: u64 = 0
   for item in items { hash = mix(hash, item) }
-  Int(hash >> 32) % count
+  hash
 }

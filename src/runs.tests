@@ -12,7 +12,7 @@ test found {
   "abcdef", "aXbcde"             => "bcde -1"
   "abcdef", "cdefgh"             => "cdef 2"
   "abc--def", "-abcdef-"         => "abc -1, def 1"
-  "abcd.ab.....", "........abcd" => "abcd -8, ..... 5, .. 7"
+  "abcd.ab.....", "........abcd" => "abcd -8, ..... 5, ..... 7"
   "abababab", "babababa"         => "abababa -1, bababab 1"
 }
 

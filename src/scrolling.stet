@@ -7,7 +7,7 @@ import ./bands { Band }
 import ./costs { Cost, row_cost, shift_cost }
 import ./grid { Grid }
 import ./offsets { guess }
-import ./paths { Offset, Shift, all_fit, is_increasing, lanes_for, line_up }
+import ./paths { Moves, Offset, Shift, all_fit, is_increasing, lanes_for, line_up }
 import ./row { Row }
 
 // What it would cost to paint each row, at each offset that's worth trying.
@@ -31,11 +31,16 @@ pub fn Scrolls.find(before: Grid, after: Grid, erases_in_color: Bool) -> Scrolls
   guesses = guess(before, after, erases_in_color)
   if guesses.offsets.is_empty() { return none }
   offsets = lanes_for(guesses.offsets)
+  empty = Row.new(after.width)
+  afresh = List<Cost>.filled_by(
+    after.height(),
+    y => row_cost(empty.cells, after.cells(y), erases_in_color),
+  )
   Scrolls {
     height: after.height(),
     offsets,
-    costs: offsets.map(offset => row_costs(before, after, offset, erases_in_color)),
-    afresh: row_costs(before, after, after.height(), erases_in_color),
+    costs: offsets.map(offset => row_costs(before, after, offset, afresh, erases_in_color)),
+    afresh,
     only_band: guesses.only_band,
   }
 }
@@ -54,17 +59,17 @@ pub fn Scrolls.plans(self) -> List<List<Shift>> {
 }
 
 // Returns the best shifts, given that each row saves this much by sliding if it stays where it is.
-pub fn Scrolls.plan_around(self, savings: [Cost]) -> List<Shift> {
+pub fn Scrolls.plan_around(self, savings: [Cost]) -> Moves {
   require savings.size == @height
   claim never panics
-  claim all_fit(result, @height)
+  claim all_fit(result.shifts, @height)
 
   // Adding to the other ways of painting a row comes to the same, and no cost goes below 0.
   costs = List.filled_by(@offsets.size, lane => {
     if @offsets[lane] == 0 { @costs[lane] } else { sums(@costs[lane], savings) }
   })
 
-  line_up(@offsets, costs, sums(@afresh, savings), shift_cost).shifts
+  line_up(@offsets, costs, sums(@afresh, savings), shift_cost)
 }
 
 fn sums(costs: [Cost], others: [Cost]) -> List<Cost> {
@@ -89,21 +94,23 @@ fn shifts_for(band: Band, height: Size) -> List<Shift> {
   ].filter(shift => shift.at + count < height)
 }
 
-// Returns the cost of painting each row over the old one that's an offset below it, or over a blank
-// one if there's none.
-fn row_costs(before: Grid, after: Grid, offset: Offset, erases_in_color: Bool) -> List<Cost> {
-  require before.width == after.width, before.height() == after.height()
+// Returns the cost of painting each row over the old one that's an offset below it, or its cost
+// afresh if there's none.
+fn row_costs(
+  before: Grid,
+  after: Grid,
+  offset: Offset,
+  afresh: [Cost],
+  erases_in_color: Bool,
+) -> List<Cost> {
+  require before.width == after.width,
+    before.height() == after.height(),
+    afresh.size == after.height()
   claim never panics
   claim result.size == after.height()
 
-  empty = Row.new(after.width)
   List<Cost>.filled_by(after.height(), y => {
-    shown = if 0 <= y + offset < after.height() {
-      before.cells(y + offset)
-    } else {
-      empty.cells[..]
-    }
-
-    row_cost(shown, after.cells(y), erases_in_color)
+    if not (0 <= y + offset < after.height()) { return afresh[y] }
+    row_cost(before.cells(y + offset), after.cells(y), erases_in_color)
   })
 }

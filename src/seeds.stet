@@ -2,13 +2,17 @@
 
 import ./cell { mix }
 import ./changes { Column }
-import ./runs { Run, moved_runs, shortest_run }
+import ./costs { Cost }
+import ./runs { Run, blank_key, moved_runs, shortest_run }
 
 // Columns are also searched this many at a time, which finds a pane that kept just one of its rows.
 const strip_width = 4
 
-// A run of rows that moved in column x, and how many changed cells moved with it on either side.
-pub data Seed { x: Size, run: Run, size: Size }
+// Moving fewer than this can't pay for the margins.
+const fewest_characters = 4
+
+// A run of rows that moved in column x, and how many characters moved with it on either side.
+pub data Seed { x: Size, run: Run, size: Cost }
 
 // Returns the largest first.
 pub fn find_seeds(columns: [Column], height: Size) -> List<Seed> {
@@ -22,15 +26,19 @@ pub fn find_seeds(columns: [Column], height: Size) -> List<Seed> {
     for run in runs_from(columns[x..], height, x % strip_width == 0) {
       if reached.get(run) is some(end) and x < end { continue }
 
-      var left = x, right = x, size = 0
+      var left = x, right = x
       while left > 0 and has_run(columns[left - 1], run) { left -= 1 }
       while right < columns.size and has_run(columns[right], run) { right += 1 }
-      for column in columns[left..right] {
-        for y in run.start..run.end { size += Int(column.before[y] != column.after[y]) }
+      if right > x + 1 { reached[run] = right }
+
+      var seed = Seed { x, run, size: 0 }, most = 0
+      for at in left..right {
+        count = moved_characters(columns[at], run)
+        seed.size = seed.size.saturating_add(count)
+        if count > most { (seed.x, most) = (at, count) }
       }
 
-      reached[run] = right
-      if size >= strip_width { seeds.push(Seed { x, run, size }) }
+      if seed.size >= fewest_characters { seeds.push(seed) }
     }
   }
 
@@ -44,7 +52,7 @@ fn runs_from(columns: [Column], height: Size, has_strip: Bool) -> List<Run> {
   claim never panics
   claim every run in result { run.fits(height) }
 
-  runs = moved_runs(columns[0].before, columns[0].after, shortest_run(height))
+  runs = moved_runs(columns[0].before, columns[0].after, shortest_run(height) + 1)
   if not has_strip { return runs }
 
   var before = List<u64>.filled(height, 0), after = List<u64>.filled(height, 0)
@@ -55,11 +63,22 @@ fn runs_from(columns: [Column], height: Size, has_strip: Bool) -> List<Run> {
     }
   }
 
-  runs + moved_runs(before, after, shortest_run(height) - 1)
+  runs + moved_runs(before, after, shortest_run(height) - 2)
 }
 
 fn has_run(column: Column, run: Run) -> Bool {
   proved require run.fits(column.after.size)
 
   column.after[run.start..run.end] == column.before[run.start + run.offset..run.end + run.offset]
+}
+
+fn moved_characters(column: Column, run: Run) -> Size {
+  proved require run.fits(column.after.size)
+
+  var count = 0
+  for y in run.start..run.end {
+    count += Int(column.after[y] != column.before[y] and column.after[y] != blank_key)
+  }
+
+  count
 }

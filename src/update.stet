@@ -3,12 +3,11 @@
 import ./cell { Cell }
 import ./costs { Cost }
 import ./grid { Grid }
-import ./moving { scroll_panes, slide_and_paint }
+import ./moving { is_same_update, is_showing, scroll_panes, slide_and_paint }
 import ./painter { Options, Painter }
+import ./panes { Panes, plan_panes }
+import ./paths { Moves, Shift, all_fit }
 import ./row { Row }
-import ./pane { Pane }
-import ./panes { plan_panes }
-import ./paths { Shift, all_fit }
 import ./scrolling { Scrolls }
 import ./showing {
   draws, has_cells, nothing_changes_nothing, redraws, turns, showing, spots_of, spots_of_frame,
@@ -47,16 +46,8 @@ pub fn diff(before: Grid, after: Grid, options: Options) -> Text {
 
   scrolls = Scrolls.find(before, after, options.erases_in_color)
   var (best, shifts) = by_whole_rows(before, after, scrolls, options)
-  var slider = Slider.new(before, after, options.erases_in_color)
-  if with_slides(before, after, scrolls, shifts, edit slider, options) is some(output) {
+  if by_any_moves(before, after, scrolls, shifts, options) is some(output) {
     best = shorter(best, output)
-  }
-
-  if options.has_left_right_margins {
-    panes = plan_panes(before, after, options.erases_in_color)
-    if not panes.is_empty() {
-      best = shorter(best, patch_panes(before, after, panes, edit slider, options))
-    }
   }
 
   shorter(best, redraw(after, options))
@@ -73,23 +64,22 @@ fn by_whole_rows(
   proved require after.width > 0, if scrolls is some(found) { found.height == after.height() }
   claim draws(showing(before, options), result.0, after), all_fit(result.1, after.height())
 
-  var best = patch(before, after, [], [], options), best_shifts = List<Shift>()
+  var best = patch(before, after, [], options), best_shifts = List<Shift>()
   for shifts in scrolls.map(found => found.plans()) else [] {
-    output = patch(before, after, shifts, [], options)
+    output = patch(before, after, shifts, options)
     if output.size < best.size { (best, best_shifts) = (output, shifts) }
   }
 
   (best, best_shifts)
 }
 
-// Returns an update that slides cells too, or none if none are worth sliding. `shifts` are the best
-// for an update that doesn't.
-fn with_slides(
+// Returns an update that slides cells or scrolls panes, or none if that doesn't seem to pay.
+// `shifts` are the best for an update that does neither.
+fn by_any_moves(
   before: Grid,
   after: Grid,
   scrolls: Scrolls?,
   shifts: [Shift],
-  edit slider: Slider,
   options: Options,
 ) -> Text? {
   require before.width == after.width, before.height() == after.height()
@@ -97,73 +87,99 @@ fn with_slides(
   proved require if scrolls is some(found) { found.height == after.height() }
   claim if result is some(output) { draws(showing(before, options), output, after) }
 
-  height = after.height()
-  empty = Row.new(after.width)
+  var slider = Slider.new(after, options.erases_in_color)
+  rows = if scrolls is some(found) {
+    found.plan_around(slide_savings(before, after, shifts, edit slider))
+  } else {
+    Moves {}
+  }
 
-  // Those shifts may carry off a row that had to be written anyway, but could have been slid.
-  var sources = sources_after(shifts, height), new_shifts = copy shifts
-  savings = List<Cost>.filled_by(height, y => {
+  // Painting is slow, so only one start is tried. Panes can do what whole rows can, and aren't
+  // passed over unless the estimates are far apart.
+  var painter = Painter.resuming(before, options)
+  panes = if options.has_left_right_margins {
+    plan_panes(before, after, edit slider)
+  } else {
+    Panes {}
+  }
+
+  var has_panes = panes.has_sides and panes.saving > rows.saving / 2
+  var moved = if has_panes {
+    scroll_panes(edit painter, before, panes.panes)
+  } else {
+    shift_rows(edit painter, before, rows.shifts)
+  }
+
+  // That may have carried a pane along, or left one that overlaps another.
+  if options.has_left_right_margins and (has_panes or not rows.shifts.is_empty()) {
+    more = plan_panes(moved, after, edit slider).panes
+    if not more.is_empty() {
+      (moved, has_panes) = (scroll_panes(edit painter, moved, more), true)
+    }
+  }
+
+  slides = List.filled_by(after.height(), y => slider.plan(y, moved.cells(y)).shifts)
+  if not has_panes and slides.all(own => own.is_empty()) { return none }
+  paint(painter, moved, sources_after([], after.height()), after, slides)
+}
+
+// Returns what each row would save by sliding if it stayed where it is. The shifts may carry off a
+// row that has to be written anyway, so only those that they make right are passed over.
+fn slide_savings(before: Grid, after: Grid, shifts: [Shift], edit slider: Slider) -> List<Cost> {
+  require before.width == after.width, before.height() == after.height()
+  proved require all_fit(shifts, after.height())
+  claim result.size == after.height()
+
+  (sources, empty) = (sources_after(shifts, after.height()), Row.new(after.width))
+  List<Cost>.filled_by(after.height(), y => {
     is_done = shown(before, sources[y], empty) == after.cells(y)
     if is_done { 0 } else { slider.plan(y, before.cells(y)).saving }
   })
-
-  if scrolls is some(found) and savings.any(saving => saving > 0) {
-    new_shifts = found.plan_around(savings)
-    sources = sources_after(new_shifts, height)
-  }
-
-  slides = List.filled_by(height, y => slider.plan(y, shown(before, sources[y], empty)).shifts)
-  if slides.all(own => own.is_empty()) { return none }
-  patch(before, after, new_shifts, slides, options)
 }
 
-// Carries out the shifts of whole rows, and then each row's slides, and paints whatever differs.
-fn patch(
-  before: Grid,
-  after: Grid,
-  shifts: [Shift],
-  slides: [List<Shift>],
-  options: Options,
-) -> Text {
-  spec start = showing(before, options)
+// Carries out the shifts, and then paints whatever differs.
+fn patch(before: Grid, after: Grid, shifts: [Shift], options: Options) -> Text {
   require before.width == after.width, before.height() == after.height()
-  proved require after.width > 0, every shift in shifts { shift.fits(after.height()) }
-  claim draws(start, result, after)
-
-  height = after.height()
-  var painter = Painter.resuming(before, options)
-
-  // The row that each one comes from after the shifts, or none if it's a new, blank one.
-  var sources = List<Size?>.filled_by(height, y => y)
-  for shift in shifts {
-    invariant painter.start() == start, painter.width() == after.width
-    invariant painter.rows().size == height, sources.size == height
-    invariant every y in 0..height { is_from(painter.rows()[y], before, sources[y]) }
-
-    painter.shift(shift, height)
-    carry_out(shift, edit sources)
-  }
-
-  paint(painter, before, sources, after, slides)
-}
-
-// Scrolls the panes, and then slides and paints each row.
-fn patch_panes(
-  before: Grid,
-  after: Grid,
-  panes: [Pane],
-  edit slider: Slider,
-  options: Options,
-) -> Text {
-  require before.width == after.width, before.height() == after.height()
-  proved require after.width > 0, options.has_left_right_margins
-  proved require every pane in panes { pane.fits(after.width, after.height()) }
+  proved require after.width > 0, all_fit(shifts, after.height())
   claim draws(showing(before, options), result, after)
 
   var painter = Painter.resuming(before, options)
-  scrolled = scroll_panes(edit painter, before, panes)
-  slides = List.filled_by(after.height(), y => slider.plan(y, scrolled.cells(y)).shifts)
-  paint(painter, scrolled, List<Size?>.filled_by(after.height(), y => y), after, slides)
+  sources = send_shifts(edit painter, before, shifts)
+  paint(painter, before, sources, after, [])
+}
+
+// Returns the row that each one comes from after the shifts, or none if it's a new, blank one.
+fn send_shifts(edit painter: Painter, before: Grid, shifts: [Shift]) -> List<Size?> {
+  proved require before.width > 0, all_fit(shifts, before.height()), is_showing(painter, before)
+  claim is_same_update(painter, old painter), has_sources(painter, before, result)
+
+  var sources = List<Size?>.filled_by(before.height(), y => y)
+  for shift in shifts {
+    invariant is_same_update(painter, old painter), has_sources(painter, before, sources)
+
+    painter.shift(shift, before.height())
+    carry_out(shift, edit sources)
+  }
+
+  sources
+}
+
+// Returns what's shown once the rows have been shifted.
+fn shift_rows(edit painter: Painter, before: Grid, shifts: [Shift]) -> Grid {
+  proved require before.width > 0, all_fit(shifts, before.height()), is_showing(painter, before)
+  claim is_same_update(painter, old painter), is_showing(painter, result)
+  claim result.width == before.width, result.height() == before.height()
+
+  (sources, empty) = (send_shifts(edit painter, before, shifts), Row.new(before.width))
+  prove spots_of(empty.cells) == blank_row(before.width)
+  Grid.of_rows(before.width, sources.map(source => Row.of(shown(before, source, empty))))
+}
+
+spec fn has_sources(painter: Painter, before: Grid, sources: [Size?]) -> Bool {
+  painter.width() == before.width
+    and painter.rows().size == before.height()
+    and sources.size == before.height()
+    and every y in 0..sources.size { is_from(painter.rows()[y], before, sources[y]) }
 }
 
 // Finishes an update, from a screen on which each row shows its source in `before`.
@@ -176,9 +192,7 @@ fn paint(
 ) -> Text {
   spec start = (old painter).start()
   require before.width == after.width, before.height() == after.height()
-  proved require after.width > 0, painter.width() == after.width
-  proved require painter.rows().size == after.height(), sources.size == after.height()
-  proved require every y in 0..after.height() { is_from(painter.rows()[y], before, sources[y]) }
+  proved require after.width > 0, has_sources(painter, before, sources)
   claim draws(start, result, after)
 
   height = after.height()

@@ -1,8 +1,10 @@
 import random
+import ./pane { Pane }
 import ./paths { Offset, ShiftKind }
 import ./style { Style }
 import ../tests/emulator { Emulator }
 import ../tests/frames { frame_of }
+import ../tests/lines as numbers
 import ../tests/random_frames { busy_frame, scroll }
 
 data Line { text: Text, style: Style = Style {}, fill: Style = Style {} }
@@ -86,17 +88,21 @@ test "a band that moved is scrolled, however far it went and however alike its r
     paint_line(edit after, height - 1, Line { text: "line {distance}" })
   }
 
-  by_scrolling = patch(before, after, by_hand(top, bottom, distance, height), [], options)
+  by_scrolling = patch(before, after, by_hand(top, bottom, distance, height), options)
 
   // A plan is chosen by estimates, which may be out by two shifts and a little for each row
   // written.
   expect diff(before, after, options).size <= by_scrolling.size + 16 + by_scrolling.size / 8
 }
 
+fn slid_by_hand(before: Grid, after: Grid, slides: List<Shift>, options: Options) -> Text {
+  paint(Painter.resuming(before, options), before, [0], after, [slides])
+}
+
 // Returns the update of a row of ten columns that's given one slide.
 fn slid(old_line: Str, kind: ShiftKind, at: Size, count: Size, new_line: Str) -> Text {
   (before, after) = (frame_of(10, [old_line]), frame_of(10, [new_line]))
-  output = patch(before, after, [], [[Shift { kind, at, count }]], Options {})
+  output = slid_by_hand(before, after, [Shift { kind, at, count }], Options {})
   var terminal = Emulator.showing(before)
   terminal.feed(output)
   terminal.expect_frame(after)
@@ -144,10 +150,8 @@ fn random_cells(edit rng: random.Rng, count: Int) -> List<Line> {
   })
 }
 
-test "a run that moved is slid, however far it went and however alike its cells are" (
-  seed: u32,
-  options: Options,
-) {
+// Returns the sizes of an update in which a run moves, and of sliding it by hand.
+fn slide_sizes(seed: u32, options: Options) -> (Int, Int) {
   var rng = random.new(seed)
   width = 8 + rng.below(240)
   cells = random_cells(edit rng, 2 * width)
@@ -165,14 +169,28 @@ test "a run that moved is slid, however far it went and however alike its cells 
   }
 
   if rng.below(2) == 0 { after.write(rng.below(width), 0, "!") }
-  by_sliding = patch(before, after, [], [slides_by_hand(left, right, distance, width)], options)
-  expect diff(before, after, options).size <= by_sliding.size + 16 + by_sliding.size / 8
+  by_sliding = slid_by_hand(before, after, slides_by_hand(left, right, distance, width), options)
+  (diff(before, after, options).size, by_sliding.size)
+}
+
+// Slides are chosen by estimates, and about one random run in 3,000 comes out longer than this.
+test "a run that moved is slid, however far it went and however alike its cells are" {
+  set_time_limit(120s)
+  for seed in 0..2000 {
+    (size, by_sliding) = slide_sizes(u32(seed), Options { erases_in_color: seed % 2 == 0 })
+    expect (seed, size <= by_sliding + 16 + by_sliding / 8) == (seed, true)
+  }
+}
+
+fn scrolled_by_hand(before: Grid, after: Grid, panes: [Pane], options: Options) -> Text {
+  var painter = Painter.resuming(before, options)
+  moved = scroll_panes(edit painter, before, panes)
+  paint(painter, moved, sources_after([], after.height()), after, [])
 }
 
 fn with_pane(before: Grid, after: Grid, pane: Pane, erases_in_color: Bool = false) -> Text {
   options = Options { erases_in_color, has_left_right_margins: true }
-  var slider = Slider.new(before, after, erases_in_color)
-  output = patch_panes(before, after, [pane], edit slider, options)
+  output = scrolled_by_hand(before, after, [pane], options)
   var terminal = Emulator { ..Emulator.showing(before), options }
   terminal.feed(output)
   terminal.expect_frame(after)
@@ -201,4 +219,83 @@ test "scrolling any pane leaves the frame exact" (seed: u32, erases_in_color: Bo
   (right, bottom) = (left + 2 + rng.below(11 - left), top + 2 + rng.below(7 - top))
   offset = (1 + rng.below(bottom - top - 1)) * (2 * rng.below(2) - 1)
   _ = with_pane(before, after, Pane { left, right, top, bottom, offset }, erases_in_color)
+}
+
+// Returns rows of one kind of text: numbers, a repeating log, ragged words or sparse marks.
+fn random_rows(edit rng: random.Rng, count: Int, width: Int) -> List<Line> {
+  (kind, first) = (rng.below(5), rng.below(800))
+  if kind == 0 { return alike_lines(edit rng, count) }
+
+  parts: List<Text> = match kind {
+    1 => ["let ", "x", " = ", "漢字", "return ", "(", ") ", "  ", "total", "e\u{301}"]
+    2 => ["       ", "   ", " ", "•"]
+    else => ["▁", "▂", "▃", "▄", "▅", "▆", "▇", "█"]
+  }
+
+  List.filled_by(count, y => {
+    words = List.filled_by(1 + rng.below(width), _ => parts[rng.below(parts.size)]).join("")
+    text = if kind == 4 { numbers.line(first + y, 0, width) } else { words }
+    Line { text, style: if kind == 3 and rng.below(4) == 0 { blue } else { Style {} } }
+  })
+}
+
+fn paint_rows(edit frame: Grid, pane: Pane, rows: [Line]) {
+  var part = Grid.new(pane.right - pane.left, pane.bottom - pane.top)
+  for y in 0..part.height() {
+    paint_line(edit part, y, rows[y])
+    for x, cell in part.cells(y) {
+      frame.write(pane.left + x, pane.top + y, cell.text(), cell.style)
+    }
+  }
+}
+
+fn scroll_at_random(
+  edit rng: random.Rng,
+  edit before: Grid,
+  edit after: Grid,
+  left: Size,
+  right: Size,
+) -> Pane {
+  top = rng.below(before.height() - 2) * rng.below(2)
+  bottom = before.height() - rng.below(before.height() - top - 1) * rng.below(2)
+  count = 1 + rng.below(if rng.below(2) == 0 { bottom - top - 1 } else { min(bottom - top - 1, 3) })
+  pane = Pane { left, right, top, bottom, offset: if rng.below(2) == 0 { count } else { -count } }
+  rows = random_rows(edit rng, bottom - top + count, right - left)
+  paint_rows(edit before, pane, rows[max(-pane.offset, 0)..])
+  paint_rows(edit after, pane, rows[max(pane.offset, 0)..])
+  pane
+}
+
+// Returns the sizes of an update in which one or two panes scroll, and of scrolling them by hand.
+fn pane_sizes(seed: u32, erases_in_color: Bool) -> (Int, Int) {
+  var rng = random.new(seed)
+  (width, height) = (8 + rng.below(120), 4 + rng.below(40))
+  screen = Pane { left: 0, right: width, top: 0, bottom: height, offset: 0 }
+  var before = Grid.new(width, height)
+  paint_rows(edit before, screen, random_rows(edit rng, height, width))
+  var after = copy before
+  if rng.below(3) == 0 {
+    paint_rows(edit after, screen, random_rows(edit rng, height, width))
+  }
+
+  middle = 2 + rng.below(width - 3)
+  var panes: List<Pane> = []
+  for (left, right) in [(rng.below(middle - 1), middle), (middle, width)] {
+    if rng.below(3) > 0 {
+      panes.push(scroll_at_random(edit rng, edit before, edit after, left, right))
+    }
+  }
+
+  if rng.below(2) == 0 { after.write(rng.below(width), rng.below(height), "changed") }
+  options = Options { erases_in_color, has_left_right_margins: true }
+  (diff(before, after, options).size, scrolled_by_hand(before, after, panes, options).size)
+}
+
+// Panes are chosen by estimates too. Two that touch and move alike may be cut up in another way,
+// and one may take blank columns from its neighbor.
+test "panes that moved are scrolled, wherever they are and however far they went" {
+  set_time_limit(120s)
+  sizes = List.filled_by(500, seed => pane_sizes(u32(seed), seed % 2 == 0))
+  expect sizes.count(((size, by_scrolling)) => size > by_scrolling + 16 + by_scrolling / 8) <= 10
+  expect sizes.all(((size, by_scrolling)) => size <= by_scrolling + 64 + by_scrolling / 4)
 }

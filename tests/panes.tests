@@ -74,3 +74,51 @@ test "whole rows, a pane and runs of cells all move in one frame" {
   // A row and a half are new, and twenty rows slide.
   expect size_with_margins(workbench(from), workbench(to)) <= 180 + 20 * 16 + 80
 }
+
+// The whole page scrolls, and a list inside it scrolls further.
+fn page_with_list(top: Int, list_top: Int) -> Grid {
+  var frame = Grid.new(120, 40)
+  for y in 0..40 {
+    frame.write(0, y, line(37 * (top + y), 0, 120))
+    if 10 <= top + y < 30 { frame.write(40, y, line(41 * (list_top + top + y), 0, 40)) }
+  }
+
+  frame
+}
+
+test "a pane scrolls inside whole rows that scroll too" {
+  // One row of the page is new, and three of the list.
+  expect size_with_margins(page_with_list(0, 0), page_with_list(1, 3)) <= 120 + 3 * 48 + 80
+}
+
+// A chart of smooth waves rolls beside a pane that scrolls.
+fn waves(step: Int) -> Grid {
+  var frame = Grid.new(160, 30)
+  for y in 0..30 {
+    for x in 0..80 {
+      if y > ((x + step) % 50 - 25).abs() { frame.write(x, y, "█") }
+    }
+
+    frame.write(80, y, "│" + line(41 * (y + step), 0, 79))
+  }
+
+  frame
+}
+
+test "a chart that rolls beside a pane is still slid" {
+  expect size_with_margins(waves(0), waves(4)) <= 4 * 88 + 30 * 26 + 40
+}
+
+test "a pane of alike rows scrolls beside one that stays" {
+  distance = each(1, 3, 11)
+  frames = [0, distance].map(first => {
+    var frame = editor(0, 0)
+    for y in 1..47 {
+      frame.write(80, y, line((first + y).to_radix(2, 1).count("1") % 2 * 500, 0, 80))
+    }
+
+    frame
+  })
+
+  expect size_with_margins(frames[0], frames[1]) <= 88 * distance + 40
+}
