@@ -67,10 +67,28 @@ fn shortest_codes(from: Style, to: Style) -> Codes {
 
   var direct = Codes {}, after_reset = Codes {}
   direct.add_change(from, to, proof_only(from))
+  if not turns_anything_off(from, to) { return direct }
+
   after_reset.add(0)
   after_reset.add_change(plain, to, proof_only(from))
   resets = after_reset.byte_count < direct.byte_count and after_reset.size <= max_codes
   if resets { after_reset } else { direct }
+}
+
+// If nothing is turned off, the codes after a reset include all those of a direct change.
+fn turns_anything_off(from: Style, to: Style) -> Bool {
+  kept = Style {
+    foreground: if to.foreground is :default { from.foreground } else { to.foreground },
+    background: if to.background is :default { from.background } else { to.background },
+    bold: from.bold or to.bold,
+    dim: from.dim or to.dim,
+    italic: from.italic or to.italic,
+    underline: from.underline or to.underline,
+    inverse: from.inverse or to.inverse,
+    strikethrough: from.strikethrough or to.strikethrough,
+  }
+
+  kept != to
 }
 
 // `start` is the pen before the codes that are already there.
