@@ -1,7 +1,6 @@
 // What changed in each cell of a frame, in a form that's quick to search for panes.
 
-import ./grid { Grid }
-import ./runs { blank_key, key_of }
+import ./runs { blank_key }
 
 // Up to this many unchanged cells between two changes are written again, and not moved over.
 const most_rewritten = 4
@@ -10,12 +9,14 @@ const most_rewritten = 4
 pub data Column { before: List<u64>, after: List<u64>, is_kept: List<Bool> }
   where before.size == after.size, is_kept.size == after.size
 
-pub fn columns_of(before: Grid, after: Grid) -> List<Column> {
-  require before.width == after.width, before.height() == after.height()
+// Each frame is given as its rows, and each row as the keys of its cells.
+pub fn columns_of(before: [List<u64>], after: [List<u64>], width: Size) -> List<Column> {
+  require before.size == after.size
+  proved require every row in before { row.size == width }, every row in after { row.size == width }
   claim never panics
-  claim result.size == after.width, every column in result { column.after.size == after.height() }
+  claim result.size == width, every column in result { column.after.size == after.size }
 
-  (width, height) = (after.width, after.height())
+  height = after.size
   nothing = List<u64>.filled(height, 0)
   var columns = List.filled(width, Column {
     before: nothing,
@@ -26,7 +27,7 @@ pub fn columns_of(before: Grid, after: Grid) -> List<Column> {
   for y in 0..height {
     var last_change: Size? = none
     for x in 0..width {
-      (old_key, new_key) = (key_of(before.cells(y)[x]), key_of(after.cells(y)[x]))
+      (old_key, new_key) = (before[y][x], after[y][x])
       columns[x].before[y] = old_key
       columns[x].after[y] = new_key
       if old_key == new_key { continue }

@@ -4,12 +4,11 @@
 // it then seems to save bytes. No two overlap, so they can be scrolled in any order. A bad plan can
 // only make an update longer, since the rows are compared again after it's carried out.
 
-import ./cell { Cell }
 import ./changes { Column, columns_of }
-import ./costs { Cost, row_cost }
 import ./grid { Grid }
 import ./pane { Pane }
-import ./row { Row, is_parted }
+import ./row { is_parted }
+import ./runs { blank_key, key_of }
 import ./seeds { Seed, find_seeds }
 import ./sliding { Slider }
 
@@ -22,16 +21,12 @@ const scroll_cost = 13
 const sides_cost = 20
 const parting_cost = 16
 
-// A pane's row is costed with this many columns on either side, whose changes it may join up with.
-const context = 8
-
-// Getting to a row in a pane takes this much more than `row_cost` allows for.
-const row_move_cost = 4
+// Slides that have to go round a pane take about this many more bytes in each row.
+const detour_cost = 24
 
 type Search {
   before: read Grid,
-  after: read Grid,
-  erases_in_color: Bool,
+  rows: List<List<u64>>,  // The keys of the cells in `before`.
   columns: List<Column>,
   found: List<Pane> = [],
 }
@@ -45,13 +40,8 @@ pub fn plan_panes(before: Grid, after: Grid, edit slider: Slider) -> Panes {
   claim never panics
   claim every pane in result.panes { pane.fits(after.width, after.height()) }
 
-  var search = Search {
-    before,
-    after,
-    erases_in_color: slider.erases_in_color,
-    columns: columns_of(before, after),
-  }
-
+  rows = keys_of(before)
+  var search = Search { before, columns: columns_of(rows, keys_of(after), after.width), rows }
   var tried = List<Pane>(), total = 0
   for seed in find_seeds(search.columns, after.height()) {
     if tried.size == max_tries { break }
@@ -72,6 +62,12 @@ pub fn plan_panes(before: Grid, after: Grid, edit slider: Slider) -> Panes {
     saving: total,
     has_sides: search.found.any(pane => pane.right - pane.left < after.width),
   }
+}
+
+fn keys_of(frame: Grid) -> List<List<u64>> {
+  claim result.size == frame.height(), every row in result { row.size == frame.width }
+
+  List.filled_by(frame.height(), y => frame.cells(y).map(key_of))
 }
 
 fn middle(seed: Seed) -> Size { (seed.run.start + seed.run.end) / 2 }
@@ -162,7 +158,7 @@ fn Search.heightened(self, pane: Pane, end: End) -> Pane {
   columns = @columns[pane.left..pane.right]
   var best = pane, taller = pane, total = 0, best_total = 0, misfits = 0
   while misfits <= pane.offset.abs() + 2 {
-    if (if end is :up { taller.top == 0 } else { taller.bottom == @after.height() }) { break }
+    if (if end is :up { taller.top == 0 } else { taller.bottom == @rows.size }) { break }
     if end is :up { taller.top -= 1 } else { taller.bottom += 1 }
     if not @is_free(taller) { break }
 
@@ -195,37 +191,36 @@ fn Search.saving(self, pane: Pane, edit slider: Slider) -> Int? {
   if pane.right - pane.left < @columns.size { saving -= sides_cost }
 
   // The rows that get text have to pay for it, and then for what's lost by blanking the others.
-  empty = Row.new(@columns.size)
+  empty = List.filled(@columns.size, blank_key)
   for is_blanked in [false, true] {
     for y in pane.top..pane.bottom {
       if (pane.source(y) is none) != is_blanked { continue }
-      brought = if pane.source(y) is some(source) { @before.cells(source) } else { empty.cells[..] }
-      saving = saving.saturating_add(@row_saving(pane, y, brought))
+      brought = if pane.source(y) is some(source) { @rows[source] } else { empty }
+      saving = saving.saturating_add(@row_saving(pane, y, brought, edit slider))
     }
 
     if saving <= 0 { return none }
   }
 
-  // A chart that rolls sideways may look as if parts of it had scrolled.
-  for y in pane.top..pane.bottom {
-    slid = slider.slid(y, @before.cells(y)) else continue
-    saving = saving.saturating_sub(max(@row_saving(pane, y, slid), 0))
+  // A chart that rolls sideways may look as if it had scrolled. Then the blanked rows slide too, or
+  // else little is saved.
+  var sliding = 0
+  for is_blanked in [true, false] {
+    for y in pane.top..pane.bottom {
+      if (pane.source(y) is none) != is_blanked { continue }
+      slid = slider.slid(y, @before.cells(y)) else continue
+      sliding = sliding.saturating_add(max(@row_saving(pane, y, slid.map(key_of), edit slider), 0))
+    }
+
+    if sliding == 0 and saving / detour_cost >= pane.bottom - pane.top { break }
   }
 
-  if saving > 0 { saving } else { none }
+  if saving > sliding { saving - sliding } else { none }
 }
 
 // Estimates the bytes that are saved in row y, if the pane's columns are brought from another row.
-fn Search.row_saving(self, pane: Pane, y: Size, brought: [Cell]) -> Int {
-  (left, right) = (max(pane.left - context, 0), min(pane.right + context, @columns.size))
-  (shown, wanted) = (@before.cells(y), @after.cells(y)[left..right])
-  moved = shown[left..pane.left] + brought[pane.left..pane.right] + shown[pane.right..right]
-  @cost(shown[left..right], wanted) - @cost(moved, wanted)
-}
-
-fn Search.cost(self, shown: [Cell], wanted: [Cell]) -> Cost {
-  require shown.size == wanted.size
-
-  if shown == wanted { return 0 }
-  row_cost(shown, wanted, @erases_in_color).saturating_add(row_move_cost)
+fn Search.row_saving(self, pane: Pane, y: Size, brought: [u64], edit slider: Slider) -> Int {
+  shown = @rows[y]
+  moved = shown[..pane.left] + brought[pane.left..pane.right] + shown[pane.right..]
+  slider.painting_cost(y, shown) - slider.painting_cost(y, moved)
 }

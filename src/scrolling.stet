@@ -13,6 +13,7 @@ import ./row { Row }
 // What it would cost to paint each row, at each offset that's worth trying.
 pub type Scrolls {
   pub readonly height: Size,
+  pub readonly cheapest: Moves,
   offsets: List<Offset>,
   costs: List<List<Cost>>,
   afresh: List<Cost>,
@@ -20,6 +21,7 @@ pub type Scrolls {
 }
   claim is_increasing(@offsets), @offsets.has(0), @costs.size == @offsets.size
   claim @afresh.size == @height, every lane in @costs { lane.size == @height }
+  claim all_fit(@cheapest.shifts, @height)
   claim if @only_band is some(band) { band.offset != 0 }
 
 // Returns none if no row seems to have moved.
@@ -36,13 +38,9 @@ pub fn Scrolls.find(before: Grid, after: Grid, erases_in_color: Bool) -> Scrolls
     after.height(),
     y => row_cost(empty.cells, after.cells(y), erases_in_color),
   )
-  Scrolls {
-    height: after.height(),
-    offsets,
-    costs: offsets.map(offset => row_costs(before, after, offset, afresh, erases_in_color)),
-    afresh,
-    only_band: guesses.only_band,
-  }
+  costs = offsets.map(offset => row_costs(before, after, offset, afresh, erases_in_color))
+  cheapest = line_up(offsets, costs, afresh, shift_cost)
+  Scrolls { height: after.height(), cheapest, offsets, costs, afresh, only_band: guesses.only_band }
 }
 
 // Returns the plans that are worth trying, each with its shifts in the order that they're to be
@@ -51,7 +49,7 @@ pub fn Scrolls.plans(self) -> List<List<Shift>> {
   claim never panics
   claim every plan in result { all_fit(plan, @height) }
 
-  var plans: List<List<Shift>> = [line_up(@offsets, @costs, @afresh, shift_cost).shifts]
+  var plans: List<List<Shift>> = [@cheapest.shifts]
 
   // The estimates may be out, so if one band moved, just scrolling that is tried too.
   if @only_band is some(band) { plans.push_unique(shifts_for(band, @height)) }
@@ -59,17 +57,17 @@ pub fn Scrolls.plans(self) -> List<List<Shift>> {
 }
 
 // Returns the best shifts, given that each row saves this much by sliding if it stays where it is.
-pub fn Scrolls.plan_around(self, savings: [Cost]) -> Moves {
+pub fn Scrolls.plan_around(self, savings: [Cost]) -> List<Shift> {
   require savings.size == @height
   claim never panics
-  claim all_fit(result.shifts, @height)
+  claim all_fit(result, @height)
 
   // Adding to the other ways of painting a row comes to the same, and no cost goes below 0.
   costs = List.filled_by(@offsets.size, lane => {
     if @offsets[lane] == 0 { @costs[lane] } else { sums(@costs[lane], savings) }
   })
 
-  line_up(@offsets, costs, sums(@afresh, savings), shift_cost)
+  line_up(@offsets, costs, sums(@afresh, savings), shift_cost).shifts
 }
 
 fn sums(costs: [Cost], others: [Cost]) -> List<Cost> {

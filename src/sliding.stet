@@ -1,14 +1,13 @@
 // Plans which cells of a row to delete and insert, so that those that moved sideways needn't be
 // written again. Such a shift within a row is called a slide.
 
-import ./cell { Cell, has_disputed_width, text_size }
-import ./costs { Cost, erase_cost, most_spaces, running_totals }
-import ./erasing { is_erasable, skip_size }
+import ./cell { Cell, has_disputed_width }
+import ./costs { Cost, row_start_cost, running_totals }
+import ./goal { Goal }
 import ./grid { Grid }
 import ./paths { Moves, Offset, Shift, all_fit, lanes_for, line_up }
 import ./row { shift_cells }
-import ./runs { Run, blank_key, hash_of, key_of, moved_runs, shortest_run }
-import ./style { change_size, plain }
+import ./runs { Run, hash_of, key_of, moved_runs, shortest_run }
 
 // Each offset costs a comparison of the two rows.
 const max_offsets = 4
@@ -24,7 +23,8 @@ const chance_cells = 4
 // the plans are kept, by the row and a hash of what it shows.
 pub type Slider {
   after: read Grid,
-  pub readonly erases_in_color: Bool,
+  erases_in_color: Bool,
+  goals: Map<Size, Goal> = Map(),
   known: Map<(Size, u64), Moves> = Map(),
 }
 
@@ -32,10 +32,21 @@ pub fn Slider.new(after: Grid, erases_in_color: Bool) -> Slider {
   Slider { after, erases_in_color }
 }
 
+fn Slider.goal(edit self, y: Size) -> edit Goal {
+  @goals.get_or_insert_by(y, () => Goal.new(@after.cells(y), @erases_in_color))
+}
+
+// Estimates the bytes that it takes to get to row y and paint it, if it shows cells with these
+// keys.
+pub fn Slider.painting_cost(edit self, y: Size, shown: [u64]) -> Cost {
+  var total: Cost = 0
+  for cost in @goal(y).costs_over(shown, 0) { total = total.saturating_add(cost) }
+  if total == 0 { 0 } else { total.saturating_add(row_start_cost) }
+}
+
 // Returns the slides that are worth making in row y, if it shows these cells.
 pub fn Slider.plan(edit self, y: Size, shown: [Cell]) -> Moves {
-  wanted = @after.cells(y)
-  if shown == wanted { return Moves {} }
+  if shown == @after.cells(y) { return Moves {} }
 
   keys = shown.map(key_of)
   row = (y, hash_of(keys))
@@ -44,7 +55,7 @@ pub fn Slider.plan(edit self, y: Size, shown: [Cell]) -> Moves {
   // Only what's right of every guarded character can be moved.
   guarded = shown.find_last_where(cell => has_disputed_width(cell))
   start = if guarded is some(x) { min(x + shown[x].width, shown.size) } else { 0 }
-  cheapest = cheapest_slides(keys[start..], Goal.new(wanted[start..], @erases_in_color))
+  cheapest = cheapest_slides(keys[start..], @goal(y).from(start))
   slides = Moves { shifts: placed(cheapest.shifts, start, shown.size), saving: cheapest.saving }
   @known[row] = slides
   slides
@@ -87,7 +98,6 @@ fn cheapest_slides(shown: [u64], goal: Goal) -> Moves {
 
   in_place = goal.costs_over(shown, 0)
   runs = moved_runs(shown, goal.keys, shortest_run(shown.size))
-
   guesses = likely_offsets(runs, running_totals(in_place))
   if guesses.is_empty() { return Moves {} }
 
@@ -119,64 +129,4 @@ fn likely_offsets(runs: [Run], totals: [Cost]) -> List<Offset> {
   offsets.sort_by(offset => (-(savings.get(offset) else 0), offset.abs()))
   offsets.truncate(max_offsets)
   offsets
-}
-
-// The row that's wanted, in a form that's quick to cost at several offsets. From column `used` on,
-// it can be erased at once.
-type Goal { keys: List<u64>, sizes: List<CellSize>, used: Size }
-  claim @sizes.size == @keys.size, @used <= @keys.size
-
-// The bytes of a cell's text, and of changing to its style from that of the cell before.
-data CellSize { text: Cost, style: Cost, is_erasable: Bool }
-
-fn Goal.new(cells: [Cell], erases_in_color: Bool) -> Goal {
-  claim never panics
-  claim result.keys.size == cells.size
-
-  sizes = List.filled_by(cells.size, x => CellSize {
-    text: text_size(cells[x]),
-    style: change_size(if x > 0 { cells[x - 1].style } else { plain }, cells[x].style),
-    is_erasable: is_erasable(cells[x], erases_in_color),
-  })
-
-  var used = cells.size
-  while used > 0 and sizes[used - 1].is_erasable and cells[used - 1] == cells[cells.size - 1] {
-    used -= 1
-  }
-
-  Goal { keys: cells.map(key_of), sizes, used }
-}
-
-// Returns the cost of painting each cell over the old one that's an offset to its right, or over a
-// blank one if there's none. That includes getting there from the last one that's painted.
-fn Goal.costs_over(self, shown: [u64], offset: Offset) -> List<Cost> {
-  claim never panics
-  claim result.size == @keys.size
-
-  var costs = List<Cost>.filled(@keys.size, 0), gap = 0, styling: Cost = 0
-  var blanking: Cost = 0  // What the run of blanks that x is in has cost so far.
-  for x, size in @sizes {
-    if size.style > 0 { styling = size.style }
-    if size.style > 0 or not size.is_erasable { blanking = 0 }
-    if @keys[x] == (shown.get(x + offset) else blank_key) {
-      gap += 1
-      continue
-    }
-
-    if x >= @used {
-      costs[@keys.size - 1] = skip_size(gap) + erase_cost
-      break
-    }
-
-    var cost = size.text.saturating_add(skip_size(gap))
-    if size.is_erasable {
-      cost = min(cost, most_spaces - blanking)
-      blanking += cost
-    }
-
-    costs[x] = cost.saturating_add(styling)
-    (gap, styling) = (0, 0)
-  }
-
-  costs
 }

@@ -6,7 +6,7 @@ import ./grid { Grid }
 import ./moving { is_same_update, is_showing, scroll_panes, slide_and_paint }
 import ./painter { Options, Painter }
 import ./panes { Panes, plan_panes }
-import ./paths { Moves, Shift, all_fit }
+import ./paths { Shift, all_fit }
 import ./row { Row }
 import ./scrolling { Scrolls }
 import ./showing {
@@ -88,14 +88,6 @@ fn by_any_moves(
   claim if result is some(output) { draws(showing(before, options), output, after) }
 
   var slider = Slider.new(after, options.erases_in_color)
-  rows = if scrolls is some(found) {
-    found.plan_around(slide_savings(before, after, shifts, edit slider))
-  } else {
-    Moves {}
-  }
-
-  // Painting is slow, so only one start is tried. Panes can do what whole rows can, and aren't
-  // passed over unless the estimates are far apart.
   var painter = Painter.resuming(before, options)
   panes = if options.has_left_right_margins {
     plan_panes(before, after, edit slider)
@@ -103,15 +95,24 @@ fn by_any_moves(
     Panes {}
   }
 
-  var has_panes = panes.has_sides and panes.saving > rows.saving / 2
-  var moved = if has_panes {
+  // Painting is slow, so only one start is tried. Panes can do what whole rows can, and aren't
+  // passed over unless the estimates are far apart.
+  starts_with_panes = panes.has_sides and panes.saving > (scrolls?.cheapest.saving else 0) / 2
+  new_shifts = if not starts_with_panes and scrolls is some(found) {
+    found.plan_around(slide_savings(before, after, shifts, edit slider))
+  } else {
+    []
+  }
+
+  var has_panes = starts_with_panes
+  var moved = if starts_with_panes {
     scroll_panes(edit painter, before, panes.panes)
   } else {
-    shift_rows(edit painter, before, rows.shifts)
+    shift_rows(edit painter, before, new_shifts)
   }
 
   // That may have carried a pane along, or left one that overlaps another.
-  if options.has_left_right_margins and (has_panes or not rows.shifts.is_empty()) {
+  if options.has_left_right_margins and (panes.has_sides or not new_shifts.is_empty()) {
     more = plan_panes(moved, after, edit slider).panes
     if not more.is_empty() {
       (moved, has_panes) = (scroll_panes(edit painter, moved, more), true)
@@ -123,18 +124,22 @@ fn by_any_moves(
   paint(painter, moved, sources_after([], after.height()), after, slides)
 }
 
-// Returns what each row would save by sliding if it stayed where it is. The shifts may carry off a
-// row that has to be written anyway, so only those that they make right are passed over.
+// Returns what each row would save by sliding if it stayed where it is. If the shifts leave no row
+// that could slide, those that they make right aren't searched.
 fn slide_savings(before: Grid, after: Grid, shifts: [Shift], edit slider: Slider) -> List<Cost> {
   require before.width == after.width, before.height() == after.height()
   proved require all_fit(shifts, after.height())
   claim result.size == after.height()
 
   (sources, empty) = (sources_after(shifts, after.height()), Row.new(after.width))
-  List<Cost>.filled_by(after.height(), y => {
-    is_done = shown(before, sources[y], empty) == after.cells(y)
-    if is_done { 0 } else { slider.plan(y, before.cells(y)).saving }
-  })
+  for y, source in sources {
+    if shown(before, source, empty) != after.cells(y)
+        and slider.plan(y, before.cells(y)).saving > 0 {
+      return List<Cost>.filled_by(after.height(), at => slider.plan(at, before.cells(at)).saving)
+    }
+  }
+
+  List<Cost>.filled(after.height(), 0)
 }
 
 // Carries out the shifts, and then paints whatever differs.

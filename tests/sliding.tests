@@ -95,3 +95,18 @@ test "a row is scrolled and typed into in one frame" {
 
   expect checked_diff(before, after) == "^[10H\n^[5;11H^[@X"
 }
+
+test "rows are slid if that's shorter than a scroll that would show the same" {
+  left = each(0, 20)
+  frames = [0, 12].map(step => {
+    var frame = Grid.new(100, 24)
+    for y in 0..24 {
+      frame.write(0, y, line(37 * y, 0, left))
+      frame.write(left, y, line(0, step + y, 100))
+    }
+
+    frame
+  })
+
+  expect checked_size(frames[0], frames[1], has_left_right_margins: each(false, true)) <= 24 * 30
+}
