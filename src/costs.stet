@@ -8,7 +8,7 @@ import ./style { change_size, plain }
 // These are typical sizes in bytes, and each includes a cursor move. Their sums saturate, since an
 // estimate that's too large for an Int is no better than the largest.
 pub const shift_cost = 7
-pub const row_start_cost = 3
+const row_start_cost = 3
 pub const erase_cost = 3
 
 // A move along the row, as is needed after a cell of disputed width.

@@ -33,12 +33,12 @@ pub fn Goal.new(cells: [Cell], erases_in_color: Bool) -> Goal {
   Goal { keys: cells.map(key_of), sizes, used }
 }
 
-// Returns the part of the row from a column on.
-pub fn Goal.from(self, start: Size) -> Goal {
-  require start <= @keys.size
-  claim result.keys.size == @keys.size - start
+pub fn Goal.part(self, start: Size, end: Size) -> Goal {
+  require start <= end <= @keys.size
+  claim result.keys.size == end - start
 
-  Goal { keys: copy @keys[start..], sizes: copy @sizes[start..], used: max(@used - start, 0) }
+  used = @used.clamp(start, end) - start
+  Goal { keys: copy @keys[start..end], sizes: copy @sizes[start..end], used }
 }
 
 // Returns the cost of painting each cell over the old one that's an offset to its right, or over a

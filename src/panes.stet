@@ -21,6 +21,9 @@ const scroll_cost = 13
 const sides_cost = 20
 const parting_cost = 16
 
+// A pane's row is costed with this many columns on either side, whose changes it may join up with.
+const context = 8
+
 // Slides that have to go round a pane take about this many more bytes in each row.
 const detour_cost = 24
 
@@ -220,7 +223,8 @@ fn Search.saving(self, pane: Pane, edit slider: Slider) -> Int? {
 
 // Estimates the bytes that are saved in row y, if the pane's columns are brought from another row.
 fn Search.row_saving(self, pane: Pane, y: Size, brought: [u64], edit slider: Slider) -> Int {
+  (left, right) = (max(pane.left - context, 0), min(pane.right + context, @columns.size))
   shown = @rows[y]
-  moved = shown[..pane.left] + brought[pane.left..pane.right] + shown[pane.right..]
-  slider.painting_cost(y, shown) - slider.painting_cost(y, moved)
+  moved = shown[left..pane.left] + brought[pane.left..pane.right] + shown[pane.right..right]
+  slider.painting_cost(y, left, shown[left..right]) - slider.painting_cost(y, left, moved)
 }

@@ -7,13 +7,12 @@ import ./bands { Band }
 import ./costs { Cost, row_cost, shift_cost }
 import ./grid { Grid }
 import ./offsets { guess }
-import ./paths { Moves, Offset, Shift, all_fit, is_increasing, lanes_for, line_up }
+import ./paths { Offset, Shift, all_fit, is_increasing, lanes_for, line_up }
 import ./row { Row }
 
 // What it would cost to paint each row, at each offset that's worth trying.
 pub type Scrolls {
   pub readonly height: Size,
-  pub readonly cheapest: Moves,
   offsets: List<Offset>,
   costs: List<List<Cost>>,
   afresh: List<Cost>,
@@ -21,7 +20,6 @@ pub type Scrolls {
 }
   claim is_increasing(@offsets), @offsets.has(0), @costs.size == @offsets.size
   claim @afresh.size == @height, every lane in @costs { lane.size == @height }
-  claim all_fit(@cheapest.shifts, @height)
   claim if @only_band is some(band) { band.offset != 0 }
 
 // Returns none if no row seems to have moved.
@@ -39,8 +37,7 @@ pub fn Scrolls.find(before: Grid, after: Grid, erases_in_color: Bool) -> Scrolls
     y => row_cost(empty.cells, after.cells(y), erases_in_color),
   )
   costs = offsets.map(offset => row_costs(before, after, offset, afresh, erases_in_color))
-  cheapest = line_up(offsets, costs, afresh, shift_cost)
-  Scrolls { height: after.height(), cheapest, offsets, costs, afresh, only_band: guesses.only_band }
+  Scrolls { height: after.height(), offsets, costs, afresh, only_band: guesses.only_band }
 }
 
 // Returns the plans that are worth trying, each with its shifts in the order that they're to be
@@ -49,7 +46,7 @@ pub fn Scrolls.plans(self) -> List<List<Shift>> {
   claim never panics
   claim every plan in result { all_fit(plan, @height) }
 
-  var plans: List<List<Shift>> = [@cheapest.shifts]
+  var plans: List<List<Shift>> = [line_up(@offsets, @costs, @afresh, shift_cost).shifts]
 
   // The estimates may be out, so if one band moved, just scrolling that is tried too.
   if @only_band is some(band) { plans.push_unique(shifts_for(band, @height)) }

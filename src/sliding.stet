@@ -2,7 +2,7 @@
 // written again. Such a shift within a row is called a slide.
 
 import ./cell { Cell, has_disputed_width }
-import ./costs { Cost, row_start_cost, running_totals }
+import ./costs { Cost, running_totals }
 import ./goal { Goal }
 import ./grid { Grid }
 import ./paths { Moves, Offset, Shift, all_fit, lanes_for, line_up }
@@ -12,12 +12,13 @@ import ./runs { Run, hash_of, key_of, moved_runs, shortest_run }
 // Each offset costs a comparison of the two rows.
 const max_offsets = 4
 
-// The typical bytes of a slide, with the move to it.
+// The typical bytes of a slide with the move to it, and of a move to any cell.
 const slide_cost = 8
+const place_cost = 4
 
-// What chance may seem to save in a long row.
-const chance_bytes = 12
-const chance_cells = 4
+// What chance may seem to save in any long row, and how many offsets may be better than chance.
+const chance_saving = 12
+const chance_rank = 12
 
 // Plans the slides that lead to one frame. A row may be asked about before and after a scroll, so
 // the plans are kept, by the row and a hash of what it shows.
@@ -36,12 +37,15 @@ fn Slider.goal(edit self, y: Size) -> edit Goal {
   @goals.get_or_insert_by(y, () => Goal.new(@after.cells(y), @erases_in_color))
 }
 
-// Estimates the bytes that it takes to get to row y and paint it, if it shows cells with these
-// keys.
-pub fn Slider.painting_cost(edit self, y: Size, shown: [u64]) -> Cost {
+// Estimates the bytes that it takes to get to a part of row y and paint it, if from `start` on it
+// shows cells with these keys.
+pub fn Slider.painting_cost(edit self, y: Size, start: Size, shown: [u64]) -> Cost {
   var total: Cost = 0
-  for cost in @goal(y).costs_over(shown, 0) { total = total.saturating_add(cost) }
-  if total == 0 { 0 } else { total.saturating_add(row_start_cost) }
+  for cost in @goal(y).part(start, start + shown.size).costs_over(shown, 0) {
+    total = total.saturating_add(cost)
+  }
+
+  if total == 0 { 0 } else { total.saturating_add(place_cost) }
 }
 
 // Returns the slides that are worth making in row y, if it shows these cells.
@@ -55,7 +59,7 @@ pub fn Slider.plan(edit self, y: Size, shown: [Cell]) -> Moves {
   // Only what's right of every guarded character can be moved.
   guarded = shown.find_last_where(cell => has_disputed_width(cell))
   start = if guarded is some(x) { min(x + shown[x].width, shown.size) } else { 0 }
-  cheapest = cheapest_slides(keys[start..], @goal(y).from(start))
+  cheapest = cheapest_slides(keys[start..], @goal(y).part(start, shown.size))
   slides = Moves { shifts: placed(cheapest.shifts, start, shown.size), saving: cheapest.saving }
   @known[row] = slides
   slides
@@ -121,12 +125,11 @@ fn likely_offsets(runs: [Run], totals: [Cost]) -> List<Offset> {
     }
   }
 
-  // Short runs match by chance in a row that's mostly new, and would save little.
-  total = totals[totals.size - 1]
-  least = min(total / 16, max(chance_bytes, chance_cells.saturating_mul(total / totals.size)))
-  savings.retain((_, saving) => saving > least)
-  var offsets = savings.keys()
-  offsets.sort_by(offset => (-(savings.get(offset) else 0), offset.abs()))
-  offsets.truncate(max_offsets)
-  offsets
+  var ranked = savings.entry_list()
+  ranked.sort_by(entry => (-entry.value, entry.key.abs()))
+
+  // Short runs match by chance in a row that's mostly new, and longer ones if its cells are alike.
+  by_chance = (ranked.get(chance_rank)?.value else 0).saturating_mul(3)
+  least = max(min(totals[totals.size - 1] / 16, chance_saving), by_chance)
+  ranked.first_items(max_offsets).filter(entry => entry.value > least).map(entry => entry.key)
 }

@@ -6,7 +6,7 @@ import ./grid { Grid }
 import ./moving { is_same_update, is_showing, scroll_panes, slide_and_paint }
 import ./painter { Options, Painter }
 import ./panes { Panes, plan_panes }
-import ./paths { Shift, all_fit }
+import ./paths { Moves, Shift, all_fit }
 import ./row { Row }
 import ./scrolling { Scrolls }
 import ./showing {
@@ -45,45 +45,44 @@ pub fn diff(before: Grid, after: Grid, options: Options) -> Text {
   }
 
   scrolls = Scrolls.find(before, after, options.erases_in_color)
-  var (best, shifts) = by_whole_rows(before, after, scrolls, options)
-  if by_any_moves(before, after, scrolls, shifts, options) is some(output) {
+  var (best, rows) = by_whole_rows(before, after, scrolls, options)
+  if by_any_moves(before, after, scrolls, rows, options) is some(output) {
     best = shorter(best, output)
   }
 
   shorter(best, redraw(after, options))
 }
 
-// Returns the shortest update that moves nothing but whole rows, and its shifts.
-fn by_whole_rows(
-  before: Grid,
-  after: Grid,
-  scrolls: Scrolls?,
-  options: Options,
-) -> (Text, List<Shift>) {
+// Returns the shortest update that moves nothing but whole rows, and its moves.
+fn by_whole_rows(before: Grid, after: Grid, scrolls: Scrolls?, options: Options) -> (Text, Moves) {
   require before.width == after.width, before.height() == after.height()
   proved require after.width > 0, if scrolls is some(found) { found.height == after.height() }
-  claim draws(showing(before, options), result.0, after), all_fit(result.1, after.height())
+  claim draws(showing(before, options), result.0, after), all_fit(result.1.shifts, after.height())
 
-  var best = patch(before, after, [], options), best_shifts = List<Shift>()
+  var best = patch(before, after, [], options), moves = Moves {}
+  in_place = best.size
   for shifts in scrolls.map(found => found.plans()) else [] {
     output = patch(before, after, shifts, options)
-    if output.size < best.size { (best, best_shifts) = (output, shifts) }
+    if output.size < best.size {
+      moves = Moves { shifts, saving: in_place - output.size }
+      best = output
+    }
   }
 
-  (best, best_shifts)
+  (best, moves)
 }
 
 // Returns an update that slides cells or scrolls panes, or none if that doesn't seem to pay.
-// `shifts` are the best for an update that does neither.
+// `rows` are the best moves for an update that does neither.
 fn by_any_moves(
   before: Grid,
   after: Grid,
   scrolls: Scrolls?,
-  shifts: [Shift],
+  rows: Moves,
   options: Options,
 ) -> Text? {
   require before.width == after.width, before.height() == after.height()
-  proved require after.width > 0, all_fit(shifts, after.height())
+  proved require after.width > 0, all_fit(rows.shifts, after.height())
   proved require if scrolls is some(found) { found.height == after.height() }
   claim if result is some(output) { draws(showing(before, options), output, after) }
 
@@ -96,10 +95,10 @@ fn by_any_moves(
   }
 
   // Painting is slow, so only one start is tried. Panes can do what whole rows can, and aren't
-  // passed over unless the estimates are far apart.
-  starts_with_panes = panes.has_sides and panes.saving > (scrolls?.cheapest.saving else 0) / 2
+  // passed over unless they seem to save much less.
+  starts_with_panes = panes.has_sides and panes.saving > rows.saving / 2
   new_shifts = if not starts_with_panes and scrolls is some(found) {
-    found.plan_around(slide_savings(before, after, shifts, edit slider))
+    found.plan_around(slide_savings(before, after, rows.shifts, edit slider))
   } else {
     []
   }
