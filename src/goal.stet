@@ -1,7 +1,7 @@
 // A row that's wanted, in a form that's quick to cost over many different rows that it could be
 // painted on. Those are given as the keys of their cells.
 
-import ./cell { Cell, text_size }
+import ./cell { Cell, blank, text_size }
 import ./costs { Cost, erase_cost, most_spaces }
 import ./erasing { is_erasable, skip_size }
 import ./paths { Offset }
@@ -12,17 +12,26 @@ import ./style { change_size, plain }
 pub type Goal { pub readonly keys: List<u64>, sizes: List<CellSize>, used: Size }
   claim @sizes.size == @keys.size, @used <= @keys.size
 
-// The bytes of a cell's text, and of changing to its style from that of the cell before.
-data CellSize { text: Cost, style: Cost, is_erasable: Bool }
+// The bytes of a cell's text, and of changing to its style where that began. `style` is the key of
+// a blank in that style.
+data CellSize { text: Cost, styling: Cost, style: u64, is_erasable: Bool }
 
 pub fn Goal.new(cells: [Cell], erases_in_color: Bool) -> Goal {
   claim never panics
   claim result.keys.size == cells.size
 
-  sizes = List.filled_by(cells.size, x => CellSize {
-    text: text_size(cells[x]),
-    style: change_size(if x > 0 { cells[x - 1].style } else { plain }, cells[x].style),
-    is_erasable: is_erasable(cells[x], erases_in_color),
+  var pen = plain, style = blank_key, styling: Cost = 0
+  sizes = cells.map(cell => {
+    if cell.style != pen {
+      (pen, style, styling) = (cell.style, key_of(blank(cell.style)), change_size(pen, cell.style))
+    }
+
+    CellSize {
+      text: text_size(cell),
+      styling,
+      style,
+      is_erasable: is_erasable(cell, erases_in_color),
+    }
   })
 
   var used = cells.size
@@ -47,18 +56,18 @@ pub fn Goal.costs_over(self, shown: [u64], offset: Offset) -> List<Cost> {
   claim never panics
   claim result.size == @keys.size
 
-  var costs = List<Cost>.filled(@keys.size, 0), gap = 0, styling: Cost = 0
+  var costs = List<Cost>.filled(@keys.size, 0), gap = 0, pen = blank_key
   var blanking: Cost = 0  // What the run of blanks that x is in has cost so far.
   for x, size in @sizes {
-    if size.style > 0 { styling = size.style }
-    if size.style > 0 or not size.is_erasable { blanking = 0 }
+    if size.style != pen or not size.is_erasable { blanking = 0 }
     if @keys[x] == (shown.get(x + offset) else blank_key) {
       gap += 1
       continue
     }
 
+    styling = if size.style == pen { 0 } else { size.styling }
     if x >= @used {
-      costs[@keys.size - 1] = skip_size(gap) + erase_cost
+      costs[@keys.size - 1] = styling.saturating_add(skip_size(gap) + erase_cost)
       break
     }
 
@@ -69,7 +78,7 @@ pub fn Goal.costs_over(self, shown: [u64], offset: Offset) -> List<Cost> {
     }
 
     costs[x] = cost.saturating_add(styling)
-    (gap, styling) = (0, 0)
+    (gap, pen) = (0, size.style)
   }
 
   costs

@@ -212,7 +212,8 @@ fn Search.saving(self, pane: Pane, edit slider: Slider) -> Int? {
     for y in pane.top..pane.bottom {
       if (pane.source(y) is none) != is_blanked { continue }
       slid = slider.slid(y, @before.cells(y)) else continue
-      sliding = sliding.saturating_add(max(@row_saving(pane, y, slid.map(key_of), edit slider), 0))
+      in_pane = @row_saving(pane, y, slid.map(key_of), edit slider)
+      sliding = sliding.saturating_add(in_pane.clamp(0, slider.plan(y, @before.cells(y)).saving))
     }
 
     if sliding == 0 and saving / detour_cost >= pane.bottom - pane.top { break }
