@@ -66,6 +66,7 @@ fn is_disputed_part(c: Char) -> Bool {
     '\0'..='\u{7f}' => false
     '\u{200d}' | '\u{fe0e}' | '\u{fe0f}' => true  // The joiner, and the text and emoji selectors.
     '\u{1f1e6}'..='\u{1f1ff}' | '\u{1f3fb}'..='\u{1f3ff}' => true  // Flag letters and skin tones.
+    _ if is_symbol_or_ideograph(c) => is_unsettled(c)
     else => may_take_no_columns(c) or may_be_visible(c) or is_unsettled(c)
   }
 }
@@ -110,9 +111,7 @@ fn is_number_sign(c: Char) -> Bool {
 
 // Some terminals draw a format character, such as a tag in the flag of Scotland.
 fn may_be_visible(c: Char) -> Bool {
-  not is_symbol_or_ideograph(c)
-    and unicode.category(c) is :format
-    and c is not '\u{200c}' | '\u{200d}'
+  unicode.category(c) is :format and c is not '\u{200c}' | '\u{200d}'
 }
 
 // Returns true if the cell has one column, and a terminal may give its first character two. No

@@ -56,3 +56,11 @@ test "no mark, joiner or modifier makes a cell of the wrong width" {
     }
   }
 }
+
+test "no symbol or ideograph is a vowel sign or a format character" {
+  for code in 0..0x1_0000 {
+    if Char.of(u32(code)) is some(c) and is_symbol_or_ideograph(c) {
+      expect unicode.category(c) is not :spacing_mark | :format
+    }
+  }
+}

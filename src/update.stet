@@ -5,6 +5,7 @@ import ./costs { Cost }
 import ./grid { Grid }
 import ./moving { is_same_update, is_showing, scroll_panes, slide_and_paint }
 import ./painter { Options, Painter }
+import ./pane { Pane }
 import ./panes { Panes, plan_panes }
 import ./paths { Moves, Shift, all_fit }
 import ./row { Row }
@@ -45,12 +46,8 @@ pub fn diff(before: Grid, after: Grid, options: Options) -> Text {
   }
 
   scrolls = Scrolls.find(before, after, options.erases_in_color)
-  var (best, rows) = by_whole_rows(before, after, scrolls, options)
-  if by_any_moves(before, after, scrolls, rows, options) is some(output) {
-    best = shorter(best, output)
-  }
-
-  shorter(best, redraw(after, options))
+  (plainest, rows) = by_whole_rows(before, after, scrolls, options)
+  shorter(by_any_moves(before, after, plainest, scrolls, rows, options), redraw(after, options))
 }
 
 // Returns the shortest update that moves nothing but whole rows, and its moves.
@@ -72,54 +69,83 @@ fn by_whole_rows(before: Grid, after: Grid, scrolls: Scrolls?, options: Options)
   (best, moves)
 }
 
-// Returns an update that slides cells or scrolls panes, or none if that doesn't seem to pay.
-// `rows` are the best moves for an update that does neither.
+// Returns an update that slides cells or scrolls panes, if that's shorter than the best one that
+// does neither. `rows` are that one's moves.
 fn by_any_moves(
   before: Grid,
   after: Grid,
+  take plainest: Text,
   scrolls: Scrolls?,
   rows: Moves,
   options: Options,
-) -> Text? {
+) -> Text {
   require before.width == after.width, before.height() == after.height()
   proved require after.width > 0, all_fit(rows.shifts, after.height())
   proved require if scrolls is some(found) { found.height == after.height() }
-  claim if result is some(output) { draws(showing(before, options), output, after) }
+  proved require draws(showing(before, options), plainest, after)
+  claim draws(showing(before, options), result, after), result.size <= (old plainest).size
 
-  var slider = Slider.new(after, options.erases_in_color)
-  var painter = Painter.resuming(before, options)
+  var best = plainest, slider = Slider.new(after, options.erases_in_color)
   panes = if options.has_left_right_margins {
     plan_panes(before, after, edit slider)
   } else {
     Panes {}
   }
 
-  // Painting is slow, so only one start is tried. Panes can do what whole rows can, and aren't
-  // passed over unless they seem to save much less.
-  starts_with_panes = panes.has_sides and panes.saving > rows.saving / 2
-  new_shifts = if not starts_with_panes and scrolls is some(found) {
+  // Painting is slow, so a start that seems to save much less than the other isn't tried.
+  tries_panes = panes.has_sides and panes.saving > rows.saving / 2
+  if tries_panes {
+    if by_moves(before, after, [], panes.panes, true, edit slider, options) is some(output) {
+      best = shorter(best, output)
+    }
+
+    if rows.saving < panes.saving - panes.saving / 4 { return best }
+  }
+
+  shifts = if scrolls is some(found) {
     found.plan_around(slide_savings(before, after, rows.shifts, edit slider))
   } else {
     []
   }
 
-  var has_panes = starts_with_panes
-  var moved = if starts_with_panes {
-    scroll_panes(edit painter, before, panes.panes)
+  looks_for_panes = options.has_left_right_margins
+    and not tries_panes
+    and (panes.has_sides or not shifts.is_empty())
+  output =
+    by_moves(before, after, shifts, [], looks_for_panes, edit slider, options) else return best
+  shorter(best, output)
+}
+
+// Shifts whole rows or else scrolls panes, and then slides and paints each row. Returns none if it
+// would only shift and paint. A look for more panes finds one that was carried along, or that
+// overlaps another.
+fn by_moves(
+  before: Grid,
+  after: Grid,
+  shifts: [Shift],
+  panes: [Pane],
+  looks_for_panes: Bool,
+  edit slider: Slider,
+  options: Options,
+) -> Text? {
+  require before.width == after.width, before.height() == after.height()
+  proved require after.width > 0, all_fit(shifts, after.height())
+  proved require every pane in panes { pane.fits(after.width, after.height()) }
+  proved require options.has_left_right_margins or (panes.is_empty() and not looks_for_panes)
+  claim if result is some(output) { draws(showing(before, options), output, after) }
+
+  var painter = Painter.resuming(before, options)
+  var moved = if panes.is_empty() {
+    shift_rows(edit painter, before, shifts)
   } else {
-    shift_rows(edit painter, before, new_shifts)
+    scroll_panes(edit painter, before, panes)
   }
 
-  // That may have carried a pane along, or left one that overlaps another.
-  if options.has_left_right_margins and (panes.has_sides or not new_shifts.is_empty()) {
-    more = plan_panes(moved, after, edit slider).panes
-    if not more.is_empty() {
-      (moved, has_panes) = (scroll_panes(edit painter, moved, more), true)
-    }
-  }
+  more = if looks_for_panes { plan_panes(moved, after, edit slider).panes } else { [] }
+  if not more.is_empty() { moved = scroll_panes(edit painter, moved, more) }
 
   slides = List.filled_by(after.height(), y => slider.plan(y, moved.cells(y)).shifts)
-  if not has_panes and slides.all(own => own.is_empty()) { return none }
+  if panes.is_empty() and more.is_empty() and slides.all(own => own.is_empty()) { return none }
   paint(painter, moved, sources_after([], after.height()), after, slides)
 }
 

@@ -1,5 +1,4 @@
 import random
-import ./pane { Pane }
 import ./paths { Offset, ShiftKind }
 import ./style { Style }
 import ../tests/emulator { Emulator }

@@ -122,3 +122,17 @@ test "a pane of alike rows scrolls beside one that stays" {
 
   expect size_with_margins(frames[0], frames[1]) <= 88 * distance + 40
 }
+
+test "rows that scroll and slide aren't cut up into panes" {
+  var before = Grid.new(80, 20), after = Grid.new(80, 20)
+  for y in 0..20 {
+    before.write(0, y, line(37 * y, 0, 80))
+    after.write(
+      0,
+      y,
+      line(37 * (y + 2), 0, 20) + line(37 * (y + 2), if y < 10 { 20 } else { 21 }, 60),
+    )
+  }
+
+  expect size_with_margins(before, after) <= checked_size(before, after)
+}
