@@ -8,14 +8,14 @@ import ./erasing { choose_erasure, is_erasable }
 import ./grid { Grid, Position }
 import ./motion { Cursor, command_size, move, route }
 import ./output { Output }
-import ./row { Row, has_whole_characters, left_of, starts_character }
+import ./row { Row, has_whole_characters, is_shifted, left_of, starts_character }
 import ./pane { Pane }
 import ./paths { Shift }
 import ./showing { draws, showing, shows, spots_of, spots_of_frame, used_terminal }
 import ./style { Style, change_size, plain }
 import ./terminal {
-  Terminal, all_garblings, blank_row, can_part, cuts, holds_sign, may_strand_sign, no_margins,
-  printed, spliced, spot_of,
+  Terminal, all_garblings, blank_row, can_part, cuts, holds_sign, may_slide, may_strand_sign,
+  no_margins, printed, spliced, spot_of,
 }
 
 pub data Options {
@@ -167,10 +167,30 @@ pub fn Painter.slide(edit self, y: Size, shift: Shift, edit row: Row) {
   proved require starts_character(row.cells, shift.cut(row.cells.size))
   claim @rows() == was.with_item_at(y, spots_of(row.cells))
 
+  spec cells = row.cells
+  row.shift(shift)
+  proof sliding_spots(cells, row.cells, shift)
   @move_to(Position { x: shift.at, y })
   @set_pen(plain)
   @out.counted(shift.count, if shift.kind is :delete { 'P' } else { '@' })
-  row.shift(shift)
+}
+
+// What's known of a cell that isn't guarded doesn't depend on its column.
+proof fn sliding_spots(was: [Cell], cells: [Cell], shift: Shift) {
+  spec (spots, at, count) = (spots_of(was), shift.at, shift.count)
+
+  require shift.fits(was.size), is_shifted(cells, was, shift), has_whole_characters(was)
+  require every x in shift.at..was.size { not has_disputed_width(was[x]) }
+  require starts_character(was, shift.at), starts_character(was, shift.cut(was.size))
+
+  claim may_slide(spots, at, shift.cut(was.size))
+  claim if shift.kind is :delete {
+    spots_of(cells) == spots[..at] + spots[at + count..] + blank_row(count)
+  }
+
+  claim if shift.kind is :insert {
+    spots_of(cells) == spots[..at] + blank_row(count) + spots[at..was.size - count]
+  }
 }
 
 // Returns true if terminals agree on what the shift does, so long as it cuts no wide character.

@@ -7,6 +7,7 @@
 import ./changes { Column, columns_of }
 import ./grid { Grid }
 import ./pane { Pane }
+import ./paths { Offset }
 import ./row { is_parted }
 import ./runs { blank_key, key_of }
 import ./seeds { Seed, find_seeds }
@@ -33,6 +34,15 @@ type Search {
   columns: List<Column>,
   found: List<Pane> = [],
 }
+  claim @rows.size == @before.height(), every row in @rows { row.size == @before.width }
+  claim @columns.size == @before.width, every column in @columns { column.after.size == @rows.size }
+
+// Unlike one that fits, a pane that's being grown may have just one column.
+spec fn Search.holds(self, pane: Pane) -> Bool {
+  pane.left < pane.right <= @columns.size
+    and pane.bottom <= @rows.size
+    and 0 < pane.offset.abs() < pane.bottom - pane.top
+}
 
 // The saving is over an update that only slides and paints. A pane has sides if it's narrower than
 // the screen.
@@ -40,13 +50,20 @@ pub data Panes { panes: List<Pane> = [], saving: Int = 0, has_sides: Bool = fals
 
 pub fn plan_panes(before: Grid, after: Grid, edit slider: Slider) -> Panes {
   require before.width == after.width, before.height() == after.height()
+  proved require slider.is_for(after)
   claim never panics
+  claim slider.is_for(after)
   claim every pane in result.panes { pane.fits(after.width, after.height()) }
 
   rows = keys_of(before)
   var search = Search { before, columns: columns_of(rows, keys_of(after), after.width), rows }
   var tried = List<Pane>(), total = 0
   for seed in find_seeds(search.columns, after.height()) {
+    invariant slider.is_for(after),
+      search.rows.size == after.height(),
+      search.columns.size == after.width
+    invariant every pane in search.found { pane.fits(after.width, after.height()) }
+
     if tried.size == max_tries { break }
     start = pane_of(seed.x, middle(seed), middle(seed) + 1, seed.run.offset)
     if tried.any(pane => pane.offset == start.offset and pane.overlaps(start)) { continue }
@@ -76,7 +93,7 @@ fn keys_of(frame: Grid) -> List<List<u64>> {
 fn middle(seed: Seed) -> Size { (seed.run.start + seed.run.end) / 2 }
 
 // Returns the pane of one column that brings the rows in start..end from an offset away.
-fn pane_of(x: Size, start: Size, end: Size, offset: Int) -> Pane {
+fn pane_of(x: Size, start: Size, end: Size, offset: Offset) -> Pane {
   Pane { left: x, right: x + 1, top: start + min(offset, 0), bottom: end + max(offset, 0), offset }
 }
 
@@ -84,6 +101,10 @@ fn Search.is_free(self, pane: Pane) -> Bool { not @found.any(other => other.over
 
 // The seed's rows show which columns moved, and those show which rows did.
 fn Search.grown(self, seed: Seed, start: Pane) -> Pane {
+  proved require @holds(start), seed.x < @columns.size, seed.run.fits(@rows.size)
+  claim never panics
+  claim @holds(result)
+
   whole = pane_of(seed.x, seed.run.start, seed.run.end, seed.run.offset)
   wide = @widened(if @is_free(whole) { whole } else { start })
   tall = @heightened(@heightened(Pane { ..start, left: wide.left, right: wide.right }, :up), :down)
@@ -94,6 +115,10 @@ type Side = left | right
 type End = up | down
 
 fn Search.widened(self, pane: Pane) -> Pane {
+  proved require @holds(pane)
+  claim never panics
+  claim @holds(result)
+
   wide = @widened_to(@widened_to(pane, :right), :left)
   if wide.right - wide.left >= 2 { return wide }
 
@@ -110,14 +135,24 @@ fn Search.widened(self, pane: Pane) -> Pane {
 
 // It stops once it has lost so much that a second pane would be cheaper than going on.
 fn Search.widened_to(self, pane: Pane, side: Side) -> Pane {
+  proved require @holds(pane)
+  claim never panics
+  claim @holds(result)
+
   var best = pane, wider = pane, total = 0
   var best_total = -@edge_cost(pane, if side is :left { pane.left } else { pane.right })
-  while total > best_total - scroll_cost - sides_cost {
-    total += @column_gain(pane, if side is :left { wider.left - 1 } else { wider.right }) else break
+  while best_total.saturating_sub(total) < scroll_cost + sides_cost {
+    decreases wider.left + @columns.size - wider.right
+    invariant @holds(wider), @holds(best)
+
+    gain = @column_gain(pane, if side is :left { wider.left - 1 } else { wider.right }) else break
+    total = total.saturating_add(gain)
     if side is :left { wider.left -= 1 } else { wider.right += 1 }
     if total < best_total { continue }
 
-    net = total - @edge_cost(pane, if side is :left { wider.left } else { wider.right })
+    net = total.saturating_sub(
+      @edge_cost(pane, if side is :left { wider.left } else { wider.right })
+    )
     if net > best_total { (best, best_total) = (wider, net) }
   }
 
@@ -126,6 +161,10 @@ fn Search.widened_to(self, pane: Pane, side: Side) -> Pane {
 
 // Returns the cells that are gained by scrolling column x with the pane, or none if it can't be.
 fn Search.column_gain(self, pane: Pane, x: Int) -> Int? {
+  proved require @holds(pane)
+  claim never panics
+  claim if result is not none { 0 <= x < @columns.size }
+
   column = try @columns.get(x)
   if not @is_free(Pane { ..pane, left: x, right: x + 1 }) { return none }
 
@@ -145,6 +184,10 @@ fn Search.column_gain(self, pane: Pane, x: Int) -> Int? {
 // Returns the cost of having a side of the pane just left of column x. The screen's own edges win a
 // tie, since a pane that reaches both needs no left and right margins.
 fn Search.edge_cost(self, pane: Pane, x: Size) -> Int {
+  proved require @holds(pane)
+  claim never panics
+  claim -1 <= result <= parting_cost * @rows.size
+
   if x == 0 or x == @columns.size { return -1 }
 
   var cost = 0
@@ -158,9 +201,16 @@ fn Search.edge_cost(self, pane: Pane, x: Size) -> Int {
 // A few rows that didn't move are taken along, unless they stayed as they were. After more of them
 // than the pane leaves blank, a second pane loses nothing to the first.
 fn Search.heightened(self, pane: Pane, end: End) -> Pane {
+  proved require @holds(pane)
+  claim never panics
+  claim @holds(result)
+
   columns = @columns[pane.left..pane.right]
   var best = pane, taller = pane, total = 0, best_total = 0, misfits = 0
   while misfits <= pane.offset.abs() + 2 {
+    decreases taller.top + @rows.size - taller.bottom
+    invariant @holds(taller), @holds(best), taller.offset == pane.offset
+
     if (if end is :up { taller.top == 0 } else { taller.bottom == @rows.size }) { break }
     if end is :up { taller.top -= 1 } else { taller.bottom += 1 }
     if not @is_free(taller) { break }
@@ -169,15 +219,15 @@ fn Search.heightened(self, pane: Pane, end: End) -> Pane {
     // text.
     added = if end is :up { taller.top } else { taller.bottom - 1 }
     y = if taller.source(added) is none { added - pane.offset } else { added }
-    var gain = 0, spoiled = 0
+    var gain = 0, spoiled = 0, blanking = 0
     for column in columns {
       gain += column.gain(y, y + pane.offset)
       spoiled += Int(column.spoils(y, y + pane.offset))
-      total += column.blanking_gain(added) - column.blanking_gain(y)
+      blanking += column.blanking_gain(added) - column.blanking_gain(y)
     }
 
     if gain < 0 and spoiled > scroll_cost + sides_cost { break }
-    total += max(gain, -spoiled)
+    total = total.saturating_add(max(gain, -spoiled) + blanking)
     if gain < 0 {
       misfits += 1
     } else if total > best_total {
@@ -190,6 +240,10 @@ fn Search.heightened(self, pane: Pane, end: End) -> Pane {
 
 // Estimates the bytes that are saved by scrolling the pane, or returns none if there are none.
 fn Search.saving(self, pane: Pane, edit slider: Slider) -> Int? {
+  proved require @holds(pane), slider.is_for(@before)
+  claim never panics
+  claim slider.is_for(@before)
+
   var saving = -scroll_cost - @edge_cost(pane, pane.left) - @edge_cost(pane, pane.right)
   if pane.right - pane.left < @columns.size { saving -= sides_cost }
 
@@ -224,6 +278,10 @@ fn Search.saving(self, pane: Pane, edit slider: Slider) -> Int? {
 
 // Estimates the bytes that are saved in row y, if the pane's columns are brought from another row.
 fn Search.row_saving(self, pane: Pane, y: Size, brought: [u64], edit slider: Slider) -> Int {
+  proved require @holds(pane), slider.is_for(@before), y < @rows.size, brought.size == @columns.size
+  claim never panics
+  claim slider.is_for(@before)
+
   (left, right) = (max(pane.left - context, 0), min(pane.right + context, @columns.size))
   shown = @rows[y]
   moved = shown[left..pane.left] + brought[pane.left..pane.right] + shown[pane.right..right]

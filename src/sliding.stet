@@ -28,20 +28,41 @@ pub type Slider {
   goals: Map<Size, Goal> = Map(),
   known: Map<(Size, u64), Moves> = Map(),
 }
+  claim every _, goal in @goals { goal.keys.size == @after.width }
+  claim every _, slides in @known { all_fit(slides.shifts, @after.width) }
+  claim every method {
+    @width() == (old self).width() and @height() == (old self).height()
+  }
+
+pub spec fn Slider.width(self) -> Int { @after.width }
+pub spec fn Slider.height(self) -> Int { @after.height() }
+
+pub spec fn Slider.is_for(self, frame: Grid) -> Bool {
+  @width() == frame.width and @height() == frame.height()
+}
 
 pub fn Slider.new(after: Grid, erases_in_color: Bool) -> Slider {
+  claim result.is_for(after)
+
   Slider { after, erases_in_color }
 }
 
-fn Slider.goal(edit self, y: Size) -> edit Goal {
-  @goals.get_or_insert_by(y, () => Goal.new(@after.cells(y), @erases_in_color))
+fn Slider.goal(edit self, y: Size, start: Size, end: Size) -> Goal {
+  proved require y < @height(), start <= end <= @width()
+  claim never panics
+  claim result.keys.size == end - start
+
+  @goals.get_or_insert_by(y, () => Goal.new(@after.cells(y), @erases_in_color)).part(start, end)
 }
 
 // Estimates the bytes that it takes to get to a part of row y and paint it, if from `start` on it
 // shows cells with these keys.
 pub fn Slider.painting_cost(edit self, y: Size, start: Size, shown: [u64]) -> Cost {
+  proved require y < @height(), start + shown.size <= @width()
+  claim never panics
+
   var total: Cost = 0
-  for cost in @goal(y).part(start, start + shown.size).costs_over(shown, 0) {
+  for cost in @goal(y, start, start + shown.size).costs_over(shown, 0) {
     total = total.saturating_add(cost)
   }
 
@@ -50,6 +71,10 @@ pub fn Slider.painting_cost(edit self, y: Size, start: Size, shown: [u64]) -> Co
 
 // Returns the slides that are worth making in row y, if it shows these cells.
 pub fn Slider.plan(edit self, y: Size, shown: [Cell]) -> Moves {
+  proved require y < @height(), shown.size == @width()
+  claim never panics
+  claim all_fit(result.shifts, shown.size)
+
   if shown == @after.cells(y) { return Moves {} }
 
   keys = shown.map(key_of)
@@ -59,7 +84,7 @@ pub fn Slider.plan(edit self, y: Size, shown: [Cell]) -> Moves {
   // Only what's right of every guarded character can be moved.
   guarded = shown.find_last_where(cell => has_disputed_width(cell))
   start = if guarded is some(x) { min(x + shown[x].width, shown.size) } else { 0 }
-  cheapest = cheapest_slides(keys[start..], @goal(y).part(start, shown.size))
+  cheapest = cheapest_slides(keys[start..], @goal(y, start, shown.size))
   slides = Moves { shifts: placed(cheapest.shifts, start, shown.size), saving: cheapest.saving }
   @known[row] = slides
   slides
@@ -67,6 +92,8 @@ pub fn Slider.plan(edit self, y: Size, shown: [Cell]) -> Moves {
 
 // Returns what row y would show after its slides, or none if it has none.
 pub fn Slider.slid(edit self, y: Size, shown: [Cell]) -> List<Cell>? {
+  proved require y < @height(), shown.size == @width()
+  claim never panics
   claim if result is some(cells) { cells.size == shown.size }
 
   slides = @plan(y, shown).shifts

@@ -221,7 +221,7 @@ spec fn Terminal.delete_cells(self, count: Int) -> Terminal? {
 
   (x, y) = (try @x, try @y)
   row = @rows[y]
-  if @pen != plain or x + count > @width or not can_slide(row, x, x + count) { return none }
+  if @pen != plain or x + count > @width or not may_slide(row, x, x + count) { return none }
   Terminal { ..self, rows: @rows.with_item_at(y, row[..x] + row[x + count..] + blank_row(count)) }
 }
 
@@ -231,13 +231,13 @@ spec fn Terminal.insert_cells(self, count: Int) -> Terminal? {
 
   (x, y) = (try @x, try @y)
   (row, end) = (@rows[y], @width - count)
-  if @pen != plain or count > end - x or not can_slide(row, x, end) { return none }
+  if @pen != plain or count > end - x or not may_slide(row, x, end) { return none }
   Terminal { ..self, rows: @rows.with_item_at(y, row[..x] + blank_row(count) + row[x..end]) }
 }
 
 // Returns true if the row can be cut at two columns, and what's from the first on can be moved
 // sideways. How a guarded character is shown depends on its column, so there may be none.
-pub spec fn can_slide(row: [Cell?], start: Int, end: Int) -> Bool {
+pub spec fn may_slide(row: [Cell?], start: Int, end: Int) -> Bool {
   can_part(row, start)
     and can_part(row, end)
     and every x in max(start, 0)..row.size { holds_undisputed(row, x) or cuts(row, x) }

@@ -129,10 +129,12 @@ fn by_moves(
   options: Options,
 ) -> Text? {
   require before.width == after.width, before.height() == after.height()
+  proved require slider.is_for(after)
   proved require after.width > 0, all_fit(shifts, after.height())
   proved require every pane in panes { pane.fits(after.width, after.height()) }
   proved require options.has_left_right_margins or (panes.is_empty() and not looks_for_panes)
   claim if result is some(output) { draws(showing(before, options), output, after) }
+  claim slider.is_for(after)
 
   var painter = Painter.resuming(before, options)
   var moved = if panes.is_empty() {
@@ -153,8 +155,9 @@ fn by_moves(
 // that could slide, those that they make right aren't searched.
 fn slide_savings(before: Grid, after: Grid, shifts: [Shift], edit slider: Slider) -> List<Cost> {
   require before.width == after.width, before.height() == after.height()
+  proved require slider.is_for(after)
   proved require all_fit(shifts, after.height())
-  claim result.size == after.height()
+  claim result.size == after.height(), slider.is_for(after)
 
   (sources, empty) = (sources_after(shifts, after.height()), Row.new(after.width))
   for y, source in sources {
