@@ -41,6 +41,7 @@ pub fn diff(before: Grid, after: Grid, options: Options = Options {}) -> Text {
   claim if has_cells(after) { turns(before, result, after, options) }
   claim if before == after { result == "" }
   claim result.size <= redraw(after, options).size
+  claim result.size <= update.diff_by_whole_rows(before, after, options).size
   claim never panics
   claim terminates
 

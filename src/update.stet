@@ -38,6 +38,7 @@ pub fn redraw(frame: Grid, options: Options) -> Text {
 
 pub fn diff(before: Grid, after: Grid, options: Options) -> Text {
   claim if has_cells(after) { turns(before, result, after, options) }
+  claim result.size <= diff_by_whole_rows(before, after, options).size
 
   proof nothing_changes_nothing(showing(before, options), after)
   if before == after { return "" }
@@ -48,6 +49,18 @@ pub fn diff(before: Grid, after: Grid, options: Options) -> Text {
   scrolls = Scrolls.find(before, after, options.erases_in_color)
   (plainest, rows) = by_whole_rows(before, after, scrolls, options)
   shorter(by_any_moves(before, after, plainest, scrolls, rows, options), redraw(after, options))
+}
+
+// Returns the update that `diff` would if it never slid cells or scrolled panes. It's only here for
+// the claims and the tests to measure against.
+pub fn diff_by_whole_rows(before: Grid, after: Grid, options: Options) -> Text {
+  if before == after { return "" }
+  if before.width != after.width or before.height() != after.height() {
+    return redraw(after, options)
+  }
+
+  scrolls = Scrolls.find(before, after, options.erases_in_color)
+  shorter(by_whole_rows(before, after, scrolls, options).0, redraw(after, options))
 }
 
 // Returns the shortest update that moves nothing but whole rows, and its moves.

@@ -298,3 +298,19 @@ test "panes that moved are scrolled, wherever they are and however far they went
   expect sizes.count(((size, by_scrolling)) => size > by_scrolling + 16 + by_scrolling / 8) <= 10
   expect sizes.all(((size, by_scrolling)) => size <= by_scrolling + 64 + by_scrolling / 4)
 }
+
+// These are the sizes from before text could be moved in any other way.
+test "an update by whole rows is as long as it always was" {
+  blue_pane = Style { background: :indexed(4) }
+  sizes = [
+    (numbers.typing("", false), numbers.typing("X", false)),
+    (numbers.typing("X", false), numbers.typing("", false)),
+    (numbers.labeled_rows(0), numbers.labeled_rows(4)),
+    (numbers.two_charts(0), numbers.two_charts(1)),
+    (numbers.wide_row(""), numbers.wide_row("a")),
+    (numbers.editor(0, 100), numbers.editor(0, 101)),
+    (numbers.editor(0, 100, blue_pane), numbers.editor(2, 99, blue_pane)),
+  ].list().map(((before, after)) => diff_by_whole_rows(before, after, Options {}).size)
+
+  expect sizes == [66, 67, 1943, 1641, 62, 3756, 3784]
+}

@@ -1,8 +1,8 @@
-// Times updates of large grids, and checks that a scroll is found whatever their shape.
+// Times updates of large grids, and checks that moves are found whatever their shape.
 
 import clock { Clock }
 import random
-import screendiff { Grid, Screen, Style, redraw }
+import screendiff { Grid, Options, Screen, Style, redraw }
 
 // Each row is filled with words and colors that depend only on its line number.
 fn page(width: Size, lines: [Int]) -> Grid {
@@ -19,8 +19,8 @@ fn page(width: Size, lines: [Int]) -> Grid {
 }
 
 // Returns the size of the update.
-fn timed_update(name: Str, before: Grid, after: Grid) -> Int {
-  var screen = Screen.new()
+fn timed_update(name: Str, before: Grid, after: Grid, options: Options = Options {}) -> Int {
+  var screen = Screen.new(options)
   _ = screen.update(before)
   start = Clock.monotonic()
   size = screen.update(after).size
@@ -68,6 +68,43 @@ fn finds_scrolls_of_alike_rows(width: Size, height: Size) -> Bool {
   })
 }
 
+// The left half of each row starts at a line and a column of its own, and so does the right half.
+fn two_panes(width: Size, height: Size, left: (Int, Int), right: (Int, Int)) -> Grid {
+  var frame = Grid.new(width, height)
+  for pane, (first, indent) in [left, right] {
+    text = page(width / 2 + indent, List.filled_by(height, y => first + y))
+    for y in 0..height {
+      for x, cell in text.cells(y)[indent..] {
+        if cell.width > 0 {
+          frame.write(pane * width / 2 + x, y, cell.text(), cell.style)
+        }
+      }
+    }
+  }
+
+  frame
+}
+
+fn finds_slides_and_panes(width: Size, height: Size) -> Bool {
+  margins = Options { has_left_right_margins: true }
+  far = 4 * height
+  before = two_panes(width, height, (height, 0), (far, 0))
+  row_size = redraw(before).size / height
+  _ = timed_update(
+    "all new, with margins",
+    before,
+    two_panes(width, height, (2 * far, 0), (3 * far, 0)),
+    margins,
+  )
+
+  // Each row has at most one slide and one new word.
+  slid = two_panes(width, height, (height, 0), (far, 2))
+  scrolled = two_panes(width, height, (height + 1, 0), (far - 1, 0))
+  timed_update("slid", before, slid) <= 40 * height
+    and timed_update("slid, with margins", before, slid, margins) <= 40 * height
+    and timed_update("two panes", before, scrolled, margins) <= 2 * row_size + 100
+}
+
 fn main() -> u8 {
   // A terminal reports each of its dimensions in 16 bits.
   for (width, height) in [(80, 24), (240, 70), (1000, 500), (65_535, 8), (16, 65_535)] {
@@ -78,6 +115,11 @@ fn main() -> u8 {
 
     if not finds_scrolls_of_alike_rows(width, height) {
       Console.print("The scroll took more bytes than two shifts would.")
+      return 1
+    }
+
+    if not finds_slides_and_panes(width, height) {
+      Console.print("The text that moved was written again.")
       return 1
     }
   }
