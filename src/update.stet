@@ -124,6 +124,7 @@ fn by_any_moves(
   looks_for_panes = options.has_left_right_margins
     and not tries_panes
     and (panes.has_sides or not shifts.is_empty())
+  if not looks_for_panes and not has_slides(before, after, shifts, edit slider) { return best }
   output =
     by_moves(before, after, shifts, [], looks_for_panes, edit slider, options) else return best
   shorter(best, output)
@@ -162,6 +163,20 @@ fn by_moves(
   slides = List.filled_by(after.height(), y => slider.plan(y, moved.cells(y)).shifts)
   if panes.is_empty() and more.is_empty() and slides.all(own => own.is_empty()) { return none }
   paint(painter, moved, sources_after([], after.height()), after, slides)
+}
+
+// Returns true if any row could slide after the shifts.
+fn has_slides(before: Grid, after: Grid, shifts: [Shift], edit slider: Slider) -> Bool {
+  require before.width == after.width, before.height() == after.height()
+  proved require slider.is_for(after), all_fit(shifts, after.height())
+  claim slider.is_for(after)
+
+  empty = Row.new(after.width)
+  for y, source in sources_after(shifts, after.height()) {
+    if not slider.plan(y, shown(before, source, empty)).shifts.is_empty() { return true }
+  }
+
+  false
 }
 
 // Returns what each row would save by sliding if it stayed where it is. If the shifts leave no row
