@@ -1,5 +1,5 @@
 # screendiff
-Keeps a full-screen terminal program from flickering on a slow connection. You paint each frame into a grid of styled cells, and the package returns a short run of cursor moves, scrolls and writes that turns the last frame into the new one. It does no input or output itself.
+Keeps a full-screen terminal program from flickering on a slow connection. You paint each frame into a grid of styled cells, and the package returns a short run of cursor moves, scrolls, sideways moves and writes that turns the last frame into the new one. It does no input or output itself.
 
 Add it to a Stet project with `stet add PATH/TO/THIS/FOLDER local/screendiff`.
 
@@ -39,6 +39,16 @@ A `Style` has a `foreground` and a `background`, each `:default`, `:indexed(n)` 
 
 The output is for a terminal that's compatible with xterm and reads UTF-8. A redraw resets its style, scrolling margins, automatic wrapping, insert mode and character set, but no other mode, such as reverse video for the whole screen. If yours erases in the current background color, as most do, pass `Options { erases_in_color: true }` to `Screen.new`, `diff` or `redraw`. Areas that are filled with just a background color then take far fewer bytes.
 
+You never say what moved. Rows that went up or down are scrolled, and a run of cells that went left or right in its row, as in typing or a rolling chart, is moved by deleting and inserting cells.
+
+## Panes
+If your terminal has left and right margins, as xterm does, pass `Options { has_left_right_margins: true }` in the same places. A rectangle that moved up or down is then scrolled by itself, so at 160 × 48, scrolling one of two panes by a line takes about 130 bytes and not thousands. Every update leaves the margins and their mode off. A redraw turns them off too, which adds 6 bytes. Without the option nothing about them is ever sent, so a redraw can't mend them if another program left them on.
+
+To ask a terminal, put it in raw mode and send `ESC [ ? 6 9 $ p` and then `ESC [ c`. Every terminal answers the second, with a sequence that ends in `c`, so read up to that. It has these margins if `ESC [ ? 6 9 ; 1 $ y` or `ESC [ ? 6 9 ; 2 $ y` came first. With another number, or no such answer, leave the option off. tmux 3.3a gives none, whatever terminal it runs in.
+
+If you turn the option on and the terminal has no such margins, it scrolls the full width of a pane's rows. What's beside the pane then moves too, and stays wrong until it's written again or you call `invalidate`. The terminal may also take the margins for a request to save the cursor's position.
+
+## Guarded characters
 Terminals disagree on how wide some characters are, so the package guards these:
 - every character that Unicode 14.0 didn't have, such as 🩷, and every one that's still unassigned;
 - every character whose width has changed since Unicode 14.0, such as ☰;
@@ -50,29 +60,35 @@ A guarded character takes some extra bytes, and may look wrong or be missing in 
 
 A vowel sign in a cell of its own, such as each of the two in ကား, is shown once even on a terminal that gives it no columns, which adds it to the cell on its left. It may be missing only in the first or last column, or beside an emoji or an unsettled character, which is one of the first three kinds above. A soft hyphen or a number sign is missing on a terminal that gives it no columns.
 
-An update of a screen that's full of colored text takes under 1 ms at 80 × 24, and 2 to 8 ms at 240 × 70 (test/large.stet). If many rows are alike, the search for a scroll can take time that grows with the square of the height. That only shows at thousands of rows, and the worst that was found took 8 seconds at 65,535.
+A row isn't moved sideways if it has a guarded character in or right of what would move. In a pane, one scrolls with the rest, unless it's at a side.
+
+## Speed
+An update of a screen that's full of colored text takes about 1 ms at 80 × 24, and 3 to 8 ms at 240 × 70, or up to 10 ms with left and right margins (test/large.stet). With those, a screen of only a few kinds of cell in random order, or of dozens of panes, can take about 15 ms. If many rows are alike, the search for a scroll or a pane can take time that grows with the square of the height. That only shows at thousands of rows, and the worst that was found took 8 seconds at 65,535.
 
 ## What's proved
-- **The output turns the old screen into exactly the new one,** with every character whole and in its style, the cursor as the frame asks, and the style left plain. It never wraps or moves off the screen. `redraw` does that whatever the terminal was showing, even if it was left in insert mode or another character set. The exceptions are the guarded characters' own columns, and a grid with no cells.
+- **The output turns the old screen into exactly the new one,** with every character whole and in its style, the cursor as the frame asks, the style left plain, and no margin left set. That's so whatever was moved, with either option on or off. It never wraps or moves off the screen. `redraw` does that whatever the terminal was showing, even if it was left in insert mode or another character set, or, with `has_left_right_margins`, with those margins on. The exceptions are the guarded characters' own columns, and a grid with no cells.
+- Without `has_left_right_margins`, the output is right on a terminal that has no such margins and refuses any command about them.
 - A vowel sign in a cell of its own is written after the cell on its left and only once, and that cell is written again before the sign is replaced. That leaves out a sign in the first or last column, one that's unsettled, and what's left on a guarded cell.
 - `screen.update` returns `diff` of the last frame and this one, or `redraw` at first and after `invalidate`.
 - An unchanged frame emits nothing.
 - An update is never longer than `redraw` of the same frame. It works out both, and returns the redraw if that's shorter.
+- An update is never longer than it would be if only whole rows were scrolled. It works that one out too.
 - `diff`, `redraw` and `screen.update` always return, and never panic. Nor does making, filling or clearing a grid, placing its cursor, or reading a row that it has. That leaves out running out of memory.
 - A grid never holds half of a wide character. `fill` changes just its rectangle, and blanks the rest of a wide character that it cuts. `write` changes no other row.
 
 ### Where the first proof stops
-It's about the terminal that src/terminal.stet and src/style_codes.stet describe, and src/showing.stet says what it means for that to show a frame. It shows that the output's bytes spell commands which that terminal accepts, and that leave it showing the frame. That terminal refuses what real ones are known to differ on, such as erasing half of a wide character. It lets a guarded character spoil as many columns as its parts could take. One that may get no columns can spoil the cell on its left too: that's the first three kinds, a soft hyphen, a number sign, or a vowel sign in the last column. The other cells are proved right in spite of that. Any other vowel sign in a cell of its own counts as shown, in its column or on the cell to its left, until either is covered.
+It's about the terminal that src/terminal.stet and src/style_codes.stet describe, and src/showing.stet says what it means for that to show a frame. It shows that the output's bytes spell commands which that terminal accepts, and that leave it showing the frame. That terminal refuses what real ones are known to differ on, such as erasing half of a wide character, parting one by a move, or inserting more cells than that pushes along. It lets a guarded character spoil as many columns as its parts could take. One that may get no columns can spoil the cell on its left too: that's the first three kinds, a soft hyphen, a number sign, or a vowel sign in the last column. The other cells are proved right in spite of that. Any other vowel sign in a cell of its own counts as shown, in its column or on the cell to its left, until either is covered.
 
 These are only tested:
-- that real terminals behave like that one, and cut the bytes into the same commands and characters;
+- that real terminals behave like that one, and cut the bytes into the same commands and characters. Left and right margins follow xterm's documentation, and have been run on the emulator but on no real terminal;
 - how wide each character is, and which ones are guarded, since the proof takes both from the package;
 - what a guarded character's own columns show, that one which may be missing is sent at all, and that nothing of earlier text is left there, such as a vowel sign on a soft hyphen;
 - the ways round two faults of tmux: a joiner that's left waiting, and a wide character that's cut in column 0.
 
 ## What's tested, or checked at run time
-- The output is run on a strict emulator, which shares no code with the proof's terminal. The tests have generated runs of frames, every pair of five-column rows of blank, narrow and wide cells, and every scroll of a nine-row screen. The emulator drops the first three kinds of guarded character, adds them to the cell before, or gives them one column or two. It gives soft hyphens, number signs, vowel signs and the tags in flags one column or none, and checks after each update that no vowel sign is missing, doubled or left over. Every character in Unicode is tested for whether it's guarded, and whether it may be left out.
-- test/tmux.stet replays 500 runs on a real tmux, with every attribute and kind of color. It compares the cursor and each column's text as the updates left them. Then it covers the guarded characters, and compares the styles.
-- That output is short is tested: scrolled regions are found, even beside a sidebar or among rows that are all alike, and a redraw is no longer than writing every cell, unless it has guarded characters. An update isn't always the shortest possible, since scrolls are chosen by estimates. One for a band of rows that moved is tested to be within 16 bytes and an eighth of scrolling that band by hand.
+- The output is run on a strict emulator, which shares no code with the proof's terminal. The tests have generated runs of frames, with and without moved runs and rectangles, every pair of five-column rows of blank, narrow and wide cells, and every scroll of a nine-row screen. The emulator drops the first three kinds of guarded character, adds them to the cell before, or gives them one column or two. It gives soft hyphens, number signs, vowel signs and the tags in flags one column or none, and checks after each update that no vowel sign is missing, doubled or left over. Every character in Unicode is tested for whether it's guarded, and whether it may be left out.
+- test/tmux.stet replays about 750 runs on a real tmux, with every attribute and kind of color, and with text that moves sideways. It compares the cursor and each column's text as the updates left them. Then it covers the guarded characters, and compares the styles.
+- That output is short is tested: scrolled regions are found, even beside a sidebar or among rows that are all alike, and a redraw is no longer than writing every cell, unless it has guarded characters. An update isn't always the shortest possible, since scrolls are chosen by estimates. One for a band of rows that moved is tested to be within 16 bytes and an eighth of scrolling that band by hand. So is one for a run that moved sideways, in 2,000 fixed cases, though about one random case in 3,000 misses that.
+- Panes are tested against scrolling them by hand too, and at least 98 in 100 random cases are as close. The others can be a few hundred bytes longer, mostly where two panes of different heights touch and move alike, or where a pane is nearly blank.
 - How `write` and `text_width` cut text into cells, and where `write` puts them, is tested. Each cell is checked as it's made, for taking one column or two and holding no control character, and a failure would panic. For `write` that's proved to be the only place that could. That it never happens, and that `text_width` doesn't panic, are only tested.
 - That painted text is never obeyed as a command rests on that check, and is tested.
