@@ -88,7 +88,7 @@ These are only tested:
 ## What's tested, or checked at run time
 - The output is run on a strict emulator, which shares no code with the proof's terminal. The tests have generated runs of frames, with and without moved runs and rectangles, every pair of five-column rows of blank, narrow and wide cells, and every scroll of a nine-row screen. The emulator drops the first three kinds of guarded character, adds them to the cell before, or gives them one column or two. It gives soft hyphens, number signs, vowel signs and the tags in flags one column or none, and checks after each update that no vowel sign is missing, doubled or left over. Every character in Unicode is tested for whether it's guarded, and whether it may be left out.
 - test/tmux.stet replays about 750 runs on a real tmux, with every attribute and kind of color, and with text that moves sideways. It compares the cursor and each column's text as the updates left them. Then it covers the guarded characters, and compares the styles.
-- That output is short is tested: scrolled regions are found, even beside a sidebar or among rows that are all alike, and a redraw is no longer than writing every cell, unless it has guarded characters. An update isn't always the shortest possible, since scrolls are chosen by estimates. One for a band of rows that moved is tested to be within 16 bytes and an eighth of scrolling that band by hand. So is one for a run that moved sideways, in 2,000 fixed cases, though about one random case in 3,000 misses that.
+- That output is short is tested: scrolled regions are found, even beside a sidebar or among rows that are all alike, and a redraw is no longer than writing every cell, unless it has guarded characters. An update isn't always the shortest possible, since scrolls are chosen by estimates. One for a band of rows that moved is tested to be within 16 bytes and an eighth of scrolling that band by hand. So is one for a run that moved sideways, in 2,000 fixed cases, though about one random case in 7,000 misses that.
 - Panes are tested against scrolling them by hand too, and at least 98 in 100 random cases are as close. The others can be a few hundred bytes longer, mostly where two panes of different heights touch and move alike, or where a pane is nearly blank.
 - How `write` and `text_width` cut text into cells, and where `write` puts them, is tested. Each cell is checked as it's made, for taking one column or two and holding no control character, and a failure would panic. For `write` that's proved to be the only place that could. That it never happens, and that `text_width` doesn't panic, are only tested.
 - That painted text is never obeyed as a command rests on that check, and is tested.

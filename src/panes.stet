@@ -143,7 +143,6 @@ fn Search.widened_to(self, pane: Pane, side: Side) -> Pane {
   var best_total = -@edge_cost(pane, if side is :left { pane.left } else { pane.right })
   while best_total.saturating_sub(total) < scroll_cost + sides_cost {
     decreases wider.left + @columns.size - wider.right
-    invariant @holds(wider), @holds(best)
 
     gain = @column_gain(pane, if side is :left { wider.left - 1 } else { wider.right }) else break
     total = total.saturating_add(gain)

@@ -216,6 +216,7 @@ fn send_shifts(edit painter: Painter, before: Grid, shifts: [Shift]) -> List<Siz
 
   var sources = List<Size?>.filled_by(before.height(), y => y)
   for shift in shifts {
+    // The terminal's rows and their sources are shifted in step.
     invariant is_same_update(painter, old painter), has_sources(painter, before, sources)
 
     painter.shift(shift, before.height())
