@@ -198,6 +198,8 @@ fn with_pane(before: Grid, after: Grid, pane: Pane, erases_in_color: Bool = fals
 
 // Returns the update of a screen of four columns and three rows, in which a pane is scrolled.
 fn scrolled(old_rows: Str, left: Size, bottom: Size, offset: Offset, new_rows: Str) -> Text {
+  require old_rows.count("/") == 2, new_rows.count("/") == 2
+
   (before, after) =
     (frame_of(4, old_rows.split('/').list()), frame_of(4, new_rows.split('/').list()))
   with_pane(before, after, Pane { left, right: 4, top: 0, bottom, offset }).replace("\u{1b}", "^")
