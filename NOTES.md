@@ -1,11 +1,14 @@
 # Notes
 
+## Open question
+- Is U+FFFD right for a control character in a title? A title is meant to go out as I gave it, but a BEL or an ESC in a message's subject would end it early, and the terminal would obey the rest. That breaks rules 5 and 16, so each control character is replaced, as it is in painted text.
+
 ## Rules that must always hold
 1. After I send an update, the terminal shows exactly the frame that I painted, except as rules 6 to 9 allow. The terminal is compatible with xterm, reads UTF-8, and is exactly as large as the grid. Vim's built-in terminal isn't supported.
 2. If my frame hasn't changed, nothing is sent.
 3. An update is never longer than a full redraw. That's the package's own `redraw`, which clears the screen and writes what isn't blank.
 4. I never see half of a wide character, in a grid or on the terminal. That includes the screen's edge, a pane's side and both ends of a run that was moved.
-5. Text that I paint can't take control of the terminal, whoever wrote it.
+5. Text that I paint, or set as a title, can't take control of the terminal, whoever wrote it.
 6. A character of disputed width, such as an emoji that's made of several characters, has the columns that the grid gives it. A terminal that draws it otherwise may show it badly in those columns, and it may lose its marks in the last column. Every other cell is still right, except as rules 8 and 9 allow.
 7. An unsettled character may look wrong, or be missing, in its own columns. It never moves or spoils another cell, misplaces the cursor or scrolls the screen, whether the terminal gives it no columns, one or two, and wherever it stands in its cell, except as rule 8 allows. The unsettled characters are those that Unicode 14.0 didn't have, those whose width has changed since, and U+3248 to U+324F.
 8. Characters of disputed width, including unsettled ones, may spoil each other while they stand side by side, except as rule 9 says.
@@ -15,11 +18,19 @@
 12. Moving text never costs me bytes. No update is longer than it would be if only whole rows were scrolled, apart from the reset of the left and right margins in a redraw.
 13. No update leaves a margin set, or the mode for left and right margins on.
 14. Without `has_left_right_margins`, nothing about those margins is ever sent, and every update is right on a terminal that has none, such as tmux 3.3a.
+15. After an update, the terminal's title is my frame's, if that has a title and any cells.
+16. Sending a title changes no cell and doesn't move the cursor.
+17. If I never set a title, nothing about one is ever sent, and titles cost me no bytes.
 
 ## Other rules
 - A frame includes its cursor, so moving, showing or hiding that is a change. A cursor outside the grid is hidden.
+- A frame includes its title. A new or cleared grid has none, and an empty title isn't the same as none.
+- A title is sent as ESC ] 2 ; then its UTF-8 and then BEL, at the end of the update. It's never clipped, and no character in it is guarded or left out, not even a mark that changes the direction of text.
+- Each control character in a title (U+0000 to U+001F and U+007F to U+009F, so even a tab or a newline) becomes U+FFFD when the title is set, and reads back so.
+- An update sends the title once if the last frame had another or none. A redraw sends it once, even a redraw that's only chosen for being shorter, and its bytes count in that choice. Otherwise it isn't sent again.
+- A frame with no title leaves the terminal's title as it is, so removing one sends nothing.
 - Every update leaves the terminal's style plain. A redraw also resets the scrolling margins, turns automatic wrapping on and insert mode off, and brings back the ordinary character set. With `has_left_right_margins` it turns those off too, which takes 6 bytes. Later updates rely on that.
-- A frame of another size than the last is redrawn in full. A grid with no cells needs no output.
+- A frame of another size than the last is redrawn in full. A grid with no cells needs no output, whatever its title.
 - Painting over half of a wide character turns the other half into a space in the old style. A wide character that's cut by the grid's edge is shown as a space.
 - Characters that take no space are left out if they have nothing to attach to in the same `write`. So are marks that change the direction of text, and a joiner at the end of a cell.
 - A character of ambiguous East Asian width takes one column. A cluster that's wider than two columns is cut into several cells, with each vowel sign in its letter's cell if it fits.
