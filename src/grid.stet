@@ -3,6 +3,7 @@
 import ./cell { Cell, blank, cell_of, each_cell }
 import ./row { Row, has_whole_characters, is_filled }
 import ./style { Style }
+import ./title { is_title, title_of }
 
 // A column and a row, counted from 0 at the top left.
 pub data Position { x: Size, y: Size }
@@ -12,22 +13,25 @@ pub type Grid {
   pub readonly width: Size,
   rows: List<Row>,
   pub readonly cursor: Position?,  // This is none while the cursor is hidden.
+  pub readonly title: Text?,       // With none, the terminal keeps the title that it has.
 }
   claim every row in @rows { row.cells.size == @width }
   claim if @cursor is some(cursor) { cursor.x < @width and cursor.y < @rows.size }
+  claim if @title is some(text) { is_title(text) }
   claim every method { @width == old @width and @rows.size == old @rows.size }
 
 pub Grid is Equal
 
-// Returns a blank grid, with the cursor hidden.
+// Returns a blank grid, with the cursor hidden and no title.
 pub fn Grid.new(width: Size, height: Size) -> Grid {
   claim never panics
   claim result.width == width, result.height() == height, result.cursor is none
+  claim result.title is none
   claim every y in 0..height {
     every cell in result.cells(y) { cell == blank(Style {}) }
   }
 
-  Grid { width, rows: List.filled(height, Row.new(width)), cursor: none }
+  Grid { width, rows: List.filled(height, Row.new(width)), cursor: none, title: none }
 }
 
 internal fn Grid.of_rows(width: Size, take rows: List<Row>) -> Grid {
@@ -35,7 +39,7 @@ internal fn Grid.of_rows(width: Size, take rows: List<Row>) -> Grid {
   claim result.width == width, result.height() == rows.size
   claim every y in 0..rows.size { result.cells(y) == (old rows)[y].cells }
 
-  Grid { width, rows, cursor: none }
+  Grid { width, rows, cursor: none, title: none }
 }
 
 pub fn Grid.height(self) -> Size { @rows.size }
@@ -61,7 +65,7 @@ pub fn Grid.row_text(self, y: Size) -> Text {
 // shown as a space, and a control character, even a tab or a newline, is shown as U+FFFD.
 pub fn Grid.write(edit self, x: Int, y: Int, text: Str, style: Style = Style {}) {
   claim never panics except [cell_of]
-  claim @cursor == old @cursor
+  claim @cursor == old @cursor, @title == old @title
   claim every other in 0..@rows.size { other == y or @rows[other] == (old @rows)[other] }
 
   if not (0 <= y < @height()) { return }
@@ -85,7 +89,7 @@ pub fn Grid.write(edit self, x: Int, y: Int, text: Str, style: Style = Style {})
 // Paints a rectangle with spaces.
 pub fn Grid.fill(edit self, x: Int, y: Int, width: Int, height: Int, style: Style = Style {}) {
   claim never panics
-  claim @cursor == old @cursor
+  claim @cursor == old @cursor, @title == old @title
   claim every row in 0..@rows.size {
     if y <= row < y + height {
       is_filled(@rows[row].cells, (old @rows)[row].cells, x, x + width, style)
@@ -102,19 +106,20 @@ pub fn Grid.fill(edit self, x: Int, y: Int, width: Int, height: Int, style: Styl
 // Makes the grid as it was when it was new.
 pub fn Grid.clear(edit self) {
   claim never panics
-  claim @cursor is none
+  claim @cursor is none, @title is none
   claim every y in 0..@height() {
     every cell in @cells(y) { cell == blank(Style {}) }
   }
 
   @fill(0, 0, @width, @height())
   @hide_cursor()
+  @remove_title()
 }
 
 // A cursor that's outside the grid is hidden.
 pub fn Grid.show_cursor(edit self, x: Int, y: Int) {
   claim never panics
-  claim @rows == old @rows
+  claim @rows == old @rows, @title == old @title
   claim (@cursor is not none) == (0 <= x < @width and 0 <= y < @height())
   claim if @cursor is some(cursor) { cursor.x == x and cursor.y == y }
 
@@ -122,6 +127,23 @@ pub fn Grid.show_cursor(edit self, x: Int, y: Int) {
 }
 
 pub fn Grid.hide_cursor(edit self) { @cursor = none }
+
+// Sets the title of the terminal's window or tab. A control character, even a tab or a newline,
+// becomes U+FFFD.
+pub fn Grid.set_title(edit self, text: Str) {
+  claim never panics
+  claim @rows == old @rows, @cursor == old @cursor
+  claim @title is not none, if is_title(text) { @title == text }
+
+  @title = title_of(text)
+}
+
+pub fn Grid.remove_title(edit self) {
+  claim never panics
+  claim @rows == old @rows, @cursor == old @cursor, @title is none
+
+  @title = none
+}
 
 // Returns the start and the end of the part of a span that lies in 0..limit.
 fn clip(start: Int, size: Int, limit: Size) -> (Size, Size) {

@@ -43,6 +43,7 @@ test "a cleared grid is like a new one" (x: i8, y: i8, text: Str, style: Style) 
   var grid = Grid.new(each(0, 5), each(0, 3))
   grid.write(x, y, text, style)
   grid.show_cursor(x, y)
+  grid.set_title(text)
   grid.clear()
   expect grid == Grid.new(grid.width, grid.height())
 }
@@ -54,6 +55,26 @@ test "a cursor outside the grid is hidden" {
   (x, y) = each((4, 2), (3, 3), (-1, 0), (0, -1))
   grid.show_cursor(x, y)
   expect grid.cursor is none
+}
+
+test "a title stays until it's removed or the grid is cleared" {
+  var grid = Grid.new(4, 3)
+  expect grid.title is none
+  grid.set_title("Mail (3)")
+  expect grid.title == "Mail (3)"
+  grid.write(0, 0, "Inbox 3")
+  grid.fill(0, 0, 4, 3, red)
+  grid.show_cursor(1, 1)
+  grid.hide_cursor()
+  expect grid.title == "Mail (3)"
+  if each(true, false) { grid.clear() } else { grid.remove_title() }
+  expect grid.title is none
+}
+
+test "an empty title is a title" {
+  var grid = Grid.new(4, 3)
+  grid.set_title("")
+  expect grid.title == "" and grid != Grid.new(4, 3)
 }
 
 type Letter = narrow | accented | wide

@@ -42,9 +42,7 @@ pub fn diff(before: Grid, after: Grid, options: Options) -> Text {
 
   proof nothing_changes_nothing(showing(before, options), after)
   if before == after { return "" }
-  if before.width != after.width or before.height() != after.height() {
-    return redraw(after, options)
-  }
+  if not can_patch(before, after) { return redraw(after, options) }
 
   scrolls = Scrolls.find(before, after, options.erases_in_color)
   (plainest, rows) = by_whole_rows(before, after, scrolls, options)
@@ -55,12 +53,16 @@ pub fn diff(before: Grid, after: Grid, options: Options) -> Text {
 // the claims and the tests to measure against.
 pub fn diff_by_whole_rows(before: Grid, after: Grid, options: Options) -> Text {
   if before == after { return "" }
-  if before.width != after.width or before.height() != after.height() {
-    return redraw(after, options)
-  }
+  if not can_patch(before, after) { return redraw(after, options) }
 
   scrolls = Scrolls.find(before, after, options.erases_in_color)
   shorter(by_whole_rows(before, after, scrolls, options).0, redraw(after, options))
+}
+
+// Two grids with no cells can still differ, in their titles.
+fn can_patch(before: Grid, after: Grid) -> Bool {
+  is_same_size = before.width == after.width and before.height() == after.height()
+  is_same_size and after.width > 0 and after.height() > 0
 }
 
 // Returns the shortest update that moves nothing but whole rows, and its moves.
