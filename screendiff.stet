@@ -47,7 +47,9 @@ pub fn diff(before: Grid, after: Grid, options: Options = Options {}) -> Text {
 
   // A change that a person could see is never left out.
   claim if has_cells(after) and result == "" {
-    spots_of_frame(before) == spots_of_frame(after) and before.cursor == after.cursor
+    spots_of_frame(before) == spots_of_frame(after)
+      and before.cursor == after.cursor
+      and (after.title is none or before.title == after.title)
   } by {
     nothing_changes_nothing(showing(before, options), after)
     nothing_changes_nothing(used_terminal(after, options), after)

@@ -5,6 +5,7 @@ import ./cell { Cell, write_text }
 import ./paths { Offset }
 import ./style { Style, plain, write_change }
 import ./terminal { Command, Script, Terminal, all_garblings, no_margins, spelled, spelling }
+import ./title { is_title }
 
 pub type Output {
   text: Text,
@@ -139,6 +140,14 @@ pub fn Output.set_cursor_shown(edit self, is_shown: Bool) {
 
   @text.add(if is_shown { "\u{1b}[?25h" } else { "\u{1b}[?25l" })
   record(edit @sent, edit @terminal, @start, proof_only(:set_mode(25, is_shown)))
+}
+
+pub fn Output.set_title(edit self, title: Text) {
+  proved require @terminal.margins == no_margins(), is_title(title)
+  claim @terminal == Terminal { ..old @terminal, title }
+
+  @text.add("\u{1b}]2;{title}\u{7}")
+  record(edit @sent, edit @terminal, @start, proof_only(:set_title(title)))
 }
 
 pub fn Output.change_style(edit self, from: Style, to: Style) {

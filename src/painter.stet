@@ -34,10 +34,12 @@ pub type Painter {
   pen: Style,
   cursor: Cursor,
   is_cursor_shown: Bool?,
+  title: Text?,  // The terminal's, if that's known.
 }
   // What the painter believes about the terminal is true.
   claim @cursor.is_true_of(@out.terminal), @out.terminal.pen == @pen
   claim @out.terminal.is_cursor_shown == @is_cursor_shown
+  claim @out.terminal.title == @title, @out.start.title == @title
   claim @out.terminal.options == @options
   claim @out.terminal.wraps == true, @out.terminal.margins == no_margins()
   claim @out.terminal.garblings == all_garblings(false)
@@ -64,7 +66,14 @@ pub fn Painter.clearing(frame: Grid, options: Options) -> Painter {
   out.reset_printing()
   out.command('H')
   out.command('J')
-  Painter { options, out, pen: plain, cursor: :at(Position { x: 0, y: 0 }), is_cursor_shown: none }
+  Painter {
+    options,
+    out,
+    pen: plain,
+    cursor: :at(Position { x: 0, y: 0 }),
+    is_cursor_shown: none,
+    title: none,
+  }
 }
 
 // Starts from what an earlier update left. If that hid the cursor, it could be anywhere.
@@ -79,6 +88,7 @@ pub fn Painter.resuming(frame: Grid, options: Options) -> Painter {
     pen: plain,
     cursor: if frame.cursor is some(position) { :at(position) } else { :unknown },
     is_cursor_shown: frame.cursor is not none,
+    title: frame.title,
   }
 }
 
@@ -433,7 +443,7 @@ pub fn Painter.erase_from_row(edit self, y: Size) {
   @out.command('J')
 }
 
-// Leaves the pen plain and the cursor as the frame asks, and returns the whole update.
+// Leaves the pen plain and the cursor and title as the frame asks, and returns the whole update.
 pub fn Painter.finish(take self, frame: Grid) -> Text {
   proved require @width() == frame.width, @rows() == spots_of_frame(frame)
   claim draws(@start(), result, frame)
@@ -442,8 +452,10 @@ pub fn Painter.finish(take self, frame: Grid) -> Text {
   if cursor is some(position) { @reach(position, plain, frame.cells(position.y)) }
   @set_pen(plain)
   is_cursor_shown = @is_cursor_shown
+  has_new_title = frame.title != @title
   var out = take @out
   if is_cursor_shown != (cursor is not none) { out.set_cursor_shown(cursor is not none) }
+  if has_new_title and frame.title is some(title) { out.set_title(title) }
   out.into_text()
 }
 

@@ -18,9 +18,14 @@ pub spec fn turns(before: Grid, output: [u8], after: Grid, options: Options) -> 
 
 pub spec fn has_cells(frame: Grid) -> Bool { frame.width > 0 and frame.height() > 0 }
 
-// Returns true if the output leaves the terminal showing the frame.
+// Returns true if the output leaves the terminal showing the frame. If that has no title, the
+// terminal's is left as it was.
 pub spec fn draws(start: Terminal, output: [u8], frame: Grid) -> Bool {
-  any end: Terminal { start.is_turned_into(output, end) and shows(end, frame) }
+  any end: Terminal {
+    start.is_turned_into(output, end)
+      and shows(end, frame)
+      and (frame.title is not none or end.title == start.title)
+  }
 }
 
 // Every character is whole and in its place, and the terminal is ready for the next update.
@@ -31,6 +36,7 @@ pub spec fn shows(terminal: Terminal, frame: Grid) -> Bool {
   }
 
   if terminal.garblings != all_garblings(false) { return false }
+  if frame.title is not none and terminal.title != frame.title { return false }
   cursor = frame.cursor else return terminal.is_cursor_shown == false
   terminal.is_cursor_shown == true and terminal.x == cursor.x and terminal.y == cursor.y
 }
@@ -49,6 +55,7 @@ pub spec fn showing(frame: Grid, options: Options) -> Terminal {
     wraps: true,
     margins: no_margins(),
     garblings: all_garblings(false),
+    title: frame.title,
     options,
   }
 }
@@ -70,6 +77,7 @@ pub spec fn used_terminal(frame: Grid, options: Options) -> Terminal {
       Margins { ..no_margins(), rows: :unknown }
     },
     garblings: all_garblings(true),
+    title: none,
     options,
   }
 }

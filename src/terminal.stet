@@ -11,6 +11,7 @@ import ./cell { Cell, blank, has_disputed_width, has_unsettled, is_vowel_sign, m
 import ./painter { Options }
 import ./style { Style, plain }
 import ./style_codes { styled }
+import ./title { is_title }
 import ./unsettled { is_unsettled }
 
 pub spec data Terminal {
@@ -23,6 +24,7 @@ pub spec data Terminal {
   wraps: Bool?,
   margins: Margins,
   garblings: Garblings,
+  title: Text?,
   options: Options,  // What it can do.
 }
   where every row in rows { row.size == width },
@@ -62,6 +64,7 @@ pub spec type Command =
   | sequence(List<Int>, u8)
   | set_mode(Int, Bool)
   | ascii_in_g0
+  | set_title(Text)
 
 pub spec fn spelling(command: Command) -> [u8] {
   match command {
@@ -71,6 +74,7 @@ pub spec fn spelling(command: Command) -> [u8] {
     :sequence(numbers, name) => "\u{1b}[" + joined(numbers) + [name]
     :set_mode(mode, is_on) => "\u{1b}[?" + signed_decimal(mode) + if is_on { "h" } else { "l" }
     :ascii_in_g0 => "\u{1b}(B"
+    :set_title(title) => "\u{1b}]2;" + title.bytes + "\u{7}"
   }
 }
 
@@ -136,6 +140,7 @@ pub spec fn Terminal.obey(self, command: Command) -> Terminal? {
     :sequence([count], name) if count >= 1 => @counted(count, name)
     :set_mode(7, is_on) => Terminal { ..self, wraps: is_on }
     :set_mode(25, is_on) => Terminal { ..self, is_cursor_shown: is_on }
+    :set_title(title) if is_title(title) => Terminal { ..self, title }
     else => none
   }
 }

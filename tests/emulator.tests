@@ -43,6 +43,7 @@ pub data Emulator {
   top_and_bottom: (Int, Int)? = none,       // Each pair of margins is a start and an end.
   left_and_right: (Int, Int)? = none,
   allows_left_and_right: Bool = false,
+  title: Text = "left by the shell",
   joins_emoji: Bool = true,
   drawings: Map<Char, Drawing> = Map(),  // Any other character has the width that a grid gives it.
 }
@@ -80,6 +81,7 @@ pub fn Emulator.showing(frame: Grid) -> Emulator {
   }
 
   terminal.pen = Style {}
+  if frame.title is some(title) { terminal.title = title }
   terminal.is_cursor_shown = frame.cursor is not none
   cursor = frame.cursor else Position { x: frame.width - 1, y: frame.height() - 1 }
   terminal.move_to(cursor.x, cursor.y)
@@ -133,6 +135,7 @@ pub fn Emulator.expect_frame(self, frame: Grid) {
   expect @pen == Style {} and @wraps
   expect not @inserts and not @draws_lines[0] and not @is_shifted_out
   expect not @has_margins() and not @allows_left_and_right
+  if frame.title is some(title) { expect @title == title }
   expect @is_cursor_shown == (frame.cursor is not none)
   if frame.cursor is some(cursor) {
     expect Position { x: @x, y: @y } == cursor and not @is_wrap_pending
@@ -193,6 +196,11 @@ pub fn Emulator.feed(edit self, output: Str) {
     unread = rest
     match unread.next_char() {
       none => {}
+      some('\u{1b}') if unread.strip_prefix("]2;") is some(body) => {
+        (title, tail) = unicode.split_prefix_where(body, c => unicode.category(c) is not :control)
+        @title = title
+        unread = tail.strip_prefix("\u{7}") else panic("a title that doesn't end in BEL")
+      }
       some('\u{1b}') => {
         kind = unread.next_char() else panic("an unfinished escape")
         (parameters, tail) = unicode.split_prefix_where(unread, c => kind == '[' and c is '0'..='?')

@@ -2,6 +2,7 @@
 
 import screendiff { Grid, Options, diff, redraw }
 import ./emulator { Emulator }
+import ./lines { titled }
 
 pub fn frame_of(width: Int, lines: [Str]) -> Grid {
   var frame = Grid.new(width, lines.size)
@@ -26,6 +27,8 @@ pub fn checked_diff(before: Grid, after: Grid, options: Options = Options {}) ->
   terminal.feed(output)
   terminal.expect_frame(after)
   expect output.size <= redraw(after, options).size
-  expect output.is_empty() == (before == after)
+
+  // Removing the title is the one change that sends nothing.
+  expect output.is_empty() == (before == after or titled(before, none) == after)
   output.replace("\u{1b}", "^")
 }

@@ -44,3 +44,15 @@ pub fn editor(left: Int, right: Int, right_style: Style = Style {}) -> Grid {
   for y in 1..47 { frame.write(80, y, line(right + y - 1, 0, 80), right_style) }
   frame
 }
+
+pub fn titled(take frame: Grid, title: Str?) -> Grid {
+  if title is some(text) { frame.set_title(text) } else { frame.remove_title() }
+  frame
+}
+
+pub fn inbox(count: Int, title: Str?, width: Size = 20) -> Grid {
+  var frame = Grid.new(width, 2)
+  frame.write(0, 0, "Inbox {count}")
+  frame.show_cursor(2, 1)
+  titled(frame, title)
+}

@@ -4,6 +4,7 @@ import random
 import screendiff { Grid, Options, Style, redraw }
 import ../src/cell { has_disputed_width }
 import ./frames { checked_diff }
+import ./lines { titled }
 import ./plain_style { style_codes }
 import ./random_frames { random_frame, scroll }
 
@@ -24,6 +25,7 @@ fn plain_redraw(frame: Grid, options: Options) -> Text {
   }
 
   if pen != Style {} { out.add("^[m") }
+  if frame.title is some(title) { out.add("^]2;{title}\u{7}") }
   out + if frame.cursor is some(at) { "^[{at.y + 1};{at.x + 1}H^[?25h" } else { "^[?25l" }
 }
 
@@ -38,11 +40,11 @@ fn without_disputed(take frame: Grid) -> Grid {
   frame
 }
 
-test "a redraw is no longer than writing every cell" (seed: u32, options: Options) {
+test "a redraw is no longer than writing every cell" (seed: u32, title: Text?, options: Options) {
   var rng = random.new(seed)
   width = 1 + rng.below(40)
   height = 1 + rng.below(12)
-  frame = without_disputed(random_frame(edit rng, width, height))
+  frame = titled(without_disputed(random_frame(edit rng, width, height)), title)
   expect redraw(frame, options).size <= plain_redraw(frame, options).size
 }
 
