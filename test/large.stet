@@ -105,6 +105,20 @@ fn finds_slides_and_panes(width: Size, height: Size) -> Bool {
     and timed_update("two panes", before, scrolled, margins) <= 2 * row_size + 100
 }
 
+fn sends_long_title() -> Bool {
+  before = page(240, List.filled_by(70, y => y))
+  var after = copy before
+  title = "東京; a.txt ".repeat(1_000_000)
+  start = Clock.monotonic()
+  after.set_title(title)
+  Console.print("A title of {title.size} bytes: set in {Clock.monotonic() - start}")
+
+  var typed = copy after
+  typed.write(0, 0, "!")
+  timed_update("new title", before, after) == title.size + 5
+    and timed_update("same title", after, typed) <= 20
+}
+
 fn main() -> u8 {
   // A terminal reports each of its dimensions in 16 bits.
   for (width, height) in [(80, 24), (240, 70), (1000, 500), (65_535, 8), (16, 65_535)] {
@@ -122,6 +136,11 @@ fn main() -> u8 {
       Console.print("The text that moved was written again.")
       return 1
     }
+  }
+
+  if not sends_long_title() {
+    Console.print("The title wasn't sent whole, and just once.")
+    return 1
   }
 
   0

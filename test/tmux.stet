@@ -5,10 +5,12 @@ import io
 import random
 import screendiff { Cell, Grid, Options, Screen }
 import system { Env, any_path }
-import ../tests/lines { editor, indented, labeled_rows, two_charts, typing, wide_row }
+import ../tests/lines {
+  editor, inbox, indented, labeled_rows, titled, two_charts, typing, wide_row,
+}
 import ../tests/plain_style { style_codes }
 import ../tests/random_frames {
-  busy_frame, change, random_frame, rearrange, slight_chars, unsettled_chars,
+  busy_frame, change, random_frame, random_title, rearrange, slight_chars, unsettled_chars,
 }
 
 const random_count = 500
@@ -55,8 +57,8 @@ fn reference(frame: Grid) -> Text {
   out + "\u{1b}[m"
 }
 
-// The last frame of a run, and the same with its masked cells covered.
-data Wanted { frame: Grid, masked: Grid }
+// The last frame of a run, the same with its masked cells covered, and the last title in the run.
+data Wanted { frame: Grid, masked: Grid, title: Text }
 
 // Returns each case's run of frames.
 fn runs_of_frames() -> List<List<Grid>> {
@@ -76,7 +78,10 @@ fn runs_of_frames() -> List<List<Grid>> {
       frames.push(frame)
     }
 
-    runs.push(frames)
+    has_titles = case % 3 == 0
+    runs.push(
+      frames.map(each => titled(each, if has_titles { random_title(edit rng) } else { none }))
+    )
   }
 
   for (first, second) in [
@@ -87,6 +92,10 @@ fn runs_of_frames() -> List<List<Grid>> {
     (wide_row(""), wide_row("a")),
     (indented(0), indented(50)),
     (editor(0, 100), editor(0, 101)),
+    (inbox(3, none), inbox(3, "Mail (3)")),
+    (inbox(3, "Mail (3)"), inbox(4, "Mail (4)")),
+    (Grid.new(4, 1), titled(Grid.new(4, 1), "東京; caf\u{e9}.txt 👍🏽")),
+    (inbox(3, ""), inbox(3, "a\u{7}b\u{1b}[2J\u{18}c\u{1a}d\u{9c}e\r\n\u{7f}")),
   ] {
     // The four get each kind of driver and of erasing.
     runs.grow_by(4, [first, second])
@@ -121,7 +130,8 @@ fn save_case(folder: Path, case: Int, frames: [Grid], edit characters: Set<Char>
   io.save("{folder}/{case}.mask", mask, durable: false)
   io.save("{folder}/{case}.border", border, durable: false)
   io.save("{folder}/{case}.reference", reference(frame), durable: false)
-  Wanted { frame, masked }
+  title = frames.filter_map(each => each.title).last() else "left by the shell"
+  Wanted { frame, masked, title }
 }
 
 fn read_widths(folder: Path) -> Map<Char, Int> {
@@ -193,11 +203,16 @@ fn is_shown_uncovered(folder: Path, case: Int, frame: Grid, widths: Map<Char, In
   true
 }
 
-fn is_shown(folder: Path, case: Int, frame: Grid) -> Bool {
+fn is_shown(folder: Path, case: Int, frame: Grid, title: Str) -> Bool {
   cursor = if frame.cursor is some(at) { "{at.x} {at.y}\n" } else { "hidden\n" }
   text = List.filled_by(frame.height(), y => "{frame.row_text(y).trim_end()}\n").join("")
   styled = io.read_text("{folder}/{case}.wanted")
-  for (kind, wanted) in [("cursor", cursor), ("text", text), ("styled", styled)] {
+  for (kind, wanted) in [
+    ("cursor", cursor),
+    ("text", text),
+    ("styled", styled),
+    ("title", "{title}\n"),
+  ] {
     shown = io.read_text("{folder}/{case}.{kind}")
     if shown != wanted {
       Console.print("Case {case}: tmux has the {kind}\n{shown}in place of\n{wanted}")
@@ -234,8 +249,9 @@ fn main() -> u8 {
 
     var failures = 0
     widths = read_widths(folder)
-    for case, Wanted { frame, masked } in cases {
-      if not is_shown_uncovered(folder, case, frame, widths) or not is_shown(folder, case, masked) {
+    for case, Wanted { frame, masked, title } in cases {
+      if not is_shown_uncovered(folder, case, frame, widths)
+          or not is_shown(folder, case, masked, title) {
         failures += 1
       }
     }

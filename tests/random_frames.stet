@@ -63,6 +63,12 @@ pub fn random_frame(edit rng: random.Rng, width: Int, height: Int) -> Grid {
   frame
 }
 
+// There are few, so that a frame often has the same one as the last.
+pub fn random_title(edit rng: random.Rng) -> Text? {
+  titles: List<Text> = ["", "Mail (3)", "\u{200f}שלום; 👨\u{200d}👩\u{200d}"]
+  titles.get(rng.below(titles.size + 1))
+}
+
 // Makes a few of the changes that a program might make between two frames.
 pub fn change(edit rng: random.Rng, edit frame: Grid) {
   for _ in 0..rng.below(5) {

@@ -29,9 +29,11 @@ for updates in *.updates; do
   if (( case % 2 )); then stty raw -echo opost onlcr; else stty raw -echo; fi
 
   # Each case starts in insert mode, and shifted out, with both character sets drawing lines.
+  printf '\033]2;left by the shell\007'
   printf '\033[4h\033(0\033)0\016'
   show "$case.updates"
   tmux display-message -p '#{?cursor_flag,#{cursor_x} #{cursor_y},hidden}' > "$case.cursor"
+  tmux display-message -p '#{pane_title}' > "$case.title"
   tmux capture-pane -p > "$case.uncovered"
   show "$case.mask"
   tmux capture-pane -p > "$case.text"

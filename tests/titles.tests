@@ -1,7 +1,9 @@
+import random
 import screendiff { Grid, Options, Screen, diff, redraw }
 import ./emulator { Emulator }
 import ./frames { checked_diff, frame_of }
 import ./lines { inbox, titled }
+import ./random_frames { busy_frame, change, random_title, rearrange }
 
 const mail = "\u{1b}]2;Mail (3)\u{7}"
 
@@ -70,4 +72,37 @@ test "nothing in a title is obeyed" (start: Str) {
   var terminal = Emulator.used(20, 2)
   terminal.feed(redraw(frame))
   terminal.expect_frame(frame)
+}
+
+test "a title only adds its own sequence to a run of updates" (seed: u32, options: Options) {
+  var rng = random.new(seed), screen = Screen.new(options), untitled_screen = Screen.new(options)
+  (width, height) = (1 + rng.below(40), 1 + rng.below(12))
+  var frame = busy_frame(edit rng, width, height), last_title: Text? = none
+  var terminal = Emulator { ..Emulator.used(width, height), options }
+  for _ in 0..20 {
+    title = random_title(edit rng)
+    output = screen.update(titled(frame, title))
+    untitled = untitled_screen.update(frame)
+    sequence = if title is some(text) { "\u{1b}]2;{text}\u{7}" } else { "" }
+    if title != last_title or output == redraw(titled(frame, title), options) {
+      expect output == untitled + sequence
+    } else {
+      // Sending the title again can make a redraw the longer way.
+      expect output == untitled or untitled == redraw(frame, options)
+      expect not output.contains("\u{1b}]") and output.size <= untitled.size + sequence.size
+    }
+
+    wanted_title = title else copy terminal.title
+    terminal.feed(output)
+    terminal.expect_frame(frame)
+    expect terminal.title == wanted_title
+
+    last_title = title
+    match rng.below(4) {
+      0 => change(edit rng, edit frame)
+      1 => rearrange(edit rng, edit frame)
+      2 if rng.below(4) == 0 => frame.clear()
+      else => {}
+    }
+  }
 }
