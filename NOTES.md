@@ -1,7 +1,8 @@
 # Notes
 
-## Open question
+## Open questions
 - Is U+FFFD right for a control character in a title? A title is meant to go out as I gave it, but a BEL or an ESC in a message's subject would end it early, and the terminal would obey the rest. That breaks rules 5 and 16, so each control character is replaced, as it is in painted text.
+- Should a title be changed to suit a terminal that would refuse it? tmux 3.3a keeps its old title if the new one has a character that it doesn't know, such as 🩷, so rule 15 fails there. No character in a title is to be guarded, so it's sent as it is.
 
 ## Rules that must always hold
 1. After I send an update, the terminal shows exactly the frame that I painted, except as rules 6 to 9 allow. The terminal is compatible with xterm, reads UTF-8, and is exactly as large as the grid. Vim's built-in terminal isn't supported.
@@ -18,7 +19,7 @@
 12. Moving text never costs me bytes. No update is longer than it would be if only whole rows were scrolled, apart from the reset of the left and right margins in a redraw.
 13. No update leaves a margin set, or the mode for left and right margins on.
 14. Without `has_left_right_margins`, nothing about those margins is ever sent, and every update is right on a terminal that has none, such as tmux 3.3a.
-15. After an update, the terminal's title is my frame's, if that has a title and any cells.
+15. After an update, the terminal's title is my frame's, if that has a title and any cells, and the terminal doesn't refuse it.
 16. Sending a title changes no cell and doesn't move the cursor.
 17. If I never set a title, nothing about one is ever sent, and titles cost me no bytes.
 

@@ -25,11 +25,12 @@ demo/main.stet is a whole program, which asks the terminal for its size and show
 
 | Call | What it does |
 |-|-|
-| `Grid.new(width, height)` | Makes a blank frame with the cursor hidden. Columns and rows count from 0. |
+| `Grid.new(width, height)` | Makes a blank frame with the cursor hidden and no title. Columns and rows count from 0. |
 | `grid.write(x, y, text, style)` | Paints text on one row. What's outside the grid is clipped, and a control character, even a tab, is shown as �. |
 | `grid.fill(x, y, width, height, style)` | Paints a rectangle with spaces. |
 | `grid.show_cursor(x, y)`, `hide_cursor()`, `clear()` | Place the cursor, hide it, or start again. |
-| `grid.cells(y)`, `row_text(y)`, `width`, `height()`, `cursor` | Read the frame back. |
+| `grid.set_title(text)`, `remove_title()` | Give the frame a window title, or take it away, as `clear` does too. |
+| `grid.cells(y)`, `row_text(y)`, `width`, `height()`, `cursor`, `title` | Read the frame back. |
 | `text_width(text)` | Counts the columns that `write` would take. |
 | `screen.update(frame)` | Returns the output to send. Send all of it, in order. |
 | `screen.invalidate()` | Makes the next update a full redraw. Call it after a resize, or if anything else wrote to the terminal. |
@@ -40,6 +41,13 @@ A `Style` has a `foreground` and a `background`, each `:default`, `:indexed(n)` 
 The output is for a terminal that's compatible with xterm and reads UTF-8. A redraw resets its style, scrolling margins, automatic wrapping, insert mode and character set, but no other mode, such as reverse video for the whole screen. If yours erases in the current background color, as most do, pass `Options { erases_in_color: true }` to `Screen.new`, `diff` or `redraw`. Areas that are filled with just a background color then take far fewer bytes.
 
 You never say what moved. Rows that went up or down are scrolled, and a run of cells that went left or right in its row, as in typing or a rolling chart, is moved by deleting and inserting cells.
+
+## Titles
+Call `frame.set_title("Mail (3)")` on each frame to name the terminal's window or tab. It needs no option. The title is sent when it differs from the last frame's, and in every redraw. A frame with no title leaves the terminal's as it is, and an empty title is sent like any other. **The terminal keeps the last title after your program ends,** so give your last frame the one that you want left there.
+
+A title goes out as you gave it, however long it is, except that each control character, even a tab or a newline, becomes � as it's set. So a file's name or a message's subject can't send commands to the terminal. Marks that change the direction of text are kept.
+
+A terminal may be set to ignore titles, or refuse some. tmux 3.3a keeps its old one if the new one has a character that it doesn't know, such as 🩷 or U+2028, or is over about a megabyte.
 
 ## Panes
 If your terminal has left and right margins, as xterm does, pass `Options { has_left_right_margins: true }` in the same places. A rectangle that moved up or down is then scrolled by itself, so at 160 × 48, scrolling one of two panes by a line takes about 130 bytes and not thousands. Every update leaves the margins and their mode off. A redraw turns them off too, which adds 6 bytes. Without the option nothing about them is ever sent, so a redraw can't mend them if another program left them on.
@@ -67,28 +75,31 @@ An update of a screen that's full of colored text takes about 1 ms at 80 × 24, 
 
 ## What's proved
 - **The output turns the old screen into exactly the new one,** with every character whole and in its style, the cursor as the frame asks, the style left plain, and no margin left set. That's so whatever was moved, with either option on or off. It never wraps or moves off the screen. `redraw` does that whatever the terminal was showing, even if it was left in insert mode or another character set, or, with `has_left_right_margins`, with those margins on. The exceptions are the guarded characters' own columns, and a grid with no cells.
+- The output leaves the terminal with the frame's title, if the frame has one and any cells, and all of the above still holds. If a frame has cells and no title, the terminal's is left as it was.
+- A title never holds a control character, and a text that has none is kept exactly.
 - Without `has_left_right_margins`, the output is right on a terminal that has no such margins and refuses any command about them.
 - A vowel sign in a cell of its own is written after the cell on its left and only once, and that cell is written again before the sign is replaced. That leaves out a sign in the first or last column, one that's unsettled, and what's left on a guarded cell.
 - `screen.update` returns `diff` of the last frame and this one, or `redraw` at first and after `invalidate`.
 - An unchanged frame emits nothing.
 - An update is never longer than `redraw` of the same frame. It works out both, and returns the redraw if that's shorter.
 - An update is never longer than it would be if only whole rows were scrolled. It works that one out too.
-- `diff`, `redraw` and `screen.update` always return, and never panic. Nor does making, filling or clearing a grid, placing its cursor, or reading a row that it has. That leaves out running out of memory.
+- `diff`, `redraw` and `screen.update` always return, and never panic. Nor does making, filling or clearing a grid, placing its cursor, setting or removing its title, or reading a row that it has. That leaves out running out of memory.
 - A grid never holds half of a wide character. `fill` changes just its rectangle, and blanks the rest of a wide character that it cuts. `write` changes no other row.
 
 ### Where the first proof stops
 It's about the terminal that src/terminal.stet and src/style_codes.stet describe, and src/showing.stet says what it means for that to show a frame. It shows that the output's bytes spell commands which that terminal accepts, and that leave it showing the frame. That terminal refuses what real ones are known to differ on, such as erasing half of a wide character, parting one by a move, or inserting more cells than that pushes along. It lets a guarded character spoil as many columns as its parts could take. One that may get no columns can spoil the cell on its left too: that's the first three kinds, a soft hyphen, a number sign, or a vowel sign in the last column. The other cells are proved right in spite of that. Any other vowel sign in a cell of its own counts as shown, in its column or on the cell to its left, until either is covered.
 
 These are only tested:
-- that real terminals behave like that one, and cut the bytes into the same commands and characters. Left and right margins follow xterm's documentation, and have been run on the emulator but on no real terminal;
+- that real terminals behave like that one, and cut the bytes into the same commands and characters. That one takes any title that has no control character, and changes nothing else for it. Left and right margins follow xterm's documentation, and have been run on the emulator but on no real terminal;
 - how wide each character is, and which ones are guarded, since the proof takes both from the package;
 - what a guarded character's own columns show, that one which may be missing is sent at all, and that nothing of earlier text is left there, such as a vowel sign on a soft hyphen;
 - the ways round two faults of tmux: a joiner that's left waiting, and a wide character that's cut in column 0.
 
 ## What's tested, or checked at run time
 - The output is run on a strict emulator, which shares no code with the proof's terminal. The tests have generated runs of frames, with and without moved runs and rectangles, every pair of five-column rows of blank, narrow and wide cells, and every scroll of a nine-row screen. The emulator drops the first three kinds of guarded character, adds them to the cell before, or gives them one column or two. It gives soft hyphens, number signs, vowel signs and the tags in flags one column or none, and checks after each update that no vowel sign is missing, doubled or left over. Every character in Unicode is tested for whether it's guarded, and whether it may be left out.
-- test/tmux.stet replays about 750 runs on a real tmux, with every attribute and kind of color, and with text that moves sideways. It compares the cursor and each column's text as the updates left them. Then it covers the guarded characters, and compares the styles.
+- test/tmux.stet replays about 800 runs on a real tmux, with every attribute and kind of color, with text that moves sideways, and with titles. It compares the cursor, the title and each column's text as the updates left them. Then it covers the guarded characters, and compares the styles.
 - That output is short is tested: scrolled regions are found, even beside a sidebar or among rows that are all alike, and a redraw is no longer than writing every cell, unless it has guarded characters. An update isn't always the shortest possible, since scrolls are chosen by estimates. One for a band of rows that moved is tested to be within 16 bytes and an eighth of scrolling that band by hand. So is one for a run that moved sideways, in 2,000 fixed cases, though about one random case in 7,000 misses that.
 - Panes are tested against scrolling them by hand too, and at least 98 in 100 random cases are as close. The others can be a few hundred bytes longer, mostly where two panes of different heights touch and move alike, or where a pane is nearly blank.
+- That a title is sent just once, only when it's new or in a redraw, and adds nothing but its own sequence, is tested on generated runs of frames. So is that removing one sends nothing. Every character in Unicode is tested for whether a title keeps it or has � for it.
 - How `write` and `text_width` cut text into cells, and where `write` puts them, is tested. Each cell is checked as it's made, for taking one column or two and holding no control character, and a failure would panic. For `write` that's proved to be the only place that could. That it never happens, and that `text_width` doesn't panic, are only tested.
 - That painted text is never obeyed as a command rests on that check, and is tested.
