@@ -106,7 +106,8 @@ pub proof fn nothing_changes_nothing(start: Terminal, frame: Grid) {
 
   nothing = Script { commands: [] }
   prove spelled(nothing.commands) == [] and start.run(nothing.commands) == start
-  prove start.is_turned_into([], start)
+
+  // Every command takes some bytes, so no other script is spelled by none.
   prove every script: Script {
     if spelled(script.commands) == [] { script.commands.is_empty() }
   }
