@@ -74,24 +74,31 @@ A row isn't moved sideways if it has a guarded character in or right of what wou
 An update of a screen that's full of colored text takes about 1 ms at 80 × 24, and 3 to 8 ms at 240 × 70, or up to 10 ms with left and right margins (test/large.stet). With those, a screen of only a few kinds of cell in random order, or of dozens of panes, can take about 15 ms. If many rows are alike, the search for a scroll or a pane can take time that grows with the square of the height. That only shows at thousands of rows, and the worst that was found took 8 seconds at 65,535.
 
 ## What's proved
-- **The output turns the old screen into exactly the new one,** with every character whole and in its style, the cursor as the frame asks, the style left plain, and no margin left set. That's so whatever was moved, with either option on or off. It never wraps or moves off the screen. `redraw` does that whatever the terminal was showing, even if it was left in insert mode or another character set, or, with `has_left_right_margins`, with those margins on. The exceptions are the guarded characters' own columns, and a grid with no cells.
-- The output leaves the terminal with the frame's title, if the frame has one and any cells, and all of the above still holds. If a frame has cells and no title, the terminal's is left as it was.
-- A title never holds a control character, and a text that has none is kept exactly.
-- Without `has_left_right_margins`, the output is right on a terminal that has no such margins and refuses any command about them.
-- A vowel sign in a cell of its own is written after the cell on its left and only once, and that cell is written again before the sign is replaced. That leaves out a sign in the first or last column, one that's unsettled, and what's left on a guarded cell.
+About what the terminal shows, on a model of one that's described below:
+- **The output turns the old screen into exactly the new one,** whatever was moved, and with either option on or off. Every character is whole and in its style, and the cursor is as the frame asks. The style is left plain, no margin is left set, and nothing wraps or moves off the screen. This leaves out the guarded characters' own columns, and a grid with no cells.
+- `redraw` does that whatever the terminal was showing, even if it was left in insert mode or another character set. With `has_left_right_margins`, those margins may have been left on too.
+- Without `has_left_right_margins`, no command about those margins is sent.
+- If the frame has a title and any cells, the terminal ends with that title. If it has cells and no title, the terminal's is left as it was.
+- A vowel sign in a cell of its own is shown once, and is gone once it's replaced. This leaves out a sign in the first or last column, an unsettled one, and one that a terminal has added to a guarded cell.
+
+About the package itself:
 - `screen.update` returns `diff` of the last frame and this one, or `redraw` at first and after `invalidate`.
 - An unchanged frame emits nothing.
-- An update is never longer than `redraw` of the same frame. It works out both, and returns the redraw if that's shorter.
-- An update is never longer than it would be if only whole rows were scrolled. It works that one out too.
-- `diff`, `redraw` and `screen.update` always return, and never panic. Nor does making, filling or clearing a grid, placing its cursor, setting or removing its title, or reading a row that it has. That leaves out running out of memory.
+- An update is never longer than `redraw` of the same frame, or than the package's own update that only scrolls whole rows. It works those out too, and returns the shortest. That it finds the moves worth making is only tested.
+- A title never holds a control character, and a text that has none is kept exactly.
 - A grid never holds half of a wide character. `fill` changes just its rectangle, and blanks the rest of a wide character that it cuts. `write` changes no other row.
+- `diff`, `redraw` and `screen.update` always return, and never panic unless memory runs out. With the same exception, there's no panic in making, filling or clearing a grid, placing its cursor, setting or removing its title, or reading a row that it has.
 
-### Where the first proof stops
-It's about the terminal that src/terminal.stet and src/style_codes.stet describe, and src/showing.stet says what it means for that to show a frame. It shows that the output's bytes spell commands which that terminal accepts, and that leave it showing the frame. That terminal refuses what real ones are known to differ on, such as erasing half of a wide character, parting one by a move, or inserting more cells than that pushes along. It lets a guarded character spoil as many columns as its parts could take. One that may get no columns can spoil the cell on its left too: that's the first three kinds, a soft hyphen, a number sign, or a vowel sign in the last column. The other cells are proved right in spite of that. Any other vowel sign in a cell of its own counts as shown, in its column or on the cell to its left, until either is covered.
+### Where the model stops
+src/terminal.stet and src/style_codes.stet describe the model, and src/showing.stet says what it means for it to show a frame. It refuses what real terminals are known to differ on, such as erasing half of a wide character.
+
+It lets a guarded character spoil as many columns as its parts could take. One that may get no columns can spoil the cell on its left too. The other cells are proved right in spite of that. A vowel sign counts as shown if it's in its own column or on the cell to its left.
+
+The proofs take it that the terminal is the grid's size, and that earlier output wasn't cut off partway through a command or a character. After a cut inside an emoji such as 👨‍👩‍👧, even a redraw can be wrong on tmux.
 
 These are only tested:
-- that real terminals behave like that one, and cut the bytes into the same commands and characters. That one takes any title that has no control character, and changes nothing else for it. Left and right margins follow xterm's documentation, and have been run on the emulator but on no real terminal;
-- how wide each character is, and which ones are guarded, since the proof takes both from the package;
+- that real terminals behave like the model, and cut the bytes into the same commands and characters. The model takes any title that has no control character, and any number of accents on a letter, but tmux doesn't. Left and right margins follow xterm's documentation, and have been run on the tests' emulator but on no real terminal;
+- how wide each character is, and which ones are guarded, since the proofs take both from the package;
 - what a guarded character's own columns show, that one which may be missing is sent at all, and that nothing of earlier text is left there, such as a vowel sign on a soft hyphen;
 - the ways round two faults of tmux: a joiner that's left waiting, and a wide character that's cut in column 0.
 
