@@ -68,3 +68,45 @@ The first three are gaps that README.md or NOTES.md names, and each was seen on 
 - **Is it acceptable that a guarded character can vanish without a trace?** "a🩷b" shows as "a  b", and 👨‍👩‍👧‍👦 loses its fourth person.
 - **Should a letter's accents be limited?** tmux keeps 21 bytes of a cell, so an "e" with 12 accents shows 10. The other cells stay right, but rule 1 has no exception for it.
 - **How far may estimates miss on a colored background?** Even when nothing else changed, a nearly blank pane that moved 13 rows took 2,383 bytes where about 925 would do, and a pane of hex digits that moved 31 rows took 3,470 for about 2,720. README.md says "a few hundred".
+
+## 2027-01-07, a second look
+Two bugs were found. One costs bytes, and the other is in the demo. The package itself left no wrong screen on a supported terminal, and nothing panicked.
+
+### What was tried
+- Left and right margins on a real terminal that has them, which is Vim 9.0's. There were 4,000 updates of letters, wide characters and emoji, of which 2,787 scrolled a pane. The text, styles and cursor were right after each, though every run began with margins, origin mode and insert mode left on. With accents added, 4 runs of 40 went wrong. In the one that was traced, Vim wrapped an accent in the last column during a first redraw. README.md doesn't support that terminal, and there's still no xterm here.
+- Real translated text in 146 languages, in two panes that scroll and slide, for about 4,300 updates on tmux 3.3a at up to 301 × 90. The differences that were looked at were all in a guarded character's own columns.
+- The bytes for many bands at once, 4 to 32 panes, a popup over scrolling text, panes in 11 languages, and text that moves two ways at once. In 10,500 updates, turning margins on never cost more than 56 bytes.
+- 4,800 updates with no title, against the package as it was before titles. Each was the same, byte for byte.
+- Times on seven patterns at up to 1,000 × 300, 80 × 5,000 and 10,000 × 24, of which the worst was 0.7 s. Writing a line of ten million characters took 0.6 s.
+- The code points that glibc 2.36 doesn't know, in planes 0 and 1 and a sample of the rest. None is sent unguarded.
+- The demo, resized while it runs, and with no terminal.
+
+### Bugs
+**1. When rows move by more than about eight different distances, some aren't scrolled.** Filtering a list or folding code does that.
+
+```stet
+fn number(n: Int) -> Text { (n * n * n * 7919 % 100_000).zero_pad(5) + " " }
+
+fn list(width: Size, height: Size, lines: [Int]) -> Grid {
+  var frame = Grid.new(width, height)
+  for y, line in lines {
+    frame.write(0, y, List.filled_by(width / 6 - 2, i => number(20 * line + i)).join(""))
+  }
+
+  frame
+}
+```
+
+- Input: with `all = List.filled_by(48, i => i)`, `diff(list(80, 48, all), list(80, 48, all.filter(i => i % 3 != 2)))`. Every third row is removed, and the others close up.
+- Right answer: 125 bytes or fewer. Moving to each removed row and sending ESC [ M, from the bottom up, takes that many, and tmux then shows the frame. NOTES.md says that a band is scrolled where that's shorter, "even if other rows change in the same frame". It gives limits for runs and panes, but none for bands.
+- It did: sent 814 bytes, or 635 with `has_left_right_margins`. At 240 × 70 it sent 6,043, where 181 would do. At 80 × 48, removing every sixth row takes 56 bytes, but every fifth takes 255, where 71 would do. Inserting rows has the same fault.
+
+**2. The demo stays garbled if its window is resized and put back between two frames.** Those are 50 ms apart, so it's rare by hand.
+- Input: run tmp/demo in a 60 × 8 tmux window, and after a second run `tmux resize-window -x 30 -y 4 \; resize-window -x 60 -y 8`.
+- Right answer: the next frame is shown whole. README.md says to call `invalidate` after a resize, and offers the demo as a whole program to learn from.
+- It did: in every later frame that was captured, an old order stood in place of the "Orders" bar, and the last row read just "32" or the like, in place of "Frame 32 of 100".
+
+### For the owner to decide
+- **May a syllable be misspelled at the right edge?** On 10 × 2, "12345678क्षे" ends up in tmux as क ् े ष, with the vowel on the wrong letter. tmux gives it the same two columns as the grid does, and has it right if it's sent as plain text. Hindi, Odia, Assamese and Telugu text all met this. Rule 6 lets marks be lost there, but doesn't say that they may move.
+- **Should text that moves up and sideways at once be moved?** When an 80 × 24 editor scrolls to line 100 and its line numbers get a column wider, the update takes 1,803 bytes. As two frames it takes 178. Panning by one row and one column takes 1,968, against 281. NOTES.md says that runs may move in the same frame as whole rows, but not whether the same text may do both.
+- **Is 16 ms still the limit at 240 × 70?** The ticket for panes set it, and README.md's worst figure is about 15 ms. With margins on, rings of " .:-=+*#" that are four columns wide and move by one ring took 21 to 31 ms. On the same machine, test/large.stet's two panes took 11 ms.
