@@ -40,14 +40,16 @@ A `Style` has a `foreground` and a `background`, each `:default`, `:indexed(n)` 
 
 The output is for a terminal that's compatible with xterm and reads UTF-8. A redraw resets its style, scrolling margins, automatic wrapping, insert mode and character set, but no other mode, such as reverse video for the whole screen. If yours erases in the current background color, as most do, pass `Options { erases_in_color: true }` to `Screen.new`, `diff` or `redraw`. Areas that are filled with just a background color then take far fewer bytes.
 
-You never say what moved. Rows that went up or down are scrolled, and a run of cells that went left or right in its row, as in typing or a rolling chart, is moved by deleting and inserting cells.
+You never say what moved. Rows that went up or down are scrolled, and a run of cells that went left or right in its row, as in typing or a rolling chart, is moved by deleting and inserting cells. Text that moves both vertically and sideways in one frame may be written again.
+
+A letter may have any number of accents, and a terminal may drop those that it has no room for. tmux 3.3a keeps 21 bytes of a cell, which is an "e" with ten.
 
 ## Titles
 Call `frame.set_title("Mail (3)")` on each frame to name the terminal's window or tab. It needs no option. The title is sent when it differs from the last frame's, and in every redraw. A frame with no title leaves the terminal's as it is, and an empty title is sent like any other. **The terminal keeps the last title after your program ends,** so give your last frame the one that you want left there.
 
-A title goes out as you gave it, however long it is, except that each control character, even a tab or a newline, becomes � as it's set. So a file's name or a message's subject can't send commands to the terminal. Marks that change the direction of text are kept.
+A title goes out as you gave it, however long it is, except that each control character, even a tab or a newline, becomes � as it's set. So a file's name or a message's subject can't send commands to the terminal. Nothing else is changed, so marks that change the direction of text are kept, and can disguise a name in a tab that honors them.
 
-A terminal may be set to ignore titles, or refuse some. tmux 3.3a keeps its old one if the new one has a character that it doesn't know, such as 🩷 or U+2028, or is over about a megabyte.
+A terminal may be set to ignore titles, or refuse some and keep its old one. tmux 3.3a does that if the new one has a character that it doesn't know, such as 🩷 or U+2028, or is over about a megabyte.
 
 ## Panes
 If your terminal has left and right margins, as xterm does, pass `Options { has_left_right_margins: true }` in the same places. A rectangle that moved up or down is then scrolled by itself, so at 160 × 48, scrolling one of two panes by a line takes about 130 bytes and not thousands. Every update leaves the margins and their mode off. A redraw turns them off too, which adds 6 bytes. Without the option nothing about them is ever sent, so a redraw can't mend them if another program left them on.
