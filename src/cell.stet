@@ -71,6 +71,30 @@ fn is_disputed_part(c: Char) -> Bool {
   }
 }
 
+// Returns true if the cell has only letters and signs of the Indic scripts, and accents or joiners.
+// None of those takes more columns in a syllable than it does alone.
+pub fn is_syllable(cell: Cell) -> Bool {
+  is_indic(cell.first)
+    and not has_unsettled(cell)
+    and cell.rest.all(c => is_indic(c) or c == '\u{200d}' or is_accent(c))
+}
+
+fn is_accent(c: Char) -> Bool { not takes_space(c) and not is_disputed_part(c) }
+
+// These blocks have the scripts of South and Southeast Asia that are written with vowel signs.
+fn is_indic(c: Char) -> Bool {
+  match c {
+    '\u{900}'..='\u{109f}' | '\u{1700}'..='\u{17ff}' | '\u{1900}'..='\u{1cff}'
+      | '\u{a800}'..='\u{a95f}' | '\u{a980}'..='\u{abff}' | '\u{10a00}'..='\u{10a5f}'
+      | '\u{11000}'..='\u{11fff}' | '\u{16f00}'..='\u{16f9f}' => not is_number_sign(c)
+    else => false
+  }
+}
+
+// Returns true if the cell is a syllable that starts with a letter, and so has its columns to
+// itself.
+pub fn is_whole_syllable(cell: Cell) -> Bool { is_syllable(cell) and not may_join_left(cell) }
+
 // Returns true if a terminal may add some of the cell to the one on its left, or draw it there.
 pub fn may_join_left(cell: Cell) -> Bool {
   claim if result { has_disputed_width(cell) }

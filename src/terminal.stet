@@ -7,7 +7,10 @@
 // covering that cell may take the sign away, and covering just the sign's column may not.
 
 import unicode
-import ./cell { Cell, blank, has_disputed_width, has_unsettled, is_vowel_sign, may_join_left }
+import ./cell {
+  Cell, blank, has_disputed_width, has_unsettled, is_syllable, is_vowel_sign, is_whole_syllable,
+  may_join_left,
+}
 import ./painter { Options }
 import ./style { Style, plain }
 import ./style_codes { styled }
@@ -329,7 +332,9 @@ pub spec fn Terminal.print(self, cell: Cell) -> Terminal? {
   if @pen != cell.style or cell.width == 0 or x + cell.width > @width { return none }
   if may_strand_sign(@rows[y], x) { return none }
   if wraps and x + most_columns(cell) > @width { return none }
-  if not wraps and not has_disputed_width(cell) and not cell.marks().is_empty() { return none }
+
+  // While wrapping is off, a mark in the last column may be added to the letter before.
+  if not wraps and must_be_spelled(cell) and not cell.marks().is_empty() { return none }
 
   is_known = not has_disputed_width(cell) and x + cell.width < @width
   Terminal {
@@ -339,9 +344,13 @@ pub spec fn Terminal.print(self, cell: Cell) -> Terminal? {
   }
 }
 
-// A terminal may give two columns to each part of a disputed cell, apart from accents and joiners.
+// Returns true if each of the cell's marks has to be on its own letter.
+spec fn must_be_spelled(cell: Cell) -> Bool { not has_disputed_width(cell) or is_syllable(cell) }
+
+// A terminal may give two columns to each part of a disputed cell, apart from accents and joiners,
+// unless the cell is a syllable.
 pub spec fn most_columns(cell: Cell) -> Int {
-  if not has_disputed_width(cell) { return cell.width }
+  if not has_disputed_width(cell) or is_syllable(cell) { return cell.width }
   2 * (1 + cell.marks().count(c => may_take_columns(c)))
 }
 
@@ -375,7 +384,7 @@ pub spec fn printed(row: [Cell?], x: Int, cell: Cell) -> List<Cell?> {
 pub spec fn spoils(cell: Cell, x: Int, width: Int, left: Cell, left_x: Int) -> Bool {
   has_stray_marks = has_disputed_width(cell) and x == width - 1 and not cell.marks().is_empty()
   joins = may_join_left(cell) and not is_kept_sign(cell, x, width) and not is_vowel_sign(left)
-  mars = joins or (has_stray_marks and not has_disputed_width(left))
+  mars = joins or (has_stray_marks and (not has_disputed_width(left) or is_whole_syllable(left)))
   left_x + left.width > x or (left_x + left.width == x and mars)
 }
 

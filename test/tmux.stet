@@ -5,6 +5,7 @@ import io
 import random
 import screendiff { Cell, Grid, Options, Screen }
 import system { Env, any_path }
+import unicode
 import ../tests/lines {
   editor, inbox, indented, labeled_rows, titled, two_charts, typing, wide_row,
 }
@@ -33,6 +34,14 @@ fn may_be_missing(cell: Cell) -> Bool {
   chars = cell.text().char_list()
   (chars.first() is some(first) and slight_chars.contains("{first}"))
     or chars.any(c => unsettled_chars.contains("{c}"))
+}
+
+// tmux draws such a cell a character at a time, in the two columns that the grid gives it.
+fn is_syllable(cell: Cell) -> Bool {
+  first = cell.text().char_list().first() else return false
+  cell.width == 2
+    and unicode.is_letter(first)
+    and unicode.script(first) is :devanagari | :bengali | :telugu
 }
 
 // tmux gives one of the slight characters a column, so it's exact unless a neighbor may spoil it.
@@ -102,6 +111,16 @@ fn runs_of_frames() -> List<List<Grid>> {
     runs.grow_by(4, [second, first])
   }
 
+  for word in ["123456नमस्ते", "1234567नहीं", "12345678క్షే", "1234567कि☺\u{fe0e}"] {
+    for y in 0..2 {
+      var frame = Grid.new(10, 2)
+      frame.write(0, y, word)
+      frame.write(0, 1 - y, "top")
+      frame.show_cursor(1, 0)
+      runs.push([frame])
+    }
+  }
+
   runs
 }
 
@@ -165,6 +184,11 @@ fn is_row_right(columns: [Text], row: [Cell]) -> Bool {
   for at, cell in cells {
     shown = columns[x..x + cell.width]
     x += cell.width
+    if is_syllable(cell) {
+      if shown.join("") != cell.text() { return false }
+      continue
+    }
+
     if is_exact(cells, at) {
       if shown[0] != cell.text() or shown.join("") != cell.text() { return false }
       continue

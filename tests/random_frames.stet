@@ -27,6 +27,8 @@ const words: List<Text> = [
   "कि",
   "बच्चों",
   "काः",
+  "नमस्ते",
+  "ক্ষেত্রে",
   "ကား",
   "\u{ad}",
   "\u{6dd}12",
