@@ -6,7 +6,7 @@
 3. An update is never longer than a full redraw. That's the package's own `redraw`, which clears the screen and writes what isn't blank.
 4. I never see half of a wide character, in a grid or on the terminal. That includes the screen's edge, a pane's side and both ends of a run that was moved.
 5. Text that I paint, or set as a title, can't take control of the terminal, whoever wrote it.
-6. A character of disputed width, such as an emoji that's made of several characters, has the columns that the grid gives it. A terminal that draws it otherwise may show it badly in those columns, or not at all, and it may lose its marks in the last column. Every other cell is still right, except as rules 8 and 9 allow.
+6. A character of disputed width, such as an emoji that's made of several characters, has the columns that the grid gives it. A terminal that draws it otherwise may show it badly in those columns, or not at all, and unless it's a syllable, it may lose its marks in the last column. Every other cell is still right, except as rules 8 and 9 allow.
 7. An unsettled character may look wrong, or be missing, in its own columns. It never moves or spoils another cell, misplaces the cursor or scrolls the screen, whether the terminal gives it no columns, one or two, and wherever it stands in its cell, except as rule 8 allows. The unsettled characters are those that Unicode 14.0 didn't have, those whose width has changed since, and U+3248 to U+324F.
 8. Characters of disputed width, including unsettled ones, may spoil each other while they stand side by side, except as rule 9 says.
 9. A vowel sign in a cell of its own is shown once. A terminal that gives it no columns may show it on the cell to its left, where it stays even after that cell has changed. It may be missing only in the first or last column, or beside an emoji or an unsettled character. It's never shown twice, and nothing of it remains once I've changed or removed it.
@@ -18,6 +18,7 @@
 15. After an update, the terminal's title is my frame's, if that has a title and any cells, and the terminal doesn't refuse it. One that does may keep its old title.
 16. Sending a title changes no cell and doesn't move the cursor.
 17. If I never set a title, nothing about one is ever sent, and titles cost me no bytes.
+18. A syllable that the terminal gives the grid's two columns is spelled as I painted it, at the right edge too, and never wraps or scrolls the screen.
 
 ## Other rules
 - A frame includes its cursor, so moving, showing or hiding that is a change. A cursor outside the grid is hidden.
@@ -33,11 +34,12 @@
 - A letter's accents aren't limited, and all of them are sent.
 - A character of ambiguous East Asian width takes one column. A cluster that's wider than two columns is cut into several cells, with each vowel sign in its letter's cell if it fits.
 - The disputed widths are those of joined emoji, flags, skin tones, vowel signs and syllables that have one, soft hyphens, number signs, cells with a format character other than the non-joiner, and unsettled characters, which include the unassigned ones. Each costs some extra bytes.
+- A syllable is a cell of letters and signs from the scripts of South and Southeast Asia, with any accents and joiners, and nothing unsettled. Each letter or sign is trusted to take at most one column.
 - The Arabic, Syriac and Kaithi signs that go before a number are each a cell of one column, wherever they stand. These number signs are U+0600 to U+0605, U+06DD, U+070F, U+0890, U+0891, U+08E2, U+110BD and U+110CD. As with a soft hyphen, an accent that follows one is left out.
-- A soft hyphen or a number sign is guarded as an unsettled character is, and so is a vowel sign in the last column. It's missing on a terminal that gives it no columns.
+- A soft hyphen or a number sign is guarded as an unsettled character is. It's missing on a terminal that gives it no columns, and so is a vowel sign in the last column.
 - A vowel sign that's shown on the cell to its left has that cell's style. The second of two such signs is shown on the blank column of the first.
 - An emoji that the terminal draws too wide may cover an unsettled character right after it. Of two unsettled characters side by side, either may spoil the other, and the second may add a mark to an emoji that covers the first. All that lasts only while they're side by side.
-- A one-column character of disputed width that has marks, such as ☺ with U+FE0E, may lose them in the last column. They stay on the cell to its left only if that one's width is disputed too, and only until either cell changes.
+- A one-column character of disputed width that has marks, such as ☺ with U+FE0E, may lose them in the last column. They stay on the cell to its left only if that one's width is disputed too and it isn't a syllable that starts with a letter, and only until either cell changes.
 - Scrolling the whole screen may add lines to the terminal's scrollback, unless the program is on the alternate screen.
 - A band of whole rows that has only moved up or down is scrolled where that's shorter, however far it moved and however alike its rows are, even if other rows change in the same frame. The band is chosen by estimates, so a scroll that would save only a few bytes can be passed up.
 - A run of cells that has moved left or right in its row, styles and all, is moved where that's shorter, however far it went. Several runs in a row may move, and other cells may change.

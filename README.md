@@ -68,6 +68,8 @@ Terminals disagree on how wide some characters are, so the package guards these:
 
 A guarded character takes some extra bytes, and may look wrong or be missing in its own columns. It may spoil a guarded character beside it too, as NOTES.md describes. The other cells and the cursor stay right. A terminal that's older than Unicode 14.0 may still disagree on other characters, and one of those can shift the rest of its row. Vim's built-in terminal isn't supported: it draws joiners, so there an emoji such as 👨‍👩‍👧 can spoil other cells or scroll the screen.
 
+A syllable such as स्ते is spelled right wherever it stands, even at the right edge, on a terminal that gives it the same columns as the grid does. The package trusts that a letter or sign of the Indic scripts which takes one column alone never takes two in a syllable. One that has a character newer than Unicode 14.0 is only guarded like that character.
+
 A vowel sign in a cell of its own, such as each of the two in ကား, is shown once even on a terminal that gives it no columns, which adds it to the cell on its left. It may be missing only in the first or last column, or beside an emoji or an unsettled character, which is one of the first three kinds above. A soft hyphen or a number sign is missing on a terminal that gives it no columns.
 
 A row isn't moved sideways if it has a guarded character in or right of what would move. In a pane, one scrolls with the rest, unless it's at a side.

@@ -156,6 +156,7 @@ pub fn may_end_in_joiner(cell: Cell) -> Bool {
 pub fn widest(cell: Cell) -> Int {
   claim if has_disputed_width(cell) { result == most_columns(cell) }
 
+  if is_syllable(cell) { return cell.width }
   2 * (1 + cell.rest.count(c => takes_space(c) or is_unsettled(c) or may_be_visible(c)))
 }
 

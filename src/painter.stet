@@ -2,7 +2,7 @@
 
 import ./cell {
   Cell, blank, has_disputed_width, has_unsettled, is_narrow_with_marks, is_vowel_sign,
-  may_be_drawn_wide, may_end_in_joiner, may_join_left, text_size, widest,
+  is_whole_syllable, may_be_drawn_wide, may_end_in_joiner, may_join_left, text_size, widest,
 }
 import ./erasing { choose_erasure, is_erasable }
 import ./grid { Grid, Position }
@@ -558,8 +558,8 @@ spec fn Painter.can_put(self, position: Position, row: [Cell]) -> Bool {
 }
 
 // Writes a cell that the terminal may draw at another width. In case that's narrower, its columns
-// are blanked first. In case it's wider, it isn't allowed to wrap, and the caller has to paint the
-// cells after it again.
+// are blanked first. If it could be wider, it isn't allowed to wrap, and the caller has to paint
+// the cells after it again.
 fn Painter.put_disputed(edit self, position: Position, row: [Cell]) {
   spec was = (old self).rows()
   spec spots = printed(was[position.y], position.x, row[position.x])
@@ -661,24 +661,26 @@ fn Painter.mend_left_of(edit self, position: Position, row: [Cell]) -> Int {
 }
 
 // Writes the cell before the last column again, since tmux adds that column's marks to it while
-// wrapping is off. A disputed one is left as it is, as writing it could cover the last column.
+// wrapping is off. A disputed one is left as it is, as writing it could cover the last column,
+// unless it's a syllable.
 fn Painter.remove_stray_marks(edit self, position: Position, row: [Cell]) {
   spec was = (old self).rows()
   proved require @needs_mending_at(position, row), position.x == row.size - 1
   proved require if left_of(position.x, row) is some(x) {
-    was[position.y][x]
-      == if has_disputed_width(row[x]) { spot_of(row[x], x, row.size) } else { none }
+    was[position.y][x] == if must_be_exact(row[x]) { none } else { spot_of(row[x], x, row.size) }
   }
 
   claim differs_only_in(@rows(), was, position.y), shows_until(@rows()[position.y], row, row.size)
 
   x = left_of(position.x, row) else return
-  if has_disputed_width(row[x]) { return }
+  if not must_be_exact(row[x]) { return }
 
   left = Position { x, y: position.y }
   @move_to(left)
-  @put(left, row)
+  if has_disputed_width(row[x]) { @put_disputed(left, row) } else { @put(left, row) }
 }
+
+fn must_be_exact(cell: Cell) -> Bool { not has_disputed_width(cell) or is_whole_syllable(cell) }
 
 // Returns true if the row is right up to and including the cell, apart from the one on its left.
 spec fn Painter.needs_mending_at(self, position: Position, row: [Cell]) -> Bool {

@@ -40,6 +40,7 @@ fn may_be_missing(cell: Cell) -> Bool {
 fn is_syllable(cell: Cell) -> Bool {
   first = cell.text().char_list().first() else return false
   cell.width == 2
+    and not may_be_missing(cell)
     and unicode.is_letter(first)
     and unicode.script(first) is :devanagari | :bengali | :telugu
 }
