@@ -3,7 +3,7 @@
 import exec
 import io
 import random
-import screendiff { Cell, Grid, Options, Screen }
+import screendiff { Cell, Grid, Options, Screen, redraw }
 import system { Env, any_path }
 import unicode
 import ../tests/lines {
@@ -125,8 +125,25 @@ fn runs_of_frames() -> List<List<Grid>> {
   runs
 }
 
+// The terminal is sent the unfinished bytes, and then a new screen's updates in the same write.
+data Run { unfinished: List<u8> = [], frames: List<Grid> }
+
+fn mail() -> Grid {
+  var frame = Grid.new(20, 3)
+  frame.write(0, 0, "漢字 é")
+  frame.write(0, 1, "👨\u{200d}👩\u{200d}👧")
+  titled(frame, "Mail 東")
+}
+
+fn runs_after_lost_output() -> List<Run> {
+  first = redraw(mail())
+  List.filled_by(first.size, cut => Run { unfinished: first.bytes[..cut], frames: [mail()] })
+    + [Run { unfinished: concat([first, "\u{1b}[Hold\u{1b}Pq#0"]), frames: [mail()] }]
+}
+
 // Saves a case's files, and adds the characters that it sends to the set.
-fn save_case(folder: Path, case: Int, frames: [Grid], edit characters: Set<Char>) -> Wanted {
+fn save_case(folder: Path, case: Int, run: Run, edit characters: Set<Char>) -> Wanted {
+  frames = run.frames
   var screen = Screen.new(Options { erases_in_color: case % 4 < 2 }), updates = ""
   for frame in frames { updates.add(screen.update(frame)) }
   frame = frames[frames.size - 1]
@@ -146,7 +163,7 @@ fn save_case(folder: Path, case: Int, frames: [Grid], edit characters: Set<Char>
   }
 
   io.save("{folder}/{case}.size", "{frame.width} {frame.height()}\n", durable: false)
-  io.save("{folder}/{case}.updates", updates, durable: false)
+  io.save("{folder}/{case}.updates", concat([run.unfinished, updates]), durable: false)
   io.save("{folder}/{case}.mask", mask, durable: false)
   io.save("{folder}/{case}.border", border, durable: false)
   io.save("{folder}/{case}.reference", reference(frame), durable: false)
@@ -256,8 +273,8 @@ fn main() -> u8 {
 
   io.with_temp_folder(folder => {
     var cases = List<Wanted>(), characters = Set<Char>()
-    for case, frames in runs_of_frames() {
-      cases.push(save_case(folder, case, frames, edit characters))
+    for case, run in runs_of_frames().map(frames => Run { frames }) + runs_after_lost_output() {
+      cases.push(save_case(folder, case, run, edit characters))
     }
 
     measured = characters.filter(c => c >= ' ' and c != joiner).map(c => "{c}\n")

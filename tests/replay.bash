@@ -5,9 +5,10 @@ set -e
 trap 'tmux wait-for -S replayed; sleep 5' EXIT
 
 # The reply to a request for the cursor's position shows that tmux has read all that came before.
+# A string that's still open is ended first, or it would swallow the request.
 show() {
   cat "$1"
-  printf '\033[6n'
+  printf '\030\033\\\033[6n'
   IFS= read -r -t 60 -d R reply
 }
 
