@@ -2,7 +2,7 @@
 
 import ./grid { Position }
 import ./output { Output }
-import ./terminal { Terminal, no_margins }
+import ./terminal { Terminal }
 
 // What's known about the cursor. It's `in_row` where terminals disagree about its column, as they
 // do after a write to the last one.
@@ -67,7 +67,7 @@ pub fn Route.size(self) -> Int {
 
 // Moves the terminal's cursor, and changes nothing else.
 pub fn move(edit out: Output, from: Cursor, to: Position) {
-  proved require from.is_true_of(out.terminal), out.terminal.margins == no_margins()
+  proved require from.is_true_of(out.terminal), out.terminal.is_ready()
   proved require to.x < out.terminal.width, to.y < out.terminal.rows.size
   claim out.start == old out.start,
     out.terminal == Terminal { ..old out.terminal, x: to.x, y: to.y }
@@ -107,7 +107,7 @@ fn Step.size(self) -> Int {
 fn Step.write(self, edit out: Output) {
   spec was = old out.terminal
   spec start = Place { x: was.x, y: was.y }
-  proved require was.margins == no_margins(), can_take(start, self, was.width, was.rows.size)
+  proved require was.is_ready(), can_take(start, self, was.width, was.rows.size)
   claim out.start == old out.start
   claim out.terminal == Terminal { ..was, x: after(start, self).x, y: after(start, self).y }
 

@@ -4,7 +4,7 @@
 import ./cell { Cell, write_text }
 import ./paths { Offset }
 import ./style { Style, plain, write_change }
-import ./terminal { Command, Script, Terminal, all_garblings, no_margins, spelled, spelling }
+import ./terminal { Command, Script, Terminal, all_garblings, spelled, spelling }
 import ./title { is_title }
 
 pub type Output {
@@ -62,7 +62,7 @@ pub fn Output.command(edit self, name: Ascii) {
 // Writes a sequence that takes one number, which can be left out if it's 1.
 pub fn Output.counted(edit self, count: Int, name: Ascii) {
   require count >= 1  // A terminal reads 0 as 1.
-  proved require @terminal.margins == no_margins(), @terminal.counted(count, name) is not none
+  proved require @terminal.is_ready(), @terminal.counted(count, name) is not none
   claim @terminal == (old @terminal).counted(count, name)
 
   spec command = Command.sequence(if count == 1 { [] } else { [count] }, name)
@@ -94,6 +94,7 @@ pub fn Output.span(edit self, start: Size, end: Size, name: Ascii) {
 
 // Moves what's between the margins up by the offset, or down if it's negative.
 pub fn Output.scroll(edit self, offset: Offset) {
+  proved require @terminal.reading is :between_commands
   proved require offset != 0, @terminal.scroll(offset) is not none
   claim @terminal == (old @terminal).scroll(offset)
 
@@ -107,7 +108,7 @@ pub fn Output.scroll(edit self, offset: Offset) {
 }
 
 pub fn Output.set_wrapping(edit self, is_on: Bool) {
-  proved require @terminal.margins == no_margins()
+  proved require @terminal.is_ready()
   claim @terminal == Terminal { ..old @terminal, wraps: is_on }
 
   @text.add(if is_on { "\u{1b}[?7h" } else { "\u{1b}[?7l" })
@@ -116,7 +117,7 @@ pub fn Output.set_wrapping(edit self, is_on: Bool) {
 
 // Allows left and right margins to be set, or takes them away.
 pub fn Output.set_margin_mode(edit self, is_on: Bool) {
-  proved require @terminal.options.has_left_right_margins
+  proved require @terminal.reading is :between_commands, @terminal.options.has_left_right_margins
   claim @terminal == Terminal { ..old @terminal, margins: (old @terminal).margins.with_mode(is_on) }
 
   @text.add(if is_on { "\u{1b}[?69h" } else { "\u{1b}[?69l" })
@@ -125,6 +126,7 @@ pub fn Output.set_margin_mode(edit self, is_on: Bool) {
 
 // Turns insert mode off, makes ASCII the first character set, and shifts in to that set.
 pub fn Output.reset_printing(edit self) {
+  proved require @terminal.is_ready()
   claim @terminal == Terminal { ..old @terminal, garblings: all_garblings(false) }
 
   @text.add("\u{1b}[4l")
@@ -135,7 +137,7 @@ pub fn Output.reset_printing(edit self) {
 }
 
 pub fn Output.set_cursor_shown(edit self, is_shown: Bool) {
-  proved require @terminal.margins == no_margins()
+  proved require @terminal.is_ready()
   claim @terminal == Terminal { ..old @terminal, is_cursor_shown: is_shown }
 
   @text.add(if is_shown { "\u{1b}[?25h" } else { "\u{1b}[?25l" })
@@ -143,7 +145,7 @@ pub fn Output.set_cursor_shown(edit self, is_shown: Bool) {
 }
 
 pub fn Output.set_title(edit self, title: Text) {
-  proved require @terminal.margins == no_margins(), is_title(title)
+  proved require @terminal.is_ready(), is_title(title)
   claim @terminal == Terminal { ..old @terminal, title }
 
   @text.add("\u{1b}]2;{title}\u{7}")
@@ -151,7 +153,7 @@ pub fn Output.set_title(edit self, title: Text) {
 }
 
 pub fn Output.change_style(edit self, from: Style, to: Style) {
-  proved require @terminal.pen == from
+  proved require @terminal.reading is :between_commands, @terminal.pen == from
   claim @terminal == Terminal { ..old @terminal, pen: to }
 
   if from == to { return }

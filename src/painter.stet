@@ -15,7 +15,7 @@ import ./showing { draws, showing, shows, spots_of, spots_of_frame, used_termina
 import ./style { Style, change_size, plain }
 import ./terminal {
   Terminal, all_garblings, blank_row, can_part, cuts, holds_sign, may_slide, may_strand_sign,
-  no_margins, printed, spliced, spot_of,
+  printed, spliced, spot_of,
 }
 
 pub data Options {
@@ -41,7 +41,7 @@ pub type Painter {
   claim @out.terminal.is_cursor_shown == @is_cursor_shown
   claim @out.terminal.title == @title, @out.start.title == @title
   claim @out.terminal.options == @options
-  claim @out.terminal.wraps == true, @out.terminal.margins == no_margins()
+  claim @out.terminal.wraps == true, @out.terminal.is_ready()
   claim @out.terminal.garblings == all_garblings(false)
   claim every method {
     @start() == (old self).start() and @options == old @options and @width() == (old self).width()

@@ -4,7 +4,9 @@ import ./cell { Cell }
 import ./grid { Grid }
 import ./painter { Options }
 import ./style { plain }
-import ./terminal { Margins, Script, Terminal, all_garblings, no_margins, spelled, spot_of }
+import ./terminal {
+  Margins, Script, Terminal, all_garblings, no_margins, spelled, spot_of, unknown_rows,
+}
 
 // Returns true if the output shows the frame on any terminal of its size.
 pub spec fn redraws(output: [u8], frame: Grid, options: Options) -> Bool {
@@ -31,9 +33,7 @@ pub spec fn draws(start: Terminal, output: [u8], frame: Grid) -> Bool {
 // Every character is whole and in its place, and the terminal is ready for the next update.
 pub spec fn shows(terminal: Terminal, frame: Grid) -> Bool {
   if terminal.width != frame.width or terminal.rows != spots_of_frame(frame) { return false }
-  if terminal.pen != plain or terminal.wraps != true or terminal.margins != no_margins() {
-    return false
-  }
+  if terminal.pen != plain or terminal.wraps != true or not terminal.is_ready() { return false }
 
   if terminal.garblings != all_garblings(false) { return false }
   if frame.title is not none and terminal.title != frame.title { return false }
@@ -55,6 +55,7 @@ pub spec fn showing(frame: Grid, options: Options) -> Terminal {
     wraps: true,
     margins: no_margins(),
     garblings: all_garblings(false),
+    reading: :between_commands,
     title: frame.title,
     options,
   }
@@ -62,10 +63,9 @@ pub spec fn showing(frame: Grid, options: Options) -> Terminal {
 
 // A terminal of which nothing is known, except that it's as large as the frame.
 pub spec fn used_terminal(frame: Grid, options: Options) -> Terminal {
-  unknown_row: List<Cell?> = range_list(0, frame.width).map(_ => none)
   Terminal {
     width: frame.width,
-    rows: range_list(0, frame.height()).map(_ => unknown_row),
+    rows: unknown_rows(frame.width, frame.height()),
     x: none,
     y: none,
     pen: none,
@@ -77,6 +77,7 @@ pub spec fn used_terminal(frame: Grid, options: Options) -> Terminal {
       Margins { ..no_margins(), rows: :unknown }
     },
     garblings: all_garblings(true),
+    reading: :anywhere,
     title: none,
     options,
   }

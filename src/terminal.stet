@@ -27,6 +27,7 @@ pub spec data Terminal {
   wraps: Bool?,
   margins: Margins,
   garblings: Garblings,
+  reading: Reading,
   title: Text?,
   options: Options,  // What it can do.
 }
@@ -53,11 +54,32 @@ pub spec fn Margins.with_mode(self, is_on: Bool) -> Margins {
   Margins { ..self, columns: if is_on { @columns } else { :whole }, is_mode_on: is_on }
 }
 
-// The modes that may be on, any of which makes text come out wrong.
-pub spec data Garblings { insert_mode: Bool, other_set_in_g0: Bool, shifted_out: Bool }
+// The modes that may be on, any of which makes text come out wrong. While a joiner is waiting, tmux
+// adds the next character to the cell before.
+pub spec data Garblings {
+  insert_mode: Bool,
+  other_set_in_g0: Bool,
+  shifted_out: Bool,
+  waiting_joiner: Bool,
+}
 
 pub spec fn all_garblings(may_be_on: Bool) -> Garblings {
-  Garblings { insert_mode: may_be_on, other_set_in_g0: may_be_on, shifted_out: may_be_on }
+  Garblings {
+    insert_mode: may_be_on,
+    other_set_in_g0: may_be_on,
+    shifted_out: may_be_on,
+    waiting_joiner: may_be_on,
+  }
+}
+
+// How far the terminal may be through something that it was sent. CAN ends any character or
+// sequence, but tmux takes it as part of a device control string. That only ends at a terminator,
+// and not even then if an ESC came just before.
+pub spec type Reading = anywhere | maybe_in_string | between_commands
+
+// Returns true if the terminal will take its next bytes as a command, for the whole screen.
+pub spec fn Terminal.is_ready(self) -> Bool {
+  @reading is :between_commands and @margins == no_margins()
 }
 
 pub spec type Command =
@@ -67,6 +89,8 @@ pub spec type Command =
   | sequence(List<Int>, u8)
   | set_mode(Int, Bool)
   | ascii_in_g0
+  | end_string
+  | non_joiner
   | set_title(Text)
 
 pub spec fn spelling(command: Command) -> [u8] {
@@ -77,6 +101,8 @@ pub spec fn spelling(command: Command) -> [u8] {
     :sequence(numbers, name) => "\u{1b}[" + joined(numbers) + [name]
     :set_mode(mode, is_on) => "\u{1b}[?" + signed_decimal(mode) + if is_on { "h" } else { "l" }
     :ascii_in_g0 => "\u{1b}(B"
+    :end_string => "\u{1b}\\"
+    :non_joiner => "\u{200c}"
     :set_title(title) => "\u{1b}]2;" + title.bytes + "\u{7}"
   }
 }
@@ -90,6 +116,9 @@ pub spec fn joined(numbers: [Int]) -> [u8] {
 // Returns the terminal after the command, or none if it refuses.
 pub spec fn Terminal.obey(self, command: Command) -> Terminal? {
   match command {
+    :control('\u{18}') if @reading is :anywhere => Terminal { ..self, reading: :maybe_in_string }
+    :end_string if @reading is :maybe_in_string => Terminal { ..self, reading: :between_commands }
+    _ if @reading is not :between_commands => none
     :sequence(codes, 'm') => Terminal { ..self, pen: try styled(@pen, codes) }
     :sequence([], 'r') => Terminal {
       ..self,
@@ -133,6 +162,7 @@ pub spec fn Terminal.obey(self, command: Command) -> Terminal? {
     _ if @margins != no_margins() => none
     :print(cell) => @print(cell)
     :print_with_non_joiner(cell) if has_disputed_width(cell) => @print(cell)
+    :non_joiner => @print_non_joiner()
     :control('\r') => @move(0, try @y)
     :control('\u{8}') => @move_by(-1, 0)
     :control('\n') => @line_feed()
@@ -342,6 +372,25 @@ pub spec fn Terminal.print(self, cell: Cell) -> Terminal? {
     rows: @rows.with_item_at(y, printed(@rows[y], x, cell)),
     x: if is_known { x + cell.width } else { none },
   }
+}
+
+// With no letter before it, a non-joiner may be drawn anywhere, or not at all.
+spec fn Terminal.print_non_joiner(self) -> Terminal {
+  Terminal {
+    ..self,
+    rows: unknown_rows(@width, @rows.size),
+    x: none,
+    y: none,
+    garblings: Garblings { ..@garblings, waiting_joiner: false },
+  }
+}
+
+pub spec fn unknown_rows(width: Int, count: Int) -> List<List<Cell?>> {
+  opaque
+
+  claim result.size == max(count, 0), every row in result { row.size == max(width, 0) }
+
+  range_list(0, count).map(_ => range_list(0, width).map(_ => none))
 }
 
 // Returns true if each of the cell's marks has to be on its own letter.

@@ -3,11 +3,11 @@
 import exec
 import io
 import random
-import screendiff { Cell, Grid, Options, Screen, redraw }
+import screendiff { Cell, Grid, Options, Screen, Style, redraw }
 import system { Env, any_path }
 import unicode
 import ../tests/lines {
-  editor, inbox, indented, labeled_rows, titled, two_charts, typing, wide_row,
+  editor, inbox, indented, labeled_rows, line, titled, two_charts, typing, wide_row,
 }
 import ../tests/plain_style { style_codes }
 import ../tests/random_frames {
@@ -135,10 +135,39 @@ fn mail() -> Grid {
   titled(frame, "Mail 東")
 }
 
+// Returns updates that have styles, a scroll, a slide, a title, and guarded characters at the edge.
+fn varied_updates() -> Text {
+  var screen = Screen.new(), updates = ""
+  for step in 0..2 {
+    var frame = Grid.new(20, 3)
+    frame.write(0, 0, line(37 * step, 0, 14), Style { foreground: :rgb(1, 2, 3) })
+    frame.write(0, 1, line(37, step, 18), Style { foreground: :rgb(1, 2, 3) })
+    frame.write(15, 2, ["ते❤\u{fe0f}\u{200d}🔥㉈", "e\u{301}漢👨\u{200d}🩷"][step])
+    frame.show_cursor(step, 2)
+    updates.add(screen.update(titled(frame, "{step} 東")))
+  }
+
+  updates
+}
+
+// The output is cut at each of its bytes, and so is each kind of string from another program.
 fn runs_after_lost_output() -> List<Run> {
   first = redraw(mail())
-  List.filled_by(first.size, cut => Run { unfinished: first.bytes[..cut], frames: [mail()] })
-    + [Run { unfinished: concat([first, "\u{1b}[Hold\u{1b}Pq#0"]), frames: [mail()] }]
+  var unfinished = List<List<u8>>()
+  for output in [first, varied_updates()] {
+    for cut in 0..output.size { unfinished.push(output.bytes[..cut]) }
+  }
+
+  for opener in ["Pq#0", "P1;2$q", "]2;", "X", "^", "_", "k"] {
+    string = "\u{1b}{opener}é\u{1b}"
+    for cut in 2..=string.size {
+      unfinished.push(concat([first, "\u{1b}[Hold", string.bytes[..cut]]))
+    }
+  }
+
+  var next = mail()
+  next.write(5, 0, "本")
+  unfinished.map(bytes => Run { unfinished: bytes, frames: [mail(), next] })
 }
 
 // Saves a case's files, and adds the characters that it sends to the set.

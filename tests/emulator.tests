@@ -27,6 +27,10 @@ pub const number_signs =
 // What a terminal does with a character that it doesn't know, or has its own width for.
 pub type Drawing = dropped | as_mark | narrow | wide
 
+// As on tmux, only ESC and a backslash end a device control string, and an ESC takes the next
+// character with it.
+pub type Reading = commands | string | escape_in_string
+
 pub data Emulator {
   width: Int,
   rows: List<List<Spot>>,
@@ -36,6 +40,8 @@ pub data Emulator {
   is_cursor_shown: Bool = true,
   pen: Style = Style {},
   wraps: Bool = true,
+  reading: Reading = :commands,
+  has_waiting_joiner: Bool = false,
   inserts: Bool = false,
   draws_lines: [Bool; 2] = [false, false],  // Whether G0 and G1 are the line-drawing set.
   is_shifted_out: Bool = false,             // Whether G1 is in use.
@@ -60,6 +66,8 @@ pub fn Emulator.used(width: Int, height: Int) -> Emulator {
     inserts: true,
     draws_lines: [true, true],
     is_shifted_out: true,
+    reading: :escape_in_string,
+    has_waiting_joiner: true,
   }
 }
 
@@ -133,6 +141,7 @@ pub fn Emulator.expect_frame(self, frame: Grid) {
   }
 
   expect @pen == Style {} and @wraps
+  expect @reading is :commands and not @has_waiting_joiner
   expect not @inserts and not @draws_lines[0] and not @is_shifted_out
   expect not @has_margins() and not @allows_left_and_right
   if frame.title is some(title) { expect @title == title }
@@ -190,6 +199,14 @@ fn is_lone_sign(text: Str) -> Bool {
 
 pub fn Emulator.feed(edit self, output: Str) {
   var unread = output
+  while @reading is not :commands and unread.next_char() is some(c) {
+    @reading = match (@reading, c) {
+      (:escape_in_string, '\\') => :commands
+      (:string, '\u{1b}') => :escape_in_string
+      else => :string
+    }
+  }
+
   while not unread.is_empty() {
     (text, rest) = unicode.split_prefix_where(unread, c => unicode.category(c) is not :control)
     @print(text)
@@ -201,6 +218,7 @@ pub fn Emulator.feed(edit self, output: Str) {
         @title = title
         unread = tail.strip_prefix("\u{7}") else panic("a title that doesn't end in BEL")
       }
+      some('\u{1b}') if unread.strip_prefix("\\") is some(tail) => unread = tail
       some('\u{1b}') => {
         kind = unread.next_char() else panic("an unfinished escape")
         (parameters, tail) = unicode.split_prefix_where(unread, c => kind == '[' and c is '0'..='?')
@@ -212,6 +230,7 @@ pub fn Emulator.feed(edit self, output: Str) {
           else => panic("an unknown escape, {kind}{name}")
         }
       }
+      some('\u{18}') => {}
       some('\u{e}') => @is_shifted_out = true
       some('\u{f}') => @is_shifted_out = false
       some('\r') => @move_to(0, @y)
@@ -356,9 +375,16 @@ fn Emulator.break_halves(edit self, y: Int, start: Int, end: Int) {
 }
 
 fn Emulator.print(edit self, text: Str) {
+  // Some terminals draw a non-joiner that has no letter.
+  if text == "\u{200c}" {
+    (@rows[@y][@x], @has_waiting_joiner) = (debris, false)
+    return
+  }
+
   var last: Int? = none
   for sent in unicode.graphemes(text) {
     // tmux keeps a joiner until it's given another character, wherever that was meant to go.
+    expect not @has_waiting_joiner
     expect sent.char_list().last_where(c => @drawings.get(c) is not some(:dropped)) != '\u{200d}'
 
     // A non-joiner at the end of a joined cell shows nothing.
