@@ -11,7 +11,7 @@
 8. Characters of disputed width, including unsettled ones, may spoil each other while they stand side by side, except as rule 9 says.
 9. A vowel sign in a cell of its own is shown once. A terminal that gives it no columns may show it on the cell to its left, where it stays even after that cell has changed. It may be missing only in the first or last column, or beside an emoji or an unsettled character. It's never shown twice, and nothing of it remains once I've changed or removed it.
 10. A vowel sign or a number sign never moves another cell or misplaces the cursor.
-11. After `invalidate`, the next update and those after it show my frames, even if insert mode or another character set was left on. With `has_left_right_margins`, that's so even if those margins were left on.
+11. After `invalidate`, the next update and those after it show my frames, wherever my earlier output was cut off, and even if another program left a string unfinished, or insert mode or another character set on. With `has_left_right_margins`, that's so even if those margins were left on.
 12. Moving text never costs me bytes. No update is longer than it would be if only whole rows were scrolled, apart from the reset of the left and right margins in a redraw.
 13. No update leaves a margin set, or the mode for left and right margins on.
 14. Without `has_left_right_margins`, nothing about those margins is ever sent, and every update is right on a terminal that has none, such as tmux 3.3a.
@@ -28,6 +28,7 @@
 - An update sends the title once if the last frame had another or none. A redraw sends it once, even a redraw that's only chosen for being shorter, and its bytes count in that choice. Otherwise it isn't sent again.
 - A frame with no title leaves the terminal's title as it is, so removing one sends nothing.
 - Every update leaves the terminal's style plain. A redraw also resets the scrolling margins, turns automatic wrapping on and insert mode off, and brings back the ordinary character set. With `has_left_right_margins` it turns those off too, which takes 6 bytes. Later updates rely on that.
+- A redraw starts with CAN and then ESC \, which end anything that was left unfinished. It sends U+200C before it clears the screen, for any joiner that's waiting. Those take 6 bytes.
 - A frame of another size than the last is redrawn in full. A grid with no cells needs no output, whatever its title.
 - Painting over half of a wide character turns the other half into a space in the old style. A wide character that's cut by the grid's edge is shown as a space.
 - Characters that take no space are left out if they have nothing to attach to in the same `write`. So are marks that change the direction of text, and a joiner at the end of a cell.

@@ -33,12 +33,12 @@ demo/main.stet is a whole program, which asks the terminal for its size and show
 | `grid.cells(y)`, `row_text(y)`, `width`, `height()`, `cursor`, `title` | Read the frame back. |
 | `text_width(text)` | Counts the columns that `write` would take. |
 | `screen.update(frame)` | Returns the output to send. Send all of it, in order. |
-| `screen.invalidate()` | Makes the next update a full redraw. Call it after a resize, or if anything else wrote to the terminal. |
+| `screen.invalidate()` | Makes the next update a full redraw. Call it after any resize, if some output was lost, or if anything else wrote to the terminal. |
 | `diff(before, after)`, `redraw(frame)` | Do the same without a Screen, if you keep the last frame yourself. |
 
 A `Style` has a `foreground` and a `background`, each `:default`, `:indexed(n)` or `:rgb(r, g, b)`, and can be `bold`, `dim`, `italic`, `underline`, `inverse` and `strikethrough`.
 
-The output is for a terminal that's compatible with xterm and reads UTF-8. A redraw resets its style, scrolling margins, automatic wrapping, insert mode and character set, but no other mode, such as reverse video for the whole screen. If yours erases in the current background color, as most do, pass `Options { erases_in_color: true }` to `Screen.new`, `diff` or `redraw`. Areas that are filled with just a background color then take far fewer bytes.
+The output is for a terminal that's compatible with xterm and reads UTF-8. A redraw first ends any character, sequence or string that was left unfinished. It resets the terminal's style, scrolling margins, automatic wrapping, insert mode and character set, but no other mode, such as reverse video for the whole screen. If yours erases in the current background color, as most do, pass `Options { erases_in_color: true }` to `Screen.new`, `diff` or `redraw`. Areas that are filled with just a background color then take far fewer bytes.
 
 You never say what moved. Rows that went up or down are scrolled, and a run of cells that went left or right in its row, as in typing or a rolling chart, is moved by deleting and inserting cells. Text that moves both vertically and sideways in one frame may be written again.
 
@@ -80,7 +80,7 @@ An update of a screen that's full of colored text takes about 1 ms at 80 × 24, 
 ## What's proved
 About what the terminal shows, on a model of one that's described below:
 - **The output turns the old screen into exactly the new one,** whatever was moved, and with either option on or off. Every character is whole and in its style, and the cursor is as the frame asks. The style is left plain, no margin is left set, and nothing wraps or moves off the screen. This leaves out the guarded characters' own columns, and a grid with no cells.
-- `redraw` does that whatever the terminal was showing, even if it was left in insert mode or another character set. With `has_left_right_margins`, those margins may have been left on too.
+- `redraw` does that whatever the terminal was showing, even if it was left partway through a character, a sequence or a string, with a joiner waiting, in insert mode or in another character set. With `has_left_right_margins`, those margins may have been left on too.
 - Without `has_left_right_margins`, no command about those margins is sent.
 - If the frame has a title and any cells, the terminal ends with that title. If it has cells and no title, the terminal's is left as it was.
 - A vowel sign in a cell of its own is shown once, and is gone once it's replaced. This leaves out a sign in the first or last column, an unsettled one, and one that a terminal has added to a guarded cell.
@@ -98,13 +98,13 @@ src/terminal.stet and src/style_codes.stet describe the model, and src/showing.s
 
 It lets a guarded character spoil as many columns as its parts could take. One that may get no columns can spoil the cell on its left too. The other cells are proved right in spite of that. A vowel sign counts as shown if it's in its own column or on the cell to its left.
 
-The proofs take it that the terminal is the grid's size, and that earlier output wasn't cut off partway through a command or a character. After a cut inside an emoji such as 👨‍👩‍👧, even a redraw can be wrong on tmux.
+The proofs take it that the terminal is the grid's size, that CAN and then ESC \ end whatever it was partway through, and that U+200C uses up a waiting joiner. Those last two are tested on tmux, with output that's cut at each of its bytes.
 
 These are only tested:
 - that real terminals behave like the model, and cut the bytes into the same commands and characters. The model takes any title that has no control character, and any number of accents on a letter, but tmux doesn't. Left and right margins follow xterm's documentation, and have been run on the tests' emulator but on no real terminal;
 - how wide each character is, and which ones are guarded, since the proofs take both from the package;
 - what a guarded character's own columns show, that one which may be missing is sent at all, and that nothing of earlier text is left there, such as a vowel sign on a soft hyphen;
-- the ways round two faults of tmux: a joiner that's left waiting, and a wide character that's cut in column 0.
+- the ways round two faults of tmux: a joiner that a cell would leave waiting, and a wide character that's cut in column 0.
 
 ## What's tested, or checked at run time
 - The output is run on a strict emulator, which shares no code with the proof's terminal. The tests have generated runs of frames, with and without moved runs and rectangles, every pair of five-column rows of blank, narrow and wide cells, and every scroll of a nine-row screen. The emulator drops the first three kinds of guarded character, adds them to the cell before, or gives them one column or two. It gives soft hyphens, number signs, vowel signs and the tags in flags one column or none, and checks after each update that no vowel sign is missing, doubled or left over. Every character in Unicode is tested for whether it's guarded, and whether it may be left out.

@@ -4,7 +4,7 @@
 import ./cell { Cell, write_text }
 import ./paths { Offset }
 import ./style { Style, plain, write_change }
-import ./terminal { Command, Script, Terminal, all_garblings, spelled, spelling }
+import ./terminal { Command, Script, Terminal, all_garblings, spelled, spelling, unknown_rows }
 import ./title { is_title }
 
 pub type Output {
@@ -124,16 +124,35 @@ pub fn Output.set_margin_mode(edit self, is_on: Bool) {
   record(edit @sent, edit @terminal, @start, proof_only(:set_mode(69, is_on)))
 }
 
-// Turns insert mode off, makes ASCII the first character set, and shifts in to that set.
+// Ends whatever character, sequence or string the terminal is partway through.
+pub fn Output.interrupt(edit self) {
+  proved require @terminal.reading is :anywhere
+  claim @terminal == Terminal { ..old @terminal, reading: :between_commands }
+
+  @control('\u{18}')
+  @text.add("\u{1b}\\")
+  record(edit @sent, edit @terminal, @start, proof_only(:end_string))
+}
+
+// Turns insert mode off, makes ASCII the first character set, and shifts in to that set. Then it
+// gives any joiner that's waiting an invisible character, which may leave a trace on the screen.
 pub fn Output.reset_printing(edit self) {
   proved require @terminal.is_ready()
-  claim @terminal == Terminal { ..old @terminal, garblings: all_garblings(false) }
+  claim @terminal == Terminal {
+    ..old @terminal,
+    rows: unknown_rows(old @terminal.width, old @terminal.rows.size),
+    x: none,
+    y: none,
+    garblings: all_garblings(false),
+  }
 
   @text.add("\u{1b}[4l")
   record(edit @sent, edit @terminal, @start, proof_only(:sequence([4], 'l')))
   @text.add("\u{1b}(B")
   record(edit @sent, edit @terminal, @start, proof_only(:ascii_in_g0))
   @control('\u{f}')
+  @text.add("\u{200c}")
+  record(edit @sent, edit @terminal, @start, proof_only(:non_joiner))
 }
 
 pub fn Output.set_cursor_shown(edit self, is_shown: Bool) {

@@ -51,7 +51,8 @@ pub spec fn Painter.start(self) -> Terminal { @out.start }
 pub spec fn Painter.width(self) -> Int { @out.terminal.width }
 pub spec fn Painter.rows(self) -> List<List<Cell?>> { @out.terminal.rows }
 
-// Starts from a terminal in any state, by resetting its pen, margins and modes, and clearing it.
+// Starts from a terminal in any state, by ending what it was reading, resetting its pen, margins
+// and modes, and clearing it.
 pub fn Painter.clearing(frame: Grid, options: Options) -> Painter {
   proved require frame.width > 0, frame.height() > 0
   claim result.start() == used_terminal(frame, options)
@@ -59,6 +60,7 @@ pub fn Painter.clearing(frame: Grid, options: Options) -> Painter {
   claim every row in result.rows() { row == blank_row(frame.width) }
 
   var out = Output.new(proof_only(used_terminal(frame, options)))
+  out.interrupt()
   out.command('m')
   out.command('r')
   if options.has_left_right_margins { out.set_margin_mode(false) }

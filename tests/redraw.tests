@@ -12,7 +12,7 @@ test "a redraw clears the screen and writes what isn't blank" {
   var frame = Grid.new(20, 3)
   frame.write(10, 2, "a漢", Style { bold: true })
   expect redraw(frame).replace("\u{1b}", "^")
-    == "^[m^[r^[?7h^[4l^(B\u{f}^[H^[J^[3;11H^[1ma漢^[m^[?25l"
+    == "\u{18}^\\^[m^[r^[?7h^[4l^(B\u{f}\u{200c}^[H^[J^[3;11H^[1ma漢^[m^[?25l"
   expect_exact_redraw(frame)
 }
 

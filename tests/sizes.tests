@@ -11,7 +11,7 @@ import ./random_frames { random_frame, scroll }
 // The way that a program would redraw without this package.
 fn plain_redraw(frame: Grid, options: Options) -> Text {
   margins = if options.has_left_right_margins { "^[?69l" } else { "" }
-  var out = "^[m^[r{margins}^[?7h^[4l^(B\u{f}^[H^[J", pen = Style {}
+  var out = "\u{18}^\\^[m^[r{margins}^[?7h^[4l^(B\u{f}\u{200c}^[H^[J", pen = Style {}
   for y in 0..frame.height() {
     if y > 0 { out.add("\r\n") }
     for cell in frame.cells(y) {

@@ -24,7 +24,7 @@ test "a title can change along with the cells" (options: Options) {
 test "each redraw sends the title once" {
   var screen = Screen.new()
   first = screen.update(inbox(3, "Mail (3)"))
-  expect first == redraw(inbox(3, none)) + mail and first.size == 55
+  expect first == redraw(inbox(3, none)) + mail and first.size == 61
   screen.invalidate()
   expect screen.update(inbox(3, "Mail (3)")) == first
   expect screen.update(inbox(3, "Mail (3)", width: 30)).count(mail) == 1
@@ -52,7 +52,7 @@ test "a grid with no cells needs no output, whatever its title" (first: Text?, s
 test "the title of a grid with no cells is sent with the next frame" {
   var screen = Screen.new()
   expect screen.update(titled(Grid.new(0, 0), "Mail (3)")) == ""
-  expect screen.update(inbox(3, "Mail (3)")).size == 55
+  expect screen.update(inbox(3, "Mail (3)")).size == 61
 }
 
 test "the title counts in the choice of a redraw" {
