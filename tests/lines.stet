@@ -56,3 +56,20 @@ pub fn inbox(count: Int, title: Str?, width: Size = 20) -> Grid {
   frame.show_cursor(2, 1)
   titled(frame, title)
 }
+
+// Each row has the start of one of the lines, and the rest of the rows are blank.
+pub fn list(width: Int, height: Int, lines: [Int], count: Int) -> Grid {
+  page(width, height, y => if y < lines.size { line(lines[y], 0, count) } else { "" })
+}
+
+pub fn without_every_third(count: Int) -> List<Int> {
+  List.filled_by(count, i => i).filter(i => i % 3 != 2)
+}
+
+pub fn files(lines: [Int]) -> Grid {
+  page(80, 48, y => match y {
+    0 => "Files"
+    47 => "{lines.size} shown"
+    else => if y <= lines.size { line(lines[y - 1], 0, 66) } else { "" }
+  })
+}

@@ -1,0 +1,25 @@
+// Lists that lose or gain rows, so that the rest move by many different distances.
+
+import ./frames { checked_size }
+import ./lines { files, list, without_every_third }
+
+fn first_lines(count: Int) -> List<Int> { List.filled_by(count, i => i) }
+
+test "removing every third row scrolls the others, and so does putting them back" {
+  has_margins = each(false, true)
+  (all, some_rows) = (list(80, 48, first_lines(48), 66), list(80, 48, without_every_third(48), 66))
+  expect checked_size(all, some_rows, has_margins) <= 160
+  expect checked_size(some_rows, all, has_margins) <= 1350
+}
+
+test "removing every third row of a large screen scrolls the others" {
+  (all, some_rows) =
+    (list(240, 70, first_lines(70), 200), list(240, 70, without_every_third(70), 200))
+  expect checked_size(all, some_rows, has_left_right_margins: each(false, true)) <= 220
+}
+
+test "a list is filtered between a title and a status line" {
+  kept = first_lines(46).filter(i => i < 2 or first_lines(i)[2..].any(factor => i % factor == 0))
+  expect kept.size == 32
+  expect checked_size(files(first_lines(46)), files(kept)) <= 160
+}
