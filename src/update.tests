@@ -94,6 +94,76 @@ test "a band that moved is scrolled, however far it went and however alike its r
   expect diff(before, after, options).size <= by_scrolling.size + 16 + by_scrolling.size / 8
 }
 
+// Returns lines that are all different, or only of a few kinds, or some of each.
+fn list_lines(edit rng: random.Rng, count: Int, width: Int) -> List<Line> {
+  (alike, tenths_alike) = (alike_lines(edit rng, count), [0, 0, 3, 10][rng.below(4)])
+  (longest, style) = (4 + rng.below(width - 3), if rng.below(4) == 0 { blue } else { Style {} })
+  List.filled_by(count, y => {
+    if rng.below(10) < tenths_alike { return alike[y] }
+    text = numbers.line(37 * y, 0, longest - rng.below(longest / 2))
+    Line { text, style, fill: style }
+  })
+}
+
+// Returns the sizes of an update in which a list loses rows, gains rows or both, and of deleting
+// and inserting those by hand. The list may have a title above it and a status line below.
+fn list_sizes(seed: u32, height: Size, options: Options) -> (Int, Int) {
+  require height >= 4
+
+  var rng = random.new(seed)
+  (width, top, bottom) = (30 + rng.below(60), rng.below(2), height - rng.below(2))
+  (removals, additions) = [(1, 0), (0, 1), (1, 1)][rng.below(3)]
+  (rarity, most) = (2 + rng.below(6), 1 + rng.below(3))
+  items = list_lines(edit rng, 3 * height, width)
+  var before = Grid.new(width, height), after = Grid.new(width, height)
+  for y in 0..height { paint_line(edit before, y, items[y]) }
+  for y in 0..top { paint_line(edit after, y, items[y]) }
+
+  var deletions = List<Shift>(), insertions = List<Shift>(), source = top, y = top, kept = top
+  while source < bottom and y < bottom {
+    removed = min(removals * Int(rng.below(rarity) == 0) * (1 + rng.below(most)), bottom - source)
+    added = min(additions * Int(rng.below(rarity) == 0) * (1 + rng.below(most)), bottom - y)
+    if removed > 0 {
+      deletions.push(Shift { kind: :delete, at: kept, count: removed })
+    }
+
+    if added > 0 {
+      insertions.push(Shift { kind: :insert, at: y, count: added })
+    }
+
+    for row in y..y + added { paint_line(edit after, row, items[height + row]) }
+    (source, y) = (source + removed, y + added)
+    if source < bottom and y < bottom {
+      paint_line(edit after, y, items[source])
+      (source, y, kept) = (source + 1, y + 1, kept + 1)
+    }
+  }
+
+  if source < bottom {
+    deletions.push(Shift { kind: :delete, at: kept, count: bottom - source })
+  }
+
+  if y < bottom < height {
+    insertions.push(Shift { kind: :insert, at: y, count: bottom - y })
+  }
+
+  if bottom < height {
+    paint_line(edit after, bottom, Line { text: "{kept} shown" })
+  }
+
+  (diff(before, after, options).size, patch(before, after, deletions + insertions, options).size)
+}
+
+test "rows that keep their order are scrolled, however many distances they move" {
+  set_time_limit(120s)
+  for seed in 0..1000 {
+    options = Options { erases_in_color: seed % 2 == 0, has_left_right_margins: seed % 8 < 2 }
+    height = if seed % 100 == 0 { 250 } else { 4 + seed % 90 }
+    (size, by_scrolling) = list_sizes(u32(seed), height, options)
+    expect (seed, size <= by_scrolling + 16 + by_scrolling / 8) == (seed, true)
+  }
+}
+
 fn slid_by_hand(before: Grid, after: Grid, slides: List<Shift>, options: Options) -> Text {
   paint(Painter.resuming(before, options), before, [0], after, [slides])
 }

@@ -68,6 +68,15 @@ fn finds_scrolls_of_alike_rows(width: Size, height: Size) -> Bool {
   })
 }
 
+// Every third row is removed, so each pair of the others moves by a distance of its own.
+fn finds_scrolls_of_filtered_rows(width: Size, height: Size) -> Bool {
+  lines = List.filled_by(height, y => y)
+  kept = lines.filter(line => line % 3 != 2)
+  var after = page(width, kept + lines[kept.size..])
+  after.fill(0, kept.size, width, height)
+  timed_update("filtered", page(width, lines), after) <= 7 * (height - kept.size) + 20
+}
+
 // The left half of each row starts at a line and a column of its own, and so does the right half.
 fn two_panes(width: Size, height: Size, left: (Int, Int), right: (Int, Int)) -> Grid {
   var frame = Grid.new(width, height)
@@ -129,6 +138,11 @@ fn main() -> u8 {
 
     if not finds_scrolls_of_alike_rows(width, height) {
       Console.print("The scroll took more bytes than two shifts would.")
+      return 1
+    }
+
+    if not finds_scrolls_of_filtered_rows(width, height) {
+      Console.print("Filtering took more bytes than a shift for each row would.")
       return 1
     }
 
