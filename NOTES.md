@@ -42,7 +42,8 @@
 - An emoji that the terminal draws too wide may cover an unsettled character right after it. Of two unsettled characters side by side, either may spoil the other, and the second may add a mark to an emoji that covers the first. All that lasts only while they're side by side.
 - A one-column character of disputed width that has marks, such as ☺ with U+FE0E, may lose them in the last column. They stay on the cell to its left only if that one's width is disputed too and it isn't a syllable that starts with a letter, and only until either cell changes.
 - Scrolling the whole screen may add lines to the terminal's scrollback, unless the program is on the alternate screen.
-- A band of whole rows that has only moved up or down is scrolled where that's shorter, however far it moved and however alike its rows are, even if other rows change in the same frame. The band is chosen by estimates, so a scroll that would save only a few bytes can be passed up.
+- A band of whole rows that has only moved up or down is scrolled where that's shorter, however far it moved and however alike its rows are, even if other rows change in the same frame. That holds for any number of bands that keep their order, however many different distances they move. They're chosen by estimates, so a scroll that would save only a few bytes can be passed up.
+- On a screen of over 256 rows, a row that's repeated very often is only matched with the copies near where it's likely to have come from, so many bands of such rows may be scrolled less well.
 - A run of cells that has moved left or right in its row, styles and all, is moved where that's shorter, however far it went. Several runs in a row may move, and other cells may change.
 - With `has_left_right_margins`, a rectangle that has moved up or down is scrolled by itself where that's shorter, however far it moved and wherever it is. Several may scroll in one frame, each in its own way.
 - Runs and rectangles are chosen by estimates too, and may move in the same frame as each other and as whole rows. Text that moves both vertically and sideways in one frame may be written again.

@@ -40,7 +40,7 @@ A `Style` has a `foreground` and a `background`, each `:default`, `:indexed(n)` 
 
 The output is for a terminal that's compatible with xterm and reads UTF-8. A redraw first ends any character, sequence or string that was left unfinished. It resets the terminal's style, scrolling margins, automatic wrapping, insert mode and character set, but no other mode, such as reverse video for the whole screen. If yours erases in the current background color, as most do, pass `Options { erases_in_color: true }` to `Screen.new`, `diff` or `redraw`. Areas that are filled with just a background color then take far fewer bytes.
 
-You never say what moved. Rows that went up or down are scrolled, and a run of cells that went left or right in its row, as in typing or a rolling chart, is moved by deleting and inserting cells. Text that moves both vertically and sideways in one frame may be written again.
+You never say what moved. Rows that went up or down are scrolled, even if each went a different distance, as when a list is filtered. A run of cells that went left or right in its row, as in typing or a rolling chart, is moved by deleting and inserting cells. Text that moves both vertically and sideways in one frame may be written again.
 
 A letter may have any number of accents, and a terminal may drop those that it has no room for. tmux 3.3a keeps 21 bytes of a cell, which is an "e" with ten.
 

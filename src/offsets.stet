@@ -6,6 +6,8 @@
 
 import ./bands { Band, best_bands }
 import ./cell { Cell, blank, fingerprint, mix }
+import ./chains { Chains, Link }
+import ./costs { Cost }
 import ./grid { Grid }
 import ./paths { Offset }
 import ./style { plain }
@@ -15,13 +17,24 @@ const piece_width = 16
 // Each offset costs a comparison of the two frames.
 const max_voted_offsets = 8
 
+// Each row is linked to all those that are like it, unless that could take more links than this and
+// than there are cells. Then it's linked to those near where it's likely to have come from.
+const link_budget = 256 * 256
+
 // An offset of n means that some of row y in `after` was in row y + n of `before`, and is never 0.
-pub data Guesses { offsets: List<Offset>, only_band: Band? }
+// The last two lists have each row's hash.
+pub data Guesses {
+  offsets: List<Offset>,
+  only_band: Band?,
+  old_rows: List<u64>,
+  new_rows: List<u64>,
+}
 
 pub fn guess(before: Grid, after: Grid, erases_in_color: Bool) -> Guesses {
   require before.width == after.width, before.height() == after.height()
   claim never panics
   claim if result.only_band is some(band) { band.offset != 0 }
+  claim result.old_rows.size == after.height(), result.new_rows.size == after.height()
 
   var votes = Map<Offset, Int>()
 
@@ -48,7 +61,36 @@ pub fn guess(before: Grid, after: Grid, erases_in_color: Bool) -> Guesses {
   offsets.truncate(max_voted_offsets)
   bands = best_bands(before, after, old_rows, new_rows, erases_in_color)
   for band in bands { offsets.push_unique(band.offset) }
-  Guesses { offsets, only_band: if bands.size == 1 { bands[0] } else { none } }
+  Guesses { offsets, only_band: if bands.size == 1 { bands[0] } else { none }, old_rows, new_rows }
+}
+
+// Returns the source of each row that's best scrolled whole, whatever distance it moved. `afresh`
+// has the cost of writing each.
+pub fn matching_sources(guesses: Guesses, afresh: [Cost], width: Size) -> List<Size?> {
+  require guesses.old_rows.size == afresh.size, guesses.new_rows.size == afresh.size
+  claim never panics
+  claim result.size == afresh.size
+
+  height = afresh.size
+  var places = Map<u64, List<Size>>()
+  for y, row in guesses.old_rows {
+    invariant every _, rows in places { rows.is_sorted() and rows.all(source => source < y) }
+
+    places.get_or_insert(row, []).push(y)
+  }
+
+  most_links = max(width, link_budget / max(height, 1))
+  var chains = Chains.new(height), likely = 0
+  for y, row in guesses.new_rows {
+    alike: [Size] = places.get(row) else []
+    nearest = alike.partition_point(source => source < likely)
+    first = max(min(nearest - most_links / 4, alike.size - most_links), 0)
+    sources = alike[first..].first_items(most_links)
+    chains.add_row(y, sources.map(source => Link { source, saving: afresh[y] }))
+    likely = chains.likely_source() else likely
+  }
+
+  chains.sources()
 }
 
 // Each piece that changed votes for the nearest earlier row that held it.

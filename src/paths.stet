@@ -83,7 +83,7 @@ pub fn lanes_for(take guesses: List<Offset>) -> List<Offset> {
 
   guesses.push(0)
   guesses.sort()
-  guesses.dedup()  // There are no repeats, but this saves proving it.
+  guesses.dedup()
   guesses
 }
 

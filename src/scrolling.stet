@@ -4,9 +4,10 @@
 // again after it's carried out.
 
 import ./bands { Band }
+import ./chains { Chains, Link, are_within, shifts_to }
 import ./costs { Cost, row_cost, shift_cost }
 import ./grid { Grid }
-import ./offsets { guess }
+import ./offsets { guess, matching_sources }
 import ./paths { Offset, Shift, all_fit, is_increasing, lanes_for, line_up }
 import ./row { Row }
 
@@ -17,10 +18,16 @@ pub type Scrolls {
   costs: List<List<Cost>>,
   afresh: List<Cost>,
   only_band: Band?,
+
+  // If whole rows moved by other offsets too, this has the ones that are worth trying in each row.
+  links: List<List<Link>>? = none,
 }
   claim is_increasing(@offsets), @offsets.has(0), @costs.size == @offsets.size
   claim @afresh.size == @height, every lane in @costs { lane.size == @height }
   claim if @only_band is some(band) { band.offset != 0 }
+  claim if @links is some(rows) {
+    rows.size == @height and every links in rows { are_within(links, @height) }
+  }
 
 // Returns none if no row seems to have moved.
 pub fn Scrolls.find(before: Grid, after: Grid, erases_in_color: Bool) -> Scrolls? {
@@ -37,7 +44,71 @@ pub fn Scrolls.find(before: Grid, after: Grid, erases_in_color: Bool) -> Scrolls
     y => row_cost(empty.cells, after.cells(y), erases_in_color),
   )
   costs = offsets.map(offset => row_costs(before, after, offset, afresh, erases_in_color))
-  Scrolls { height: after.height(), offsets, costs, afresh, only_band: guesses.only_band }
+  var scrolls = Scrolls {
+    height: after.height(),
+    offsets,
+    costs,
+    afresh,
+    only_band: guesses.only_band,
+  }
+
+  sources = matching_sources(guesses, afresh, after.width)
+  if not scrolls.has_offsets_of(sources) {
+    scrolls.links = scrolls.links_around(sources, before, after, erases_in_color)
+  }
+
+  scrolls
+}
+
+fn Scrolls.has_offsets_of(self, sources: [Size?]) -> Bool {
+  for y, source in sources {
+    if source is some(row) and not @offsets.has(row - y) { return false }
+  }
+
+  true
+}
+
+// Links each row to its source, and to the rows at each of the offsets. One that has no source may
+// still be cheap to paint if it moves with the band above or below it, so those are tried too.
+fn Scrolls.links_around(
+  self,
+  sources: [Size?],
+  before: Grid,
+  after: Grid,
+  erases_in_color: Bool,
+) -> List<List<Link>> {
+  require before.width == after.width, before.height() == after.height()
+  proved require sources.size == @height, after.height() == @height
+  claim never panics
+  claim result.size == @height, every links in result { are_within(links, @height) }
+
+  var below = List<Offset>.filled(@height, 0), next: Offset = 0
+  for y, source in reverse sources {
+    if source is some(row) { next = row - y }
+    below[y] = next
+  }
+
+  var rows = List<List<Link>>(), above: Offset = 0
+  for y in 0..@height {
+    if sources[y] is not none { above = below[y] }
+    var links = List<Link>(), guesses: List<Offset> = [above, below[y]]
+    guesses.extend(@offsets)
+    for offset in lanes_for(guesses) {
+      source = y + offset
+      if not (0 <= source < @height) { continue }
+      cost = if @offsets.find(offset) is some(lane) {
+        @costs[lane][y]
+      } else {
+        row_cost(before.cells(source), after.cells(y), erases_in_color)
+      }
+
+      links.push(Link { source, saving: @afresh[y] - cost })
+    }
+
+    rows.push(links)
+  }
+
+  rows
 }
 
 // Returns the plans that are worth trying, each with its shifts in the order that they're to be
@@ -50,6 +121,10 @@ pub fn Scrolls.plans(self) -> List<List<Shift>> {
 
   // The estimates may be out, so if one band moved, just scrolling that is tried too.
   if @only_band is some(band) { plans.push_unique(shifts_for(band, @height)) }
+  if @links is some(links) {
+    plans.push_unique(chain_up(links, List<Cost>.filled(@height, 0)))
+  }
+
   plans.filter(plan => not plan.is_empty())
 }
 
@@ -59,12 +134,30 @@ pub fn Scrolls.plan_around(self, savings: [Cost]) -> List<Shift> {
   claim never panics
   claim all_fit(result, @height)
 
+  if @links is some(links) { return chain_up(links, savings) }
+
   // Adding to the other ways of painting a row comes to the same, and no cost goes below 0.
   costs = List.filled_by(@offsets.size, lane => {
     if @offsets[lane] == 0 { @costs[lane] } else { sums(@costs[lane], savings) }
   })
 
   line_up(@offsets, costs, sums(@afresh, savings), shift_cost).shifts
+}
+
+// Returns the shifts of the best chain, given what else each row saves if it stays where it is.
+fn chain_up(rows: [List<Link>], savings: [Cost]) -> List<Shift> {
+  proved require savings.size == rows.size, every links in rows { are_within(links, rows.size) }
+  claim never panics
+  claim all_fit(result, rows.size)
+
+  var chains = Chains.new(rows.size)
+  for y, links in rows {
+    chains.add_row(y, links.map((Link { source, saving }) => {
+      Link { source, saving: if source == y { saving.saturating_add(savings[y]) } else { saving } }
+    }))
+  }
+
+  shifts_to(chains.sources())
 }
 
 fn sums(costs: [Cost], others: [Cost]) -> List<Cost> {

@@ -7,7 +7,8 @@ import screendiff { Cell, Grid, Options, Screen, Style, redraw }
 import system { Env, any_path }
 import unicode
 import ../tests/lines {
-  editor, inbox, indented, labeled_rows, line, titled, two_charts, typing, wide_row,
+  editor, files, inbox, indented, labeled_rows, line, titled, two_charts, typing, wide_row,
+  without_every_third,
 }
 import ../tests/plain_style { style_codes }
 import ../tests/random_frames {
@@ -102,6 +103,7 @@ fn runs_of_frames() -> List<List<Grid>> {
     (wide_row(""), wide_row("a")),
     (indented(0), indented(50)),
     (editor(0, 100), editor(0, 101)),
+    (files(List.filled_by(46, i => i)), files(without_every_third(46))),
     (inbox(3, none), inbox(3, "Mail (3)")),
     (inbox(3, "Mail (3)"), inbox(4, "Mail (4)")),
     (Grid.new(4, 1), titled(Grid.new(4, 1), "東京; caf\u{e9}.txt 👍🏽")),

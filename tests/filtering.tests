@@ -1,7 +1,7 @@
 // Lists that lose or gain rows, so that the rest move by many different distances.
 
 import ./frames { checked_size }
-import ./lines { files, list, without_every_third }
+import ./lines { files, line, list, without_every_third }
 
 fn first_lines(count: Int) -> List<Int> { List.filled_by(count, i => i) }
 
@@ -22,4 +22,14 @@ test "a list is filtered between a title and a status line" {
   kept = first_lines(46).filter(i => i < 2 or first_lines(i)[2..].any(factor => i % factor == 0))
   expect kept.size == 32
   expect checked_size(files(first_lines(46)), files(kept)) <= 160
+}
+
+test "a list is filtered while the rows below it move sideways" {
+  frames = [first_lines(48), without_every_third(48)].map(lines => {
+    var frame = list(80, 58, lines, 66)
+    for y in 48..58 { frame.write(0, y, line(37 * y, lines.size / 16, 80)) }
+    frame
+  })
+
+  expect checked_size(frames[0], frames[1], each(false, true)) <= 160 + 10 * 12
 }
