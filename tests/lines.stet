@@ -73,3 +73,26 @@ pub fn files(lines: [Int]) -> Grid {
     else => if y <= lines.size { line(lines[y - 1], 0, 66) } else { "" }
   })
 }
+
+fn number(n: Int) -> Text { (n * n * n * 7919 % 100_000).zero_pad(5) + " " }
+
+// The whole frame is in one style, and its first rows start with bars that are at least this long.
+fn with_bars(width: Int, height: Int, count: Int, shortest: Int, style: Style) -> Grid {
+  var frame = Grid.new(width, height)
+  frame.fill(0, 0, width, height, style)
+  for y in 0..count { frame.write(0, y, "█".repeat(shortest + 7 * y % 25), style) }
+  frame
+}
+
+pub fn bars_beside_log(shortest: Int, top: Int, style: Style) -> Grid {
+  var frame = with_bars(160, 48, 48, shortest, style)
+  for y in 0..48 { frame.write(80, y, "|" + number(top + y).repeat(3), style) }
+  frame
+}
+
+pub fn bars_above_text(shortest: Int, left: Int, style: Style) -> Grid {
+  var frame = with_bars(80, 24, 20, shortest, style)
+  for y in 0..20 { frame.write(50, y, "| cpu {y}", style) }
+  for y in 20..24 { frame.write(-left, y, List.filled_by(20, i => number(20 * y + i)).join(""), style) }
+  frame
+}
