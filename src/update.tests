@@ -1,6 +1,6 @@
 import random
 import ./paths { Offset, ShiftKind }
-import ./style { Style }
+import ./style { Color, Style }
 import ../tests/emulator { Emulator }
 import ../tests/frames { frame_of }
 import ../tests/lines as numbers
@@ -164,14 +164,22 @@ test "rows that keep their order are scrolled, however many distances they move"
   }
 }
 
-fn slid_by_hand(before: Grid, after: Grid, slides: List<Shift>, options: Options) -> Text {
-  paint(Painter.resuming(before, options), before, [0], after, [slides])
+// Makes the slides of each row, whatever they cost.
+fn slid_by_hand(before: Grid, after: Grid, slides: [List<Shift>], options: Options) -> Text {
+  require slides.size == after.height()
+
+  var painter = Painter.resuming(before, options)
+  for y, own in slides {
+    slide_and_paint(edit painter, y, before.cells(y), after.cells(y), own)
+  }
+
+  painter.finish(after)
 }
 
 // Returns the update of a row of ten columns that's given one slide.
 fn slid(old_line: Str, kind: ShiftKind, at: Size, count: Size, new_line: Str) -> Text {
   (before, after) = (frame_of(10, [old_line]), frame_of(10, [new_line]))
-  output = slid_by_hand(before, after, [Shift { kind, at, count }], Options {})
+  output = slid_by_hand(before, after, [[Shift { kind, at, count }]], Options {})
   var terminal = Emulator.showing(before)
   terminal.feed(output)
   terminal.expect_frame(after)
@@ -238,7 +246,7 @@ fn slide_sizes(seed: u32, options: Options) -> (Int, Int) {
   }
 
   if rng.below(2) == 0 { after.write(rng.below(width), 0, "!") }
-  by_sliding = slid_by_hand(before, after, slides_by_hand(left, right, distance, width), options)
+  by_sliding = slid_by_hand(before, after, [slides_by_hand(left, right, distance, width)], options)
   (diff(before, after, options).size, by_sliding.size)
 }
 
@@ -369,6 +377,110 @@ test "panes that moved are scrolled, wherever they are and however far they went
   sizes = List.filled_by(500, seed => pane_sizes(u32(seed), seed % 2 == 0))
   expect sizes.count(((size, by_scrolling)) => size > by_scrolling + 16 + by_scrolling / 8) <= 10
   expect sizes.all(((size, by_scrolling)) => size <= by_scrolling + 64 + by_scrolling / 4)
+}
+
+const backgrounds = [Color.default, :indexed(4), :indexed(234), :rgb(30, 30, 46)]
+const foregrounds = [Color.default, :default, :indexed(2), :rgb(166, 227, 161)]
+
+fn random_colors(edit rng: random.Rng, background: Color) -> Style {
+  Style { foreground: foregrounds[rng.below(foregrounds.size)], background }
+}
+
+// Fills an area with bars, which all grow or shrink alike or each in its own way. They may have
+// labels.
+fn paint_bars(edit rng: random.Rng, edit before: Grid, edit after: Grid, area: Pane, theme: Style) {
+  (block, style) = match rng.below(4) {
+    0 => (" ", Style { background: :indexed(2) })
+    1 => ("|", random_colors(edit rng, theme.background))
+    2 => ("█", random_colors(edit rng, theme.background))
+    else => ("█", theme)
+  }
+
+  (room, growth, has_labels) = (area.right - area.left - 8, rng.below(7) - 3, rng.below(2) == 0)
+  for y in area.top..area.bottom {
+    length = rng.below(room)
+    change = if growth == 0 { rng.below(9) - 4 } else { growth }
+    before.write(area.left, y, block.repeat(length), style)
+    after.write(area.left, y, block.repeat((length + change).clamp(0, room)), style)
+    if has_labels {
+      before.write(area.right - 7, y, "cpu {y}", theme)
+      after.write(area.right - 7, y, "cpu {y}", theme)
+    }
+  }
+}
+
+// Returns the sizes of an update in which bars change length while a pane scrolls or its rows
+// slide, and of making just that move by hand. The bars are on any side of the pane.
+fn dashboard_sizes(seed: u32, is_sideways: Bool, erases_in_color: Bool) -> (Int, Int) {
+  var rng = random.new(seed)
+  (width, height) = (50 + rng.below(120), 8 + rng.below(40))
+  theme = random_colors(edit rng, backgrounds[rng.below(backgrounds.size)])
+  var before = Grid.new(width, height)
+  before.fill(0, 0, width, height, Style { background: theme.background })
+  if rng.below(2) == 0 { before.fill(0, 0, width, height, theme) }
+
+  var after = copy before
+  var pane = Pane { left: 0, right: width, top: 0, bottom: height, offset: 0 }, bars = copy pane
+  (column, row) = (20 + rng.below(width - 40), 3 + rng.below(height - 6))
+  match rng.below(4) {
+    0 => (bars.right, pane.left) = (column, column)
+    1 => (pane.right, bars.left) = (column, column)
+    2 => (bars.bottom, pane.top) = (row, row)
+    else => (pane.bottom, bars.top) = (row, row)
+  }
+
+  paint_bars(edit rng, edit before, edit after, bars, theme)
+
+  (columns, rows) = (pane.right - pane.left, pane.bottom - pane.top)
+  reach = if rng.below(2) == 0 { 2 } else if is_sideways { columns / 2 } else { rows - 1 }
+  distance = (1 + rng.below(reach)) * (2 * rng.below(2) - 1)
+  (right, down) = if is_sideways { (distance, 0) } else { (0, distance) }
+  longest = 8 + rng.below(2 * columns)
+  texts = List.filled_by(
+    3 * rows,
+    y => numbers.line(37 * y, 0, columns + longest - rng.below(longest / 2)),
+  )
+  for y in 0..rows {
+    before.write(
+      pane.left,
+      pane.top + y,
+      texts[rows + y][columns / 2..].first_bytes(min(longest, columns)),
+      theme,
+    )
+    after.write(
+      pane.left,
+      pane.top + y,
+      texts[rows + y + down][columns / 2 + right..].first_bytes(
+        min(longest - right, columns).clamp(0, columns)
+      ),
+      theme,
+    )
+  }
+
+  options = Options {
+    erases_in_color,
+    has_left_right_margins: not is_sideways or rng.below(4) == 0,
+  }
+
+  by_moving = if is_sideways {
+    own = slides_by_hand(pane.left, pane.right, distance, width)
+    slides =
+      List<List<Shift>>.filled_by(height, y => if pane.top <= y < pane.bottom { own } else { [] })
+    slid_by_hand(before, after, slides, options)
+  } else {
+    scrolled_by_hand(before, after, [Pane { ..pane, offset: distance }], options)
+  }
+
+  (diff(before, after, options).size, by_moving.size)
+}
+
+test "panes and runs are moved on any background, whatever bars change beside them" {
+  set_time_limit(120s)
+  is_sideways = each(false, true)
+  for seed in 0..400 {
+    (size, by_moving) = dashboard_sizes(u32(seed), is_sideways, seed % 2 == 0)
+    expect (seed, size <= by_moving + 16 + by_moving / 8) == (seed, true)
+  }
 }
 
 // These are the sizes from before text could be moved in any other way.

@@ -93,6 +93,9 @@ pub fn bars_beside_log(shortest: Int, top: Int, style: Style) -> Grid {
 pub fn bars_above_text(shortest: Int, left: Int, style: Style) -> Grid {
   var frame = with_bars(80, 24, 20, shortest, style)
   for y in 0..20 { frame.write(50, y, "| cpu {y}", style) }
-  for y in 20..24 { frame.write(-left, y, List.filled_by(20, i => number(20 * y + i)).join(""), style) }
+  for y in 20..24 {
+    frame.write(-left, y, List.filled_by(20, i => number(20 * y + i)).join(""), style)
+  }
+
   frame
 }
