@@ -46,7 +46,7 @@
 - On a screen of over 256 rows, a row that's repeated very often is only matched with the copies near where it's likely to have come from, so many bands of such rows may be scrolled less well.
 - A run of cells that has moved left or right in its row, styles and all, is moved where that's shorter, however far it went. Several runs in a row may move, and other cells may change.
 - With `has_left_right_margins`, a rectangle that has moved up or down is scrolled by itself where that's shorter, however far it moved and wherever it is. Several may scroll in one frame, each in its own way.
-- Runs and rectangles are chosen by estimates too, and may move in the same frame as each other and as whole rows. Text that moves both vertically and sideways in one frame may be written again.
+- Runs and rectangles are moved whatever the background, and whatever else changes beside them. They're chosen by estimates too, and may move in the same frame as each other and as whole rows. Text that moves both vertically and sideways in one frame may be written again.
 - A run needs at least three cells to be found, or up to six on a screen that's over 512 columns wide. The runs of one row move by at most four different distances, and at most 32 panes scroll in a frame.
 - An insert that's wider than the text that it pushes along is sent as two.
 - A row is written again, and not moved sideways, if it has a guarded character in or to the right of what would move. A guarded character in a pane scrolls with it, unless it's in the pane's first column. There, or just right of the pane, it's blanked and written again.

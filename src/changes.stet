@@ -1,44 +1,55 @@
 // What changed in each cell of a frame, in a form that's quick to search for panes.
 
-import ./runs { blank_key }
+import ./erasing { is_erasable }
+import ./grid { Grid }
+import ./runs { key_of }
 
 // Up to this many unchanged cells between two changes are written again, and not moved over.
 const most_rewritten = 4
 
-// One column, from the top. A cell is kept if an update in place wouldn't write it at all.
-pub data Column { before: List<u64>, after: List<u64>, is_kept: List<Bool> }
-  where before.size == after.size, is_kept.size == after.size
+// About how many bytes it takes to get to a cell and write it, which is most if it stands alone.
+type Effort = u8 where it <= most_rewritten
 
-// Each frame is given as its rows, and each row as the keys of its cells.
-pub fn columns_of(before: [List<u64>], after: [List<u64>], width: Size) -> List<Column> {
-  require before.size == after.size
-  proved require every row in before { row.size == width }, every row in after { row.size == width }
+// A cell of the new frame. It's kept if an update in place wouldn't write it at all.
+pub data Need { is_kept: Bool = true, is_erasable: Bool = false, effort: Effort = most_rewritten }
+
+// One column, from the top.
+pub data Column { before: List<u64>, after: List<u64>, needs: List<Need> }
+  where before.size == after.size, needs.size == after.size
+
+// The old frame is given as its rows, and each row as the keys of its cells.
+pub fn columns_of(before: [List<u64>], after: Grid, erases_in_color: Bool) -> List<Column> {
+  require before.size == after.height()
+  proved require every row in before { row.size == after.width }
   claim never panics
-  claim result.size == width, every column in result { column.after.size == after.size }
+  claim result.size == after.width, every column in result { column.after.size == after.height() }
 
-  height = after.size
+  height = after.height()
   nothing = List<u64>.filled(height, 0)
-  var columns = List.filled(width, Column {
+  var columns = List.filled(after.width, Column {
     before: nothing,
     after: nothing,
-    is_kept: List.filled(height, true),
+    needs: List.filled(height, Need {}),
   })
 
   for y in 0..height {
     var last_change: Size? = none
-    for x in 0..width {
-      (old_key, new_key) = (before[y][x], after[y][x])
+    for x, cell in after.cells(y) {
+      invariant if last_change is some(last) { last < x }
+
+      (old_key, new_key) = (before[y][x], key_of(cell))
       columns[x].before[y] = old_key
       columns[x].after[y] = new_key
+      columns[x].needs[y].is_erasable = is_erasable(cell, erases_in_color)
       if old_key == new_key { continue }
 
-      first = if last_change is some(last) and x - last <= most_rewritten + 1 {
-        last + 1
-      } else {
-        x
+      columns[x].needs[y].is_kept = false
+      if last_change is some(last) and x - last <= most_rewritten + 1 {
+        for written in last + 1..=x {
+          (columns[written].needs[y].is_kept, columns[written].needs[y].effort) = (false, 1)
+        }
       }
 
-      for written in first..=x { columns[written].is_kept[y] = false }
       last_change = x
     }
   }
@@ -46,23 +57,26 @@ pub fn columns_of(before: [List<u64>], after: [List<u64>], width: Size) -> List<
   columns
 }
 
-// Returns 1 if bringing the source's cell to row y makes that right, and -1 if it leaves it wrong.
+// Returns the effort that's saved if bringing the source's cell to row y makes that right. It's
+// negative if that leaves it wrong.
 pub fn Column.gain(self, y: Size, source: Size) -> Int {
   require y < @after.size, source < @after.size
 
-  if @before[source] != @after[y] { -1 } else { Int(@before[y] != @after[y]) }
+  effort = Int(@needs[y].effort)
+  if @before[source] != @after[y] { -effort } else if @before[y] != @after[y] { effort } else { 0 }
 }
 
 // Returns true if bringing the source's cell to row y means that a kept one has to be written.
 pub fn Column.spoils(self, y: Size, source: Size) -> Bool {
   require y < @after.size, source < @after.size
 
-  @is_kept[y] and @before[source] != @after[y]
+  @needs[y].is_kept and @before[source] != @after[y]
 }
 
-// Returns 1 if blanking row y makes it right, and -1 if a kept cell then has to be written.
+// Returns 1 if blanking row y makes it right, and -1 if a kept cell then has to be written. One
+// that can be erased counts as right, since a whole run of those takes a few bytes.
 pub fn Column.blanking_gain(self, y: Size) -> Int {
   require y < @after.size
 
-  if @after[y] == blank_key { Int(@before[y] != blank_key) } else { -Int(@is_kept[y]) }
+  if @needs[y].is_erasable { Int(@before[y] != @after[y]) } else { -Int(@needs[y].is_kept) }
 }

@@ -3,7 +3,7 @@
 import ./cell { Cell, blank, has_disputed_width, is_vowel_sign, may_join_left, text_size }
 import ./erasing { is_erasable, skip_size }
 import ./row { left_of }
-import ./style { change_size, plain }
+import ./style { Style, change_size, plain }
 
 // These are typical sizes in bytes, and each includes a cursor move. Their sums saturate, since an
 // estimate that's too large for an Int is no better than the largest.
@@ -22,6 +22,19 @@ pub type Cost = Int where it >= 0
 // Estimates the bytes that it takes to turn one row into another.
 pub fn row_cost(shown: [Cell], wanted: [Cell], erases_in_color: Bool) -> Cost {
   require shown.size == wanted.size
+
+  var pen = plain
+  next_row_cost(shown, wanted, erases_in_color, edit pen)
+}
+
+// Does the same for one of several rows, which starts with the pen that the last one left.
+pub fn next_row_cost(
+  shown: [Cell],
+  wanted: [Cell],
+  erases_in_color: Bool,
+  edit pen: Style,
+) -> Cost {
+  require shown.size == wanted.size
   claim never panics
 
   nothing = if wanted.last() is some(last) and is_erasable(last, erases_in_color) {
@@ -31,7 +44,7 @@ pub fn row_cost(shown: [Cell], wanted: [Cell], erases_in_color: Bool) -> Cost {
   }
 
   used = if wanted.find_last_where(cell => cell != nothing) is some(last) { last + 1 } else { 0 }
-  var cost = 0, gap = 0, pen = plain, blanks = 0
+  var cost = 0, gap = 0, blanks = 0
   for x, cell in wanted[..used] {
     if cell == shown[x] {
       gap += 1
@@ -49,6 +62,7 @@ pub fn row_cost(shown: [Cell], wanted: [Cell], erases_in_color: Bool) -> Cost {
 
   if shown[used..] != wanted[used..] {
     cost = cost.saturating_add(change_size(pen, nothing.style) + erase_cost)
+    pen = nothing.style
   }
 
   if cost == 0 { 0 } else { cost.saturating_add(row_start_cost) }

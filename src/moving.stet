@@ -5,10 +5,37 @@ import ./cell { Cell }
 import ./grid { Grid }
 import ./painter { Painter, can_slide }
 import ./pane { Pane }
-import ./paths { Shift }
+import ./paths { Moves, Shift }
 import ./row { Row, has_whole_characters, is_filled, is_parted }
 import ./showing { spots_of, spots_of_frame }
 import ./style { plain }
+
+// This is more than resetting the pen for a slide and setting it again could cost.
+const sure_saving = 64
+
+// Returns true if making the slides takes no more bytes than just painting row y. That depends on
+// the pen that the rows above have left, which the plan didn't know, so a close call is tried both
+// ways.
+pub fn is_worth_sliding(
+  painter: Painter,
+  y: Size,
+  shown: [Cell],
+  wanted: [Cell],
+  slides: Moves,
+) -> Bool {
+  require shown.size == wanted.size
+  proved require has_whole_characters(shown),
+    painter.can_paint(y, wanted),
+    painter.rows()[y] == spots_of(shown)
+
+  if slides.shifts.is_empty() { return false }
+  if slides.saving >= sure_saving { return true }
+
+  var sliding = painter.trial(), painting = painter.trial()
+  slide_and_paint(edit sliding, y, shown, wanted, slides.shifts)
+  painting.paint_row(y, shown, wanted)
+  sliding.size() <= painting.size()
+}
 
 // Carries out the slides in row y, and then paints whatever differs.
 pub fn slide_and_paint(

@@ -22,6 +22,8 @@ pub fn Output.new(start: ProofOnly<Terminal>) -> Output {
   Output { text: "", sent: proof_only(Script { commands: [] }), start, terminal: start }
 }
 
+pub fn Output.size(self) -> Size { @text.size }
+
 pub fn Output.into_text(take self) -> Text {
   claim @start.is_turned_into(result, @terminal)
 

@@ -94,6 +94,23 @@ pub fn Painter.resuming(frame: Grid, options: Options) -> Painter {
   }
 }
 
+// Returns a painter that goes on from here with no output so far, to find what something would
+// cost.
+pub fn Painter.trial(self) -> Painter {
+  claim result.width() == @width(), result.rows() == @rows()
+
+  Painter {
+    options: @options,
+    out: Output.new(@out.terminal),
+    pen: @pen,
+    cursor: @cursor,
+    is_cursor_shown: @is_cursor_shown,
+    title: @title,
+  }
+}
+
+pub fn Painter.size(self) -> Size { @out.size() }
+
 // Deletes or inserts rows on a screen of this height. Unlike scrolling between margins, this leaves
 // no mode set. It's done in column 0, since only some terminals move the cursor there.
 pub fn Painter.shift(edit self, shift: Shift, height: Size) {

@@ -56,7 +56,7 @@ pub fn plan_panes(before: Grid, after: Grid, edit slider: Slider) -> Panes {
   claim every pane in result.panes { pane.fits(after.width, after.height()) }
 
   rows = keys_of(before)
-  var search = Search { before, columns: columns_of(rows, keys_of(after), after.width), rows }
+  var search = Search { before, columns: columns_of(rows, after, slider.erases_in_color), rows }
   var tried = List<Pane>(), total = 0
   for seed in find_seeds(search.columns, after.height()) {
     invariant slider.is_for(after),
@@ -284,5 +284,6 @@ fn Search.row_saving(self, pane: Pane, y: Size, brought: [u64], edit slider: Sli
   (left, right) = (max(pane.left - context, 0), min(pane.right + context, @columns.size))
   shown = @rows[y]
   moved = shown[left..pane.left] + brought[pane.left..pane.right] + shown[pane.right..right]
-  slider.painting_cost(y, left, shown[left..right]) - slider.painting_cost(y, left, moved)
+  slider.painting_cost(y, shown, left, shown[left..right])
+    - slider.painting_cost(y, shown, left, moved)
 }

@@ -6,6 +6,7 @@
 // Deleting items raises the offset, and inserting blank ones lowers it.
 
 import ./costs { Cost, running_totals }
+import ./styling { Styling, unstyled, with_stylings }
 
 // A number of rows or columns, in either direction.
 pub type Offset = Int where -Size.largest() <= it <= Size.largest()
@@ -37,8 +38,8 @@ pub spec fn Shift.source(self, at: Int, size: Int) -> Int? {
 // A place on a path. The items before `at` are done, and the offset is `offsets[lane]`.
 data Node { at: Size, lane: Size }
 
-// The cheapest way to a node that's been found so far.
-data Arrival { cost: Int, from: Node }
+// The cheapest way to a node that's been found so far, and the style that it leaves the pen in.
+data Arrival { cost: Int, from: Node, pen: u64 }
 
 type Paths { size: Size, offsets: List<Offset>, arrivals: List<List<Arrival?>> }
   claim is_increasing(@offsets)
@@ -90,10 +91,16 @@ pub fn lanes_for(take guesses: List<Offset>) -> List<Offset> {
 // The shifts are in the order that they're to be sent, and save this much over painting in place.
 pub data Moves { shifts: List<Shift> = [], saving: Cost = 0 }
 
-// Returns the cheapest moves. An item costs
-// `costs[lane][at]` to paint over the one that `offsets[lane]` brings, or `afresh[at]` on a blank.
-pub fn line_up(offsets: [Offset], costs: [List<Cost>], afresh: [Cost], shift_cost: Cost) -> Moves {
-  require costs.size == offsets.size
+// Returns the cheapest moves. An item costs `costs[lane][at]` to paint over the one that
+// `offsets[lane]` brings, or `afresh[at]` on a blank, and its styling too if the pen has another.
+pub fn line_up(
+  offsets: [Offset],
+  costs: [List<Cost>],
+  afresh: [Cost],
+  stylings: [Styling],
+  shift_cost: Cost,
+) -> Moves {
+  require costs.size == offsets.size, stylings.size == afresh.size
   proved require is_increasing(offsets), offsets.has(0)
   proved require every lane in costs { lane.size == afresh.size }
   claim never panics
@@ -102,7 +109,7 @@ pub fn line_up(offsets: [Offset], costs: [List<Cost>], afresh: [Cost], shift_cos
   size = afresh.size
   start = Node { at: 0, lane: offsets.find(0) else panic("0 is one of the offsets") }
   var paths = Paths.new(size, offsets, start)
-  fresh_costs = running_totals(afresh)
+  items = Items { afresh, stylings, totals: running_totals(with_stylings(afresh, stylings)) }
   for at in 0..size {
     // A deletion leads to a later lane at the same place, so the lanes are taken in order.
     for lane in 0..offsets.size {
@@ -112,12 +119,28 @@ pub fn line_up(offsets: [Offset], costs: [List<Cost>], afresh: [Cost], shift_cos
       })
 
       if paths.arrivals[at][lane] is none { continue }
-      paths.step_from(Node { at, lane }, costs[lane][at], fresh_costs, shift_cost)
+      paths.step_from(Node { at, lane }, costs[lane][at], items, shift_cost)
     }
   }
 
-  in_place = running_totals(costs[start.lane])[size]
+  in_place = running_totals(with_stylings(costs[start.lane], stylings))[size]
   Moves { shifts: paths.shifts(), saving: max(in_place.saturating_sub(paths.least_cost()), 0) }
+}
+
+// What the items cost afresh. `totals` has the cost of the first n, with their stylings.
+data Items { afresh: [Cost], stylings: [Styling], totals: List<Cost> }
+  where stylings.size == afresh.size, totals.size == afresh.size + 1
+
+// Returns the cost of painting the items in start..end once they're inserted, and the pen that's
+// left.
+fn Items.paint_inserted(self, start: Size, end: Size, pen: u64) -> (Int, u64) {
+  proved require start < end <= @afresh.size
+
+  // Even within a run of blanks that's erased at once, a new one has to be given its color.
+  least = Int(@stylings[start].style != unstyled.style)
+  (first, _) = @stylings[start].paint(max(@afresh[start], least), pen)
+  cost = first.saturating_add(@totals[end] - @totals[start + 1])
+  (cost, if cost == 0 { pen } else { @stylings[end - 1].style })
 }
 
 fn Paths.new(size: Size, take offsets: List<Offset>, start: Node) -> Paths {
@@ -126,31 +149,37 @@ fn Paths.new(size: Size, take offsets: List<Offset>, start: Node) -> Paths {
   claim result.size == size, result.offsets == offsets, is_reached(result.arrivals, start)
 
   var arrivals = List.filled(size + 1, List<Arrival?>.filled(offsets.size, none))
-  arrivals[0][start.lane] = Arrival { cost: 0, from: start }
+  arrivals[0][start.lane] = Arrival { cost: 0, from: start, pen: unstyled.style }
   Paths { size, offsets, arrivals }
 }
 
 // Offers each step from a node that's been reached.
-fn Paths.step_from(edit self, here: Node, paint_cost: Cost, fresh_costs: [Cost], shift_cost: Cost) {
-  proved require is_reached(@arrivals, here), here.at < @size, fresh_costs.size > @size
+fn Paths.step_from(edit self, here: Node, paint_cost: Cost, items: Items, shift_cost: Cost) {
+  proved require is_reached(@arrivals, here), here.at < @size, items.afresh.size == @size
   claim never panics
   claim @size == old @size, @offsets == old @offsets
   claim is_reached(@arrivals, Node { at: here.at + 1, lane: here.lane })
   claim has_all_reached(@arrivals, old @arrivals)
 
   Node { at, lane } = here
-  cost = @arrivals[at][lane]?.cost else panic("the node was reached")
+  Arrival { cost, pen, .. } = @arrivals[at][lane] else panic("the node was reached")
   shifted_cost = cost.saturating_add(shift_cost)
   for other in 0..@offsets.size {
-    if other > lane { @offer(here, Node { at, lane: other }, shifted_cost) }
+    if other > lane { @offer(here, Node { at, lane: other }, shifted_cost, pen) }
     end = at + @offsets[lane] - @offsets[other]
     if other < lane and end < @size {
-      fresh_cost = fresh_costs[end] - fresh_costs[at]
-      @offer(here, Node { at: end, lane: other }, shifted_cost.saturating_add(fresh_cost))
+      (fresh_cost, fresh_pen) = items.paint_inserted(at, end, pen)
+      @offer(
+        here,
+        Node { at: end, lane: other },
+        shifted_cost.saturating_add(fresh_cost),
+        fresh_pen,
+      )
     }
   }
 
-  @offer(here, Node { at: at + 1, lane }, cost.saturating_add(paint_cost))
+  (styled_cost, next_pen) = items.stylings[at].paint(paint_cost, pen)
+  @offer(here, Node { at: at + 1, lane }, cost.saturating_add(styled_cost), next_pen)
 }
 
 spec fn has_all_reached(arrivals: [List<Arrival?>], earlier: [List<Arrival?>]) -> Bool {
@@ -159,14 +188,14 @@ spec fn has_all_reached(arrivals: [List<Arrival?>], earlier: [List<Arrival?>]) -
   }
 }
 
-fn Paths.offer(edit self, from: Node, to: Node, cost: Int) {
+fn Paths.offer(edit self, from: Node, to: Node, cost: Int, pen: u64) {
   proved require is_reached(@arrivals, from), is_step(@offsets, @size, from, to)
   claim never panics
   claim @size == old @size, @offsets == old @offsets
   claim is_reached(@arrivals, to), has_all_reached(@arrivals, old @arrivals)
 
   if @arrivals[to.at][to.lane] is some(best) and best.cost <= cost { return }
-  @arrivals[to.at][to.lane] = Arrival { cost, from }
+  @arrivals[to.at][to.lane] = Arrival { cost, from, pen }
 }
 
 fn Paths.least_cost(self) -> Int {

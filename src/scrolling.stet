@@ -5,11 +5,13 @@
 
 import ./bands { Band }
 import ./chains { Chains, Link, are_within, shifts_to }
-import ./costs { Cost, row_cost, shift_cost }
+import ./costs { Cost, next_row_cost, shift_cost }
 import ./grid { Grid }
 import ./offsets { guess, matching_sources }
 import ./paths { Offset, Shift, all_fit, is_increasing, lanes_for, line_up }
 import ./row { Row }
+import ./style { plain }
+import ./styling { unstyled }
 
 // What it would cost to paint each row, at each offset that's worth trying.
 pub type Scrolls {
@@ -39,9 +41,10 @@ pub fn Scrolls.find(before: Grid, after: Grid, erases_in_color: Bool) -> Scrolls
   if guesses.offsets.is_empty() { return none }
   offsets = lanes_for(guesses.offsets)
   empty = Row.new(after.width)
+  var pen = plain
   afresh = List<Cost>.filled_by(
     after.height(),
-    y => row_cost(empty.cells, after.cells(y), erases_in_color),
+    y => next_row_cost(empty.cells, after.cells(y), erases_in_color, edit pen),
   )
   costs = offsets.map(offset => row_costs(before, after, offset, afresh, erases_in_color))
   var scrolls = Scrolls {
@@ -88,7 +91,7 @@ fn Scrolls.links_around(
     below[y] = next
   }
 
-  var rows = List<List<Link>>(), above: Offset = 0
+  var rows = List<List<Link>>(), above: Offset = 0, pen = plain
   for y in 0..@height {
     if sources[y] is not none { above = below[y] }
     var links = List<Link>(), guesses: List<Offset> = [above, below[y]]
@@ -99,7 +102,7 @@ fn Scrolls.links_around(
       cost = if @offsets.find(offset) is some(lane) {
         @costs[lane][y]
       } else {
-        row_cost(before.cells(source), after.cells(y), erases_in_color)
+        next_row_cost(before.cells(source), after.cells(y), erases_in_color, edit pen)
       }
 
       links.push(Link { source, saving: @afresh[y] - cost })
@@ -117,7 +120,9 @@ pub fn Scrolls.plans(self) -> List<List<Shift>> {
   claim never panics
   claim every plan in result { all_fit(plan, @height) }
 
-  var plans: List<List<Shift>> = [line_up(@offsets, @costs, @afresh, shift_cost).shifts]
+  var plans: List<List<Shift>> = [
+    line_up(@offsets, @costs, @afresh, List.filled(@height, unstyled), shift_cost).shifts,
+  ]
 
   // The estimates may be out, so if one band moved, just scrolling that is tried too.
   if @only_band is some(band) { plans.push_unique(shifts_for(band, @height)) }
@@ -141,7 +146,13 @@ pub fn Scrolls.plan_around(self, savings: [Cost]) -> List<Shift> {
     if @offsets[lane] == 0 { @costs[lane] } else { sums(@costs[lane], savings) }
   })
 
-  line_up(@offsets, costs, sums(@afresh, savings), shift_cost).shifts
+  line_up(
+    @offsets,
+    costs,
+    sums(@afresh, savings),
+    List.filled(@height, unstyled),
+    shift_cost,
+  ).shifts
 }
 
 // Returns the shifts of the best chain, given what else each row saves if it stays where it is.
@@ -197,8 +208,9 @@ fn row_costs(
   claim never panics
   claim result.size == after.height()
 
+  var pen = plain
   List<Cost>.filled_by(after.height(), y => {
     if not (0 <= y + offset < after.height()) { return afresh[y] }
-    row_cost(before.cells(y + offset), after.cells(y), erases_in_color)
+    next_row_cost(before.cells(y + offset), after.cells(y), erases_in_color, edit pen)
   })
 }

@@ -3,7 +3,7 @@
 import ./cell { mix }
 import ./changes { Column }
 import ./costs { Cost }
-import ./runs { Run, blank_key, moved_runs, shortest_run }
+import ./runs { Run, moved_runs, shortest_run }
 
 // Columns are also searched this many at a time, which finds a pane that kept just one of its rows.
 const strip_width = 4
@@ -77,7 +77,7 @@ fn moved_characters(column: Column, run: Run) -> Size {
 
   var count = 0
   for y in run.start..run.end {
-    count += Int(column.after[y] != column.before[y] and column.after[y] != blank_key)
+    count += Int(column.after[y] != column.before[y] and not column.needs[y].is_erasable)
   }
 
   count

@@ -8,6 +8,7 @@ import ./grid { Grid }
 import ./paths { Moves, Offset, Shift, all_fit, lanes_for, line_up }
 import ./row { shift_cells }
 import ./runs { Run, hash_of, key_of, moved_runs, shortest_run }
+import ./styling { Styling, with_stylings }
 
 // Each offset costs a comparison of the two rows.
 const max_offsets = 4
@@ -24,7 +25,7 @@ const chance_rank = 12
 // the plans are kept, by the row and a hash of what it shows.
 pub type Slider {
   after: read Grid,
-  erases_in_color: Bool,
+  pub readonly erases_in_color: Bool,
   goals: Map<Size, Goal> = Map(),
   known: Map<(Size, u64), Moves> = Map(),
 }
@@ -47,26 +48,15 @@ pub fn Slider.new(after: Grid, erases_in_color: Bool) -> Slider {
   Slider { after, erases_in_color }
 }
 
-fn Slider.goal(edit self, y: Size, start: Size, end: Size) -> Goal {
-  proved require y < @height(), start <= end <= @width()
-  claim never panics
-  claim result.keys.size == end - start
-
-  @goals.get_or_insert_by(y, () => Goal.new(@after.cells(y), @erases_in_color)).part(start, end)
-}
-
 // Estimates the bytes that it takes to get to a part of row y and paint it, if from `start` on it
-// shows cells with these keys.
-pub fn Slider.painting_cost(edit self, y: Size, start: Size, shown: [u64]) -> Cost {
-  proved require y < @height(), start + shown.size <= @width()
+// shows cells with these keys, and elsewhere those of `row`.
+pub fn Slider.painting_cost(edit self, y: Size, row: [u64], start: Size, shown: [u64]) -> Cost {
+  proved require y < @height(), row.size == @width(), start + shown.size <= @width()
   claim never panics
 
-  var total: Cost = 0
-  for cost in @goal(y, start, start + shown.size).costs_over(shown, 0) {
-    total = total.saturating_add(cost)
-  }
-
-  if total == 0 { 0 } else { total.saturating_add(place_cost) }
+  edit goal = @goals.get_or_insert_by(y, () => Goal.new(@after.cells(y), @erases_in_color))
+  cost = goal.part_cost(row, start, shown)
+  if cost == 0 { 0 } else { cost.saturating_add(place_cost) }
 }
 
 // Returns the slides that are worth making in row y, if it shows these cells.
@@ -84,7 +74,8 @@ pub fn Slider.plan(edit self, y: Size, shown: [Cell]) -> Moves {
   // Only what's right of every guarded character can be moved.
   guarded = shown.find_last_where(cell => has_disputed_width(cell))
   start = if guarded is some(x) { min(x + shown[x].width, shown.size) } else { 0 }
-  cheapest = cheapest_slides(keys[start..], @goal(y, start, shown.size))
+  edit goal = @goals.get_or_insert_by(y, () => Goal.new(@after.cells(y), @erases_in_color))
+  cheapest = cheapest_slides(keys[start..], goal.part(start, shown.size))
   slides = Moves { shifts: placed(cheapest.shifts, start, shown.size), saving: cheapest.saving }
   @known[row] = slides
   slides
@@ -129,24 +120,26 @@ fn cheapest_slides(shown: [u64], goal: Goal) -> Moves {
 
   in_place = goal.costs_over(shown, 0)
   runs = moved_runs(shown, goal.keys, shortest_run(shown.size))
-  guesses = likely_offsets(runs, running_totals(in_place))
+  guesses = likely_offsets(runs, in_place, goal.stylings)
   if guesses.is_empty() { return Moves {} }
 
   offsets = lanes_for(guesses)
   costs = offsets.map(offset => if offset == 0 { in_place } else { goal.costs_over(shown, offset) })
-  line_up(offsets, costs, goal.costs_over(shown, shown.size), slide_cost)
+  line_up(offsets, costs, goal.costs_over([], 0), goal.stylings, slide_cost)
 }
 
-// Returns the offsets of the runs that would cost the most to write again. `totals` has the cost of
-// painting the first x columns in place.
-fn likely_offsets(runs: [Run], totals: [Cost]) -> List<Offset> {
-  proved require not totals.is_empty(), every run in runs { run.fits(totals.size - 1) }
+// Returns the offsets of the runs that would cost the most to write again in place.
+fn likely_offsets(runs: [Run], in_place: [Cost], stylings: [Styling]) -> List<Offset> {
+  proved require stylings.size == in_place.size, every run in runs { run.fits(in_place.size) }
   claim never panics
 
+  totals = running_totals(with_stylings(in_place, stylings))
   var savings = Map<Offset, Cost>()
   for run in runs {
-    // The first cell's cost is mostly a move or a style, which the cell after the run then needs.
-    saving = totals[run.end] - totals[run.start + 1]
+    // The first cell's cost is mostly a move or a style, which a like cell after the run then
+    // needs.
+    is_continued = stylings.get(run.end)?.style == stylings[run.start].style
+    saving = totals[run.end] - totals[run.start + Int(is_continued)]
     if saving > slide_cost {
       savings[run.offset] = (savings.get(run.offset) else 0).saturating_add(saving - slide_cost)
     }

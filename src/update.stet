@@ -3,7 +3,7 @@
 import ./cell { Cell }
 import ./costs { Cost }
 import ./grid { Grid }
-import ./moving { is_same_update, is_showing, scroll_panes, slide_and_paint }
+import ./moving { is_same_update, is_showing, is_worth_sliding, scroll_panes, slide_and_paint }
 import ./painter { Options, Painter }
 import ./pane { Pane }
 import ./panes { Panes, plan_panes }
@@ -162,8 +162,11 @@ fn by_moves(
   more = if looks_for_panes { plan_panes(moved, after, edit slider).panes } else { [] }
   if not more.is_empty() { moved = scroll_panes(edit painter, moved, more) }
 
-  slides = List.filled_by(after.height(), y => slider.plan(y, moved.cells(y)).shifts)
-  if panes.is_empty() and more.is_empty() and slides.all(own => own.is_empty()) { return none }
+  slides = List.filled_by(after.height(), y => slider.plan(y, moved.cells(y)))
+  if panes.is_empty() and more.is_empty() and slides.all(own => own.shifts.is_empty()) {
+    return none
+  }
+
   paint(painter, moved, sources_after([], after.height()), after, slides)
 }
 
@@ -252,7 +255,7 @@ fn paint(
   before: Grid,
   sources: [Size?],
   after: Grid,
-  slides: [List<Shift>],
+  slides: [Moves],
 ) -> Text {
   spec start = (old painter).start()
   require before.width == after.width, before.height() == after.height()
@@ -280,8 +283,8 @@ fn paint(
     }
 
     row = shown(before, sources[y], empty)
-    if slides.get(y) is some(own) and not own.is_empty() {
-      slide_and_paint(edit painter, y, row, after.cells(y), own)
+    if slides.get(y) is some(own) and is_worth_sliding(painter, y, row, after.cells(y), own) {
+      slide_and_paint(edit painter, y, row, after.cells(y), own.shifts)
     } else {
       painter.paint_row(y, row, after.cells(y))
     }

@@ -227,8 +227,21 @@ fn random_cells(edit rng: random.Rng, count: Int) -> List<Line> {
   })
 }
 
+// Gives a background to each cell that has none.
+fn on_background(take frame: Grid, background: Color) -> Grid {
+  for y in 0..frame.height() {
+    for x, cell in copy frame.cells(y) {
+      if cell.style.background is :default {
+        frame.write(x, y, cell.text(), Style { ..cell.style, background })
+      }
+    }
+  }
+
+  frame
+}
+
 // Returns the sizes of an update in which a run moves, and of sliding it by hand.
-fn slide_sizes(seed: u32, options: Options) -> (Int, Int) {
+fn slide_sizes(seed: u32, options: Options, background: Color) -> (Int, Int) {
   var rng = random.new(seed)
   width = 8 + rng.below(240)
   cells = random_cells(edit rng, 2 * width)
@@ -246,6 +259,7 @@ fn slide_sizes(seed: u32, options: Options) -> (Int, Int) {
   }
 
   if rng.below(2) == 0 { after.write(rng.below(width), 0, "!") }
+  (before, after) = (on_background(before, background), on_background(after, background))
   by_sliding = slid_by_hand(before, after, [slides_by_hand(left, right, distance, width)], options)
   (diff(before, after, options).size, by_sliding.size)
 }
@@ -253,8 +267,10 @@ fn slide_sizes(seed: u32, options: Options) -> (Int, Int) {
 // Slides are chosen by estimates, and about one random run in 7,000 comes out longer than this.
 test "a run that moved is slid, however far it went and however alike its cells are" {
   set_time_limit(120s)
+  background = each(Color.default, :rgb(30, 30, 46))
   for seed in 0..2000 {
-    (size, by_sliding) = slide_sizes(u32(seed), Options { erases_in_color: seed % 2 == 0 })
+    (size, by_sliding) =
+      slide_sizes(u32(seed), Options { erases_in_color: seed % 2 == 0 }, background)
     expect (seed, size <= by_sliding + 16 + by_sliding / 8) == (seed, true)
   }
 }
@@ -346,7 +362,7 @@ fn scroll_at_random(
 }
 
 // Returns the sizes of an update in which one or two panes scroll, and of scrolling them by hand.
-fn pane_sizes(seed: u32, erases_in_color: Bool) -> (Int, Int) {
+fn pane_sizes(seed: u32, erases_in_color: Bool, background: Color) -> (Int, Int) {
   var rng = random.new(seed)
   (width, height) = (8 + rng.below(120), 4 + rng.below(40))
   screen = Pane { left: 0, right: width, top: 0, bottom: height, offset: 0 }
@@ -366,6 +382,7 @@ fn pane_sizes(seed: u32, erases_in_color: Bool) -> (Int, Int) {
   }
 
   if rng.below(2) == 0 { after.write(rng.below(width), rng.below(height), "changed") }
+  (before, after) = (on_background(before, background), on_background(after, background))
   options = Options { erases_in_color, has_left_right_margins: true }
   (diff(before, after, options).size, scrolled_by_hand(before, after, panes, options).size)
 }
@@ -374,7 +391,8 @@ fn pane_sizes(seed: u32, erases_in_color: Bool) -> (Int, Int) {
 // and one may take blank columns from its neighbor.
 test "panes that moved are scrolled, wherever they are and however far they went" {
   set_time_limit(120s)
-  sizes = List.filled_by(500, seed => pane_sizes(u32(seed), seed % 2 == 0))
+  background = each(Color.default, :rgb(30, 30, 46))
+  sizes = List.filled_by(500, seed => pane_sizes(u32(seed), seed % 2 == 0, background))
   expect sizes.count(((size, by_scrolling)) => size > by_scrolling + 16 + by_scrolling / 8) <= 10
   expect sizes.all(((size, by_scrolling)) => size <= by_scrolling + 64 + by_scrolling / 4)
 }
@@ -459,7 +477,7 @@ fn dashboard_sizes(seed: u32, is_sideways: Bool, erases_in_color: Bool) -> (Int,
 
   options = Options {
     erases_in_color,
-    has_left_right_margins: not is_sideways or rng.below(4) == 0,
+    has_left_right_margins: (not is_sideways and columns < width) or rng.below(4) == 0,
   }
 
   by_moving = if is_sideways {
@@ -467,6 +485,8 @@ fn dashboard_sizes(seed: u32, is_sideways: Bool, erases_in_color: Bool) -> (Int,
     slides =
       List<List<Shift>>.filled_by(height, y => if pane.top <= y < pane.bottom { own } else { [] })
     slid_by_hand(before, after, slides, options)
+  } else if columns == width {
+    patch(before, after, by_hand(pane.top, pane.bottom, distance, height), options)
   } else {
     scrolled_by_hand(before, after, [Pane { ..pane, offset: distance }], options)
   }

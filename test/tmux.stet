@@ -7,8 +7,8 @@ import screendiff { Cell, Grid, Options, Screen, Style, redraw }
 import system { Env, any_path }
 import unicode
 import ../tests/lines {
-  editor, files, inbox, indented, labeled_rows, line, titled, two_charts, typing, wide_row,
-  without_every_third,
+  bars_above_text, editor, files, inbox, indented, labeled_rows, line, titled, two_charts, typing,
+  wide_row, without_every_third,
 }
 import ../tests/plain_style { style_codes }
 import ../tests/random_frames {
@@ -19,6 +19,7 @@ const random_count = 500
 const moving_count = 200
 const width = 40
 const height = 12
+const gray = Style { background: :indexed(234) }
 const joiner = '\u{200d}'
 const replay: [u8] = embed "../tests/replay.bash"
 
@@ -104,6 +105,7 @@ fn runs_of_frames() -> List<List<Grid>> {
     (indented(0), indented(50)),
     (editor(0, 100), editor(0, 101)),
     (files(List.filled_by(46, i => i)), files(without_every_third(46))),
+    (bars_above_text(10, 0, gray), bars_above_text(8, 1, gray)),
     (inbox(3, none), inbox(3, "Mail (3)")),
     (inbox(3, "Mail (3)"), inbox(4, "Mail (4)")),
     (Grid.new(4, 1), titled(Grid.new(4, 1), "東京; caf\u{e9}.txt 👍🏽")),
