@@ -21,7 +21,7 @@ fn main() {
 }
 ```
 
-demo/main.stet is a whole program, which asks the terminal for its size and shows a scrolling log. Build it with `stet build demo/main.stet -o tmp/demo`, and run `tmp/demo`.
+demo/main.stet is a whole program, which asks the terminal for its size, shows a scrolling log and redraws after each resize. Build it with `stet build demo/main.stet -o tmp/demo`, and run `tmp/demo`.
 
 | Call | What it does |
 |-|-|
@@ -33,7 +33,7 @@ demo/main.stet is a whole program, which asks the terminal for its size and show
 | `grid.cells(y)`, `row_text(y)`, `width`, `height()`, `cursor`, `title` | Read the frame back. |
 | `text_width(text)` | Counts the columns that `write` would take. |
 | `screen.update(frame)` | Returns the output to send. Send all of it, in order. |
-| `screen.invalidate()` | Makes the next update a full redraw. Call it after any resize, if some output was lost, or if anything else wrote to the terminal. |
+| `screen.invalidate()` | Makes the next update a full redraw. Call it after any resize, even one that ends at the old size, if some output was lost, or if anything else wrote to the terminal. |
 | `diff(before, after)`, `redraw(frame)` | Do the same without a Screen, if you keep the last frame yourself. |
 
 A `Style` has a `foreground` and a `background`, each `:default`, `:indexed(n)` or `:rgb(r, g, b)`, and can be `bold`, `dim`, `italic`, `underline`, `inverse` and `strikethrough`.

@@ -38,7 +38,13 @@ fn animate(window: terminal.Screen) -> Totals {
     Stdout.write(output)
     totals.sent += output.size
     totals.redrawn += screendiff.redraw(frame).size
-    if tasks.sleep(frame_time) is not :woke { break }
+
+    // A resize spoils the screen, even if the window is back to its old size by the next frame.
+    tasks.limit_waits(frame_time, () => {
+      while window.wait_for_resize() { screen.invalidate() }
+    })
+
+    if tasks.is_canceled() { break }
   }
 
   totals
