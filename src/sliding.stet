@@ -145,8 +145,11 @@ fn likely_offsets(runs: [Run], in_place: [Cost], stylings: [Styling]) -> List<Of
     }
   }
 
+  // A pattern matches at several offsets, so the nearer of two that save about as much goes first.
   var ranked = savings.entry_list()
-  ranked.sort_by(entry => (-entry.value, entry.key.abs()))
+  ranked.sort_by(
+    entry => (min(entry.key.abs() / 2, entry.value / 16) - entry.value, entry.key.abs())
+  )
 
   // Short runs match by chance in a row that's mostly new, and longer ones if its cells are alike.
   by_chance = (ranked.get(chance_rank)?.value else 0).saturating_mul(3)

@@ -110,3 +110,22 @@ test "rows are slid if that's shorter than a scroll that would show the same" {
 
   expect checked_size(frames[0], frames[1], has_left_right_margins: each(false, true)) <= 24 * 30
 }
+
+// Diagonal stripes of seven colors, whose letters repeat every six columns.
+fn stripes(distance_at: fn(Int) -> Int) -> Grid {
+  var frame = Grid.new(240, 6)
+  for y in 0..6 {
+    for x in 0..240 {
+      along = 42 + x + distance_at(x)
+      style = Style { background: :indexed(u8((along + y + 4) % 7)) }
+      frame.write(x, y, ["a", "b"][(along / 3 + y / 2) % 2], style)
+    }
+  }
+
+  frame
+}
+
+test "parts of a repeating pattern slide by the nearest distances that fit" {
+  // Each row has six slides and six new cells.
+  expect checked_size(stripes(_ => 0), stripes(x => x / 40 % 5 - 2)) <= 6 * 100
+}
