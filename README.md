@@ -75,7 +75,25 @@ A vowel sign in a cell of its own, such as each of the two in ကား, is show
 A row isn't moved sideways if it has a guarded character in or right of what would move. In a pane, one scrolls with the rest, unless it's at a side.
 
 ## Speed
-An update of a screen that's full of colored text takes about 1 ms at 80 × 24, and 3 to 8 ms at 240 × 70, or up to 10 ms with left and right margins (test/large.stet). With those, a screen of only a few kinds of cell in random order, or of dozens of panes, can take about 15 ms. If many rows are alike, the search for a scroll or a pane can take time that grows with the square of the height. That only shows at thousands of rows, and the worst that was found took 8 seconds at 65,535.
+An update of a screen of text at 240 × 70 stays under 16 ms. On the machine that was last measured, one that's full of colored text takes under 1 ms at 80 × 24, and 2 to 5 ms at 240 × 70 (test/large.stet). With left and right margins, and dozens of parts that each move in their own way, it took up to 11 ms.
+
+A repeating pattern may take longer. **The worst that was measured at 240 × 70 is 25 ms,** among 1,500 frames, for diagonal stripes with left and right margins on. A screen of only a few kinds of cell in random order took up to 17 ms. A slower machine took 31 ms for a pattern of rings.
+
+If many rows are alike, the search for a scroll or a pane can take time that grows with the square of the height. That only shows at thousands of rows, and the worst that was found took 8 seconds at 65,535.
+
+## How short updates are
+Moves are chosen by estimates, so an update isn't always the shortest possible. These are the worst that were measured, against making the known moves by hand. An update counts as a miss if it's longer than that by over 16 bytes and an eighth.
+
+| What moved | Random cases | Misses | The worst, in bytes |
+|-|-|-|-|
+| The rows of a filtered list, of up to 93 rows | 20,000 | 0 | |
+| The same, of 1,000 rows | 300 | 2 | **19,356 for 9,645** |
+| A run in one row, plain or on a color | 200,000 | 11 | 296 for 245 |
+| Runs, beside bars that change length | 20,000 | 43 | 1,394 for 1,065 |
+| A pane, beside bars that change length | 20,000 | 25 | 3,089 for 2,537 |
+| One or two panes, plain or on a color | 40,000 | 208 | 1,542 for 1,086 |
+
+On a screen of over 256 rows, a row that's repeated very often is only matched with copies near where it's likely to have come from. A repeating pattern can mislead the estimates further, since it matches in many places: one of diagonal stripes took 2,058 bytes where 330 would do. The runs of one row move by at most four different distances, and at most 32 panes scroll in a frame.
 
 ## What's proved
 About what the terminal shows, on a model of one that's described below:
@@ -83,6 +101,7 @@ About what the terminal shows, on a model of one that's described below:
 - `redraw` does that whatever the terminal was showing, even if it was left partway through a character, a sequence or a string, with a joiner waiting, in insert mode or in another character set. With `has_left_right_margins`, those margins may have been left on too.
 - Without `has_left_right_margins`, no command about those margins is sent.
 - If the frame has a title and any cells, the terminal ends with that title. If it has cells and no title, the terminal's is left as it was.
+- A syllable that starts with a letter keeps each of its marks, at the right edge too, and gets none from a guarded character in the last column. Which cells count as syllables is only tested.
 - A vowel sign in a cell of its own is shown once, and is gone once it's replaced. This leaves out a sign in the first or last column, an unsettled one, and one that a terminal has added to a guarded cell.
 
 About the package itself:
@@ -96,21 +115,22 @@ About the package itself:
 ### Where the model stops
 src/terminal.stet and src/style_codes.stet describe the model, and src/showing.stet says what it means for it to show a frame. It refuses what real terminals are known to differ on, such as erasing half of a wide character.
 
-It lets a guarded character spoil as many columns as its parts could take. One that may get no columns can spoil the cell on its left too. The other cells are proved right in spite of that. A vowel sign counts as shown if it's in its own column or on the cell to its left.
+It lets a guarded character spoil as many columns as its parts could take, which for a syllable is just its own. With wrapping off, it refuses a letter or a syllable that has marks. One that may get no columns can spoil the cell on its left too. The other cells are proved right in spite of that. A vowel sign counts as shown if it's in its own column or on the cell to its left.
 
 The proofs take it that the terminal is the grid's size, that CAN and then ESC \ end whatever it was partway through, and that U+200C uses up a waiting joiner. Those last two are tested on tmux, with output that's cut at each of its bytes.
 
 These are only tested:
-- that real terminals behave like the model, and cut the bytes into the same commands and characters. The model takes any title that has no control character, and any number of accents on a letter, but tmux doesn't. Left and right margins follow xterm's documentation, and have been run on the tests' emulator but on no real terminal;
+- that real terminals behave like the model, and cut the bytes into the same commands and characters. The model takes any title that has no control character, and any number of accents on a letter, but tmux doesn't. Left and right margins follow xterm's documentation, and have been run on the tests' emulator and once on Vim's terminal, but not on xterm;
 - how wide each character is, and which ones are guarded, since the proofs take both from the package;
 - what a guarded character's own columns show, that one which may be missing is sent at all, and that nothing of earlier text is left there, such as a vowel sign on a soft hyphen;
 - the ways round two faults of tmux: a joiner that a cell would leave waiting, and a wide character that's cut in column 0.
 
 ## What's tested, or checked at run time
-- The output is run on a strict emulator, which shares no code with the proof's terminal. The tests have generated runs of frames, with and without moved runs and rectangles, every pair of five-column rows of blank, narrow and wide cells, and every scroll of a nine-row screen. The emulator drops the first three kinds of guarded character, adds them to the cell before, or gives them one column or two. It gives soft hyphens, number signs, vowel signs and the tags in flags one column or none, and checks after each update that no vowel sign is missing, doubled or left over. Every character in Unicode is tested for whether it's guarded, and whether it may be left out.
-- test/tmux.stet replays about 800 runs on a real tmux, with every attribute and kind of color, with text that moves sideways, and with titles. It compares the cursor, the title and each column's text as the updates left them. Then it covers the guarded characters, and compares the styles.
-- That output is short is tested: scrolled regions are found, even beside a sidebar or among rows that are all alike, and a redraw is no longer than writing every cell, unless it has guarded characters. An update isn't always the shortest possible, since scrolls are chosen by estimates. One for a band of rows that moved is tested to be within 16 bytes and an eighth of scrolling that band by hand. So is one for a run that moved sideways, in 2,000 fixed cases, though about one random case in 7,000 misses that.
-- Panes are tested against scrolling them by hand too, and at least 98 in 100 random cases are as close. The others can be a few hundred bytes longer, mostly where two panes of different heights touch and move alike, or where a pane is nearly blank.
+- The output is run on a strict emulator, which shares no code with the proof's terminal. The tests have generated runs of frames, with and without moved runs and rectangles, every pair of five-column rows of blank, narrow and wide cells, and every scroll of a nine-row screen. The emulator drops the first three kinds of guarded character, adds them to the cell before, or gives them one column or two. It gives soft hyphens, number signs, vowel signs and the tags in flags one column or none, and checks after each update that no vowel sign is missing, doubled or left over. Every character in Unicode is tested for whether it's guarded, and whether it may be left out. Every letter and sign of the scripts that have vowel signs is tested in a syllable at the right edge.
+- test/tmux.stet replays about 1,200 runs on a real tmux, with every attribute and kind of color, with text that moves sideways, with titles, with syllables at the right edge, and after output that was cut off. It compares the cursor, the title and each column's text as the updates left them. Then it covers the guarded characters, and compares the styles.
+- That output is short is tested: scrolled regions are found, even beside a sidebar or among rows that are all alike, and a redraw is no longer than writing every cell, unless it has guarded characters. An update for a band of rows that moved is tested to be within 16 bytes and an eighth of scrolling that band by hand. So are those for 1,000 filtered lists, 4,000 runs that moved sideways, and 800 panes or sets of runs beside bars, on plain and colored backgrounds.
+- Panes of all kinds are tested against scrolling them by hand too, on both kinds of background, and at least 98 in 100 random cases are as close. The others can be a few hundred bytes longer, mostly where two panes of different heights touch and move alike, or where a pane is nearly blank.
 - That a title is sent just once, only when it's new or in a redraw, and adds nothing but its own sequence, is tested on generated runs of frames. So is that removing one sends nothing. Every character in Unicode is tested for whether a title keeps it or has � for it.
 - How `write` and `text_width` cut text into cells, and where `write` puts them, is tested. Each cell is checked as it's made, for taking one column or two and holding no control character, and a failure would panic. For `write` that's proved to be the only place that could. That it never happens, and that `text_width` doesn't panic, are only tested.
+- The demo is tested to show a whole frame after any resize, on a simulated machine and on tmux.
 - That painted text is never obeyed as a command rests on that check, and is tested.

@@ -264,7 +264,7 @@ fn slide_sizes(seed: u32, options: Options, background: Color) -> (Int, Int) {
   (diff(before, after, options).size, by_sliding.size)
 }
 
-// Slides are chosen by estimates, and about one random run in 7,000 comes out longer than this.
+// Slides are chosen by estimates, and about one random run in 18,000 comes out longer than this.
 test "a run that moved is slid, however far it went and however alike its cells are" {
   set_time_limit(120s)
   background = each(Color.default, :rgb(30, 30, 46))
