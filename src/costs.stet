@@ -22,6 +22,7 @@ pub type Cost = Int where it >= 0
 // Estimates the bytes that it takes to turn one row into another.
 pub fn row_cost(shown: [Cell], wanted: [Cell], erases_in_color: Bool) -> Cost {
   require shown.size == wanted.size
+  claim never panics
 
   var pen = plain
   next_row_cost(shown, wanted, erases_in_color, edit pen)

@@ -120,9 +120,7 @@ pub fn Scrolls.plans(self) -> List<List<Shift>> {
   claim never panics
   claim every plan in result { all_fit(plan, @height) }
 
-  var plans: List<List<Shift>> = [
-    line_up(@offsets, @costs, @afresh, List.filled(@height, unstyled), shift_cost).shifts,
-  ]
+  var plans: List<List<Shift>> = [@line_up(@costs, @afresh)]
 
   // The estimates may be out, so if one band moved, just scrolling that is tried too.
   if @only_band is some(band) { plans.push_unique(shifts_for(band, @height)) }
@@ -146,13 +144,16 @@ pub fn Scrolls.plan_around(self, savings: [Cost]) -> List<Shift> {
     if @offsets[lane] == 0 { @costs[lane] } else { sums(@costs[lane], savings) }
   })
 
-  line_up(
-    @offsets,
-    costs,
-    sums(@afresh, savings),
-    List.filled(@height, unstyled),
-    shift_cost,
-  ).shifts
+  @line_up(costs, sums(@afresh, savings))
+}
+
+// A row's costs have its changes of style in them already.
+fn Scrolls.line_up(self, costs: [List<Cost>], afresh: [Cost]) -> List<Shift> {
+  proved require costs.size == @offsets.size, every lane in costs { lane.size == afresh.size }
+  claim never panics
+  claim all_fit(result, afresh.size)
+
+  line_up(@offsets, costs, afresh, List.filled(afresh.size, unstyled), shift_cost).shifts
 }
 
 // Returns the shifts of the best chain, given what else each row saves if it stays where it is.
