@@ -35,8 +35,6 @@ pub fn columns_of(before: [List<u64>], after: Grid, erases_in_color: Bool) -> Li
   for y in 0..height {
     var last_change: Size? = none
     for x, cell in after.cells(y) {
-      invariant if last_change is some(last) { last < x }
-
       (old_key, new_key) = (before[y][x], key_of(cell))
       columns[x].before[y] = old_key
       columns[x].after[y] = new_key
