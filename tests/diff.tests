@@ -45,6 +45,45 @@ test "a screen redraws at first, and after it's invalidated" {
   expect screen.update(frame) == redraw(frame)
 }
 
+test "a frame that follows one with no cells is redrawn" {
+  var screen = Screen.new()
+  frame = frame_of(10, ["hello", ""])
+  expect screen.update(frame) == redraw(frame) and redraw(frame).size == 42
+  expect screen.update(Grid.new(0, 2)) == ""
+  expect screen.update(frame) == redraw(frame)
+}
+
+test "a cursor is hidden while it's outside the grid" {
+  var screen = Screen.new(), frame = frame_of(20, ["Inbox 3", ""])
+  frame.show_cursor(2, 1)
+  _ = screen.update(frame)
+  frame.show_cursor(20, 1)
+  expect screen.update(frame) == "\u{1b}[?25l"
+  frame.show_cursor(-1, 0)
+  expect screen.update(frame) == ""
+  frame.show_cursor(2, 1)
+  expect screen.update(frame) == "\u{1b}[2;3H\u{1b}[?25h"
+}
+
+test "all of a letter's accents are sent, however many it has" {
+  frames = [40, 41].map(count => frame_of(20, ["e{"\u{301}".repeat(count)}x", "a row that stays"]))
+  output = checked_diff(frames[0], frames[1])
+  expect output == "^[He" + "\u{301}".repeat(41) and output.size == 86
+}
+
+test "the example in README.md sends just its number and two moves" {
+  var screen = Screen.new(), updates = List<Text>()
+  for count in 8..=10 {
+    var frame = Grid.new(80, 24)
+    frame.write(0, 0, "東京 orders:", Style { bold: true, foreground: :indexed(4) })
+    frame.write(13, 0, "{count}")
+    frame.show_cursor(0, 1)
+    updates.push(screen.update(frame))
+  }
+
+  expect updates[1..] == ["\u{1b}[1;14H9\r\n", "\u{1b}[1;14H10\r\n"]
+}
+
 // Returns every text of the width that's made of these parts.
 fn lines_of(width: Int) -> List<Text> {
   if width == 0 { return [""] }
