@@ -6,8 +6,8 @@
 
 import ./costs { Cost, row_cost, running_totals, shift_cost }
 import ./grid { Grid }
-import ./paths { Offset }
 import ./row { Row }
+import ./shift { Offset }
 
 // Each band costs another search, and a comparison of the two frames.
 const max_bands = 4

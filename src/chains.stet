@@ -5,7 +5,7 @@
 // ones are inserted and painted afresh. Unlike paths.stet, this takes no longer for having more
 // offsets.
 
-import ./paths { Shift, ShiftKind, all_fit }
+import ./shift { Shift, ShiftKind, all_fit }
 
 // Among many shifts, each is usually just a line feed or two from the last.
 const shift_cost = 5

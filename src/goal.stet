@@ -4,8 +4,8 @@
 import ./cell { Cell, blank, text_size }
 import ./costs { Cost, erase_cost, most_spaces, running_totals }
 import ./erasing { is_erasable, skip_size }
-import ./paths { Offset }
 import ./runs { blank_key, key_of }
+import ./shift { Offset }
 import ./style { change_size, plain }
 import ./styling { Styling, unstyled, with_stylings }
 

@@ -5,8 +5,9 @@ import ./cell { Cell }
 import ./grid { Grid }
 import ./painter { Painter, can_slide }
 import ./pane { Pane }
-import ./paths { Moves, Shift }
+import ./paths { Moves }
 import ./row { Row, has_whole_characters, is_filled, is_parted }
+import ./shift { Shift }
 import ./showing { spots_of, spots_of_frame }
 import ./style { plain }
 

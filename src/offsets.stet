@@ -9,7 +9,7 @@ import ./cell { Cell, blank, fingerprint, mix }
 import ./chains { Chains, Link }
 import ./costs { Cost }
 import ./grid { Grid }
-import ./paths { Offset }
+import ./shift { Offset }
 import ./style { plain }
 
 const piece_width = 16

@@ -2,7 +2,7 @@
 // of them so far. Each caller has to prove that the terminal accepts its command.
 
 import ./cell { Cell, write_text }
-import ./paths { Offset }
+import ./shift { Offset }
 import ./style { Style, plain, write_change }
 import ./terminal { Command, Script, Terminal, all_garblings, spelled, spelling, unknown_rows }
 import ./title { is_title }

@@ -8,9 +8,9 @@ import ./erasing { choose_erasure, is_erasable }
 import ./grid { Grid, Position }
 import ./motion { Cursor, command_size, move, route }
 import ./output { Output }
-import ./row { Row, has_whole_characters, is_shifted, left_of, starts_character }
 import ./pane { Pane }
-import ./paths { Shift }
+import ./row { Row, has_whole_characters, is_shifted, left_of, starts_character }
+import ./shift { Shift }
 import ./showing { draws, showing, shows, spots_of, spots_of_frame, used_terminal }
 import ./style { Style, change_size, plain }
 import ./terminal {

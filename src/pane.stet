@@ -1,6 +1,6 @@
 // A rectangle of the screen that scrolls by itself.
 
-import ./paths { Offset }
+import ./shift { Offset }
 
 // Its text rises by the offset, or sinks if that's negative, and the rows that it leaves are blank.
 pub data Pane { left: Size, right: Size, top: Size, bottom: Size, offset: Offset }

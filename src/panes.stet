@@ -7,10 +7,10 @@
 import ./changes { Column, columns_of }
 import ./grid { Grid }
 import ./pane { Pane }
-import ./paths { Offset }
 import ./row { is_parted }
 import ./runs { blank_key, key_of }
 import ./seeds { Seed, find_seeds }
+import ./shift { Offset }
 import ./sliding { Slider }
 
 // Each seed that's grown may cost a comparison of the two frames.

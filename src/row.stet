@@ -1,7 +1,7 @@
 // A row of cells, which never holds half of a wide character.
 
 import ./cell { Cell, blank, has_disputed_width, second_half }
-import ./paths { Shift }
+import ./shift { Shift }
 import ./style { Style }
 
 pub type Row { pub readonly cells: List<Cell> }

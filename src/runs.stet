@@ -5,7 +5,7 @@
 // update longer.
 
 import ./cell { Cell, blank, fingerprint, mix }
-import ./paths { Offset }
+import ./shift { Offset }
 import ./style { plain }
 
 // The new items in start..end are the old ones an offset further on.

@@ -8,8 +8,9 @@ import ./chains { Chains, Link, are_within, shifts_to }
 import ./costs { Cost, next_row_cost, shift_cost }
 import ./grid { Grid }
 import ./offsets { guess, matching_sources }
-import ./paths { Offset, Shift, all_fit, is_increasing, lanes_for, line_up }
+import ./paths { is_increasing, lanes_for, line_up }
 import ./row { Row }
+import ./shift { Offset, Shift, all_fit }
 import ./style { plain }
 import ./styling { unstyled }
 

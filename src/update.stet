@@ -7,11 +7,12 @@ import ./moving { is_same_update, is_showing, is_worth_sliding, scroll_panes, sl
 import ./painter { Options, Painter }
 import ./pane { Pane }
 import ./panes { Panes, plan_panes }
-import ./paths { Moves, Shift, all_fit }
+import ./paths { Moves }
 import ./row { Row }
 import ./scrolling { Scrolls }
+import ./shift { Shift, all_fit }
 import ./showing {
-  draws, has_cells, nothing_changes_nothing, redraws, turns, showing, spots_of, spots_of_frame,
+  draws, has_cells, nothing_changes_nothing, redraws, showing, spots_of, spots_of_frame, turns,
   used_terminal,
 }
 import ./sliding { Slider }

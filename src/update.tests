@@ -1,5 +1,5 @@
 import random
-import ./paths { Offset, ShiftKind }
+import ./shift { Offset, ShiftKind }
 import ./style { Color, Style }
 import ../tests/emulator { Emulator }
 import ../tests/frames { frame_of }
