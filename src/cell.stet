@@ -1,6 +1,7 @@
 // Cells, and how text is cut into them.
 
 import unicode
+import ./hashing { mix }
 import ./style { Color, Style }
 import ./terminal { most_columns }
 import ./unsettled { is_unsettled }
@@ -253,11 +254,6 @@ pub fn fingerprint(cell: Cell) -> u64 {
   var hash = mix(0, style) ^ u64(Int(cell.first))
   for c in cell.rest { hash = mix(hash, u64(Int(c))) }
   hash
-}
-
-// Adds a number to a hash.
-pub fn mix(hash: u64, number: u64) -> u64 {
-  (hash.rotate_left(23) ^ number) *% 0x9e37_79b9_7f4a_7c15
 }
 
 fn color_number(color: Color) -> u64 {

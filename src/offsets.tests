@@ -7,8 +7,12 @@ fn rows_of(text: Str) -> Grid {
   grid
 }
 
+fn guessed(before: Grid, after: Grid) -> List<Int> {
+  guess(before, after, RowHashes.of(before), RowHashes.of(after), false).offsets
+}
+
 fn offsets_between(before: Str, after: Str) -> List<Int> {
-  guess(rows_of(before), rows_of(after), false).offsets
+  guessed(rows_of(before), rows_of(after))
 }
 
 test offsets_between {
@@ -28,7 +32,7 @@ test "a pane is found beside a sidebar that stays" {
     after.write(0, y, "file {y} | line {y + 2} of the text, {y + 2}")
   }
 
-  expect guess(before, after, false).offsets == [2]
+  expect guessed(before, after) == [2]
 }
 
 test "rows that differ only in color are told apart" {
@@ -38,5 +42,5 @@ test "rows that differ only in color are told apart" {
     after.fill(0, y, 3, 1, Style { background: :rgb(0, u8(y + 1), 0) })
   }
 
-  expect guess(before, after, false).offsets == [1]
+  expect guessed(before, after) == [1]
 }

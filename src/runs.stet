@@ -4,7 +4,8 @@
 // somewhere else, as a compressor does. The items are hashes, and a wrong match can only make an
 // update longer.
 
-import ./cell { Cell, blank, fingerprint, mix }
+import ./cell { Cell, blank, fingerprint }
+import ./hashing { hash_of, mix }
 import ./shift { Offset }
 import ./style { plain }
 
@@ -102,10 +103,4 @@ fn chain_of(items: [u64], count: Size) -> Size {
   claim result < count
 
   Int((i128(hash_of(items)) * count) >> 64)
-}
-
-pub fn hash_of(items: [u64]) -> u64 {
-  var hash: u64 = 0
-  for item in items { hash = mix(hash, item) }
-  hash
 }

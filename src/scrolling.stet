@@ -7,9 +7,11 @@ import ./bands { Band }
 import ./chains { Chains, Link, are_within, shifts_to }
 import ./costs { Cost, next_row_cost, shift_cost }
 import ./grid { Grid }
-import ./offsets { guess, matching_sources }
+import ./matching { matching_sources }
+import ./offsets { guess }
 import ./paths { is_increasing, lanes_for, line_up }
 import ./row { Row }
+import ./row_hashes { RowHashes }
 import ./shift { Offset, Shift, all_fit }
 import ./style { plain }
 import ./styling { unstyled }
@@ -38,7 +40,8 @@ pub fn Scrolls.find(before: Grid, after: Grid, erases_in_color: Bool) -> Scrolls
   claim never panics
   claim if result is some(scrolls) { scrolls.height == after.height() }
 
-  guesses = guess(before, after, erases_in_color)
+  (old_hashes, new_hashes) = (RowHashes.of(before), RowHashes.of(after))
+  guesses = guess(before, after, old_hashes, new_hashes, erases_in_color)
   if guesses.offsets.is_empty() { return none }
   offsets = lanes_for(guesses.offsets)
   empty = Row.new(after.width)
@@ -53,10 +56,10 @@ pub fn Scrolls.find(before: Grid, after: Grid, erases_in_color: Bool) -> Scrolls
     offsets,
     costs,
     afresh,
-    only_band: guesses.only_band,
+    only_band: if guesses.bands.size == 1 { guesses.bands[0] } else { none },
   }
 
-  sources = matching_sources(guesses, afresh, after.width)
+  sources = matching_sources(old_hashes.rows, new_hashes.rows, afresh, after.width)
   if not scrolls.has_offsets_of(sources) {
     scrolls.links = scrolls.links_around(sources, before, after, erases_in_color)
   }

@@ -1,8 +1,8 @@
 // Finds places where a pane may have scrolled, however far it went and whatever its shape.
 
-import ./cell { mix }
 import ./changes { Column }
 import ./costs { Cost }
+import ./hashing { mix }
 import ./runs { Run, moved_runs, shortest_run }
 
 // Columns are also searched this many at a time, which finds a pane that kept just one of its rows.

@@ -5,9 +5,10 @@ import ./cell { Cell, has_disputed_width }
 import ./costs { Cost, running_totals }
 import ./goal { Goal }
 import ./grid { Grid }
+import ./hashing { hash_of }
 import ./paths { Moves, lanes_for, line_up }
 import ./row { shift_cells }
-import ./runs { Run, hash_of, key_of, moved_runs, shortest_run }
+import ./runs { Run, key_of, moved_runs, shortest_run }
 import ./shift { Offset, Shift, all_fit }
 import ./styling { Styling, with_stylings }
 
