@@ -4,7 +4,7 @@
 // be written afresh. Only bands that rose are looked for, since one that sank rose if the frames
 // are turned upside down.
 
-import ./costs { Cost, row_cost, running_totals, shift_cost }
+import ./costs { Cost, lone_shift_cost, row_cost, running_totals }
 import ./grid { Grid }
 import ./row { Row }
 import ./shift { Offset }
@@ -68,8 +68,8 @@ fn best_band(lines: [Line]) -> Band? {
   claim never panics
   claim if result is some(band) { band.bottom <= lines.size and band.offset != 0 }
 
-  risen = best_rise(lines, shift_cost)
-  sunk = best_rise(lines.reversed(), risen?.saving else shift_cost) else return risen
+  risen = best_rise(lines, lone_shift_cost)
+  sunk = best_rise(lines.reversed(), risen?.saving else lone_shift_cost) else return risen
   (top, bottom) = (lines.size - sunk.bottom, lines.size - sunk.top)
   Band { top, bottom, offset: -sunk.offset, saving: sunk.saving }
 }

@@ -5,10 +5,8 @@
 // ones are inserted and painted afresh. Unlike paths.stet, this takes no longer for having more
 // offsets.
 
+import ./costs { chained_shift_cost }
 import ./shift { Shift, ShiftKind, all_fit }
-
-// Among many shifts, each is usually just a line feed or two from the last.
-const shift_cost = 5
 
 // Painting a row over the source saves this many bytes over painting it afresh. It may be negative.
 pub data Link { source: Size, saving: Int }
@@ -84,7 +82,7 @@ pub fn Chains.add_row(edit self, y: Size, links: [Link]) {
 // Returns the old row that the most promising chain would go on from, if the last row had links.
 // Using up old rows counts against one, since they're then lost to the rows below.
 pub fn Chains.likely_source(self) -> Size? {
-  @ends.max_by(end => i128(end.chain.saving) - i128(shift_cost) * end.used)?.used
+  @ends.max_by(end => i128(end.chain.saving) - i128(chained_shift_cost) * end.used)?.used
 }
 
 // Returns the source of each row in the best chain, or none for one that's painted afresh.
@@ -135,7 +133,7 @@ fn better(preferred: Chain, other: Chain) -> Chain {
 }
 
 fn shifted(chain: Chain) -> Chain {
-  Chain { ..chain, saving: chain.saving.saturating_sub(shift_cost) }
+  Chain { ..chain, saving: chain.saving.saturating_sub(chained_shift_cost) }
 }
 
 // Returns the shifts that bring each row from its source. The deletions go first, since an

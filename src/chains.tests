@@ -10,7 +10,7 @@ fn saving_of(sources: [Size?], rows: [List<Link>]) -> Int? {
     last = row
   }
 
-  total - shift_cost * shifts_to(sources).size
+  total - chained_shift_cost * shifts_to(sources).size
 }
 
 test "the chain saves as much as any, and its shifts bring each row from its source" (seed: u32) {

@@ -5,9 +5,18 @@ import ./erasing { is_erasable, skip_size }
 import ./row { left_of }
 import ./style { Style, change_size, plain }
 
-// These are typical sizes in bytes, and each includes a cursor move. Their sums saturate, since an
-// estimate that's too large for an Int is no better than the largest.
-pub const shift_cost = 7
+// Sums of costs saturate, since an estimate that's too large for an Int is no better than the
+// largest.
+pub type Cost = Int where it >= 0
+
+// These are the typical bytes of a shift, with the cursor's move to it. One of a few shifts of rows
+// needs a move to its row, but among many, each is usually just a line feed or two from the last. A
+// slide needs a move to its column too.
+pub const lone_shift_cost = 7
+pub const chained_shift_cost = 5
+pub const slide_cost = 8
+
+// These are the typical bytes of a move to the next row, and of erasing to a row's end.
 const row_start_cost = 3
 pub const erase_cost = 3
 
@@ -16,8 +25,6 @@ const move_cost = 4
 
 // A longer run of blanks is erased and moved over, which takes as many bytes as these would.
 pub const most_spaces = 10
-
-pub type Cost = Int where it >= 0
 
 // Estimates the bytes that it takes to turn one row into another.
 pub fn row_cost(shown: [Cell], wanted: [Cell], erases_in_color: Bool) -> Cost {

@@ -66,15 +66,16 @@ pub fn lanes_for(take guesses: List<Offset>) -> List<Offset> {
 pub data Moves { shifts: List<Shift> = [], saving: Cost = 0 }
 
 // Returns the cheapest moves. An item costs `costs[lane][at]` to paint over the one that
-// `offsets[lane]` brings, or `afresh[at]` on a blank, and its styling too if the pen has another.
+// `offsets[lane]` brings, or `afresh[at]` on a blank. Cells have stylings, which cost more if the
+// pen is in another style. Rows have none, since their costs include their changes of style.
 pub fn line_up(
   offsets: [Offset],
   costs: [List<Cost>],
   afresh: [Cost],
-  stylings: [Styling],
-  shift_cost: Cost,
+  cost_per_shift: Cost,
+  stylings: [Styling]? = none,
 ) -> Moves {
-  require costs.size == offsets.size, stylings.size == afresh.size
+  require costs.size == offsets.size, are_for(stylings, afresh.size)
   proved require is_increasing(offsets), offsets.has(0)
   proved require every lane in costs { lane.size == afresh.size }
   claim never panics
@@ -83,7 +84,7 @@ pub fn line_up(
   size = afresh.size
   start = Node { at: 0, lane: offsets.find(0) else panic("0 is one of the offsets") }
   var paths = Paths.new(size, offsets, start)
-  items = Items { afresh, stylings, totals: running_totals(with_stylings(afresh, stylings)) }
+  items = Items { afresh, stylings, totals: totals_of(afresh, stylings) }
   for at in 0..size {
     // A deletion leads to a later lane at the same place, so the lanes are taken in order.
     for lane in 0..offsets.size {
@@ -93,28 +94,47 @@ pub fn line_up(
       })
 
       if paths.arrivals[at][lane] is none { continue }
-      paths.step_from(Node { at, lane }, costs[lane][at], items, shift_cost)
+      paths.step_from(Node { at, lane }, costs[lane][at], items, cost_per_shift)
     }
   }
 
-  in_place = running_totals(with_stylings(costs[start.lane], stylings))[size]
+  in_place = totals_of(costs[start.lane], stylings)[size]
   Moves { shifts: paths.shifts(), saving: max(in_place.saturating_sub(paths.least_cost()), 0) }
 }
 
+fn are_for(stylings: [Styling]?, size: Size) -> Bool { (stylings?.size else size) == size }
+
+// Returns the cost of painting the first n items, for each n.
+fn totals_of(costs: [Cost], stylings: [Styling]?) -> List<Cost> {
+  require are_for(stylings, costs.size)
+  claim result.size == costs.size + 1
+
+  running_totals(if stylings is some(own) { with_stylings(costs, own) } else { costs })
+}
+
 // What the items cost afresh. `totals` has the cost of the first n, with their stylings.
-data Items { afresh: [Cost], stylings: [Styling], totals: List<Cost> }
-  where stylings.size == afresh.size, totals.size == afresh.size + 1
+data Items { afresh: [Cost], stylings: [Styling]?, totals: List<Cost> }
+  where are_for(stylings, afresh.size), totals.size == afresh.size + 1
+
+// Returns the whole cost of painting an item, and the pen that's left.
+fn Items.paint(self, at: Size, cost: Cost, pen: u64) -> (Cost, u64) {
+  proved require at < @afresh.size
+
+  if @stylings is some(stylings) { stylings[at].paint(cost, pen) } else { (cost, pen) }
+}
 
 // Returns the cost of painting the items in start..end once they're inserted, and the pen that's
 // left.
 fn Items.paint_inserted(self, start: Size, end: Size, pen: u64) -> (Int, u64) {
   proved require start < end <= @afresh.size
 
+  stylings = @stylings else return (@totals[end] - @totals[start], pen)
+
   // Even within a run of blanks that's erased at once, a new one has to be given its color.
-  least = Int(@stylings[start].style != unstyled.style)
-  (first, _) = @stylings[start].paint(max(@afresh[start], least), pen)
+  least = Int(stylings[start].style != unstyled.style)
+  (first, _) = stylings[start].paint(max(@afresh[start], least), pen)
   cost = first.saturating_add(@totals[end] - @totals[start + 1])
-  (cost, if cost == 0 { pen } else { @stylings[end - 1].style })
+  (cost, if cost == 0 { pen } else { stylings[end - 1].style })
 }
 
 fn Paths.new(size: Size, take offsets: List<Offset>, start: Node) -> Paths {
@@ -128,7 +148,7 @@ fn Paths.new(size: Size, take offsets: List<Offset>, start: Node) -> Paths {
 }
 
 // Offers each step from a node that's been reached.
-fn Paths.step_from(edit self, here: Node, paint_cost: Cost, items: Items, shift_cost: Cost) {
+fn Paths.step_from(edit self, here: Node, paint_cost: Cost, items: Items, cost_per_shift: Cost) {
   proved require is_reached(@arrivals, here), here.at < @size, items.afresh.size == @size
   claim never panics
   claim @size == old @size, @offsets == old @offsets
@@ -137,7 +157,7 @@ fn Paths.step_from(edit self, here: Node, paint_cost: Cost, items: Items, shift_
 
   Node { at, lane } = here
   Arrival { cost, pen, .. } = @arrivals[at][lane] else panic("the node was reached")
-  shifted_cost = cost.saturating_add(shift_cost)
+  shifted_cost = cost.saturating_add(cost_per_shift)
   for other in 0..@offsets.size {
     if other > lane { @offer(here, Node { at, lane: other }, shifted_cost, pen) }
     end = at + @offsets[lane] - @offsets[other]
@@ -152,7 +172,7 @@ fn Paths.step_from(edit self, here: Node, paint_cost: Cost, items: Items, shift_
     }
   }
 
-  (styled_cost, next_pen) = items.stylings[at].paint(paint_cost, pen)
+  (styled_cost, next_pen) = items.paint(at, paint_cost, pen)
   @offer(here, Node { at: at + 1, lane }, cost.saturating_add(styled_cost), next_pen)
 }
 

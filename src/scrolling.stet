@@ -5,7 +5,7 @@
 
 import ./bands { Band }
 import ./chains { Chains, Link, are_within, shifts_to }
-import ./costs { Cost, next_row_cost, shift_cost }
+import ./costs { Cost, lone_shift_cost, next_row_cost }
 import ./grid { Grid }
 import ./matching { matching_sources }
 import ./offsets { guess }
@@ -14,7 +14,6 @@ import ./row { Row }
 import ./row_hashes { RowHashes }
 import ./shift { Offset, Shift, all_fit }
 import ./style { plain }
-import ./styling { unstyled }
 
 // What it would cost to paint each row, at each offset that's worth trying.
 pub type Scrolls {
@@ -124,7 +123,7 @@ pub fn Scrolls.plans(self) -> List<List<Shift>> {
   claim never panics
   claim every plan in result { all_fit(plan, @height) }
 
-  var plans: List<List<Shift>> = [@line_up(@costs, @afresh)]
+  var plans: List<List<Shift>> = [line_up(@offsets, @costs, @afresh, lone_shift_cost).shifts]
 
   // The estimates may be out, so if one band moved, just scrolling that is tried too.
   if @only_band is some(band) { plans.push_unique(shifts_for(band, @height)) }
@@ -148,16 +147,7 @@ pub fn Scrolls.plan_around(self, savings: [Cost]) -> List<Shift> {
     if @offsets[lane] == 0 { @costs[lane] } else { sums(@costs[lane], savings) }
   })
 
-  @line_up(costs, sums(@afresh, savings))
-}
-
-// A row's costs have its changes of style in them already.
-fn Scrolls.line_up(self, costs: [List<Cost>], afresh: [Cost]) -> List<Shift> {
-  proved require costs.size == @offsets.size, every lane in costs { lane.size == afresh.size }
-  claim never panics
-  claim all_fit(result, afresh.size)
-
-  line_up(@offsets, costs, afresh, List.filled(afresh.size, unstyled), shift_cost).shifts
+  line_up(@offsets, costs, sums(@afresh, savings), lone_shift_cost).shifts
 }
 
 // Returns the shifts of the best chain, given what else each row saves if it stays where it is.

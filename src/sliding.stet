@@ -2,7 +2,7 @@
 // written again. Such a shift within a row is called a slide.
 
 import ./cell { Cell, has_disputed_width }
-import ./costs { Cost, running_totals }
+import ./costs { Cost, running_totals, slide_cost }
 import ./goal { Goal }
 import ./grid { Grid }
 import ./hashing { hash_of }
@@ -15,8 +15,7 @@ import ./styling { Styling, with_stylings }
 // Each offset costs a comparison of the two rows.
 const max_offsets = 4
 
-// The typical bytes of a slide with the move to it, and of a move to any cell.
-const slide_cost = 8
+// The typical bytes of a move to any cell.
 const place_cost = 4
 
 // What chance may seem to save in any long row, and how many offsets may be better than chance.
@@ -127,7 +126,7 @@ fn cheapest_slides(shown: [u64], goal: Goal) -> Moves {
 
   offsets = lanes_for(guesses)
   costs = offsets.map(offset => if offset == 0 { in_place } else { goal.costs_over(shown, offset) })
-  line_up(offsets, costs, goal.costs_over([], 0), goal.stylings, slide_cost)
+  line_up(offsets, costs, goal.costs_over([], 0), slide_cost, goal.stylings)
 }
 
 // Returns the offsets of the runs that would cost the most to write again in place.
