@@ -69,7 +69,7 @@ fn can_patch(before: Grid, after: Grid) -> Bool {
 // Returns the shortest update that moves nothing but whole rows, and its moves.
 fn by_whole_rows(before: Grid, after: Grid, scrolls: Scrolls?, options: Options) -> (Text, Moves) {
   require before.width == after.width, before.height() == after.height()
-  proved require after.width > 0, if scrolls is some(found) { found.height == after.height() }
+  proved require after.width > 0, if scrolls is some(found) { found.height() == after.height() }
   claim draws(showing(before, options), result.0, after), all_fit(result.1.shifts, after.height())
 
   var best = patch(before, after, [], options), moves = Moves {}
@@ -97,7 +97,7 @@ fn by_any_moves(
 ) -> Text {
   require before.width == after.width, before.height() == after.height()
   proved require after.width > 0, all_fit(rows.shifts, after.height())
-  proved require if scrolls is some(found) { found.height == after.height() }
+  proved require if scrolls is some(found) { found.height() == after.height() }
   proved require draws(showing(before, options), plainest, after)
   claim draws(showing(before, options), result, after), result.size <= (old plainest).size
 
