@@ -34,14 +34,6 @@ pub fn Grid.new(width: Size, height: Size) -> Grid {
   Grid { width, rows: List.filled(height, Row.new(width)), cursor: none, title: none }
 }
 
-internal fn Grid.of_rows(width: Size, take rows: List<Row>) -> Grid {
-  proved require every row in rows { row.cells.size == width }
-  claim result.width == width, result.height() == rows.size
-  claim every y in 0..rows.size { result.cells(y) == (old rows)[y].cells }
-
-  Grid { width, rows, cursor: none, title: none }
-}
-
 pub fn Grid.height(self) -> Size { @rows.size }
 
 // Returns the cells of row y, with one for each column.

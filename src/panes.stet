@@ -11,6 +11,7 @@ import ./row { is_parted }
 import ./runs { blank_key, key_of }
 import ./seeds { Seed, find_seeds }
 import ./shift { Offset }
+import ./shown { Shown }
 import ./sliding { Slider }
 
 // Each seed that's grown may cost a comparison of the two frames.
@@ -29,13 +30,18 @@ const context = 8
 const detour_cost = 24
 
 type Search {
-  before: read Grid,
+  before: read Shown,
   rows: List<List<u64>>,  // The keys of the cells in `before`.
   columns: List<Column>,
   found: List<Pane> = [],
 }
-  claim @rows.size == @before.height(), every row in @rows { row.size == @before.width }
-  claim @columns.size == @before.width, every column in @columns { column.after.size == @rows.size }
+  claim @rows.size == @before.height(), every row in @rows { row.size == @before.width() }
+  claim @columns.size == @before.width(),
+    every column in @columns { column.after.size == @rows.size }
+
+spec fn Search.is_sized_like(self, slider: Slider) -> Bool {
+  slider.width() == @before.width() and slider.height() == @before.height()
+}
 
 // Unlike one that fits, a pane that's being grown may have just one column.
 spec fn Search.holds(self, pane: Pane) -> Bool {
@@ -48,8 +54,8 @@ spec fn Search.holds(self, pane: Pane) -> Bool {
 // the screen.
 pub data Panes { panes: List<Pane> = [], saving: Int = 0, has_sides: Bool = false }
 
-pub fn plan_panes(before: Grid, after: Grid, edit slider: Slider) -> Panes {
-  require before.width == after.width, before.height() == after.height()
+pub fn plan_panes(before: Shown, after: Grid, edit slider: Slider) -> Panes {
+  require before.width() == after.width, before.height() == after.height()
   proved require slider.is_for(after)
   claim never panics
   claim slider.is_for(after)
@@ -84,10 +90,10 @@ pub fn plan_panes(before: Grid, after: Grid, edit slider: Slider) -> Panes {
   }
 }
 
-fn keys_of(frame: Grid) -> List<List<u64>> {
-  claim result.size == frame.height(), every row in result { row.size == frame.width }
+fn keys_of(shown: Shown) -> List<List<u64>> {
+  claim result.size == shown.height(), every row in result { row.size == shown.width() }
 
-  List.filled_by(frame.height(), y => frame.cells(y).map(key_of))
+  List.filled_by(shown.height(), y => shown.cells(y).map(key_of))
 }
 
 fn middle(seed: Seed) -> Size { (seed.run.start + seed.run.end) / 2 }
@@ -239,9 +245,9 @@ fn Search.heightened(self, pane: Pane, end: End) -> Pane {
 
 // Estimates the bytes that are saved by scrolling the pane, or returns none if there are none.
 fn Search.saving(self, pane: Pane, edit slider: Slider) -> Int? {
-  proved require @holds(pane), slider.is_for(@before)
+  proved require @holds(pane), @is_sized_like(slider)
   claim never panics
-  claim slider.is_for(@before)
+  claim @is_sized_like(slider)
 
   var saving = -scroll_cost - @edge_cost(pane, pane.left) - @edge_cost(pane, pane.right)
   if pane.right - pane.left < @columns.size { saving -= sides_cost }
@@ -277,9 +283,9 @@ fn Search.saving(self, pane: Pane, edit slider: Slider) -> Int? {
 
 // Estimates the bytes that are saved in row y, if the pane's columns are brought from another row.
 fn Search.row_saving(self, pane: Pane, y: Size, brought: [u64], edit slider: Slider) -> Int {
-  proved require @holds(pane), slider.is_for(@before), y < @rows.size, brought.size == @columns.size
+  proved require @holds(pane), @is_sized_like(slider), y < @rows.size, brought.size == @columns.size
   claim never panics
-  claim slider.is_for(@before)
+  claim @is_sized_like(slider)
 
   (left, right) = (max(pane.left - context, 0), min(pane.right + context, @columns.size))
   shown = @rows[y]

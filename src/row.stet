@@ -95,17 +95,20 @@ pub fn shift_cells(edit cells: List<Cell>, shift: Shift) {
   }
 }
 
-// Replaces the cells in left..right with those of another row.
-pub fn Row.splice(edit self, source: Row, left: Size, right: Size) {
-  proved require source.cells.size == @cells.size, left <= right
-  proved require starts_character(@cells, left), starts_character(@cells, right)
-  proved require starts_character(source.cells, left), starts_character(source.cells, right)
-  claim @cells.size == old @cells.size
-  claim every x in 0..@cells.size {
-    @cells[x] == if left <= x < right { source.cells[x] } else { (old @cells)[x] }
+// Returns a row of the cells, with those in left..right taken from the source.
+pub fn Row.spliced(cells: [Cell], source: [Cell], left: Size, right: Size) -> Row {
+  proved require has_whole_characters(cells), has_whole_characters(source)
+  proved require source.size == cells.size, left <= right
+  proved require starts_character(cells, left), starts_character(cells, right)
+  proved require starts_character(source, left), starts_character(source, right)
+  claim result.cells.size == cells.size
+  claim every x in 0..cells.size {
+    result.cells[x] == if left <= x < right { source[x] } else { cells[x] }
   }
 
-  @cells.replace_range(left, right, copy source.cells[left..right])
+  Row {
+    cells: List.filled_by(cells.size, x => if left <= x < right { source[x] } else { cells[x] }),
+  }
 }
 
 pub spec fn is_shifted(cells: [Cell], was: [Cell], shift: Shift) -> Bool {

@@ -1,4 +1,5 @@
 import random
+import ./moving { slide_and_paint }
 import ./shift { Offset, ShiftKind }
 import ./style { Color, Style }
 import ../tests/emulator { Emulator }
@@ -56,6 +57,12 @@ fn by_hand(top: Size, bottom: Size, distance: Int, height: Size) -> List<Shift> 
   ].filter(shift => shift.at + count < height)
 }
 
+fn shifted_by_hand(before: Grid, after: Grid, shifts: [Shift], options: Options) -> Text {
+  var painter = Painter.resuming(before, options)
+  shown = shift_rows(edit painter, before, shifts)
+  repaint(painter, shown, after)
+}
+
 test "a band that moved is scrolled, however far it went and however alike its rows are" (
   seed: u32,
   has_status: Bool,
@@ -87,7 +94,7 @@ test "a band that moved is scrolled, however far it went and however alike its r
     paint_line(edit after, height - 1, Line { text: "line {distance}" })
   }
 
-  by_scrolling = patch(before, after, by_hand(top, bottom, distance, height), options)
+  by_scrolling = shifted_by_hand(before, after, by_hand(top, bottom, distance, height), options)
 
   // A plan is chosen by estimates, which may be out by two shifts and a little for each row
   // written.
@@ -151,7 +158,10 @@ fn list_sizes(seed: u32, height: Size, options: Options) -> (Int, Int) {
     paint_line(edit after, bottom, Line { text: "{kept} shown" })
   }
 
-  (diff(before, after, options).size, patch(before, after, deletions + insertions, options).size)
+  (
+    diff(before, after, options).size,
+    shifted_by_hand(before, after, deletions + insertions, options).size,
+  )
 }
 
 test "rows that keep their order are scrolled, however many distances they move" {
@@ -277,8 +287,9 @@ test "a run that moved is slid, however far it went and however alike its cells 
 
 fn scrolled_by_hand(before: Grid, after: Grid, panes: [Pane], options: Options) -> Text {
   var painter = Painter.resuming(before, options)
-  moved = scroll_panes(edit painter, before, panes)
-  paint(painter, moved, sources_after([], after.height()), after, [])
+  var shown = Shown.new(before)
+  scroll_panes(edit painter, edit shown, panes)
+  repaint(painter, shown, after)
 }
 
 fn with_pane(before: Grid, after: Grid, pane: Pane, erases_in_color: Bool = false) -> Text {
@@ -486,7 +497,7 @@ fn dashboard_sizes(seed: u32, is_sideways: Bool, erases_in_color: Bool) -> (Int,
       List<List<Shift>>.filled_by(height, y => if pane.top <= y < pane.bottom { own } else { [] })
     slid_by_hand(before, after, slides, options)
   } else if columns == width {
-    patch(before, after, by_hand(pane.top, pane.bottom, distance, height), options)
+    shifted_by_hand(before, after, by_hand(pane.top, pane.bottom, distance, height), options)
   } else {
     scrolled_by_hand(before, after, [Pane { ..pane, offset: distance }], options)
   }
