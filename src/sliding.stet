@@ -10,6 +10,7 @@ import ./paths { Moves, lanes_for, line_up }
 import ./row { shift_cells }
 import ./runs { Run, key_of, moved_runs, shortest_run }
 import ./shift { Offset, Shift, all_fit }
+import ./shown { Shown }
 import ./styling { Styling, with_stylings }
 
 // Each offset costs a comparison of the two rows.
@@ -80,6 +81,15 @@ pub fn Slider.plan(edit self, y: Size, shown: [Cell]) -> Moves {
   slides = Moves { shifts: placed(cheapest.shifts, start, shown.size), saving: cheapest.saving }
   @known[row] = slides
   slides
+}
+
+// Returns the slides that are worth making in each row.
+pub fn Slider.plan_all(edit self, shown: Shown) -> List<Moves> {
+  proved require shown.height() == @height(), shown.width() == @width()
+  claim never panics
+  claim result.size == shown.height()
+
+  List.filled_by(shown.height(), y => @plan(y, shown.cells(y)))
 }
 
 // Returns what row y would show after its slides, or none if it has none.
