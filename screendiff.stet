@@ -4,7 +4,7 @@ pub module
 
 import ./src/cell
 import ./src/grid
-import ./src/painter
+import ./src/options as terminal_options
 import ./src/showing {
   has_cells, nothing_changes_nothing, redraws, showing, spots_of_frame, turns, used_terminal,
 }
@@ -14,7 +14,7 @@ import ./src/update
 pub type Cell = cell.Cell
 pub type Color = style.Color
 pub type Grid = grid.Grid
-pub type Options = painter.Options
+pub type Options = terminal_options.Options
 pub type Position = grid.Position
 pub type Style = style.Style
 pub type Width = cell.Width

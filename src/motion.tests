@@ -1,5 +1,5 @@
 import ./grid { Grid }
-import ./painter { Options }
+import ./options { Options }
 import ./showing { used_terminal }
 
 fn written(from: Cursor, x: Size, y: Size) -> Text {

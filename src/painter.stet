@@ -7,6 +7,7 @@ import ./cell {
 import ./erasing { choose_erasure, is_erasable }
 import ./grid { Grid, Position }
 import ./motion { Cursor, command_size, move, route }
+import ./options { Options }
 import ./output { Output }
 import ./pane { Pane }
 import ./row { Row, has_whole_characters, is_shifted, left_of, starts_character }
@@ -16,16 +17,6 @@ import ./style { Style, change_size, plain }
 import ./terminal {
   Terminal, all_garblings, blank_row, can_part, cuts, holds_sign, may_slide, may_strand_sign,
   printed, spliced, spot_of,
-}
-
-pub data Options {
-  // Whether the terminal gives erased cells the current background color (`bce` in terminfo). Most
-  // do, and then colored areas take far fewer bytes. GNU Screen doesn't by default.
-  erases_in_color: Bool = false,
-
-  // Whether the terminal has left and right margins (DECLRMM and DECSLRM), as xterm does. A pane
-  // can then be scrolled by itself. tmux 3.3a has none, and would show the wrong thing.
-  has_left_right_margins: Bool = false,
 }
 
 pub type Painter {

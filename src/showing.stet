@@ -2,7 +2,7 @@
 
 import ./cell { Cell }
 import ./grid { Grid }
-import ./painter { Options }
+import ./options { Options }
 import ./style { plain }
 import ./terminal {
   Margins, Script, Terminal, all_garblings, no_margins, spelled, spot_of, unknown_rows,

@@ -11,7 +11,7 @@ import ./cell {
   Cell, blank, has_disputed_width, has_unsettled, is_syllable, is_vowel_sign, is_whole_syllable,
   may_join_left,
 }
-import ./painter { Options }
+import ./options { Options }
 import ./style { Style, plain }
 import ./style_codes { styled }
 import ./title { is_title }

@@ -6,7 +6,8 @@
 import ./costs { Cost }
 import ./grid { Grid }
 import ./moving { is_showing, scroll_panes, shift_rows }
-import ./painter { Options, Painter }
+import ./options { Options }
+import ./painter { Painter }
 import ./pane { Pane }
 import ./panes { Panes, plan_panes }
 import ./repainting { repaint }
