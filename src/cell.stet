@@ -55,14 +55,15 @@ pub fn text_size(cell: Cell) -> Int {
   if cell.width == 0 { 0 } else { cell.first.utf8_size() + cell.rest.sum(c => c.utf8_size()) }
 }
 
-// Terminals agree on the width of a letter with accents. They don't agree on an emoji that's made
-// of several characters, or a syllable with a vowel sign, which some join and some draw in parts.
-pub inline fn has_disputed_width(cell: Cell) -> Bool {
+// Returns true if terminals disagree on the cell's width, so that it has to be written with care.
+// They agree on a letter with accents. They don't agree on an emoji that's made of several
+// characters, or a syllable with a vowel sign, which some join and some draw in parts.
+pub inline fn is_guarded(cell: Cell) -> Bool {
   if cell.first <= '\u{7f}' and cell.rest.is_empty() { return false }
-  is_disputed_part(cell.first) or cell.rest.any(c => takes_space(c) or is_disputed_part(c))
+  is_guarded_part(cell.first) or cell.rest.any(c => takes_space(c) or is_guarded_part(c))
 }
 
-fn is_disputed_part(c: Char) -> Bool {
+fn is_guarded_part(c: Char) -> Bool {
   match c {
     '\0'..='\u{7f}' => false
     '\u{200d}' | '\u{fe0e}' | '\u{fe0f}' => true  // The joiner, and the text and emoji selectors.
@@ -80,7 +81,7 @@ pub fn is_syllable(cell: Cell) -> Bool {
     and cell.rest.all(c => is_indic(c) or c == '\u{200d}' or is_accent(c))
 }
 
-fn is_accent(c: Char) -> Bool { not takes_space(c) and not is_disputed_part(c) }
+fn is_accent(c: Char) -> Bool { not takes_space(c) and not is_guarded_part(c) }
 
 // These blocks have the scripts of South and Southeast Asia that are written with vowel signs.
 fn is_indic(c: Char) -> Bool {
@@ -98,7 +99,7 @@ pub fn is_whole_syllable(cell: Cell) -> Bool { is_syllable(cell) and not may_joi
 
 // Returns true if a terminal may add some of the cell to the one on its left, or draw it there.
 pub fn may_join_left(cell: Cell) -> Bool {
-  claim if result { has_disputed_width(cell) }
+  claim if result { is_guarded(cell) }
 
   may_take_no_columns(cell.first) or has_unsettled(cell)
 }
@@ -153,9 +154,9 @@ pub fn may_end_in_joiner(cell: Cell) -> Bool {
   cell.rest.last_where(c => not is_unsettled(c)) == '\u{200d}'
 }
 
-// Returns the most columns that a terminal might take for a cell whose width is disputed.
+// Returns the most columns that a terminal might take for a guarded cell.
 pub fn widest(cell: Cell) -> Int {
-  claim if has_disputed_width(cell) { result == most_columns(cell) }
+  claim if is_guarded(cell) { result == most_columns(cell) }
 
   if is_syllable(cell) { return cell.width }
   2 * (1 + cell.rest.count(c => takes_space(c) or is_unsettled(c) or may_be_visible(c)))

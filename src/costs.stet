@@ -1,6 +1,6 @@
 // Estimates of how many bytes the parts of an update take, for planning moves.
 
-import ./cell { Cell, blank, has_disputed_width, is_vowel_sign, may_join_left, text_size }
+import ./cell { Cell, blank, is_guarded, is_vowel_sign, may_join_left, text_size }
 import ./erasing { is_erasable, skip_size }
 import ./row { left_of }
 import ./style { Style, change_size, plain }
@@ -20,7 +20,7 @@ pub const slide_cost = 8
 const row_start_cost = 3
 pub const erase_cost = 3
 
-// A move along the row, as is needed after a cell of disputed width.
+// A move along the row, as is needed after a guarded cell.
 const move_cost = 4
 
 // A longer run of blanks is erased and moved over, which takes as many bytes as these would.
@@ -63,7 +63,7 @@ pub fn next_row_cost(
     blanks = if is_in_run { blanks + 1 } else { 0 }
     if blanks < most_spaces {
       cost = cost.saturating_add(skip_size(gap) + change_size(pen, cell.style) + text_size(cell))
-      if has_disputed_width(cell) { cost = cost.saturating_add(guard_cost(x, wanted)) }
+      if is_guarded(cell) { cost = cost.saturating_add(guard_cost(x, wanted)) }
       (gap, pen) = (0, cell.style)
     }
   }
@@ -76,7 +76,7 @@ pub fn next_row_cost(
   if cost == 0 { 0 } else { cost.saturating_add(row_start_cost) }
 }
 
-// A cell of disputed width is blanked first, and may need the one on its left to be written again.
+// A guarded cell is blanked first, and may need the one on its left to be written again.
 fn guard_cost(x: Size, row: [Cell]) -> Int {
   require x < row.size
 

@@ -1,8 +1,8 @@
 // Builds one update, and keeps track of what it does to the terminal's cursor and pen.
 
 import ./cell {
-  Cell, blank, has_disputed_width, has_unsettled, is_narrow_with_marks, is_vowel_sign,
-  is_whole_syllable, may_be_drawn_wide, may_end_in_joiner, may_join_left, text_size, widest,
+  Cell, blank, has_unsettled, is_guarded, is_narrow_with_marks, is_vowel_sign, is_whole_syllable,
+  may_be_drawn_wide, may_end_in_joiner, may_join_left, text_size, widest,
 }
 import ./erasing { choose_erasure, is_erasable }
 import ./grid { Grid, Position }
@@ -200,7 +200,7 @@ proof fn sliding_spots(was: [Cell], cells: [Cell], shift: Shift) {
   spec (spots, at, count) = (spots_of(was), shift.at, shift.count)
 
   require shift.fits(was.size), is_shifted(cells, was, shift), has_whole_characters(was)
-  require every x in shift.at..was.size { not has_disputed_width(was[x]) }
+  require every x in shift.at..was.size { not is_guarded(was[x]) }
   require starts_character(was, shift.at), starts_character(was, shift.cut(was.size))
 
   claim may_slide(spots, at, shift.cut(was.size))
@@ -217,7 +217,7 @@ proof fn sliding_spots(was: [Cell], cells: [Cell], shift: Shift) {
 pub fn can_slide(row: [Cell], shift: Shift) -> Bool {
   room = row.size - shift.at
   1 <= shift.count <= (if shift.kind is :delete { room } else { room / 2 })
-    and row[shift.at..].all(cell => not has_disputed_width(cell))
+    and row[shift.at..].all(cell => not is_guarded(cell))
 }
 
 // Turns row y from what's shown into what's wanted.
@@ -315,7 +315,7 @@ fn may_hold_leftovers(x: Size, shown: [Cell], wanted: [Cell]) -> Bool {
   require x < shown.size, shown.size == wanted.size
 
   cell = shown[x]
-  if not has_disputed_width(cell) { return false }
+  if not is_guarded(cell) { return false }
 
   // These are the two cases in which `paint_cell` leaves the cell on its left as it is.
   right = x + cell.width
@@ -326,7 +326,7 @@ fn may_hold_leftovers(x: Size, shown: [Cell], wanted: [Cell]) -> Bool {
 
   may_join_left(cell)
     and left_of(x, shown) is some(left)
-    and has_disputed_width(shown[left])
+    and is_guarded(shown[left])
     and shown[left] != wanted[left]
 }
 
@@ -376,12 +376,12 @@ fn Painter.paint_cell(edit self, position: Position, row: [Cell]) -> Int {
 
   cell = row[position.x]
   @reach(position, cell.style, row)
-  if not has_disputed_width(cell) {
+  if not is_guarded(cell) {
     @put(position, row)
     return 0
   }
 
-  @put_disputed(position, row)
+  @put_guarded(position, row)
   spoiled_until = position.x + widest(cell)
 
   // A vowel sign is left where the terminal puts it, unless its accents could stray from the last
@@ -500,7 +500,7 @@ fn Painter.reach(edit self, target: Position, style: Style, row: [Cell]) {
 
 proof fn printing_again(spots: [Cell?], row: [Cell], x: Int) {
   require has_whole_characters(row), 0 <= x < row.size, row[x].width > 0
-  require not has_disputed_width(row[x]), shows_until(spots, row, x + row[x].width)
+  require not is_guarded(row[x]), shows_until(spots, row, x + row[x].width)
   require not holds_sign(spots, x + row[x].width)
   claim printed(spots, x, row[x]) == spots
 }
@@ -517,7 +517,7 @@ fn Painter.cheapest_start(self, target: Position, style: Style, row: [Cell]) -> 
   for x in [if @cursor is :at(position) { position.x } else { 0 }, 0] {
     // Each column takes at least a byte, which rules out a long gap without a look at it.
     if not (0 < target.x - x < best) or row[x].width == 0 or row[target.x].width == 0 { continue }
-    if row[x..target.x].any(cell => has_disputed_width(cell)) { continue }
+    if row[x..target.x].any(cell => is_guarded(cell)) { continue }
     move_size = route(@cursor, Position { x, y: target.y }).size()
     size = move_size.saturating_add(@rewrite_size(row[x..target.x], style))
     if size < best { (start, best) = (x, size) }
@@ -531,7 +531,7 @@ spec fn can_rewrite(row: [Cell], start: Int, end: Int) -> Bool {
     and row[start].width > 0
     and row[end].width > 0
     and not is_vowel_sign(row[end])
-    and every x in start..end { not has_disputed_width(row[x]) }
+    and every x in start..end { not is_guarded(row[x]) }
 }
 
 // Returns the number of bytes that it takes to write the cells, and then change to the last style.
@@ -548,7 +548,7 @@ fn Painter.rewrite_size(self, cells: [Cell], last_style: Style) -> Int {
 // Writes the row's cell at a position that the cursor has reached.
 fn Painter.put(edit self, position: Position, row: [Cell]) {
   spec was = (old self).rows()
-  proved require @can_put(position, row), not has_disputed_width(row[position.x])
+  proved require @can_put(position, row), not is_guarded(row[position.x])
   claim @rows()
     == was.with_item_at(position.y, printed(was[position.y], position.x, row[position.x]))
   claim @cursor == cursor_after(position, row)
@@ -570,10 +570,10 @@ spec fn Painter.can_put(self, position: Position, row: [Cell]) -> Bool {
 // Writes a cell that the terminal may draw at another width. In case that's narrower, its columns
 // are blanked first. If it could be wider, it isn't allowed to wrap, and the caller has to paint
 // the cells after it again.
-fn Painter.put_disputed(edit self, position: Position, row: [Cell]) {
+fn Painter.put_guarded(edit self, position: Position, row: [Cell]) {
   spec was = (old self).rows()
   spec spots = printed(was[position.y], position.x, row[position.x])
-  proved require @can_put(position, row), has_disputed_width(row[position.x])
+  proved require @can_put(position, row), is_guarded(row[position.x])
   claim differs_only_in(@rows(), was, position.y)
   claim every x in 0..row.size {
     (x == 1 and needs_cutting(position, row)) or @rows()[position.y][x] == spots[x]
@@ -629,7 +629,7 @@ spec fn is_blanked(spots: [Cell?], was: [Cell?], start: Int, end: Int) -> Bool {
 }
 
 proof fn printing_over_blanks(spots: [Cell?], was: [Cell?], x: Int, cell: Cell) {
-  require has_disputed_width(cell), cell.width > 0, 0 <= x < was.size
+  require is_guarded(cell), cell.width > 0, 0 <= x < was.size
   require is_blanked(spots, was, x, x + cell.width)
   claim printed(spots, x, cell) == printed(was, x, cell)
   claim not holds_sign(printed(was, x, cell), x + cell.width)
@@ -661,8 +661,8 @@ fn Painter.mend_left_of(edit self, position: Position, row: [Cell]) -> Int {
 
   left = Position { x, y: position.y }
   @move_to(left)
-  if has_disputed_width(row[x]) {
-    @put_disputed(left, row)
+  if is_guarded(row[x]) {
+    @put_guarded(left, row)
     x + widest(row[x])
   } else {
     @put(left, row)
@@ -671,7 +671,7 @@ fn Painter.mend_left_of(edit self, position: Position, row: [Cell]) -> Int {
 }
 
 // Writes the cell before the last column again, since tmux adds that column's marks to it while
-// wrapping is off. A disputed one is left as it is, as writing it could cover the last column,
+// wrapping is off. A guarded one is left as it is, as writing it could cover the last column,
 // unless it's a syllable.
 fn Painter.remove_stray_marks(edit self, position: Position, row: [Cell]) {
   spec was = (old self).rows()
@@ -687,10 +687,10 @@ fn Painter.remove_stray_marks(edit self, position: Position, row: [Cell]) {
 
   left = Position { x, y: position.y }
   @move_to(left)
-  if has_disputed_width(row[x]) { @put_disputed(left, row) } else { @put(left, row) }
+  if is_guarded(row[x]) { @put_guarded(left, row) } else { @put(left, row) }
 }
 
-fn must_be_exact(cell: Cell) -> Bool { not has_disputed_width(cell) or is_whole_syllable(cell) }
+fn must_be_exact(cell: Cell) -> Bool { not is_guarded(cell) or is_whole_syllable(cell) }
 
 // Returns true if the row is right up to and including the cell, apart from the one on its left.
 spec fn Painter.needs_mending_at(self, position: Position, row: [Cell]) -> Bool {

@@ -1,6 +1,6 @@
 // A row of cells, which never holds half of a wide character.
 
-import ./cell { Cell, blank, has_disputed_width, second_half }
+import ./cell { Cell, blank, is_guarded, second_half }
 import ./shift { Shift }
 import ./style { Style }
 
@@ -124,7 +124,7 @@ pub spec fn starts_character(row: [Cell], x: Int) -> Bool {
 
 // Returns true if nothing can lie across the left edge of column x, however a terminal draws it.
 pub fn is_parted(row: [Cell], x: Size) -> Bool {
-  x == 0 or x >= row.size or (row[x].width > 0 and not has_disputed_width(row[x]))
+  x == 0 or x >= row.size or (row[x].width > 0 and not is_guarded(row[x]))
 }
 
 // Returns the column of the character that ends just before column x.

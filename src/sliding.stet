@@ -1,7 +1,7 @@
 // Plans which cells of a row to delete and insert, so that those that moved sideways needn't be
 // written again. Such a shift within a row is called a slide.
 
-import ./cell { Cell, has_disputed_width }
+import ./cell { Cell, is_guarded }
 import ./costs { Cost, running_totals, slide_cost }
 import ./goal { Goal }
 import ./grid { Grid }
@@ -74,7 +74,7 @@ pub fn Slider.plan(edit self, y: Size, shown: [Cell]) -> Moves {
   if @known.get(row) is some(slides) { return slides }
 
   // Only what's right of every guarded character can be moved.
-  guarded = shown.find_last_where(cell => has_disputed_width(cell))
+  guarded = shown.find_last_where(cell => is_guarded(cell))
   start = if guarded is some(x) { min(x + shown[x].width, shown.size) } else { 0 }
   edit goal = @goals.get_or_insert_by(y, () => Goal.new(@after.cells(y), @erases_in_color))
   cheapest = cheapest_slides(keys[start..], goal.part(start, shown.size))

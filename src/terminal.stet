@@ -8,7 +8,7 @@
 
 import unicode
 import ./cell {
-  Cell, blank, has_disputed_width, has_unsettled, is_syllable, is_vowel_sign, is_whole_syllable,
+  Cell, blank, has_unsettled, is_guarded, is_syllable, is_vowel_sign, is_whole_syllable,
   may_join_left,
 }
 import ./options { Options }
@@ -161,7 +161,7 @@ pub spec fn Terminal.obey(self, command: Command) -> Terminal? {
     }
     _ if @margins != no_margins() => none
     :print(cell) => @print(cell)
-    :print_with_non_joiner(cell) if has_disputed_width(cell) => @print(cell)
+    :print_with_non_joiner(cell) if is_guarded(cell) => @print(cell)
     :non_joiner => @print_non_joiner()
     :control('\r') => @move(0, try @y)
     :control('\u{8}') => @move_by(-1, 0)
@@ -278,17 +278,17 @@ spec fn Terminal.insert_cells(self, count: Int) -> Terminal? {
 pub spec fn may_slide(row: [Cell?], start: Int, end: Int) -> Bool {
   can_part(row, start)
     and can_part(row, end)
-    and every x in max(start, 0)..row.size { holds_undisputed(row, x) or cuts(row, x) }
+    and every x in max(start, 0)..row.size { holds_unguarded(row, x) or cuts(row, x) }
 }
 
 // Returns true if nothing can lie across the left edge of column x. A guarded character there may
 // have been added to the cell on its left, or been covered by it.
 pub spec fn can_part(row: [Cell?], x: Int) -> Bool {
-  x == 0 or x == row.size or (holds_undisputed(row, x) and not cuts(row, x))
+  x == 0 or x == row.size or (holds_unguarded(row, x) and not cuts(row, x))
 }
 
-spec fn holds_undisputed(row: [Cell?], x: Int) -> Bool {
-  0 <= x < row.size and row[x] is some(cell) and not has_disputed_width(cell)
+spec fn holds_unguarded(row: [Cell?], x: Int) -> Bool {
+  0 <= x < row.size and row[x] is some(cell) and not is_guarded(cell)
 }
 
 spec fn Terminal.erase_below(self) -> Terminal? {
@@ -366,7 +366,7 @@ pub spec fn Terminal.print(self, cell: Cell) -> Terminal? {
   // While wrapping is off, a mark in the last column may be added to the letter before.
   if not wraps and must_be_spelled(cell) and not cell.marks().is_empty() { return none }
 
-  is_known = not has_disputed_width(cell) and x + cell.width < @width
+  is_known = not is_guarded(cell) and x + cell.width < @width
   Terminal {
     ..self,
     rows: @rows.with_item_at(y, printed(@rows[y], x, cell)),
@@ -394,12 +394,12 @@ pub spec fn unknown_rows(width: Int, count: Int) -> List<List<Cell?>> {
 }
 
 // Returns true if each of the cell's marks has to be on its own letter.
-spec fn must_be_spelled(cell: Cell) -> Bool { not has_disputed_width(cell) or is_syllable(cell) }
+spec fn must_be_spelled(cell: Cell) -> Bool { not is_guarded(cell) or is_syllable(cell) }
 
-// A terminal may give two columns to each part of a disputed cell, apart from accents and joiners,
+// A terminal may give two columns to each part of a guarded cell, apart from accents and joiners,
 // unless the cell is a syllable.
 pub spec fn most_columns(cell: Cell) -> Int {
-  if not has_disputed_width(cell) or is_syllable(cell) { return cell.width }
+  if not is_guarded(cell) or is_syllable(cell) { return cell.width }
   2 * (1 + cell.marks().count(c => may_take_columns(c)))
 }
 
@@ -431,14 +431,14 @@ pub spec fn printed(row: [Cell?], x: Int, cell: Cell) -> List<Cell?> {
 // as can marks in the last column. Those aren't counted against a cell that may look wrong anyway,
 // and nor is a vowel sign that's meant to stay.
 pub spec fn spoils(cell: Cell, x: Int, width: Int, left: Cell, left_x: Int) -> Bool {
-  has_stray_marks = has_disputed_width(cell) and x == width - 1 and not cell.marks().is_empty()
+  has_stray_marks = is_guarded(cell) and x == width - 1 and not cell.marks().is_empty()
   joins = may_join_left(cell) and not is_kept_sign(cell, x, width) and not is_vowel_sign(left)
-  mars = joins or (has_stray_marks and (not has_disputed_width(left) or is_whole_syllable(left)))
+  mars = joins or (has_stray_marks and (not is_guarded(left) or is_whole_syllable(left)))
   left_x + left.width > x or (left_x + left.width == x and mars)
 }
 
 // What's known of the column that a cell was painted in. One that may join its left neighbor may be
-// missing, unless it's a vowel sign that's kept. Any other of disputed width counts as shown,
+// missing, unless it's a vowel sign that's kept. Any other guarded one counts as shown,
 // however well it's drawn in its columns.
 pub spec fn spot_of(cell: Cell, x: Int, width: Int) -> Cell? {
   may_be_missing = may_join_left(cell) and not is_kept_sign(cell, x, width)

@@ -2,7 +2,7 @@
 
 import random
 import screendiff { Grid, Options, Style, redraw }
-import ../src/cell { has_disputed_width }
+import ../src/cell { is_guarded }
 import ./frames { checked_diff }
 import ./lines { titled }
 import ./plain_style { style_codes }
@@ -29,11 +29,11 @@ fn plain_redraw(frame: Grid, options: Options) -> Text {
   out + if frame.cursor is some(at) { "^[{at.y + 1};{at.x + 1}H^[?25h" } else { "^[?25l" }
 }
 
-// Guarding a character of disputed width takes extra bytes, which a plain redraw doesn't spend.
-fn without_disputed(take frame: Grid) -> Grid {
+// Guarding a character takes extra bytes, which a plain redraw doesn't spend.
+fn without_guarded(take frame: Grid) -> Grid {
   for y in 0..frame.height() {
     for x, cell in copy frame.cells(y) {
-      if has_disputed_width(cell) { frame.write(x, y, "#".repeat(cell.width), cell.style) }
+      if is_guarded(cell) { frame.write(x, y, "#".repeat(cell.width), cell.style) }
     }
   }
 
@@ -44,7 +44,7 @@ test "a redraw is no longer than writing every cell" (seed: u32, title: Text?, o
   var rng = random.new(seed)
   width = 1 + rng.below(40)
   height = 1 + rng.below(12)
-  frame = titled(without_disputed(random_frame(edit rng, width, height)), title)
+  frame = titled(without_guarded(random_frame(edit rng, width, height)), title)
   expect redraw(frame, options).size <= plain_redraw(frame, options).size
 }
 

@@ -2,7 +2,7 @@
 
 import screendiff { Grid, Position, Screen, Style, diff, redraw, text_width }
 import unicode
-import ../src/cell { each_cell, has_disputed_width }
+import ../src/cell { each_cell, is_guarded }
 import ./emulator { Drawing, Emulator, Spot }
 import ./frames { checked_diff, frame_of }
 import ./unsettled_chars { every_unsettled_char, unsettled_ranges }
@@ -100,12 +100,13 @@ test "of all the characters, just those that terminals may disagree on are guard
   unsettled = every_unsettled_char()
   for code in 0..0x11_0000 {
     c = Char.of(u32(code)) else continue
-    is_disputed = unsettled.has(c) or unicode.category(c) is :unassigned or is_joined_or_hidden(c)
+    must_be_guarded =
+      unsettled.has(c) or unicode.category(c) is :unassigned or is_joined_or_hidden(c)
 
     // U+0D4E holds on to whatever follows it, even a sign that belongs with the next character.
     text = if unicode.char_width(c) > 0 { "{c}" } else { "\u{d4e}{c}\u{301}" }
     each_cell(text, Style {}, cell => {
-      if cell.text().contains("{c}") { expect (c, has_disputed_width(cell)) == (c, is_disputed) }
+      if cell.text().contains("{c}") { expect (c, is_guarded(cell)) == (c, must_be_guarded) }
     })
   }
 }
