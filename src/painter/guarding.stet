@@ -2,6 +2,21 @@ part of painter
 
 // Writes guarded cells, so that the rest of the row is right however wide a terminal draws them.
 
+// Does `paint_cell`'s job for a guarded cell that the cursor has reached.
+fn Painter.paint_guarded(edit self, position: Position, row: [Cell]) -> Int {
+  spec was = (old self).rows()
+  spec end = position.x + row[position.x].width
+  proved require @is_ready_at(position, row), @cursor == :at(position), is_guarded(row[position.x])
+  claim differs_only_in(@rows(), was, position.y), shows_until(@rows()[position.y], row, end)
+  claim result >= end, is_same_from(@rows()[position.y], was[position.y], result)
+  claim not holds_sign(@rows()[position.y], end)
+
+  @put_guarded(position, row)
+  covered_until = position.x + widest(row[position.x])
+  left = left_to_mend(position.x, row) else return covered_until
+  max(covered_until, @mend(left, position, row))
+}
+
 // Writes a cell that the terminal may draw at another width. In case that's narrower, its columns
 // are blanked first. If it could be wider, it isn't allowed to wrap, and the caller has to paint
 // the cells after it again.
@@ -75,24 +90,43 @@ fn needs_cutting(position: Position, row: [Cell]) -> Bool {
   position.x == 0 and row.size > 1 and may_be_drawn_wide(row[0])
 }
 
-// Writes the cell on the left again. A terminal adds whatever it gives no columns to that cell, and
-// may pull a wide character back over it from the last column. Returns the column that this may
-// spoil the row up to.
-fn Painter.mend_left_of(edit self, position: Position, row: [Cell]) -> Int {
-  spec was = (old self).rows()
-  spec end = position.x + row[position.x].width
-  proved require @needs_mending_at(position, row), may_join_left(row[position.x])
-  proved require was[position.y][position.x] is none, not holds_sign(was[position.y], end)
-  proved require if left_of(position.x, row) is some(x) {
-    was[position.y][x] == if may_join_left(row[x]) { spot_of(row[x], x, row.size) } else { none }
+// Returns the column of the cell on the left, if it has to be written again after the guarded one
+// at x.
+fn left_to_mend(x: Size, row: [Cell]) -> Size? {
+  require x < row.size
+
+  (cell, is_last) = (row[x], x == row.size - 1)
+  left = try left_of(x, row)
+  needs_mending = if is_vowel_sign(cell) and not has_unsettled(cell) and not is_last {
+    // A vowel sign is left where the terminal puts it, unless its accents could stray from the last
+    // column, or it has an unsettled part.
+    false
+  } else if may_join_left(cell) {
+    // A terminal adds whatever it gives no columns to the cell on the left, and may pull a wide
+    // character back over it from the last column. One that may join too is allowed to look wrong.
+    not may_join_left(row[left])
+  } else {
+    // tmux adds the last column's marks to the cell before while wrapping is off. A guarded one is
+    // left as it is, as writing it could cover the last column, unless it's a syllable.
+    is_last and is_narrow_with_marks(cell) and must_be_exact(row[left])
   }
 
+  if needs_mending { left } else { none }
+}
+
+fn must_be_exact(cell: Cell) -> Bool { not is_guarded(cell) or is_whole_syllable(cell) }
+
+// Writes the cell in column x again, which is left of the guarded one at the position. Returns the
+// column that it may have covered the row up to.
+fn Painter.mend(edit self, x: Size, position: Position, row: [Cell]) -> Int {
+  spec was = (old self).rows()
+  spec end = position.x + row[position.x].width
+  proved require @needs_mending_at(position, row), left_to_mend(position.x, row) == x
+  proved require was[position.y][x] is none, not holds_sign(was[position.y], end)
+  proved require if may_join_left(row[position.x]) { was[position.y][position.x] is none }
   claim differs_only_in(@rows(), was, position.y), shows_until(@rows()[position.y], row, end)
   claim is_same_from(@rows()[position.y], was[position.y], max(end, result))
   claim not holds_sign(@rows()[position.y], end)
-
-  x = left_of(position.x, row) else return 0
-  if may_join_left(row[x]) { return 0 }  // That one is allowed to look wrong too.
 
   left = Position { x, y: position.y }
   @move_to(left)
@@ -101,31 +135,9 @@ fn Painter.mend_left_of(edit self, position: Position, row: [Cell]) -> Int {
     x + widest(row[x])
   } else {
     @put(left, row)
-    0
+    position.x
   }
 }
-
-// Writes the cell before the last column again, since tmux adds that column's marks to it while
-// wrapping is off. A guarded one is left as it is, as writing it could cover the last column,
-// unless it's a syllable.
-fn Painter.remove_stray_marks(edit self, position: Position, row: [Cell]) {
-  spec was = (old self).rows()
-  proved require @needs_mending_at(position, row), position.x == row.size - 1
-  proved require if left_of(position.x, row) is some(x) {
-    was[position.y][x] == if must_be_exact(row[x]) { none } else { spot_of(row[x], x, row.size) }
-  }
-
-  claim differs_only_in(@rows(), was, position.y), shows_until(@rows()[position.y], row, row.size)
-
-  x = left_of(position.x, row) else return
-  if not must_be_exact(row[x]) { return }
-
-  left = Position { x, y: position.y }
-  @move_to(left)
-  if is_guarded(row[x]) { @put_guarded(left, row) } else { @put(left, row) }
-}
-
-fn must_be_exact(cell: Cell) -> Bool { not is_guarded(cell) or is_whole_syllable(cell) }
 
 // Returns true if the row is right up to and including the cell, apart from the one on its left.
 spec fn Painter.needs_mending_at(self, position: Position, row: [Cell]) -> Bool {
@@ -135,4 +147,24 @@ spec fn Painter.needs_mending_at(self, position: Position, row: [Cell]) -> Bool 
     and every x in 0..position.x + row[position.x].width {
       left_of(position.x, row) == x or @rows()[position.y][x] == spot_of(row[x], x, row.size)
     }
+}
+
+// Returns true if a neighbor that's being replaced may have left something in the cell's columns.
+fn may_hold_leftovers(x: Size, shown: [Cell], wanted: [Cell]) -> Bool {
+  require x < shown.size, shown.size == wanted.size
+
+  cell = shown[x]
+  if not is_guarded(cell) { return false }
+
+  // These are the two cases in which `left_to_mend` leaves the cell on its left as it is.
+  right = x + cell.width
+  if right < shown.size and shown[right] != wanted[right] {
+    if may_join_left(cell) and may_join_left(shown[right]) { return true }
+    if right == shown.size - 1 and is_narrow_with_marks(shown[right]) { return true }
+  }
+
+  may_join_left(cell)
+    and left_of(x, shown) is some(left)
+    and is_guarded(shown[left])
+    and shown[left] != wanted[left]
 }

@@ -52,43 +52,26 @@ pub fn Painter.paint_row(edit self, y: Size, shown: [Cell], wanted: [Cell]) {
       }
     }
 
-    covered_until = max(x + cell.width, @paint_cell(position, wanted))
+    covered_until = @paint_cell(position, wanted)
     spoiled_until = max(spoiled_until, past_sign(covered_until, shown))
   }
 }
 
-// Writes one cell, and mends what that may spoil on its left. Returns the column that it may spoil
-// the row up to.
+// Writes one cell, and mends what that may spoil on its left. Returns the column that it may have
+// covered the row up to, which is the cell's own end unless it's guarded.
 fn Painter.paint_cell(edit self, position: Position, row: [Cell]) -> Int {
   spec was = (old self).rows()
   spec end = position.x + row[position.x].width
   proved require @is_ready_at(position, row)
   claim differs_only_in(@rows(), was, position.y), shows_until(@rows()[position.y], row, end)
-  claim is_same_from(@rows()[position.y], was[position.y], max(end, result))
+  claim result >= end, is_same_from(@rows()[position.y], was[position.y], result)
   claim not holds_sign(@rows()[position.y], end)
 
   cell = row[position.x]
   @reach(position, cell.style, row)
-  if not is_guarded(cell) {
-    @put(position, row)
-    return 0
-  }
-
-  @put_guarded(position, row)
-  spoiled_until = position.x + widest(cell)
-
-  // A vowel sign is left where the terminal puts it, unless its accents could stray from the last
-  // column, or it has an unsettled part.
-  if is_vowel_sign(cell) and not has_unsettled(cell) and position.x < row.size - 1 {
-    return spoiled_until
-  }
-
-  if may_join_left(cell) { return max(spoiled_until, @mend_left_of(position, row)) }
-  if position.x == row.size - 1 and is_narrow_with_marks(cell) {
-    @remove_stray_marks(position, row)
-  }
-
-  spoiled_until
+  if is_guarded(cell) { return @paint_guarded(position, row) }
+  @put(position, row)
+  position.x + cell.width
 }
 
 // Returns the column that the row is spoiled up to, once it's been covered up to x.
@@ -124,26 +107,6 @@ spec fn signs_stay(x: Int, shown: [Cell], wanted: [Cell]) -> Bool {
   }
 
   is_up_to_date(x, shown, wanted) and signs_stay(x + shown[x].width, shown, wanted)
-}
-
-// Returns true if a neighbor that's being replaced may have left something in the cell's columns.
-fn may_hold_leftovers(x: Size, shown: [Cell], wanted: [Cell]) -> Bool {
-  require x < shown.size, shown.size == wanted.size
-
-  cell = shown[x]
-  if not is_guarded(cell) { return false }
-
-  // These are the two cases in which `paint_cell` leaves the cell on its left as it is.
-  right = x + cell.width
-  if right < shown.size and shown[right] != wanted[right] {
-    if may_join_left(cell) and may_join_left(shown[right]) { return true }
-    if right == shown.size - 1 and is_narrow_with_marks(shown[right]) { return true }
-  }
-
-  may_join_left(cell)
-    and left_of(x, shown) is some(left)
-    and is_guarded(shown[left])
-    and shown[left] != wanted[left]
 }
 
 pub spec fn Painter.can_paint(self, y: Int, row: [Cell]) -> Bool {
