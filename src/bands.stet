@@ -8,6 +8,7 @@ import ./costs { Cost, lone_shift_cost, row_cost, running_totals }
 import ./grid { Grid }
 import ./row { Row }
 import ./shift { Offset }
+import ./style { plain }
 
 // Each band costs another search, and a comparison of the two frames.
 const max_bands = 4
@@ -37,6 +38,10 @@ pub fn best_bands(
   var lines = List<Line>()
   for y in 0..after.height() {
     (shown, wanted) = (before.cells(y), after.cells(y))
+
+    // Unlike choices.stet, this doesn't carry the pen down from the row above. The search sorts the
+    // rows and turns them upside down, so each one's costs have to stand alone.
+    var pen_in_place = plain, pen_afresh = plain
     lines.push(Line {
       before: old_rows[y],
       after: new_rows[y],
@@ -44,9 +49,9 @@ pub fn best_bands(
       in_place: if old_rows[y] == new_rows[y] {
         0
       } else {
-        row_cost(shown, wanted, erases_in_color)
+        row_cost(shown, wanted, erases_in_color, edit pen_in_place)
       },
-      afresh: row_cost(empty.cells, wanted, erases_in_color),
+      afresh: row_cost(empty.cells, wanted, erases_in_color, edit pen_afresh),
     })
   }
 

@@ -1,6 +1,6 @@
 // The ways to paint each row of the new frame after a scroll, and what they'd cost.
 
-import ./costs { Cost, next_row_cost }
+import ./costs { Cost, row_cost }
 import ./grid { Grid }
 import ./paths { lanes_for }
 import ./row { Row }
@@ -41,7 +41,7 @@ pub fn costs_afresh(frame: Grid, erases_in_color: Bool) -> List<Cost> {
   var pen = plain
   List<Cost>.filled_by(
     frame.height(),
-    y => next_row_cost(empty.cells, frame.cells(y), erases_in_color, edit pen),
+    y => row_cost(empty.cells, frame.cells(y), erases_in_color, edit pen),
   )
 }
 
@@ -77,7 +77,7 @@ pub fn choices_for(
       source = y + offset
       if not (0 <= source < after.height()) { continue }
       edit pen = pens[offsets.find(offset) else offsets.size]
-      cost = next_row_cost(before.cells(source), after.cells(y), erases_in_color, edit pen)
+      cost = row_cost(before.cells(source), after.cells(y), erases_in_color, edit pen)
       over.push(Choice { source, cost })
     }
 

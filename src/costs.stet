@@ -26,22 +26,8 @@ const move_cost = 4
 // A longer run of blanks is erased and moved over, which takes as many bytes as these would.
 pub const most_spaces = 10
 
-// Estimates the bytes that it takes to turn one row into another.
-pub fn row_cost(shown: [Cell], wanted: [Cell], erases_in_color: Bool) -> Cost {
-  require shown.size == wanted.size
-  claim never panics
-
-  var pen = plain
-  next_row_cost(shown, wanted, erases_in_color, edit pen)
-}
-
-// Does the same for one of several rows, which starts with the pen that the last one left.
-pub fn next_row_cost(
-  shown: [Cell],
-  wanted: [Cell],
-  erases_in_color: Bool,
-  edit pen: Style,
-) -> Cost {
+// Estimates the bytes that it takes to turn one row into another, and leaves the pen as that would.
+pub fn row_cost(shown: [Cell], wanted: [Cell], erases_in_color: Bool, edit pen: Style) -> Cost {
   require shown.size == wanted.size
   claim never panics
 

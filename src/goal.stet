@@ -1,13 +1,13 @@
 // A row that's wanted, in a form that's quick to cost over many different rows that it could be
 // painted on. Those are given as the keys of their cells.
 
-import ./cell { Cell, blank, text_size }
+import ./cell { Cell, text_size }
 import ./costs { Cost, erase_cost, most_spaces, running_totals }
 import ./erasing { is_erasable, skip_size }
 import ./runs { blank_key, key_of }
 import ./shift { Offset }
 import ./style { change_size, plain }
-import ./styling { Styling, unstyled, with_stylings }
+import ./styling { StyleKey, Styling, plain_key, with_stylings }
 
 // From column `used` on, the row can be erased at once.
 pub type Goal {
@@ -24,10 +24,10 @@ pub fn Goal.new(cells: [Cell], erases_in_color: Bool) -> Goal {
   claim never panics
   claim result.keys.size == cells.size
 
-  var pen = plain, styling = unstyled
+  var pen = plain, styling = Styling { key: plain_key, cost: 0 }
   stylings = cells.map(cell => {
     if cell.style != pen {
-      styling = Styling { style: key_of(blank(cell.style)), cost: change_size(pen, cell.style) }
+      styling = Styling { key: StyleKey.of(cell.style), cost: change_size(pen, cell.style) }
       pen = cell.style
     }
 
@@ -67,10 +67,10 @@ pub fn Goal.costs_over(self, shown: [u64], offset: Offset) -> List<Cost> {
   claim never panics
   claim result.size == @keys.size
 
-  var costs = List<Cost>.filled(@keys.size, 0), gap = 0, pen = blank_key, last = 0
+  var costs = List<Cost>.filled(@keys.size, 0), gap = 0, pen_key = plain_key, last = 0
   var blanking: Cost = 0  // What the run of blanks that x is in has cost so far.
   for x, size in @sizes {
-    if @stylings[x].style != pen or not size.is_erasable { blanking = 0 }
+    if @stylings[x].key != pen_key or not size.is_erasable { blanking = 0 }
     if @keys[x] == (shown.get(x + offset) else blank_key) {
       gap += 1
       continue
@@ -93,7 +93,7 @@ pub fn Goal.costs_over(self, shown: [u64], offset: Offset) -> List<Cost> {
     }
 
     costs[x] = cost
-    (gap, pen, last) = (0, @stylings[x].style, x)
+    (gap, pen_key, last) = (0, @stylings[x].key, x)
   }
 
   costs
@@ -112,7 +112,7 @@ pub fn Goal.part_cost(self, row: [u64], start: Size, shown: [u64]) -> Cost {
 
   // The pen isn't reset between rows, and the row above is taken to be like this one.
   last = @last_change(row, 0, start) else @last_change(row, end, row.size) else start + first
-  running_totals(with_stylings(costs, part.stylings, @stylings[last].style))[costs.size]
+  running_totals(with_stylings(costs, part.stylings, @stylings[last].key))[costs.size]
 }
 
 fn Goal.last_change(self, row: [u64], start: Size, end: Size) -> Size? {

@@ -6,14 +6,14 @@
 // Deleting items raises the offset, and inserting blank ones lowers it.
 
 import ./costs { Cost, running_totals }
-import ./styling { Styling, unstyled, with_stylings }
 import ./shift { Offset, Shift, all_fit }
+import ./styling { StyleKey, Styling, plain_key, with_stylings }
 
 // A place on a path. The items before `at` are done, and the offset is `offsets[lane]`.
 data Node { at: Size, lane: Size }
 
 // The cheapest way to a node that's been found so far, and the style that it leaves the pen in.
-data Arrival { cost: Int, from: Node, pen: u64 }
+data Arrival { cost: Int, from: Node, pen_key: StyleKey }
 
 type Paths { size: Size, offsets: List<Offset>, arrivals: List<List<Arrival?>> }
   claim is_increasing(@offsets)
@@ -117,24 +117,24 @@ data Items { afresh: [Cost], stylings: [Styling]?, totals: List<Cost> }
   where are_for(stylings, afresh.size), totals.size == afresh.size + 1
 
 // Returns the whole cost of painting an item, and the pen that's left.
-fn Items.paint(self, at: Size, cost: Cost, pen: u64) -> (Cost, u64) {
+fn Items.paint(self, at: Size, cost: Cost, pen_key: StyleKey) -> (Cost, StyleKey) {
   proved require at < @afresh.size
 
-  if @stylings is some(stylings) { stylings[at].paint(cost, pen) } else { (cost, pen) }
+  if @stylings is some(stylings) { stylings[at].paint(cost, pen_key) } else { (cost, pen_key) }
 }
 
 // Returns the cost of painting the items in start..end once they're inserted, and the pen that's
 // left.
-fn Items.paint_inserted(self, start: Size, end: Size, pen: u64) -> (Int, u64) {
+fn Items.paint_inserted(self, start: Size, end: Size, pen_key: StyleKey) -> (Int, StyleKey) {
   proved require start < end <= @afresh.size
 
-  stylings = @stylings else return (@totals[end] - @totals[start], pen)
+  stylings = @stylings else return (@totals[end] - @totals[start], pen_key)
 
   // Even within a run of blanks that's erased at once, a new one has to be given its color.
-  least = Int(stylings[start].style != unstyled.style)
-  (first, _) = stylings[start].paint(max(@afresh[start], least), pen)
+  least = Int(stylings[start].key != plain_key)
+  (first, _) = stylings[start].paint(max(@afresh[start], least), pen_key)
   cost = first.saturating_add(@totals[end] - @totals[start + 1])
-  (cost, if cost == 0 { pen } else { stylings[end - 1].style })
+  (cost, if cost == 0 { pen_key } else { stylings[end - 1].key })
 }
 
 fn Paths.new(size: Size, take offsets: List<Offset>, start: Node) -> Paths {
@@ -143,7 +143,7 @@ fn Paths.new(size: Size, take offsets: List<Offset>, start: Node) -> Paths {
   claim result.size == size, result.offsets == offsets, is_reached(result.arrivals, start)
 
   var arrivals = List.filled(size + 1, List<Arrival?>.filled(offsets.size, none))
-  arrivals[0][start.lane] = Arrival { cost: 0, from: start, pen: unstyled.style }
+  arrivals[0][start.lane] = Arrival { cost: 0, from: start, pen_key: plain_key }
   Paths { size, offsets, arrivals }
 }
 
@@ -156,24 +156,27 @@ fn Paths.step_from(edit self, here: Node, paint_cost: Cost, items: Items, cost_p
   claim has_all_reached(@arrivals, old @arrivals)
 
   Node { at, lane } = here
-  Arrival { cost, pen, .. } = @arrivals[at][lane] else panic("the node was reached")
+  Arrival { cost, pen_key, .. } = @arrivals[at][lane] else panic("the node was reached")
   shifted_cost = cost.saturating_add(cost_per_shift)
   for other in 0..@offsets.size {
-    if other > lane { @offer(here, Node { at, lane: other }, shifted_cost, pen) }
+    if other > lane {
+      @offer(here, Node { at, lane: other }, shifted_cost, pen_key)
+    }
+
     end = at + @offsets[lane] - @offsets[other]
     if other < lane and end < @size {
-      (fresh_cost, fresh_pen) = items.paint_inserted(at, end, pen)
+      (fresh_cost, fresh_key) = items.paint_inserted(at, end, pen_key)
       @offer(
         here,
         Node { at: end, lane: other },
         shifted_cost.saturating_add(fresh_cost),
-        fresh_pen,
+        fresh_key,
       )
     }
   }
 
-  (styled_cost, next_pen) = items.paint(at, paint_cost, pen)
-  @offer(here, Node { at: at + 1, lane }, cost.saturating_add(styled_cost), next_pen)
+  (styled_cost, next_key) = items.paint(at, paint_cost, pen_key)
+  @offer(here, Node { at: at + 1, lane }, cost.saturating_add(styled_cost), next_key)
 }
 
 spec fn has_all_reached(arrivals: [List<Arrival?>], earlier: [List<Arrival?>]) -> Bool {
@@ -182,14 +185,14 @@ spec fn has_all_reached(arrivals: [List<Arrival?>], earlier: [List<Arrival?>]) -
   }
 }
 
-fn Paths.offer(edit self, from: Node, to: Node, cost: Int, pen: u64) {
+fn Paths.offer(edit self, from: Node, to: Node, cost: Int, pen_key: StyleKey) {
   proved require is_reached(@arrivals, from), is_step(@offsets, @size, from, to)
   claim never panics
   claim @size == old @size, @offsets == old @offsets
   claim is_reached(@arrivals, to), has_all_reached(@arrivals, old @arrivals)
 
   if @arrivals[to.at][to.lane] is some(best) and best.cost <= cost { return }
-  @arrivals[to.at][to.lane] = Arrival { cost, from, pen }
+  @arrivals[to.at][to.lane] = Arrival { cost, from, pen_key }
 }
 
 fn Paths.least_cost(self) -> Int {

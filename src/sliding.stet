@@ -149,7 +149,7 @@ fn likely_offsets(runs: [Run], in_place: [Cost], stylings: [Styling]) -> List<Of
   for run in runs {
     // The first cell's cost is mostly a move or a style, which a like cell after the run then
     // needs.
-    is_continued = stylings.get(run.end)?.style == stylings[run.start].style
+    is_continued = stylings.get(run.end)?.key == stylings[run.start].key
     saving = totals[run.end] - totals[run.start + Int(is_continued)]
     if saving > slide_cost {
       savings[run.offset] = (savings.get(run.offset) else 0).saturating_add(saving - slide_cost)
