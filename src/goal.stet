@@ -67,36 +67,68 @@ pub fn Goal.costs_over(self, shown: [u64], offset: Offset) -> List<Cost> {
   claim never panics
   claim result.size == @keys.size
 
-  var costs = List<Cost>.filled(@keys.size, 0), gap = 0, pen_key = plain_key, last = 0
-  var blanking: Cost = 0  // What the run of blanks that x is in has cost so far.
+  // An erasure is counted at the last cell, which a slide anywhere may leave wrong.
+  var (costs, erasure) = @estimate(x => shown.get(x + offset) else blank_key)
+  if erasure is some(Erasure { cost, .. }) { costs[@keys.size - 1] = cost }
+  costs
+}
+
+// Does the same for a row that's all blank, as inserted cells are.
+pub fn Goal.costs_afresh(self) -> List<Cost> {
+  claim never panics
+  claim result.size == @keys.size
+
+  // An erasure is counted where it starts, for an insert that reaches that far.
+  var (costs, erasure) = @estimate(_ => blank_key)
+  if erasure is some(Erasure { start, cost }) { costs[start] = cost }
+  costs
+}
+
+// Erasing the rest of the row, with the move to where that starts.
+data Erasure { start: Size, cost: Cost }
+
+// Returns the cost of writing each cell before `used`, and the erasure that's needed after those.
+fn Goal.estimate(self, shown_at: pure fn(Size) -> u64) -> (List<Cost>, Erasure?) {
+  claim result.0.size == @keys.size, if result.1 is some(erasure) { erasure.start < @keys.size }
+
+  var costs = List<Cost>.filled(@keys.size, 0), gap = 0, blanks = BlankRun { key: plain_key }
   for x, size in @sizes {
-    if @stylings[x].key != pen_key or not size.is_erasable { blanking = 0 }
-    if @keys[x] == (shown.get(x + offset) else blank_key) {
+    key = @stylings[x].key
+    if key != blanks.key or not size.is_erasable { blanks = BlankRun { key } }
+    if @keys[x] == shown_at(x) {
       gap += 1
       continue
     }
 
-    // The erasure is counted at the last cell, which a slide anywhere may leave wrong. On a row
-    // that's all new, it's counted where it starts, for an insert that reaches that far.
     if x >= @used {
-      costs[if shown.is_empty() { x } else { @keys.size - 1 }] = skip_size(gap) + erase_cost
-      break
+      return (costs, Erasure { start: x, cost: skip_size(gap) + erase_cost })
     }
 
-    var cost = size.text.saturating_add(skip_size(gap))
-    if size.is_erasable {
-      cost = min(cost, most_spaces - blanking)
-      blanking += cost
-
-      // The run's last blank is never free, or a slide into the middle of it would seem to be.
-      if cost == 0 { (cost, costs[last]) = (costs[last], 0) }
-    }
-
-    costs[x] = cost
-    (gap, pen_key, last) = (0, @stylings[x].key, x)
+    costs[x] = size.text.saturating_add(skip_size(gap))
+    if size.is_erasable { blanks.limit(edit costs, x) }
+    gap = 0
   }
 
-  costs
+  (costs, none)
+}
+
+// A run of erasable blanks in one style, what it has cost so far, and its last cell that's painted.
+type BlankRun { key: StyleKey, cost: Cost = 0, last: Size = 0 } where cost <= most_spaces
+
+// Adds the blank at x to the run, and keeps the run's cost down to that of erasing it.
+fn BlankRun.limit(edit self, edit costs: [Cost], x: Size) {
+  proved require @last <= x < costs.size
+  claim @last == x
+
+  if @cost < most_spaces {
+    costs[x] = min(costs[x], most_spaces - @cost)
+    @cost += costs[x]
+  } else {
+    // The run's last blank is never free, or a slide into the middle of it would seem to be.
+    costs[x] = replace(edit costs[@last], 0)
+  }
+
+  @last = x
 }
 
 // Returns the cost of painting the columns from `start` on, if they show cells with these keys.

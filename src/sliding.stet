@@ -50,14 +50,21 @@ pub fn Slider.new(after: Grid, erases_in_color: Bool) -> Slider {
   Slider { after, erases_in_color }
 }
 
+// Asks something of row y's goal, which is made when it's first needed.
+inline fn Slider.with_goal<T: Owned>(edit self, y: Size, ask: fn(Goal) -> T) -> T {
+  proved require y < @height()
+
+  edit goal = @goals.get_or_insert_by(y, () => Goal.new(@after.cells(y), @erases_in_color))
+  ask(goal)
+}
+
 // Estimates the bytes that it takes to get to a part of row y and paint it, if from `start` on it
 // shows cells with these keys, and elsewhere those of `row`.
 pub fn Slider.painting_cost(edit self, y: Size, row: [u64], start: Size, shown: [u64]) -> Cost {
   proved require y < @height(), row.size == @width(), start + shown.size <= @width()
   claim never panics
 
-  edit goal = @goals.get_or_insert_by(y, () => Goal.new(@after.cells(y), @erases_in_color))
-  cost = goal.part_cost(row, start, shown)
+  cost = @with_goal(y, goal => goal.part_cost(row, start, shown))
   if cost == 0 { 0 } else { cost.saturating_add(place_cost) }
 }
 
@@ -76,8 +83,7 @@ pub fn Slider.plan(edit self, y: Size, shown: [Cell]) -> Moves {
   // Only what's right of every guarded character can be moved.
   guarded = shown.find_last_where(cell => is_guarded(cell))
   start = if guarded is some(x) { min(x + shown[x].width, shown.size) } else { 0 }
-  edit goal = @goals.get_or_insert_by(y, () => Goal.new(@after.cells(y), @erases_in_color))
-  cheapest = cheapest_slides(keys[start..], goal.part(start, shown.size))
+  cheapest = @with_goal(y, goal => cheapest_slides(keys[start..], goal.part(start, shown.size)))
   slides = Moves { shifts: placed(cheapest.shifts, start, shown.size), saving: cheapest.saving }
   @known[row] = slides
   slides
@@ -136,7 +142,7 @@ fn cheapest_slides(shown: [u64], goal: Goal) -> Moves {
 
   offsets = lanes_for(guesses)
   costs = offsets.map(offset => if offset == 0 { in_place } else { goal.costs_over(shown, offset) })
-  line_up(offsets, costs, goal.costs_over([], 0), slide_cost, goal.stylings)
+  line_up(offsets, costs, goal.costs_afresh(), slide_cost, goal.stylings)
 }
 
 // Returns the offsets of the runs that would cost the most to write again in place.
