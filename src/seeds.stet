@@ -52,7 +52,7 @@ fn runs_from(columns: [Column], height: Size, has_strip: Bool) -> List<Run> {
   claim never panics
   claim every run in result { run.fits(height) }
 
-  runs = moved_runs(columns[0].before, columns[0].after, shortest_run(height) + 1)
+  runs = moved_runs(columns[0].before, columns[0].after, shortest_in_column(height))
   if not has_strip { return runs }
 
   var before = List<u64>.filled(height, 0), after = List<u64>.filled(height, 0)
@@ -63,8 +63,15 @@ fn runs_from(columns: [Column], height: Size, has_strip: Bool) -> List<Run> {
     }
   }
 
-  runs + moved_runs(before, after, shortest_run(height) - 2)
+  runs + moved_runs(before, after, shortest_in_strip(height))
 }
+
+// Every run that's found is followed across the screen, so a column's has to be longer than a
+// row's, to leave out more of those that match by chance.
+fn shortest_in_column(height: Size) -> Size { shortest_run(height) + 1 }
+
+// Each row of a strip has several cells, so fewer rows will do. On most screens, one is enough.
+fn shortest_in_strip(height: Size) -> Size { shortest_run(height) - 2 }
 
 fn has_run(column: Column, run: Run) -> Bool {
   proved require run.fits(column.after.size)

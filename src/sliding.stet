@@ -19,9 +19,20 @@ const max_offsets = 4
 // The typical bytes of a move to any cell.
 const place_cost = 4
 
-// What chance may seem to save in any long row, and how many offsets may be better than chance.
-const chance_saving = 12
+// A pattern matches at several offsets, so the nearer of two that save about as much goes first. In
+// that ranking, an offset loses a byte for this many columns, and at most this share of its saving.
+const columns_per_byte = 2
+const tie_share = 16
+
+// Short runs match by chance in a row that's mostly new. That may seem to save this share of the
+// row's cost, up to this many bytes.
+const chance_share = 16
+const most_chance_saving = 12
+
+// Longer runs match by chance if the cells are alike. The offset of this rank is taken to be such a
+// match, and a real one has to save this many times as much.
 const chance_rank = 12
+const chance_factor = 3
 
 // Plans the slides that lead to one frame. A row may be asked about before and after a scroll, so
 // the plans are kept, by the row and a hash of what it shows.
@@ -162,14 +173,16 @@ fn likely_offsets(runs: [Run], in_place: [Cost], stylings: [Styling]) -> List<Of
     }
   }
 
-  // A pattern matches at several offsets, so the nearer of two that save about as much goes first.
   var ranked = savings.entry_list()
-  ranked.sort_by(
-    entry => (min(entry.key.abs() / 2, entry.value / 16) - entry.value, entry.key.abs())
-  )
+  ranked.sort_by(entry => (-merit(entry.key, entry.value), entry.key.abs()))
 
-  // Short runs match by chance in a row that's mostly new, and longer ones if its cells are alike.
-  by_chance = (ranked.get(chance_rank)?.value else 0).saturating_mul(3)
-  least = max(min(totals[totals.size - 1] / 16, chance_saving), by_chance)
-  ranked.first_items(max_offsets).filter(entry => entry.value > least).map(entry => entry.key)
+  among_new = min(totals[totals.size - 1] / chance_share, most_chance_saving)
+  among_alike = (ranked.get(chance_rank)?.value else 0).saturating_mul(chance_factor)
+  by_chance = max(among_new, among_alike)
+  ranked.first_items(max_offsets).filter(entry => entry.value > by_chance).map(entry => entry.key)
+}
+
+// Returns the saving, less a little for being far off.
+fn merit(offset: Offset, saving: Cost) -> Cost {
+  saving - min(offset.abs() / columns_per_byte, saving / tie_share)
 }
