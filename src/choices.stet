@@ -72,8 +72,9 @@ pub fn choices_for(
 
     if matches[y] is not none { above = below }
     is_usual = offsets.has(above) and offsets.has(below)
+    tried = if is_usual { copy offsets } else { lanes_for(offsets + [above, below]) }
     var over = List<Choice>()
-    for offset in if is_usual { offsets } else { lanes_for(offsets + [above, below]) } {
+    for offset in tried {
       source = y + offset
       if not (0 <= source < after.height()) { continue }
       edit pen = pens[offsets.find(offset) else offsets.size]

@@ -7,7 +7,7 @@ pub fn mix(hash: u64, number: u64) -> u64 {
 
 pub fn hash_of(numbers: [u64]) -> u64 { hash_by(numbers, number => number) }
 
-pub fn hash_by<T>(items: [T], number_of: fn(T) -> u64) -> u64 {
+pub inline fn hash_by<T>(items: [T], number_of: fn(T) -> u64) -> u64 {
   var hash: u64 = 0
   for item in items { hash = mix(hash, number_of(item)) }
   hash

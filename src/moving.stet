@@ -129,7 +129,16 @@ fn scroll_pane(edit painter: Painter, edit shown: Shown, pane: Pane) {
     Row.spliced(shown.cells(y), source, pane.left, pane.right)
   })
 
-  for at, row in take rows { shown.set_row(pane.top + at, row) }
+  spec scrolled = painter.rows()
+  prove every at in 0..rows.size { spots_of(rows[at].cells) == scrolled[pane.top + at] }
+  for at, row in take rows {
+    invariant shown.width() == painter.width(), shown.height() == scrolled.size
+    invariant every y in 0..scrolled.size {
+      pane.top + at <= y < pane.bottom or scrolled[y] == spots_of(shown.cells(y))
+    }
+
+    shown.set_row(pane.top + at, row)
+  }
 }
 
 // Returns true if making the slides takes no more bytes than just painting row y. That depends on

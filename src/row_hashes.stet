@@ -19,14 +19,19 @@ pub fn RowHashes.of(frame: Grid) -> RowHashes {
   claim never panics
   claim result.rows.size == frame.height(), result.strips.size == frame.width.ceil_div(strip_width)
 
-  strips = List.filled_by(frame.width.ceil_div(strip_width), at => {
-    (left, right) = (at * strip_width, min((at + 1) * strip_width, frame.width))
-    pieces = List.filled_by(frame.height(), y => piece_of(frame.cells(y)[left..right]))
-    Strip { width: right - left, pieces }
-  })
-
+  strips =
+    List.filled_by(frame.width.ceil_div(strip_width), at => strip_of(frame, at * strip_width))
   rows = List.filled_by(frame.height(), y => hash_by(strips, strip => strip.pieces[y]))
   RowHashes { rows, strips }
+}
+
+fn strip_of(frame: Grid, left: Size) -> Strip {
+  proved require left < frame.width
+  claim result.pieces.size == frame.height()
+
+  right = min(left + strip_width, frame.width)
+  pieces = List.filled_by(frame.height(), y => piece_of(frame.cells(y)[left..right]))
+  Strip { width: right - left, pieces }
 }
 
 fn piece_of(cells: [Cell]) -> u64 { hash_by(cells, fingerprint) }
