@@ -514,8 +514,8 @@ test "panes and runs are moved on any background, whatever bars change beside th
   }
 }
 
-// These are the sizes from before text could be moved in any other way.
-test "an update by whole rows is as long as it always was" {
+// `diff` is proved to be no longer than this update, which says little unless this one is short.
+test "an update by whole rows writes again just what slid or was in a pane" {
   blue_pane = Style { background: :indexed(4) }
   sizes = [
     (numbers.typing("", false), numbers.typing("X", false)),

@@ -7,13 +7,14 @@ import screendiff { Cell, Grid, Options, Screen, Style, redraw }
 import system { Env, any_path }
 import unicode
 import ../tests/lines {
-  bars_above_text, editor, files, inbox, indented, labeled_rows, line, titled, two_charts, typing,
-  wide_row, without_every_third,
+  bars_above_text, editor, files, indented, labeled_rows, line, two_charts, typing, wide_row,
+  without_every_third,
 }
 import ../tests/plain_style { style_codes }
 import ../tests/random_frames {
   busy_frame, change, random_frame, random_title, rearrange, slight_chars, unsettled_chars,
 }
+import ../tests/titled_frames { inbox, titled }
 
 const random_count = 500
 const moving_count = 200

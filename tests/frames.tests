@@ -2,7 +2,7 @@
 
 import screendiff { Grid, Options, diff, redraw }
 import ./emulator { Emulator }
-import ./lines { titled }
+import ./titled_frames { titled }
 
 pub fn frame_of(width: Int, lines: [Str]) -> Grid {
   var frame = Grid.new(width, lines.size)

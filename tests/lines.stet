@@ -45,18 +45,6 @@ pub fn editor(left: Int, right: Int, right_style: Style = Style {}) -> Grid {
   frame
 }
 
-pub fn titled(take frame: Grid, title: Str?) -> Grid {
-  if title is some(text) { frame.set_title(text) } else { frame.remove_title() }
-  frame
-}
-
-pub fn inbox(count: Int, title: Str?, width: Size = 20) -> Grid {
-  var frame = Grid.new(width, 2)
-  frame.write(0, 0, "Inbox {count}")
-  frame.show_cursor(2, 1)
-  titled(frame, title)
-}
-
 // Each row has the start of one of the lines, and the rest of the rows are blank.
 pub fn list(width: Int, height: Int, lines: [Int], count: Int) -> Grid {
   page(width, height, y => if y < lines.size { line(lines[y], 0, count) } else { "" })

@@ -14,7 +14,7 @@ test "one pane scrolls beside another" {
 }
 
 // The emulator refuses anything about margins that it doesn't have.
-test "without the option, a pane costs no more than it did" {
+test "without the option, a pane costs no more than an update by whole rows" {
   expect checked_size(editor(0, 100), editor(0, 101)) <= 3756
 }
 

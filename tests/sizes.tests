@@ -4,9 +4,9 @@ import random
 import screendiff { Grid, Options, Style, redraw }
 import ../src/cell { is_guarded }
 import ./frames { checked_diff }
-import ./lines { titled }
 import ./plain_style { style_codes }
 import ./random_frames { random_frame, scroll }
+import ./titled_frames { titled }
 
 // The way that a program would redraw without this package.
 fn plain_redraw(frame: Grid, options: Options) -> Text {

@@ -2,8 +2,8 @@ import random
 import screendiff { Grid, Options, Screen, diff, redraw }
 import ./emulator { Emulator }
 import ./frames { checked_diff, frame_of }
-import ./lines { inbox, titled }
 import ./random_frames { busy_frame, change, random_title, rearrange }
+import ./titled_frames { inbox, titled }
 
 const mail = "\u{1b}]2;Mail (3)\u{7}"
 
