@@ -1,11 +1,8 @@
 import random
-import ./moving { slide_and_paint }
-import ./shift { Offset, ShiftKind }
 import ./style { Color, Style }
-import ../tests/emulator { Emulator }
-import ../tests/frames { frame_of }
+import ../tests/by_hand { Case, KnownMoves, shifts_by_hand, slides_by_hand }
 import ../tests/lines as numbers
-import ../tests/random_frames { busy_frame, scroll }
+import ../tests/random_frames { scroll }
 
 data Line { text: Text, style: Style = Style {}, fill: Style = Style {} }
 
@@ -47,27 +44,8 @@ fn alike_lines(edit rng: random.Rng, count: Int) -> List<Line> {
   })
 }
 
-// Returns the plainest shifts that move the rows in top..bottom up by a distance, or down.
-fn by_hand(top: Size, bottom: Size, distance: Int, height: Size) -> List<Shift> {
-  count = distance.abs()
-  (leaving, entering) = if distance > 0 { (top, bottom - count) } else { (bottom - count, top) }
-  [
-    Shift { kind: :delete, at: leaving, count },
-    Shift { kind: :insert, at: entering, count },
-  ].filter(shift => shift.at + count < height)
-}
-
-fn shifted_by_hand(before: Grid, after: Grid, shifts: [Shift], options: Options) -> Text {
-  var painter = Painter.resuming(before, options)
-  shown = shift_rows(edit painter, before, shifts)
-  repaint(painter, shown, after)
-}
-
-test "a band that moved is scrolled, however far it went and however alike its rows are" (
-  seed: u32,
-  has_status: Bool,
-  options: Options,
-) {
+// A band of alike rows moves, perhaps above a status line that changes.
+fn band_case(seed: u32, has_status: Bool, options: Options) -> Case {
   var rng = random.new(seed)
   height = 4 + rng.below(80)
   log = alike_lines(edit rng, 2 * height)
@@ -94,11 +72,15 @@ test "a band that moved is scrolled, however far it went and however alike its r
     paint_line(edit after, height - 1, Line { text: "line {distance}" })
   }
 
-  by_scrolling = shifted_by_hand(before, after, by_hand(top, bottom, distance, height), options)
+  Case { before, after, moves: :rows(shifts_by_hand(top, bottom, distance, height)), options }
+}
 
-  // A plan is chosen by estimates, which may be out by two shifts and a little for each row
-  // written.
-  expect diff(before, after, options).size <= by_scrolling.size + 16 + by_scrolling.size / 8
+test "a band that moved is scrolled, however far it went and however alike its rows are" (
+  seed: u32,
+  has_status: Bool,
+  options: Options,
+) {
+  expect band_case(seed, has_status, options).sizes().are_close()
 }
 
 // Returns lines that are all different, or only of a few kinds, or some of each.
@@ -112,9 +94,8 @@ fn list_lines(edit rng: random.Rng, count: Int, width: Int) -> List<Line> {
   })
 }
 
-// Returns the sizes of an update in which a list loses rows, gains rows or both, and of deleting
-// and inserting those by hand. The list may have a title above it and a status line below.
-fn list_sizes(seed: u32, height: Size, options: Options) -> (Int, Int) {
+// A list loses rows, gains rows or both. It may have a title above it and a status line below.
+fn list_case(seed: u32, height: Size, options: Options) -> Case {
   require height >= 4
 
   var rng = random.new(seed)
@@ -158,10 +139,7 @@ fn list_sizes(seed: u32, height: Size, options: Options) -> (Int, Int) {
     paint_line(edit after, bottom, Line { text: "{kept} shown" })
   }
 
-  (
-    diff(before, after, options).size,
-    shifted_by_hand(before, after, deletions + insertions, options).size,
-  )
+  Case { before, after, moves: :rows(deletions + insertions), options }
 }
 
 test "rows that keep their order are scrolled, however many distances they move" {
@@ -169,59 +147,8 @@ test "rows that keep their order are scrolled, however many distances they move"
   for seed in 0..1000 {
     options = Options { erases_in_color: seed % 2 == 0, has_left_right_margins: seed % 8 < 2 }
     height = if seed % 100 == 0 { 250 } else { 4 + seed % 90 }
-    (size, by_scrolling) = list_sizes(u32(seed), height, options)
-    expect (seed, size <= by_scrolling + 16 + by_scrolling / 8) == (seed, true)
+    expect (seed, list_case(u32(seed), height, options).sizes().are_close()) == (seed, true)
   }
-}
-
-// Makes the slides of each row, whatever they cost.
-fn slid_by_hand(before: Grid, after: Grid, slides: [List<Shift>], options: Options) -> Text {
-  require slides.size == after.height()
-
-  var painter = Painter.resuming(before, options)
-  for y, own in slides {
-    slide_and_paint(edit painter, y, before.cells(y), after.cells(y), own)
-  }
-
-  painter.finish(after)
-}
-
-// Returns the update of a row of ten columns that's given one slide.
-fn slid(old_line: Str, kind: ShiftKind, at: Size, count: Size, new_line: Str) -> Text {
-  (before, after) = (frame_of(10, [old_line]), frame_of(10, [new_line]))
-  output = slid_by_hand(before, after, [[Shift { kind, at, count }]], Options {})
-  var terminal = Emulator.showing(before)
-  terminal.feed(output)
-  terminal.expect_frame(after)
-  output.replace("\u{1b}", "^")
-}
-
-test slid {
-  "abcdefghij", :delete, 1, 2, "adefghijkl" => "^[1;2H^[2P^[9Gkl"
-  "abcdefghij", :insert, 1, 1, "aXbcdefghi" => "^[1;2H^[@X"
-  "abcdefgh漢", :insert, 0, 1, "Xabcdefgh"  => "^[1;9H  \r^[@X"
-  "漢cdefghij", :delete, 0, 1, " cdefghij"  => "^[H  \r^[P"
-  "abcdefghij", :insert, 0, 6, "      abcd" => "^[H      abcd"
-  "ab👍🏽", :delete, 0, 1, "b"                => "^[Hb^[K"
-}
-
-test "any slide in any row leaves the frame exact" {
-  line = each("abcdefghij", "一二三四五", "a一二b三cd", "👍🏽a\u{102c}漢bc☰", "☰a\u{102c}漢bcde")
-  _ = slid(line, each(ShiftKind.all), each(0..10), each(1..=10), "a一二b三cd")
-}
-
-// Returns the plainest slides that move the cells in left..right to the left by a distance, or to
-// the right.
-fn slides_by_hand(left: Size, right: Size, distance: Int, width: Size) -> List<Shift> {
-  by_hand(left, right, distance, width).flat_map(shift => {
-    first = if shift.kind is :insert {
-      min(shift.count, (width - shift.at) / 2)
-    } else {
-      shift.count
-    }
-
-    [first, shift.count - first].filter(count => count > 0).map(count => Shift { ..shift, count })
-  })
 }
 
 // Returns cells of a few kinds, or of many, in one style or several.
@@ -250,8 +177,8 @@ fn on_background(take frame: Grid, background: Color) -> Grid {
   frame
 }
 
-// Returns the sizes of an update in which a run moves, and of sliding it by hand.
-fn slide_sizes(seed: u32, options: Options, background: Color) -> (Int, Int) {
+// A run of cells moves sideways, and another cell may change.
+fn run_case(seed: u32, options: Options, background: Color) -> Case {
   var rng = random.new(seed)
   width = 8 + rng.below(240)
   cells = random_cells(edit rng, 2 * width)
@@ -270,8 +197,7 @@ fn slide_sizes(seed: u32, options: Options, background: Color) -> (Int, Int) {
 
   if rng.below(2) == 0 { after.write(rng.below(width), 0, "!") }
   (before, after) = (on_background(before, background), on_background(after, background))
-  by_sliding = slid_by_hand(before, after, [slides_by_hand(left, right, distance, width)], options)
-  (diff(before, after, options).size, by_sliding.size)
+  Case { before, after, moves: :slides([slides_by_hand(left, right, distance, width)]), options }
 }
 
 // Slides are chosen by estimates, and about one random run in 18,000 comes out longer than this.
@@ -279,52 +205,9 @@ test "a run that moved is slid, however far it went and however alike its cells 
   set_time_limit(120s)
   background = each(Color.default, :rgb(30, 30, 46))
   for seed in 0..2000 {
-    (size, by_sliding) =
-      slide_sizes(u32(seed), Options { erases_in_color: seed % 2 == 0 }, background)
-    expect (seed, size <= by_sliding + 16 + by_sliding / 8) == (seed, true)
+    case = run_case(u32(seed), Options { erases_in_color: seed % 2 == 0 }, background)
+    expect (seed, case.sizes().are_close()) == (seed, true)
   }
-}
-
-fn scrolled_by_hand(before: Grid, after: Grid, panes: [Pane], options: Options) -> Text {
-  var painter = Painter.resuming(before, options)
-  var shown = Shown.new(before)
-  scroll_panes(edit painter, edit shown, panes)
-  repaint(painter, shown, after)
-}
-
-fn with_pane(before: Grid, after: Grid, pane: Pane, erases_in_color: Bool = false) -> Text {
-  options = Options { erases_in_color, has_left_right_margins: true }
-  output = scrolled_by_hand(before, after, [pane], options)
-  var terminal = Emulator { ..Emulator.showing(before), options }
-  terminal.feed(output)
-  terminal.expect_frame(after)
-  output
-}
-
-// Returns the update of a screen of four columns and three rows, in which a pane is scrolled.
-fn scrolled(old_rows: Str, left: Size, bottom: Size, offset: Offset, new_rows: Str) -> Text {
-  require old_rows.count("/") == 2, new_rows.count("/") == 2
-
-  (before, after) =
-    (frame_of(4, old_rows.split('/').list()), frame_of(4, new_rows.split('/').list()))
-  with_pane(before, after, Pane { left, right: 4, top: 0, bottom, offset }).replace("\u{1b}", "^")
-}
-
-test scrolled {
-  "abcd/efgh/ijkl", 2, 2, 1, "abgh/ef/ijkl"               => "^[?69h^[3;4s^[1;2r^[S^[r^[?69l"
-  "abcd/efgh/ijkl", 2, 3, -2, "ab/ef/ijcd"                => "^[?69h^[3;4s^[2T^[?69l"
-  "abcd/efgh/ijkl", 0, 2, -1, "/abcd/ijkl"                => "^[1;2r^[T^[r"
-  "a漢d/efgh/ijkl", 2, 3, 1, "a gh/efkl/ij"               => "^[Ha  ^[?69h^[3;4s^[S^[?69l"
-  "abcd/efgh/ijk\u{102c}", 2, 3, 1, "abgh/efk\u{102c}/ij" => "^[?69h^[3;4s^[S^[?69l"
-}
-
-test "scrolling any pane leaves the frame exact" (seed: u32, erases_in_color: Bool) {
-  var rng = random.new(seed)
-  (before, after) = (busy_frame(edit rng, 12, 8), busy_frame(edit rng, 12, 8))
-  (left, top) = (rng.below(11), rng.below(7))
-  (right, bottom) = (left + 2 + rng.below(11 - left), top + 2 + rng.below(7 - top))
-  offset = (1 + rng.below(bottom - top - 1)) * (2 * rng.below(2) - 1)
-  _ = with_pane(before, after, Pane { left, right, top, bottom, offset }, erases_in_color)
 }
 
 // Returns rows of one kind of text: numbers, a repeating log, ragged words or sparse marks.
@@ -372,8 +255,8 @@ fn scroll_at_random(
   pane
 }
 
-// Returns the sizes of an update in which one or two panes scroll, and of scrolling them by hand.
-fn pane_sizes(seed: u32, erases_in_color: Bool, background: Color) -> (Int, Int) {
+// Up to two panes scroll side by side, and the text around them may change.
+fn panes_case(seed: u32, erases_in_color: Bool, background: Color) -> Case {
   var rng = random.new(seed)
   (width, height) = (8 + rng.below(120), 4 + rng.below(40))
   screen = Pane { left: 0, right: width, top: 0, bottom: height, offset: 0 }
@@ -395,7 +278,7 @@ fn pane_sizes(seed: u32, erases_in_color: Bool, background: Color) -> (Int, Int)
   if rng.below(2) == 0 { after.write(rng.below(width), rng.below(height), "changed") }
   (before, after) = (on_background(before, background), on_background(after, background))
   options = Options { erases_in_color, has_left_right_margins: true }
-  (diff(before, after, options).size, scrolled_by_hand(before, after, panes, options).size)
+  Case { before, after, moves: :panes(panes), options }
 }
 
 // Panes are chosen by estimates too. Two that touch and move alike may be cut up in another way,
@@ -403,9 +286,9 @@ fn pane_sizes(seed: u32, erases_in_color: Bool, background: Color) -> (Int, Int)
 test "panes that moved are scrolled, wherever they are and however far they went" {
   set_time_limit(120s)
   background = each(Color.default, :rgb(30, 30, 46))
-  sizes = List.filled_by(500, seed => pane_sizes(u32(seed), seed % 2 == 0, background))
-  expect sizes.count(((size, by_scrolling)) => size > by_scrolling + 16 + by_scrolling / 8) <= 10
-  expect sizes.all(((size, by_scrolling)) => size <= by_scrolling + 64 + by_scrolling / 4)
+  sizes = List.filled_by(500, seed => panes_case(u32(seed), seed % 2 == 0, background).sizes())
+  expect sizes.count(own => not own.are_close()) <= 10
+  expect sizes.all(own => own.planned <= own.by_hand + 64 + own.by_hand / 4)
 }
 
 const backgrounds = [Color.default, :indexed(4), :indexed(234), :rgb(30, 30, 46)]
@@ -438,9 +321,8 @@ fn paint_bars(edit rng: random.Rng, edit before: Grid, edit after: Grid, area: P
   }
 }
 
-// Returns the sizes of an update in which bars change length while a pane scrolls or its rows
-// slide, and of making just that move by hand. The bars are on any side of the pane.
-fn dashboard_sizes(seed: u32, is_sideways: Bool, erases_in_color: Bool) -> (Int, Int) {
+// Bars change length while a pane scrolls or its rows slide. The bars are on any side of the pane.
+fn dashboard_case(seed: u32, is_sideways: Bool, erases_in_color: Bool) -> Case {
   var rng = random.new(seed)
   (width, height) = (50 + rng.below(120), 8 + rng.below(40))
   theme = random_colors(edit rng, backgrounds[rng.below(backgrounds.size)])
@@ -491,26 +373,28 @@ fn dashboard_sizes(seed: u32, is_sideways: Bool, erases_in_color: Bool) -> (Int,
     has_left_right_margins: (not is_sideways and columns < width) or rng.below(4) == 0,
   }
 
-  by_moving = if is_sideways {
+  moves: KnownMoves = if is_sideways {
     own = slides_by_hand(pane.left, pane.right, distance, width)
-    slides =
-      List<List<Shift>>.filled_by(height, y => if pane.top <= y < pane.bottom { own } else { [] })
-    slid_by_hand(before, after, slides, options)
+    :slides(List<List<Shift>>.filled_by(height, y => if pane.top <= y < pane.bottom {
+      own
+    } else {
+      []
+    }))
   } else if columns == width {
-    shifted_by_hand(before, after, by_hand(pane.top, pane.bottom, distance, height), options)
+    :rows(shifts_by_hand(pane.top, pane.bottom, distance, height))
   } else {
-    scrolled_by_hand(before, after, [Pane { ..pane, offset: distance }], options)
+    :panes([Pane { ..pane, offset: distance }])
   }
 
-  (diff(before, after, options).size, by_moving.size)
+  Case { before, after, moves, options }
 }
 
 test "panes and runs are moved on any background, whatever bars change beside them" {
   set_time_limit(120s)
   is_sideways = each(false, true)
   for seed in 0..400 {
-    (size, by_moving) = dashboard_sizes(u32(seed), is_sideways, seed % 2 == 0)
-    expect (seed, size <= by_moving + 16 + by_moving / 8) == (seed, true)
+    case = dashboard_case(u32(seed), is_sideways, seed % 2 == 0)
+    expect (seed, case.sizes().are_close()) == (seed, true)
   }
 }
 
