@@ -3,6 +3,7 @@
 import screendiff { Style }
 import ./frames { checked_size }
 import ./lines { bars_above_text, bars_beside_log }
+import ./random_dashboards { dashboard_case }
 
 const gray = Style { background: :indexed(234) }
 const navy = Style { background: :rgb(30, 30, 46) }
@@ -19,4 +20,13 @@ test "a log scrolls beside bars that grow" {
 
 test "text moves sideways below bars that shrink" {
   expect checked_size(bars_above_text(10, 0, gray), bars_above_text(8, 1, gray)) <= 370
+}
+
+test "panes and runs are moved on any background, whatever bars change beside them" {
+  set_time_limit(120s)
+  is_sideways = each(false, true)
+  for seed in 0..400 {
+    case = dashboard_case(u32(seed), is_sideways, seed % 2 == 0)
+    expect (seed, case.sizes().are_close()) == (seed, true)
+  }
 }

@@ -1,7 +1,9 @@
 // Lists that lose or gain rows, so that the rest move by many different distances.
 
+import screendiff { Options }
 import ./frames { checked_size }
 import ./lines { files, line, list, without_every_third }
+import ./random_moves { list_case }
 
 fn first_lines(count: Int) -> List<Int> { List.filled_by(count, i => i) }
 
@@ -32,4 +34,13 @@ test "a list is filtered while the rows below it move sideways" {
   })
 
   expect checked_size(frames[0], frames[1], each(false, true)) <= 160 + 10 * 12
+}
+
+test "rows that keep their order are scrolled, however many distances they move" {
+  set_time_limit(120s)
+  for seed in 0..1000 {
+    options = Options { erases_in_color: seed % 2 == 0, has_left_right_margins: seed % 8 < 2 }
+    height = if seed % 100 == 0 { 250 } else { 4 + seed % 90 }
+    expect (seed, list_case(u32(seed), height, options).sizes().are_close()) == (seed, true)
+  }
 }

@@ -1,9 +1,10 @@
 // Rectangles that scroll by themselves, on a terminal that has left and right margins.
 
-import screendiff { Grid, Options, Screen, Style }
+import screendiff { Color, Grid, Options, Screen, Style }
 import ./emulator { Emulator }
 import ./frames { checked_size }
 import ./lines { editor, line }
+import ./random_moves { panes_case }
 
 fn size_with_margins(before: Grid, after: Grid) -> Int {
   checked_size(before, after, has_left_right_margins: true)
@@ -135,4 +136,14 @@ test "rows that scroll and slide aren't cut up into panes" {
   }
 
   expect size_with_margins(before, after) <= checked_size(before, after)
+}
+
+// Panes are chosen by estimates too. Two that touch and move alike may be cut up in another way,
+// and one may take blank columns from its neighbor.
+test "panes that moved are scrolled, wherever they are and however far they went" {
+  set_time_limit(120s)
+  background = each(Color.default, :rgb(30, 30, 46))
+  sizes = List.filled_by(500, seed => panes_case(u32(seed), seed % 2 == 0, background).sizes())
+  expect sizes.count(own => not own.are_close()) <= 10
+  expect sizes.all(own => own.planned <= own.by_hand + 64 + own.by_hand / 4)
 }

@@ -1,5 +1,6 @@
 import screendiff { Grid, Options, Style }
 import ./frames { checked_diff, frame_of }
+import ./random_moves { band_case }
 
 // Each letter stands for a row that's filled with it, and a space for a blank row.
 fn rows_of(letters: Str) -> Grid {
@@ -109,4 +110,12 @@ test "a scroll is worth it when the new rows are filled by erasing in color" {
 
   // Seven rows are new.
   expect checked_diff(short_lines_on_blue(0), short_lines_on_blue(7), options).size <= 7 * 21 + 30
+}
+
+test "a band that moved is scrolled, however far it went and however alike its rows are" (
+  seed: u32,
+  has_status: Bool,
+  options: Options,
+) {
+  expect band_case(seed, has_status, options).sizes().are_close()
 }

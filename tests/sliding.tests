@@ -1,8 +1,9 @@
 // Text that moves sideways within its row.
 
-import screendiff { Grid, Style }
+import screendiff { Color, Grid, Options, Style }
 import ./frames { checked_diff, checked_size, frame_of }
 import ./lines { indented, labeled_rows, line, two_charts, typing, wide_row }
+import ./random_moves { run_case }
 
 test "typing or deleting in mid-line moves the rest of the line" {
   (before, after) = (typing("", false), typing("X", false))
@@ -128,4 +129,14 @@ fn stripes(distance_at: fn(Int) -> Int) -> Grid {
 test "parts of a repeating pattern slide by the nearest distances that fit" {
   // Each row has six slides and six new cells.
   expect checked_size(stripes(_ => 0), stripes(x => x / 40 % 5 - 2)) <= 6 * 100
+}
+
+// Slides are chosen by estimates, and about one random run in 18,000 comes out longer than this.
+test "a run that moved is slid, however far it went and however alike its cells are" {
+  set_time_limit(120s)
+  background = each(Color.default, :rgb(30, 30, 46))
+  for seed in 0..2000 {
+    case = run_case(u32(seed), Options { erases_in_color: seed % 2 == 0 }, background)
+    expect (seed, case.sizes().are_close()) == (seed, true)
+  }
 }
