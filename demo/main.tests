@@ -31,7 +31,7 @@ test "the frame after any resize is shown whole" (resizes: [Resize; 4]) with sce
       (width, height) = (windows[1].width, windows[1].height)
       var shown = Emulator.used(width, height)
       shown.feed(demo.terminal_output()[start..])
-      status = shown.rows[height - 1].map(spot => spot.text).join("")
+      status = shown.row_text(height - 1)
       number = status.words().get(1)?.to_int() else panic("no frame's number in {status}")
       shown.expect_frame(paint(width, height, number - 1))
     }

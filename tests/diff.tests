@@ -1,10 +1,11 @@
 import random
 import screendiff { Grid, Options, Screen, Style, diff, redraw }
-import ./emulator { Drawing, Emulator }
+import ./emulator { Drawing, Drawings }
 import ./frames { checked_diff, frame_of }
 import ./random_frames {
   busy_frame, change, random_frame, rearrange, slight_chars, unsettled_chars,
 }
+import ./sessions { Session }
 
 test "only the cell that changed is written" {
   before = frame_of(20, ["first line", "second line"])
@@ -127,29 +128,23 @@ fn follow_frames(
   has_own_widths: Bool,
   moves_text: Bool,
 ) {
-  var rng = random.new(seed), screen = Screen.new(options)
+  var rng = random.new(seed)
   width = 1 + rng.below(40)
   height = 1 + rng.below(12)
-  var frame = random_frame(edit rng, width, height), terminal = Emulator.used(width, height)
+  var frame = random_frame(edit rng, width, height), drawings = Drawings()
   if moves_text { frame = busy_frame(edit rng, width, height) }
-  terminal.options = options
-  terminal.joins_emoji = joins_emoji
 
   // An emoji that isn't joined may spill into one of these characters, which is then not exact.
   if has_own_widths or not joins_emoji {
-    for c in unsettled_chars.chars {
-      terminal.drawings[c] = Drawing.all[rng.below(Drawing.all.size)]
-    }
+    for c in unsettled_chars.chars { drawings[c] = Drawing.all[rng.below(Drawing.all.size)] }
 
     drawing = [Drawing.dropped, :as_mark, :narrow][rng.below(3)]
-    for c in slight_chars.chars { terminal.drawings[c] = drawing }
+    for c in slight_chars.chars { drawings[c] = drawing }
   }
 
+  var session = Session.for_size_of(frame, drawings, joins_emoji, options)
   for _ in 0..20 {
-    output = screen.update(frame)
-    terminal.feed(output)
-    terminal.expect_frame(frame)
-    expect output.size <= redraw(frame, options).size
+    expect session.show(frame).size <= redraw(frame, options).size
     if moves_text { rearrange(edit rng, edit frame) } else { change(edit rng, edit frame) }
   }
 }

@@ -1,8 +1,9 @@
 // Characters whose width terminals disagree about.
 
-import screendiff { diff, redraw, text_width }
-import ./emulator { Emulator }
+import screendiff { text_width }
+import ./emulator { drawn_as }
 import ./frames { checked_diff, frame_of }
+import ./sessions { shown }
 
 const heart = "❤\u{fe0f}"
 const family = "👨\u{200d}👩\u{200d}👧"
@@ -11,11 +12,7 @@ fn painted_at(x: Int, text: Str) -> Text {
   before = frame_of(12, ["abcdefghijkl", "a row stays"])
   var after = copy before
   after.write(x, 0, text)
-
-  var terminal = Emulator.showing(before)
-  terminal.joins_emoji = false
-  terminal.feed(diff(before, after))
-  terminal.expect_frame(after)
+  _ = checked_diff(before, after, joins_emoji: false)
   checked_diff(before, after)
 }
 
@@ -53,11 +50,7 @@ test "a mark in the last column doesn't stay on the cell before it" {
   before = frame_of(6, [each("abcde", "abc漢"), "stays"])
   var after = copy before
   after.write(5, 0, each("☺\u{fe0e}", "✓\u{fe0f}", "\u{93f}\u{902}"))
-
-  var terminal = Emulator.showing(before)
-  for mark in "\u{fe0e}\u{fe0f}\u{902}".chars { terminal.drawings[mark] = :as_mark }
-  terminal.feed(diff(before, after))
-  terminal.expect_frame(after)
+  _ = checked_diff(before, after, drawings: drawn_as(:as_mark, "\u{fe0e}\u{fe0f}\u{902}"))
   _ = checked_diff(before, after)
 }
 
@@ -65,11 +58,7 @@ test "a soft hyphen or a vowel sign that gets no columns isn't left on the cell 
   before = frame_of(12, [each("co\u{ad}op", "क्षिति", "दुःखाः"), "a row stays"])
   var after = copy before
   after.write(each(2, 4), 0, "-")
-
-  var terminal = Emulator.used(12, 2)
-  for c in "\u{ad}\u{93f}\u{903}".chars { terminal.drawings[c] = :as_mark }
-  terminal.feed(redraw(before) + diff(before, after))
-  terminal.expect_frame(after)
+  _ = shown([before, after], drawn_as(:as_mark, "\u{ad}\u{93f}\u{903}"))
 }
 
 // Vim's terminal gives a column to each tag in Scotland's flag, and tmux gives one to U+0600.
@@ -80,19 +69,13 @@ test "a number is updated in place after a character whose invisible parts are d
   var after = copy before
   after.write(text_width(text) + 11, 0, "4")
 
-  var terminal = Emulator.used(30, 2)
-  for c in text.char_list()[1..] { terminal.drawings[c] = :narrow }
-  terminal.feed(redraw(before) + diff(before, after))
-  terminal.expect_frame(after)
+  invisible = text.char_list()[1..].map(c => "{c}").join("")
+  _ = shown([before, after], drawn_as(:narrow, invisible))
 }
 
 test "a mark from the last column leaves a guarded neighbor when its own cell goes" {
   before = frame_of(20, ["a long first row {each("👍🏽", "कि")}☺\u{fe0e}", "a row stays"])
   var after = copy before
   after.write(19, 0, each("x", " "))
-
-  var terminal = Emulator.used(20, 2)
-  terminal.drawings['\u{fe0e}'] = :as_mark
-  terminal.feed(redraw(before) + diff(before, after))
-  terminal.expect_frame(after)
+  _ = shown([before, after], drawn_as(:as_mark, "\u{fe0e}"))
 }

@@ -27,6 +27,14 @@ pub const number_signs =
 // What a terminal does with a character that it doesn't know, or has its own width for.
 pub type Drawing = dropped | as_mark | narrow | wide
 
+// Any character that isn't listed has the width that a grid gives it.
+pub type Drawings = Map<Char, Drawing>
+
+// Returns the drawings of a terminal that treats each of the characters in one way.
+pub fn drawn_as(drawing: Drawing, chars: Str) -> Drawings {
+  Map.of(chars.char_list(), c => (c, drawing))
+}
+
 // As on tmux, only ESC and a backslash end a device control string, and an ESC takes the next
 // character with it.
 pub type Reading = commands | string | escape_in_string
@@ -51,7 +59,7 @@ pub data Emulator {
   allows_left_and_right: Bool = false,
   title: Text = "left by the shell",
   joins_emoji: Bool = true,
-  drawings: Map<Char, Drawing> = Map(),  // Any other character has the width that a grid gives it.
+  drawings: Drawings = Map(),
 }
 
 // A terminal in the state that some other program left it in.
@@ -96,6 +104,13 @@ pub fn Emulator.showing(frame: Grid) -> Emulator {
   terminal.is_wrap_pending = frame.cursor is none
   terminal
 }
+
+// Returns the text that starts in each column of row y.
+pub fn Emulator.columns(self, y: Size) -> List<Text> {
+  @rows[y].map(spot => spot.text + spot.signs)
+}
+
+pub fn Emulator.row_text(self, y: Size) -> Text { @columns(y).join("") }
 
 pub fn Emulator.expect_frame(self, frame: Grid) {
   wanted = Emulator.showing(frame)

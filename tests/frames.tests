@@ -1,7 +1,7 @@
 // Helpers that make frames and check updates.
 
 import screendiff { Grid, Options, diff, redraw }
-import ./emulator { Emulator }
+import ./emulator { Drawings, Emulator }
 import ./titled_frames { titled }
 
 pub fn frame_of(width: Int, lines: [Str]) -> Grid {
@@ -19,11 +19,17 @@ pub fn checked_size(before: Grid, after: Grid, has_left_right_margins: Bool = fa
   max(sizes[0], sizes[1])
 }
 
-// Checks an update against the rules, and returns it with ^ for each escape.
-pub fn checked_diff(before: Grid, after: Grid, options: Options = Options {}) -> Text {
+// Checks an update against the rules, on a terminal that starts out showing exactly `before`, and
+// returns it with ^ for each escape.
+pub fn checked_diff(
+  before: Grid,
+  after: Grid,
+  options: Options = Options {},
+  drawings: Drawings = Map(),
+  joins_emoji: Bool = true,
+) -> Text {
   output = diff(before, after, options)
-  var terminal = Emulator.showing(before)
-  terminal.options = options
+  var terminal = Emulator { ..Emulator.showing(before), options, drawings, joins_emoji }
   terminal.feed(output)
   terminal.expect_frame(after)
   expect output.size <= redraw(after, options).size

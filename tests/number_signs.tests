@@ -1,9 +1,10 @@
 // The Arabic signs that go before a number. Unicode gives them no columns, but tmux draws them.
 
-import screendiff { diff, redraw, text_width }
+import screendiff { text_width }
 import unicode
-import ./emulator { Drawing, Emulator, number_signs }
+import ./emulator { Drawing, drawn_as, number_signs }
 import ./frames { frame_of }
+import ./sessions { shown }
 
 test "a sign before a number has a column, and moves no other cell" {
   before = frame_of(20, ["a \u{6dd}12 b"])
@@ -12,12 +13,9 @@ test "a sign before a number has a column, and moves no other cell" {
   after.write(6, 0, "c")
 
   drawing = each(Drawing.narrow, :as_mark, :dropped)
-  var terminal = Emulator.used(20, 1)
-  terminal.drawings['\u{6dd}'] = drawing
-  terminal.feed(redraw(before) + diff(before, after))
-  terminal.expect_frame(after)
+  terminal = shown([before, after], drawn_as(drawing, "\u{6dd}"))
   sign = if drawing is :narrow { "\u{6dd}" } else { " " }
-  expect terminal.rows[0][..7].map(spot => spot.text) == ["a", " ", sign, "1", "2", " ", "c"]
+  expect terminal.columns(0)[..7] == ["a", " ", sign, "1", "2", " ", "c"]
 }
 
 // These are marks, the letters that end a Korean syllable, what Unicode says isn't drawn, and the

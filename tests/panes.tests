@@ -1,10 +1,10 @@
 // Rectangles that scroll by themselves, on a terminal that has left and right margins.
 
-import screendiff { Color, Grid, Options, Screen, Style }
-import ./emulator { Emulator }
+import screendiff { Color, Grid, Options, Style }
 import ./frames { checked_size }
 import ./lines { editor, line }
 import ./random_moves { panes_case }
+import ./sessions { Session }
 
 fn size_with_margins(before: Grid, after: Grid) -> Int {
   checked_size(before, after, has_left_right_margins: true)
@@ -41,15 +41,12 @@ test "two panes scroll in opposite directions" {
 
 test "a redraw mends margins that something else left on" {
   options = Options { erases_in_color: each(false, true), has_left_right_margins: true }
-  var screen = Screen.new(options), terminal = Emulator { ..Emulator.used(160, 48), options }
-  terminal.feed(screen.update(editor(0, 100)))
-  terminal.feed("\u{1b}[?69h\u{1b}[10;30s")
+  var session = Session.for_size_of(editor(0, 100), options: options)
+  _ = session.show(editor(0, 100))
+  session.terminal.feed("\u{1b}[?69h\u{1b}[10;30s")
 
-  screen.invalidate()
-  for frame in [editor(0, 100), editor(0, 101)] {
-    terminal.feed(screen.update(frame))
-    terminal.expect_frame(frame)
-  }
+  session.screen.invalidate()
+  for frame in [editor(0, 100), editor(0, 101)] { _ = session.show(frame) }
 }
 
 test "a pane scrolls however far it moved" {

@@ -1,19 +1,14 @@
-import screendiff { Grid, Options, Screen, Style, redraw }
-import ./emulator { Emulator }
+import screendiff { Grid, Options, Style, redraw }
+import ./emulator { drawn_as }
 import ./frames { frame_of }
-
-fn expect_exact_redraw(frame: Grid) {
-  var terminal = Emulator.used(frame.width, frame.height())
-  terminal.feed(redraw(frame))
-  terminal.expect_frame(frame)
-}
+import ./sessions { Session, shown }
 
 test "a redraw clears the screen and writes what isn't blank" {
   var frame = Grid.new(20, 3)
   frame.write(10, 2, "a漢", Style { bold: true })
   expect redraw(frame).replace("\u{1b}", "^")
     == "\u{18}^\\^[m^[r^[?7h^[4l^(B\u{f}\u{200c}^[H^[J^[3;11H^[1ma漢^[m^[?25l"
-  expect_exact_redraw(frame)
+  _ = shown([frame])
 }
 
 test "a grid with no cells needs no output" {
@@ -25,14 +20,14 @@ test "any text is shown, and none of it is obeyed" (text: Str, x: i8, style: Sty
   frame.write(x % 12, 0, text, style)
   frame.write(0, 1, "\u{1b}[2J\u{9b}H\n\u{7}")
   frame.show_cursor(x, 1)
-  expect_exact_redraw(frame)
+  _ = shown([frame])
 }
 
 test "any style can follow any other" (first: Style, second: Style) {
   var frame = Grid.new(2, 1)
   frame.write(0, 0, "a", first)
   frame.write(1, 0, "b", second)
-  expect_exact_redraw(frame)
+  _ = shown([frame])
 }
 
 fn with_attributes(style: Style, bits: Int) -> Style {
@@ -58,7 +53,7 @@ test "each set of attributes can follow each other" {
     }
   }
 
-  expect_exact_redraw(frame)
+  _ = shown([frame])
 }
 
 test "each indexed color is shown" {
@@ -67,40 +62,39 @@ test "each indexed color is shown" {
     frame.write(x, 0, "a", Style { foreground: :indexed(u8(x)), background: :indexed(u8(255 - x)) })
   }
 
-  expect_exact_redraw(frame)
+  _ = shown([frame])
 }
 
 // Wrapping is turned off around an emoji at the right edge. While it's off, tmux adds an accent in
 // the last column to the letter before.
 test "a redraw after output was lost puts an accent on its own letter" {
-  var screen = Screen.new(), terminal = Emulator.used(6, 1)
-  terminal.drawings['\u{301}'] = :as_mark
-  (delivered, _) = screen.update(frame_of(6, ["abcd👍🏽"])).cut_text("👍🏽")
-  terminal.feed(delivered)
+  frame = frame_of(6, ["abcd👍🏽"])
+  var session = Session.for_size_of(frame, drawn_as(:as_mark, "\u{301}"))
+  (delivered, _) = session.screen.update(frame).cut_text("👍🏽")
+  session.terminal.feed(delivered)
 
-  screen.invalidate()
-  terminal.feed(screen.update(frame_of(6, ["a cafe\u{301}"])))
-  expect terminal.rows[0].map(spot => spot.text).join("") == "a cafe\u{301}"
+  session.screen.invalidate()
+  _ = session.show(frame_of(6, ["a cafe\u{301}"]))
+  expect session.terminal.row_text(0) == "a cafe\u{301}"
 }
 
 test "a redraw mends a terminal that was left inserting, or in another character set" {
-  var screen = Screen.new(), terminal = Emulator.used(20, 2)
   frame = frame_of(20, ["Inbox has 3 new", ""])
-  terminal.feed(screen.update(frame))
-  terminal.feed(each("\u{1b}[4h", "\u{1b}(0", "\u{1b})0\u{e}"))
+  var session = Session.for_size_of(frame)
+  _ = session.show(frame)
+  session.terminal.feed(each("\u{1b}[4h", "\u{1b}(0", "\u{1b})0\u{e}"))
 
-  screen.invalidate()
-  terminal.feed(screen.update(frame))
-  terminal.feed(screen.update(frame_of(20, ["Inbox has 4 new", ""])))
-  expect terminal.rows[0].map(spot => spot.text).join("") == "Inbox has 4 new     "
+  session.screen.invalidate()
+  _ = session.show(frame)
+  _ = session.show(frame_of(20, ["Inbox has 4 new", ""]))
+  expect session.terminal.row_text(0) == "Inbox has 4 new     "
 }
 
 test "a redraw turns left and right margins off, if it's told that there are any" {
   options = Options { has_left_right_margins: true }
   frame = frame_of(20, ["Inbox has 3 new", ""])
-  var terminal = Emulator { ..Emulator.used(20, 2), options }
-  terminal.feed("\u{1b}[?69h\u{1b}[5;10s")
-  terminal.feed(redraw(frame, options))
-  terminal.expect_frame(frame)
+  var session = Session.for_size_of(frame, options: options)
+  session.terminal.feed("\u{1b}[?69h\u{1b}[5;10s")
+  _ = session.show(frame)
   expect redraw(frame, options).replace("\u{1b}[?69l", "") == redraw(frame)
 }

@@ -1,24 +1,24 @@
 // Syllables of the Indic scripts, which a terminal draws a character at a time.
 
-import screendiff { Grid, Position, Screen, redraw, text_width }
+import screendiff { Grid, text_width }
 import unicode
-import ./emulator { Emulator }
+import ./emulator { drawn_as }
 import ./frames { frame_of }
+import ./sessions { Session, shown }
 import ./unsettled_chars { every_unsettled_char }
 
 // Shows the frames in turn on a terminal that places marks as tmux does, and checks that each row
 // has all its characters, in order.
 fn expect_spelling(frames: [Grid]) {
-  var screen = Screen.new(), terminal = Emulator.used(frames[0].width, frames[0].height())
+  var session = Session.for_size_of(frames[0])
   for frame in frames {
     rows = List.filled_by(frame.height(), y => frame.row_text(y))
     for c in rows.join("").chars {
-      if unicode.char_width(c) == 0 { terminal.drawings[c] = :as_mark }
+      if unicode.char_width(c) == 0 { session.terminal.drawings[c] = :as_mark }
     }
 
-    terminal.feed(screen.update(frame))
-    expect terminal.rows.map(row => row.map(spot => spot.text).join("")) == rows
-    if frame.cursor is some(cursor) { expect Position { x: terminal.x, y: terminal.y } == cursor }
+    _ = session.show(frame)
+    expect List.filled_by(frame.height(), y => session.terminal.row_text(y)) == rows
   }
 }
 
@@ -72,8 +72,6 @@ test "any letter or sign of any such script is spelled in a syllable, wherever t
 test "a syllable doesn't get the marks of a guarded character in the last column" {
   syllable = each("कि", "स्ते", "हीं")
   frame = frame_of(4, ["a{syllable}{each("☺\u{fe0e}", "✓\u{fe0f}")}"])
-  var terminal = Emulator.used(4, 1)
-  for mark in "\u{fe0e}\u{fe0f}".chars { terminal.drawings[mark] = :as_mark }
-  terminal.feed(redraw(frame))
-  expect terminal.rows[0][1..3].map(spot => spot.text).join("") == syllable
+  terminal = shown([frame], drawn_as(:as_mark, "\u{fe0e}\u{fe0f}"))
+  expect terminal.columns(0)[1..3].join("") == syllable
 }

@@ -1,8 +1,8 @@
 import random
 import screendiff { Grid, Options, Screen, diff, redraw }
-import ./emulator { Emulator }
 import ./frames { checked_diff, frame_of }
 import ./random_frames { busy_frame, change, random_title, rearrange }
+import ./sessions { Session, shown }
 import ./titled_frames { inbox, titled }
 
 const mail = "\u{1b}]2;Mail (3)\u{7}"
@@ -69,19 +69,20 @@ test "nothing in a title is obeyed" (start: Str) {
   attack = each("\u{7}x", "\u{1b}[2J", "\u{1b}\\x", "\u{18}x", "\u{1a}x", "\u{9c}x", "\r\n")
   frame = inbox(3, start + attack)
   _ = checked_diff(inbox(3, none), frame)
-  var terminal = Emulator.used(20, 2)
-  terminal.feed(redraw(frame))
-  terminal.expect_frame(frame)
+  _ = shown([frame])
 }
 
 test "a title only adds its own sequence to a run of updates" (seed: u32, options: Options) {
-  var rng = random.new(seed), screen = Screen.new(options), untitled_screen = Screen.new(options)
+  var rng = random.new(seed), untitled_screen = Screen.new(options)
   (width, height) = (1 + rng.below(40), 1 + rng.below(12))
   var frame = busy_frame(edit rng, width, height), last_title: Text? = none
-  var terminal = Emulator { ..Emulator.used(width, height), options }
+  var session = Session.for_size_of(frame, options: options)
   for _ in 0..20 {
     title = random_title(edit rng)
-    output = screen.update(titled(frame, title))
+    wanted_title = title else copy session.terminal.title
+    output = session.show(titled(frame, title))
+    expect session.terminal.title == wanted_title
+
     untitled = untitled_screen.update(frame)
     sequence = if title is some(text) { "\u{1b}]2;{text}\u{7}" } else { "" }
     if title != last_title or output == redraw(titled(frame, title), options) {
@@ -91,11 +92,6 @@ test "a title only adds its own sequence to a run of updates" (seed: u32, option
       expect output == untitled or untitled == redraw(frame, options)
       expect not output.contains("\u{1b}]") and output.size <= untitled.size + sequence.size
     }
-
-    wanted_title = title else copy terminal.title
-    terminal.feed(output)
-    terminal.expect_frame(frame)
-    expect terminal.title == wanted_title
 
     last_title = title
     match rng.below(4) {

@@ -1,37 +1,23 @@
 // Vowel signs in cells of their own, which some terminals add to the cell on the left.
 
 import random
-import screendiff { Grid, Screen, Style, diff, redraw }
-import ./emulator { Drawing, Emulator }
+import screendiff { Grid, Style }
+import ./emulator { Drawing, drawn_as }
 import ./frames { frame_of }
+import ./sessions { Session, shown }
 
 const signs = "\u{102c}\u{1038}\u{93e}\u{903}"
 
-// Returns a terminal that draws each of the characters in one way.
-fn drawing_as(drawing: Drawing, chars: Str, width: Int, height: Int) -> Emulator {
-  var terminal = Emulator.used(width, height)
-  for c in chars.chars { terminal.drawings[c] = drawing }
-  terminal
-}
-
-// Shows the frames in turn on a terminal that draws the signs in one way, and returns the
-// text in each column of the first row.
-fn columns_after(frames: [Grid], drawing: Drawing) -> List<Text> {
-  var screen = Screen.new(), terminal = drawing_as(drawing, signs, 20, 1)
-  for frame in frames { terminal.feed(screen.update(frame)) }
-  terminal.rows[0].map(spot => spot.text + spot.signs)
-}
-
 test "Burmese keeps its vowels until they're removed" {
-  drawing = each(Drawing.narrow, :as_mark)
+  drawings = drawn_as(each(Drawing.narrow, :as_mark), signs)
   frames = ["ကား ok", "ခား ok", "ခ   ok"].map(line => frame_of(20, [line]))
-  for shown, word in ["ကား", "ခား", "ခ"] {
-    columns = columns_after(frames[..=shown], drawing)
+  for last, word in ["ကား", "ခား", "ခ"] {
+    columns = shown(frames[..=last], drawings).columns(0)
     expect columns[..3].join("").replace(" ", "") == word
     expect columns[3..].join("").trim_end() == " ok"
   }
 
-  expect columns_after(frames, drawing).join("").trim_end() == "ခ   ok"
+  expect shown(frames, drawings).row_text(0).trim_end() == "ခ   ok"
 }
 
 // A redraw would hide a wrong update, so this row makes one too long to be chosen.
@@ -54,12 +40,11 @@ test "every short row of letters and signs turns into every other" {
 
   frames = lines.map(line => with_busy_row(5, "a{line}"))
   for before in frames {
-    var shown = drawing_as(:as_mark, signs, 5, 2)
-    shown.feed(redraw(before))
+    var started = Session.for_size_of(before, drawn_as(:as_mark, signs))
+    _ = started.show(before)
     for after in frames {
-      var terminal = copy shown
-      terminal.feed(diff(before, after))
-      terminal.expect_frame(after)
+      var session = copy started
+      _ = session.show(after)
     }
   }
 }
@@ -68,10 +53,7 @@ test "a sign stays when the cursor moves on to it" {
   var before = with_busy_row(8, "ab\u{102c}c"), after = copy before
   before.show_cursor(each(0..8), 0)
   after.show_cursor(each(0..8), 0)
-
-  var terminal = drawing_as(:as_mark, signs, 8, 2)
-  terminal.feed(redraw(before) + diff(before, after))
-  terminal.expect_frame(after)
+  _ = shown([before, after], drawn_as(:as_mark, signs))
 }
 
 // Signs are half of what's painted, and the rest is whatever may stand beside one.
@@ -103,19 +85,17 @@ const pieces: List<Text> = [
 ]
 
 test "signs follow a run of small changes" (seed: u32, joins_emoji: Bool) {
-  var rng = random.new(seed), screen = Screen.new()
+  var rng = random.new(seed)
   width = 2 + rng.below(20)
   var frame = with_busy_row(width, "")
-  var terminal = drawing_as(:as_mark, "\u{103a}\u{fe0e}", width, 2)
-  terminal.joins_emoji = joins_emoji
+  var drawings = drawn_as(:as_mark, "\u{103a}\u{fe0e}")
   for c in "{signs}\u{ad}\u{6dd}".chars {
-    terminal.drawings[c] = if rng.below(3) == 0 { :narrow } else { :as_mark }
+    drawings[c] = if rng.below(3) == 0 { :narrow } else { :as_mark }
   }
 
-  for c in "\u{1171e}🩷㉈".chars {
-    terminal.drawings[c] = Drawing.all[rng.below(Drawing.all.size)]
-  }
+  for c in "\u{1171e}🩷㉈".chars { drawings[c] = Drawing.all[rng.below(Drawing.all.size)] }
 
+  var session = Session.for_size_of(frame, drawings, joins_emoji)
   for _ in 0..60 {
     for _ in 0..=rng.below(3) {
       frame.write(rng.below(width), 0, pieces[rng.below(pieces.size)], Style {
@@ -124,7 +104,6 @@ test "signs follow a run of small changes" (seed: u32, joins_emoji: Bool) {
     }
 
     frame.show_cursor(rng.below(width + 1), 0)
-    terminal.feed(screen.update(frame))
-    terminal.expect_frame(frame)
+    _ = session.show(frame)
   }
 }
