@@ -3,7 +3,7 @@
 
 import ./cell { Cell, write_text }
 import ./shift { Offset }
-import ./style { Style, plain, write_change }
+import ./style { Style, write_change }
 import ./terminal { Command, Script, Terminal, all_garblings, spelled, spelling, unknown_rows }
 import ./title { is_title }
 

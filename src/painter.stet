@@ -14,7 +14,7 @@ import ./output { Output }
 import ./pane { Pane }
 import ./row { Row, has_whole_characters, is_shifted, left_of, starts_character }
 import ./shift { Shift }
-import ./showing { draws, showing, shows, spots_of, spots_of_frame, used_terminal }
+import ./showing { draws, showing, spots_of, spots_of_frame, used_terminal }
 import ./style { Style, change_size, plain }
 import ./terminal {
   Terminal, all_garblings, blank_row, can_part, cuts, holds_sign, may_slide, may_strand_sign,

@@ -1,7 +1,7 @@
 // Colors and attributes, and the shortest sequence (SGR) that changes from one style to another.
 
 import ./style_codes { Reader, read_codes, styled }
-import ./terminal { joined, spelling }
+import ./terminal { spelling }
 
 // `indexed` is one of the terminal's 256 colors, of which the first 16 are its theme's.
 pub type Color = default | indexed(u8) | rgb(u8, u8, u8)

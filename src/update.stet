@@ -5,7 +5,7 @@
 
 import ./costs { Cost }
 import ./grid { Grid }
-import ./moving { is_showing, scroll_panes, shift_rows }
+import ./moving { scroll_panes, shift_rows }
 import ./options { Options }
 import ./painter { Painter }
 import ./pane { Pane }
