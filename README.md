@@ -128,3 +128,20 @@ An update of a screen of text at 240 × 70 stays under 16 ms, with either option
 A repeating pattern, or a few kinds of cell in random order, may take longer. **The worst time that was measured at 240 × 70 is 25 ms,** for diagonal stripes with left and right margins on. A slower machine took 31 ms for a pattern of rings.
 
 If many rows are alike, the search for a scroll or a pane can take time that grows with the square of the height. That only shows at thousands of rows, and the longest that was found took 8 seconds at 65,535.
+
+## Finding your way in the code
+screendiff.stet has the public calls and their claims. Read src/update.stet next, since it has the steps of an update. These modules are in src/:
+
+| Job | Modules |
+|-|-|
+| Hold a frame | grid, row, cell, style, title |
+| Plan which whole rows to scroll | scrolling, which says how its searches fit together |
+| Plan which cells to slide, and which panes to scroll | sliding, panes |
+| Estimate what a plan would cost | costs, goal, styling |
+| Make the moves, and paint what's still wrong | moving, shown, repainting |
+| Turn that into escape sequences | painter and its parts, motion, output |
+| Model a terminal for the proofs | terminal, style_codes, showing |
+
+A plan only has to fit the screen, so a bad one can make an update longer but never wrong.
+
+A module's own tests are beside it. Those of whole features are in tests/, with the emulator, and test/ has the scripts that use tmux or measure time. `stet prove` checks the claims, and `stet test --scripts` runs all of the tests.
