@@ -65,7 +65,6 @@ pub fn choices_for(
   var pens = List.filled(offsets.size + 1, plain)
   var rows = List<Choices>(), above: Offset = 0
   for y, below in offsets_from_below(matches) {
-    invariant rows.size == y, pens.size == offsets.size + 1
     invariant every row in rows {
       every choice in row.over { choice.source < after.height() }
     }

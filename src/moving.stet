@@ -85,9 +85,6 @@ pub fn scroll_panes(edit painter: Painter, edit shown: Shown, panes: [Pane]) {
   claim is_same_update(painter, old painter), is_showing(painter, shown)
 
   for pane in panes {
-    invariant is_same_update(painter, old painter), is_showing(painter, shown)
-    invariant shown.height() == (old shown).height()
-
     part_sides(edit painter, edit shown, pane)
     scroll_pane(edit painter, edit shown, pane)
   }

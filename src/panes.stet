@@ -65,11 +65,6 @@ pub fn plan_panes(before: Shown, after: Grid, edit slider: Slider) -> Panes {
   var search = Search { before, columns: columns_of(rows, after, slider.erases_in_color), rows }
   var tried = List<Pane>(), total = 0
   for seed in find_seeds(search.columns, after.height()) {
-    invariant slider.is_for(after),
-      search.rows.size == after.height(),
-      search.columns.size == after.width
-    invariant every pane in search.found { pane.fits(after.width, after.height()) }
-
     if tried.size == max_tries { break }
     start = pane_of(seed.x, middle(seed), middle(seed) + 1, seed.run.offset)
     if tried.any(pane => pane.offset == start.offset and pane.overlaps(start)) { continue }

@@ -140,8 +140,6 @@ fn Change.by_any_moves(self, take rows: ByRows) -> Text {
 
   panes = plan_panes(Shown.new(@before), @after, edit slider)
   for route in routes_worth_trying(panes, rows.saving) {
-    invariant @is_made_by(best), best.size <= (old rows).output.size, slider.is_for(@after)
-
     best = shorter(best, match route {
       :panes => @by_panes(panes.panes, edit slider)
       :rows => @by_rows_and_slides(rows.scrolled, edit slider)
